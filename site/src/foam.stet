@@ -4,8 +4,9 @@
 // decide which changes to make, so a slip in the physics can look wrong but can't break a rule.
 import math { pi, tau }
 import ./air { Air, Room, outside }
-import ./geometry { Point, distance_to_line, middle, polar }
-import ./strip { BeadId, Strip }
+import ./closure { joining_adds_loose_ends, loose_ends, welding_adds_loose_ends }
+import ./geometry { Point, distance_to_line, halfway, middle, polar }
+import ./strip { BeadId, Strip, ring, with_beads_welded, with_rooms_joined }
 
 // The area that one puff of air fills.
 pub const puff_area = 2800.0
@@ -26,6 +27,10 @@ pub type Foam {
   // Every wall separates exactly two rooms, counting the outside as one.
   claim every strip in @strips {
     strip.left != strip.right and @air.has(strip.left) and @air.has(strip.right)
+  }
+  // No room has a gap in its walls.
+  claim every room: Room {
+    every bead: BeadId { loose_ends(@strips, room, bead) == 0 }
   }
 
 // What a thorn did: the wall between two rooms is gone, and they're now the room `kept`.
@@ -52,11 +57,9 @@ pub fn Foam.blow(edit self, center: Point, puffs: Int) -> Room {
   room = @air.add_room(puffs)
   radius = radius_of(puffs)
   count = (tau * radius / strip_length).to_int_clamped(8, 1000)
-  first = @beads.size
+  @strips.append(ring(room, @beads.size, count))
   for i in 0..count {
     @beads.push(Bead { position: center + polar(radius, tau * F64(i) / F64(count)) })
-    next = if i + 1 < count { first + i + 1 } else { first }
-    @strips.push(Strip { from: first + i, to: next, left: room, right: outside })
   }
 
   room
@@ -100,9 +103,15 @@ pub fn Foam.prick(edit self, thorn: Point) -> Pop? {
 
   pricked = try @strips.first_where(strip => @touches(strip, thorn))
   (kept, gone) = by_seniority(@air, pricked.left, pricked.right)
-  @strips = @strips
-    .filter(strip => not strip.separates(kept, gone))
-    .map(strip => strip.with_room(gone, kept))
+  prove every room: Room {
+    every bead: BeadId {
+      loose_ends(with_rooms_joined(@strips, kept, gone), room, bead) == 0
+    }
+  } by {
+    joining_adds_loose_ends(@strips, kept, gone, room, bead)
+  }
+
+  @strips = with_rooms_joined(@strips, kept, gone)
   @air.join(kept, gone)
   Pop { thorn, kept, gone }
 }
@@ -111,4 +120,101 @@ pub fn Foam.prick(edit self, thorn: Point) -> Pop? {
 fn by_seniority(air: Air, a: Room, b: Room) -> (Room, Room) {
   is_a_senior = a == outside or (b != outside and air.held_by(a) >= air.held_by(b))
   if is_a_senior { (a, b) } else { (b, a) }
+}
+
+// The changes below reshape the walls. None of them moves any air.
+
+pub fn Foam.move_beads(edit self, take beads: List<Bead>) {
+  require beads.size == @beads.size
+
+  claim identical(@air, old @air)
+
+  @beads = beads
+}
+
+// Puts a bead in the middle of a strip, which makes two strips of it.
+pub fn Foam.split(edit self, index: Size) {
+  claim identical(@air, old @air)
+
+  strip = @strips[index]
+  bead = @add_bead(blend(@beads[strip.from], @beads[strip.to]))
+  @strips[index] = Strip { ..strip, to: bead }
+  @strips.push(Strip { ..strip, from: bead })
+}
+
+// Makes one bead of two. A strip that ran between them has shrunk to nothing.
+pub fn Foam.weld(edit self, kept: BeadId, gone: BeadId, welded: Bead) {
+  claim identical(@air, old @air)
+
+  @beads[kept] = welded
+  prove every room: Room {
+    every bead: BeadId {
+      loose_ends(with_beads_welded(@strips, kept, gone), room, bead) == 0
+    }
+  } by {
+    welding_adds_loose_ends(@strips, kept, gone, room, bead)
+  }
+
+  @strips = with_beads_welded(@strips, kept, gone)
+}
+
+// Makes one strip of two that lie on each other, with no room left between them.
+pub fn Foam.fuse(edit self, hub: BeadId, first: Size, second: Size) {
+  require @are_neighbors(hub, first, second)
+  require @strips[first].leaving(hub).to == @strips[second].leaving(hub).to
+
+  claim identical(@air, old @air)
+
+  (a, b) = (@strips[first].leaving(hub), @strips[second].leaving(hub))
+  _ = @strips.swap_remove(max(first, second))
+  _ = @strips.swap_remove(min(first, second))
+  if b.left != a.right { @strips.push(Strip { ..a, left: b.left }) }
+}
+
+// Pulls two neighboring strips off a crowded bead, and on to a new one. The film that's drawn out
+// behind them is a new wall, between the rooms on either side of the pair.
+pub fn Foam.peel(edit self, hub: BeadId, first: Size, second: Size, peeled: Bead) {
+  require @are_neighbors(hub, first, second)
+
+  claim identical(@air, old @air)
+
+  (a, b) = (@strips[first].leaving(hub), @strips[second].leaving(hub))
+  bead = @add_bead(peeled)
+  @strips[first] = Strip { ..a, from: bead }
+  @strips[second] = Strip { ..b, from: bead }
+  if b.left != a.right {
+    @strips.push(Strip { from: hub, to: bead, left: b.left, right: a.right })
+  }
+}
+
+// Whether two strips both leave `hub`, with one room on the left of the first and the right of the
+// second.
+pub fn Foam.are_neighbors(self, hub: BeadId, first: Size, second: Size) -> Bool {
+  (a, b) = (@strips[first], @strips[second])
+  first != second
+    and a.ends_at(hub)
+    and b.ends_at(hub)
+    and a.leaving(hub).left == b.leaving(hub).right
+}
+
+// The bead that's halfway between two others.
+pub fn blend(a: Bead, b: Bead) -> Bead {
+  Bead { position: halfway(a.position, b.position), velocity: halfway(a.velocity, b.velocity) }
+}
+
+// Uses a bead that no strip needs any more, if there is one.
+fn Foam.add_bead(edit self, bead: Bead) -> BeadId {
+  var is_used = List.filled(@beads.size, false)
+  for strip in @strips {
+    is_used[strip.from] = true
+    is_used[strip.to] = true
+  }
+
+  if is_used.find(false) is some(spare) {
+    @beads[spare] = bead
+    return spare
+  }
+
+  @beads.push(bead)
+  @beads.size - 1
 }

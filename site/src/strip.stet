@@ -1,5 +1,6 @@
 // A wall is drawn out of short, straight strips of film, which are strung between beads.
-import ./air { Room }
+import ./air { Room, outside }
+import ./closure { loose_ends }
 
 // A bead is known by its number.
 pub type BeadId = Size
@@ -21,4 +22,56 @@ pub fn Strip.with_room(self, gone: Room, kept: Room) -> Strip {
   left = if @left == gone { kept } else { @left }
   right = if @right == gone { kept } else { @right }
   Strip { ..self, left, right }
+}
+
+// The same strip, once the bead `gone` has been replaced by `kept`.
+pub fn Strip.with_bead(self, gone: BeadId, kept: BeadId) -> Strip {
+  from = if @from == gone { kept } else { @from }
+  to = if @to == gone { kept } else { @to }
+  Strip { ..self, from, to }
+}
+
+pub fn Strip.ends_at(self, bead: BeadId) -> Bool { @from == bead or @to == bead }
+
+// The same strip, described from its end at `bead`.
+pub fn Strip.leaving(self, bead: BeadId) -> Strip {
+  if @from == bead { self } else { @reversed() }
+}
+
+// The strips that are left once the room `gone` has become part of `kept`.
+pub fn with_rooms_joined(strips: [Strip], kept: Room, gone: Room) -> List<Strip> {
+  strips.filter(strip => not strip.separates(kept, gone)).map(strip => strip.with_room(gone, kept))
+}
+
+// The strips that are left once the bead `gone` has been welded to `kept`.
+pub fn with_beads_welded(strips: [Strip], kept: BeadId, gone: BeadId) -> List<Strip> {
+  strips.map(strip => strip.with_bead(gone, kept)).filter(strip => strip.from != strip.to)
+}
+
+// The wall of a lone bubble, through `count` beads whose numbers start at `first`.
+pub fn ring(inside: Room, first: BeadId, count: Size) -> List<Strip> {
+  require count > 0
+
+  claim result.all(strip => strip.left == inside and strip.right == outside)
+  claim every room: Room {
+    every bead: BeadId { loose_ends(result, room, bead) == 0 }
+  }
+
+  var strips = List<Strip>()
+  for i in 0..count - 1 {
+    invariant every room: Room {
+      every bead: BeadId {
+        loose_ends(strips, room, bead) == loose_ends(
+          [Strip { from: first, to: first + i, left: inside, right: outside }],
+          room,
+          bead,
+        )
+      }
+    }
+
+    strips.push(Strip { from: first + i, to: first + i + 1, left: inside, right: outside })
+  }
+
+  strips.push(Strip { from: first + count - 1, to: first, left: inside, right: outside })
+  strips
 }

@@ -1,0 +1,67 @@
+// Air doesn't squash, so each room pushes on its walls just hard enough to keep its area.
+import ./air { outside }
+import ./foam { Foam, puff_area }
+import ./geometry { Point }
+import ./survey
+
+// Changes the velocities so that, after the next move, every room has the area of its puffs.
+pub fn push_walls(foam: Foam, edit velocities: List<Point>) {
+  areas = survey.areas(
+    foam,
+    List.filled_by(foam.beads.size, bead => foam.position(bead) + velocities[bead]),
+  )
+  shortfalls = List.filled_by(areas.size, room => {
+    if room == outside { 0.0 } else { F64(foam.air.held_by(room)) * puff_area - areas[room] }
+  })
+
+  pressures = solve(yielding(foam), shortfalls)
+  for strip in foam.strips {
+    along = foam.position(strip.from) - foam.position(strip.to)
+    push = along.perpendicular() * ((pressures[strip.left] - pressures[strip.right]) * 0.5)
+    velocities[strip.from] += push
+    velocities[strip.to] += push
+  }
+}
+
+// Row a, column b is about how much room a grows in a tick for each unit of pressure in room b.
+// The outside and the rooms that have gone get rows that hold their pressure at 0.
+fn yielding(foam: Foam) -> List<List<F64>> {
+  count = foam.air.puffs.size
+  var rows = List.filled(count, List.filled(count, 0.0))
+  for strip in foam.strips {
+    give = (foam.position(strip.to) - foam.position(strip.from)).length_squared()
+    rows[strip.left][strip.left] += give
+    rows[strip.right][strip.right] += give
+    rows[strip.left][strip.right] -= give
+    rows[strip.right][strip.left] -= give
+  }
+
+  rows[outside].fill(0.0)
+  for room, edit row in rows {
+    if row[room] == 0.0 { row[room] = 1.0 }
+  }
+
+  rows
+}
+
+// Gaussian elimination. Each row's largest entry is on the diagonal, so no rows need swapping.
+fn solve(take rows: List<List<F64>>, take totals: List<F64>) -> List<F64> {
+  count = totals.size
+  for pivot in 0..count {
+    for row in pivot + 1..count {
+      factor = rows[row][pivot] / rows[pivot][pivot]
+      if factor == 0.0 { continue }
+      for column in pivot..count { rows[row][column] -= factor * rows[pivot][column] }
+      totals[row] -= factor * totals[pivot]
+    }
+  }
+
+  for row in reverse 0..count {
+    for column in row + 1..count { totals[row] -= rows[row][column] * totals[column] }
+    totals[row] /= rows[row][row]
+  }
+
+  totals
+}
+
+expect solve([[2.0, -1.0], [-1.0, 4.5]], [1.0, 11.5]) == [2.0, 3.0]

@@ -1,0 +1,137 @@
+// One attempt at a level: the moves that have been made, and how it has turned out.
+import ./air { Room, outside }
+import ./foam { Foam }
+import ./geometry { middle }
+import ./level { Level }
+import ./motion
+import ./soap { News }
+import ./survey
+import ./wand { Move }
+
+// A wall that comes this close to the doll's middle is lying across her.
+pub const doll_radius = 30.0
+
+// The walls are at rest once they've moved more slowly than this for so many ticks in a row.
+const resting_speed = 0.03
+const resting_ticks = 12
+
+// A turn ends after this many ticks even if they aren't, so that the player is never kept waiting.
+pub const longest_turn = 1500
+
+pub type Phase = aiming | settling | won | opened | breathless
+
+pub type Game {
+  pub readonly level: Level,
+  pub readonly foam: Foam,
+  pub readonly moves: List<Move>,
+  pub readonly phase: Phase,
+  // The air that was on the frame at the start.
+  given: Int,
+  was_opened: Bool = false,
+  turn: Turn = Turn {},
+}
+  // All the air, inside and out, is what the level began with and what the player has blown.
+  claim @foam.air.blown == @given + @moves.sum(move => move.puffs)
+  claim if @level.target is not none { @moves.sum(move => move.puffs) <= @level.breath }
+  // A game is won only with the doll in a room of just the size that she asked for, and never after
+  // her room has been opened.
+  claim if @phase == :won {
+    not @was_opened
+      and @level.target is some(target)
+      and puffs_round_doll(@foam, @level) == some(target)
+  }
+
+// Times a turn, in ticks.
+data Turn { age: Int = 0, calm: Int = 0 }
+
+fn Turn.count_tick(edit self, foam: Foam) {
+  @age += 1
+  @calm = if motion.agitation(foam) < resting_speed { @calm + 1 } else { 0 }
+}
+
+fn Turn.is_over(self) -> Bool { @calm >= resting_ticks or @age >= longest_turn }
+
+pub fn Game.new(level: Level) -> Game {
+  foam = seeded(level)
+  Game { level, given: foam.air.blown, foam, moves: [], phase: :aiming }
+}
+
+// The thorns come later, so that a level can begin with them inside its rooms.
+fn seeded(level: Level) -> Foam {
+  var foam = Foam()
+  for i, seed in level.seeds {
+    start = if i == 0 { middle } else { wand.launch_point(foam, seed.notch, seed.puffs) }
+    _ = foam.blow(start, seed.puffs)
+    var turn = Turn {}
+    while not turn.is_over() {
+      _ = soap.tick(edit foam, [])
+      turn.count_tick(foam)
+    }
+  }
+
+  foam
+}
+
+pub fn Game.breath_left(self) -> Int {
+  if @level.target is none { return @level.breath - @foam.air.enclosed() }
+  @level.breath - @moves.sum(move => move.puffs)
+}
+
+pub fn Game.can_blow(self, puffs: Int) -> Bool {
+  puffs <= @level.largest and puffs <= @breath_left()
+}
+
+// Returns false if it isn't the time for a move, or the bubble is too large.
+pub fn Game.blow(edit self, move: Move) -> Bool {
+  claim result == (old @phase == :aiming and (old self).can_blow(move.puffs))
+  claim if result { @moves == old @moves + [move] } else { identical(self, old self) }
+
+  if @phase != :aiming or not @can_blow(move.puffs) { return false }
+  _ = @foam.blow(wand.launch_point(@foam, move.notch, move.puffs), move.puffs)
+  @moves.push(move)
+  @phase = :settling
+  @turn = Turn {}
+  true
+}
+
+pub fn Game.tick(edit self) -> News {
+  claim if result.pops.is_empty() { identical(@foam.air, old @foam.air) }
+  claim if old @phase != :settling { identical(self, old self) }
+
+  if @phase != :settling { return News {} }
+  was_indoors = @dolls_room() != outside
+  news = soap.tick(edit @foam, @level.thorns)
+  if was_indoors and news.pops.any(pop => pop.kept == outside) and @dolls_room() == outside {
+    @was_opened = true
+  }
+
+  @turn.count_tick(@foam)
+  if @turn.is_over() { @phase = @verdict() }
+  news
+}
+
+fn Game.verdict(self) -> Phase {
+  target = @level.target else return :aiming
+  if @was_opened { return :opened }
+  if @puffs_round_doll() == some(target) { return :won }
+  if @breath_left() == 0 { :breathless } else { :aiming }
+}
+
+// Makes a move and lets it play out at once.
+pub fn Game.play(edit self, move: Move) -> Bool {
+  if not @blow(move) { return false }
+  while @phase == :settling { _ = @tick() }
+  true
+}
+
+// The room that the doll's middle is in.
+pub fn Game.dolls_room(self) -> Room { survey.room_at(@foam, @level.doll) }
+
+pub fn Game.puffs_round_doll(self) -> Int? { puffs_round_doll(@foam, @level) }
+
+// The size of the room that encloses the doll. It's none if she's outside, or a wall crosses her.
+fn puffs_round_doll(foam: Foam, level: Level) -> Int? {
+  room = survey.room_at(foam, level.doll)
+  if room == outside or survey.clearance(foam, level.doll) < doll_radius { return none }
+  foam.air.held_by(room)
+}

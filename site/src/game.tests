@@ -1,0 +1,80 @@
+import ./geometry { point }
+import ./level { Seed }
+
+// The doll stands in a bubble of 6 puffs, whose radius is 73, with a thorn to her right.
+const parlor = Level {
+  name: "Parlor",
+  target: 10,
+  breath: 8,
+  seeds: [Seed { puffs: 6 }],
+  thorns: [point(40.0, 0.0)],
+  doll: point(-15.0, 0.0),
+}
+
+const right = 18
+const left = 54
+
+fn after(level: Level, moves: [(wand.Notch, Int)]) -> Game {
+  var game = Game(level)
+  for (notch, puffs) in moves { expect game.play(Move { notch, puffs }) }
+  game
+}
+
+test "a room of just the right size wins, once the walls have come to rest" {
+  var game = Game(parlor)
+  expect game.blow(Move { notch: right, puffs: 4 })
+  while game.tick().pops.is_empty() { expect game.phase == :settling }
+  expect (game.phase, game.foam.air.puffs) == (:settling, [0, 10, 0])
+  while game.phase == :settling { _ = game.tick() }
+  expect (game.phase, game.breath_left()) == (:won, 4)
+  expect not game.play(Move { notch: right, puffs: 1 })
+}
+
+test "a room that's a puff too small or too large doesn't win" {
+  puffs = each(3, 5)
+  game = after(parlor, [(right, puffs)])
+  expect (game.phase, game.puffs_round_doll()) == (:aiming, 6 + puffs)
+}
+
+test "air in the room next door doesn't count" {
+  game = after(Level { ..parlor, thorns: [] }, [(right, 4)])
+  expect (game.phase, game.foam.air.enclosed()) == (:aiming, 10)
+}
+
+// A room of 10 puffs has a radius of 94.
+test "the right room doesn't win if the doll is outside it, or a wall lies across her" {
+  game = after(Level { ..parlor, doll: point(each(-80.0, -200.0), 0.0) }, [(right, 4)])
+  expect (game.phase, game.foam.air.held_by(1), game.puffs_round_doll()) == (:aiming, 10, none)
+}
+
+test "shoving the doll's room on to a thorn opens it, and loses the game" {
+  game = after(Level { ..parlor, thorns: [point(-95.0, 0.0)] }, [(right, 5)])
+  expect (game.phase, game.foam.air.held_by(outside)) == (:opened, 6)
+}
+
+test "losing some other bubble only costs its air" {
+  game = after(Level { ..parlor, thorns: [point(-250.0, 0.0)] }, [(left, 5)])
+  expect (game.phase, game.foam.air.held_by(outside), game.breath_left()) == (:aiming, 5, 3)
+}
+
+test "the game is lost when the breath runs out, unless the last puff wins it" {
+  expect after(Level { ..parlor, breath: 3 }, [(right, 3)]).phase == :breathless
+  expect after(Level { ..parlor, breath: 4 }, [(right, 4)]).phase == :won
+}
+
+test "a bubble is refused if it's too large for the level or the breath, or the walls are moving" {
+  var game = Game(Level { ..parlor, breath: 5, largest: 3 })
+  expect not game.blow(Move { notch: right, puffs: 4 })
+  expect game.blow(Move { notch: right, puffs: 3 })
+  expect not game.blow(Move { notch: right, puffs: 1 })
+  while game.phase == :settling { _ = game.tick() }
+  expect not game.blow(Move { notch: right, puffs: 3 })
+}
+
+test "free play goes on after the doll's room is opened, and escaped air can be blown again" {
+  free = Level { ..parlor, target: none, breath: 12, thorns: [point(-95.0, 0.0)] }
+  expect Game(free).breath_left() == 6
+  game = after(free, [(right, 5)])
+  expect (game.phase, game.breath_left()) == (:aiming, 12 - game.foam.air.enclosed())
+  expect game.breath_left() >= 7
+}

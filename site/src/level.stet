@@ -1,0 +1,24 @@
+// What a puzzle is made of.
+import ./air { BubbleSize, largest_bubble }
+import ./geometry { Point }
+import ./wand { Move, Notch }
+
+// A bubble that's on the frame before play begins. The first starts in the middle, and each of the
+// others flies in from its notch.
+pub data Seed { puffs: Int, notch: Notch = 0 } where puffs > 0
+
+pub data Level {
+  name: Text,
+  // What the doll says, which teaches the puzzle's idea.
+  advice: Text = "",
+  // The size of the room that she asks for. In free play there's none.
+  target: Int?,
+  // How many puffs the player has. In free play, it's how many the frame holds at once.
+  breath: Int,
+  largest: BubbleSize = largest_bubble,
+  seeds: List<Seed>,
+  thorns: List<Point>,
+  doll: Point,
+  // One way to win, in the fewest bubbles that are known to do it. The hints come from this.
+  solution: List<Move> = [],
+} where breath >= 0

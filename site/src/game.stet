@@ -60,7 +60,7 @@ pub fn Game.new(level: Level) -> Game {
 fn seeded(level: Level) -> Foam {
   var foam = Foam()
   for i, seed in level.seeds {
-    start = if i == 0 { middle } else { wand.launch_point(foam, seed.notch, seed.puffs) }
+    start = if i == 0 { middle } else { wand.launch_point(foam, level.rim, seed.notch, seed.puffs) }
     _ = foam.blow(start, seed.puffs)
     var turn = Turn {}
     while not turn.is_over() {
@@ -87,7 +87,7 @@ pub fn Game.blow(edit self, move: Move) -> Bool {
   claim if result { @moves == old @moves + [move] } else { identical(self, old self) }
 
   if @phase != :aiming or not @can_blow(move.puffs) { return false }
-  _ = @foam.blow(wand.launch_point(@foam, move.notch, move.puffs), move.puffs)
+  _ = @foam.blow(wand.launch_point(@foam, @level.rim, move.notch, move.puffs), move.puffs)
   @moves.push(move)
   @phase = :settling
   @turn = Turn {}

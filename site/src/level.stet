@@ -16,6 +16,8 @@ pub data Level {
   // How many puffs the player has. In free play, it's how many the frame holds at once.
   breath: Int,
   largest: BubbleSize = largest_bubble,
+  // The radius of the frame.
+  rim: F64 = 400.0,
   seeds: List<Seed>,
   thorns: List<Point>,
   doll: Point,

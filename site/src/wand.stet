@@ -6,7 +6,7 @@ import ./foam { Foam, radius_of }
 import ./geometry { Point, polar }
 import ./survey
 
-pub const frame_radius = 400.0
+pub const reach_inside_rim = 12.0
 
 // The wand stops at notches, so that a move can be repeated exactly. Notch 0 is at the top, and
 // they count clockwise.
@@ -24,9 +24,10 @@ pub fn notch_toward(spot: Point) -> Notch {
   turned(0, (turns * F64(notch_count)).round().to_int() else 0)
 }
 
-// Where a new bubble starts: on the rim, or further out if the cluster has grown that far.
-pub fn launch_point(foam: Foam, notch: Notch, puffs: Int) -> Point {
-  polar(max(frame_radius, landing_distance(foam, notch, puffs) + cling_distance), angle_of(notch))
+// Where a new bubble starts: just inside the rim, or further out if the cluster is in the way.
+pub fn launch_point(foam: Foam, rim: F64, notch: Notch, puffs: Int) -> Point {
+  at_wand = rim - reach_inside_rim - radius_of(puffs)
+  polar(max(at_wand, landing_distance(foam, notch, puffs) + cling_distance), angle_of(notch))
 }
 
 // How far from the middle a bubble is when it first meets the cluster, or 0 if it meets nothing.

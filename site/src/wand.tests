@@ -15,12 +15,12 @@ test "a bubble lands where it meets the cluster, or in the middle of an empty fr
   expect landing_distance(foam, 18, 1) == 0.0
   _ = foam.blow(middle, 4)
   expect landing_distance(foam, 18, 1).is_near(95.6, 0.1)
-  expect distance(launch_point(foam, 18, 1), point(400.0, 0.0)) < 0.001
+  expect distance(launch_point(foam, 400.0, 18, 1), point(358.1, 0.0)) < 0.1
 }
 
 test "a bubble never starts inside a cluster that has reached the rim" {
   var foam = Foam()
   _ = foam.blow(point(380.0, 0.0), 6)
-  start = launch_point(foam, each(16, 18, 20), 3)
+  start = launch_point(foam, 400.0, each(16, 18, 20), 3)
   expect survey.room_at(foam, start) == 0 and survey.clearance(foam, start) > radius_of(3)
 }

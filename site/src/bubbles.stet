@@ -1,0 +1,72 @@
+// Draws soap film.
+import browser
+import ./air { Room }
+import ./foam { radius_of }
+import ./geometry { Point, point, polar }
+import ./outline { Outline }
+import ./drawing { Pen, glow, stroke, trace_loops }
+
+// Only the doll's room is gold.
+pub const dolls_hue = 40.0
+const hues = [190.0, 285.0, 155.0, 225.0, 320.0]
+
+pub fn hue_of(room: Room) -> F64 { hues[room % hues.size] }
+
+pub fn draw_bubble(pen: Pen, shape: Outline, hue: F64, seconds: F64) {
+  pen.save()
+  trace_loops(pen, shape.loops)
+  pen.fill_style = "hsl({hue} 85% 62% / 0.13)"
+  pen.fill()
+  pen.clip()
+
+  // Film looks thicker toward a bubble's edge, where it's seen from the side.
+  pen.stroke_style = sheen(pen, shape, seconds)
+  pen.global_alpha = 0.075
+  for width in [34.0, 26.0, 19.0, 13.0, 8.0, 5.0] {
+    pen.line_width = width
+    pen.stroke()
+  }
+
+  pen.global_alpha = 1
+  draw_highlights(pen, shape)
+  pen.restore()
+  draw_film(pen, shape, seconds)
+}
+
+pub fn draw_film(pen: Pen, shape: Outline, seconds: F64) {
+  trace_loops(pen, shape.loops)
+  pen.stroke_style = sheen(pen, shape, seconds)
+  pen.line_width = 2.4
+  pen.stroke()
+  stroke(pen, 0.8, "rgb(255 255 255 / 0.7)")
+}
+
+// Bands of color that turn slowly, and differently in each room.
+fn sheen(pen: Pen, shape: Outline, seconds: F64) -> CanvasGradient {
+  phase = F64(shape.room) * 2.4
+  across = polar(radius_of(shape.puffs) * 1.1, phase + seconds * 0.25)
+  (from, to) = (shape.center - across, shape.center + across)
+  bands = pen.create_linear_gradient(from.x, from.y, to.x, to.y)
+  for i in 0..=6 {
+    hue = (phase * 40.0 + F64(i) * 65.0 + seconds * 14.0) % 360.0
+    bands.add_color_stop(F64(i) / 6.0, "hsl({hue} 95% 74%)")
+  }
+
+  bands
+}
+
+// A highlight is a smaller copy of the outline, which only shows where the light falls.
+fn draw_highlights(pen: Pen, shape: Outline) {
+  radius = radius_of(shape.puffs)
+  shrink = 0.9 - 4.0 / radius
+  pen.translate(shape.center.x, shape.center.y)
+  pen.scale(shrink, shrink)
+  pen.translate(-shape.center.x, -shape.center.y)
+  trace_loops(pen, shape.loops)
+  pen.line_width = 2.5 + radius * 0.03
+  for (toward, strength) in [(point(-0.66, -0.74), 0.85), (point(0.7, 0.7), 0.25)] {
+    pen.stroke_style =
+      glow(pen, shape.center + toward * radius, radius * 0.55, "0 0% 100%", strength)
+    pen.stroke()
+  }
+}

@@ -1,15 +1,85 @@
-import test_tabs { css, open_tab, wait }
+import test_tabs { TestColor, css, open_blank_tab, wait }
+import ./playing {
+  blow_from_right, click_canvas, color_at, is_lit, let_settle, open_game, point_at, text_of,
+}
 
 with test_tabs
 
 test "the doll and the thorn are drawn where the level puts them" {
-  tab = open_tab("/")
-  wait(100ms)
+  tab = open_game()
+  expect color_at(tab, 42.0, -4.0) == TestColor { r: 255, g: 93, b: 108, a: 255 }
+  expect color_at(tab, -14.0, 17.0) == TestColor { r: 255, g: 247, b: 234, a: 255 }
+}
 
-  // The first level's picture is 632 units wide.
-  scale = tab.bounding_box(css("canvas")).width / 632.0
-  thorn = tab.color_at(css("canvas"), (316.0 + 42.0) * scale, (316.0 - 4.0) * scale)
-  expect (thorn.r, thorn.g, thorn.b) == (255, 93, 108)
-  apron = tab.color_at(css("canvas"), (316.0 - 14.0) * scale, (316.0 + 17.0) * scale)
-  expect (apron.r, apron.g, apron.b) == (255, 247, 234)
+test "the wand follows the pointer round the rim" {
+  tab = open_game()
+  expect color_at(tab, -290.0, 0.0).a == 0
+  point_at(tab, 0.3, 0.5)
+  expect color_at(tab, -290.0, 0.0) == TestColor { r: 217, g: 87, b: 79, a: 255 }
+}
+
+// Rooms of 6 and 9 puffs have radii of 73 and 90, and their edges shimmer.
+test "a bubble from the thorn's side joins the doll's room, which is drawn larger" {
+  tab = open_game()
+  expect (text_of(tab, "#room-size"), text_of(tab, "#breath")) == ("6 of 10 puffs", "12 puffs")
+  expect is_lit(tab, -14.0, 45.0) and not is_lit(tab, -14.0, 75.0)
+  blow_from_right(tab, "3 puffs")
+  expect (text_of(tab, "#room-size"), text_of(tab, "#breath")) == ("9 of 10 puffs", "9 puffs")
+  expect is_lit(tab, -14.0, 75.0) and not is_lit(tab, -14.0, 95.0)
+}
+
+test "a bubble from another side sticks, and adds nothing to her room" {
+  tab = open_game()
+  tab.click("1 puff")
+  point_at(tab, 0.5, 0.1)
+  click_canvas(tab)
+  let_settle()
+  expect (text_of(tab, "#room-size"), text_of(tab, "#breath")) == ("6 of 10 puffs", "11 puffs")
+}
+
+test "letting go off the picture, or using the other button, blows nothing" {
+  tab = open_game()
+  point_at(tab, 0.9, 0.5)
+  tab.pointer_down()
+  tab.hover(css("h1"))
+  tab.pointer_up()
+  tab.right_click(css("canvas"))
+  expect text_of(tab, "#breath") == "12 puffs"
+}
+
+test "a finger blows when it lifts, but not if the touch is interrupted" {
+  tab = open_blank_tab()
+  tab.add_touch_screen()
+  tab.visit("/")
+  tab.finger_down(css("canvas"), 100.0, 100.0)
+  tab.cancel_touch()
+  tab.finger_down(css("canvas"), 100.0, 100.0)
+  tab.finger_down(css("canvas"), 200.0, 100.0, finger: 2)
+  expect text_of(tab, "#breath") == "12 puffs"
+  tab.finger_up(finger: 2)
+  tab.finger_up()
+  let_settle()
+  expect text_of(tab, "#breath") == "9 puffs"
+}
+
+test "a bubble that's blown while the walls are moving waits its turn" {
+  tab = open_game()
+  tab.click("1 puff")
+  point_at(tab, 0.9, 0.5)
+  click_canvas(tab)
+  tab.click("2 puffs")
+  point_at(tab, 0.9, 0.5)
+  click_canvas(tab)
+  expect text_of(tab, "#breath") == "11 puffs"
+  let_settle()
+  expect (text_of(tab, "#room-size"), text_of(tab, "#breath")) == ("9 of 10 puffs", "9 puffs")
+}
+
+test "the bubble shrinks to fit the breath that's left" {
+  tab = open_game()
+  blow_from_right(tab, "6 puffs")
+  blow_from_right(tab, "4 puffs")
+  expect tab.is_disabled("3 puffs") and tab.attribute("2 puffs", "aria-pressed") == "true"
+  tab.click("Blow")
+  expect text_of(tab, "#breath") == "0 puffs"
 }

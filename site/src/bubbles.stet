@@ -12,6 +12,15 @@ const hues = [190.0, 285.0, 155.0, 225.0, 320.0]
 
 pub fn hue_of(room: Room) -> F64 { hues[room % hues.size] }
 
+pub fn label_size(puffs: Int) -> F64 { 16.0 + radius_of(puffs) * 0.09 }
+
+// Fills a room with warm light, which comes from `source`.
+pub fn light_lamp(pen: Pen, shape: Outline, source: Point) {
+  trace_loops(pen, shape.loops)
+  pen.fill_style = glow(pen, source, radius_of(shape.puffs) * 2.6, "22 95% 55%", 0.5)
+  pen.fill()
+}
+
 pub fn draw_bubble(pen: Pen, shape: Outline, hue: F64, seconds: F64) {
   pen.save()
   trace_loops(pen, shape.loops)

@@ -1,5 +1,7 @@
 // Puts the whole picture together.
 import browser
+import ./aiming
+import ./wand { Move, Notch }
 import ./bubbles
 import ./doll { Mood }
 import ./foam { radius_of }
@@ -13,8 +15,11 @@ import ./survey
 // The room that's left round the frame, for the wand.
 const margin = 46.0
 
+// What there is to draw besides the game itself.
+pub data Scene { notch: Notch, loaded: Move?, seconds: F64 }
+
 // `pixels` is the width of the canvas, which is square.
-pub fn draw(pen: Pen, pixels: F64, game: Game, seconds: F64) {
+pub fn draw(pen: Pen, pixels: F64, game: Game, scene: Scene) {
   pen.reset()
   scale = pixels / 2.0 / (game.level.rim + margin)
   pen.set_transform(scale, 0, 0, scale, pixels / 2.0, pixels / 2.0)
@@ -24,17 +29,20 @@ pub fn draw(pen: Pen, pixels: F64, game: Game, seconds: F64) {
   scenery.draw_threads(pen, game.level.rim)
   for thorn in game.level.thorns { scenery.draw_briar(pen, game.level.rim, thorn) }
   scenery.draw_rim(pen, game.level.rim)
-  draw_rooms(pen, game, seconds)
+  draw_rooms(pen, game, scene.seconds)
+  if scene.loaded is some(move) { aiming.draw_loaded(pen, game, move, scene.seconds) }
+  aiming.draw_wand(pen, game.level.rim, scene.notch)
   for thorn in game.level.thorns { scenery.draw_thorn(pen, thorn, alarm(game, thorn)) }
-  doll.draw(pen, game.level.doll, mood(game), seconds)
+  doll.draw(pen, game.level.doll, mood(game), scene.seconds)
 }
 
 fn draw_rooms(pen: Pen, game: Game, seconds: F64) {
   dolls_room = game.dolls_room()
   for shape in outline.outlines(game.foam) {
     hue = if shape.room == dolls_room { bubbles.dolls_hue } else { bubbles.hue_of(shape.room) }
+    if shape.room == dolls_room { bubbles.light_lamp(pen, shape, game.level.doll) }
     bubbles.draw_bubble(pen, shape, hue, seconds)
-    size = 16.0 + radius_of(shape.puffs) * 0.09
+    size = bubbles.label_size(shape.puffs)
     write(pen, "{shape.puffs}", label_spot(game, shape, size), size, "hsl({hue} 90% 86%)")
   }
 }

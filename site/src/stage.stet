@@ -1,13 +1,44 @@
-// The canvas, and the loop that keeps it drawn.
+// The canvas: the loop that keeps it drawn, and aiming with a pointer.
 import browser
-import ./game { Game }
-import ./levels { levels }
-import ./picture
-
-var game = Game(levels[0])
+import ./geometry { point }
+import ./picture { Scene }
+import ./session
+import ./wand
 
 pub view Stage() {
-  <canvas role="img" aria-label="The frame" on.mount={await keep_drawn(element)}></canvas>
+  // The pointer that's down. Lifting it blows a bubble.
+  var pressing: Int? = none
+
+  fn follow(event: PointerEvent) {
+    if (@pressing else event.id) != event.id { return }
+    session.aim(wand.notch_toward(point(event.x - event.width / 2.0, event.y - event.height / 2.0)))
+  }
+
+  fn press(event: PointerEvent) {
+    if event.button != 0 { return }
+
+    // A second finger takes over, so a pointer whose end was never heard can't block the rest.
+    @pressing = event.id
+    follow(event)
+  }
+
+  fn lift(event: PointerEvent) {
+    if @pressing != event.id { return }
+    @pressing = none
+
+    // Letting go off the picture is how to change one's mind.
+    if 0.0 <= event.x <= event.width and 0.0 <= event.y <= event.height { session.blow() }
+  }
+
+  <canvas
+    role="img"
+    aria-label="The frame"
+    on.mount={await keep_drawn(element)}
+    on.pointerdown={press(event)}
+    on.pointermove={follow(event)}
+    on.pointerup={lift(event)}
+    on.pointercancel={@pressing = none}
+  ></canvas>
 }
 
 fn keep_drawn(canvas: HTMLCanvasElement) {
@@ -22,6 +53,7 @@ fn keep_drawn(canvas: HTMLCanvasElement) {
       canvas.height = pixels
     }
 
-    picture.draw(pen, F64(pixels), @game, now / 1000.0)
+    scene = Scene { notch: session.notch, loaded: session.loaded, seconds: now / 1000.0 }
+    picture.draw(pen, F64(pixels), session.game, scene)
   }
 }

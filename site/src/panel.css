@@ -1,0 +1,76 @@
+.request,
+.controls {
+  display: grid;
+  gap: 0.7rem;
+  align-content: start;
+}
+
+h2 {
+  font-size: clamp(1.5rem, 4.5vh, 2.3rem);
+  line-height: 1.1;
+}
+
+.advice {
+  font-family: var(--font-heading);
+  font-size: 1.1rem;
+  font-style: italic;
+  line-height: 1.35;
+}
+
+.room-size,
+.breath {
+  display: flex;
+  align-items: baseline;
+  justify-content: space-between;
+  color: var(--mist);
+}
+
+.room-size strong {
+  font: 600 1.9rem/1 var(--font-heading);
+  color: var(--gold);
+}
+
+.room-size small {
+  font-size: 1.1rem;
+  color: var(--cream);
+}
+
+.breath strong {
+  color: var(--cream);
+}
+
+.sizes {
+  display: grid;
+  grid-template-columns: repeat(6, 1fr);
+}
+
+.size {
+  display: grid;
+  grid-template-columns: 100%;
+  place-items: center;
+  aspect-ratio: 1;
+  padding: 0;
+  border-radius: 50%;
+}
+
+.size span {
+  display: grid;
+  place-items: center;
+  aspect-ratio: 1;
+  border: 1.5px solid rgb(190 220 255 / 0.6);
+  border-radius: 50%;
+  background: radial-gradient(circle at 30% 25%, rgb(255 255 255 / 0.3), transparent 30%);
+  box-shadow: inset 3px 3px 8px rgb(120 230 255 / 0.3), inset -3px -3px 8px rgb(255 140 230 / 0.3);
+  font: 600 1.1rem/1 var(--font-heading);
+}
+
+.size[aria-pressed="true"] span {
+  border-color: white;
+  background-color: #d6ecff;
+  box-shadow: 0 0 14px rgb(150 210 255 / 0.7);
+  color: #14203c;
+}
+
+.size:disabled {
+  opacity: 0.25;
+}

@@ -1,0 +1,44 @@
+// Steps and questions that the page tests share.
+import test_tabs { BrowserTab, TestColor, css, open_tab, wait }
+
+pub fn open_game() -> BrowserTab {
+  tab = open_tab("/")
+  tab.set_frame_rate(10)
+  tab
+}
+
+// Points at a spot that's given as a share of the canvas's width and height.
+pub fn point_at(tab: BrowserTab, across: F64, down: F64) {
+  width = tab.bounding_box(css("canvas")).width
+  tab.point_at(css("canvas"), across * width, down * width)
+}
+
+pub fn click_canvas(tab: BrowserTab) {
+  tab.pointer_down()
+  tab.pointer_up()
+}
+
+pub fn let_settle() { wait(3s) }
+
+// Blows a bubble from the right of the frame, and waits for the walls to stop.
+pub fn blow_from_right(tab: BrowserTab, size: Str) {
+  tab.click(size)
+  point_at(tab, 0.9, 0.5)
+  click_canvas(tab)
+  let_settle()
+}
+
+pub fn text_of(tab: BrowserTab, selector: Str) -> Text { tab.texts(css(selector)).join("|") }
+
+// The color at a point of the first level, whose picture is 632 units wide.
+pub fn color_at(tab: BrowserTab, x: F64, y: F64) -> TestColor {
+  wait(200ms)
+  scale = tab.bounding_box(css("canvas")).width / 632.0
+  tab.color_at(css("canvas"), (316.0 + x) * scale, (316.0 + y) * scale)
+}
+
+// Only the doll's room is lit with a warm light.
+pub fn is_lit(tab: BrowserTab, x: F64, y: F64) -> Bool {
+  color = color_at(tab, x, y)
+  color.r > color.b + 10
+}

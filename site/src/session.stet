@@ -1,0 +1,64 @@
+// The game that's being played, and all that the player can do to it.
+import ./air { BubbleSize }
+import ./game { Game }
+import ./levels { levels }
+import ./wand { Move, Notch }
+
+const ticks_a_second = 140.0
+
+// How much faster the walls settle when the player is waiting to blow again.
+const hurry = 4.0
+
+pub var game = Game(levels[0])
+pub var notch: Notch = 12
+var chosen_size: BubbleSize = 3
+
+// A bubble that was blown while the walls were still moving. It goes when they stop.
+var waiting: Move? = none
+
+pub live is_over = @game.phase is :won | :opened | :breathless
+
+// The chosen size, or else the largest that can still be blown.
+pub live size = BubbleSize.of(min(@chosen_size, min(@game.level.largest, @game.breath_left())))
+
+// The bubble that's on the wand.
+pub live loaded = if @is_over or @waiting is not none {
+  none
+} else {
+  @size.map(puffs => Move { notch: @notch, puffs })
+}
+
+pub fn aim(toward: Notch) { @notch = toward }
+
+pub fn choose_size(puffs: BubbleSize) { @chosen_size = puffs }
+
+pub fn blow() {
+  move = @loaded else return
+  if @game.phase == :settling { @waiting = move } else { launch(move) }
+}
+
+fn launch(move: Move) { _ = @game.blow(move) }
+
+// Ticks are all the same length, so a move turns out the same on any screen.
+task settle {
+  run while @game.phase == :settling
+
+  var last_frame = await Window.next_frame(), ticks_due = 0.0
+  loop {
+    now = await Window.next_frame()
+
+    // A hidden tab gets no frames, so a long gap counts as a short one.
+    seconds = min(now - last_frame, 100.0) / 1000.0
+    last_frame = now
+    ticks_due += seconds * ticks_a_second * (if @waiting is none { 1.0 } else { hurry })
+    while ticks_due >= 1.0 and @game.phase == :settling {
+      ticks_due -= 1.0
+      tick()
+    }
+  }
+}
+
+fn tick() {
+  _ = @game.tick()
+  if @game.phase != :settling and @waiting.take() is some(move) { launch(move) }
+}

@@ -1,0 +1,53 @@
+import ./foam { thorn_reach }
+import ./game { Game }
+import ./survey
+
+const puzzles = levels.filter(level => level.target is not none)
+
+expect puzzles.size == 12 and levels.size == 13
+
+// Progress is saved by name.
+expect Set.of(levels.map(level => level.name)).size == levels.size
+
+test "each puzzle is won by its solution's last move" {
+  level = puzzles[each(0..puzzles.size)]
+  var game = Game(level)
+  for move in level.solution { expect game.play(move) }
+  expect (level.name, game.phase) == (level.name, :won)
+}
+
+test "each level begins with its seeds whole, no wall on a thorn, and nothing won" {
+  level = levels[each(0..levels.size)]
+  game = Game(level)
+  expect game.foam.air.puffs == [0] + level.seeds.map(seed => seed.puffs)
+  expect level.thorns.all(thorn => survey.clearance(game.foam, thorn) > thorn_reach + 1.0)
+  expect level.target is none or game.puffs_round_doll() != level.target
+}
+
+fn named(name: Str) -> Game {
+  Game(levels.first_where(level => level.name == name) else panic("no level is called {name}"))
+}
+
+test "in the pantry, a small bubble that's kept for last doesn't reach" {
+  var game = named("The Pantry")
+  for puffs in [6, 6, 1] { expect game.play(Move { notch: 63, puffs }) }
+  expect game.puffs_round_doll() == 18
+}
+
+test "in the nursery, one bubble alone doesn't reach" {
+  var game = named("The Nursery")
+  expect game.play(Move { notch: each(18..27), puffs: 3 })
+  expect game.puffs_round_doll() == 14
+}
+
+test "in the scullery, a bubble that's blown straight at the inner thorn is lost" {
+  var game = named("The Scullery")
+  expect game.play(Move { notch: 36, puffs: 2 })
+  expect game.foam.air.puffs == [2, 10, 0]
+}
+
+test "in the greenhouse, blowing straight at the inner thorn opens her room" {
+  var game = named("The Greenhouse")
+  for puffs in [4, 6] { _ = game.play(Move { notch: 18, puffs }) }
+  expect game.phase == :opened
+}

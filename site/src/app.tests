@@ -81,5 +81,62 @@ test "the bubble shrinks to fit the breath that's left" {
   blow_from_right(tab, "4 puffs")
   expect tab.is_disabled("3 puffs") and tab.attribute("2 puffs", "aria-pressed") == "true"
   tab.click("Blow")
-  expect text_of(tab, "#breath") == "0 puffs"
+  expect text_of(tab, "#breath") == "0 puffs" and tab.is_disabled("Blow")
+  let_settle()
+  expect text_of(tab, "h3") == "Out of breath"
+  tab.click("Undo")
+  expect text_of(tab, "#breath") == "2 puffs"
+}
+
+test "the gauge and the status follow her room, past the size that she asked for" {
+  tab = open_game()
+  expect (tab.count(css(".gauge i")), tab.count(css(".gauge .full"))) == (10, 6)
+  blow_from_right(tab, "2 puffs")
+  expect (tab.count(css(".gauge .full")), text_of(tab, "[role=status]"))
+    == (8, "Her room needs 2 puffs more.")
+  blow_from_right(tab, "5 puffs")
+  expect (text_of(tab, "#room-size"), text_of(tab, "[role=status]"))
+    == ("13 of 10 puffs", "That’s 3 puffs too many.")
+}
+
+test "a room of the right size wins, and no more can be blown at it" {
+  tab = open_game()
+  blow_from_right(tab, "4 puffs")
+  expect text_of(tab, "h3") == "She’s moved in!"
+  click_canvas(tab)
+  let_settle()
+  expect text_of(tab, "#room-size") == "10 of 10 puffs"
+  tab.click("Play again")
+  expect (text_of(tab, "#room-size"), text_of(tab, "#breath")) == ("6 of 10 puffs", "12 puffs")
+}
+
+test "a bubble that's waiting isn't blown if the one before it wins" {
+  tab = open_game()
+  tab.click("4 puffs")
+  tab.double_click("Blow")
+  let_settle()
+  expect (text_of(tab, "h3"), text_of(tab, "#room-size")) == ("She’s moved in!", "10 of 10 puffs")
+}
+
+test "Undo takes back one bubble at a time, even one that's waiting or in flight" {
+  tab = open_game()
+  expect tab.is_disabled("Undo")
+  blow_from_right(tab, "2 puffs")
+  tab.double_click("Blow")
+  tab.click("Undo")
+  expect text_of(tab, "#breath") == "8 puffs"
+  tab.click("Undo")
+  let_settle()
+  expect (text_of(tab, "#room-size"), text_of(tab, "#breath")) == ("8 of 10 puffs", "10 puffs")
+  tab.click("Undo")
+  expect text_of(tab, "#room-size") == "6 of 10 puffs" and tab.is_disabled("Undo")
+}
+
+test "starting over drops the bubbles that are waiting or in flight" {
+  tab = open_game()
+  tab.double_click("Blow")
+  tab.click("Start over")
+  expect tab.is_disabled("Undo")
+  blow_from_right(tab, "1 puff")
+  expect (text_of(tab, "#room-size"), text_of(tab, "#breath")) == ("7 of 10 puffs", "11 puffs")
 }

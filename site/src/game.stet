@@ -127,6 +127,12 @@ pub fn Game.play(edit self, move: Move) -> Bool {
 // The room that the doll's middle is in.
 pub fn Game.dolls_room(self) -> Room { survey.room_at(@foam, @level.doll) }
 
+// The size of that room, or 0 if she's outside.
+pub fn Game.dolls_air(self) -> Int {
+  room = @dolls_room()
+  if room == outside { 0 } else { @foam.air.held_by(room) }
+}
+
 pub fn Game.puffs_round_doll(self) -> Int? { puffs_round_doll(@foam, @level) }
 
 // The size of the room that encloses the doll. It's none if she's outside, or a wall crosses her.

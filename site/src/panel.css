@@ -6,8 +6,7 @@
 }
 
 h2 {
-  font-size: clamp(1.5rem, 4.5vh, 2.3rem);
-  line-height: 1.1;
+  font: 600 clamp(1.5rem, 4.5vh, 2.3rem) / 1.1 var(--font-heading);
 }
 
 .advice {
@@ -33,6 +32,36 @@ h2 {
 .room-size small {
   font-size: 1.1rem;
   color: var(--cream);
+}
+
+.room-size.danger strong {
+  color: var(--rose);
+}
+
+/* One pip stands for each puff that she asks for. */
+.gauge {
+  display: flex;
+  gap: 2px;
+  height: 0.5rem;
+}
+
+.gauge i {
+  flex: 1;
+  border-radius: 4px;
+  background: var(--line);
+  transition: background 0.3s;
+}
+
+.gauge .full {
+  background: var(--gold);
+}
+
+.gauge.danger .full {
+  background: var(--rose);
+}
+
+[role="status"] {
+  color: var(--mist);
 }
 
 .breath strong {
@@ -73,4 +102,38 @@ h2 {
 
 .size:disabled {
   opacity: 0.25;
+}
+
+#blow {
+  min-height: 2.75rem;
+  font-size: 1rem;
+  font-weight: 600;
+}
+
+.buttons {
+  display: flex;
+  gap: 0.5rem;
+}
+
+.buttons button {
+  flex: auto;
+  min-height: 2.5rem;
+}
+
+.ending {
+  display: grid;
+  gap: 0.7rem;
+  padding: 1.1rem;
+  border: 1px solid var(--gold);
+  border-radius: 1rem;
+  background: var(--glass);
+  text-align: center;
+}
+
+.ending.lost {
+  border-color: var(--rose);
+}
+
+h3 {
+  font: 600 1.4rem/1.2 var(--font-heading);
 }

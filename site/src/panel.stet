@@ -1,44 +1,104 @@
-// What's shown beside the frame: the doll's request, and the controls.
+// What's shown beside the frame: the doll's request, the controls, and how the game ended.
+import icons { Icon }
 import ./air { BubbleSize, largest_bubble }
 import ./session
+import ./words { count_bubbles, count_puffs, situation }
 
 pub view Request() {
   live level = session.game.level
-  live puffs = session.game.puffs_round_doll() else 0
+  live puffs = session.game.dolls_air()
 
   <section class="request">
     <h2>{@level.name}</h2>
-    <p class="advice">{@level.advice}</p>
-    <p class="room-size">
+    <p class="advice">"“{@level.advice}”"</p>
+    <p class="room-size" class.danger={@puffs > (@level.target else @puffs)}>
       <span>"Her room"</span>
       <strong id="room-size">
-        {@puffs} if @level.target is some(target) { <small>" of {target} puffs"</small> }
+        {@puffs}
+        <small>
+          if @level.target is some(target) {
+            " of {target} puffs"
+          } else if @puffs == 1 {
+            " puff"
+          } else {
+            " puffs"
+          }
+        </small>
       </strong>
     </p>
+    if @level.target is some(target) {
+      <div class="gauge" class.danger={@puffs > target} aria-hidden="true">
+        for pip in 0..target { <i class.full={pip < @puffs}></i> }
+      </div>
+    }
+    <p role="status">{situation(session.game)}</p>
   </section>
 }
 
 pub view Controls() {
   <section class="controls">
-    <p class="breath">
-      <span>"Breath left"</span>
-      <strong id="breath">{session.game.breath_left().with_noun("puff", "puffs")}</strong>
-    </p>
-    <div class="sizes" role="group" aria-label="Size of the next bubble">
-      for puffs in 1..=largest_bubble { <SizeButton puffs={puffs}/> }
-    </div>
-    <button id="blow" class="primary" on.click={session.blow()}>"Blow"</button>
+    match session.game.phase {
+      :aiming | :settling => <Blowing/>
+      :won => <Victory/>
+      :opened => <Defeat
+        title="Her room is open to the night"
+        detail="An outer wall touched a thorn, and the air got out."
+      />
+      :breathless => <Defeat title="Out of breath" detail="There isn’t a puff left to blow."/>
+    }
   </section>
+}
+
+view Blowing() {
+  <p class="breath">
+    <span>"Breath left"</span>
+    <strong id="breath">{count_puffs(session.game.breath_left())}</strong>
+  </p>
+  <div class="sizes" role="group" aria-label="Size of the next bubble">
+    for puffs in 1..=largest_bubble { <SizeButton puffs={puffs}/> }
+  </div>
+  <button id="blow" class="primary" disabled={session.size is none} on.click={session.blow()}>
+    <Icon name={icons.wind}/>"Blow"
+  </button>
+  <div class="buttons">
+    <button class="ghost" disabled={not session.can_undo} on.click={session.take_back()}>
+      <Icon name={icons.undo_2}/>"Undo"
+    </button>
+    <button class="ghost" disabled={not session.can_undo} on.click={session.start_over()}>
+      <Icon name={icons.rotate_ccw}/>"Start over"
+    </button>
+  </div>
 }
 
 view SizeButton(puffs: BubbleSize) {
   <button
     class="plain size"
-    aria-label={puffs.with_noun("puff", "puffs")}
+    aria-label={count_puffs(puffs)}
     aria-pressed={session.size == puffs}
     disabled={not session.game.can_blow(puffs)}
     on.click={session.choose_size(puffs)}
   >
     <span style.width="{50 + puffs * 8}%">{puffs}</span>
   </button>
+}
+
+view Victory() {
+  <div class="ending" role="alert">
+    <h3>"She’s moved in!"</h3>
+    <p>"You built it with {count_bubbles(session.game.moves.size)}."</p>
+    <div class="buttons">
+      <button on.click={session.start_over()}>"Play again"</button>
+    </div>
+  </div>
+}
+
+view Defeat(title: Str, detail: Str) {
+  <div class="ending lost" role="alert">
+    <h3>{title}</h3>
+    <p>{detail}</p>
+    <div class="buttons">
+      <button class="primary" autofocus on.click={session.take_back()}>"Undo"</button>
+      <button on.click={session.start_over()}>"Start over"</button>
+    </div>
+  </div>
 }

@@ -1,4 +1,5 @@
 // The game that's being played, and all that the player can do to it.
+import extra/undo
 import ./air { BubbleSize }
 import ./game { Game }
 import ./levels { levels }
@@ -10,12 +11,16 @@ const ticks_a_second = 140.0
 const hurry = 4.0
 
 pub var game = Game(levels[0])
+
+// The game as it was before each move.
+var history = undo.History<Game>.new(max_steps: 200)
 pub var notch: Notch = 12
 var chosen_size: BubbleSize = 3
 
 // A bubble that was blown while the walls were still moving. It goes when they stop.
 var waiting: Move? = none
 
+pub live can_undo = @history.can_undo()
 pub live is_over = @game.phase is :won | :opened | :breathless
 
 // The chosen size, or else the largest that can still be blown.
@@ -37,7 +42,21 @@ pub fn blow() {
   if @game.phase == :settling { @waiting = move } else { launch(move) }
 }
 
-fn launch(move: Move) { _ = @game.blow(move) }
+fn launch(move: Move) {
+  before = copy @game
+  if @game.blow(move) { @history.record(before) }
+}
+
+// Takes back the latest bubble, which may not have left the wand yet.
+pub fn take_back() {
+  if @waiting.take() is none { @history.undo(edit @game) }
+}
+
+pub fn start_over() {
+  @game = Game(@game.level)
+  @history.clear()
+  @waiting = none
+}
 
 // Ticks are all the same length, so a move turns out the same on any screen.
 task settle {

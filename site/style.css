@@ -78,3 +78,13 @@ canvas {
   .request { grid-area: 3 / 2; margin-bottom: 1rem }
   .controls { grid-area: 4 / 2 }
 }
+
+dialog {
+  border: 1px solid var(--line);
+  background: #161b36;
+  color: var(--cream);
+}
+
+dialog h2 {
+  font: 600 1.6rem/1.2 var(--font-heading);
+}

@@ -134,6 +134,11 @@ h2 {
   border-color: var(--rose);
 }
 
+.prize {
+  font-size: 1.8rem;
+  line-height: 1;
+}
+
 h3 {
   font: 600 1.4rem/1.2 var(--font-heading);
 }

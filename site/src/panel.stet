@@ -1,6 +1,9 @@
 // What's shown beside the frame: the doll's request, the controls, and how the game ended.
 import icons { Icon }
 import ./air { BubbleSize, largest_bubble }
+import ./house { Stars }
+import ./levels { levels }
+import ./progress { most_stars, stars_for }
 import ./session
 import ./words { count_bubbles, count_puffs, situation }
 
@@ -83,10 +86,21 @@ view SizeButton(puffs: BubbleSize) {
 }
 
 view Victory() {
+  live level = session.game.level
+  live stars = stars_for(@level, session.game.moves.size)
+  live is_last = levels.get(session.level_number)?.target is none
+
   <div class="ending" role="alert">
     <h3>"She’s moved in!"</h3>
-    <p>"You built it with {count_bubbles(session.game.moves.size)}."</p>
+    <div class="prize"><Stars count={@stars}/></div>
+    <p>
+      "You built it with {count_bubbles(session.game.moves.size)}."
+      if @stars < most_stars { " It can be done with {@level.solution.size}." }
+    </p>
     <div class="buttons">
+      <button class="primary" autofocus on.click={session.open_next()}>
+        if @is_last { "On to free play" } else { "Next room" }
+      </button>
       <button on.click={session.start_over()}>"Play again"</button>
     </div>
   </div>

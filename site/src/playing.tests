@@ -28,6 +28,11 @@ pub fn blow_from_right(tab: BrowserTab, size: Str) {
   let_settle()
 }
 
+pub fn choose_level(tab: BrowserTab, name: Str) {
+  tab.click("Choose a room")
+  tab.click(css(".room strong", text: name))
+}
+
 pub fn text_of(tab: BrowserTab, selector: Str) -> Text { tab.texts(css(selector)).join("|") }
 
 // The color at a point of the first level, whose picture is 632 units wide.

@@ -1,5 +1,8 @@
 // The game that's being played, and all that the player can do to it.
+import storage
 import extra/undo
+import ./level { Level }
+import ./progress { Progress }
 import ./air { BubbleSize }
 import ./game { Game }
 import ./levels { levels }
@@ -10,7 +13,10 @@ const ticks_a_second = 140.0
 // How much faster the walls settle when the player is waiting to blow again.
 const hurry = 4.0
 
-pub var game = Game(levels[0])
+live saved = storage.slot("progress", Progress {})
+pub live progress = @saved.value
+
+pub var game = Game(levels.first_where(level => level.name == @saved.value.latest) else levels[0])
 
 // The game as it was before each move.
 var history = undo.History<Game>.new(max_steps: 200)
@@ -21,6 +27,7 @@ var chosen_size: BubbleSize = 3
 var waiting: Move? = none
 
 pub live can_undo = @history.can_undo()
+pub live level_number = 1 + (levels.find_where(level => level.name == @game.level.name) else 0)
 pub live is_over = @game.phase is :won | :opened | :breathless
 
 // The chosen size, or else the largest that can still be blown.
@@ -52,8 +59,17 @@ pub fn take_back() {
   if @waiting.take() is none { @history.undo(edit @game) }
 }
 
-pub fn start_over() {
-  @game = Game(@game.level)
+pub fn open(level: Level) {
+  begin(Game(level))
+  @saved.change(it => it.latest = copy level.name)
+}
+
+pub fn open_next() { open(levels[@level_number % levels.size]) }
+
+pub fn start_over() { begin(Game(@game.level)) }
+
+fn begin(take fresh: Game) {
+  @game = fresh
   @history.clear()
   @waiting = none
 }
@@ -79,5 +95,8 @@ task settle {
 
 fn tick() {
   _ = @game.tick()
+  if @game.phase == :won { record_win(@game.level.name, @game.moves.size) }
   if @game.phase != :settling and @waiting.take() is some(move) { launch(move) }
 }
+
+fn record_win(name: Text, bubbles: Int) { @saved.change(it => it.record_win(name, bubbles)) }

@@ -1,0 +1,58 @@
+import test_tabs { css, role }
+import ./playing { blow_from_right, choose_level, open_game, text_of }
+
+with test_tabs
+
+test "a win earns stars by its number of bubbles, and the best is kept after a reload" {
+  tab = open_game()
+  blow_from_right(tab, "4 puffs")
+  expect tab.is_visible(role(:img, "3 of 3 stars"))
+    and text_of(tab, ".ending p") == "You built it with 1 bubble."
+  tab.click("Play again")
+  blow_from_right(tab, "1 puff")
+  blow_from_right(tab, "3 puffs")
+  expect tab.is_visible(role(:img, "2 of 3 stars"))
+  expect text_of(tab, ".ending p") == "You built it with 2 bubbles. It can be done with 1."
+  tab.click("Next room")
+  expect (text_of(tab, "h2"), text_of(tab, "#room-size")) == ("The Pantry", "6 of 19 puffs")
+  expect tab.is_disabled("Undo")
+
+  tab.reload()
+  expect text_of(tab, "h2") == "The Pantry"
+  tab.click("Choose a room")
+  expect tab.is_visible("1 of 12 rooms built") and text_of(tab, ".built strong") == "The Cupboard"
+  expect tab.attribute(css(".built .stars"), "aria-label") == "3 of 3 stars"
+}
+
+test "choosing the level that's under way keeps its game, and choosing another starts afresh" {
+  tab = open_game()
+  blow_from_right(tab, "2 puffs")
+  choose_level(tab, "The Cupboard")
+  expect text_of(tab, "#room-size") == "8 of 10 puffs"
+  tab.click("6 puffs")
+  tab.double_click("Blow")
+  choose_level(tab, "The Nursery")
+  playing.let_settle()
+  expect (text_of(tab, "#room-size"), text_of(tab, "#breath")) == ("14 of 22 puffs", "14 puffs")
+  expect tab.is_disabled("4 puffs") and tab.attribute("3 puffs", "aria-pressed") == "true"
+}
+
+test "opening her room loses, earns nothing, and can be undone" {
+  tab = open_game()
+  choose_level(tab, "The Greenhouse")
+  blow_from_right(tab, "4 puffs")
+  blow_from_right(tab, "6 puffs")
+  expect (text_of(tab, "h3"), text_of(tab, "#room-size"))
+    == ("Her room is open to the night", "0 of 20 puffs")
+  tab.click("Undo")
+  expect text_of(tab, "#breath") == "14 puffs"
+  tab.click("Choose a room")
+  expect tab.is_visible("0 of 12 rooms built")
+}
+
+test "saved progress that makes no sense is ignored" {
+  tab = open_game()
+  tab.store(:local, "progress", each("nonsense", `{"latest": "The Dungeon"}`))
+  tab.reload()
+  expect text_of(tab, "h2") == "The Cupboard"
+}

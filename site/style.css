@@ -85,6 +85,12 @@ dialog {
   color: var(--cream);
 }
 
+dialog > header {
+  display: flex;
+  justify-content: space-between;
+  align-items: start;
+}
+
 dialog h2 {
   font: 600 1.6rem/1.2 var(--font-heading);
 }

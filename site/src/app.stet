@@ -1,30 +1,34 @@
-import icons { Icon }
-import widgets/tooltips
+// The page: a heading, the frame, and the panel beside it.
+import ./help { Help }
 import ./house { House }
+import ./keys
 import ./panel { Controls, Request }
 import ./stage { Stage }
+import icons { Icon }
+import widgets/tooltips
 
-type Overlay = house
+type Overlay = house | help
 
 var overlay: Overlay? = none
 
 view Page() {
-  <main class="dark game">
+  <main class="dark game" on.keydown={keys.press(event)}>
     <header>
       <h1>"A Room Made of Bubbles"</h1>
-      <button
-        class="ghost icon"
-        aria-label="Choose a room"
-        data-tip="Choose a room"
-        on.click={@overlay = :house}
-      >
-        <Icon name={icons.house}/>
-      </button>
+      <IconButton label="Choose a room" icon={icons.house} on.press={@overlay = :house}/>
+      <IconButton label="How to play" icon={icons.circle_question_mark} on.press={@overlay = :help}/>
     </header>
     <Request/>
     <div class="stage"><Stage/></div>
     <Controls/>
     if @overlay == :house { <House on.close={@overlay = none}/> }
+    if @overlay == :help { <Help on.close={@overlay = none}/> }
     <tooltips.Tooltips/>
   </main>
+}
+
+view IconButton(label: Str, icon: icons.Drawing, on.press) {
+  <button class="ghost icon" aria-label={label} data-tip={label} on.click={on.press()}>
+    <Icon name={icon}/>
+  </button>
 }

@@ -2,12 +2,6 @@
   width: min(40rem, 100vw - 1.5rem);
 }
 
-header {
-  display: flex;
-  justify-content: space-between;
-  align-items: start;
-}
-
 header p {
   color: var(--mist);
 }

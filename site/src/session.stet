@@ -42,7 +42,14 @@ pub live loaded = if @is_over or @waiting is not none {
 
 pub fn aim(toward: Notch) { @notch = toward }
 
+pub fn turn(steps: Int) { @notch = wand.turned(@notch, steps) }
+
 pub fn choose_size(puffs: BubbleSize) { @chosen_size = puffs }
+
+pub fn resize(change: Int) {
+  current = @size else return
+  @chosen_size = BubbleSize.of(current + change) else current
+}
 
 pub fn blow() {
   move = @loaded else return

@@ -1,0 +1,49 @@
+// Playing with the keyboard.
+import widgets/shortcuts { Command }
+import ./air { BubbleSize }
+import ./session
+
+pub type Action = turn(Int) | resize(Int) | blow | undo | start_over
+
+pub const commands: List<Command<Action>> = [
+  Command { id: :turn(-1), label: "Move the wand counterclockwise", keys: "left" },
+  Command { id: :turn(1), label: "Move the wand clockwise", keys: "right" },
+  Command { id: :resize(1), label: "A larger bubble", keys: "up" },
+  Command { id: :resize(-1), label: "A smaller bubble", keys: "down" },
+  Command { id: :blow, label: "Blow", keys: "space" },
+  Command { id: :undo, label: "Undo", keys: "z" },
+  Command { id: :start_over, label: "Start over", keys: "r" },
+]
+
+var listener = shortcuts.Listener()
+
+pub fn press(event: KeyEvent) {
+  // Space belongs to the button that has the focus, if one has.
+  if event.key == " " and not event.target_is_self { return }
+  if event.key.to_int() is some(digit) and not (event.ctrl or event.meta or event.alt) {
+    if BubbleSize.of(digit) is some(puffs) { session.choose_size(puffs) }
+    return ready_to_blow()
+  }
+
+  action = @listener.press(event, commands) else return
+
+  // A key that's held down keeps moving the wand, but doesn't spend all the breath.
+  if event.repeat and action is not :turn(_) { return }
+  run(action)
+
+  // If the button took the focus while Space was down, letting go would blow a second bubble.
+  if action != :blow { ready_to_blow() }
+}
+
+fn run(action: Action) {
+  match action {
+    :turn(steps) => session.turn(steps)
+    :resize(change) => session.resize(change)
+    :blow => session.blow()
+    :undo => session.take_back()
+    :start_over => session.start_over()
+  }
+}
+
+// After any key of the game's, Space should blow, and not press whatever was clicked last.
+pub fn ready_to_blow() { Window.focus("blow") }

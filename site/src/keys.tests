@@ -1,0 +1,55 @@
+import test_tabs { TestColor }
+import ./playing { blow_from_right, color_at, let_settle, open_game, text_of }
+
+with test_tabs
+
+const straw_red = TestColor { r: 217, g: 87, b: 79, a: 255 }
+
+// The wand begins at two o'clock, which is six notches before three o'clock.
+test "a level can be won with the keys alone" {
+  tab = open_game()
+  for key in ["right", "right", "right", "right", "right", "right", "right", "left"] {
+    tab.press(key)
+  }
+
+  expect color_at(tab, 290.0, 0.0) == straw_red
+  for key in ["6", "up", "down", "down", "9", "space"] { tab.press(key) }
+  let_settle()
+  expect text_of(tab, "h3") == "She’s moved in!"
+  tab.press("space")
+  expect text_of(tab, "h2") == "The Pantry"
+}
+
+test "Space blows once however long it's held, and Z and R take bubbles back" {
+  tab = open_game()
+  tab.key_down("space")
+  for _ in 0..3 { tab.key_repeat("space") }
+  tab.key_up("space")
+  let_settle()
+  expect text_of(tab, "#breath") == "9 puffs"
+  tab.press("space")
+  tab.press("z")
+  expect text_of(tab, "#breath") == "9 puffs"
+  tab.press("r")
+  expect text_of(tab, "#breath") == "12 puffs"
+}
+
+test "after a click on Undo and an arrow key, Space blows" {
+  tab = open_game()
+  blow_from_right(tab, "1 puff")
+  blow_from_right(tab, "2 puffs")
+  tab.click("Undo")
+  tab.press("right")
+  tab.press("space")
+  expect text_of(tab, "#breath") == "9 puffs"
+}
+
+test "the keys don't play while the help is open" {
+  tab = open_game()
+  blow_from_right(tab, "1 puff")
+  tab.click("How to play")
+  expect tab.is_visible("Move the wand clockwise")
+  tab.press("r")
+  tab.press("escape")
+  expect not tab.is_visible("Move the wand clockwise") and text_of(tab, "#breath") == "11 puffs"
+}

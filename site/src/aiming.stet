@@ -3,7 +3,7 @@ import browser
 import math { tau }
 import ./bubbles
 import ./drawing {
-  Pen, fill_circle, fill_oval, fill_shape, stroke, stroke_shape, trace_circle, trace_lines, write,
+  Pen, fill_circle, fill_glow, fill_oval, fill_shape, stroke, stroke_shape, trace_circle, trace_lines, write,
 }
 import ./foam { radius_of }
 import ./game { Game }
@@ -19,6 +19,16 @@ pub fn draw_wand(pen: Pen, rim: F64, notch: Notch) {
   stroke_shape(pen, "M18 0 H40", 10.0, "#d9574f")
   stroke_shape(pen, "M24 -4 L27 4 M33 -4 L36 4", 2.5, "#f4ead8")
   fill_oval(pen, point(-10.0, 0.0), point(3.5, 13.5), "#e9c87d")
+  pen.restore()
+}
+
+// Points out the notch that a hint names.
+pub fn draw_mark(pen: Pen, rim: F64, notch: Notch) {
+  pen.save()
+  pen.rotate(wand.angle_of(notch))
+  pen.translate(rim, 0)
+  fill_glow(pen, point(14.0, 0.0), 32.0, "44 100% 70%", 0.7)
+  fill_shape(pen, "M12 0 L40 -16 L35 0 L40 16 Z", "#ffd873")
   pen.restore()
 }
 

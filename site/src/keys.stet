@@ -3,7 +3,7 @@ import widgets/shortcuts { Command }
 import ./air { BubbleSize }
 import ./session
 
-pub type Action = turn(Int) | resize(Int) | blow | undo | start_over
+pub type Action = turn(Int) | resize(Int) | blow | undo | start_over | hint
 
 pub const commands: List<Command<Action>> = [
   Command { id: :turn(-1), label: "Move the wand counterclockwise", keys: "left" },
@@ -13,6 +13,7 @@ pub const commands: List<Command<Action>> = [
   Command { id: :blow, label: "Blow", keys: "space" },
   Command { id: :undo, label: "Undo", keys: "z" },
   Command { id: :start_over, label: "Start over", keys: "r" },
+  Command { id: :hint, label: "Hint", keys: "h" },
 ]
 
 var listener = shortcuts.Listener()
@@ -41,6 +42,7 @@ fn run(action: Action) {
     :resize(change) => session.resize(change)
     :blow => session.blow()
     :undo => session.take_back()
+    :hint => session.ask_for_hint()
     :start_over => session.start_over()
   }
 }

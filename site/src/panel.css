@@ -64,6 +64,10 @@ h2 {
   color: var(--mist);
 }
 
+[role="status"].hint {
+  color: var(--gold);
+}
+
 .breath strong {
   color: var(--cream);
 }

@@ -4,6 +4,7 @@ import ./air { BubbleSize, largest_bubble }
 import ./house { Stars }
 import ./levels { levels }
 import ./progress { most_stars, stars_for }
+import ./keys
 import ./session
 import ./words { count_bubbles, count_puffs, situation }
 
@@ -34,7 +35,9 @@ pub view Request() {
         for pip in 0..target { <i class.full={pip < @puffs}></i> }
       </div>
     }
-    <p role="status">{situation(session.game)}</p>
+    <p role="status" class.hint={session.hint is not none}>
+      if session.hint is some(hint) { {words.advice(hint)} } else { {situation(session.game)} }
+    </p>
   </section>
 }
 
@@ -69,6 +72,12 @@ view Blowing() {
     </button>
     <button class="ghost" disabled={not session.can_undo} on.click={session.start_over()}>
       <Icon name={icons.rotate_ccw}/>"Start over"
+    </button>
+    <button class="ghost" disabled={not session.can_hint} on.click={
+      session.ask_for_hint()
+      keys.ready_to_blow()
+    }>
+      <Icon name={icons.lightbulb}/>"Hint"
     </button>
   </div>
 }

@@ -7,6 +7,7 @@ import ./doll { Mood }
 import ./foam { radius_of }
 import ./game { Game, doll_radius }
 import ./geometry { Point }
+import ./hints { Hint }
 import ./outline { Outline, clear_of }
 import ./drawing { Pen, write }
 import ./scenery
@@ -16,7 +17,7 @@ import ./survey
 const margin = 46.0
 
 // What there is to draw besides the game itself.
-pub data Scene { notch: Notch, loaded: Move?, seconds: F64 }
+pub data Scene { notch: Notch, loaded: Move?, hint: Hint?, seconds: F64 }
 
 // `pixels` is the width of the canvas, which is square.
 pub fn draw(pen: Pen, pixels: F64, game: Game, scene: Scene) {
@@ -31,6 +32,7 @@ pub fn draw(pen: Pen, pixels: F64, game: Game, scene: Scene) {
   scenery.draw_rim(pen, game.level.rim)
   draw_rooms(pen, game, scene.seconds)
   if scene.loaded is some(move) { aiming.draw_loaded(pen, game, move, scene.seconds) }
+  if scene.hint is some(:blow(move)) { aiming.draw_mark(pen, game.level.rim, move.notch) }
   aiming.draw_wand(pen, game.level.rim, scene.notch)
   for thorn in game.level.thorns { scenery.draw_thorn(pen, thorn, alarm(game, thorn)) }
   doll.draw(pen, game.level.doll, mood(game), scene.seconds)

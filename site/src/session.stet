@@ -1,6 +1,7 @@
 // The game that's being played, and all that the player can do to it.
 import storage
 import extra/undo
+import ./hints { Hint }
 import ./level { Level }
 import ./progress { Progress }
 import ./air { BubbleSize }
@@ -25,7 +26,10 @@ var chosen_size: BubbleSize = 3
 
 // A bubble that was blown while the walls were still moving. It goes when they stop.
 var waiting: Move? = none
+// A hint lasts until the next move is made or taken back.
+pub var hint: Hint? = none
 
+pub live can_hint = @game.phase == :aiming and not @game.level.solution.is_empty()
 pub live can_undo = @history.can_undo()
 pub live level_number = 1 + (levels.find_where(level => level.name == @game.level.name) else 0)
 pub live is_over = @game.phase is :won | :opened | :breathless
@@ -40,7 +44,7 @@ pub live loaded = if @is_over or @waiting is not none {
   @size.map(puffs => Move { notch: @notch, puffs })
 }
 
-pub fn aim(toward: Notch) { @notch = toward }
+pub fn aim(toward: Notch) { @notch = hints.snapped(toward, @hint) }
 
 pub fn turn(steps: Int) { @notch = wand.turned(@notch, steps) }
 
@@ -57,13 +61,24 @@ pub fn blow() {
 }
 
 fn launch(move: Move) {
+  @hint = none
   before = copy @game
   if @game.blow(move) { @history.record(before) }
 }
 
 // Takes back the latest bubble, which may not have left the wand yet.
 pub fn take_back() {
+  @hint = none
   if @waiting.take() is none { @history.undo(edit @game) }
+}
+
+pub fn ask_for_hint() {
+  if not @can_hint { return }
+  @hint = hints.hint_for(@game.level.solution, @game.moves)
+  if @hint is some(:blow(move)) {
+    @notch = move.notch
+    @chosen_size = move.puffs
+  }
 }
 
 pub fn open(level: Level) {
@@ -77,6 +92,7 @@ pub fn start_over() { begin(Game(@game.level)) }
 
 fn begin(take fresh: Game) {
   @game = fresh
+  @hint = none
   @history.clear()
   @waiting = none
 }

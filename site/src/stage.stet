@@ -53,7 +53,7 @@ fn keep_drawn(canvas: HTMLCanvasElement) {
       canvas.height = pixels
     }
 
-    scene = Scene { notch: session.notch, loaded: session.loaded, seconds: now / 1000.0 }
+    scene = Scene { notch: session.notch, loaded: session.loaded, hint: session.hint, seconds: now / 1000.0 }
     picture.draw(pen, F64(pixels), session.game, scene)
   }
 }

@@ -1,10 +1,18 @@
 // Says how a game stands.
 import ./air { outside }
 import ./game { Game }
+import ./hints { Hint }
 
 pub fn count_puffs(puffs: Int) -> Text { puffs.with_noun("puff", "puffs") }
 
 pub fn count_bubbles(bubbles: Int) -> Text { bubbles.with_noun("bubble", "bubbles") }
+
+pub fn advice(hint: Hint) -> Text {
+  match hint {
+    :blow(move) => "Blow {count_puffs(move.puffs)} from the gold mark."
+    :go_back(moves) => "The way that she knows begins {count_bubbles(moves)} back. Undo, and ask again."
+  }
+}
 
 pub fn situation(game: Game) -> Text {
   if game.phase == :settling { return "The walls are settling…" }

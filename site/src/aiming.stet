@@ -3,7 +3,8 @@ import browser
 import math { tau }
 import ./bubbles
 import ./drawing {
-  Pen, fill_circle, fill_glow, fill_oval, fill_shape, stroke, stroke_shape, trace_circle, trace_lines, write,
+  Pen, fill_circle, fill_glow, fill_oval, fill_shape, stroke, stroke_shape, trace_circle,
+  trace_lines, write,
 }
 import ./foam { radius_of }
 import ./game { Game }

@@ -1,11 +1,12 @@
 // The page: a heading, the frame, and the panel beside it.
+import icons { Icon }
+import widgets/tooltips
 import ./help { Help }
 import ./house { House }
 import ./keys
 import ./panel { Controls, Request }
+import ./sound
 import ./stage { Stage }
-import icons { Icon }
-import widgets/tooltips
 
 type Overlay = house | help
 
@@ -16,7 +17,16 @@ view Page() {
     <header>
       <h1>"A Room Made of Bubbles"</h1>
       <IconButton label="Choose a room" icon={icons.house} on.press={@overlay = :house}/>
-      <IconButton label="How to play" icon={icons.circle_question_mark} on.press={@overlay = :help}/>
+      <IconButton
+        label="How to play"
+        icon={icons.circle_question_mark}
+        on.press={@overlay = :help}
+      />
+      <IconButton
+        label={if sound.is_muted { "Turn the sound on" } else { "Turn the sound off" }}
+        icon={if sound.is_muted { icons.volume_x } else { icons.volume_2 }}
+        on.press={sound.toggle()}
+      />
     </header>
     <Request/>
     <div class="stage"><Stage/></div>

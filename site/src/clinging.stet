@@ -12,14 +12,13 @@ pub const cling_distance = 12.0
 // A bead in the course of a wall, and the strip that leaves it.
 data Spot { bead: BeadId, position: Point, strip: Strip, cluster: BeadId }
 
-// Sticks together the closest two beads that face each other, and returns where they met.
-pub fn cling(edit foam: Foam) -> Point? {
+// Sticks together the closest two beads that face each other. Returns false if there are none.
+pub fn cling(edit foam: Foam) -> Bool {
   claim identical(foam.air, old foam.air)
 
-  (a, b) = try closest_facing(foam)
-  welded = blend(foam.beads[a], foam.beads[b])
-  mending.join_beads(edit foam, a, b, welded)
-  welded.position
+  (a, b) = closest_facing(foam) else return false
+  mending.join_beads(edit foam, a, b, blend(foam.beads[a], foam.beads[b]))
+  true
 }
 
 fn closest_facing(foam: Foam) -> (BeadId, BeadId)? {

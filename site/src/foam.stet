@@ -34,7 +34,15 @@ pub type Foam {
   }
 
 // What a thorn did: the wall between two rooms is gone, and they're now the room `kept`.
-pub data Pop { thorn: Point, kept: Room, gone: Room }
+pub data Pop {
+  thorn: Point,
+  kept: Room,
+  gone: Room,
+  // What each room held before, and where the wall was.
+  kept_puffs: Int,
+  gone_puffs: Int,
+  film: List<Point>,
+}
 
 pub fn Foam.new() -> Foam { Foam { air: Air(), beads: [], strips: [] } }
 
@@ -103,6 +111,8 @@ pub fn Foam.prick(edit self, thorn: Point) -> Pop? {
 
   pricked = try @strips.first_where(strip => @touches(strip, thorn))
   (kept, gone) = by_seniority(@air, pricked.left, pricked.right)
+  film = @strips.filter(strip => strip.separates(kept, gone)).map(strip => @position(strip.from))
+  (kept_puffs, gone_puffs) = (@air.held_by(kept), @air.held_by(gone))
   prove every room: Room {
     every bead: BeadId {
       loose_ends(with_rooms_joined(@strips, kept, gone), room, bead) == 0
@@ -113,7 +123,7 @@ pub fn Foam.prick(edit self, thorn: Point) -> Pop? {
 
   @strips = with_rooms_joined(@strips, kept, gone)
   @air.join(kept, gone)
-  Pop { thorn, kept, gone }
+  Pop { thorn, kept, gone, kept_puffs, gone_puffs, film }
 }
 
 // Puts first the room whose number lives on after a pop: the outside, or else the larger.

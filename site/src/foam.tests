@@ -18,7 +18,9 @@ test "a thorn that touches an outer wall lets that room's air out, and no other'
   var foam = Foam()
   (pricked, spared) = (foam.blow(middle, 4), foam.blow(point(200.0, 0.0), 2))
   thorn = point(each(53.0, 66.5), 0.0)
-  expect foam.prick(thorn) == Pop { thorn, kept: outside, gone: pricked }
+  pop = foam.prick(thorn) else panic("nothing popped")
+  expect (pop.thorn, pop.kept, pop.gone) == (thorn, outside, pricked)
+  expect (pop.kept_puffs, pop.gone_puffs, pop.film.size) == (0, 4, 26)
   expect (foam.air.held_by(outside), foam.air.rooms()) == (4, [spared])
   expect not foam.strips.is_empty() and foam.strips.all(strip => strip.borders(spared))
 }

@@ -1,20 +1,28 @@
 // How to play.
-import ./keys
 import icons { Icon }
 import widgets/dialog
 import widgets/shortcuts
+import ./keys
 
 pub view Help(on.close) {
   <dialog.Dialog aria-label="How to play" on.close={on.close()}>
     <header>
       <h2>"How to play"</h2>
-      <button class="ghost icon" aria-label="Close" on.click={on.close()}><Icon name={icons.x}/></button>
+      <button class="ghost icon" aria-label="Close" on.click={on.close()}>
+        <Icon name={icons.x}/>
+      </button>
     </header>
     <p>"Build a room of exactly the size that the doll asks for, with all of her inside it."</p>
     <ul>
-      <li>"Choose a size, point at the frame to move the wand, and click to blow. With a finger, drag and let go."</li>
-      <li>"A bubble sticks where it lands, and shoves the cluster until it balances in the middle again."</li>
-      <li>"A wall that touches a red thorn pops. Its two rooms become one, with all the air of both."</li>
+      <li>
+        "Choose a size, point at the frame to move the wand, and click to blow. With a finger, drag and let go."
+      </li>
+      <li>
+        "A bubble sticks where it lands, and shoves the cluster until it balances in the middle again."
+      </li>
+      <li>
+        "A wall that touches a red thorn pops. Its two rooms become one, with all the air of both."
+      </li>
       <li>"If that’s an outer wall, the air escapes. Don’t let it be hers."</li>
     </ul>
     <div class="wide-only"><shortcuts.Sheet commands={keys.commands}/></div>

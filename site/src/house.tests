@@ -56,3 +56,10 @@ test "saved progress that makes no sense is ignored" {
   tab.reload()
   expect text_of(tab, "h2") == "The Cupboard"
 }
+
+test "the sound stays off after a reload" {
+  tab = open_game()
+  tab.click("Turn the sound off")
+  tab.reload()
+  expect tab.is_visible("Turn the sound on")
+}

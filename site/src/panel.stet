@@ -73,10 +73,14 @@ view Blowing() {
     <button class="ghost" disabled={not session.can_undo} on.click={session.start_over()}>
       <Icon name={icons.rotate_ccw}/>"Start over"
     </button>
-    <button class="ghost" disabled={not session.can_hint} on.click={
-      session.ask_for_hint()
-      keys.ready_to_blow()
-    }>
+    <button
+      class="ghost"
+      disabled={not session.can_hint}
+      on.click={
+        session.ask_for_hint()
+        keys.ready_to_blow()
+      }
+    >
       <Icon name={icons.lightbulb}/>"Hint"
     </button>
   </div>

@@ -3,6 +3,7 @@ import browser
 import ./aiming
 import ./wand { Move, Notch }
 import ./bubbles
+import ./bursts { Burst }
 import ./doll { Mood }
 import ./foam { radius_of }
 import ./game { Game, doll_radius }
@@ -17,7 +18,7 @@ import ./survey
 const margin = 46.0
 
 // What there is to draw besides the game itself.
-pub data Scene { notch: Notch, loaded: Move?, hint: Hint?, seconds: F64 }
+pub data Scene { notch: Notch, loaded: Move?, hint: Hint?, pops: List<Burst>, seconds: F64 }
 
 // `pixels` is the width of the canvas, which is square.
 pub fn draw(pen: Pen, pixels: F64, game: Game, scene: Scene) {
@@ -36,6 +37,7 @@ pub fn draw(pen: Pen, pixels: F64, game: Game, scene: Scene) {
   aiming.draw_wand(pen, game.level.rim, scene.notch)
   for thorn in game.level.thorns { scenery.draw_thorn(pen, thorn, alarm(game, thorn)) }
   doll.draw(pen, game.level.doll, mood(game), scene.seconds)
+  for burst in scene.pops { bursts.draw(pen, burst, scene.seconds) }
 }
 
 fn draw_rooms(pen: Pen, game: Game, seconds: F64) {

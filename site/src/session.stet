@@ -4,7 +4,10 @@ import extra/undo
 import ./hints { Hint }
 import ./level { Level }
 import ./progress { Progress }
-import ./air { BubbleSize }
+import ./air { BubbleSize, outside }
+import ./bursts { Burst, burst_seconds }
+import ./soap { News }
+import ./sound
 import ./game { Game }
 import ./levels { levels }
 import ./wand { Move, Notch }
@@ -26,6 +29,8 @@ var chosen_size: BubbleSize = 3
 
 // A bubble that was blown while the walls were still moving. It goes when they stop.
 var waiting: Move? = none
+pub var recent_pops = List<Burst>()
+
 // A hint lasts until the next move is made or taken back.
 pub var hint: Hint? = none
 
@@ -63,11 +68,14 @@ pub fn blow() {
 fn launch(move: Move) {
   @hint = none
   before = copy @game
-  if @game.blow(move) { @history.record(before) }
+  if not @game.blow(move) { return }
+  @history.record(before)
+  sound.blow(move.puffs)
 }
 
 // Takes back the latest bubble, which may not have left the wand yet.
 pub fn take_back() {
+  @recent_pops.clear()
   @hint = none
   if @waiting.take() is none { @history.undo(edit @game) }
 }
@@ -92,6 +100,7 @@ pub fn start_over() { begin(Game(@game.level)) }
 
 fn begin(take fresh: Game) {
   @game = fresh
+  @recent_pops.clear()
   @hint = none
   @history.clear()
   @waiting = none
@@ -111,15 +120,27 @@ task settle {
     ticks_due += seconds * ticks_a_second * (if @waiting is none { 1.0 } else { hurry })
     while ticks_due >= 1.0 and @game.phase == :settling {
       ticks_due -= 1.0
-      tick()
+      tick(now / 1000.0)
     }
   }
 }
 
-fn tick() {
-  _ = @game.tick()
+fn tick(now: F64) {
+  announce(@game.tick(), now)
   if @game.phase == :won { record_win(@game.level.name, @game.moves.size) }
   if @game.phase != :settling and @waiting.take() is some(move) { launch(move) }
 }
 
-fn record_win(name: Text, bubbles: Int) { @saved.change(it => it.record_win(name, bubbles)) }
+fn announce(news: News, now: F64) {
+  if news.has_stuck { sound.stick() }
+  for pop in news.pops {
+    if pop.kept == outside { sound.escape() } else { sound.join(pop.kept_puffs + pop.gone_puffs) }
+    @recent_pops.retain(burst => now - burst.began < burst_seconds)
+    @recent_pops.push(Burst { pop, began: now })
+  }
+}
+
+fn record_win(name: Text, bubbles: Int) {
+  sound.win()
+  @saved.change(it => it.record_win(name, bubbles))
+}

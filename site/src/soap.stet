@@ -6,7 +6,7 @@ import ./mending
 import ./motion
 
 // What happened in a tick, which the page makes seen and heard.
-pub data News { pops: List<Pop> = [], contact: Point? = none }
+pub data News { pops: List<Pop> = [], has_stuck: Bool = false }
 
 pub fn tick(edit foam: Foam, thorns: [Point]) -> News {
   // Air moves from one room to another only by a pop, and only a thorn makes one.
@@ -16,7 +16,7 @@ pub fn tick(edit foam: Foam, thorns: [Point]) -> News {
 
   motion.advance(edit foam)
   mending.mend(edit foam)
-  var news = News { contact: clinging.cling(edit foam) }
+  var news = News { has_stuck: clinging.cling(edit foam) }
   for thorn in thorns {
     if foam.prick(thorn) is some(pop) { news.pops.push(pop) }
   }

@@ -53,7 +53,14 @@ fn keep_drawn(canvas: HTMLCanvasElement) {
       canvas.height = pixels
     }
 
-    scene = Scene { notch: session.notch, loaded: session.loaded, hint: session.hint, seconds: now / 1000.0 }
+    scene = Scene {
+      notch: session.notch,
+      loaded: session.loaded,
+      hint: session.hint,
+      pops: session.recent_pops,
+      seconds: now / 1000.0,
+    }
+
     picture.draw(pen, F64(pixels), session.game, scene)
   }
 }

@@ -10,7 +10,8 @@ pub fn count_bubbles(bubbles: Int) -> Text { bubbles.with_noun("bubble", "bubble
 pub fn advice(hint: Hint) -> Text {
   match hint {
     :blow(move) => "Blow {count_puffs(move.puffs)} from the gold mark."
-    :go_back(moves) => "The way that she knows begins {count_bubbles(moves)} back. Undo, and ask again."
+    :go_back(moves) =>
+      "The way that she knows begins {count_bubbles(moves)} back. Undo, and ask again."
   }
 }
 

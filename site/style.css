@@ -17,6 +17,10 @@ body {
   background: radial-gradient(ellipse at 38% 45%, #232a52, #0b0e1e 75%) fixed #0b0e1e;
 }
 
+h1, h2, h3, p {
+  margin-block: 0;
+}
+
 /* On a phone everything is in one column, with the frame in the middle. */
 .game {
   display: grid;

@@ -3,7 +3,7 @@ import browser
 import math { tau }
 import ./bubbles
 import ./drawing {
-  Pen, fill_circle, fill_glow, fill_oval, fill_shape, stroke, stroke_shape, trace_circle,
+  Pen, eased, fill_circle, fill_glow, fill_oval, fill_shape, stroke, stroke_shape, trace_circle,
   trace_lines, write,
 }
 import ./foam { radius_of }
@@ -34,33 +34,49 @@ pub fn draw_mark(pen: Pen, rim: F64, notch: Notch) {
 }
 
 pub fn draw_loaded(pen: Pen, game: Game, move: Move, seconds: F64) {
-  center = wand.launch_point(game.foam, game.level.rim, move.notch, move.puffs)
+  // The next bubble swells on the wand as the last one flies off.
+  growth = if game.phase == :aiming { 1.0 } else { eased(F64(game.ticks_this_turn() - 25) / 70.0) }
+  if growth < 0.1 { return }
+  radius = radius_of(move.puffs) * growth
+  center = polar(wand.on_wand(game.level.rim, radius), wand.angle_of(move.notch))
   if game.phase == :aiming { draw_path(pen, game, move, center) }
-  bubbles.draw_bubble(pen, quivering(center, move.puffs, seconds), 200.0, seconds)
-  write(pen, "{move.puffs}", center, bubbles.label_size(move.puffs), "#e8f4ff")
+  shape = Outline {
+    room: 0,
+    puffs: move.puffs,
+    loops: [quivering(center, radius, seconds)],
+    center,
+  }
+
+  bubbles.draw_bubble(pen, shape, 200.0, seconds)
+  write(pen, "{move.puffs}", center, bubbles.label_size(move.puffs) * growth, "#e8f4ff")
 }
 
-// A dotted line runs to the spot where the bubble will first meet the cluster.
+// A dotted line runs to where the bubble will first meet the cluster. It's red if it ends at a
+// thorn.
 fn draw_path(pen: Pen, game: Game, move: Move, start: Point) {
   (angle, radius) = (wand.angle_of(move.notch), radius_of(move.puffs))
-  landing = wand.landing_distance(game.foam, move.notch, move.puffs)
+  burst = wand.bursting_distance(game.foam, game.level.thorns, move)
+  end = min(burst else wand.landing_distance(game.foam, move.notch, move.puffs), start.length())
   pen.set_line_dash([0.5, 7.0])
-  trace_circle(pen, polar(landing, angle), radius)
-  stroke(pen, 1.8, "rgb(220 238 255 / 0.45)")
-  if start.length() - landing > radius * 2.0 {
-    trace_lines(pen, [polar(landing + radius, angle), start - polar(radius, angle)])
+  trace_circle(pen, polar(end, angle), radius)
+  if burst is none {
+    stroke(pen, 1.8, "rgb(220 238 255 / 0.5)")
+  } else {
+    stroke(pen, 3.2, "#ff5d6c")
+  }
+
+  if start.length() - end > radius * 2.0 {
+    trace_lines(pen, [polar(end + radius, angle), start - polar(radius, angle)])
     pen.stroke()
   }
 
   pen.set_line_dash(List<F64>())
 }
 
-fn quivering(center: Point, puffs: Int, seconds: F64) -> Outline {
-  nodes = List.filled_by(28, i => {
+fn quivering(center: Point, radius: F64, seconds: F64) -> List<Node> {
+  List.filled_by(28, i => {
     angle = tau * F64(i) / 28.0
     swell = 1.0 + 0.018 * (angle * 2.0 + seconds).sin() * (seconds * 4.0).sin()
-    Node { position: center + polar(radius_of(puffs) * swell, angle) }
+    Node { position: center + polar(radius * swell, angle) }
   })
-
-  Outline { room: 0, puffs, loops: [nodes], center }
 }

@@ -87,3 +87,9 @@ pub fn write(pen: Pen, text: Str, center: Point, size: F64, color: Str) {
   pen.fill_style = color
   pen.fill_text(text, center.x, center.y)
 }
+
+// Goes from 0 to 1 as `share` does, but starts and stops gently.
+pub fn eased(share: F64) -> F64 {
+  t = share.clamp(0.0, 1.0)
+  t * t * (3.0 - 2.0 * t)
+}

@@ -72,6 +72,8 @@ fn seeded(level: Level) -> Foam {
   foam
 }
 
+pub fn Game.ticks_this_turn(self) -> Int { @turn.age }
+
 pub fn Game.breath_left(self) -> Int {
   if @level.target is none { return @level.breath - @foam.air.enclosed() }
   @level.breath - @moves.sum(move => move.puffs)

@@ -2,11 +2,11 @@
 import math { tau }
 import ./air { BubbleSize }
 import ./clinging { cling_distance }
-import ./foam { Foam, radius_of }
+import ./foam { Foam, radius_of, thorn_reach }
 import ./geometry { Point, polar }
 import ./survey
 
-pub const reach_inside_rim = 12.0
+const reach_inside_rim = 12.0
 
 // The wand stops at notches, so that a move can be repeated exactly. Notch 0 is at the top, and
 // they count clockwise.
@@ -24,22 +24,36 @@ pub fn notch_toward(spot: Point) -> Notch {
   turned(0, (turns * F64(notch_count)).round().to_int() else 0)
 }
 
+// How far from the middle a bubble is while it's on the wand.
+pub fn on_wand(rim: F64, radius: F64) -> F64 { rim - reach_inside_rim - radius }
+
 // Where a new bubble starts: just inside the rim, or further out if the cluster is in the way.
 pub fn launch_point(foam: Foam, rim: F64, notch: Notch, puffs: Int) -> Point {
-  at_wand = rim - reach_inside_rim - radius_of(puffs)
-  polar(max(at_wand, landing_distance(foam, notch, puffs) + cling_distance), angle_of(notch))
+  clear = landing_distance(foam, notch, puffs) + cling_distance
+  polar(max(on_wand(rim, radius_of(puffs)), clear), angle_of(notch))
 }
 
 // How far from the middle a bubble is when it first meets the cluster, or 0 if it meets nothing.
 pub fn landing_distance(foam: Foam, notch: Notch, puffs: Int) -> F64 {
+  beads = foam.strips.map(strip => foam.position(strip.from))
+  first_meeting(beads, notch, radius_of(puffs) + cling_distance * 0.5)
+}
+
+// How far from the middle a bubble is when a thorn bursts it, if that's before it lands.
+pub fn bursting_distance(foam: Foam, thorns: [Point], move: Move) -> F64? {
+  burst = first_meeting(thorns, move.notch, radius_of(move.puffs) + thorn_reach)
+  if burst > landing_distance(foam, move.notch, move.puffs) { burst } else { none }
+}
+
+// Coming in from a notch, how far from the middle one first gets within `reach` of any of the
+// spots.
+fn first_meeting(spots: [Point], notch: Notch, reach: F64) -> F64 {
   outward = polar(1.0, angle_of(notch))
-  reach = radius_of(puffs) + cling_distance * 0.5
   var furthest = 0.0
-  for strip in foam.strips {
-    bead = foam.position(strip.from)
-    aside = bead.cross(outward).abs()
+  for spot in spots {
+    aside = spot.cross(outward).abs()
     if aside < reach {
-      furthest = max(furthest, bead.dot(outward) + (reach * reach - aside * aside).sqrt())
+      furthest = max(furthest, spot.dot(outward) + (reach * reach - aside * aside).sqrt())
     }
   }
 

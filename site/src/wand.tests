@@ -24,3 +24,11 @@ test "a bubble never starts inside a cluster that has reached the rim" {
   start = launch_point(foam, 400.0, each(16, 18, 20), 3)
   expect survey.room_at(foam, start) == 0 and survey.clearance(foam, start) > radius_of(3)
 }
+
+test "a thorn is in the way only if the bubble would meet it before the cluster" {
+  var foam = Foam()
+  _ = foam.blow(middle, 4)
+  move = Move { notch: 18, puffs: 1 }
+  expect bursting_distance(foam, [point(200.0, 0.0)], move)?.is_near(236.9, 0.1) == true
+  expect bursting_distance(foam, [each(point(200.0, 38.0), point(40.0, 0.0))], move) is none
+}

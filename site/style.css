@@ -80,7 +80,7 @@ canvas {
 
   .game > header { grid-area: 2 / 2; margin-bottom: 1.25rem }
   .request { grid-area: 3 / 2; margin-bottom: 1rem }
-  .controls { grid-area: 4 / 2 }
+  .controls { grid-area: 4 / 2; min-height: 13rem }
 }
 
 dialog {

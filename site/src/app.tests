@@ -140,3 +140,18 @@ test "starting over drops the bubbles that are waiting or in flight" {
   blow_from_right(tab, "1 puff")
   expect (text_of(tab, "#room-size"), text_of(tab, "#breath")) == ("7 of 10 puffs", "11 puffs")
 }
+
+// The lens then magnifies 2.35 times, and the floor is 42 units below the room's center.
+test "a finished room is furnished, and at once for someone who asks for less motion" {
+  tab = open_game()
+  blow_from_right(tab, "4 puffs")
+  wait(1s)
+  rug = TestColor { r: 184, g: 67, b: 90, a: 255 }
+  expect color_at(tab, 60.0, 146.0) == rug
+  tab.click("Play again")
+  expect color_at(tab, 60.0, 146.0) != rug
+  tab.set_reduced_motion(true)
+  tab.click("Blow")
+  expect test_tabs.becomes_true(4s, () => tab.is_visible("She’s moved in!"))
+  expect color_at(tab, 60.0, 146.0) == rug
+}

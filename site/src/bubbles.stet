@@ -22,10 +22,16 @@ pub fn light_lamp(pen: Pen, shape: Outline, source: Point) {
 }
 
 pub fn draw_bubble(pen: Pen, shape: Outline, hue: F64, seconds: F64) {
-  pen.save()
   trace_loops(pen, shape.loops)
   pen.fill_style = "hsl({hue} 85% 62% / 0.13)"
   pen.fill()
+  draw_glaze(pen, shape, seconds)
+}
+
+// Draws a bubble's shine and its walls, over whatever is inside it.
+pub fn draw_glaze(pen: Pen, shape: Outline, seconds: F64) {
+  pen.save()
+  trace_loops(pen, shape.loops)
   pen.clip()
 
   // Film looks thicker toward a bubble's edge, where it's seen from the side.
@@ -42,7 +48,7 @@ pub fn draw_bubble(pen: Pen, shape: Outline, hue: F64, seconds: F64) {
   draw_film(pen, shape, seconds)
 }
 
-pub fn draw_film(pen: Pen, shape: Outline, seconds: F64) {
+fn draw_film(pen: Pen, shape: Outline, seconds: F64) {
   trace_loops(pen, shape.loops)
   pen.stroke_style = sheen(pen, shape, seconds)
   pen.line_width = 2.4

@@ -1,11 +1,15 @@
 // What a puzzle is made of.
 import ./air { BubbleSize, largest_bubble }
+import ./furniture { Piece }
 import ./geometry { Point }
 import ./wand { Move, Notch }
 
 // A bubble that's on the frame before play begins. The first starts in the middle, and each of the
 // others flies in from its notch.
 pub data Seed { puffs: Int, notch: Notch = 0 } where puffs > 0
+
+// How a room looks once it's built. The furniture is listed from the middle outward.
+pub data Decor { hue: F64 = 0.0, furniture: List<Piece> = [] }
 
 pub data Level {
   name: Text,
@@ -21,6 +25,7 @@ pub data Level {
   seeds: List<Seed>,
   thorns: List<Point>,
   doll: Point,
+  decor: Decor = Decor {},
   // One way to win, in the fewest bubbles that are known to do it. The hints come from this.
   solution: List<Move> = [],
 } where breath >= 0

@@ -1,6 +1,6 @@
 // The puzzles, in the order that they're played, and then free play.
 import ./geometry { point }
-import ./level { Level, Seed }
+import ./level { Decor, Level, Seed }
 import ./wand { Move }
 
 pub const levels: List<Level> = [
@@ -13,6 +13,7 @@ pub const levels: List<Level> = [
     seeds: [Seed { puffs: 6 }],
     thorns: [point(42.0, 0.0)],
     doll: point(-14.0, 8.0),
+    decor: Decor { hue: 165.0, furniture: [:tea_table, :trunk] },
     solution: [Move { notch: 18, puffs: 4 }],
   },
   Level {
@@ -24,6 +25,7 @@ pub const levels: List<Level> = [
     seeds: [Seed { puffs: 6 }],
     thorns: [point(-34.0, -34.0)],
     doll: point(12.0, 14.0),
+    decor: Decor { hue: 45.0, furniture: [:shelves, :tea_table, :trunk, :fern] },
     solution: [
       Move { notch: 63, puffs: 2 },
       Move { notch: 63, puffs: 5 },
@@ -39,6 +41,7 @@ pub const levels: List<Level> = [
     seeds: [Seed { puffs: 4 }],
     thorns: [point(0.0, -40.0)],
     doll: point(-88.0, 56.0),
+    decor: Decor { hue: 200.0, furniture: [:armchair, :tea_table, :fern, :roses] },
     solution: [
       Move { notch: 0, puffs: 3 },
       Move { notch: 0, puffs: 4 },
@@ -56,6 +59,7 @@ pub const levels: List<Level> = [
     seeds: [Seed { puffs: 14 }],
     thorns: [point(40.0, 20.0)],
     doll: point(-35.0, 0.0),
+    decor: Decor { hue: 335.0, furniture: [:rocking_horse, :bed, :trunk, :armchair] },
     solution: [
       Move { notch: 18, puffs: 3 },
       Move { notch: 18, puffs: 3 },
@@ -72,6 +76,7 @@ pub const levels: List<Level> = [
     seeds: [Seed { puffs: 10 }],
     thorns: [point(0.0, 50.0), point(0.0, 215.0)],
     doll: point(0.0, -20.0),
+    decor: Decor { hue: 185.0, furniture: [:stove, :tea_table, :shelves, :trunk] },
     solution: [Move { notch: 27, puffs: 4 }, Move { notch: 27, puffs: 6 }],
   },
   Level {
@@ -83,6 +88,7 @@ pub const levels: List<Level> = [
     seeds: [Seed { puffs: 12 }, Seed { puffs: 14, notch: 18 }],
     thorns: [point(-52.0, -30.0), point(120.0, 55.0)],
     doll: point(-90.0, 25.0),
+    decor: Decor { hue: 150.0, furniture: [:armchair, :bookcase, :bookcase, :clock] },
     solution: [Move { notch: 12, puffs: 3 }, Move { notch: 21, puffs: 4 }],
   },
   Level {
@@ -94,6 +100,7 @@ pub const levels: List<Level> = [
     seeds: [Seed { puffs: 10 }],
     thorns: [point(50.0, 0.0), point(-135.0, 0.0)],
     doll: point(-20.0, 0.0),
+    decor: Decor { hue: 105.0, furniture: [:fern, :roses, :roses, :fern] },
     solution: [
       Move { notch: 9, puffs: 4 },
       Move { notch: 39, puffs: 4 },
@@ -109,6 +116,7 @@ pub const levels: List<Level> = [
     seeds: [Seed { puffs: 12 }, Seed { puffs: 9, notch: 54 }],
     thorns: [point(14.0, 0.0), point(-165.0, -95.0)],
     doll: point(60.0, 15.0),
+    decor: Decor { hue: 265.0, furniture: [:bed, :armchair, :clock, :fern] },
     solution: [Move { notch: 27, puffs: 5 }, Move { notch: 36, puffs: 3 }],
   },
   Level {
@@ -120,6 +128,7 @@ pub const levels: List<Level> = [
     seeds: [Seed { puffs: 12 }],
     thorns: [point(60.0, -40.0)],
     doll: point(150.0, 20.0),
+    decor: Decor { hue: 215.0, furniture: [:tea_table, :armchair, :roses, :fern] },
     solution: [
       Move { notch: 0, puffs: 6 },
       Move { notch: 3, puffs: 6 },
@@ -142,6 +151,7 @@ pub const levels: List<Level> = [
     ],
     thorns: [point(-12.0, -52.0), point(36.0, 42.0)],
     doll: point(-35.0, 15.0),
+    decor: Decor { hue: 25.0, furniture: [:trunk, :rocking_horse, :clock, :bookcase] },
     solution: [
       Move { notch: 18, puffs: 2 },
       Move { notch: 0, puffs: 4 },
@@ -161,6 +171,7 @@ pub const levels: List<Level> = [
       point(-173.0, -100.0),
     ],
     doll: point(0.0, 0.0),
+    decor: Decor { hue: 350.0, furniture: [:roses, :tea_table, :fern, :roses] },
     solution: [
       Move { notch: 6, puffs: 6 },
       Move { notch: 6, puffs: 4 },
@@ -186,6 +197,7 @@ pub const levels: List<Level> = [
       point(265.0, 150.0),
     ],
     doll: point(0.0, 0.0),
+    decor: Decor { hue: 290.0, furniture: [:roses, :piano, :armchair, :tea_table, :clock, :fern] },
     solution: [
       Move { notch: 15, puffs: 6 },
       Move { notch: 63, puffs: 6 },

@@ -1,43 +1,81 @@
 // Puts the whole picture together.
 import browser
 import ./aiming
-import ./wand { Move, Notch }
 import ./bubbles
 import ./bursts { Burst }
 import ./doll { Mood }
+import ./drawing { Pen, eased, trace_circle, write }
 import ./foam { radius_of }
 import ./game { Game, doll_radius }
-import ./geometry { Point }
+import ./geometry { Point, middle, point }
 import ./hints { Hint }
+import ./home
 import ./outline { Outline, clear_of }
-import ./drawing { Pen, write }
 import ./scenery
 import ./survey
+import ./wand { Move, Notch }
 
 // The room that's left round the frame, for the wand.
 const margin = 46.0
 
 // What there is to draw besides the game itself.
-pub data Scene { notch: Notch, loaded: Move?, hint: Hint?, pops: List<Burst>, seconds: F64 }
+pub data Scene {
+  notch: Notch,
+  loaded: Move?,
+  hint: Hint?,
+  // The rest is what moves only for show. Left out, it gives a still picture.
+  pops: List<Burst> = [],
+  seconds: F64 = 0.0,
+  seconds_since_win: F64 = 60.0,
+}
 
 // `pixels` is the width of the canvas, which is square.
 pub fn draw(pen: Pen, pixels: F64, game: Game, scene: Scene) {
-  pen.reset()
   scale = pixels / 2.0 / (game.level.rim + margin)
+  pen.reset_transform()
+  pen.clear_rect(0, 0, pixels, pixels)
   pen.set_transform(scale, 0, 0, scale, pixels / 2.0, pixels / 2.0)
   pen.line_cap = :round
   pen.line_join = :round
+  if game.phase == :won { draw_finished(pen, game, scene) } else { draw_playing(pen, game, scene) }
+}
 
-  scenery.draw_threads(pen, game.level.rim)
-  for thorn in game.level.thorns { scenery.draw_briar(pen, game.level.rim, thorn) }
+fn draw_playing(pen: Pen, game: Game, scene: Scene) {
+  draw_cluster(pen, game, scene)
+  doll.draw(pen, game.level.doll, mood(game), scene.seconds)
   scenery.draw_rim(pen, game.level.rim)
-  draw_rooms(pen, game, scene.seconds)
   if scene.loaded is some(move) { aiming.draw_loaded(pen, game, move, scene.seconds) }
   if scene.hint is some(:blow(move)) { aiming.draw_mark(pen, game.level.rim, move.notch) }
   aiming.draw_wand(pen, game.level.rim, scene.notch)
-  for thorn in game.level.thorns { scenery.draw_thorn(pen, thorn, alarm(game, thorn)) }
-  doll.draw(pen, game.level.doll, mood(game), scene.seconds)
   for burst in scene.pops { bursts.draw(pen, burst, scene.seconds) }
+}
+
+// The frame becomes a lens, and closes in on the doll as she moves into her room.
+fn draw_finished(pen: Pen, game: Game, scene: Scene) {
+  dolls_room = game.dolls_room()
+  room = outline.outlines(game.foam).first_where(shape => shape.room == dolls_room)
+    else panic("a game was won with the doll outside")
+  arrival = eased(scene.seconds_since_win / 1.4)
+  zoom = 1.0 + arrival * (game.level.rim / (radius_of(room.puffs) * 1.22) - 1.0)
+  pen.save()
+  trace_circle(pen, middle, game.level.rim)
+  pen.clip()
+  pen.scale(zoom, zoom)
+  pen.translate(-room.center.x * arrival, -room.center.y * arrival)
+  draw_cluster(pen, game, scene)
+  home.draw(pen, room, game.level.decor, scene.seconds_since_win)
+  bubbles.draw_glaze(pen, room, scene.seconds)
+  hop = point(0.0, -5.0 * (scene.seconds * 3.0).sin().abs())
+  doll.draw(pen, game.level.doll.mix(home.hearth(room) + hop, arrival), mood(game), scene.seconds)
+  pen.restore()
+  scenery.draw_rim(pen, game.level.rim)
+}
+
+fn draw_cluster(pen: Pen, game: Game, scene: Scene) {
+  scenery.draw_threads(pen, game.level.rim)
+  for thorn in game.level.thorns { scenery.draw_briar(pen, game.level.rim, thorn) }
+  draw_rooms(pen, game, scene.seconds)
+  for thorn in game.level.thorns { scenery.draw_thorn(pen, thorn, alarm(game, thorn)) }
 }
 
 fn draw_rooms(pen: Pen, game: Game, seconds: F64) {

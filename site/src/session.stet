@@ -31,6 +31,9 @@ var chosen_size: BubbleSize = 3
 var waiting: Move? = none
 pub var recent_pops = List<Burst>()
 
+// When the last game was won, in seconds on the frames' clock.
+pub var won_at = 0.0
+
 // A hint lasts until the next move is made or taken back.
 pub var hint: Hint? = none
 
@@ -127,7 +130,7 @@ task settle {
 
 fn tick(now: F64) {
   announce(@game.tick(), now)
-  if @game.phase == :won { record_win(@game.level.name, @game.moves.size) }
+  if @game.phase == :won { celebrate(now) }
   if @game.phase != :settling and @waiting.take() is some(move) { launch(move) }
 }
 
@@ -140,7 +143,9 @@ fn announce(news: News, now: F64) {
   }
 }
 
-fn record_win(name: Text, bubbles: Int) {
+fn celebrate(now: F64) {
+  @won_at = now
+  (name, bubbles) = (copy @game.level.name, @game.moves.size)
   sound.win()
   @saved.change(it => it.record_win(name, bubbles))
 }

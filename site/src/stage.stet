@@ -53,14 +53,12 @@ fn keep_drawn(canvas: HTMLCanvasElement) {
       canvas.height = pixels
     }
 
-    scene = Scene {
-      notch: session.notch,
-      loaded: session.loaded,
-      hint: session.hint,
-      pops: session.recent_pops,
-      seconds: now / 1000.0,
-    }
-
-    picture.draw(pen, F64(pixels), session.game, scene)
+    picture.draw(pen, F64(pixels), session.game, scene_at(now / 1000.0))
   }
+}
+
+fn scene_at(seconds: F64) -> Scene {
+  still = Scene { notch: session.notch, loaded: session.loaded, hint: session.hint }
+  if Window.matches_media("(prefers-reduced-motion: reduce)") { return still }
+  Scene { ..still, pops: session.recent_pops, seconds, seconds_since_win: seconds - session.won_at }
 }

@@ -5,6 +5,9 @@
 :root {
   --font-heading: "Iowan Old Style", "Palatino Linotype", Palatino, Georgia, serif;
   --radius: 12px;
+  --secondary: light-dark(#e4e8fa, #2a3156);
+  --accent: light-dark(#e4e8fa, #2a3156);
+  --muted: light-dark(#e4e8fa, #2a3156);
   --gold: #f2c46b;
   --cream: #f6ecd9;
   --mist: #aab6d3;
@@ -13,8 +16,13 @@
   --glass: rgb(160 190 255 / 0.07);
 }
 
+html {
+  background: #0b0e1e;
+}
+
 body {
-  background: radial-gradient(ellipse at 38% 45%, #232a52, #0b0e1e 75%) fixed #0b0e1e;
+  min-height: 100dvh;
+  background: radial-gradient(ellipse at 38% 45%, #232a52, #0b0e1e 75%);
 }
 
 h1, h2, h3, p {
@@ -24,10 +32,9 @@ h1, h2, h3, p {
 /* On a phone everything is in one column, with the frame in the middle. */
 .game {
   display: grid;
-  gap: 0.6rem;
-  max-width: 36rem;
+  max-width: clamp(27rem, 100dvh - 27rem, 44rem);
   margin-inline: auto;
-  padding: 0.6rem 1rem 1rem;
+  padding: 0.25rem 1rem 0.5rem;
   color: var(--cream);
   background: none;
 }
@@ -47,8 +54,20 @@ h1 {
 }
 
 .stage {
+  position: relative;
   margin-inline: -1rem;
 }
+
+.coaching {
+  position: absolute;
+  inset: 73% 0 auto;
+  font: italic clamp(1rem, 2.6vmin, 1.3rem) var(--font-heading);
+  text-align: center;
+  pointer-events: none;
+}
+
+@media (hover: none) { .with-mouse { display: none } }
+@media (hover: hover) { .with-finger { display: none } }
 
 canvas {
   display: block;
@@ -72,7 +91,7 @@ canvas {
 
   .stage {
     position: sticky;
-    top: 0.5rem;
+    inset-block: 0.5rem;
     grid-area: 1 / 1 / -1;
     align-self: center;
     margin: 0;
@@ -93,6 +112,12 @@ dialog > header {
   display: flex;
   justify-content: space-between;
   align-items: start;
+}
+
+dialog ul {
+  display: grid;
+  gap: 0.4rem;
+  margin-block: 0.6rem;
 }
 
 dialog h2 {

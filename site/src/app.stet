@@ -5,6 +5,7 @@ import ./help { Help }
 import ./house { House }
 import ./keys
 import ./panel { Controls, Request }
+import ./session
 import ./sound
 import ./stage { Stage }
 
@@ -29,7 +30,15 @@ view Page() {
       />
     </header>
     <Request/>
-    <div class="stage"><Stage/></div>
+    <div class="stage">
+      <Stage/>
+      if session.level_number == 1 and not session.can_undo {
+        <p class="coaching">
+          <span class="with-mouse">"Point to aim, and click to blow."</span>
+          <span class="with-finger">"Drag to aim, and let go to blow."</span>
+        </p>
+      }
+    </div>
     <Controls/>
     if @overlay == :house { <House on.close={@overlay = none}/> }
     if @overlay == :help { <Help on.close={@overlay = none}/> }

@@ -155,3 +155,21 @@ test "a finished room is furnished, and at once for someone who asks for less mo
   expect test_tabs.becomes_true(4s, () => tab.is_visible("She’s moved in!"))
   expect color_at(tab, 60.0, 146.0) == rug
 }
+
+test "the first screen says how to blow, until a bubble has been blown" {
+  tab = open_game()
+  expect tab.count(css(".coaching")) == 1
+  tab.click("Blow")
+  expect tab.count(css(".coaching")) == 0
+}
+
+test "the whole frame and the sizes are on the screen together, on a phone and on a laptop" {
+  (width, height) = each((390, 720), (844, 390), (768, 1024), (1280, 680))
+  tab = open_game()
+  tab.resize(width, height)
+  expect not tab.overflows_horizontally(css("html"))
+  for part in ["canvas", ".sizes"] {
+    box = tab.bounding_box(css(part))
+    expect box.y >= 0.0 and box.y + box.height <= F64(height)
+  }
+}

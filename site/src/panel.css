@@ -74,7 +74,8 @@ h2 {
 
 .sizes {
   display: grid;
-  grid-template-columns: repeat(6, 1fr);
+  grid-template-columns: repeat(6, minmax(0, 3.75rem));
+  justify-content: space-between;
 }
 
 .size {
@@ -145,4 +146,29 @@ h2 {
 
 h3 {
   font: 600 1.4rem/1.2 var(--font-heading);
+}
+
+/* On a phone the panel is tighter, so that it fits on the screen together with the frame. */
+@media (max-width: 40rem), (max-height: 36rem) {
+  .request,
+  .controls {
+    gap: 0.3rem;
+  }
+
+  h2 {
+    font-size: 1.4rem;
+  }
+
+  .advice {
+    font-size: 0.95rem;
+    line-height: 1.25;
+  }
+
+  .room-size strong {
+    font-size: 1.4rem;
+  }
+
+  #blow {
+    min-height: 2.5rem;
+  }
 }

@@ -11,7 +11,7 @@ pub fn advice(hint: Hint) -> Text {
   match hint {
     :blow(move) => "Blow {count_puffs(move.puffs)} from the gold mark."
     :go_back(moves) =>
-      "The way that she knows begins {count_bubbles(moves)} back. Undo, and ask again."
+      "She’d do it differently. Undo {count_bubbles(moves)}, and ask again."
   }
 }
 

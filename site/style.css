@@ -79,6 +79,10 @@ canvas {
   -webkit-tap-highlight-color: transparent;
 }
 
+canvas.grabbing {
+  cursor: grab;
+}
+
 @media (min-width: 40rem) and (min-aspect-ratio: 5/4) {
   .game {
     grid-template: 1fr auto auto auto 1fr / min(100dvh - 1rem, 100vw - 25rem) 21rem;

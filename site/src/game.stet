@@ -1,7 +1,7 @@
 // One attempt at a level: the moves that have been made, and how it has turned out.
 import ./air { Room, outside }
 import ./foam { Foam }
-import ./geometry { middle }
+import ./geometry { Point, distance, limited, middle }
 import ./level { Level }
 import ./motion
 import ./soap { News }
@@ -18,6 +18,9 @@ const resting_ticks = 12
 // A turn ends after this many ticks even if they aren't, so that the player is never kept waiting.
 pub const longest_turn = 1500
 
+// How far a dragged thorn moves in a tick. Any faster, and it could jump over a wall.
+const thorn_speed = 6.0
+
 pub type Phase = aiming | settling | won | opened | breathless
 
 pub type Game {
@@ -29,7 +32,9 @@ pub type Game {
   given: Int,
   was_opened: Bool = false,
   turn: Turn = Turn {},
+  tug: Tug? = none,
 }
+  claim @tug is none or @level.target is none
   // All the air, inside and out, is what the level began with and what the player has blown.
   claim @foam.air.blown == @given + @moves.sum(move => move.puffs)
   claim if @level.target is not none { @moves.sum(move => move.puffs) <= @level.breath }
@@ -40,6 +45,9 @@ pub type Game {
       and @level.target is some(target)
       and puffs_round_doll(@foam, @level) == some(target)
   }
+
+// A thorn that's on its way to where the player has dragged it.
+data Tug { thorn: Size, toward: Point }
 
 // Times a turn, in ticks.
 data Turn { age: Int = 0, calm: Int = 0 }
@@ -96,11 +104,33 @@ pub fn Game.blow(edit self, move: Move) -> Bool {
   true
 }
 
+// Thorns can be dragged in free play, and nowhere else.
+pub fn Game.thorn_to_drag(self, spot: Point, reach: F64) -> Size? {
+  if @level.target is not none { return none }
+  @level.thorns.find_where(thorn => distance(thorn, spot) <= reach)
+}
+
+pub fn Game.drag_thorn(edit self, thorn: Size, toward: Point) {
+  if @level.target is not none { return }
+  @tug = Tug { thorn, toward: limited(toward, @level.rim - 20.0) }
+  @phase = :settling
+}
+
+fn Game.pull_thorn(edit self) {
+  tug = @tug else return
+  rest = tug.toward - @level.thorns[tug.thorn]
+  @level.thorns[tug.thorn] += limited(rest, thorn_speed)
+  @turn = Turn {}
+  if rest.length() <= thorn_speed { @tug = none }
+}
+
 pub fn Game.tick(edit self) -> News {
+  claim if old @level.target is not none { identical(@level, old @level) }
   claim if result.pops.is_empty() { identical(@foam.air, old @foam.air) }
   claim if old @phase != :settling { identical(self, old self) }
 
   if @phase != :settling { return News {} }
+  @pull_thorn()
   was_indoors = @dolls_room() != outside
   news = soap.tick(edit @foam, @level.thorns)
   if was_indoors and news.pops.any(pop => pop.kept == outside) and @dolls_room() == outside {

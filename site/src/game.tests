@@ -78,3 +78,17 @@ test "free play goes on after the doll's room is opened, and escaped air can be 
   expect (game.phase, game.breath_left()) == (:aiming, 12 - game.foam.air.enclosed())
   expect game.breath_left() >= 7
 }
+
+test "a thorn that's dragged far in one go still pops the wall that it passes" {
+  var game = Game(Level { ..parlor, target: none })
+  game.drag_thorn(0, point(900.0, 0.0))
+  while game.phase == :settling { _ = game.tick() }
+  expect game.foam.air.puffs == [6, 0] and distance(game.level.thorns[0], point(380.0, 0.0)) < 0.001
+}
+
+test "a puzzle's thorns can't be dragged" {
+  var game = Game(parlor)
+  expect game.thorn_to_drag(point(40.0, 0.0), 20.0) is none
+  game.drag_thorn(0, point(200.0, 0.0))
+  expect game == Game(parlor)
+}

@@ -49,8 +49,7 @@ test "off the solution's path, a hint says how far back it is" with test_tabs {
   blow_from_right(tab, "1 puff")
   blow_from_right(tab, "1 puff")
   tab.click("Hint")
-  expect text_of(tab, "[role=status]")
-    == "She’d do it differently. Undo 2 bubbles, and ask again."
+  expect text_of(tab, "[role=status]") == "She’d do it differently. Undo 2 bubbles, and ask again."
   tab.click("Undo")
   expect text_of(tab, "[role=status]") == "Her room needs 3 puffs more."
 }

@@ -210,7 +210,7 @@ pub const levels: List<Level> = [
   },
   Level {
     name: "A Daydream",
-    advice: "I don’t need anything. Blow as you please, and watch the walls make way.",
+    advice: "I don’t need anything. Blow as you please. Here you can even drag the thorns about.",
     target: none,
     breath: 90,
     rim: 430.0,

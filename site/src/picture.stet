@@ -29,9 +29,11 @@ pub data Scene {
   seconds_since_win: F64 = 60.0,
 }
 
+pub fn width_of(game: Game) -> F64 { 2.0 * (game.level.rim + margin) }
+
 // `pixels` is the width of the canvas, which is square.
 pub fn draw(pen: Pen, pixels: F64, game: Game, scene: Scene) {
-  scale = pixels / 2.0 / (game.level.rim + margin)
+  scale = pixels / width_of(game)
   pen.reset_transform()
   pen.clear_rect(0, 0, pixels, pixels)
   pen.set_transform(scale, 0, 0, scale, pixels / 2.0, pixels / 2.0)

@@ -1,6 +1,7 @@
 // The game that's being played, and all that the player can do to it.
 import storage
 import extra/undo
+import ./geometry { Point }
 import ./hints { Hint }
 import ./level { Level }
 import ./progress { Progress }
@@ -76,6 +77,11 @@ fn launch(move: Move) {
   sound.blow(move.puffs)
 }
 
+// One drag of a thorn is one step for Undo.
+pub fn pick_up_thorn() { @history.record(@game) }
+
+pub fn drag_thorn(thorn: Size, toward: Point) { @game.drag_thorn(thorn, toward) }
+
 // Takes back the latest bubble, which may not have left the wand yet.
 pub fn take_back() {
   @recent_pops.clear()
@@ -99,7 +105,7 @@ pub fn open(level: Level) {
 
 pub fn open_next() { open(levels[@level_number % levels.size]) }
 
-pub fn start_over() { begin(Game(@game.level)) }
+pub fn start_over() { begin(Game(levels[@level_number - 1])) }
 
 fn begin(take fresh: Game) {
   @game = fresh

@@ -1,44 +1,71 @@
-// The canvas: the loop that keeps it drawn, and aiming with a pointer.
+// The canvas: the loop that keeps it drawn, and what a pointer does on it.
 import browser
-import ./geometry { point }
+import ./geometry { Point, point }
 import ./picture { Scene }
 import ./session
 import ./wand
+import ./words
+
+// How near a thorn the pointer has to be to pick it up, in pixels.
+const grabbing_reach = 22.0
+
+// A pointer that's down. It's either dragging a thorn, or will blow a bubble when it lifts.
+data Press { pointer: Int, thorn: Size? }
 
 pub view Stage() {
-  // The pointer that's down. Lifting it blows a bubble.
-  var pressing: Int? = none
+  var press: Press? = none
+  var is_over_thorn = false
 
   fn follow(event: PointerEvent) {
-    if (@pressing else event.id) != event.id { return }
-    session.aim(wand.notch_toward(point(event.x - event.width / 2.0, event.y - event.height / 2.0)))
+    if (@press?.pointer else event.id) != event.id { return }
+    @is_over_thorn = thorn_under(event) is not none
+    if @press is some(Press { thorn: some(thorn), .. }) {
+      session.drag_thorn(thorn, spot_under(event))
+    } else {
+      session.aim(wand.notch_toward(spot_under(event)))
+    }
   }
 
-  fn press(event: PointerEvent) {
+  fn begin(event: PointerEvent) {
     if event.button != 0 { return }
+    thorn = thorn_under(event)
+    if thorn is not none { session.pick_up_thorn() }
 
     // A second finger takes over, so a pointer whose end was never heard can't block the rest.
-    @pressing = event.id
+    @press = Press { pointer: event.id, thorn }
     follow(event)
   }
 
   fn lift(event: PointerEvent) {
-    if @pressing != event.id { return }
-    @pressing = none
+    if @press?.pointer != event.id { return }
+    was_aiming = @press is some(Press { thorn: none, .. })
+    @press = none
 
     // Letting go off the picture is how to change one's mind.
-    if 0.0 <= event.x <= event.width and 0.0 <= event.y <= event.height { session.blow() }
+    is_on_picture = 0.0 <= event.x <= event.width and 0.0 <= event.y <= event.height
+    if was_aiming and is_on_picture { session.blow() }
   }
 
   <canvas
     role="img"
-    aria-label="The frame"
+    aria-label={words.picture(session.game, session.notch)}
+    class.grabbing={@is_over_thorn}
     on.mount={await keep_drawn(element)}
-    on.pointerdown={press(event)}
+    on.pointerdown={begin(event)}
     on.pointermove={follow(event)}
     on.pointerup={lift(event)}
-    on.pointercancel={@pressing = none}
+    on.pointercancel={@press = none}
   ></canvas>
+}
+
+fn units_a_pixel(event: PointerEvent) -> F64 { picture.width_of(session.game) / event.width }
+
+fn spot_under(event: PointerEvent) -> Point {
+  point(event.x - event.width / 2.0, event.y - event.height / 2.0) * units_a_pixel(event)
+}
+
+fn thorn_under(event: PointerEvent) -> Size? {
+  session.game.thorn_to_drag(spot_under(event), grabbing_reach * units_a_pixel(event))
 }
 
 fn keep_drawn(canvas: HTMLCanvasElement) {

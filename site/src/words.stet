@@ -2,6 +2,7 @@
 import ./air { outside }
 import ./game { Game }
 import ./hints { Hint }
+import ./wand { Notch, notch_count }
 
 pub fn count_puffs(puffs: Int) -> Text { puffs.with_noun("puff", "puffs") }
 
@@ -10,8 +11,7 @@ pub fn count_bubbles(bubbles: Int) -> Text { bubbles.with_noun("bubble", "bubble
 pub fn advice(hint: Hint) -> Text {
   match hint {
     :blow(move) => "Blow {count_puffs(move.puffs)} from the gold mark."
-    :go_back(moves) =>
-      "She’d do it differently. Undo {count_bubbles(moves)}, and ask again."
+    :go_back(moves) => "She’d do it differently. Undo {count_bubbles(moves)}, and ask again."
   }
 }
 
@@ -30,7 +30,17 @@ pub fn situation(game: Game) -> Text {
 }
 
 fn free_play(game: Game) -> Text {
-  if game.breath_left() == 0 { return "The frame is full. Undo, or start over." }
+  if game.breath_left() == 0 {
+    return "The frame is full. Drag a thorn to let some air out."
+  }
+
   rooms = game.foam.air.rooms().size.with_noun("room", "rooms")
   "{count_puffs(game.foam.air.enclosed())} in {rooms}, and {game.foam.air.held_by(outside)} let out."
+}
+
+// Describes the canvas, for someone who can't see it.
+pub fn picture(game: Game, notch: Notch) -> Text {
+  sizes = game.foam.air.rooms().map(room => "{game.foam.air.held_by(room)}").join(", ")
+  rooms = if sizes.is_empty() { "No rooms" } else { "Puffs in each room: {sizes}" }
+  "{rooms}. The wand is {notch * 360 / notch_count} degrees clockwise from the top."
 }

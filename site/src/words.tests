@@ -30,4 +30,9 @@ expect after(Level { ..parlor, doll: point(-200.0, 0.0) }, 4)
   == "She’s outside, with no room round her."
 
 expect after(Level { ..parlor, target: none }, 1, notch: 36) == "6 puffs in 1 room, and 1 let out."
-expect after(Level { ..parlor, target: none }, 2) == "The frame is full. Undo, or start over."
+
+expect after(Level { ..parlor, target: none }, 2)
+  == "The frame is full. Drag a thorn to let some air out."
+
+expect picture(Game(parlor), 18)
+  == "Puffs in each room: 6. The wand is 90 degrees clockwise from the top."

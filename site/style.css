@@ -5,9 +5,9 @@
 :root {
   --font-heading: "Iowan Old Style", "Palatino Linotype", Palatino, Georgia, serif;
   --radius: 12px;
-  --secondary: light-dark(#e4e8fa, #2a3156);
-  --accent: light-dark(#e4e8fa, #2a3156);
-  --muted: light-dark(#e4e8fa, #2a3156);
+  --secondary: light-dark(#e4e8fa, #252b4d);
+  --accent: light-dark(#e4e8fa, #252b4d);
+  --muted: light-dark(#e4e8fa, #252b4d);
   --gold: #f2c46b;
   --cream: #f6ecd9;
   --mist: #aab6d3;

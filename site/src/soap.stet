@@ -1,4 +1,5 @@
 // One tick of the whole simulation.
+import ./air { Room }
 import ./clinging
 import ./foam { Foam, Pop }
 import ./geometry { Point }
@@ -13,6 +14,12 @@ pub fn tick(edit foam: Foam, thorns: [Point]) -> News {
   claim if result.pops.is_empty() { identical(foam.air, old foam.air) }
   claim result.pops.all(pop => thorns.any(thorn => identical(thorn, pop.thorn)))
   claim foam.air.blown == old foam.air.blown
+
+  // A room never leaks: until it's joined to another, it keeps all the air that it had.
+  claim every room: Room {
+    foam.air.held_by(room) >= (old foam.air).held_by(room)
+      or result.pops.any(pop => pop.gone == room)
+  }
 
   motion.advance(edit foam)
   mending.mend(edit foam)

@@ -117,3 +117,19 @@ test "a crowd of thirty bubbles stays sound" {
 
   expect foam.air.rooms().size == 30
 }
+
+// The small bubble ends up in the middle of the wall between the large ones, and cuts it in two.
+test "a wall in two stretches pops as one, and the bubble between them floats free" {
+  var foam = pair(20, 1)
+  _ = foam.blow(point(400.0, 0.0), 20)
+  _ = run(edit foam, [], 700)
+  expect wall_length(foam, 2, outside) == 0.0
+  shared =
+    foam.strips.filter(strip => strip.separates(1, 3)).map(strip => foam.position(strip.from))
+  expect shared.any(spot => spot.y > 60.0) and shared.any(spot => spot.y < -60.0)
+
+  [pop] = run(edit foam, [point(0.0, 70.0)], 700) else panic("there should be one pop")
+  expect (foam.air.rooms().size, foam.air.held_by(pop.kept), foam.air.held_by(2)) == (2, 40, 1)
+  expect wall_length(foam, pop.kept, 2).is_near(187.6, 3.0)
+  expect_sound(foam)
+}

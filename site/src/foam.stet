@@ -108,9 +108,12 @@ pub fn Foam.prick(edit self, thorn: Point) -> Pop? {
   }
 
   claim @air.blown == old @air.blown
+
   // The pop is reported as it happened.
   claim if result is some(pop) {
-    identical(pop.thorn, thorn) and pop.kept_puffs == (old @air).held_by(pop.kept) and pop.gone_puffs == (old @air).held_by(pop.gone)
+    identical(pop.thorn, thorn)
+      and pop.kept_puffs == (old @air).held_by(pop.kept)
+      and pop.gone_puffs == (old @air).held_by(pop.gone)
   }
 
   pricked = try @strips.first_where(strip => @touches(strip, thorn))

@@ -1,4 +1,4 @@
-import test_tabs { BrowserTab }
+import test_tabs { BrowserTab, css, wait }
 import ./playing { choose_level, let_settle, open_game, point_at, text_of }
 
 with test_tabs
@@ -28,9 +28,30 @@ test "in free play, dragging a thorn pops walls and blows nothing, and it can be
   expect text_of(tab, "#room-size") == "12 puffs"
 }
 
+// The scullery's picture is 752 units wide. A bubble of 1 puff, whose radius is 30, bursts on the
+// thorn at (0, 215) when its center is at (0, 252). The ring is dotted, so this looks along its
+// side.
+fn is_warning_drawn(tab: BrowserTab) -> Bool {
+  wait(200ms)
+  scale = tab.bounding_box(css("canvas")).width / 752.0
+  List
+    .filled_by(8, i => 248.0 + F64(i))
+    .any(y => tab.color_at(css("canvas"), 346.0 * scale, (376.0 + y) * scale).r > 240)
+}
+
+test "the bubble's path is red only when it ends at a thorn" {
+  tab = open_game()
+  choose_level(tab, "The Scullery")
+  tab.click("1 puff")
+  point_at(tab, 0.9, 0.5)
+  expect not is_warning_drawn(tab)
+  point_at(tab, 0.5, 0.9)
+  expect is_warning_drawn(tab)
+}
+
 test "clicking about at random breaks nothing" {
   set_time_limit(120s)
   tab = open_game()
   tab.run_random_steps(60)
-  expect tab.count(test_tabs.css("canvas")) == 1
+  expect tab.count(css("canvas")) == 1
 }

@@ -63,3 +63,11 @@ test "the sound stays off after a reload" {
   tab.reload()
   expect tab.is_visible("Turn the sound on")
 }
+
+test "the house shows the stars of the game that was really played" {
+  tab = open_game()
+  blow_from_right(tab, "1 puff")
+  blow_from_right(tab, "3 puffs")
+  tab.click("Choose a room")
+  expect tab.attribute(css(".built .stars"), "aria-label") == "2 of 3 stars"
+}

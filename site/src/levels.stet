@@ -170,7 +170,7 @@ pub const levels: List<Level> = [
       point(186.0, 107.0), point(-186.0, 107.0), point(0.0, 200.0), point(173.0, -100.0),
       point(-173.0, -100.0),
     ],
-    doll: point(0.0, 0.0),
+    doll: point(0.0, -10.0),
     decor: Decor { hue: 350.0, furniture: [:roses, :tea_table, :fern, :roses] },
     solution: [
       Move { notch: 6, puffs: 6 },

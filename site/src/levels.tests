@@ -51,3 +51,9 @@ test "in the greenhouse, blowing straight at the inner thorn opens her room" {
   for puffs in [4, 6] { _ = game.play(Move { notch: 18, puffs }) }
   expect game.phase == :opened
 }
+
+test "in the guest room, the neighbor can be shoved on to the outer thorn" {
+  var game = named("The Guest Room")
+  expect game.play(Move { notch: 24, puffs: 6 })
+  expect (game.phase, game.foam.air.puffs) == (:aiming, [9, 12, 0, 6])
+}

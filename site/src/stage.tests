@@ -49,6 +49,16 @@ test "the bubble's path is red only when it ends at a thorn" {
   expect is_warning_drawn(tab)
 }
 
+// The porch's picture is 732 units wide, and its one bubble is in the middle.
+test "a room isn't lit while the doll is outside it" {
+  tab = open_game()
+  choose_level(tab, "The Porch")
+  wait(200ms)
+  scale = tab.bounding_box(css("canvas")).width / 732.0
+  color = tab.color_at(css("canvas"), 346.0 * scale, 381.0 * scale)
+  expect color.b > color.r + 30 and text_of(tab, "#room-size") == "0 of 23 puffs"
+}
+
 test "clicking about at random breaks nothing" {
   set_time_limit(120s)
   tab = open_game()

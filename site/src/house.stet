@@ -1,9 +1,9 @@
 // The doll's house, in which a level is chosen. A room's window is lit once it's been built.
 import icons { Icon }
 import widgets/dialog
-import ./level { Level }
-import ./levels { levels }
-import ./progress { most_stars }
+import ./rules/level { Level }
+import ./rules/levels { levels }
+import ./rules/progress { most_stars }
 import ./session
 
 pub view House(on.close) {

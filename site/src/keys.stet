@@ -1,6 +1,6 @@
 // Playing with the keyboard.
 import widgets/shortcuts { Command }
-import ./air { BubbleSize }
+import ./physics/air { BubbleSize }
 import ./session
 
 pub type Action = turn(Int) | resize(Int) | blow | undo | start_over | hint

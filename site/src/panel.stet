@@ -1,12 +1,12 @@
 // What's shown beside the frame: the doll's request, the controls, and how the game ended.
 import icons { Icon }
-import ./air { BubbleSize, largest_bubble }
 import ./house { Stars }
-import ./levels { levels }
-import ./progress { most_stars, stars_for }
 import ./keys
+import ./physics/air { BubbleSize, largest_bubble }
+import ./rules/levels { levels }
+import ./rules/progress { most_stars, stars_for }
+import ./rules/words { count_bubbles, count_puffs, situation }
 import ./session
-import ./words { count_bubbles, count_puffs, situation }
 
 pub view Request() {
   live level = session.game.level

@@ -1,17 +1,17 @@
 // The game that's being played, and all that the player can do to it.
 import storage
 import extra/undo
-import ./geometry { Point }
-import ./hints { Hint }
-import ./level { Level }
-import ./progress { Progress }
-import ./air { BubbleSize, outside }
-import ./bursts { Burst, burst_seconds }
-import ./soap { News }
+import ./art/bursts { Burst, burst_seconds }
+import ./physics/air { BubbleSize, outside }
+import ./physics/geometry { Point }
+import ./physics/soap { News }
+import ./rules/game { Game }
+import ./rules/hints { Hint }
+import ./rules/level { Level }
+import ./rules/levels { levels }
+import ./rules/progress { Progress }
+import ./rules/wand { Move, Notch }
 import ./sound
-import ./game { Game }
-import ./levels { levels }
-import ./wand { Move, Notch }
 
 const ticks_a_second = 140.0
 

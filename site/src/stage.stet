@@ -1,10 +1,10 @@
 // The canvas: the loop that keeps it drawn, and what a pointer does on it.
 import browser
-import ./geometry { Point, point }
-import ./picture { Scene }
+import ./art/picture { Scene }
+import ./physics/geometry { Point, point }
+import ./rules/wand
+import ./rules/words
 import ./session
-import ./wand
-import ./words
 
 // How near a thorn the pointer has to be to pick it up, in pixels.
 const grabbing_reach = 22.0

@@ -1,5 +1,5 @@
 // Says how a game stands.
-import ./air { outside }
+import ../physics/air { outside }
 import ./game { Game }
 import ./hints { Hint }
 import ./wand { Notch, notch_count }

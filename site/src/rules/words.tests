@@ -1,5 +1,5 @@
-import ./air { BubbleSize }
-import ./geometry { point }
+import ../physics/air { BubbleSize }
+import ../physics/geometry { point }
 import ./level { Level, Seed }
 import ./wand { Move }
 

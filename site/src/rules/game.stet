@@ -1,11 +1,11 @@
 // One attempt at a level: the moves that have been made, and how it has turned out.
-import ./air { Room, outside }
-import ./foam { Foam }
-import ./geometry { Point, distance, limited, middle }
+import ../physics/air { Room, outside }
+import ../physics/foam { Foam }
+import ../physics/geometry { Point, distance, limited, middle }
+import ../physics/motion
+import ../physics/soap { News }
+import ../physics/survey
 import ./level { Level }
-import ./motion
-import ./soap { News }
-import ./survey
 import ./wand { Move }
 
 // A wall that comes this close to the doll's middle is lying across her.

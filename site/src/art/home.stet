@@ -1,13 +1,13 @@
 // Furnishes a finished room. The furniture is made for the doll, so a larger room holds more of it.
 import browser
+import ../physics/foam { radius_of }
+import ../physics/geometry { Point, middle, point }
+import ../rules/level { Decor }
 import ./drawing {
   Pen, eased, fill_circle, fill_glow, fill_oval, fill_shape, stroke, stroke_shape, trace_lines,
   trace_loops,
 }
-import ./foam { radius_of }
 import ./furniture { Piece }
-import ./geometry { Point, middle, point }
-import ./level { Decor }
 import ./outline { Outline }
 
 // How far below the room's center its floor is, as a share of its radius.

@@ -1,10 +1,10 @@
 // The wand rides round the rim of the frame, and blows each bubble toward the middle.
 import math { tau }
-import ./air { BubbleSize }
-import ./clinging { cling_distance }
-import ./foam { Foam, radius_of, thorn_reach }
-import ./geometry { Point, polar }
-import ./survey
+import ../physics/air { BubbleSize }
+import ../physics/clinging { cling_distance }
+import ../physics/foam { Foam, radius_of, thorn_reach }
+import ../physics/geometry { Point, polar }
+import ../physics/survey
 
 const reach_inside_rim = 12.0
 

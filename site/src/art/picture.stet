@@ -1,19 +1,19 @@
 // Puts the whole picture together.
 import browser
+import ../physics/foam { radius_of }
+import ../physics/geometry { Point, middle, point }
+import ../physics/survey
+import ../rules/game { Game, doll_radius }
+import ../rules/hints { Hint }
+import ../rules/wand { Move, Notch }
 import ./aiming
 import ./bubbles
 import ./bursts { Burst }
 import ./doll { Mood }
 import ./drawing { Pen, eased, trace_circle, write }
-import ./foam { radius_of }
-import ./game { Game, doll_radius }
-import ./geometry { Point, middle, point }
-import ./hints { Hint }
 import ./home
 import ./outline { Outline, clear_of }
 import ./scenery
-import ./survey
-import ./wand { Move, Notch }
 
 // The room that's left round the frame, for the wand.
 const margin = 46.0

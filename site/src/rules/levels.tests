@@ -1,6 +1,6 @@
-import ./foam { thorn_reach }
+import ../physics/foam { thorn_reach }
+import ../physics/survey
 import ./game { Game }
-import ./survey
 
 const puzzles = levels.filter(level => level.target is not none)
 

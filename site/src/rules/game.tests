@@ -1,4 +1,4 @@
-import ./geometry { point }
+import ../physics/geometry { point }
 import ./level { Seed }
 
 // The doll stands in a bubble of 6 puffs, whose radius is 73, with a thorn to her right.

@@ -1,9 +1,9 @@
 // Draws a pop: the wall tears open from the thorn and flies apart, and the sum floats up.
 import browser
-import ./air { outside }
+import ../physics/air { outside }
+import ../physics/foam { Pop }
+import ../physics/geometry { Point, distance, point, polar }
 import ./drawing { Pen, fill_circle, stroke, trace_circle, write }
-import ./foam { Pop }
-import ./geometry { Point, distance, point, polar }
 
 // `began` is in seconds, on the frames' clock.
 pub data Burst { pop: Pop, began: F64 }

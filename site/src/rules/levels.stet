@@ -1,5 +1,5 @@
 // The puzzles, in the order that they're played, and then free play.
-import ./geometry { point }
+import ../physics/geometry { point }
 import ./level { Decor, Level, Seed }
 import ./wand { Move }
 

@@ -1,4 +1,4 @@
-import ./geometry { distance, middle, point }
+import ../physics/geometry { distance, middle, point }
 
 expect notch_toward(point(0.0, -50.0)) == 0
 expect notch_toward(point(300.0, 4.0)) == 18

@@ -1,9 +1,9 @@
 // Turns a room's loose strips into a shape that can be drawn.
-import ./air { Room }
-import ./foam { Foam }
-import ./geometry { Point, distance, middle, point }
-import ./strip { BeadId }
-import ./survey
+import ../physics/air { Room }
+import ../physics/foam { Foam }
+import ../physics/geometry { Point, distance, middle, point }
+import ../physics/strip { BeadId }
+import ../physics/survey
 
 // A curve is drawn smoothly past a bead, unless it's a corner.
 pub data Node { position: Point, is_corner: Bool = false }

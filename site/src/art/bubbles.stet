@@ -1,10 +1,10 @@
 // Draws soap film.
 import browser
-import ./air { Room }
-import ./foam { radius_of }
-import ./geometry { Point, point, polar }
-import ./outline { Outline }
+import ../physics/air { Room }
+import ../physics/foam { radius_of }
+import ../physics/geometry { Point, point, polar }
 import ./drawing { Pen, glow, stroke, trace_loops }
+import ./outline { Outline }
 
 // Only the doll's room is gold.
 pub const dolls_hue = 40.0

@@ -1,8 +1,8 @@
 import random
 import ./air { BubbleSize, Room, outside }
 import ./foam { puff_area }
-import ./strip { Strip }
 import ./geometry { distance, halfway, middle, point, polar }
+import ./strip { Strip }
 import ./survey
 
 fn run(edit foam: Foam, thorns: [Point], ticks: Int) -> List<Pop> {

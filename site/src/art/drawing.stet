@@ -1,7 +1,7 @@
 // Small helpers for drawing on a canvas.
 import browser
 import math { tau }
-import ./geometry { Point, halfway }
+import ../physics/geometry { Point, halfway }
 import ./outline { Node }
 
 pub type Pen = CanvasRenderingContext2D

@@ -1,12 +1,12 @@
 // Draws what stands still: the frame, its threads, and the briars that grow behind it.
 import browser
 import math { pi, tau }
-import ./foam { thorn_reach }
-import ./geometry { Point, distance, middle, point, polar }
+import ../physics/foam { thorn_reach }
+import ../physics/geometry { Point, distance, middle, point, polar }
+import ../rules/wand
 import ./drawing {
   Pen, fill_circle, fill_glow, fill_shape, stroke, stroke_shape, trace_circle, trace_lines,
 }
-import ./wand
 
 const thread_count = 12
 

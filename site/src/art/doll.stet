@@ -1,6 +1,6 @@
 // Draws the doll. She fits in a circle of `game.doll_radius`, which is what walls have to clear.
 import browser
-import ./geometry { Point, point }
+import ../physics/geometry { Point, point }
 import ./drawing { Pen, fill_circle, fill_oval, fill_shape, stroke_shape }
 
 // Each mood has its own left arm, which is mirrored for the right, and its own mouth.

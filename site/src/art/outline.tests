@@ -1,4 +1,4 @@
-import ./soap
+import ../physics/soap
 
 test "each half of a double bubble is one loop with two corners" {
   var foam = Foam()

@@ -1,7 +1,7 @@
 // What a puzzle is made of.
-import ./air { BubbleSize, largest_bubble }
-import ./furniture { Piece }
-import ./geometry { Point }
+import ../art/furniture { Piece }
+import ../physics/air { BubbleSize, largest_bubble }
+import ../physics/geometry { Point }
 import ./wand { Move, Notch }
 
 // A bubble that's on the frame before play begins. The first starts in the middle, and each of the

@@ -1,16 +1,16 @@
 // Draws the wand, its bubble, and where that will land.
 import browser
 import math { tau }
+import ../physics/foam { radius_of }
+import ../physics/geometry { Point, middle, point, polar }
+import ../rules/game { Game }
+import ../rules/wand { Move, Notch }
 import ./bubbles
 import ./drawing {
   Pen, eased, fill_circle, fill_glow, fill_oval, fill_shape, stroke, stroke_shape, trace_circle,
   trace_lines, write,
 }
-import ./foam { radius_of }
-import ./game { Game }
-import ./geometry { Point, middle, point, polar }
 import ./outline { Node, Outline }
-import ./wand { Move, Notch }
 
 pub fn draw_wand(pen: Pen, rim: F64, notch: Notch) {
   pen.save()

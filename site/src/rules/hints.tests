@@ -1,8 +1,8 @@
 import test_tabs { TestColor, becomes_true }
-import ./levels { levels }
-import ./playing {
+import ../playing {
   blow_from_right, choose_level, click_canvas, color_at, let_settle, open_game, point_at, text_of,
 }
+import ./levels { levels }
 
 const first = Move { notch: 1, puffs: 2 }
 const second = Move { notch: 9, puffs: 5 }

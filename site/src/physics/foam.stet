@@ -1,7 +1,7 @@
 // The cluster of bubbles: its rooms, and the walls between them.
 //
 // Only this file can change a foam, and each change here is proved to keep the rules. Other files
-// decide which changes to make, so a slip in the physics can look wrong but can't break a rule.
+// decide which changes to make, so a slip in the physics can misshape a room but not miscount it.
 import math { pi, tau }
 import ./air { Air, Room, outside }
 import ./closure { joining_adds_loose_ends, loose_ends, welding_adds_loose_ends }

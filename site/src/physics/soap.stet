@@ -21,12 +21,33 @@ pub fn tick(edit foam: Foam, thorns: [Point]) -> News {
       or result.pops.any(pop => pop.gone == room)
   }
 
+  // Any wall that's pushed on to a thorn pops.
+  claim is_clear_of(foam, thorns)
+
   motion.advance(edit foam)
   mending.mend(edit foam)
-  var news = News { has_stuck: clinging.cling(edit foam) }
-  for thorn in thorns {
-    if foam.prick(thorn) is some(pop) { news.pops.push(pop) }
+  has_stuck = clinging.cling(edit foam)
+  News { has_stuck, pops: prick_with_each(edit foam, thorns) }
+}
+
+pub spec fn is_clear_of(foam: Foam, thorns: [Point]) -> Bool {
+  every thorn in thorns {
+    every strip in foam.strips { not foam.touches(strip, thorn) }
+  }
+}
+
+fn prick_with_each(edit foam: Foam, thorns: [Point]) -> List<Pop> {
+  var pops = List<Pop>(), done = 0
+  while thorns.get(done) is some(thorn) {
+    invariant is_clear_of(foam, thorns[..done])
+    invariant every room: Room {
+      foam.air.held_by(room) >= (old foam.air).held_by(room) or pops.any(pop => pop.gone == room)
+    }
+
+    // At a corner a thorn can touch several walls, and by the next tick it could be past them. So
+    // it keeps its turn until it touches none.
+    if foam.prick(thorn) is some(pop) { pops.push(pop) } else { done += 1 }
   }
 
-  news
+  pops
 }

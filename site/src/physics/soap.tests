@@ -133,3 +133,12 @@ test "a wall in two stretches pops as one, and the bubble between them floats fr
   expect wall_length(foam, pop.kept, 2).is_near(187.6, 3.0)
   expect_sound(foam)
 }
+
+// The bubbles' walls are 10 apart, and the thorn is midway between them.
+test "a thorn that touches two walls pops both in the same tick" {
+  var foam = Foam()
+  _ = foam.blow(middle, 4)
+  _ = foam.blow(point(130.0, 0.0), 4)
+  expect tick(edit foam, [point(65.0, 0.0)]).pops.size == 2
+  expect foam.air.puffs == [8, 0, 0]
+}

@@ -57,3 +57,31 @@ test "in the guest room, the neighbor can be shoved on to the outer thorn" {
   expect game.play(Move { notch: 24, puffs: 6 })
   expect (game.phase, game.foam.air.puffs) == (:aiming, [9, 12, 0, 6])
 }
+
+// Lets a turn play out, and expects that no tick of it leaves a wall on a thorn.
+fn expect_no_wall_spared(edit game: Game) {
+  while game.phase == :settling {
+    _ = game.tick()
+    expect game.level.thorns.all(thorn => survey.clearance(game.foam, thorn) > thorn_reach)
+  }
+}
+
+// When a thorn popped only one wall in a tick, the second wall here sprang back unharmed.
+test "in the ballroom, a corner that's pushed on to a thorn loses every wall that touches it" {
+  var game = named("The Ballroom")
+  for (notch, puffs) in [(66, 1), (0, 2), (65, 3), (21, 4), (59, 3), (66, 2)] {
+    expect game.blow(Move { notch, puffs })
+    expect_no_wall_spared(edit game)
+  }
+}
+
+// And here the thorn was through the second wall before it had another turn.
+test "in the daydream, a thorn that's dragged into a corner slips through none of its walls" {
+  var game = named("A Daydream")
+  for i in 0..12 {
+    expect game.play(Move { notch: i * 29 % 72, puffs: 1 + i % 2 })
+  }
+
+  game.drag_thorn(1, point(-120.0, 130.0))
+  expect_no_wall_spared(edit game)
+}

@@ -61,6 +61,7 @@ pub fn Foam.blow(edit self, center: Point, puffs: Int) -> Room {
   }
 
   claim @air.blown == old @air.blown + puffs
+  claim @has_all_of(old self)
 
   room = @air.add_room(puffs)
   radius = radius_of(puffs)
@@ -71,6 +72,16 @@ pub fn Foam.blow(edit self, center: Point, puffs: Int) -> Room {
   }
 
   room
+}
+
+// Whether every wall and room of `earlier` is still here, just as it was.
+pub spec fn Foam.has_all_of(self, earlier: Foam) -> Bool {
+  @strips.starts_with(earlier.strips)
+    and @beads.size >= earlier.beads.size
+    and identical(@beads[..earlier.beads.size], earlier.beads)
+    and every room: Room {
+      not earlier.air.has(room) or @air.held_by(room) == earlier.air.held_by(room)
+    }
 }
 
 pub fn Foam.touches(self, strip: Strip, thorn: Point) -> Bool {
@@ -88,7 +99,8 @@ pub fn Foam.prick(edit self, thorn: Point) -> Pop? {
     }
   }
 
-  // Every other wall still stands.
+  // Every other wall still stands, where it was.
+  claim identical(@beads, old @beads)
   claim if result is some(pop) {
     @strips == (old @strips)
       .filter(strip => not strip.separates(pop.kept, pop.gone))

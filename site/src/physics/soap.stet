@@ -5,11 +5,14 @@ import ./foam { Foam, Pop }
 import ./geometry { Point }
 import ./mending
 import ./motion
+import ./popping { are_on_thorns, do_other_walls_stand, is_air_summed, is_clear_of, sum_of_parts }
 
 // What happened in a tick, which the page makes seen and heard.
 pub data News { pops: List<Pop> = [], has_stuck: Bool = false }
 
 pub fn tick(edit foam: Foam, thorns: [Point]) -> News {
+  claim is_lawful_tick(old foam, thorns, result.pops, foam)
+
   // Air moves from one room to another only by a pop, and only a thorn makes one.
   claim if result.pops.is_empty() { identical(foam.air, old foam.air) }
   claim result.pops.all(pop => thorns.any(thorn => identical(thorn, pop.thorn)))
@@ -21,32 +24,70 @@ pub fn tick(edit foam: Foam, thorns: [Point]) -> News {
       or result.pops.any(pop => pop.gone == room)
   }
 
-  // Any wall that's pushed on to a thorn pops.
-  claim is_clear_of(foam, thorns)
-
-  motion.advance(edit foam)
-  mending.mend(edit foam)
-  has_stuck = clinging.cling(edit foam)
+  has_stuck = relax(edit foam)
+  prove identical(foam, relaxed(old foam))
   News { has_stuck, pops: prick_with_each(edit foam, thorns) }
 }
 
-pub spec fn is_clear_of(foam: Foam, thorns: [Point]) -> Bool {
-  every thorn in thorns {
-    every strip in foam.strips { not foam.touches(strip, thorn) }
-  }
+// In a tick the walls move, and then those that touch a thorn pop, and nothing else happens.
+pub spec fn is_lawful_tick(before: Foam, thorns: [Point], pops: [Pop], after: Foam) -> Bool {
+  are_on_thorns(relaxed(before), pops, thorns)
+    and is_clear_of(after, thorns)
+    and do_other_walls_stand(relaxed(before), pops, after)
+    and is_air_summed(before.air, pops, after.air)
+}
+
+// The foam halfway through a tick, when its walls have moved and no thorn has had its turn.
+spec fn relaxed(foam: Foam) -> Foam {
+  var moved = foam
+  _ = relax(edit moved)
+  moved
+}
+
+// Moves the walls. Returns true if two of them stuck together.
+fn relax(edit foam: Foam) -> Bool {
+  claim identical(foam.air, old foam.air)
+
+  motion.advance(edit foam)
+  mending.mend(edit foam)
+  clinging.cling(edit foam)
 }
 
 fn prick_with_each(edit foam: Foam, thorns: [Point]) -> List<Pop> {
+  claim are_on_thorns(old foam, result, thorns) and is_clear_of(foam, thorns)
+  claim do_other_walls_stand(old foam, result, foam)
+  claim is_air_summed(old foam.air, result, foam.air)
+  claim if result.is_empty() { identical(foam.air, old foam.air) }
+  claim foam.air.blown == old foam.air.blown
+  claim every room: Room {
+    foam.air.held_by(room) >= (old foam.air).held_by(room) or result.any(pop => pop.gone == room)
+  }
+
+  proof popping.no_pops_move_no_air(foam.air)
   var pops = List<Pop>(), done = 0
   while thorns.get(done) is some(thorn) {
-    invariant is_clear_of(foam, thorns[..done])
+    invariant are_on_thorns(old foam, pops, thorns) and is_clear_of(foam, thorns[..done])
+    invariant do_other_walls_stand(old foam, pops, foam)
+    invariant is_air_summed(old foam.air, pops, foam.air)
     invariant every room: Room {
       foam.air.held_by(room) >= (old foam.air).held_by(room) or pops.any(pop => pop.gone == room)
     }
 
     // At a corner a thorn can touch several walls, and by the next tick it could be past them. So
     // it keeps its turn until it touches none.
-    if foam.prick(thorn) is some(pop) { pops.push(pop) } else { done += 1 }
+    pop = foam.prick(thorn) else {
+      done += 1
+      continue
+    }
+
+    proof popping.pop_takes_one_wall(old foam.strips, pops, pop)
+    prove every room: Room {
+      foam.air.held_by(room) == sum_of_parts(old foam.air.puffs, pops + [pop], room)
+    } by {
+      popping.pop_adds_parts(old foam.air.puffs, pops, pop, room)
+    }
+
+    pops.push(pop)
   }
 
   pops

@@ -3,7 +3,7 @@ import ../physics/air { Room, outside }
 import ../physics/foam { Foam }
 import ../physics/geometry { Point, distance, limited, middle }
 import ../physics/motion
-import ../physics/soap { News }
+import ../physics/soap { News, is_lawful_tick }
 import ../physics/survey
 import ./level { Level }
 import ./wand { Move }
@@ -44,6 +44,10 @@ pub type Game {
     not @was_opened
       and @level.target is some(target)
       and puffs_round_doll(@foam, @level) == some(target)
+  }
+  // Between ticks, nothing that the player does moves a thorn or a wall, or any room's air.
+  claim every pub method except [tick, play] {
+    identical(@level, old @level) and @foam.has_all_of(old @foam)
   }
 
 // A thorn that's on its way to where the player has dragged it.
@@ -96,6 +100,13 @@ pub fn Game.blow(edit self, move: Move) -> Bool {
   claim result == (old @phase == :aiming and (old self).can_blow(move.puffs))
   claim if result { @moves == old @moves + [move] } else { identical(self, old self) }
 
+  // The bubble is a room of its own, of the size that was chosen.
+  claim if result {
+    any room: Room {
+      not (old @foam.air).has(room) and @foam.air.held_by(room) == move.puffs
+    }
+  }
+
   if @phase != :aiming or not @can_blow(move.puffs) { return false }
   _ = @foam.blow(wand.launch_point(@foam, @level.rim, move.notch, move.puffs), move.puffs)
   @moves.push(move)
@@ -125,9 +136,19 @@ fn Game.pull_thorn(edit self) {
 }
 
 pub fn Game.tick(edit self) -> News {
+  // The walls that pop are just those that touch the level's thorns, which the page draws.
+  claim if old @phase == :settling { is_lawful_tick(old @foam, @level.thorns, result.pops, @foam) }
   claim if old @level.target is not none { identical(@level, old @level) }
+
+  // In free play too, no thorn comes or goes, and only one that's being dragged moves.
+  claim identical(@level, Level { ..old @level, thorns: @level.thorns })
+  claim @level.thorns.size == (old @level.thorns).size
+  claim every i, thorn in old @level.thorns {
+    identical(@level.thorns[i], thorn) or (old @tug)?.thorn == i
+  }
+
   claim if result.pops.is_empty() { identical(@foam.air, old @foam.air) }
-  claim if old @phase != :settling { identical(self, old self) }
+  claim if old @phase != :settling { identical(self, old self) and result.pops.is_empty() }
 
   if @phase != :settling { return News {} }
   @pull_thorn()

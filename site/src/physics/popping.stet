@@ -97,3 +97,14 @@ pub proof fn pop_takes_one_wall(strips: [Strip], pops: [Pop], pop: Pop) {
 
   if strips.size > 0 { pop_takes_one_wall(strips[..strips.size - 1], pops, pop) }
 }
+
+// A room holds at least the air of any two of its parts.
+pub proof fn parts_add_up(puffs: [Int], pops: [Pop], a: Room, b: Room) {
+  require puffs.all(held => held >= 0)
+
+  claim if a != b and room_after(pops, a) == room_after(pops, b) {
+    sum_of_parts(puffs, pops, room_after(pops, a)) >= (puffs.get(a) else 0) + (puffs.get(b) else 0)
+  }
+
+  if puffs.size > 0 { parts_add_up(puffs[..puffs.size - 1], pops, a, b) }
+}

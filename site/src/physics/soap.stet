@@ -1,14 +1,28 @@
 // One tick of the whole simulation.
-import ./air { Room }
+import ./air { Room, outside }
 import ./clinging
 import ./foam { Foam, Pop }
 import ./geometry { Point }
 import ./mending
 import ./motion
-import ./popping { are_on_thorns, do_other_walls_stand, is_air_summed, is_clear_of, sum_of_parts }
+import ./popping { are_on_thorns, do_other_walls_stand, is_air_summed, is_clear_of, room_after, sum_of_parts }
 
 // What happened in a tick, which the page makes seen and heard.
 pub data News { pops: List<Pop> = [], has_stuck: Bool = false }
+
+// Whether the pops joined a room to the outside, perhaps by way of its neighbors.
+pub fn News.lets_out(self, room: Room) -> Bool {
+  claim result == (room != outside and room_after(@pops, room) == outside)
+
+  var whole = room
+  for done, pop in @pops {
+    invariant whole == room_after(@pops[..done], room)
+
+    if pop.gone == whole { whole = pop.kept }
+  }
+
+  room != outside and whole == outside
+}
 
 pub fn tick(edit foam: Foam, thorns: [Point]) -> News {
   claim is_lawful_tick(old foam, thorns, result.pops, foam)
@@ -17,6 +31,7 @@ pub fn tick(edit foam: Foam, thorns: [Point]) -> News {
   claim if result.pops.is_empty() { identical(foam.air, old foam.air) }
   claim result.pops.all(pop => thorns.any(thorn => identical(thorn, pop.thorn)))
   claim foam.air.blown == old foam.air.blown
+  claim room_after(result.pops, outside) == outside
 
   // A room never leaks: until it's joined to another, it keeps all the air that it had.
   claim every room: Room {
@@ -58,7 +73,7 @@ fn prick_with_each(edit foam: Foam, thorns: [Point]) -> List<Pop> {
   claim do_other_walls_stand(old foam, result, foam)
   claim is_air_summed(old foam.air, result, foam.air)
   claim if result.is_empty() { identical(foam.air, old foam.air) }
-  claim foam.air.blown == old foam.air.blown
+  claim foam.air.blown == old foam.air.blown and room_after(result, outside) == outside
   claim every room: Room {
     foam.air.held_by(room) >= (old foam.air).held_by(room) or result.any(pop => pop.gone == room)
   }
@@ -68,7 +83,7 @@ fn prick_with_each(edit foam: Foam, thorns: [Point]) -> List<Pop> {
   while thorns.get(done) is some(thorn) {
     invariant are_on_thorns(old foam, pops, thorns) and is_clear_of(foam, thorns[..done])
     invariant do_other_walls_stand(old foam, pops, foam)
-    invariant is_air_summed(old foam.air, pops, foam.air)
+    invariant is_air_summed(old foam.air, pops, foam.air) and room_after(pops, outside) == outside
     invariant every room: Room {
       foam.air.held_by(room) >= (old foam.air).held_by(room) or pops.any(pop => pop.gone == room)
     }

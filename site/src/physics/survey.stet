@@ -23,8 +23,12 @@ pub fn areas(foam: Foam, positions: [Point]) -> List<F64> {
 // The room that a spot is in. A ray from there crosses that room's walls once more outward than
 // inward.
 pub fn room_at(foam: Foam, spot: Point) -> Room {
+  claim foam.air.has(result)
+
   var windings = List.filled(foam.air.puffs.size, 0)
   for strip in foam.strips {
+    invariant every room, winding in windings { winding == 0 or foam.air.has(room) }
+
     (from, to) = (foam.position(strip.from) - spot, foam.position(strip.to) - spot)
     is_rising = to.y > 0.0
     if (from.y > 0.0) == is_rising or (from.cross(to) > 0.0) != is_rising { continue }

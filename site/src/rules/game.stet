@@ -3,6 +3,7 @@ import ../physics/air { Room, outside }
 import ../physics/foam { Foam }
 import ../physics/geometry { Point, distance, limited, middle }
 import ../physics/motion
+import ../physics/popping { room_after }
 import ../physics/soap { News, is_lawful_tick }
 import ../physics/survey
 import ./level { Level }
@@ -47,7 +48,7 @@ pub type Game {
   }
   // Between ticks, nothing that the player does moves a thorn or a wall, or any room's air.
   claim every pub method except [tick, play] {
-    identical(@level, old @level) and @foam.has_all_of(old @foam)
+    identical(@level, old @level) and @foam.has_all_of(old @foam) and @was_opened == old @was_opened
   }
 
 // A thorn that's on its way to where the player has dragged it.
@@ -147,16 +148,30 @@ pub fn Game.tick(edit self) -> News {
     identical(@level.thorns[i], thorn) or (old @tug)?.thorn == i
   }
 
+  // Her room is opened when pops join it to the outside, and leave her out of doors.
+  claim @was_opened
+    == (old @was_opened
+      or ((old self).dolls_room() != outside
+        and room_after(result.pops, (old self).dolls_room()) == outside
+        and @dolls_room() == outside))
+
+  // She never loses over someone else's bubble: all the air that was round her has escaped.
+  claim if @was_opened and not old @was_opened {
+    (old self).dolls_air() > 0
+      and @foam.air.held_by(outside) >= (old @foam.air).held_by(outside) + (old self).dolls_air()
+  }
+
   claim if result.pops.is_empty() { identical(@foam.air, old @foam.air) }
   claim if old @phase != :settling { identical(self, old self) and result.pops.is_empty() }
 
   if @phase != :settling { return News {} }
   @pull_thorn()
-  was_indoors = @dolls_room() != outside
+  her_room = @dolls_room()
   news = soap.tick(edit @foam, @level.thorns)
-  if was_indoors and news.pops.any(pop => pop.kept == outside) and @dolls_room() == outside {
-    @was_opened = true
-  }
+
+  // If a wall has just slid over her, she may be safe next door.
+  if news.lets_out(her_room) and @dolls_room() == outside { @was_opened = true }
+  proof popping.parts_add_up(old @foam.air.puffs, news.pops, outside, her_room)
 
   @turn.count_tick(@foam)
   if @turn.is_over() { @phase = @verdict() }

@@ -92,3 +92,47 @@ test "a puzzle's thorns can't be dragged" {
   game.drag_thorn(0, point(200.0, 0.0))
   expect game == Game(parlor)
 }
+
+// Plays a move, and returns how many walls popped in each tick that put the doll out of doors.
+fn pops_as_she_leaves(edit game: Game, move: Move) -> List<Int> {
+  expect game.blow(move)
+  var counts = List<Int>()
+  while game.phase == :settling {
+    was_indoors = game.dolls_room() != outside
+    pops = game.tick().pops.size
+    if was_indoors and game.dolls_room() == outside { counts.push(pops) }
+  }
+
+  counts
+}
+
+test "a wall that slides off the doll doesn't lose the game" {
+  var game = Game(Level { ..parlor, thorns: [], doll: point(10.0, 70.0) })
+  expect pops_as_she_leaves(edit game, Move { notch: right, puffs: 1 }) == [0]
+  expect (game.phase, game.foam.air.puffs) == (:aiming, [0, 6, 1])
+}
+
+// A large bubble shoves a small one over the doll and off her again, and runs on to the thorn.
+test "nor does it when another bubble bursts in the very same tick" {
+  var game = Game(Level {
+    ..parlor,
+    seeds: [Seed { puffs: 1 }],
+    thorns: [point(30.0, 75.0)],
+    doll: point(6.0, -35.0),
+  })
+
+  expect pops_as_she_leaves(edit game, Move { notch: right, puffs: 6 }).first() == 1
+  expect (game.phase, game.foam.air.puffs) == (:aiming, [6, 1, 0])
+}
+
+test "a bubble that bursts is her room only if she was in it as that tick began" {
+  garden = Level { ..parlor, thorns: [point(-250.0, 0.0)] }
+  var rehearsal = Game(garden), film = List<Point>()
+  expect rehearsal.blow(Move { notch: left, puffs: 2 })
+  while film.is_empty() { film = rehearsal.tick().pops.flat_map(pop => pop.film) }
+  front = film.max_by(spot => spot.x) else panic("there's no film")
+
+  // The bubble's front moves between 0.3 and 5 in that tick.
+  (depth, phase) = each((0.3, Phase.aiming), (5.0, Phase.opened))
+  expect after(Level { ..garden, doll: front - point(depth, 0.0) }, [(left, 2)]).phase == phase
+}

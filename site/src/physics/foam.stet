@@ -32,6 +32,40 @@ pub type Foam {
   claim every room: Room {
     every bead: BeadId { loose_ends(@strips, room, bead) == 0 }
   }
+  // That would be true of a room with no walls, or with a wall that goes nowhere, but there's none.
+  claim are_all_walled(@air, @strips)
+  claim every strip in @strips {
+    strip.from != strip.to and strip.from < @beads.size and strip.to < @beads.size
+  }
+
+// Every room that holds air has a wall.
+spec fn are_all_walled(air: Air, strips: [Strip]) -> Bool {
+  every room: Room {
+    room == outside or not air.has(room) or any strip in strips { strip.borders(room) }
+  }
+}
+
+// It's the pressure that keeps a room from shrinking to nothing, and no proof follows that. So each
+// change that takes film away ends with this check.
+fn check_all_walled(air: Air, strips: [Strip]) {
+  claim are_all_walled(air, strips)
+
+  var is_walled = List.filled(air.puffs.size, false)
+  for strip in strips {
+    invariant every room in 0..is_walled.size {
+      not is_walled[room] or any other in strips { other.borders(Size(room)) }
+    }
+
+    is_walled[strip.left] = true
+    is_walled[strip.right] = true
+  }
+
+  for room in 1..air.puffs.size {
+    invariant every earlier in 1..room { air.puffs[earlier] == 0 or is_walled[earlier] }
+
+    if air.has(room) and not is_walled[room] { panic("a room has lost its last wall") }
+  }
+}
 
 // What a thorn did: the wall between two rooms is gone, and they're now the room `kept`.
 pub data Pop {
@@ -142,6 +176,7 @@ pub fn Foam.prick(edit self, thorn: Point) -> Pop? {
 
   @strips = with_rooms_joined(@strips, kept, gone)
   @air.join(kept, gone)
+  check_all_walled(@air, @strips)
   Pop { thorn, kept, gone, kept_puffs, gone_puffs, film }
 }
 
@@ -185,6 +220,7 @@ pub fn Foam.weld(edit self, kept: BeadId, gone: BeadId, welded: Bead) {
   }
 
   @strips = with_beads_welded(@strips, kept, gone)
+  check_all_walled(@air, @strips)
 }
 
 // Makes one strip of two that lie on each other, with no room left between them.
@@ -197,7 +233,14 @@ pub fn Foam.fuse(edit self, hub: BeadId, first: Size, second: Size) {
   (a, b) = (@strips[first].leaving(hub), @strips[second].leaving(hub))
   _ = @strips.swap_remove(max(first, second))
   _ = @strips.swap_remove(min(first, second))
+  prove every room: Room {
+    every bead: BeadId {
+      loose_ends(@strips, room, bead) + loose_ends([a, b], room, bead) == 0
+    }
+  }
+
   if b.left != a.right { @strips.push(Strip { ..a, left: b.left }) }
+  check_all_walled(@air, @strips)
 }
 
 // Pulls two neighboring strips off a crowded bead, and on to a new one. The film that's drawn out
@@ -233,8 +276,13 @@ pub fn blend(a: Bead, b: Bead) -> Bead {
 
 // Uses a bead that no strip needs any more, if there is one.
 fn Foam.add_bead(edit self, bead: Bead) -> BeadId {
+  claim identical(@air, old @air) and @strips == old @strips and @beads.size >= (old @beads).size
+  claim result < @beads.size and @strips.all(strip => not strip.ends_at(result))
+
   var is_used = List.filled(@beads.size, false)
-  for strip in @strips {
+  for done, strip in @strips {
+    invariant every earlier in @strips[..done] { is_used[earlier.from] and is_used[earlier.to] }
+
     is_used[strip.from] = true
     is_used[strip.to] = true
   }

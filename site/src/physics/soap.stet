@@ -5,7 +5,9 @@ import ./foam { Foam, Pop }
 import ./geometry { Point }
 import ./mending
 import ./motion
-import ./popping { are_on_thorns, do_other_walls_stand, is_air_summed, is_clear_of, room_after, sum_of_parts }
+import ./popping {
+  are_on_thorns, do_other_walls_stand, is_air_summed, is_clear_of, room_after, sum_of_parts,
+}
 
 // What happened in a tick, which the page makes seen and heard.
 pub data News { pops: List<Pop> = [], has_stuck: Bool = false }

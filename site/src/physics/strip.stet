@@ -50,7 +50,12 @@ pub fn with_beads_welded(strips: [Strip], kept: BeadId, gone: BeadId) -> List<St
 
 // The wall of a lone bubble, through `count` beads whose numbers start at `first`.
 pub fn ring(inside: Room, first: BeadId, count: Size) -> List<Strip> {
-  require count > 0
+  require count > 1
+
+  claim result.size == count
+  claim every strip in result {
+    strip.from != strip.to and strip.from < first + count and strip.to < first + count
+  }
 
   claim result.all(strip => strip.left == inside and strip.right == outside)
   claim every room: Room {

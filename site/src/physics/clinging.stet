@@ -22,10 +22,18 @@ pub fn cling(edit foam: Foam) -> Bool {
 }
 
 fn closest_facing(foam: Foam) -> (BeadId, BeadId)? {
+  claim if result is some((a, b)) { foam.can_weld(a, b) }
+
   spots = spots_from_left(foam)
   var closest: (BeadId, BeadId)? = none, smallest_gap = cling_distance
   for i, a in spots {
+    invariant smallest_gap <= cling_distance
+    invariant if closest is some((one, other)) { foam.can_weld(one, other) }
+
     for b in spots[i + 1..] {
+      invariant smallest_gap <= cling_distance
+      invariant if closest is some((one, other)) { foam.can_weld(one, other) }
+
       if b.position.x - a.position.x >= smallest_gap { break }
       gap = distance(a.position, b.position)
       if gap < smallest_gap and can_cling(foam, a, b) {
@@ -39,6 +47,10 @@ fn closest_facing(foam: Foam) -> (BeadId, BeadId)? {
 }
 
 fn spots_from_left(foam: Foam) -> List<Spot> {
+  claim every spot in result {
+    spot.bead < foam.beads.size and identical(spot.position, foam.position(spot.bead))
+  }
+
   clusters = survey.clusters(foam)
   var degrees = survey.degrees(foam), spots = List<Spot>()
   for strip in foam.strips {

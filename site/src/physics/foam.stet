@@ -5,7 +5,7 @@
 import math { pi, tau }
 import ./air { Air, Room, outside }
 import ./closure { joining_adds_loose_ends, loose_ends, welding_adds_loose_ends }
-import ./geometry { Point, distance_to_line, halfway, middle, polar }
+import ./geometry { Point, distance, distance_to_line, halfway, middle, polar }
 import ./strip { BeadId, Strip, ring, with_beads_welded, with_rooms_joined }
 
 // The area that one puff of air fills.
@@ -36,6 +36,11 @@ pub type Foam {
   claim are_all_walled(@air, @strips)
   claim every strip in @strips {
     strip.from != strip.to and strip.from < @beads.size and strip.to < @beads.size
+  }
+  // Film is taken away in only three ways, each of which says just what it takes.
+  claim every pub method except [prick, weld, fuse] {
+    @strips.size >= (old @strips).size
+      and every i, strip in old @strips { @strips[i].separates(strip.left, strip.right) }
   }
 
 // Every room that holds air has a wall.
@@ -206,9 +211,21 @@ pub fn Foam.split(edit self, index: Size) {
   @strips.push(Strip { ..strip, from: bead })
 }
 
+// Only beads that are close can be welded, so a weld never takes away more than a short strip.
+pub spec fn Foam.can_weld(self, a: BeadId, b: BeadId) -> Bool {
+  a < @beads.size and b < @beads.size and distance(@position(a), @position(b)) < strip_length
+}
+
 // Makes one bead of two. A strip that ran between them has shrunk to nothing.
 pub fn Foam.weld(edit self, kept: BeadId, gone: BeadId, welded: Bead) {
+  proved require @can_weld(kept, gone)
+
   claim identical(@air, old @air)
+  claim every strip in old @strips {
+    (strip.from == kept and strip.to == gone)
+      or (strip.from == gone and strip.to == kept)
+      or @strips.has(strip.with_bead(gone, kept))
+  }
 
   @beads[kept] = welded
   prove every room: Room {
@@ -225,10 +242,16 @@ pub fn Foam.weld(edit self, kept: BeadId, gone: BeadId, welded: Bead) {
 
 // Makes one strip of two that lie on each other, with no room left between them.
 pub fn Foam.fuse(edit self, hub: BeadId, first: Size, second: Size) {
+  spec one = (old @strips)[first].leaving(hub)
+  spec other = (old @strips)[second].leaving(hub)
   require @are_neighbors(hub, first, second)
   require @strips[first].leaving(hub).to == @strips[second].leaving(hub).to
 
   claim identical(@air, old @air)
+  claim every i, strip in old @strips { i == first or i == second or @strips.has(strip) }
+
+  // The rooms on either side of the pair are still kept apart, unless they're one and the same.
+  claim if one.right != other.left { @strips.has(Strip { ..one, left: other.left }) }
 
   (a, b) = (@strips[first].leaving(hub), @strips[second].leaving(hub))
   _ = @strips.swap_remove(max(first, second))

@@ -15,6 +15,7 @@ const new_wall_length = 4.5
 
 pub fn mend(edit foam: Foam) {
   claim identical(foam.air, old foam.air)
+  claim Foam.weld.calls.size <= 8
 
   // One weld can call for another. Any that are left over wait for the next tick.
   for _ in 0..8 {
@@ -43,7 +44,10 @@ fn survivor(foam: Foam, strip: Strip, degrees: [Int]) -> Bead {
 // Welds two beads, and then sorts out the strips that meet there, as soap does: film that lies on
 // film becomes one, and a corner of four walls slides apart into two corners of three.
 pub fn join_beads(edit foam: Foam, hub: BeadId, gone: BeadId, welded: Bead) {
+  proved require foam.can_weld(hub, gone)
+
   claim identical(foam.air, old foam.air)
+  claim Foam.weld.calls.size <= 1
 
   foam.weld(hub, gone, welded)
   while narrowest_wedge(foam, hub) is some(wedge) {

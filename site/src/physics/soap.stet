@@ -65,6 +65,10 @@ spec fn relaxed(foam: Foam) -> Foam {
 fn relax(edit foam: Foam) -> Bool {
   claim identical(foam.air, old foam.air)
 
+  // A wall can only shrink away a few short strips at a time, and nothing pops here.
+  claim Foam.weld.calls.size <= 9
+  claim never uses Foam.prick
+
   motion.advance(edit foam)
   mending.mend(edit foam)
   clinging.cling(edit foam)

@@ -1,6 +1,6 @@
 // One attempt at a level: the moves that have been made, and how it has turned out.
 import ../physics/air { Room, outside }
-import ../physics/foam { Foam }
+import ../physics/foam { Foam, Pop }
 import ../physics/geometry { Point, distance, limited, middle }
 import ../physics/motion
 import ../physics/popping { room_after }
@@ -29,27 +29,47 @@ pub type Game {
   pub readonly foam: Foam,
   pub readonly moves: List<Move>,
   pub readonly phase: Phase,
-  // The air that was on the frame at the start.
-  given: Int,
   was_opened: Bool = false,
   turn: Turn = Turn {},
   tug: Tug? = none,
 }
   claim @tug is none or @level.target is none
   // All the air, inside and out, is what the level began with and what the player has blown.
-  claim @foam.air.blown == @given + @moves.sum(move => move.puffs)
+  claim @foam.air.blown == @level.seeds.sum(seed => seed.puffs) + @moves.sum(move => move.puffs)
   claim if @level.target is not none { @moves.sum(move => move.puffs) <= @level.breath }
+  claim @moves.all(move => move.puffs <= @level.largest)
   // A game is won only with the doll in a room of just the size that she asked for, and never after
   // her room has been opened.
-  claim if @phase == :won {
-    not @was_opened
-      and @level.target is some(target)
-      and puffs_round_doll(@foam, @level) == some(target)
+  claim if @phase == :won { not @was_opened and is_housed(@foam, @level) }
+  // Free play is never won or lost, and nor is a puzzle before its first move.
+  claim if @level.target is none { @phase is :aiming | :settling }
+  claim if @level.target is not none and @moves.is_empty() { @phase == :aiming }
+  // Once the walls are at rest, an opened room always loses, and otherwise the right one wins.
+  claim if @level.target is not none and not @moves.is_empty() and @phase != :settling {
+    (@phase == :opened) == @was_opened
+      and (@phase == :won) == (not @was_opened and is_housed(@foam, @level))
+  }
+  // A player is out of breath only with no puff left, and is never left aiming with none.
+  claim if @phase == :breathless { @moves.sum(move => move.puffs) == @level.breath }
+  claim if @phase == :aiming and @level.target is not none and not @moves.is_empty() {
+    @moves.sum(move => move.puffs) < @level.breath
+  }
+  // A game that has ended stays as it ended.
+  claim every pub method {
+    if old @phase is :won | :opened | :breathless { identical(self, old self) }
   }
   // Between ticks, nothing that the player does moves a thorn or a wall, or any room's air.
   claim every pub method except [tick, play] {
     identical(@level, old @level) and @foam.has_all_of(old @foam) and @was_opened == old @was_opened
   }
+
+// The doll is in a room of the size that she asked for, and no wall lies across her.
+spec fn is_housed(foam: Foam, level: Level) -> Bool {
+  room = survey.room_at(foam, level.doll)
+  room != outside
+    and level.target == some(foam.air.held_by(room))
+    and not (survey.clearance(foam, level.doll) < doll_radius)
+}
 
 // A thorn that's on its way to where the player has dragged it.
 data Tug { thorn: Size, toward: Point }
@@ -65,12 +85,15 @@ fn Turn.count_tick(edit self, foam: Foam) {
 fn Turn.is_over(self) -> Bool { @calm >= resting_ticks or @age >= longest_turn }
 
 pub fn Game.new(level: Level) -> Game {
-  foam = seeded(level)
-  Game { level, given: foam.air.blown, foam, moves: [], phase: :aiming }
+  claim identical(result.level, level) and result.moves.is_empty() and not result.was_opened
+
+  Game { level, foam: seeded(level), moves: [], phase: :aiming }
 }
 
 // The thorns come later, so that a level can begin with them inside its rooms.
 fn seeded(level: Level) -> Foam {
+  claim result.air.blown == level.seeds.sum(seed => seed.puffs)
+
   var foam = Foam()
   for i, seed in level.seeds {
     start = if i == 0 { middle } else { wand.launch_point(foam, level.rim, seed.notch, seed.puffs) }
@@ -149,11 +172,7 @@ pub fn Game.tick(edit self) -> News {
   }
 
   // Her room is opened when pops join it to the outside, and leave her out of doors.
-  claim @was_opened
-    == (old @was_opened
-      or ((old self).dolls_room() != outside
-        and room_after(result.pops, (old self).dolls_room()) == outside
-        and @dolls_room() == outside))
+  claim @was_opened == (old @was_opened or was_let_out(old self, result.pops, self))
 
   // She never loses over someone else's bubble: all the air that was round her has escaped.
   claim if @was_opened and not old @was_opened {
@@ -161,6 +180,7 @@ pub fn Game.tick(edit self) -> News {
       and @foam.air.held_by(outside) >= (old @foam.air).held_by(outside) + (old self).dolls_air()
   }
 
+  claim @moves == old @moves
   claim if result.pops.is_empty() { identical(@foam.air, old @foam.air) }
   claim if old @phase != :settling { identical(self, old self) and result.pops.is_empty() }
 
@@ -176,6 +196,11 @@ pub fn Game.tick(edit self) -> News {
   @turn.count_tick(@foam)
   if @turn.is_over() { @phase = @verdict() }
   news
+}
+
+spec fn was_let_out(before: Game, pops: [Pop], after: Game) -> Bool {
+  her_room = before.dolls_room()
+  her_room != outside and room_after(pops, her_room) == outside and after.dolls_room() == outside
 }
 
 fn Game.verdict(self) -> Phase {

@@ -1,8 +1,7 @@
 import random
 import ./air { BubbleSize, Room, outside }
-import ./foam { puff_area }
-import ./geometry { distance, halfway, middle, point, polar }
-import ./strip { Strip }
+import ./geometry { distance, middle, point, polar }
+import ./inspection { expect_sound }
 import ./survey
 
 fn run(edit foam: Foam, thorns: [Point], ticks: Int) -> List<Pop> {
@@ -52,35 +51,6 @@ test "a shared wall that stops short of a thorn stands" {
 
 test "a bubble that flies into a thorn is lost to the outside" {
   expect pair(5, 3, thorns: [point(180.0, 10.0)]).air.puffs == [3, 5, 0]
-}
-
-fn do_walls_cross(foam: Foam) -> Bool {
-  foam.strips.any(a => foam.strips.any(b => straddles(foam, a, b) and straddles(foam, b, a)))
-}
-
-// Whether the two ends of `strip` are on opposite sides of the line through `other`.
-fn straddles(foam: Foam, strip: Strip, other: Strip) -> Bool {
-  if strip.ends_at(other.from) or strip.ends_at(other.to) { return false }
-  (start, along) = (foam.position(other.from), foam.position(other.to) - foam.position(other.from))
-  along.cross(foam.position(strip.from) - start) * along.cross(foam.position(strip.to) - start)
-    < 0.0
-}
-
-// The proofs are about which rooms a strip names. This checks that the picture agrees with them.
-fn expect_sound(foam: Foam) {
-  areas = survey.areas(foam, foam.beads.map(bead => bead.position))
-  for room in foam.air.rooms() {
-    expect (areas[room] / puff_area).is_near(F64(foam.air.held_by(room)), 0.03)
-  }
-
-  expect survey.degrees(foam).all(degree => degree is 0 | 2 | 3)
-  expect not do_walls_cross(foam)
-  for strip in foam.strips {
-    (from, to) = (foam.position(strip.from), foam.position(strip.to))
-    leftward = (to - from).perpendicular() * 0.01
-    expect survey.room_at(foam, halfway(from, to) + leftward) == strip.left
-    expect survey.room_at(foam, halfway(from, to) - leftward) == strip.right
-  }
 }
 
 test "whatever is blown, the walls stay sound, and none gets past a thorn without popping" (

@@ -50,6 +50,14 @@ test "opening her room loses, earns nothing, and can be undone" {
   expect tab.is_visible("0 of 12 rooms built")
 }
 
+test "running out of breath earns nothing" {
+  tab = open_game()
+  for _ in 0..2 { blow_from_right(tab, "6 puffs") }
+  expect text_of(tab, "h3") == "Out of breath"
+  tab.click("Choose a room")
+  expect tab.is_visible("0 of 12 rooms built")
+}
+
 test "saved progress that makes no sense is ignored" {
   tab = open_game()
   tab.store(:local, "progress", each("nonsense", `{"latest": "The Dungeon"}`))

@@ -21,3 +21,14 @@ test "a squashed bubble springs back to a circle" {
   for _ in 0..300 { advance(edit foam) }
   expect foam.beads.all(bead => distance(bead.position, middle).is_near(radius_of(4), 1.0))
 }
+
+test "however hard a bubble is flung, no bead jumps as far as a thorn reaches" {
+  var flung = Foam()
+  _ = flung.blow(middle, 4)
+  flung.move_beads(flung.beads.map(bead => Bead { ..bead, velocity: point(80.0, -60.0) }))
+  before = copy flung
+  advance(edit flung)
+  for i, bead in flung.beads {
+    expect distance(bead.position, before.position(i)).is_near(3.5, 0.001)
+  }
+}

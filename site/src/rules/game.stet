@@ -180,6 +180,11 @@ pub fn Game.tick(edit self) -> News {
       and @foam.air.held_by(outside) >= (old @foam.air).held_by(outside) + (old self).dolls_air()
   }
 
+  // Unless a thorn is being dragged, each tick brings the turn nearer to its time limit.
+  claim if @phase == :settling and old @tug is none {
+    @turn.age == old @turn.age + 1 and @turn.age < longest_turn
+  }
+
   claim @moves == old @moves
   claim if result.pops.is_empty() { identical(@foam.air, old @foam.air) }
   claim if old @phase != :settling { identical(self, old self) and result.pops.is_empty() }

@@ -1,3 +1,4 @@
+import ../physics/foam { thorn_reach }
 import ../physics/geometry { point }
 import ./level { Seed }
 
@@ -28,6 +29,18 @@ test "a room of just the right size wins, once the walls have come to rest" {
   while game.phase == :settling { _ = game.tick() }
   expect (game.phase, game.breath_left()) == (:won, 4)
   expect not game.play(Move { notch: right, puffs: 1 })
+}
+
+// A wall that swings to and fro is still for a moment at each end.
+test "a turn isn't judged until the walls have been still for a dozen ticks" {
+  var game = Game(parlor), speeds = List<F64>()
+  expect game.blow(Move { notch: each(right, left), puffs: each(1, 4) })
+  while game.phase == :settling {
+    _ = game.tick()
+    speeds.push(motion.agitation(game.foam))
+  }
+
+  expect speeds.find_last_where(speed => speed >= 0.03) == speeds.size - 13
 }
 
 test "a room that's a puff too small or too large doesn't win" {
@@ -84,6 +97,18 @@ test "a thorn that's dragged far in one go still pops the wall that it passes" {
   game.drag_thorn(0, point(900.0, 0.0))
   while game.phase == :settling { _ = game.tick() }
   expect game.foam.air.puffs == [6, 0] and distance(game.level.thorns[0], point(380.0, 0.0)) < 0.001
+}
+
+// A wall and a thorn that rush at each other are in reach for at least one tick.
+expect thorn_speed + motion.top_speed < 2.0 * thorn_reach
+
+test "a dragged thorn keeps to its speed, and the turn lasts until it arrives" {
+  var game = Game(Level { ..parlor, target: none, thorns: [point(-300.0, 200.0)] })
+  game.drag_thorn(0, point(300.0, 200.0))
+  for ticks in 1..=100 {
+    _ = game.tick()
+    expect game.level.thorns[0].x.is_near(-300.0 + 6.0 * F64(ticks), 0.001)
+  }
 }
 
 test "a puzzle's thorns can't be dragged" {

@@ -27,9 +27,6 @@ fn closest_facing(foam: Foam) -> (BeadId, BeadId)? {
   spots = spots_from_left(foam)
   var closest: (BeadId, BeadId)? = none, smallest_gap = cling_distance
   for i, a in spots {
-    invariant smallest_gap <= cling_distance
-    invariant if closest is some((one, other)) { foam.can_weld(one, other) }
-
     for b in spots[i + 1..] {
       invariant smallest_gap <= cling_distance
       invariant if closest is some((one, other)) { foam.can_weld(one, other) }

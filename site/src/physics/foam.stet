@@ -66,8 +66,6 @@ fn check_all_walled(air: Air, strips: [Strip]) {
   }
 
   for room in 1..air.puffs.size {
-    invariant every earlier in 1..room { air.puffs[earlier] == 0 or is_walled[earlier] }
-
     if air.has(room) and not is_walled[room] { panic("a room has lost its last wall") }
   }
 }

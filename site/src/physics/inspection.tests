@@ -54,6 +54,10 @@ pub fn has_wall_within(foam: Foam, spot: Point, reach: F64) -> Bool {
   foam.strips.any(strip => {
     (a, b) = (foam.position(strip.from) - spot, foam.position(strip.to) - spot)
     is_abreast = a.dot(b - a) < 0.0 and b.dot(b - a) > 0.0
-    if is_abreast { a.cross(b).abs() < reach * (b - a).length() } else { min(a.length(), b.length()) < reach }
+    if is_abreast {
+      a.cross(b).abs() < reach * (b - a).length()
+    } else {
+      min(a.length(), b.length()) < reach
+    }
   })
 }

@@ -63,6 +63,8 @@ spec fn is_on_thorn(foam: Foam, strip: Strip, thorn: Point) -> Bool {
   distance_to_line(thorn, from.position, to.position) <= thorn_reach
 }
 
+// The rest are the steps by which soap.stet proves these, one pop at a time.
+
 pub proof fn no_pops_move_no_air(air: Air) {
   claim is_air_summed(air, [], air)
 

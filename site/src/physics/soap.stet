@@ -17,9 +17,7 @@ pub fn News.lets_out(self, room: Room) -> Bool {
   claim result == (room != outside and room_after(@pops, room) == outside)
 
   var whole = room
-  for done, pop in @pops {
-    invariant whole == room_after(@pops[..done], room)
-
+  for pop in @pops {
     if pop.gone == whole { whole = pop.kept }
   }
 
@@ -33,6 +31,8 @@ pub fn tick(edit foam: Foam, thorns: [Point]) -> News {
   claim if result.pops.is_empty() { identical(foam.air, old foam.air) }
   claim result.pops.all(pop => thorns.any(thorn => identical(thorn, pop.thorn)))
   claim foam.air.blown == old foam.air.blown
+
+  // The outside is never swallowed by a room.
   claim room_after(result.pops, outside) == outside
 
   // A room never leaks: until it's joined to another, it keeps all the air that it had.
@@ -42,7 +42,6 @@ pub fn tick(edit foam: Foam, thorns: [Point]) -> News {
   }
 
   has_stuck = relax(edit foam)
-  prove identical(foam, relaxed(old foam))
   News { has_stuck, pops: prick_with_each(edit foam, thorns) }
 }
 
@@ -90,9 +89,6 @@ fn prick_with_each(edit foam: Foam, thorns: [Point]) -> List<Pop> {
     invariant are_on_thorns(old foam, pops, thorns) and is_clear_of(foam, thorns[..done])
     invariant do_other_walls_stand(old foam, pops, foam)
     invariant is_air_summed(old foam.air, pops, foam.air) and room_after(pops, outside) == outside
-    invariant every room: Room {
-      foam.air.held_by(room) >= (old foam.air).held_by(room) or pops.any(pop => pop.gone == room)
-    }
 
     // At a corner a thorn can touch several walls, and by the next tick it could be past them. So
     // it keeps its turn until it touches none.

@@ -64,6 +64,7 @@ pub fn ring(inside: Room, first: BeadId, count: Size) -> List<Strip> {
 
   var strips = List<Strip>()
   for i in 0..count - 1 {
+    // The strips so far have the same two loose ends as one strip across all of them.
     invariant every room: Room {
       every bead: BeadId {
         loose_ends(strips, room, bead) == loose_ends(

@@ -25,26 +25,42 @@ between two rooms**, and it pops as a whole. The small bubble is left floating i
 
 ## The rules, and how they're checked
 
-These are proved, for every move and every tick:
+These are proved of `Game`, which the page plays, for every move and every tick, however many walls
+pop in it:
 
 - **Air is counted in whole puffs, and none is made or lost.** The rooms and the outside together hold
-  what the level began with, plus what was blown.
-- **A merged room holds exactly the sum of its parts,** and the pop changes no other room's air. Air
-  moves between rooms only in a pop.
+  what the level began with, plus what was blown. A new bubble is a room of the size that was chosen.
+- **A merged room holds exactly the sum of its parts,** and every other room keeps just what it had.
 - **Every wall separates exactly two rooms,** counting the outside as one: each piece of it names two
-  different rooms that both exist. No room's walls ever have a gap.
-- **A wall pops only when it touches a thorn,** and the pop leaves every other wall standing. Measuring
-  the distance from a thorn to a wall is only tested.
-- **A puzzle is won only with the doll in a room of the requested size,** and within its breath. Finding
-  the room that she's in, and whether a wall lies across her, is only tested.
-- A worse game never replaces a level's best score.
+  different rooms that both exist, and no room's walls have a gap. That those rooms really lie on its
+  two sides is only tested.
+- **A wall pops only when it touches one of the level's thorns,** and no tick leaves a wall touching
+  one. The pops leave every other wall standing where it was. A puzzle's thorns never move. Measuring
+  the distance from a thorn to a wall is only tested, and so is that no wall jumps over a thorn.
+- **Without a thorn, a wall can only shrink away.** A tick closes up at most nine gaps between beads,
+  each under 14 units, where the smallest bubble is 60 across. Apart from that, film goes only where two
+  strips lie on each other. How far a bead moves in a tick is only tested.
+- **A puzzle is lost as opened exactly when her own room is let out:** pops join it to the outside, and
+  leave her out of doors. Neither a wall that slides off her nor another bubble's bursting can do that.
+- **Otherwise a turn wins exactly when it ends with the doll in a room of the requested size,** with no
+  wall across her. If it doesn't, the game goes on unless the breath is all spent. No more than the
+  breath can be blown, and a game that has ended stays as it ended. Finding the room that she's in,
+  whether a wall lies across her, and when the walls are at rest, is only tested.
+
+It's also proved that recording a worse win never replaces a level's best score. That the page records
+wins, and nothing else, is only tested.
+
+**Every room that holds air has walls.** That's checked at run time, after each change that takes film
+away, and the tick panics if it's false. It's the pressure that keeps it true, and no proof follows that.
 
 The proofs say nothing about a call that panics or never ends. These are only tested:
 
 - The shapes agree with the counts. In generated games, once the walls have settled, each room has the
-  area of its puffs, no walls cross, and each wall has the rooms that it names on its two sides. No wall
-  slips past a thorn. Two equal bubbles make the double bubble of the textbooks.
-- Opening her room is noticed, and loses the game. A room that's right does win it.
+  area of its puffs, no walls cross, and each wall has the rooms that it names on its two sides. Two
+  equal bubbles make the double bubble of the textbooks.
+- Generated games on the real puzzles, and with thorns dragged through a crowd of 25 bubbles, are
+  watched by a referee that measures the picture in its own way (rules/referee.tests). It agrees with
+  every verdict, no wall slips past a thorn, and no long wall vanishes without a pop.
 - Every puzzle can be won by following its hints, in the browser too. Those solutions came from a
   search that wasn't exhaustive, so there may be shorter ones.
 - The controls, the figures beside the frame, saving, and spot checks of the canvas's pixels.
@@ -56,7 +72,9 @@ The sounds, and the numbers that are painted on the canvas, have no test.
 - The frame's threads draw the cluster to the middle, which is why a new bubble shoves it. The wand
   stops at 72 notches and time moves in fixed ticks, so a move always turns out the same.
 - Walls slide over the doll harmlessly. She's enclosed once they're at rest and none lies across her.
-  Her room is the one that her middle is in.
+  Her room is the one that her middle is in as a tick begins. So she doesn't lose by a bubble that
+  bursts just as it reaches her, or if she has just slipped into the room next door.
+- A thorn that touches several walls at once, as it may at a corner, pops them all.
 - A wall can shrink to nothing as bubbles change neighbors. That isn't a pop, and joins no rooms.
 - A bubble that's blown while the walls are moving waits until they stop. Only one can wait.
 - Matching the known solution's number of bubbles earns three stars, up to two more earns two, and any
@@ -67,7 +85,7 @@ The sounds, and the numbers that are painted on the canvas, have no test.
 
 | In site/src | |
 |-|-|
-| physics/ | The foam. Walls are strings of beads. foam.stet and air.stet make every change and carry the claims, and the other files decide which changes to make |
+| physics/ | The foam. Walls are strings of beads. foam.stet and air.stet make every change, and the other files decide which changes to make. closure.stet and popping.stet define the words that the claims use |
 | rules/ | The wand, the levels, turns, winning, hints and stars |
 | art/ | Everything that's painted on the canvas |
 | The rest | The page: its state in session.stet, and its views, keys and sounds |

@@ -5,6 +5,7 @@ import ../physics/geometry { Point, middle, point }
 import ../physics/survey
 import ../rules/game { Game, doll_radius }
 import ../rules/hints { Hint }
+import ../rules/level { Level }
 import ../rules/wand { Move, Notch }
 import ./aiming
 import ./bubbles
@@ -87,13 +88,13 @@ fn draw_rooms(pen: Pen, game: Game, seconds: F64) {
     if shape.room == dolls_room { bubbles.light_lamp(pen, shape, game.level.doll) }
     bubbles.draw_bubble(pen, shape, hue, seconds)
     size = bubbles.label_size(shape.puffs)
-    write(pen, "{shape.puffs}", label_spot(game, shape, size), size, "hsl({hue} 90% 86%)")
+    write(pen, "{shape.puffs}", label_spot(game.level, shape, size), size, "hsl({hue} 90% 86%)")
   }
 }
 
-fn label_spot(game: Game, shape: Outline, size: F64) -> Point {
-  var spot = clear_of(shape.center, game.level.doll, doll_radius + size * 0.6)
-  for thorn in game.level.thorns { spot = clear_of(spot, thorn, 10.0 + size * 0.6) }
+fn label_spot(level: Level, shape: Outline, size: F64) -> Point {
+  var spot = clear_of(shape.center, level.doll, doll_radius + size * 0.6)
+  for thorn in level.thorns { spot = clear_of(spot, thorn, 10.0 + size * 0.6) }
   spot
 }
 

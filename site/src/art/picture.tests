@@ -1,15 +1,46 @@
+import random
+import ../physics/foam { Foam }
+import ../physics/geometry { polar }
 import ../physics/inspection { room_round }
+import ../rules/level { Level, Seed }
 import ../rules/levels { levels }
 
-fn expect_labels_at_home(game: Game) {
-  for shape in outline.outlines(game.foam) {
-    spot = label_spot(game, shape, bubbles.label_size(shape.puffs))
-    expect room_round(game.foam, spot) == shape.room
+fn expect_labels_at_home(foam: Foam, level: Level) {
+  for shape in outline.outlines(foam) {
+    spot = label_spot(level, shape, bubbles.label_size(shape.puffs))
+    expect room_round(foam, spot) == shape.room
   }
 }
 
 test "a small bubble beside the doll keeps its number" {
   var game = Game(levels[0])
   for _ in 0..2 { expect game.play(Move { notch: 45, puffs: 1 }) }
-  expect_labels_at_home(game)
+  expect_labels_at_home(game.foam, game.level)
+}
+
+test "every room's number is in that room, wherever the doll and the thorns are" (seed: u32) {
+  set_time_limit(120s)
+  var rng = random.new(seed), game = Game(levels[rng.below(levels.size)])
+  for _ in 0..4 {
+    _ = game.play(Move { notch: rng.below(72), puffs: rng.between(1, 3) })
+    for _ in 0..50 {
+      spots = List.filled_by(4, _ => polar(200.0 * rng.float(), 6.3 * rng.float()))
+      expect_labels_at_home(game.foam, Level { ..game.level, doll: spots[0], thorns: spots[1..] })
+    }
+  }
+}
+
+// The two large rooms are joined, and the small one floats to the middle of them.
+test "so is the number of a room that has a bubble floating at its center" {
+  seeds: List<Seed> = [
+    Seed { puffs: 20 },
+    Seed { puffs: 1, notch: 18 },
+    Seed { puffs: 20, notch: 18 },
+  ]
+  var game =
+    Game(Level { ..levels[12], seeds, thorns: [point(0.0, 70.0)], doll: point(-120.0, 0.0) })
+  game.drag_thorn(0, point(0.0, 90.0))
+  while game.phase == :settling { _ = game.tick() }
+  expect outline.outlines(game.foam).any(shape => shape.loops.size == 2)
+  expect_labels_at_home(game.foam, game.level)
 }

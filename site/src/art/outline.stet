@@ -1,7 +1,7 @@
 // Turns a room's loose strips into a shape that can be drawn.
 import ../physics/air { Room }
 import ../physics/foam { Foam }
-import ../physics/geometry { Point, distance, middle, point }
+import ../physics/geometry { Point, distance, distance_to_line, halfway, middle, point }
 import ../physics/strip { BeadId }
 import ../physics/survey
 
@@ -60,6 +60,36 @@ fn center_of(loops: [List<Node>]) -> Point {
   }
 
   moment / area
+}
+
+// The straight pieces of a room's walls, each with the room on its left.
+fn Outline.edges(self) -> List<(Point, Point)> {
+  var edges = List<(Point, Point)>()
+  for nodes in @loops {
+    for i, node in nodes {
+      edges.push((node.position, nodes[(i + 1) % nodes.size].position))
+    }
+  }
+
+  edges
+}
+
+// Whether a spot is in the room, and at least `gap` from its walls.
+pub fn Outline.surrounds(self, spot: Point, gap: F64) -> Bool {
+  var is_inside = false
+  for (from, to) in @edges() {
+    if distance_to_line(spot, from, to) < gap { return false }
+    if (from.y > spot.y) == (to.y > spot.y) { continue }
+    if from.mix(to, (spot.y - from.y) / (to.y - from.y)).x > spot.x { is_inside = not is_inside }
+  }
+
+  is_inside
+}
+
+// Spots all round the room, each `gap` in from a piece of wall.
+pub fn Outline.spots_along_walls(self, gap: F64) -> List<Point> {
+  @edges()
+    .map(((from, to)) => halfway(from, to) + (to - from).normalize_or_zero().perpendicular() * gap)
 }
 
 // Moves a label straight away from something that it mustn't cover, until it's `gap` from it.

@@ -1,7 +1,7 @@
 // Puts the whole picture together.
 import browser
 import ../physics/foam { radius_of }
-import ../physics/geometry { Point, middle, point }
+import ../physics/geometry { Point, distance, middle, point }
 import ../physics/survey
 import ../rules/game { Game, doll_radius }
 import ../rules/hints { Hint }
@@ -92,10 +92,22 @@ fn draw_rooms(pen: Pen, game: Game, seconds: F64) {
   }
 }
 
+// A room's number goes near its center, clear of the doll and the thorns. If that would put it on a
+// wall or beyond one, it goes just inside a wall, as far from them as it can.
 fn label_spot(level: Level, shape: Outline, size: F64) -> Point {
-  var spot = clear_of(shape.center, level.doll, doll_radius + size * 0.6)
-  for thorn in level.thorns { spot = clear_of(spot, thorn, 10.0 + size * 0.6) }
-  spot
+  var obstacles: List<(Point, F64)> = [(level.doll, doll_radius)], spot = shape.center
+  for thorn in level.thorns { obstacles.push((thorn, 10.0)) }
+  for (center, radius) in obstacles { spot = clear_of(spot, center, radius + size * 0.6) }
+  if shape.surrounds(spot, size * 0.4) { return spot }
+
+  // Only a sliver of a room would leave no choice, and a panic here would stop all the drawing.
+  choices =
+    shape.spots_along_walls(size * 0.6).filter(choice => shape.surrounds(choice, size * 0.4))
+  choices.max_by(choice => gap_to_nearest(choice, obstacles)) else shape.center
+}
+
+fn gap_to_nearest(spot: Point, circles: [(Point, F64)]) -> F64 {
+  circles.map(((center, radius)) => distance(spot, center) - radius).min() else F64.infinity()
 }
 
 fn alarm(game: Game, thorn: Point) -> F64 {

@@ -1,6 +1,8 @@
 // Compares the red path, which warns of a thorn, with what becomes of the bubble.
+import random
 import ../physics/air { outside }
-import ../physics/geometry { Point, point }
+import ../physics/geometry { Point, distance_to_line, point, polar }
+import ../physics/inspection { room_round }
 import ./game { Game }
 import ./level { Level }
 import ./levels { levels }
@@ -24,4 +26,45 @@ test "in the daydream, a thorn at the rim is no threat to a bubble that starts p
   was_warned = is_warned(game, game.level.thorns, move)
   expect game.play(move)
   expect (was_warned, game.foam.air.held_by(outside)) == (false, 0)
+}
+
+// Blows a bubble, and returns everywhere that its film went until it stuck or came to rest.
+fn flight(take game: Game, move: Move) -> List<(Point, Point)> {
+  var film = List<(Point, Point)>()
+  expect game.blow(move)
+  bubble = game.foam.strips[game.foam.strips.size - 1].left
+  while game.phase == :settling and not game.tick().has_stuck {
+    for strip in game.foam.strips {
+      if strip.borders(bubble) {
+        film.push((game.foam.position(strip.from), game.foam.position(strip.to)))
+      }
+    }
+  }
+
+  film
+}
+
+// A thorn reaches 7 units. A bubble can stick as much as 6 before the path's end, and the warning
+// may err by 2 more on the safe side.
+test "a thorn that would burst a bubble in flight is warned of, and one that's well clear isn't" (
+  seed: u32,
+) {
+  set_time_limit(120s)
+  var rng = random.new(seed), level = Level { ..levels[rng.below(levels.size)], thorns: [] }
+  if rng.chance(0.2) { level.seeds = [] }
+  game = Game(level)
+  move = Move { notch: rng.below(72), puffs: rng.between(1, level.largest) }
+  film = flight(game, move)
+  var launched = copy game
+  expect launched.blow(move)
+  for _ in 0..300 {
+    thorn = film[rng.below(film.size)].0 + polar(30.0 * rng.float(), 6.3 * rng.float())
+    gap = film.map(((from, to)) => distance_to_line(thorn, from, to)).min() else panic("no flight")
+    is_inside = room_round(launched.foam, thorn) != room_round(game.foam, thorn)
+    if gap <= 7.0 or is_inside {
+      expect is_warned(game, [thorn], move)
+    } else if gap > 15.0 {
+      expect not is_warned(game, [thorn], move)
+    }
+  }
 }

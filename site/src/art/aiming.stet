@@ -55,7 +55,7 @@ pub fn draw_loaded(pen: Pen, game: Game, move: Move, seconds: F64) {
 // thorn.
 fn draw_path(pen: Pen, game: Game, move: Move, start: Point) {
   (angle, radius) = (wand.angle_of(move.notch), radius_of(move.puffs))
-  burst = wand.bursting_distance(game.foam, game.level.thorns, move)
+  burst = wand.bursting_distance(game.foam, game.level.rim, game.level.thorns, move)
   end = min(burst else wand.landing_distance(game.foam, move.notch, move.puffs), start.length())
   pen.set_line_dash([0.5, 7.0])
   trace_circle(pen, polar(end, angle), radius)

@@ -3,10 +3,16 @@ import math { tau }
 import ../physics/air { BubbleSize }
 import ../physics/clinging { cling_distance }
 import ../physics/foam { Foam, radius_of, thorn_reach }
-import ../physics/geometry { Point, polar }
+import ../physics/geometry { Point, distance, polar }
 import ../physics/survey
 
 const reach_inside_rim = 12.0
+
+// A bubble is a polygon, whose beads stand up to this far outside a circle of the same area.
+const bulge = 1.0
+
+// In an empty frame, a bubble coasts up to this far past the middle before it comes back.
+const overshoot = 5.0
 
 // The wand stops at notches, so that a move can be repeated exactly. Notch 0 is at the top, and
 // they count clockwise.
@@ -36,26 +42,31 @@ pub fn launch_point(foam: Foam, rim: F64, notch: Notch, puffs: Int) -> Point {
 // How far from the middle a bubble is when it first meets the cluster, or 0 if it meets nothing.
 pub fn landing_distance(foam: Foam, notch: Notch, puffs: Int) -> F64 {
   beads = foam.strips.map(strip => foam.position(strip.from))
-  first_meeting(beads, notch, radius_of(puffs) + cling_distance * 0.5)
+  max(first_meeting(beads, notch, radius_of(puffs) + cling_distance * 0.5) else 0.0, 0.0)
 }
 
 // How far from the middle a bubble is when a thorn bursts it, if that's before it lands.
-pub fn bursting_distance(foam: Foam, thorns: [Point], move: Move) -> F64? {
-  burst = first_meeting(thorns, move.notch, radius_of(move.puffs) + thorn_reach)
-  if burst > landing_distance(foam, move.notch, move.puffs) { burst } else { none }
+pub fn bursting_distance(foam: Foam, rim: F64, thorns: [Point], move: Move) -> F64? {
+  start = launch_point(foam, rim, move.notch, move.puffs)
+  reach = radius_of(move.puffs) + bulge + thorn_reach
+
+  // A thorn that the bubble starts clear of, and only moves away from, can do it no harm.
+  ahead = thorns.filter(thorn => distance(thorn, start) < reach or (thorn - start).dot(start) < 0.0)
+  burst = try first_meeting(ahead, move.notch, reach)
+  landing = landing_distance(foam, move.notch, move.puffs)
+  end = if landing == 0.0 { -overshoot } else { landing }
+  if burst > end { burst } else { none }
 }
 
 // Coming in from a notch, how far from the middle one first gets within `reach` of any of the
-// spots.
-fn first_meeting(spots: [Point], notch: Notch, reach: F64) -> F64 {
+// spots. It's negative beyond the middle.
+fn first_meeting(spots: [Point], notch: Notch, reach: F64) -> F64? {
   outward = polar(1.0, angle_of(notch))
-  var furthest = 0.0
-  for spot in spots {
+  meetings = spots.filter_map(spot => {
     aside = spot.cross(outward).abs()
-    if aside < reach {
-      furthest = max(furthest, spot.dot(outward) + (reach * reach - aside * aside).sqrt())
-    }
-  }
+    if aside >= reach { return none }
+    some(spot.dot(outward) + (reach * reach - aside * aside).sqrt())
+  })
 
-  furthest
+  meetings.max()
 }

@@ -29,6 +29,6 @@ test "a thorn is in the way only if the bubble would meet it before the cluster"
   var foam = Foam()
   _ = foam.blow(middle, 4)
   move = Move { notch: 18, puffs: 1 }
-  expect bursting_distance(foam, [point(200.0, 0.0)], move)?.is_near(236.9, 0.1) == true
-  expect bursting_distance(foam, [each(point(200.0, 38.0), point(40.0, 0.0))], move) is none
+  expect bursting_distance(foam, 400.0, [point(200.0, 0.0)], move)?.is_near(237.9, 0.1) == true
+  expect bursting_distance(foam, 400.0, [each(point(200.0, 38.0), point(40.0, 0.0))], move) is none
 }

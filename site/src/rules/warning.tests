@@ -9,7 +9,7 @@ import ./levels { levels }
 import ./wand { Move }
 
 fn is_warned(game: Game, thorns: [Point], move: Move) -> Bool {
-  wand.bursting_distance(game.foam, thorns, move) is not none
+  wand.bursting_distance(game.foam, game.level.rim, thorns, move) is not none
 }
 
 test "in the rose garden, a bubble that only grazes a thorn is warned of it" {
@@ -28,6 +28,22 @@ test "in the daydream, a thorn at the rim is no threat to a bubble that starts p
   expect (was_warned, game.foam.air.held_by(outside)) == (false, 0)
 }
 
+test "in an empty frame, a thorn that a bubble coasts on to past the middle is warned of" {
+  var game = Game(Level { ..levels[12], seeds: [], thorns: [point(-39.0, 0.0)] })
+  move = Move { notch: 18, puffs: 1 }
+  was_warned = is_warned(game, game.level.thorns, move)
+  expect game.play(move)
+  expect (was_warned, game.foam.air.held_by(outside)) == (true, 1)
+}
+
+test "no hint is for a move that's shown in red" {
+  level = levels[each(0..12)]
+  var game = Game(level)
+  for move in level.solution {
+    expect not is_warned(game, level.thorns, move) and game.play(move)
+  }
+}
+
 // Blows a bubble, and returns everywhere that its film went until it stuck or came to rest.
 fn flight(take game: Game, move: Move) -> List<(Point, Point)> {
   var film = List<(Point, Point)>()
@@ -44,8 +60,8 @@ fn flight(take game: Game, move: Move) -> List<(Point, Point)> {
   film
 }
 
-// A thorn reaches 7 units. A bubble can stick as much as 6 before the path's end, and the warning
-// may err by 2 more on the safe side.
+// A thorn reaches 7 units. A bubble can stick as much as 6 before the path's end, its flight is
+// recorded until 3.5 before that, and the warning may err by 2 more on the safe side.
 test "a thorn that would burst a bubble in flight is warned of, and one that's well clear isn't" (
   seed: u32,
 ) {
@@ -63,7 +79,7 @@ test "a thorn that would burst a bubble in flight is warned of, and one that's w
     is_inside = room_round(launched.foam, thorn) != room_round(game.foam, thorn)
     if gap <= 7.0 or is_inside {
       expect is_warned(game, [thorn], move)
-    } else if gap > 15.0 {
+    } else if gap > 18.5 {
       expect not is_warned(game, [thorn], move)
     }
   }

@@ -53,3 +53,12 @@ test "the keys don't play while the help is open" {
   tab.press("escape")
   expect not tab.is_visible("Move the wand clockwise") and text_of(tab, "#breath") == "11 puffs"
 }
+
+test "a slip from 4 on to R can be undone, and so can the moves before it" {
+  tab = open_game()
+  blow_from_right(tab, "2 puffs")
+  for key in ["r", "r", "z"] { tab.press(key) }
+  expect text_of(tab, "#room-size") == "8 of 10 puffs"
+  tab.press("z")
+  expect text_of(tab, "#room-size") == "6 of 10 puffs" and tab.is_disabled("Undo")
+}

@@ -3,11 +3,19 @@ import ./playing { choose_level, let_settle, open_game, point_at, text_of }
 
 with test_tabs
 
-// Free play's picture is 952 units wide, and its inner thorn begins at (-30, 18).
-fn drag_inner_thorn(tab: BrowserTab, x: F64, y: F64) {
-  point_at(tab, 0.5 - 30.0 / 952.0, 0.5 + 18.0 / 952.0)
-  tab.pointer_down()
+// Free play's picture is 952 units wide.
+fn point_in_daydream(tab: BrowserTab, x: F64, y: F64) {
   point_at(tab, 0.5 + x / 952.0, 0.5 + y / 952.0)
+}
+
+fn hold_inner_thorn(tab: BrowserTab) {
+  point_in_daydream(tab, -30.0, 18.0)
+  tab.pointer_down()
+}
+
+fn drag_inner_thorn(tab: BrowserTab, x: F64, y: F64) {
+  hold_inner_thorn(tab)
+  point_in_daydream(tab, x, y)
   tab.pointer_up()
   let_settle()
 }
@@ -26,6 +34,18 @@ test "in free play, dragging a thorn pops walls and blows nothing, and it can be
 
   drag_inner_thorn(tab, 20.0, 40.0)
   expect text_of(tab, "#room-size") == "12 puffs"
+}
+
+test "Undo in the middle of a drag puts the thorn back, and lets go of it" {
+  tab = open_game()
+  choose_level(tab, "A Daydream")
+  hold_inner_thorn(tab)
+  point_in_daydream(tab, 20.0, 40.0)
+  tab.press("z")
+  point_in_daydream(tab, 22.0, 40.0)
+  tab.pointer_up()
+  wait(500ms)
+  expect text_of(tab, "#room-size") == "7 puffs" and text_of(tab, "#breath") == "73 puffs"
 }
 
 // The scullery's picture is 752 units wide. A bubble of 1 puff, whose radius is 30, bursts on the

@@ -48,6 +48,34 @@ test "Undo in the middle of a drag puts the thorn back, and lets go of it" {
   expect text_of(tab, "#room-size") == "7 puffs" and text_of(tab, "#breath") == "73 puffs"
 }
 
+// The rooms that are on the frame, and the breath that's left.
+fn standing(tab: BrowserTab) -> Text {
+  wait(500ms)
+  picture = tab.name_of(css("canvas"))
+  "{picture.cut('.').0}, with {text_of(tab, "#breath")} left"
+}
+
+type Change = drag | blow | start_over
+
+test "whatever changes the frame, and whatever came before it, one Undo takes it back" {
+  set_time_limit(120s)
+  tab = open_game()
+  choose_level(tab, "A Daydream")
+  hold_inner_thorn(tab)
+  tab.press(each("3", "z", "r"))
+  change = each(Change.drag, :blow, :start_over)
+  if change == :start_over { tab.press("space") }
+  before = standing(tab)
+  match change {
+    :drag => point_in_daydream(tab, 20.0, 40.0)
+    :blow => tab.press("space")
+    :start_over => tab.press("r")
+  }
+
+  if standing(tab) != before { tab.press("z") }
+  expect standing(tab) == before
+}
+
 // The scullery's picture is 752 units wide. A bubble of 1 puff, whose radius is 30, bursts on the
 // thorn at (0, 215) when its center is at (0, 252). The ring is dotted, so this looks along its
 // side.

@@ -136,7 +136,7 @@ test "starting over drops the bubbles that are waiting or in flight" {
   tab = open_game()
   tab.double_click("Blow")
   tab.click("Start over")
-  expect tab.is_disabled("Undo")
+  expect tab.is_disabled("Start over") and tab.is_enabled("Undo")
   blow_from_right(tab, "1 puff")
   expect (text_of(tab, "#room-size"), text_of(tab, "#breath")) == ("7 of 10 puffs", "11 puffs")
 }

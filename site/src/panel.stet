@@ -70,7 +70,7 @@ view Blowing() {
     <button class="ghost" disabled={not session.can_undo} on.click={session.take_back()}>
       <Icon name={icons.undo_2}/>"Undo"
     </button>
-    <button class="ghost" disabled={not session.can_undo} on.click={session.start_over()}>
+    <button class="ghost" disabled={not session.game.has_begun()} on.click={session.start_over()}>
       <Icon name={icons.rotate_ccw}/>"Start over"
     </button>
     <button

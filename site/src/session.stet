@@ -23,13 +23,16 @@ pub live progress = @saved.value
 
 pub var game = Game(levels.first_where(level => level.name == @saved.value.latest) else levels[0])
 
-// The game as it was before each move.
+// The game as it was before each bubble, each drag and each fresh start.
 var history = undo.History<Game>.new(max_steps: 200)
 pub var notch: Notch = 12
 var chosen_size: BubbleSize = 3
 
 // A bubble that was blown while the walls were still moving. It goes when they stop.
 var waiting: Move? = none
+
+// The thorn that's being dragged. Undo and Start over take it out of the player's hand.
+var held_thorn: Size? = none
 pub var recent_pops = List<Burst>()
 
 // When the last game was won, in seconds on the frames' clock.
@@ -78,14 +81,20 @@ fn launch(move: Move) {
 }
 
 // One drag of a thorn is one step for Undo.
-pub fn pick_up_thorn() { @history.record(@game) }
+pub fn pick_up_thorn(thorn: Size) {
+  @history.record(@game)
+  @held_thorn = thorn
+}
 
-pub fn drag_thorn(thorn: Size, toward: Point) { @game.drag_thorn(thorn, toward) }
+pub fn drag_thorn(thorn: Size, toward: Point) {
+  if @held_thorn == thorn { @game.drag_thorn(thorn, toward) }
+}
 
-// Takes back the latest bubble, which may not have left the wand yet.
+// Takes back a bubble that hasn't left the wand yet, or else the latest change.
 pub fn take_back() {
   @recent_pops.clear()
   @hint = none
+  @held_thorn = none
   if @waiting.take() is none { @history.undo(edit @game) }
 }
 
@@ -99,19 +108,24 @@ pub fn ask_for_hint() {
 }
 
 pub fn open(level: Level) {
+  @history.clear()
   begin(Game(level))
   @saved.change(it => it.latest = copy level.name)
 }
 
 pub fn open_next() { open(levels[@level_number % levels.size]) }
 
-pub fn start_over() { begin(Game(levels[@level_number - 1])) }
+pub fn start_over() {
+  if not @game.has_begun() { return }
+  @history.record(@game)
+  begin(Game(levels[@level_number - 1]))
+}
 
 fn begin(take fresh: Game) {
   @game = fresh
   @recent_pops.clear()
   @hint = none
-  @history.clear()
+  @held_thorn = none
   @waiting = none
 }
 

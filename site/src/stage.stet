@@ -29,7 +29,7 @@ pub view Stage() {
   fn begin(event: PointerEvent) {
     if event.button != 0 { return }
     thorn = thorn_under(event)
-    if thorn is not none { session.pick_up_thorn() }
+    if thorn is some(grabbed) { session.pick_up_thorn(grabbed) }
 
     // A second finger takes over, so a pointer whose end was never heard can't block the rest.
     @press = Press { pointer: event.id, thorn }

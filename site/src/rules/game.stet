@@ -110,6 +110,9 @@ fn seeded(level: Level) -> Foam {
 
 pub fn Game.ticks_this_turn(self) -> Int { @turn.age }
 
+// Whether any bubble has been blown, or any thorn dragged.
+pub fn Game.has_begun(self) -> Bool { @phase != :aiming or @turn.age > 0 }
+
 pub fn Game.breath_left(self) -> Int {
   if @level.target is none { return @level.breath - @foam.air.enclosed() }
   @level.breath - @moves.sum(move => move.puffs)

@@ -111,6 +111,12 @@ test "a dragged thorn keeps to its speed, and the turn lasts until it arrives" {
   }
 }
 
+// On a phone, a finger reaches about 55 units.
+test "of two thorns that are close together, the one that's touched is picked up" {
+  game = Game(Level { ..parlor, target: none, thorns: [point(40.0, 0.0), point(90.0, 0.0)] })
+  expect game.thorn_to_drag(point(90.0, 0.0), 55.0) == 1
+}
+
 test "a puzzle's thorns can't be dragged" {
   var game = Game(parlor)
   expect game.thorn_to_drag(point(40.0, 0.0), 20.0) is none

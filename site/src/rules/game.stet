@@ -144,6 +144,17 @@ pub fn Game.blow(edit self, move: Move) -> Bool {
 
 // Thorns can be dragged in free play, and nowhere else.
 pub fn Game.thorn_to_drag(self, spot: Point, reach: F64) -> Size? {
+  claim (result is not none)
+    == (@level.target is none and @level.thorns.any(thorn => distance(thorn, spot) <= reach))
+
+  // The player never picks up one thorn while pointing more nearly at another.
+  claim if result is some(picked) {
+    distance(@level.thorns[picked], spot) <= reach
+      and not @level.thorns.any(
+        thorn => distance(thorn, spot) < distance(@level.thorns[picked], spot)
+      )
+  }
+
   if @level.target is not none { return none }
   @level.thorns.find_where(thorn => distance(thorn, spot) <= reach)
 }

@@ -156,7 +156,26 @@ pub fn Game.thorn_to_drag(self, spot: Point, reach: F64) -> Size? {
   }
 
   if @level.target is not none { return none }
-  @level.thorns.find_where(thorn => distance(thorn, spot) <= reach)
+  var nearest: Size? = none, smallest_gap = reach
+  for i, thorn in @level.thorns {
+    invariant not @level.thorns[..i].any(other => distance(other, spot) < smallest_gap)
+    invariant if nearest is some(picked) {
+      picked < i
+        and identical(distance(@level.thorns[picked], spot), smallest_gap)
+        and smallest_gap <= reach
+    } else {
+      identical(smallest_gap, reach)
+        and not @level.thorns[..i].any(other => distance(other, spot) <= reach)
+    }
+
+    gap = distance(thorn, spot)
+    if gap <= smallest_gap {
+      nearest = i
+      smallest_gap = gap
+    }
+  }
+
+  nearest
 }
 
 pub fn Game.drag_thorn(edit self, thorn: Size, toward: Point) {

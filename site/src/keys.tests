@@ -1,5 +1,5 @@
-import test_tabs { TestColor }
-import ./playing { blow_from_right, color_at, let_settle, open_game, text_of }
+import test_tabs { TestColor, css }
+import ./playing { blow_from_right, color_at, let_settle, open_game, point_at, text_of }
 
 with test_tabs
 
@@ -61,4 +61,16 @@ test "a slip from 4 on to R can be undone, and so can the moves before it" {
   expect text_of(tab, "#room-size") == "8 of 10 puffs"
   tab.press("z")
   expect text_of(tab, "#room-size") == "6 of 10 puffs" and tab.is_disabled("Undo")
+}
+
+test "Space that's still held when the game is won doesn't skip to the next room" {
+  tab = open_game()
+  tab.click("4 puffs")
+  tab.click(css("h1"))
+  point_at(tab, 0.9, 0.5)
+  tab.key_down("space")
+  let_settle()
+  tab.key_repeat("space")
+  tab.key_up("space")
+  expect text_of(tab, "h2, h3") == "The Cupboard|She’s moved in!"
 }

@@ -74,3 +74,19 @@ test "Space that's still held when the game is won doesn't skip to the next room
   tab.key_up("space")
   expect text_of(tab, "h2, h3") == "The Cupboard|She’s moved in!"
 }
+
+test "no key that's held down as a game ends presses the ending's button" {
+  set_time_limit(120s)
+  key = each("space", "enter")
+  tab = open_game()
+  is_won = each(true, false)
+  if not is_won { blow_from_right(tab, "6 puffs") }
+  point_at(tab, 0.9, 0.5)
+  tab.press(if is_won { "4" } else { "6" })
+  tab.press("space")
+  tab.key_down(key)
+  let_settle()
+  tab.key_repeat(key)
+  tab.key_up(key)
+  expect text_of(tab, "h3") == if is_won { "She’s moved in!" } else { "Out of breath" }
+}

@@ -19,6 +19,10 @@ pub const commands: List<Command<Action>> = [
 var listener = shortcuts.Listener()
 
 pub fn press(event: KeyEvent) {
+  // A Space that's held down mustn't press a button that has taken the focus since, as an ending's
+  // does.
+  if event.key == " " and event.repeat { return event.prevent_default() }
+
   // Space belongs to the button that has the focus, if one has.
   if event.key == " " and not event.target_is_self { return }
   if event.key.to_int() is some(digit) and not (event.ctrl or event.meta or event.alt) {

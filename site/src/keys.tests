@@ -1,5 +1,7 @@
-import test_tabs { TestColor, css }
-import ./playing { blow_from_right, color_at, let_settle, open_game, point_at, text_of }
+import test_tabs { TestColor, css, wait }
+import ./playing {
+  blow_from_right, choose_level, color_at, let_settle, open_game, point_at, text_of,
+}
 
 with test_tabs
 
@@ -89,4 +91,22 @@ test "no key that's held down as a game ends presses the ending's button" {
   tab.key_repeat(key)
   tab.key_up(key)
   expect text_of(tab, "h3") == if is_won { "She’s moved in!" } else { "Out of breath" }
+}
+
+test "in free play, the keys alone can move a thorn through a wall, and one Undo takes it back" {
+  tab = open_game()
+  choose_level(tab, "A Daydream")
+  tab.key_down("shift")
+  tab.key_down("down")
+  for _ in 0..3 {
+    wait(200ms)
+    tab.key_repeat("down")
+  }
+
+  tab.key_up("down")
+  tab.key_up("shift")
+  let_settle()
+  expect text_of(tab, "#room-size") == "12 puffs"
+  tab.press("z")
+  expect text_of(tab, "#room-size") == "7 puffs" and tab.is_disabled("Undo")
 }

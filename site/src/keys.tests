@@ -1,7 +1,9 @@
-import test_tabs { TestColor, css, wait }
+import test_tabs { BrowserTab, TestColor, css, wait }
+import ./physics/geometry { Point, point }
 import ./playing {
   blow_from_right, choose_level, color_at, let_settle, open_game, point_at, text_of,
 }
+import ./rules/levels { levels }
 
 with test_tabs
 
@@ -109,4 +111,34 @@ test "in free play, the keys alone can move a thorn through a wall, and one Undo
   expect text_of(tab, "#room-size") == "12 puffs"
   tab.press("z")
   expect text_of(tab, "#room-size") == "7 puffs" and tab.is_disabled("Undo")
+}
+
+// Free play's picture is 952 units wide.
+fn is_thorn_drawn_at(tab: BrowserTab, spot: Point) -> Bool {
+  wait(300ms)
+  pixel = (spot + point(476.0, 472.0)) * (tab.bounding_box(css("canvas")).width / 952.0)
+  color = tab.color_at(css("canvas"), pixel.x, pixel.y)
+  color.r > 240 and color.g < 120
+}
+
+test "every thorn that a pointer can drag can be moved by the keys, in every direction" {
+  set_time_limit(120s)
+  tab = open_game()
+  choose_level(tab, "A Daydream")
+  for thorn in levels[12].thorns {
+    tab.press("n")
+    for (key, x, y) in [
+      ("up", 0.0, -12.0), ("right", 12.0, -12.0), ("down", 12.0, 0.0), ("left", 0.0, 0.0),
+    ] {
+      expect not is_thorn_drawn_at(tab, thorn + point(x, y))
+      tab.press("shift+{key}")
+      expect is_thorn_drawn_at(tab, thorn + point(x, y))
+    }
+  }
+}
+
+test "the keys don't move a puzzle's thorn" {
+  tab = open_game()
+  for key in ["n", "shift+right"] { tab.press(key) }
+  expect tab.is_disabled("Undo") and tab.is_disabled("Start over")
 }

@@ -1,11 +1,20 @@
 // Playing with the keyboard.
 import widgets/shortcuts { Command }
 import ./physics/air { BubbleSize }
+import ./physics/geometry { Point, point }
 import ./session
 
-pub type Action = turn(Int) | resize(Int) | blow | undo | start_over | hint
+pub type Action =
+  | turn(Int)
+  | resize(Int)
+  | blow
+  | undo
+  | start_over
+  | hint
+  | next_thorn
+  | nudge(Point)
 
-pub const commands: List<Command<Action>> = [
+const main_commands: List<Command<Action>> = [
   Command { id: :turn(-1), label: "Move the wand counterclockwise", keys: "left" },
   Command { id: :turn(1), label: "Move the wand clockwise", keys: "right" },
   Command { id: :resize(1), label: "A larger bubble", keys: "up" },
@@ -15,6 +24,20 @@ pub const commands: List<Command<Action>> = [
   Command { id: :start_over, label: "Start over", keys: "r" },
   Command { id: :hint, label: "Hint", keys: "h" },
 ]
+
+const thorn_commands: List<Command<Action>> = [
+  Command { id: :next_thorn, label: "Choose the next thorn", keys: "n" },
+  Command { id: :nudge(point(-1.0, 0.0)), label: "Move it left", keys: "shift+left" },
+  Command { id: :nudge(point(1.0, 0.0)), label: "Move it right", keys: "shift+right" },
+  Command { id: :nudge(point(0.0, -1.0)), label: "Move it up", keys: "shift+up" },
+  Command { id: :nudge(point(0.0, 1.0)), label: "Move it down", keys: "shift+down" },
+]
+
+pub live commands = if session.is_free_play {
+  main_commands + thorn_commands
+} else {
+  main_commands
+}
 
 var listener = shortcuts.Listener()
 
@@ -30,17 +53,17 @@ pub fn press(event: KeyEvent) {
     return ready_to_blow()
   }
 
-  action = @listener.press(event, commands) else return
+  action = @listener.press(event, @commands) else return
 
-  // A key that's held down keeps moving the wand, but doesn't spend all the breath.
-  if event.repeat and action is not :turn(_) { return }
-  run(action)
+  // A key that's held down keeps moving the wand or a thorn, but doesn't spend all the breath.
+  if event.repeat and action is not :turn(_) | :nudge(_) { return }
+  run(action, event.repeat)
 
   // If the button took the focus while Space was down, letting go would blow a second bubble.
   if action != :blow { ready_to_blow() }
 }
 
-fn run(action: Action) {
+fn run(action: Action, is_repeat: Bool) {
   match action {
     :turn(steps) => session.turn(steps)
     :resize(change) => session.resize(change)
@@ -48,6 +71,8 @@ fn run(action: Action) {
     :undo => session.take_back()
     :hint => session.ask_for_hint()
     :start_over => session.start_over()
+    :next_thorn => session.choose_next_thorn()
+    :nudge(heading) => session.nudge_thorn(heading, is_repeat)
   }
 }
 

@@ -99,13 +99,13 @@ test "in free play, the keys alone can move a thorn through a wall, and one Undo
   tab = open_game()
   choose_level(tab, "A Daydream")
   tab.key_down("shift")
-  tab.key_down("down")
-  for _ in 0..3 {
+  tab.key_down("right")
+  for _ in 0..4 {
     wait(200ms)
-    tab.key_repeat("down")
+    tab.key_repeat("right")
   }
 
-  tab.key_up("down")
+  tab.key_up("right")
   tab.key_up("shift")
   let_settle()
   expect text_of(tab, "#room-size") == "12 puffs"

@@ -18,6 +18,9 @@ const ticks_a_second = 140.0
 // How much faster the walls settle when the player is waiting to blow again.
 const hurry = 4.0
 
+// How far one press of a key moves a thorn.
+const nudge_length = 12.0
+
 live saved = storage.slot("progress", Progress {})
 pub live progress = @saved.value
 
@@ -33,6 +36,9 @@ var waiting: Move? = none
 
 // The thorn that's being dragged. Undo and Start over take it out of the player's hand.
 var held_thorn: Size? = none
+
+// The thorn that the keys move. It's none until they're used.
+pub var chosen_thorn: Size? = none
 pub var recent_pops = List<Burst>()
 
 // When the last game was won, in seconds on the frames' clock.
@@ -44,6 +50,7 @@ pub var hint: Hint? = none
 pub live can_hint = @game.phase == :aiming and not @game.level.solution.is_empty()
 pub live can_undo = @history.can_undo()
 pub live level_number = 1 + (levels.find_where(level => level.name == @game.level.name) else 0)
+pub live is_free_play = @game.level.target is none
 pub live is_over = @game.phase is :won | :opened | :breathless
 
 // The chosen size, or else the largest that can still be blown.
@@ -90,6 +97,18 @@ pub fn drag_thorn(thorn: Size, toward: Point) {
   if @held_thorn == thorn { @game.drag_thorn(thorn, toward) }
 }
 
+pub fn choose_next_thorn() {
+  @chosen_thorn = @chosen_thorn.map(thorn => (thorn + 1) % @game.level.thorns.size) else 0
+}
+
+// A key that's held down makes one drag.
+pub fn nudge_thorn(heading: Point, is_repeat: Bool) {
+  thorn = @chosen_thorn else 0
+  @chosen_thorn = thorn
+  if not is_repeat { pick_up_thorn(thorn) }
+  drag_thorn(thorn, @game.level.thorns[thorn] + heading * nudge_length)
+}
+
 // Takes back a bubble that hasn't left the wand yet, or else the latest change.
 pub fn take_back() {
   @recent_pops.clear()
@@ -126,6 +145,7 @@ fn begin(take fresh: Game) {
   @recent_pops.clear()
   @hint = none
   @held_thorn = none
+  @chosen_thorn = none
   @waiting = none
 }
 

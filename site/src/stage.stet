@@ -85,7 +85,13 @@ fn keep_drawn(canvas: HTMLCanvasElement) {
 }
 
 fn scene_at(seconds: F64) -> Scene {
-  still = Scene { notch: session.notch, loaded: session.loaded, hint: session.hint }
+  still = Scene {
+    notch: session.notch,
+    loaded: session.loaded,
+    hint: session.hint,
+    chosen_thorn: session.chosen_thorn,
+  }
+
   if Window.matches_media("(prefers-reduced-motion: reduce)") { return still }
   Scene { ..still, pops: session.recent_pops, seconds, seconds_since_win: seconds - session.won_at }
 }

@@ -24,6 +24,7 @@ pub data Scene {
   notch: Notch,
   loaded: Move?,
   hint: Hint?,
+  chosen_thorn: Size?,
   // The rest is what moves only for show. Left out, it gives a still picture.
   pops: List<Burst> = [],
   seconds: F64 = 0.0,
@@ -47,6 +48,7 @@ fn draw_playing(pen: Pen, game: Game, scene: Scene) {
   draw_cluster(pen, game, scene)
   doll.draw(pen, game.level.doll, mood(game), scene.seconds)
   scenery.draw_rim(pen, game.level.rim)
+  if scene.chosen_thorn is some(thorn) { scenery.ring_thorn(pen, game.level.thorns[thorn]) }
   if scene.loaded is some(move) { aiming.draw_loaded(pen, game, move, scene.seconds) }
   if scene.hint is some(:blow(move)) { aiming.draw_mark(pen, game.level.rim, move.notch) }
   aiming.draw_wand(pen, game.level.rim, scene.notch)

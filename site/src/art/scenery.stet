@@ -87,3 +87,9 @@ pub fn draw_thorn(pen: Pen, thorn: Point, alarm: F64) {
   pen.fill()
   fill_circle(pen, thorn, 2.0, "#ffe3df")
 }
+
+// Marks the thorn that the keys move.
+pub fn ring_thorn(pen: Pen, thorn: Point) {
+  trace_circle(pen, thorn, 18.0)
+  stroke(pen, 2.0, "#ffd873")
+}

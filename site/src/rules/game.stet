@@ -119,6 +119,15 @@ pub fn Game.breath_left(self) -> Int {
 }
 
 pub fn Game.can_blow(self, puffs: Int) -> Bool {
+  // A bubble is refused only if it's too large. In free play, air that has escaped doesn't count.
+  spec spent = if @level.target is none {
+    @foam.air.puffs.sum() - @foam.air.puffs[outside]
+  } else {
+    @moves.sum(move => move.puffs)
+  }
+
+  claim result == (puffs <= @level.largest and spent + puffs <= @level.breath)
+
   puffs <= @level.largest and puffs <= @breath_left()
 }
 

@@ -14,7 +14,9 @@ pub Progress is Json
 pub fn Progress.record_win(edit self, name: Str, bubbles: Int) {
   // A worse game never spoils a better one, and a win in one level changes no other.
   claim @fewest.get(name) == min(bubbles, (old @fewest).get(name) else bubbles)
-  claim every other, best in old @fewest { other == name or @fewest.get(other) == best }
+  claim every other: Text {
+    other == name or @fewest.get(other) == (old @fewest).get(other)
+  }
 
   @fewest[name] = min(bubbles, @fewest.get(name) else bubbles)
 }

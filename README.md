@@ -9,6 +9,7 @@ There are twelve puzzles, and a daydream in which you blow as you please and dra
 
 Choose a size from 1 to 6 puffs, point to aim, and click to blow. With a finger, drag and let go. On a
 keyboard, the arrows aim and size the bubble, Space blows, Z undoes, R starts over and H gives a hint.
+In the daydream, N chooses a thorn, and Shift with an arrow moves it.
 
     stet run --watch    # serves it at http://127.0.0.1:8080 (needs Node 22.15 or later)
     stet prove          # proves the claims
@@ -17,11 +18,26 @@ keyboard, the arrows aim and size the bubble, Space blows, Z undoes, R starts ov
 
 It's written in Stet, whose pages are experimental. It has only been tried in Chromium.
 
-## A question about the brief
+## Questions for the owner
 
-Two rooms can touch in two places, with a small bubble between them. If only the stretch on the thorn
-popped, the other would be a wall with the same room on both sides. So here **a wall is all the film
-between two rooms**, and it pops as a whole. The small bubble is left floating in the joined room.
+- **Is a wall all the film between two rooms?** Here it is, and it pops as a whole. Two rooms can touch
+  in two places, so film far from the thorn can go too. That happens in about one random turn in 100,
+  to an outer wall. If the other stretch stayed, it would have the same room on both sides. A bubble
+  that lay between the two is left floating in the joined room.
+- **Should the rim hold the cluster in?** It doesn't, so a long chain runs off the picture, as 21 of the
+  smallest bubbles from the top of the Balcony do. A solid rim would change how moves turn out. The
+  picture could zoom out instead.
+- **Should a game under way be kept?** A reload, or choosing another level, drops it without asking,
+  even a large daydream. Each level's game could be saved instead.
+- **Should two shortcuts be closed?** The Library's hints take two bubbles, but 4 puffs from notch 17
+  win it. The Attic's take three, but 1 from notch 10 and then 4 from notch 70 win it. Making those the
+  solutions would take away stars that have been earned. Moving a thorn might close them.
+- **Should a bubble that's blown round a thorn burst at once?** A large one can start with a thorn
+  inside it, as at the foot of the Scullery. It's shown in red and nearly always bursts later, but now
+  and then it lives.
+- **Should a turn be cut short?** One ends after 1,500 ticks, or 11 seconds, and any wall that's still
+  moving freezes until the next. That's about one turn in 2,000 of crowded free play, and was none of
+  100,000 in the puzzles. Free play could let the walls go on moving while the player aims.
 
 ## The rules, and how they're checked
 
@@ -43,12 +59,15 @@ pop in it:
 - **A puzzle is lost as opened exactly when her own room is let out:** pops join it to the outside, and
   leave her out of doors. Neither a wall that slides off her nor another bubble's bursting can do that.
 - **Otherwise a turn wins exactly when it ends with the doll in a room of the requested size,** with no
-  wall across her. If it doesn't, the game goes on unless the breath is all spent. No more than the
-  breath can be blown, and a game that has ended stays as it ended. Finding the room that she's in,
-  whether a wall lies across her, and when the walls are at rest, is only tested.
+  wall across her. If it doesn't, the game goes on unless the breath is all spent. A game that has
+  ended stays as it ended. Finding the room that she's in, whether a wall lies across her, and when
+  the walls are at rest, is only tested.
+- **Between turns, a bubble is refused exactly when it's too large** for the level or for the breath
+  that's left. In free play, air that has escaped can be blown again.
 
-It's also proved that recording a worse win never replaces a level's best score. That the page records
-wins, and nothing else, is only tested.
+It's also proved that recording a worse win never replaces a level's best score, that a win changes no
+other level's, and that the thorn which is picked up is the nearest one in reach. That the page records
+wins, and nothing else, is only tested. So are Undo and Start over, which replace the whole `Game`.
 
 **Every room that holds air has walls.** That's checked at run time, after each change that takes film
 away, and the tick panics if it's false. It's the pressure that keeps it true, and no proof follows that.
@@ -61,11 +80,13 @@ The proofs say nothing about a call that panics or never ends. These are only te
 - Generated games on the real puzzles, and with thorns dragged through a crowd of 25 bubbles, are
   watched by a referee that measures the picture in its own way (rules/referee.tests). It agrees with
   every verdict, no wall slips past a thorn, and no long wall vanishes without a pop.
-- Every puzzle can be won by following its hints, in the browser too. Those solutions came from a
-  search that wasn't exhaustive, so there may be shorter ones.
+- Every puzzle can be won by following its hints, in the browser too.
+- The path is red if a thorn would burst the bubble in flight, and white if they're all well clear. It
+  says nothing of what happens once the bubble has stuck.
+- Once the walls have settled, each room's number is placed inside that room.
 - The controls, the figures beside the frame, saving, and spot checks of the canvas's pixels.
 
-The sounds, and the numbers that are painted on the canvas, have no test.
+The sounds, and the digits that are painted on the canvas, have no test.
 
 ## What the brief left open
 
@@ -77,9 +98,12 @@ The sounds, and the numbers that are painted on the canvas, have no test.
 - A thorn that touches several walls at once, as it may at a corner, pops them all.
 - A wall can shrink to nothing as bubbles change neighbors. That isn't a pop, and joins no rooms.
 - A bubble that's blown while the walls are moving waits until they stop. Only one can wait.
-- Matching the known solution's number of bubbles earns three stars, up to two more earns two, and any
+- Start over is a step that Undo can take back, and Undo keeps 200 steps. Either lets go of a thorn.
+- A dragged thorn heads straight for the pointer, at a limited speed. Only one moves at a time, so it
+  stops short if the other is picked up before it arrives.
+- Matching the hints' number of bubbles earns three stars, up to two more earns two, and any
   other win earns one. Hints cost nothing, and every room is open from the start.
-- The stars, the current level and the sound setting are kept in the browser. A game under way isn't.
+- The stars, the current level and the sound setting are kept in the browser.
 
 ## The code
 

@@ -26,6 +26,6 @@ pub data Level {
   thorns: List<Point>,
   doll: Point,
   decor: Decor = Decor {},
-  // One way to win, in the fewest bubbles that are known to do it. The hints come from this.
+  // One way to win, which needn't be the shortest. The hints and the stars come from this.
   solution: List<Move> = [],
 } where breath >= 0

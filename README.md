@@ -18,27 +18,6 @@ In the daydream, N chooses a thorn, and Shift with an arrow moves it.
 
 It's written in Stet, whose pages are experimental. It has only been tried in Chromium.
 
-## Questions for the owner
-
-- **Is a wall all the film between two rooms?** Here it is, and it pops as a whole. Two rooms can touch
-  in two places, so film far from the thorn can go too. That happens in about one random turn in 100,
-  to an outer wall. If the other stretch stayed, it would have the same room on both sides. A bubble
-  that lay between the two is left floating in the joined room.
-- **Should the rim hold the cluster in?** It doesn't, so a long chain runs off the picture, as 21 of the
-  smallest bubbles from the top of the Balcony do. A solid rim would change how moves turn out. The
-  picture could zoom out instead.
-- **Should a game under way be kept?** A reload, or choosing another level, drops it without asking,
-  even a large daydream. Each level's game could be saved instead.
-- **Should two shortcuts be closed?** The Library's hints take two bubbles, but 4 puffs from notch 17
-  win it. The Attic's take three, but 1 from notch 10 and then 4 from notch 70 win it. Making those the
-  solutions would take away stars that have been earned. Moving a thorn might close them.
-- **Should a bubble that's blown round a thorn burst at once?** A large one can start with a thorn
-  inside it, as at the foot of the Scullery. It's shown in red and nearly always bursts later, but now
-  and then it lives.
-- **Should a turn be cut short?** One ends after 1,500 ticks, or 11 seconds, and any wall that's still
-  moving freezes until the next. That's about one turn in 2,000 of crowded free play, and was none of
-  100,000 in the puzzles. Free play could let the walls go on moving while the player aims.
-
 ## The rules, and how they're checked
 
 These are proved of `Game`, which the page plays, for every move and every tick, however many walls
@@ -90,11 +69,17 @@ The sounds, and the digits that are painted on the canvas, have no test.
 
 ## What the brief left open
 
+- A wall is all the film between two rooms, and pops whole. So where two rooms touch in two places, film
+  far from the thorn goes too. A bubble that lay between the two is left floating in the joined room.
+- A bubble that's blown round a thorn bursts only when its wall touches one.
+- A turn ends after 1,500 ticks at most, which is 11 seconds. Any wall that's still moving waits for the
+  next turn.
+- The rim is no obstacle to the cluster.
 - The frame's threads draw the cluster to the middle, which is why a new bubble shoves it. The wand
   stops at 72 notches and time moves in fixed ticks, so a move always turns out the same.
 - Walls slide over the doll harmlessly. She's enclosed once they're at rest and none lies across her.
   Her room is the one that her middle is in as a tick begins. So she doesn't lose by a bubble that
-  bursts just as it reaches her, or if she has just slipped into the room next door.
+  bursts just as it reaches her, and she's safe if she has just slipped next door.
 - A thorn that touches several walls at once, as it may at a corner, pops them all.
 - A wall can shrink to nothing as bubbles change neighbors. That isn't a pop, and joins no rooms.
 - A bubble that's blown while the walls are moving waits until they stop. Only one can wait.
@@ -103,6 +88,8 @@ The sounds, and the digits that are painted on the canvas, have no test.
   stops short if the other is picked up before it arrives.
 - Matching the hints' number of bubbles earns three stars, up to two more earns two, and any
   other win earns one. Hints cost nothing, and every room is open from the start.
+- The Library and the Attic have shortcuts, which take one bubble fewer than their hints. Their pars
+  are still the hints' two and three.
 - The stars, the current level and the sound setting are kept in the browser.
 
 ## The code

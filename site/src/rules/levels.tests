@@ -58,6 +58,14 @@ test "in the guest room, the neighbor can be shoved on to the outer thorn" {
   expect (game.phase, game.foam.air.puffs) == (:aiming, [9, 12, 0, 6])
 }
 
+test "the library and the attic have shortcuts, which beat their pars by one" {
+  var library = named("The Library"), attic = named("The Attic")
+  expect library.play(Move { notch: 17, puffs: 4 })
+  expect attic.play(Move { notch: 10, puffs: 1 }) and attic.play(Move { notch: 70, puffs: 4 })
+  expect (library.phase, library.level.solution.size) == (:won, 2)
+  expect (attic.phase, attic.level.solution.size) == (:won, 3)
+}
+
 // Lets a turn play out, and expects that no tick of it leaves a wall on a thorn.
 fn expect_no_wall_spared(edit game: Game) {
   while game.phase == :settling {

@@ -62,10 +62,11 @@ The proofs say nothing about a call that panics or never ends. These are only te
 - Every puzzle can be won by following its hints, in the browser too.
 - The path is red if a thorn would burst the bubble in flight, and white if they're all well clear. It
   says nothing of what happens once the bubble has stuck.
-- Once the walls have settled, each room's number is placed inside that room.
+- Once the walls have settled, each room's number is placed inside that room. What's painted there is
+  its own puffs, and the wand's bubble shows the size that will be blown.
 - The controls, the figures beside the frame, saving, and spot checks of the canvas's pixels.
 
-The sounds, and the digits that are painted on the canvas, have no test.
+The sounds have no test.
 
 ## What the brief left open
 

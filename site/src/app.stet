@@ -1,6 +1,7 @@
 // The page: a heading, the frame, and the panel beside it.
 import icons { Icon }
 import widgets/tooltips
+import ./art/drawing { CanvasLettering, Lettering }
 import ./help { Help }
 import ./house { House }
 import ./keys
@@ -8,6 +9,8 @@ import ./panel { Controls, Request }
 import ./session
 import ./sound
 import ./stage { Stage }
+
+with Lettering = CanvasLettering {}
 
 type Overlay = house | help
 

@@ -1,5 +1,8 @@
 // Steps and questions that the page tests share.
-import test_tabs { BrowserTab, TestColor, css, open_tab, wait }
+import test_tabs { BrowserTab, TestColor, becomes_true, css, open_tab, wait }
+import ./physics/geometry { polar }
+import ./rules/wand { Move, Notch }
+import ./rules/words { count_puffs }
 
 pub fn open_game() -> BrowserTab {
   tab = open_tab("/")
@@ -26,6 +29,26 @@ pub fn blow_from_right(tab: BrowserTab, size: Str) {
   point_at(tab, 0.9, 0.5)
   click_canvas(tab)
   let_settle()
+}
+
+pub fn aim_at(tab: BrowserTab, notch: Notch) {
+  spot = polar(0.48, wand.angle_of(notch))
+  point_at(tab, 0.5 + spot.x, 0.5 + spot.y)
+}
+
+pub fn blow(tab: BrowserTab, move: Move) {
+  tab.click(count_puffs(move.puffs))
+  aim_at(tab, move.notch)
+  click_canvas(tab)
+}
+
+pub fn wait_for_rest(tab: BrowserTab) {
+  expect becomes_true(15s, () => text_of(tab, "[role=status]") != "The walls are settling…")
+}
+
+pub fn play(tab: BrowserTab, move: Move) {
+  blow(tab, move)
+  wait_for_rest(tab)
 }
 
 pub fn choose_level(tab: BrowserTab, name: Str) {

@@ -85,7 +85,18 @@ pub fn write(pen: Pen, text: Str, center: Point, size: F64, color: Str) {
   pen.text_align = :center
   pen.text_baseline = :middle
   pen.fill_style = color
-  pen.fill_text(text, center.x, center.y)
+  Lettering.paint(pen, text, center)
+}
+
+// Pixels can't be read back as text, so it's painted through a port, where a test can read it.
+pub port Lettering {
+  paint(pen: Pen, text: Str, center: Point)
+}
+
+pub data CanvasLettering {}
+
+pub CanvasLettering is Lettering {
+  fn paint(self, pen: Pen, text: Str, center: Point) { pen.fill_text(text, center.x, center.y) }
 }
 
 // Goes from 0 to 1 as `share` does, but starts and stops gently.

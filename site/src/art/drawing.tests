@@ -1,0 +1,52 @@
+import random
+import test_tabs
+import ../physics/inspection { room_round }
+import ../playing { choose_level, open_game, play }
+import ../reading { Painted, UnseenLettering, next_painted }
+import ../rules/game { Game }
+import ../rules/levels { levels }
+import ../rules/wand { Move }
+
+with test_tabs, Lettering = UnseenLettering {}
+
+// The numbers that lie in one of a game's rooms, or outside them all.
+fn numbers_in(painted: [Painted], game: Game, room: Size) -> List<Text> {
+  painted.filter(it => room_round(game.foam, it.center) == room).map(it => it.text)
+}
+
+test "each of the attic's rooms shows its own puffs, and the wand's bubble shows its size" {
+  tab = open_game()
+  choose_level(tab, "The Attic")
+  tab.click("6 puffs")
+  (painted, attic) = (next_painted(), Game(levels[9]))
+  expect attic.foam.air.puffs == [0, 9, 5, 3, 7, 2, 4]
+  expect List.filled_by(7, room => numbers_in(painted, attic, room).join(" "))
+    == ["6", "9", "5", "3", "7", "2", "4"]
+}
+
+test "so do those of any game, as rooms join and burst, and as the breath runs short" {
+  set_time_limit(120s)
+  index = each(0, 3, 9, 11, 12)
+  var rng = random.new(u32(index)), game = Game(levels[index])
+  tab = open_game()
+
+  // A small picture is quicker to paint, and a still one shows no sums as walls pop.
+  tab.resize(390, 720)
+  tab.set_reduced_motion(true)
+  choose_level(tab, game.level.name)
+  for _ in 0..5 {
+    largest = min(game.level.largest, game.breath_left())
+    move = Move { notch: rng.below(72), puffs: rng.between(1, largest) }
+    play(tab, move)
+    expect game.play(move)
+    if game.phase != :aiming { break }
+    tab.press("6")
+    painted = next_painted()
+    for room in game.foam.air.rooms() {
+      expect numbers_in(painted, game, room) == ["{game.foam.air.puffs[room]}"]
+    }
+
+    expect painted.size == game.foam.air.rooms().size + 1
+    expect painted.last()?.text == "{min(game.level.largest, game.breath_left())}"
+  }
+}

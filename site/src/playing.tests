@@ -10,10 +10,23 @@ pub fn open_game() -> BrowserTab {
   tab
 }
 
+// A small picture is quicker to paint, and a still one shows no sums as walls pop.
+pub fn open_still_game() -> BrowserTab {
+  tab = open_game()
+  tab.resize(390, 720)
+  tab.set_reduced_motion(true)
+  tab
+}
+
 // Points at a spot that's given as a share of the canvas's width and height.
 pub fn point_at(tab: BrowserTab, across: F64, down: F64) {
   width = tab.bounding_box(css("canvas")).width
   tab.point_at(css("canvas"), across * width, down * width)
+}
+
+// Free play's picture is 952 units wide.
+pub fn point_in_daydream(tab: BrowserTab, x: F64, y: F64) {
+  point_at(tab, 0.5 + x / 952.0, 0.5 + y / 952.0)
 }
 
 pub fn click_canvas(tab: BrowserTab) {

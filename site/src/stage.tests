@@ -1,12 +1,7 @@
 import test_tabs { BrowserTab, css, wait }
-import ./playing { choose_level, let_settle, open_game, point_at, text_of }
+import ./playing { choose_level, let_settle, open_game, point_at, point_in_daydream, text_of }
 
 with test_tabs
-
-// Free play's picture is 952 units wide.
-fn point_in_daydream(tab: BrowserTab, x: F64, y: F64) {
-  point_at(tab, 0.5 + x / 952.0, 0.5 + y / 952.0)
-}
 
 fn hold_inner_thorn(tab: BrowserTab) {
   point_in_daydream(tab, -30.0, 18.0)

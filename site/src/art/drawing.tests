@@ -1,7 +1,7 @@
 import random
 import test_tabs
 import ../physics/inspection { room_round }
-import ../playing { choose_level, open_game, play }
+import ../playing { choose_level, open_game, open_still_game, play }
 import ../reading { Painted, UnseenLettering, next_painted }
 import ../rules/game { Game }
 import ../rules/levels { levels }
@@ -28,11 +28,7 @@ test "so do those of any game, as rooms join and burst, and as the breath runs s
   set_time_limit(120s)
   index = each(0, 3, 9, 11, 12)
   var rng = random.new(u32(index)), game = Game(levels[index])
-  tab = open_game()
-
-  // A small picture is quicker to paint, and a still one shows no sums as walls pop.
-  tab.resize(390, 720)
-  tab.set_reduced_motion(true)
+  tab = open_still_game()
   choose_level(tab, game.level.name)
   for _ in 0..5 {
     largest = min(game.level.largest, game.breath_left())

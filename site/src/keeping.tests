@@ -1,0 +1,120 @@
+import test_tabs { BrowserTab, css, role }
+import ./art/drawing { Lettering }
+import ./playing {
+  blow, choose_level, open_still_game, play, point_in_daydream, text_of, wait_for_rest,
+}
+import ./reading { Painted, UnseenLettering, next_painted }
+import ./rules/wand { Move }
+
+with test_tabs, Lettering = UnseenLettering {}
+
+fn figures(tab: BrowserTab) -> (Text, Text) {
+  (text_of(tab, "#room-size"), text_of(tab, "#breath"))
+}
+
+// Each room's number, and just where it is. The wand's bubble is left out.
+fn rooms(tab: BrowserTab) -> List<Painted> {
+  var painted = next_painted()
+  if tab.is_enabled("Blow") { _ = painted.pop() }
+  painted
+}
+
+test "a full daydream comes back after a visit to another level, and after a reload" {
+  set_time_limit(240s)
+  tab = open_still_game()
+  choose_level(tab, "A Daydream")
+  for _ in 0..12 { play(tab, Move { notch: 18, puffs: 6 }) }
+  left = rooms(tab)
+  expect left.map(room => room.text).sorted() == ["2", "3", "49", "5", "6", "6", "6", "6", "6"]
+  choose_level(tab, "The Cupboard")
+  choose_level(tab, "A Daydream")
+  for _ in 0..2 {
+    expect text_of(tab, "[role=status]") == "89 puffs in 9 rooms, and 0 let out."
+    expect rooms(tab) == left and text_of(tab, "#breath") == "1 puff"
+    tab.reload()
+  }
+}
+
+fn reload_in_pantry() -> BrowserTab {
+  tab = open_still_game()
+  choose_level(tab, "The Pantry")
+  for puffs in [2, 5] { play(tab, Move { notch: 63, puffs }) }
+  tab.reload()
+  tab
+}
+
+test "a puzzle that has come back counts all its bubbles, and opens afresh once it's won" {
+  tab = reload_in_pantry()
+  expect figures(tab) == ("13 of 19 puffs", "8 puffs")
+  tab.click("Hint")
+  expect text_of(tab, "[role=status]") == "Blow 6 puffs from the gold mark."
+  expect tab.name_of(css("canvas")).contains("The wand is 315 degrees")
+  tab.click("Blow")
+  wait_for_rest(tab)
+  expect text_of(tab, ".ending p") == "You built it with 3 bubbles."
+  expect tab.is_visible(role(:img, "3 of 3 stars"))
+  tab.reload()
+  expect figures(tab) == ("6 of 19 puffs", "15 puffs") and tab.is_disabled("Undo")
+  tab.click("Choose a room")
+  expect tab.attribute(css(".built .stars"), "aria-label") == "3 of 3 stars"
+}
+
+test "Undo takes back its bubbles one at a time, and what's left of it is kept" {
+  tab = reload_in_pantry()
+  tab.click("Undo")
+  expect figures(tab) == ("8 of 19 puffs", "13 puffs")
+  tab.reload()
+  tab.click("Undo")
+  expect figures(tab) == ("6 of 19 puffs", "15 puffs") and tab.is_disabled("Undo")
+}
+
+test "a bubble that's still moving isn't kept, and earns nothing" {
+  tab = open_still_game()
+  blow(tab, Move { notch: 18, puffs: 4 })
+  expect text_of(tab, "[role=status]") == "The walls are settling…"
+  tab.reload()
+  test_tabs.wait(3s)
+  expect figures(tab) == ("6 of 10 puffs", "12 puffs")
+  tab.click("Choose a room")
+  expect tab.is_visible("0 of 12 rooms built")
+}
+
+// The thorn is left where it bursts a bubble from the right.
+fn drag_outer_thorn(tab: BrowserTab) {
+  choose_level(tab, "A Daydream")
+  point_in_daydream(tab, 150.0, -245.0)
+  tab.pointer_down()
+  point_in_daydream(tab, 240.0, 0.0)
+  tab.pointer_up()
+  wait_for_rest(tab)
+}
+
+test "a dragged thorn comes back where it was left, and the next bubble turns out the same" {
+  tab = open_still_game()
+  drag_outer_thorn(tab)
+  play(tab, Move { notch: 18, puffs: 6 })
+  unbroken = rooms(tab)
+  expect text_of(tab, "[role=status]") == "17 puffs in 4 rooms, and 6 let out."
+  tab.click("Undo")
+  tab.reload()
+  play(tab, Move { notch: 18, puffs: 6 })
+  expect text_of(tab, "[role=status]") == "17 puffs in 4 rooms, and 6 let out."
+  expect rooms(tab) == unbroken
+}
+
+test "a kept game that's been spoiled opens afresh, and costs no star" {
+  tab = open_still_game()
+  play(tab, Move { notch: 18, puffs: 4 })
+  drag_outer_thorn(tab)
+  kept = tab.stored(:local, "game/A Daydream") else panic("the game wasn't kept")
+  tab.store(
+    :local,
+    "game/A Daydream",
+    each("nonsense", kept.first_bytes(900), kept.replace("7", "8")),
+  )
+  tab.reload()
+  expect text_of(tab, "[role=status]") == "17 puffs in 4 rooms, and 0 let out."
+  expect tab.is_disabled("Start over")
+  tab.click("Choose a room")
+  expect tab.attribute(css(".built .stars"), "aria-label") == "3 of 3 stars"
+}

@@ -1,10 +1,15 @@
+import random
 import test_tabs { BrowserTab, css, role }
 import ./art/drawing { Lettering }
 import ./playing {
   blow, choose_level, open_still_game, play, point_in_daydream, text_of, wait_for_rest,
 }
 import ./reading { Painted, UnseenLettering, next_painted }
+import ./rules/game { Game }
+import ./rules/level { Level }
+import ./rules/levels { levels }
 import ./rules/wand { Move }
+import ./rules/words
 
 with test_tabs, Lettering = UnseenLettering {}
 
@@ -117,4 +122,84 @@ test "a kept game that's been spoiled opens afresh, and costs no star" {
   expect tab.is_disabled("Start over")
   tab.click("Choose a room")
   expect tab.attribute(css(".built .stars"), "aria-label") == "3 of 3 stars"
+}
+
+// One level, as a player expects it to behave. An attempt is how its game stood after each bubble.
+data Model { attempt: List<Game>, undo_steps: List<List<Game>> = [] }
+
+fn Model.new(level: Level) -> Model { Model { attempt: [Game(level)] } }
+
+fn Model.game(self) -> Game { @attempt[@attempt.size - 1] }
+
+fn Model.play(edit self, move: Move) {
+  var game = @game()
+  expect game.play(move)
+  @undo_steps.push(@attempt)
+  @attempt.push(game)
+}
+
+fn Model.start_over(edit self) {
+  if @attempt.size > 1 { @undo_steps.push(@attempt) }
+  @attempt.truncate(1)
+}
+
+fn Model.undo(edit self) {
+  if @undo_steps.pop() is some(earlier) { @attempt = earlier }
+}
+
+fn Model.leave(edit self) {
+  if @game().phase != :aiming { @attempt.truncate(1) }
+  steps = if @game().level.target is none { 0 } else { @attempt.size - 1 }
+  @undo_steps = List.filled_by(steps, i => copy @attempt[..=i])
+}
+
+fn expect_shown(tab: BrowserTab, model: Model) {
+  game = model.game()
+  expect tab.name_of(css("canvas")).cut('.').0 == words.picture(game, 0).cut('.').0
+  expect text_of(tab, "h2, [role=status]") == "{game.level.name}|{words.situation(game)}"
+  if game.phase != :aiming { return }
+  expect text_of(tab, "#breath") == words.count_puffs(game.breath_left())
+  expect tab.is_disabled("Undo") == model.undo_steps.is_empty()
+  expect tab.is_disabled("Start over") == game.moves.is_empty()
+}
+
+type Step = play | undo | start_over | leave | leave_in_flight
+
+test "whatever I do, and however I leave, each level comes back as I left it" {
+  set_time_limit(240s)
+  var rng = random.new(each(0..4)), at = 0
+  var models = [Model(levels[0]), Model(levels[6]), Model(levels[12])]
+  tab = open_still_game()
+  for _ in 0..24 {
+    step = if rng.chance(0.3) { Step.play } else { Step.all[rng.below(Step.all.size)] }
+    game = models[at].game()
+    move = Move {
+      notch: 18 * rng.below(4),
+      puffs: max(1, min(rng.between(2, 6), game.breath_left())),
+    }
+
+    match step {
+      :play => if game.phase == :aiming {
+        play(tab, move)
+        models[at].play(move)
+      }
+      :undo => {
+        tab.press("z")
+        models[at].undo()
+      }
+      :start_over => {
+        tab.press("r")
+        models[at].start_over()
+      }
+      :leave | :leave_in_flight => {
+        if step == :leave_in_flight and game.phase == :aiming { blow(tab, move) }
+        models[at].leave()
+        next = rng.below(models.size)
+        if next == at { tab.reload() } else { choose_level(tab, models[next].game().level.name) }
+        at = next
+      }
+    }
+
+    expect_shown(tab, models[at])
+  }
 }

@@ -20,6 +20,17 @@ pub type Air {
 
 pub fn Air.new() -> Air { Air { puffs: [0], blown: 0 } }
 
+// The air that these rooms hold, if it adds up to what was blown.
+pub fn Air.of(puffs: [Int], blown: Int) -> Air? {
+  claim (result is not none)
+    == (puffs.size > outside and puffs.all(held => held >= 0) and puffs.sum() == blown)
+  claim if result is some(air) { air.puffs == puffs and air.blown == blown }
+
+  if puffs.is_empty() or puffs.any(held => held < 0) { return none }
+  if puffs.sum(held => i128(held)) != blown { return none }
+  Air { puffs, blown }
+}
+
 pub fn Air.held_by(self, room: Room) -> Int { @puffs.get(room) else 0 }
 
 pub fn Air.has(self, room: Room) -> Bool { room == outside or @held_by(room) > 0 }

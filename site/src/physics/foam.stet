@@ -2,6 +2,7 @@
 //
 // Only this file can change a foam, and each change here is proved to keep the rules. Other files
 // decide which changes to make, so a slip in the physics can misshape a room but not miscount it.
+import json { Json }
 import math { pi, tau }
 import ./air { Air, Room, outside }
 import ./closure { joining_adds_loose_ends, loose_ends, welding_adds_loose_ends }
@@ -17,7 +18,7 @@ pub const strip_length = 14.0
 // A thorn touches whatever comes this close to its tip.
 pub const thorn_reach = 7.0
 
-pub data Bead { position: Point, velocity: Point = middle }
+pub data Bead is Json { position: Point, velocity: Point = middle }
 
 pub type Foam {
   pub readonly air: Air,
@@ -82,6 +83,50 @@ pub data Pop {
 }
 
 pub fn Foam.new() -> Foam { Foam { air: Air(), beads: [], strips: [] } }
+
+// Puts a foam back together, unless its parts break one of the rules above.
+pub fn Foam.of(air: Air, beads: [Bead], strips: [Strip]) -> Foam? {
+  claim if result is some(foam) {
+    identical(foam.air, air) and identical(foam.beads, beads) and foam.strips == strips
+  }
+
+  for strip in strips {
+    if strip.left == strip.right or not air.has(strip.left) or not air.has(strip.right) {
+      return none
+    }
+
+    if strip.from == strip.to or strip.from >= beads.size or strip.to >= beads.size { return none }
+  }
+
+  for room in 1..air.puffs.size {
+    if air.has(room) and not strips.any(strip => strip.borders(room)) { return none }
+  }
+
+  if has_gap(strips) { return none }
+  Foam { air, beads, strips }
+}
+
+fn has_gap(strips: [Strip]) -> Bool {
+  claim result == any room: Room {
+    any bead: BeadId { loose_ends(strips, room, bead) != 0 }
+  }
+
+  var ends = Map<(Room, BeadId), Int>()
+  for done, strip in strips {
+    invariant every room: Room {
+      every bead: BeadId {
+        (ends.get((room, bead)) else 0) == loose_ends(strips[..done], room, bead)
+      }
+    }
+
+    ends.get_or_insert((strip.left, strip.to), 0) += 1
+    ends.get_or_insert((strip.left, strip.from), 0) -= 1
+    ends.get_or_insert((strip.right, strip.from), 0) += 1
+    ends.get_or_insert((strip.right, strip.to), 0) -= 1
+  }
+
+  ends.any((_, count) => count != 0)
+}
 
 // The radius of a round bubble that holds so many puffs.
 pub fn radius_of(puffs: Int) -> F64 { (F64(puffs) * puff_area / pi).sqrt() }

@@ -1,4 +1,5 @@
 // A wall is drawn out of short, straight strips of film, which are strung between beads.
+import json { Json }
 import ./air { Room, outside }
 import ./closure { loose_ends }
 
@@ -6,7 +7,7 @@ import ./closure { loose_ends }
 pub type BeadId = Size
 
 // `left` is the room on one's left when going from `from` to `to`, if y is taken to point up.
-pub data Strip { from: BeadId, to: BeadId, left: Room, right: Room }
+pub data Strip is Json { from: BeadId, to: BeadId, left: Room, right: Room }
 
 // The same strip, described from its other end.
 pub fn Strip.reversed(self) -> Strip { Strip { from: @to, to: @from, left: @right, right: @left } }

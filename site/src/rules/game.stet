@@ -1,10 +1,12 @@
 // One attempt at a level: the moves that have been made, and how it has turned out.
-import ../physics/air { Room, outside }
-import ../physics/foam { Foam, Pop }
+import json { Json }
+import ../physics/air { Air, Room, outside }
+import ../physics/foam { Bead, Foam, Pop }
 import ../physics/geometry { Point, distance, limited, middle }
 import ../physics/motion
 import ../physics/popping { room_after }
 import ../physics/soap { News, is_lawful_tick }
+import ../physics/strip { Strip }
 import ../physics/survey
 import ./level { Level }
 import ./wand { Move }
@@ -33,7 +35,7 @@ pub type Game {
   turn: Turn = Turn {},
   tug: Tug? = none,
 }
-  claim @tug is none or @level.target is none
+  claim @tug is none or (@level.target is none and @phase == :settling)
   // All the air, inside and out, is what the level began with and what the player has blown.
   claim @foam.air.blown == @level.seeds.sum(seed => seed.puffs) + @moves.sum(move => move.puffs)
   claim if @level.target is not none { @moves.sum(move => move.puffs) <= @level.breath }
@@ -75,7 +77,7 @@ spec fn is_housed(foam: Foam, level: Level) -> Bool {
 data Tug { thorn: Size, toward: Point }
 
 // Times a turn, in ticks.
-data Turn { age: Int = 0, calm: Int = 0 }
+data Turn is Json { age: Int = 0, calm: Int = 0 }
 
 fn Turn.count_tick(edit self, foam: Foam) {
   @age += 1
@@ -106,6 +108,70 @@ fn seeded(level: Level) -> Foam {
   }
 
   foam
+}
+
+// All that can change in a game, as it stands between turns.
+pub type Snapshot {
+  puffs: List<Int>,
+  beads: List<Bead>,
+  strips: List<Strip>,
+  thorns: List<Point>,
+  moves: List<Move>,
+  was_opened: Bool,
+  turn: Turn,
+}
+
+pub Snapshot is Json { is_saved = true }
+
+pub fn Game.snapshot(self) -> Snapshot {
+  Snapshot {
+    puffs: @foam.air.puffs,
+    beads: @foam.beads,
+    strips: @foam.strips,
+    thorns: @level.thorns,
+    moves: @moves,
+    was_opened: @was_opened,
+    turn: @turn,
+  }
+}
+
+// Takes a game up again. It's none unless the snapshot is of a lawful game of this level, which
+// hasn't ended.
+pub fn Game.resumed(level: Level, snapshot: Snapshot) -> Game? {
+  claim if result is some(game) { game.phase == :aiming and game.is_of(level) }
+
+  Snapshot { puffs, beads, strips, thorns, moves, was_opened, turn } = snapshot
+  spent = moves.sum(move => move.puffs)
+  if thorns.size != level.thorns.size or moves.any(move => move.puffs > level.largest) {
+    return none
+  }
+
+  air = try Air.of(puffs, level.seeds.sum(seed => seed.puffs) + spent)
+  foam = try Foam.of(air, beads, strips)
+  if level.target is none {
+    return Game { level: Level { ..level, thorns }, foam, moves, phase: :aiming, was_opened, turn }
+  }
+
+  has_ended = was_opened or spent >= level.breath or puffs_round_doll(foam, level) == level.target
+  if has_ended { return none }
+  Game { level, foam, moves, phase: :aiming, was_opened, turn }
+}
+
+// Whether this is a game of that level. In free play, its thorns may have moved.
+pub spec fn Game.is_of(self, level: Level) -> Bool {
+  thorns = if level.target is none { @level.thorns } else { level.thorns }
+  identical(@level, Level { ..level, thorns }) and thorns.size == level.thorns.size
+}
+
+// Whether a game is between turns, and there's anything in it to lose.
+pub fn Game.is_under_way(self) -> Bool {
+  @phase == :aiming and (if @level.target is none { @has_begun() } else { not @moves.is_empty() })
+}
+
+pub proof fn resumes(level: Level, game: Game) {
+  require game.is_of(level) and game.is_under_way()
+
+  claim identical(Game.resumed(level, game.snapshot()), some(game))
 }
 
 pub fn Game.ticks_this_turn(self) -> Int { @turn.age }

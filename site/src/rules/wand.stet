@@ -1,4 +1,5 @@
 // The wand rides round the rim of the frame, and blows each bubble toward the middle.
+import json { Json }
 import math { tau }
 import ../physics/air { BubbleSize }
 import ../physics/clinging { cling_distance }
@@ -19,7 +20,7 @@ const overshoot = 5.0
 pub const notch_count = 72
 pub type Notch = Int where 0 <= it < notch_count
 
-pub data Move { notch: Notch, puffs: BubbleSize }
+pub data Move is Json { notch: Notch, puffs: BubbleSize }
 
 pub fn angle_of(notch: Notch) -> F64 { tau * (F64(notch) / F64(notch_count) - 0.25) }
 

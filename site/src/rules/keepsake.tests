@@ -1,0 +1,69 @@
+import random
+import ../physics/geometry { polar }
+import ./levels { levels }
+import ./wand { Move }
+
+fn take_a_turn(edit game: Game, seed: u32) {
+  var rng = random.new(seed)
+  if game.level.target is none and rng.chance(0.5) {
+    game.drag_thorn(rng.below(2), polar(300.0 * rng.float(), 6.3 * rng.float()))
+    while game.phase == :settling { _ = game.tick() }
+  } else {
+    expect game.play(Move {
+      notch: rng.below(72),
+      puffs: rng.between(1, min(3, game.breath_left())),
+    })
+  }
+}
+
+test "a game that's put away after every turn plays on like one that never was" (seed: u16) {
+  set_time_limit(120s)
+  level = levels[min(Int(seed) % 18, 12)]
+  var unbroken = Game(level), broken = copy unbroken
+  for turn in 0..4 {
+    take_a_turn(edit unbroken, u32(seed) * 4 + u32(turn))
+    take_a_turn(edit broken, u32(seed) * 4 + u32(turn))
+    expect broken == unbroken
+    if not broken.is_under_way() { break }
+    broken = game_in(written(broken), level) else panic("a game didn't come back")
+  }
+}
+
+fn cupboard_after(puffs: [Int]) -> Game {
+  var game = Game(levels[0])
+  for size in puffs { expect game.play(Move { notch: 18, puffs: size }) }
+  game
+}
+
+test "a text that's cut short, or has any byte changed, can't be read" (place: u16, byte: u8) {
+  text = written(cupboard_after([1]))
+  at = Int(place) % text.size
+  var changed = text.into_bytes()
+  changed[at] = byte
+  expect game_in(text.first_bytes(at), levels[0]) is none
+  expect (game_in(changed.utf8_lossy(), levels[0]) is none) == (byte != text[at])
+}
+
+test "nor can one whose checksum is right, if it breaks a rule" {
+  body = json.encode(cupboard_after([1]).snapshot())
+  (lawful, unlawful) = each(
+    (`"puffs":[0,7,0]`, `"puffs":[0,8,0]`),
+    (`"puffs":[0,7,0]`, `"puffs":[-1,8,0]`),
+    (`"puffs":[0,7,0]`, `"puffs":[0,6,1]`),
+    (`"puffs":[0,7,0]`, `"puffs":[0,7,9223372036854775807]`),
+    (`"puffs":1`, `"puffs":2`),
+    (`"left":1`, `"left":0`),
+    (`"from":9,`, `"from":9999,`),
+    (`"from":9,`, `"from":12,`),
+    (`"was_opened":false`, `"was_opened":true`),
+  )
+
+  spoiled = body.replace(lawful, unlawful)
+  expect game_in("{crc.crc32(0, body)} {body}", levels[0]) is not none
+  expect game_in("{crc.crc32(0, spoiled)} {spoiled}", levels[0]) is none
+}
+
+test "a puzzle that's been won or lost doesn't come back" {
+  ended = if each(true, false) { cupboard_after([4]) } else { cupboard_after([6, 6]) }
+  expect not ended.is_under_way() and game_in(written(ended), levels[0]) is none
+}

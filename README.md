@@ -43,6 +43,9 @@ pop in it:
   the walls are at rest, is only tested.
 - **Between turns, a bubble is refused exactly when it's too large** for the level or for the breath
   that's left. In free play, air that has escaped can be blown again.
+- **A game that comes back is the game that was left.** A game under way that's written as text reads
+  back identical, with every bead, thorn, puff and move. Whatever any text reads as keeps the rules above
+  on air and walls, and hasn't ended. When the page stores a game, and which one it opens, is only tested.
 
 It's also proved that recording a worse win never replaces a level's best score, that a win changes no
 other level's, and that the thorn which is picked up is the nearest one in reach. That the page records
@@ -64,6 +67,8 @@ The proofs say nothing about a call that panics or never ends. These are only te
   says nothing of what happens once the bubble has stuck.
 - Once the walls have settled, each room's number is placed inside that room. What's painted there is
   its own puffs, and the wand's bubble shows the size that will be blown.
+- Random bubbles, Undos, fresh starts, reloads and visits leave each level as a plain model says. A kept
+  game that's damaged is refused.
 - The controls, the figures beside the frame, saving, and spot checks of the canvas's pixels.
 
 The sounds have no test.
@@ -93,14 +98,26 @@ The sounds have no test.
   are still the hints' two and three.
 - The stars, the current level and the sound setting are kept in the browser.
 
+## Games under way
+
+- Each level keeps its own game, through a reload and through visits to other levels. It comes back as
+  it last stood at rest, so a bubble that was in flight or waiting hasn't been blown.
+- A puzzle that's been won or lost opens afresh, and so does a level that was left after Start over.
+- In a puzzle that has come back, Undo takes back its bubbles one at a time, and hints and stars count
+  them all. The first Undo plays them over again, unseen, which takes a moment. The daydream comes back
+  with nothing to undo.
+- A kept game that can't be read opens afresh. One that the browser won't store is kept until the next
+  reload, and then opens afresh, never as an older game. Neither costs a star.
+- If two tabs play one level, the game that came to rest last is kept.
+
 ## The code
 
 | In site/src | |
 |-|-|
 | physics/ | The foam. Walls are strings of beads. foam.stet and air.stet make every change, and the other files decide which changes to make. closure.stet and popping.stet define the words that the claims use |
-| rules/ | The wand, the levels, turns, winning, hints and stars |
+| rules/ | The wand, the levels, turns, winning, hints and stars, and a game as text |
 | art/ | Everything that's painted on the canvas |
-| The rest | The page: its state in session.stet, and its views, keys and sounds |
+| The rest | The page: its state in session.stet, its kept games in keeping.stet, and its views, keys and sounds |
 
 The page uses Stet's look, icons, dialogs, tooltips, shortcuts and extra/undo. It leaves out
 extra/gestures, since nothing pans or zooms, and toasts, since one status line says how the game stands.

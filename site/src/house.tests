@@ -24,7 +24,7 @@ test "a win earns stars by its number of bubbles, and the best is kept after a r
   expect tab.attribute(css(".built .stars"), "aria-label") == "3 of 3 stars"
 }
 
-test "choosing the level that's under way keeps its game, and choosing another starts afresh" {
+test "choosing the level that's under way keeps its game, and another takes none of its bubbles" {
   tab = open_game()
   blow_from_right(tab, "2 puffs")
   choose_level(tab, "The Cupboard")

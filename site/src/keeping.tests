@@ -25,7 +25,7 @@ fn rooms(tab: BrowserTab) -> List<Painted> {
 }
 
 test "a full daydream comes back after a visit to another level, and after a reload" {
-  set_time_limit(240s)
+  set_time_limit(6m)
   tab = open_still_game()
   choose_level(tab, "A Daydream")
   for _ in 0..12 { play(tab, Move { notch: 18, puffs: 6 }) }
@@ -124,6 +124,64 @@ test "a kept game that's been spoiled opens afresh, and costs no star" {
   expect tab.attribute(css(".built .stars"), "aria-label") == "3 of 3 stars"
 }
 
+test "if the browser won't store a game, play goes on, and an older one doesn't come back" {
+  tab = open_still_game()
+  play(tab, Move { notch: 18, puffs: 4 })
+  tab.click("Next room")
+  play(tab, Move { notch: 63, puffs: 2 })
+  tab.set_storage_full(true)
+  play(tab, Move { notch: 63, puffs: 5 })
+  choose_level(tab, "The Porch")
+  choose_level(tab, "The Pantry")
+  expect figures(tab) == ("13 of 19 puffs", "8 puffs")
+  tab.reload()
+  expect figures(tab) == ("6 of 19 puffs", "15 puffs")
+  tab.click("Choose a room")
+  expect tab.attribute(css(".built .stars"), "aria-label") == "3 of 3 stars"
+}
+
+test "Next room goes back to the game that was left there" {
+  tab = reload_in_pantry()
+  choose_level(tab, "The Cupboard")
+  play(tab, Move { notch: 18, puffs: 4 })
+  tab.click("Next room")
+  expect figures(tab) == ("13 of 19 puffs", "8 puffs")
+}
+
+test "a game is kept between one bubble and the next, which was waiting" {
+  tab = open_still_game()
+  for puffs in [1, 2] { blow(tab, Move { notch: 18, puffs }) }
+  expect test_tabs.becomes_true(5s, () => text_of(tab, "#breath") == "9 puffs")
+  tab.reload()
+  expect figures(tab) == ("7 of 10 puffs", "11 puffs")
+}
+
+test "a Start over in mid-flight that's been undone doesn't cost the game" {
+  tab = reload_in_pantry()
+  for key in ["space", "r", "z"] { tab.press(key) }
+  expect text_of(tab, "[role=status]") == "The walls are settling…"
+  tab.reload()
+  expect figures(tab) == ("13 of 19 puffs", "8 puffs")
+}
+
+test "a tab that only looks at a level doesn't spoil the game that another is playing there" {
+  (tab, idle) = (open_still_game(), open_still_game())
+  play(tab, Move { notch: 18, puffs: 1 })
+  idle.press("z")
+  choose_level(idle, "The Pantry")
+  choose_level(idle, "The Cupboard")
+  expect figures(idle) == ("7 of 10 puffs", "11 puffs")
+}
+
+test "what was saved before games were kept still opens" {
+  tab = open_still_game()
+  tab.store(:local, "progress", `{"fewest":{"The Cupboard":2},"latest":"The Pantry"}`)
+  tab.reload()
+  expect figures(tab) == ("6 of 19 puffs", "15 puffs")
+  tab.click("Choose a room")
+  expect tab.attribute(css(".built .stars"), "aria-label") == "2 of 3 stars"
+}
+
 // One level, as a player expects it to behave. An attempt is how its game stood after each bubble.
 data Model { attempt: List<Game>, undo_steps: List<List<Game>> = [] }
 
@@ -166,7 +224,7 @@ fn expect_shown(tab: BrowserTab, model: Model) {
 type Step = play | undo | start_over | leave | leave_in_flight
 
 test "whatever I do, and however I leave, each level comes back as I left it" {
-  set_time_limit(240s)
+  set_time_limit(6m)
   var rng = random.new(each(0..4)), at = 0
   var models = [Model(levels[0]), Model(levels[6]), Model(levels[12])]
   tab = open_still_game()

@@ -2,6 +2,7 @@
 import storage
 import extra/undo
 import ./art/bursts { Burst, burst_seconds }
+import ./keeping
 import ./physics/air { BubbleSize, outside }
 import ./physics/geometry { Point }
 import ./physics/soap { News }
@@ -24,10 +25,16 @@ const nudge_length = 12.0
 live saved = storage.slot("progress", Progress {})
 pub live progress = @saved.value
 
-pub var game = Game(levels.first_where(level => level.name == @saved.value.latest) else levels[0])
+pub var game =
+  keeping.game_of(levels.first_where(level => level.name == @saved.value.latest) else levels[0])
+
+// The game as it last stood at rest, which is how it's kept.
+var rested = copy @game
+
+data Step { game: Game, rested: Game }
 
 // The game as it was before each bubble, each drag and each fresh start.
-var history = undo.History<Game>.new(max_steps: 200)
+var history = undo.History<Step>.new(max_steps: 200)
 pub var notch: Notch = 12
 var chosen_size: BubbleSize = 3
 
@@ -48,7 +55,7 @@ pub var won_at = 0.0
 pub var hint: Hint? = none
 
 pub live can_hint = @game.phase == :aiming and not @game.level.solution.is_empty()
-pub live can_undo = @history.can_undo()
+pub live can_undo = @history.can_undo() or (not @is_free_play and not @game.moves.is_empty())
 pub live level_number = 1 + (levels.find_where(level => level.name == @game.level.name) else 0)
 pub live is_free_play = @game.level.target is none
 pub live is_over = @game.phase is :won | :opened | :breathless
@@ -81,15 +88,22 @@ pub fn blow() {
 
 fn launch(move: Move) {
   @hint = none
-  before = copy @game
+  before = step()
   if not @game.blow(move) { return }
   @history.record(before)
   sound.blow(move.puffs)
 }
 
+fn step() -> Step { Step { game: @game, rested: @rested } }
+
+fn keep(take at_rest: Game) {
+  keeping.keep(at_rest)
+  @rested = at_rest
+}
+
 // One drag of a thorn is one step for Undo.
 pub fn pick_up_thorn(thorn: Size) {
-  @history.record(@game)
+  @history.record(step())
   @held_thorn = thorn
 }
 
@@ -114,7 +128,18 @@ pub fn take_back() {
   @recent_pops.clear()
   @hint = none
   @held_thorn = none
-  if @waiting.take() is none { @history.undo(edit @game) }
+  if @waiting.take() is not none or not @can_undo { return }
+
+  // A puzzle that has come back has no steps yet. Working them out takes a moment, so it waits
+  // until they're wanted.
+  if not @history.can_undo() {
+    for earlier in @game.retraced() { @history.record(Step { game: earlier, rested: earlier }) }
+  }
+
+  var undone = step()
+  @history.undo(edit undone)
+  @game = undone.game
+  keep(undone.rested)
 }
 
 pub fn ask_for_hint() {
@@ -128,7 +153,7 @@ pub fn ask_for_hint() {
 
 pub fn open(level: Level) {
   @history.clear()
-  begin(Game(level))
+  begin(keeping.game_of(level))
   @saved.change(it => it.latest = copy level.name)
 }
 
@@ -136,12 +161,14 @@ pub fn open_next() { open(levels[@level_number % levels.size]) }
 
 pub fn start_over() {
   if not @game.has_begun() { return }
-  @history.record(@game)
+  @history.record(step())
   begin(Game(levels[@level_number - 1]))
+  keep(@game)
 }
 
-fn begin(take fresh: Game) {
-  @game = fresh
+fn begin(take at_rest: Game) {
+  @game = at_rest
+  @rested = @game
   @recent_pops.clear()
   @hint = none
   @held_thorn = none
@@ -170,8 +197,12 @@ task settle {
 
 fn tick(now: F64) {
   announce(@game.tick(), now)
+  if @game.phase == :settling { return }
+
+  // A won game is let go first, which makes room in the browser for its stars.
+  keep(@game)
   if @game.phase == :won { celebrate(now) }
-  if @game.phase != :settling and @waiting.take() is some(move) { launch(move) }
+  if @waiting.take() is some(move) { launch(move) }
 }
 
 fn announce(news: News, now: F64) {

@@ -330,6 +330,19 @@ pub fn Game.play(edit self, move: Move) -> Bool {
   true
 }
 
+// How a puzzle stood before each of its moves, which always turn out the same.
+pub fn Game.retraced(self) -> List<Game> {
+  require @level.target is not none
+
+  var replay = Game(@level), earlier = List<Game>()
+  for move in @moves {
+    earlier.push(replay)
+    _ = replay.play(move)
+  }
+
+  earlier
+}
+
 // The room that the doll's middle is in.
 pub fn Game.dolls_room(self) -> Room { survey.room_at(@foam, @level.doll) }
 

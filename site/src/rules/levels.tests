@@ -16,6 +16,17 @@ test "each puzzle is won by its solution's last move" {
   expect (level.name, game.phase) == (level.name, :won)
 }
 
+test "retracing a puzzle gives just the games that were played on the way" {
+  level = puzzles[each(0..puzzles.size)]
+  var game = Game(level), played = List<Game>()
+  for move in level.solution {
+    played.push(game)
+    expect game.play(move)
+  }
+
+  expect game.retraced() == played
+}
+
 test "each level begins with its seeds whole, no wall on a thorn, and nothing won" {
   level = levels[each(0..levels.size)]
   game = Game(level)

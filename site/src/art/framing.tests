@@ -1,0 +1,94 @@
+import json
+import test_tabs { BrowserTab, TestColor, css, wait }
+import ../physics/geometry { Point, point }
+import ../playing { aim_at, click_canvas, open_game, point_at, text_of }
+import ../rules/game { Game }
+import ../rules/keepsake
+import ../rules/levels { levels }
+import ../rules/progress { Progress }
+import ../rules/wand { Move }
+import ./outline
+
+const straw_red = TestColor { r: 217, g: 87, b: 79, a: 255 }
+
+fn chain(level: Size, move: Move, count: Int) -> Game {
+  var game = Game(levels[level])
+  for _ in 0..count { expect game.play(move) }
+  game
+}
+
+// The film reaches 503 units to the right. A bubble of 1 puff starts at 550.5, so the wand stands
+// at 592.4, and needs a picture that reaches 638.4.
+fn long_daydream() -> Game { chain(12, Move { notch: 18, puffs: 6 }, 12) }
+
+fn open_kept(game: Game) -> BrowserTab {
+  tab = open_game()
+  tab.store(:local, "game/{game.level.name}", keepsake.written(game))
+  tab.store(:local, "progress", json.encode(Progress { latest: game.level.name }))
+  tab.reload()
+  tab
+}
+
+// The color at a spot, if the picture reaches so many units each way from the middle.
+fn color_in(tab: BrowserTab, reach: F64, spot: Point) -> TestColor {
+  pixel = (spot + reach) * (tab.bounding_box(css("canvas")).width / (2.0 * reach))
+  tab.color_at(css("canvas"), pixel.x, pixel.y)
+}
+
+test "the picture draws back to show a long daydream, with the wand's bubble outside it"
+    with test_tabs {
+  tab = open_kept(long_daydream())
+  aim_at(tab, 18)
+  wait(2s)
+  expect color_in(tab, 638.4, point(612.0, 0.0)) == straw_red
+  for x in [495.0, 527.0, 574.0] { expect color_in(tab, 638.4, point(x, 0.0)).a > 0 }
+  for spot in [point(512.0, 25.0), point(550.0, 36.0)] { expect color_in(tab, 638.4, spot).a == 0 }
+
+  // The outer thorn is picked up where it's drawn, so no bubble is blown.
+  point_at(tab, 0.5 + 150.0 / 1276.8, 0.5 - 245.0 / 1276.8)
+  click_canvas(tab)
+  expect tab.is_enabled("Undo") and text_of(tab, "#breath") == "1 puff"
+
+  tab.click("Start over")
+  aim_at(tab, 18)
+  wait(2s)
+  expect color_in(tab, 476.0, point(450.0, 0.0)) == straw_red
+}
+
+test "the rim doesn't hide the number of a room that lies across it" with test_tabs {
+  game = long_daydream()
+  last = outline.outlines(game.foam).max_by(shape => shape.center.x) else panic("no rooms")
+  expect last.center.x.is_near(435.0, 8.0)
+  tab = open_kept(game)
+  aim_at(tab, 18)
+  wait(2s)
+
+  // Down through the number there's its pale ink and a dark ground, and none of the rim's brass.
+  colors = List.filled_by(21, i => color_in(tab, 638.4, last.center + point(0.0, F64(i - 10))))
+  expect colors.any(color => color.b > 180) and colors.any(color => color.a == 255 and color.r < 50)
+  expect not colors.any(color => Int(color.r) > Int(color.b) + 50)
+}
+
+// The third bubble bursts the balcony's own room, which leaves 21. The film reaches 413 units up.
+test "a chain of small bubbles is whole, in a wide window and on a phone" with test_tabs {
+  set_time_limit(120s)
+  game = chain(8, Move { notch: 0, puffs: 1 }, 21)
+  expect game.foam.air.rooms().size == 21
+  tab = open_kept(game)
+  (width, height) = each((1280, 800), (390, 720))
+  tab.resize(width, height, pixel_ratio: 2.0)
+  (notch, reach) = each((0, 548.3), (18, 416.1))
+  aim_at(tab, notch)
+  wait(2s)
+  for shape in outline.outlines(game.foam) {
+    if shape.center.length() < 380.0 { continue }
+    expect color_in(tab, reach, shape.center).a > 0
+  }
+
+  if notch == 0 { expect color_in(tab, reach, point(0.0, -522.0)) == straw_red }
+  for i in -6..=6 {
+    for side in [-1.0, 1.0] {
+      expect color_in(tab, reach, point(F64(i) * 8.0 + 4.0, side * 415.7)).a == 0
+    }
+  }
+}

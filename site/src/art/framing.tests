@@ -1,4 +1,5 @@
 import json
+import random
 import test_tabs { BrowserTab, TestColor, css, wait }
 import ../physics/geometry { Point, point }
 import ../playing { aim_at, click_canvas, open_game, point_at, text_of }
@@ -8,6 +9,7 @@ import ../rules/levels { levels }
 import ../rules/progress { Progress }
 import ../rules/wand { Move }
 import ./outline
+import ./picture
 
 const straw_red = TestColor { r: 217, g: 87, b: 79, a: 255 }
 
@@ -20,6 +22,28 @@ fn chain(level: Size, move: Move, count: Int) -> Game {
 // The film reaches 503 units to the right. A bubble of 1 puff starts at 550.5, so the wand stands
 // at 592.4, and needs a picture that reaches 638.4.
 fn long_daydream() -> Game { chain(12, Move { notch: 18, puffs: 6 }, 12) }
+
+// Bubbles from about one side make a chain, in any direction.
+fn lopsided_game(edit rng: random.Rng) -> Game {
+  var game = Game(levels[min(rng.below(24), 12)])
+  side = rng.below(72)
+  for _ in 0..rng.between(10, 30) {
+    _ = game.play(Move { notch: wand.turned(side, rng.below(2)), puffs: rng.between(1, 6) })
+  }
+
+  game
+}
+
+test "in any game that's at rest, all the film is in the picture" (seed: u32) {
+  set_time_limit(120s)
+  var rng = random.new(seed)
+  game = lopsided_game(edit rng)
+  if game.phase == :won { return }
+  for strip in game.foam.strips {
+    bead = game.foam.position(strip.from)
+    expect max(bead.x.abs(), bead.y.abs()) < picture.width_of(game) / 2.0
+  }
+}
 
 fn open_kept(game: Game) -> BrowserTab {
   tab = open_game()

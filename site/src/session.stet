@@ -2,6 +2,7 @@
 import storage
 import extra/undo
 import ./art/bursts { Burst, burst_seconds }
+import ./art/framing
 import ./keeping
 import ./physics/air { BubbleSize, outside }
 import ./physics/geometry { Point }
@@ -69,6 +70,14 @@ pub live loaded = if @is_over or @waiting is not none {
 } else {
   @size.map(puffs => Move { notch: @notch, puffs })
 }
+
+// The wand leaves room for the next bubble even while another is waiting, so that it holds still.
+pub live wand_distance = framing.wand_distance(
+  @game,
+  @notch,
+  if @is_over { none } else { @size },
+  @game.moves.size > @rested.moves.size,
+)
 
 pub fn aim(toward: Notch) { @notch = hints.snapped(toward, @hint) }
 

@@ -1,5 +1,6 @@
 // The canvas: the loop that keeps it drawn, and what a pointer does on it.
 import browser
+import ./art/framing
 import ./art/picture { Scene }
 import ./physics/geometry { Point, point }
 import ./rules/wand
@@ -12,6 +13,9 @@ const grabbing_reach = 22.0
 // A pointer that's down. It's either dragging a thorn, or will blow a bubble when it lifts.
 data Press { pointer: Int, thorn: Size? }
 
+// How many units across the picture was when it was last drawn.
+var drawn_width = wanted_width()
+
 pub view Stage() {
   var press: Press? = none
   var is_over_thorn = false
@@ -20,10 +24,13 @@ pub view Stage() {
     if (@press?.pointer else event.id) != event.id { return }
     @is_over_thorn = thorn_under(event) is not none
     if @press is some(Press { thorn: some(thorn), .. }) {
-      session.drag_thorn(thorn, spot_under(event))
-    } else {
-      session.aim(wand.notch_toward(spot_under(event)))
+      return session.drag_thorn(thorn, spot_under(event))
     }
+
+    // Turning the wand can make the picture close in, which would take a thorn from under the pointer.
+    is_drawn_back = @drawn_width > framing.usual_width(session.game.level)
+    if @is_over_thorn and @press is none and is_drawn_back { return }
+    session.aim(wand.notch_toward(spot_under(event)))
   }
 
   fn begin(event: PointerEvent) {
@@ -58,7 +65,7 @@ pub view Stage() {
   ></canvas>
 }
 
-fn units_a_pixel(event: PointerEvent) -> F64 { picture.width_of(session.game) / event.width }
+fn units_a_pixel(event: PointerEvent) -> F64 { @drawn_width / event.width }
 
 fn spot_under(event: PointerEvent) -> Point {
   point(event.x - event.width / 2.0, event.y - event.height / 2.0) * units_a_pixel(event)
@@ -70,8 +77,20 @@ fn thorn_under(event: PointerEvent) -> Size? {
 
 fn keep_drawn(canvas: HTMLCanvasElement) {
   pen = canvas.get_context("2d") else return
+  var last_frame = 0.0, last_level: Int? = none
   loop {
     now = await Window.next_frame()
+    is_still = Window.matches_media("(prefers-reduced-motion: reduce)")
+
+    // A level that has just been opened is framed at once.
+    @drawn_width = if is_still or last_level != session.level_number {
+      wanted_width()
+    } else {
+      framing.glided(@drawn_width, wanted_width(), (now - last_frame) / 1000.0)
+    }
+
+    last_frame = now
+    last_level = session.level_number
 
     // The canvas is given as many pixels as it covers on the screen, so that its lines are sharp.
     pixels = (F64(canvas.client_width) * window.device_pixel_ratio).to_int_clamped(1, 2000)
@@ -80,18 +99,22 @@ fn keep_drawn(canvas: HTMLCanvasElement) {
       canvas.height = pixels
     }
 
-    picture.draw(pen, F64(pixels), session.game, scene_at(now / 1000.0))
+    picture.draw(pen, F64(pixels), session.game, scene_at(now / 1000.0, is_still))
   }
 }
 
-fn scene_at(seconds: F64) -> Scene {
+fn wanted_width() -> F64 { framing.width_for(session.game, session.notch, session.wand_distance) }
+
+fn scene_at(seconds: F64, is_still: Bool) -> Scene {
   still = Scene {
+    width: @drawn_width,
     notch: session.notch,
+    wand_distance: session.wand_distance,
     loaded: session.loaded,
     hint: session.hint,
     chosen_thorn: session.chosen_thorn,
   }
 
-  if Window.matches_media("(prefers-reduced-motion: reduce)") { return still }
+  if is_still { return still }
   Scene { ..still, pops: session.recent_pops, seconds, seconds_since_win: seconds - session.won_at }
 }

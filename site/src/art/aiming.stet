@@ -7,15 +7,16 @@ import ../rules/game { Game }
 import ../rules/wand { Move, Notch }
 import ./bubbles
 import ./drawing {
-  Pen, eased, fill_circle, fill_glow, fill_oval, fill_shape, stroke, stroke_shape, trace_circle,
+  Pen, fill_circle, fill_glow, fill_oval, fill_shape, stroke, stroke_shape, trace_circle,
   trace_lines, write,
 }
+import ./framing
 import ./outline { Node, Outline }
 
-pub fn draw_wand(pen: Pen, rim: F64, notch: Notch) {
+pub fn draw_wand(pen: Pen, wand_distance: F64, notch: Notch) {
   pen.save()
   pen.rotate(wand.angle_of(notch))
-  pen.translate(rim, 0)
+  pen.translate(wand_distance, 0)
   fill_shape(pen, "M-10 -13 Q0 -5 16 -4.5 H40 V4.5 H16 Q0 5 -10 13 Z", "#f4ead8")
   stroke_shape(pen, "M18 0 H40", 10.0, "#d9574f")
   stroke_shape(pen, "M24 -4 L27 4 M33 -4 L36 4", 2.5, "#f4ead8")
@@ -33,12 +34,11 @@ pub fn draw_mark(pen: Pen, rim: F64, notch: Notch) {
   pen.restore()
 }
 
-pub fn draw_loaded(pen: Pen, game: Game, move: Move, seconds: F64) {
-  // The next bubble swells on the wand as the last one flies off.
-  growth = if game.phase == :aiming { 1.0 } else { eased(F64(game.ticks_this_turn() - 25) / 70.0) }
+pub fn draw_loaded(pen: Pen, game: Game, move: Move, wand_distance: F64, seconds: F64) {
+  growth = framing.growth(game)
   if growth < 0.1 { return }
   radius = radius_of(move.puffs) * growth
-  center = polar(wand.on_wand(game.level.rim, radius), wand.angle_of(move.notch))
+  center = polar(wand.on_wand(wand_distance, radius), wand.angle_of(move.notch))
   if game.phase == :aiming { draw_path(pen, game, move, center) }
   shape = Outline {
     room: 0,

@@ -1,15 +1,15 @@
 import json
 import random
 import test_tabs { BrowserTab, TestColor, css, wait }
-import ../physics/geometry { Point, point }
+import ../physics/air { outside }
+import ../physics/foam { radius_of }
+import ../physics/geometry { distance, point }
+import ../physics/inspection { has_wall_within, room_round }
 import ../playing { aim_at, click_canvas, open_game, point_at, text_of }
-import ../rules/game { Game }
 import ../rules/keepsake
 import ../rules/levels { levels }
 import ../rules/progress { Progress }
-import ../rules/wand { Move }
 import ./outline
-import ./picture
 
 const straw_red = TestColor { r: 217, g: 87, b: 79, a: 255 }
 
@@ -34,15 +34,79 @@ fn lopsided_game(edit rng: random.Rng) -> Game {
   game
 }
 
-test "in any game that's at rest, all the film is in the picture" (seed: u32) {
+// How far a circle reaches, along whichever of the picture's axes it reaches further.
+fn extent(center: Point, radius: F64) -> F64 { max(center.x.abs(), center.y.abs()) + radius }
+
+fn expect_well_framed(game: Game, notch: Notch, size: BubbleSize?) {
+  (standing, angle) = (wand_distance(game, notch, size, false), wand.angle_of(notch))
+  var extents = game.foam.strips.map(strip => extent(game.foam.position(strip.from), 1.2))
+
+  // These are the wand's handle, its middle and its mouth.
+  for (along, radius) in [(40.0, 5.0), (15.0, 5.0), (-10.0, 13.5)] {
+    part = polar(standing + along, angle)
+    extents.push(extent(part, radius))
+    expect room_round(game.foam, part) == outside and not has_wall_within(game.foam, part, radius)
+  }
+
+  if size is some(puffs) {
+    bubble = polar(wand.on_wand(standing, radius_of(puffs)), angle)
+    extents.push(extent(bubble, radius_of(puffs) * 1.02 + 1.2))
+    expect distance(bubble, wand.launch_point(game.foam, game.level.rim, notch, puffs)) < 0.001
+    expect not has_wall_within(game.foam, bubble, radius_of(puffs))
+  }
+
+  (reach, usual) = (width_for(game, notch, standing) / 2.0, game.level.rim + 46.0)
+  furthest = extents.max() else panic("there's always a wand")
+  expect furthest < reach and usual <= reach <= max(usual, furthest + 2.0)
+}
+
+test "in any game that's at rest, the picture just holds the film, the wand and its bubble" (
+  seed: u32,
+) {
   set_time_limit(120s)
   var rng = random.new(seed)
   game = lopsided_game(edit rng)
   if game.phase == :won { return }
-  for strip in game.foam.strips {
-    bead = game.foam.position(strip.from)
-    expect max(bead.x.abs(), bead.y.abs()) < picture.width_of(game) / 2.0
+  for notch in 0..72 { expect_well_framed(game, notch, BubbleSize.of(rng.below(7))) }
+}
+
+test "a bubble that flies off doesn't push the wand back, or the picture" {
+  var game = Game(levels[12])
+  move = Move { notch: each(0, 18, 40), puffs: each(1, 6) }
+  size = each(some(1), some(6), none)
+  expect game.blow(move)
+  loop {
+    standing = wand_distance(game, move.notch, size, true)
+    expect (standing, width_for(game, move.notch, standing)) == (430.0, 952.0)
+    if game.phase != :settling or game.tick().has_stuck { break }
   }
+}
+
+test "the next bubble swells outside a cluster that's in the way, and the wand doesn't jump" {
+  var game = chain(12, Move { notch: 18, puffs: 6 }, 10)
+  var standing = wand_distance(game, 18, 6, false)
+  expect standing > 500.0 and game.blow(Move { notch: 18, puffs: 6 })
+  while game.phase == :settling {
+    next = wand_distance(game, 18, 6, true)
+    radius = radius_of(6) * growth(game)
+    bubble = point(wand.on_wand(next, radius), 0.0)
+    expect next.is_near(standing, 6.0)
+    expect growth(game) < 0.1 or not has_wall_within(game.foam, bubble, radius)
+    standing = next
+    _ = game.tick()
+  }
+}
+
+test "the picture glides to a new width without passing it, and gets there within two seconds" {
+  (from, to) = each((952.0, 1500.0), (1500.0, 952.0))
+  var width = from
+  for _ in 0..120 {
+    next = glided(width, to, 1.0 / 60.0)
+    expect min(width, to) <= next <= max(width, to) and next.is_near(width, 60.0)
+    width = next
+  }
+
+  expect width == to
 }
 
 fn open_kept(game: Game) -> BrowserTab {
@@ -77,6 +141,34 @@ test "the picture draws back to show a long daydream, with the wand's bubble out
   aim_at(tab, 18)
   wait(2s)
   expect color_in(tab, 476.0, point(450.0, 0.0)) == straw_red
+}
+
+test "the picture closes in gradually, or at once for someone who asks for less motion"
+    with test_tabs {
+  tab = open_kept(long_daydream())
+  tab.set_frame_rate(60)
+  is_reduced = each(false, true)
+  tab.set_reduced_motion(is_reduced)
+  aim_at(tab, 18)
+  wait(1500ms)
+  tab.press("r")
+  expect (color_in(tab, 476.0, point(450.0, 0.0)) == straw_red) == is_reduced
+  wait(1500ms)
+  expect color_in(tab, 476.0, point(450.0, 0.0)) == straw_red
+}
+
+test "a thorn is dragged to where the pointer is, in a picture that has drawn back" with test_tabs {
+  tab = open_kept(long_daydream())
+  aim_at(tab, 18)
+  wait(2s)
+  point_at(tab, 0.5 + 150.0 / 1276.8, 0.5 - 245.0 / 1276.8)
+  wait(1s)
+  tab.pointer_down()
+  point_at(tab, 0.5 - 100.0 / 1276.8, 0.5 - 350.0 / 1276.8)
+  tab.pointer_up()
+  wait(2s)
+  thorn = color_in(tab, 638.4, point(-100.0, -354.0))
+  expect thorn.r > 240 and thorn.g < 120
 }
 
 test "the rim doesn't hide the number of a room that lies across it" with test_tabs {

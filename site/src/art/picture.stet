@@ -16,12 +16,12 @@ import ./home
 import ./outline { Outline, clear_of }
 import ./scenery
 
-// The room that's left round the frame, for the wand.
-const margin = 46.0
-
 // What there is to draw besides the game itself.
 pub data Scene {
+  // How many units across the picture is.
+  width: F64,
   notch: Notch,
+  wand_distance: F64,
   loaded: Move?,
   hint: Hint?,
   chosen_thorn: Size?,
@@ -31,11 +31,9 @@ pub data Scene {
   seconds_since_win: F64 = 60.0,
 }
 
-pub fn width_of(game: Game) -> F64 { 2.0 * (game.level.rim + margin) }
-
 // `pixels` is the width of the canvas, which is square.
 pub fn draw(pen: Pen, pixels: F64, game: Game, scene: Scene) {
-  scale = pixels / width_of(game)
+  scale = pixels / scene.width
   pen.reset_transform()
   pen.clear_rect(0, 0, pixels, pixels)
   pen.set_transform(scale, 0, 0, scale, pixels / 2.0, pixels / 2.0)
@@ -49,9 +47,12 @@ fn draw_playing(pen: Pen, game: Game, scene: Scene) {
   doll.draw(pen, game.level.doll, mood(game), scene.seconds)
   scenery.draw_rim(pen, game.level.rim)
   if scene.chosen_thorn is some(thorn) { scenery.ring_thorn(pen, game.level.thorns[thorn]) }
-  if scene.loaded is some(move) { aiming.draw_loaded(pen, game, move, scene.seconds) }
+  if scene.loaded is some(move) {
+    aiming.draw_loaded(pen, game, move, scene.wand_distance, scene.seconds)
+  }
+
   if scene.hint is some(:blow(move)) { aiming.draw_mark(pen, game.level.rim, move.notch) }
-  aiming.draw_wand(pen, game.level.rim, scene.notch)
+  aiming.draw_wand(pen, scene.wand_distance, scene.notch)
   for burst in scene.pops { bursts.draw(pen, burst, scene.seconds) }
 }
 

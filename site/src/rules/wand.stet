@@ -31,13 +31,22 @@ pub fn notch_toward(spot: Point) -> Notch {
   turned(0, (turns * F64(notch_count)).round().to_int() else 0)
 }
 
-// How far from the middle a bubble is while it's on the wand.
-pub fn on_wand(rim: F64, radius: F64) -> F64 { rim - reach_inside_rim - radius }
+// How far from the middle a bubble is while it's on a wand that stands so far out.
+pub fn on_wand(standing: F64, radius: F64) -> F64 { standing - reach_inside_rim - radius }
 
 // Where a new bubble starts: just inside the rim, or further out if the cluster is in the way.
 pub fn launch_point(foam: Foam, rim: F64, notch: Notch, puffs: Int) -> Point {
   clear = landing_distance(foam, notch, puffs) + cling_distance
   polar(max(on_wand(rim, radius_of(puffs)), clear), angle_of(notch))
+}
+
+// How far from the middle the wand stands: on the rim, or as far back as puts its bubble at the
+// launch point. With a `share` of less than 1 it stands nearer, and at 0 it may touch the cluster.
+pub fn standing_distance(foam: Foam, rim: F64, move: Move, share: F64) -> F64 {
+  radius = radius_of(move.puffs)
+  clear = landing_distance(foam, move.notch, move.puffs) + cling_distance
+  room = 2.0 * radius + cling_distance * 1.5 + bulge
+  max(rim, clear + radius + reach_inside_rim - room * (1.0 - share))
 }
 
 // How far from the middle a bubble is when it first meets the cluster, or 0 if it meets nothing.

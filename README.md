@@ -67,6 +67,8 @@ The proofs say nothing about a call that panics or never ends. These are only te
   says nothing of what happens once the bubble has stuck.
 - Once the walls have settled, each room's number is placed inside that room. What's painted there is
   its own puffs, and the wand's bubble shows the size that will be blown.
+- In generated games at rest, the picture just holds all the film, the wand and its bubble, at every
+  notch. The wand is clear of the cluster, and its bubble is where it will start.
 - Random bubbles, Undos, fresh starts, reloads and visits leave each level as a plain model says. A kept
   game that's damaged is refused.
 - The controls, the figures beside the frame, saving, and spot checks of the canvas's pixels.
@@ -110,14 +112,27 @@ The sounds have no test.
   reload, and then opens afresh, never as an older game. Neither costs a star.
 - If two tabs play one level, the game that came to rest last is kept.
 
+## The picture
+
+- It draws back smoothly, just far enough to show every room, the wand and its bubble, and closes in
+  again when it can. It stays centered on the frame, and never shows less than the whole of it. With
+  reduced motion it changes at once, as it does when a level is opened.
+- Where the cluster is in the wand's way, the wand and its bubble stand back, where that bubble will
+  really start. While the last bubble flies off, the wand only makes room for the next as it swells.
+- The rooms are drawn in front of the rim, and their numbers in front of the rooms, the doll and the
+  wand. A number keeps its size on the screen as the picture draws back, so far as its room allows.
+- The pointer is read at the scale that's drawn. While the picture is drawn back, pointing at a thorn
+  doesn't turn the wand, so that the thorn stays under the pointer.
+
 ## The code
 
 | In site/src | |
 |-|-|
 | physics/ | The foam. Walls are strings of beads. foam.stet and air.stet make every change, and the other files decide which changes to make. closure.stet and popping.stet define the words that the claims use |
 | rules/ | The wand, the levels, turns, winning, hints and stars, and a game as text |
-| art/ | Everything that's painted on the canvas |
+| art/ | Everything that's painted on the canvas, and how it's framed |
 | The rest | The page: its state in session.stet, its kept games in keeping.stet, and its views, keys and sounds |
 
 The page uses Stet's look, icons, dialogs, tooltips, shortcuts and extra/undo. It leaves out
-extra/gestures, since nothing pans or zooms, and toasts, since one status line says how the game stands.
+extra/gestures and extra/zoomable, since the picture frames itself and the player never pans or zooms
+it, and toasts, since one status line says how the game stands.

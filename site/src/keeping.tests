@@ -17,11 +17,10 @@ fn figures(tab: BrowserTab) -> (Text, Text) {
   (text_of(tab, "#room-size"), text_of(tab, "#breath"))
 }
 
-// Each room's number, and just where it is. The wand's bubble is left out.
+// Each room's number, and just where it is. The first that's painted is the wand's.
 fn rooms(tab: BrowserTab) -> List<Painted> {
-  var painted = next_painted()
-  if tab.is_enabled("Blow") { _ = painted.pop() }
-  painted
+  painted = next_painted()
+  copy painted[1..]
 }
 
 test "a full daydream comes back after a visit to another level, and after a reload" {

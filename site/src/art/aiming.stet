@@ -12,6 +12,8 @@ import ./drawing {
 }
 import ./framing
 import ./outline { Node, Outline }
+import ./picture { Scene }
+import ./scenery
 
 pub fn draw_wand(pen: Pen, wand_distance: F64, notch: Notch) {
   pen.save()
@@ -34,21 +36,23 @@ pub fn draw_mark(pen: Pen, rim: F64, notch: Notch) {
   pen.restore()
 }
 
-pub fn draw_loaded(pen: Pen, game: Game, move: Move, wand_distance: F64, seconds: F64) {
+pub fn draw_loaded(pen: Pen, game: Game, move: Move, scene: Scene) {
   growth = framing.growth(game)
   if growth < 0.1 { return }
   radius = radius_of(move.puffs) * growth
-  center = polar(wand.on_wand(wand_distance, radius), wand.angle_of(move.notch))
+  center = polar(wand.on_wand(scene.wand_distance, radius), wand.angle_of(move.notch))
   if game.phase == :aiming { draw_path(pen, game, move, center) }
   shape = Outline {
     room: 0,
     puffs: move.puffs,
-    loops: [quivering(center, radius, seconds)],
+    loops: [quivering(center, radius, scene.seconds)],
     center,
   }
 
-  bubbles.draw_bubble(pen, shape, 200.0, seconds)
-  write(pen, "{move.puffs}", center, bubbles.label_size(move.puffs) * growth, "#e8f4ff")
+  bubbles.draw_bubble(pen, shape, 200.0, scene.seconds)
+  size = bubbles.label_size(move.puffs, scene.widening(game.level)) * growth
+  scenery.shade_rim(pen, game.level.rim, center, size)
+  write(pen, "{move.puffs}", center, size, "#e8f4ff")
 }
 
 // A dotted line runs to where the bubble will first meet the cluster. It's red if it ends at a

@@ -7,12 +7,17 @@ import ./drawing { Pen, glow, stroke, trace_loops }
 import ./outline { Outline }
 
 // Only the doll's room is gold.
-pub const dolls_hue = 40.0
+const dolls_hue = 40.0
 const hues = [190.0, 285.0, 155.0, 225.0, 320.0]
 
-pub fn hue_of(room: Room) -> F64 { hues[room % hues.size] }
+pub fn hue_of(room: Room, dolls_room: Room) -> F64 {
+  if room == dolls_room { dolls_hue } else { hues[room % hues.size] }
+}
 
-pub fn label_size(puffs: Int) -> F64 { 16.0 + radius_of(puffs) * 0.09 }
+// As the picture draws back, a number keeps its size on the screen, so far as its room allows.
+pub fn label_size(puffs: Int, widening: F64) -> F64 {
+  min((16.0 + radius_of(puffs) * 0.09) * widening, radius_of(puffs))
+}
 
 // Fills a room with warm light, which comes from `source`.
 pub fn light_lamp(pen: Pen, shape: Outline, source: Point) {

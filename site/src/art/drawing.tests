@@ -1,5 +1,6 @@
 import random
 import test_tabs
+import ../physics/air { outside }
 import ../physics/inspection { room_round }
 import ../playing { choose_level, open_game, open_still_game, play }
 import ../reading { Painted, UnseenLettering, next_painted }
@@ -43,6 +44,6 @@ test "so do those of any game, as rooms join and burst, and as the breath runs s
     }
 
     expect painted.size == game.foam.air.rooms().size + 1
-    expect painted.last()?.text == "{min(game.level.largest, game.breath_left())}"
+    expect numbers_in(painted, game, outside) == ["{min(game.level.largest, game.breath_left())}"]
   }
 }

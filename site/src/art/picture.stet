@@ -12,6 +12,7 @@ import ./bubbles
 import ./bursts { Burst }
 import ./doll { Mood }
 import ./drawing { Pen, eased, trace_circle, write }
+import ./framing
 import ./home
 import ./outline { Outline, clear_of }
 import ./scenery
@@ -31,6 +32,9 @@ pub data Scene {
   seconds_since_win: F64 = 60.0,
 }
 
+// How many times its usual width the picture is.
+pub fn Scene.widening(self, level: Level) -> F64 { @width / framing.usual_width(level) }
+
 // `pixels` is the width of the canvas, which is square.
 pub fn draw(pen: Pen, pixels: F64, game: Game, scene: Scene) {
   scale = pixels / scene.width
@@ -42,24 +46,25 @@ pub fn draw(pen: Pen, pixels: F64, game: Game, scene: Scene) {
   if game.phase == :won { draw_finished(pen, game, scene) } else { draw_playing(pen, game, scene) }
 }
 
+// Rooms can lie across the rim, so it goes behind them. Their numbers go in front of everything.
 fn draw_playing(pen: Pen, game: Game, scene: Scene) {
-  draw_cluster(pen, game, scene)
-  doll.draw(pen, game.level.doll, mood(game), scene.seconds)
+  draw_backdrop(pen, game.level)
   scenery.draw_rim(pen, game.level.rim)
-  if scene.chosen_thorn is some(thorn) { scenery.ring_thorn(pen, game.level.thorns[thorn]) }
-  if scene.loaded is some(move) {
-    aiming.draw_loaded(pen, game, move, scene.wand_distance, scene.seconds)
-  }
-
   if scene.hint is some(:blow(move)) { aiming.draw_mark(pen, game.level.rim, move.notch) }
+  shapes = outline.outlines(game.foam)
+  draw_cluster(pen, game, shapes, scene.seconds)
+  doll.draw(pen, game.level.doll, mood(game), scene.seconds)
+  if scene.chosen_thorn is some(thorn) { scenery.ring_thorn(pen, game.level.thorns[thorn]) }
+  if scene.loaded is some(move) { aiming.draw_loaded(pen, game, move, scene) }
   aiming.draw_wand(pen, scene.wand_distance, scene.notch)
+  draw_numbers(pen, game, shapes, scene)
   for burst in scene.pops { bursts.draw(pen, burst, scene.seconds) }
 }
 
 // The frame becomes a lens, and closes in on the doll as she moves into her room.
 fn draw_finished(pen: Pen, game: Game, scene: Scene) {
-  dolls_room = game.dolls_room()
-  room = outline.outlines(game.foam).first_where(shape => shape.room == dolls_room)
+  (shapes, dolls_room) = (outline.outlines(game.foam), game.dolls_room())
+  room = shapes.first_where(shape => shape.room == dolls_room)
     else panic("a game was won with the doll outside")
   arrival = eased(scene.seconds_since_win / 1.4)
   zoom = 1.0 + arrival * (game.level.rim / (radius_of(room.puffs) * 1.22) - 1.0)
@@ -68,7 +73,9 @@ fn draw_finished(pen: Pen, game: Game, scene: Scene) {
   pen.clip()
   pen.scale(zoom, zoom)
   pen.translate(-room.center.x * arrival, -room.center.y * arrival)
-  draw_cluster(pen, game, scene)
+  draw_backdrop(pen, game.level)
+  draw_cluster(pen, game, shapes, scene.seconds)
+  draw_numbers(pen, game, shapes, scene)
   home.draw(pen, room, game.level.decor, scene.seconds_since_win)
   bubbles.draw_glaze(pen, room, scene.seconds)
   hop = point(0.0, -5.0 * (scene.seconds * 3.0).sin().abs())
@@ -77,21 +84,28 @@ fn draw_finished(pen: Pen, game: Game, scene: Scene) {
   scenery.draw_rim(pen, game.level.rim)
 }
 
-fn draw_cluster(pen: Pen, game: Game, scene: Scene) {
-  scenery.draw_threads(pen, game.level.rim)
-  for thorn in game.level.thorns { scenery.draw_briar(pen, game.level.rim, thorn) }
-  draw_rooms(pen, game, scene.seconds)
+fn draw_backdrop(pen: Pen, level: Level) {
+  scenery.draw_threads(pen, level.rim)
+  for thorn in level.thorns { scenery.draw_briar(pen, level.rim, thorn) }
+}
+
+fn draw_cluster(pen: Pen, game: Game, shapes: [Outline], seconds: F64) {
+  dolls_room = game.dolls_room()
+  for shape in shapes {
+    if shape.room == dolls_room { bubbles.light_lamp(pen, shape, game.level.doll) }
+    bubbles.draw_bubble(pen, shape, bubbles.hue_of(shape.room, dolls_room), seconds)
+  }
+
   for thorn in game.level.thorns { scenery.draw_thorn(pen, thorn, alarm(game, thorn)) }
 }
 
-fn draw_rooms(pen: Pen, game: Game, seconds: F64) {
+fn draw_numbers(pen: Pen, game: Game, shapes: [Outline], scene: Scene) {
   dolls_room = game.dolls_room()
-  for shape in outline.outlines(game.foam) {
-    hue = if shape.room == dolls_room { bubbles.dolls_hue } else { bubbles.hue_of(shape.room) }
-    if shape.room == dolls_room { bubbles.light_lamp(pen, shape, game.level.doll) }
-    bubbles.draw_bubble(pen, shape, hue, seconds)
-    size = bubbles.label_size(shape.puffs)
-    write(pen, "{shape.puffs}", label_spot(game.level, shape, size), size, "hsl({hue} 90% 86%)")
+  for shape in shapes {
+    size = bubbles.label_size(shape.puffs, scene.widening(game.level))
+    spot = label_spot(game.level, shape, size)
+    scenery.shade_rim(pen, game.level.rim, spot, size)
+    write(pen, "{shape.puffs}", spot, size, "hsl({bubbles.hue_of(shape.room, dolls_room)} 90% 86%)")
   }
 }
 

@@ -7,8 +7,10 @@ import ../rules/levels { levels }
 
 fn expect_labels_at_home(foam: Foam, level: Level) {
   for shape in outline.outlines(foam) {
-    spot = label_spot(level, shape, bubbles.label_size(shape.puffs))
-    expect room_round(foam, spot) == shape.room
+    for widening in [1.0, 1.3, 3.0] {
+      spot = label_spot(level, shape, bubbles.label_size(shape.puffs, widening))
+      expect room_round(foam, spot) == shape.room
+    }
   }
 }
 

@@ -9,9 +9,10 @@ import ./drawing {
 }
 
 const thread_count = 12
+const night = "#0b1524"
 
 pub fn draw_threads(pen: Pen, rim: F64) {
-  fill_circle(pen, middle, rim, "#0b1524")
+  fill_circle(pen, middle, rim, night)
   fill_glow(pen, middle, rim, "205 55% 26%", 0.5)
   pen.begin_path()
   for i in 0..thread_count {
@@ -45,6 +46,13 @@ pub fn draw_rim(pen: Pen, rim: F64) {
     size = if notch % 6 == 0 { 2.2 } else { 1.1 }
     fill_circle(pen, polar(rim + 5.0, wand.angle_of(notch)), size, "#4a3112")
   }
+}
+
+// A pale number can't be read on brass, so one that's over the rim, or a hint's mark beside it,
+// gets a dark ground.
+pub fn shade_rim(pen: Pen, rim: F64, spot: Point, size: F64) {
+  radius = size * 0.6
+  if rim - radius < spot.length() < rim + 40.0 + radius { fill_circle(pen, spot, radius, night) }
 }
 
 // A briar winds in from the rim to each thorn. It's kept dim, since it lies behind the bubbles and

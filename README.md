@@ -44,8 +44,9 @@ pop in it:
 - **Between turns, a bubble is refused exactly when it's too large** for the level or for the breath
   that's left. In free play, air that has escaped can be blown again.
 - **A game that comes back is the game that was left.** A game under way that's written as text reads
-  back identical, with every bead, thorn, puff and move. Whatever any text reads as keeps the rules above
-  on air and walls, and hasn't ended. When the page stores a game, and which one it opens, is only tested.
+  back identical, with every bead, thorn, puff and move. Any text at all is either refused, or gives
+  a game that hasn't ended, whose air adds up and whose walls each separate two rooms with no gap. When
+  the page stores a game, and which one it opens, is only tested. So is its checksum's catching damage.
 
 It's also proved that recording a worse win never replaces a level's best score, that a win changes no
 other level's, and that the thorn which is picked up is the nearest one in reach. That the page records
@@ -106,8 +107,8 @@ The sounds have no test.
   it last stood at rest, so a bubble that was in flight or waiting hasn't been blown.
 - A puzzle that's been won or lost opens afresh, and so does a level that was left after Start over.
 - In a puzzle that has come back, Undo takes back its bubbles one at a time, and hints and stars count
-  them all. The first Undo plays them over again, unseen, which takes a moment. The daydream comes back
-  with nothing to undo.
+  them all. The first Undo plays them over again, unseen, which takes about three seconds after the
+  longest game. The daydream comes back with nothing to undo.
 - A kept game that can't be read opens afresh. One that the browser won't store is kept until the next
   reload, and then opens afresh, never as an older game. Neither costs a star.
 - If two tabs play one level, the game that came to rest last is kept.

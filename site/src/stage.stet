@@ -27,7 +27,7 @@ pub view Stage() {
       return session.drag_thorn(thorn, spot_under(event))
     }
 
-    // Turning the wand can make the picture close in, which would take a thorn from under the pointer.
+    // Turning the wand can rescale the picture, which would take a thorn from under the pointer.
     is_drawn_back = @drawn_width > framing.usual_width(session.game.level)
     if @is_over_thorn and @press is none and is_drawn_back { return }
     session.aim(wand.notch_toward(spot_under(event)))
@@ -103,7 +103,9 @@ fn keep_drawn(canvas: HTMLCanvasElement) {
   }
 }
 
-fn wanted_width() -> F64 { framing.width_for(session.game, session.notch, session.wand_distance) }
+fn wanted_width() -> F64 {
+  framing.width_for(session.game, session.notch, session.wand_distance)
+}
 
 fn scene_at(seconds: F64, is_still: Bool) -> Scene {
   still = Scene {

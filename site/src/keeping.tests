@@ -2,7 +2,7 @@ import random
 import test_tabs { BrowserTab, css, role }
 import ./art/drawing { Lettering }
 import ./playing {
-  blow, choose_level, open_still_game, play, point_in_daydream, text_of, wait_for_rest,
+  aim_at, blow, choose_level, open_still_game, play, point_in_daydream, text_of, wait_for_rest,
 }
 import ./reading { Painted, UnseenLettering, next_painted }
 import ./rules/game { Game }
@@ -33,6 +33,8 @@ test "a full daydream comes back after a visit to another level, and after a rel
   choose_level(tab, "The Cupboard")
   choose_level(tab, "A Daydream")
   for _ in 0..2 {
+    // The wand sets the picture's scale, and so how far a number stands from the doll.
+    aim_at(tab, 18)
     expect text_of(tab, "[role=status]") == "89 puffs in 9 rooms, and 0 let out."
     expect rooms(tab) == left and text_of(tab, "#breath") == "1 puff"
     tab.reload()

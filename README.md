@@ -8,8 +8,8 @@ and you've lost. Get the size right, and she moves her furniture in.
 There are twelve puzzles, and a daydream in which you blow as you please and drag the thorns about.
 
 Choose a size from 1 to 6 puffs, point to aim, and click to blow. With a finger, drag and let go. On a
-keyboard, the arrows aim and size the bubble, Space blows, Z undoes, R starts over and H gives a hint.
-In the daydream, N chooses a thorn, and Shift with an arrow moves it.
+keyboard, the arrows aim and size the bubble, Space blows, Z undoes, R starts over, H gives a hint and
+L looks ahead. In the daydream, N chooses a thorn, and Shift with an arrow moves it.
 
     stet run --watch    # serves it at http://127.0.0.1:8080 (needs Node 22.15 or later)
     stet prove          # proves the claims
@@ -113,6 +113,42 @@ The sounds have no test.
   reload, and then opens afresh, never as an older game. Neither costs a star.
 - If two tabs play one level, the game that came to rest last is kept.
 
+## What lies ahead
+
+She searches only one bubble ahead, and a game that isn't at a dead end may still be beyond winning.
+Looking and asking change no wall, puff, star, kept game or Undo step.
+
+**Look ahead** is off at first, is remembered, and works in the daydream too.
+
+- While the walls are at rest, it foretells the wand's bubble. The picture shows faintly where the walls
+  would come to rest, and rings each thorn that would pop one. That hides no number, and doesn't change
+  the framing, so a faint wall may run off the picture.
+- Its line says that she'd move in, or that her room would be opened, and then nothing more. Otherwise
+  it says what her room would hold or that she'd be outside, how much air would escape, and whether
+  that's a dead end. A bubble that spends a puzzle's last breath without winning counts as one.
+- Nothing is lost in the daydream, so there a bubble that would let out her room says "She’d be outside."
+- Until a new forecast is ready, it shows none.
+
+**A dead end** is a puzzle at rest in which no choice of rooms, even none, plus some of the breath left,
+adds up to her request.
+
+- That may be none of the breath, since a bubble can shove two rooms together without joining them.
+- She looks dismayed, and the status line says so, except while it's giving a hint. It isn't a loss:
+  play goes on, and the game is kept.
+- A puzzle that's already lost shows its ending, and no warning. The daydream has no dead ends.
+
+**A hint** is the first of these that applies.
+
+1. If her own solution still wins from here, skipping as many of its bubbles as have been blown, it's
+   the next bubble of that. It may win early, but not by a bubble that there's no breath for.
+2. If one bubble wins, it's that: the smallest, then the notch nearest the wand as it stood at the
+   asking, and clockwise on a tie.
+3. Otherwise it's to undo the fewest bubbles that get back to where the first applies.
+
+On her solution's own path she answers at once, and elsewhere the status line says "She’s thinking…"
+until she has. Blowing, Undo, Start over or leaving the level drops the question. Aiming doesn't, and
+the answer then moves the wand. Asking again from another notch replaces the question.
+
 ## The picture
 
 - It draws back smoothly, just far enough to show every room, the wand and its bubble, and closes in
@@ -122,6 +158,9 @@ The sounds have no test.
   really start. While the last bubble flies off, the wand only makes room for the next as it swells.
 - The rooms are drawn in front of the rim, and their numbers in front of the rooms, the doll and the
   wand. A number keeps its size on the screen as the picture draws back, so far as its room allows.
+  It's at least 11 pixels in size, unless that's over three quarters of a round room's width.
+- On a phone of 390 by 720, the frame and all the controls fit without scrolling. The status line and
+  the forecast each keep room for two lines, so that the frame holds still as they change.
 - The pointer is read at the scale that's drawn. While the picture is drawn back, pointing at a thorn
   doesn't turn the wand, so that the thorn stays under the pointer.
 

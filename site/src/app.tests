@@ -96,7 +96,10 @@ test "the gauge and the status follow her room, past the size that she asked for
     == (8, "Her room needs 2 puffs more.")
   blow_from_right(tab, "5 puffs")
   expect (text_of(tab, "#room-size"), text_of(tab, "[role=status]"))
-    == ("13 of 10 puffs", "That’s 3 puffs too many.")
+    == (
+      "13 of 10 puffs",
+      "That’s 3 puffs too many. It can’t be done from here. Undo, or start over.",
+    )
 }
 
 test "a room of the right size wins, and no more can be blown at it" {

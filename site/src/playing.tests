@@ -55,6 +55,8 @@ pub fn blow(tab: BrowserTab, move: Move) {
   click_canvas(tab)
 }
 
+pub fn status(tab: BrowserTab) -> Text { text_of(tab, "[role=status]") }
+
 pub fn wait_for_rest(tab: BrowserTab) {
   expect becomes_true(15s, () => text_of(tab, "[role=status]") != "The walls are settling…")
 }

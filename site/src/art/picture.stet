@@ -133,6 +133,7 @@ fn alarm(game: Game, thorn: Point) -> F64 {
 
 fn mood(game: Game) -> Mood {
   match game.phase {
+    :aiming if game.is_at_dead_end() => :dismayed
     :aiming | :settling => :hopeful
     :won => :delighted
     :opened | :breathless => :dismayed

@@ -9,6 +9,7 @@ import ../physics/soap { News, is_lawful_tick }
 import ../physics/strip { Strip }
 import ../physics/survey
 import ./level { Level }
+import ./sums
 import ./wand { Move }
 
 // A wall that comes this close to the doll's middle is lying across her.
@@ -182,6 +183,12 @@ pub fn Game.has_begun(self) -> Bool { @phase != :aiming or @turn.age > 0 }
 pub fn Game.breath_left(self) -> Int {
   if @level.target is none { return @level.breath - @foam.air.enclosed() }
   @level.breath - @moves.sum(move => move.puffs)
+}
+
+// A puzzle that goes on, though its rooms and its breath can no longer add up to her request.
+pub fn Game.is_at_dead_end(self) -> Bool {
+  target = @level.target else return false
+  @phase == :aiming and not sums.can_add_up(@foam.air, @breath_left(), target)
 }
 
 pub fn Game.can_blow(self, puffs: Int) -> Bool {

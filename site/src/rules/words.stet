@@ -16,6 +16,11 @@ pub fn advice(hint: Hint) -> Text {
 }
 
 pub fn situation(game: Game) -> Text {
+  if not game.is_at_dead_end() { return standing(game) }
+  "{standing(game)} It can’t be done from here. Undo, or start over."
+}
+
+fn standing(game: Game) -> Text {
   if game.phase == :settling { return "The walls are settling…" }
   target = game.level.target else return free_play(game)
   if game.dolls_room() == outside { return "She’s outside, with no room round her." }

@@ -21,7 +21,13 @@ fn after(level: Level, puffs: BubbleSize, notch: wand.Notch = 18) -> Text {
 expect situation(Game(parlor)) == "Her room needs 4 puffs more."
 expect after(parlor, 3) == "Her room needs 1 puff more."
 expect after(parlor, 4) == "It’s just the right size."
-expect after(parlor, 6) == "That’s 2 puffs too many."
+expect after(Level { ..parlor, breath: 16 }, 6) == "That’s 2 puffs too many."
+
+expect after(parlor, 6)
+  == "That’s 2 puffs too many. It can’t be done from here. Undo, or start over."
+
+// A game that's lost has its own ending.
+expect after(Level { ..parlor, breath: 6 }, 6) == "That’s 2 puffs too many."
 
 expect after(Level { ..parlor, doll: point(-80.0, 0.0) }, 4)
   == "It’s the right size, but a wall lies across her."

@@ -1,5 +1,6 @@
 // The page: a heading, the frame, and the panel beside it.
 import icons { Icon }
+import site
 import widgets/tooltips
 import ./art/drawing { CanvasLettering, Lettering }
 import ./help { Help }
@@ -11,6 +12,9 @@ import ./sound
 import ./stage { Stage }
 
 with Lettering = CanvasLettering {}
+
+// A hint may try hundreds of bubbles, which goes three times as fast as Wasm.
+const config = site.Config { wasm: ["site/src/rules/hints"] }
 
 type Overlay = house | help
 

@@ -36,7 +36,13 @@ pub view Request() {
       </div>
     }
     <p role="status" class.hint={session.hint is not none}>
-      if session.hint is some(hint) { {words.advice(hint)} } else { {situation(session.game)} }
+      if session.hint is some(hint) {
+        {words.advice(hint)}
+      } else if session.is_thinking {
+        "She’s thinking…"
+      } else {
+        {situation(session.game)}
+      }
     </p>
   </section>
 }

@@ -1,5 +1,7 @@
 import test_tabs { BrowserTab }
-import ./playing { choose_level, color_at, open_game, open_still_game, play, status, text_of }
+import ./playing {
+  next_hint, wand_notch, choose_level, color_at, open_game, open_still_game, play, status, text_of,
+}
 import ./rules/wand { Move }
 
 with test_tabs
@@ -16,8 +18,7 @@ test "a dead end is told of, through a reload, until it's undone" {
   expect status(tab) == "Her room needs 21 puffs more. {warning}"
   tab.reload()
   expect status(tab) == "Her room needs 21 puffs more. {warning}"
-  tab.click("Hint")
-  expect status(tab) == "She’d do it differently. Undo 1 bubble, and ask again."
+  expect next_hint(tab) == "She’d do it differently. Undo 1 bubble, and ask again."
   tab.click("Undo")
   expect status(tab) == "Her room needs 21 puffs more."
 }
@@ -31,9 +32,7 @@ test "air enough can still be a dead end, which isn't a loss" {
   play(tab, Move { notch: 54, puffs: 1 })
   expect status(tab).ends_with(warning) and text_of(tab, "#breath") == "2 puffs"
   tab.click("Start over")
-  tab.click("Hint")
-  expect status(tab) == "Blow 3 puffs from the gold mark."
-  expect tab.name_of(test_tabs.css("canvas")).contains("The wand is 60 degrees")
+  expect (next_hint(tab), wand_notch(tab)) == ("Blow 3 puffs from the gold mark.", 12)
 }
 
 // She holds her hands out while she hopes, and lets them fall when she's dismayed.

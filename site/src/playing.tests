@@ -66,6 +66,17 @@ pub fn play(tab: BrowserTab, move: Move) {
   wait_for_rest(tab)
 }
 
+pub fn next_hint(tab: BrowserTab) -> Text {
+  tab.click("Hint")
+  expect becomes_true(1s, () => status(tab) != "She’s thinking…")
+  status(tab)
+}
+
+pub fn wand_notch(tab: BrowserTab) -> Int? {
+  (_, some(rest)) = tab.name_of(css("canvas")).cut_text("The wand is ") else return none
+  (try rest.cut(' ').0.to_int()) / 5
+}
+
 pub fn choose_level(tab: BrowserTab, name: Str) {
   tab.click("Choose a room")
   tab.click(css(".room strong", text: name))

@@ -1,5 +1,6 @@
 // The game that's being played, and all that the player can do to it.
 import storage
+import worker
 import extra/undo
 import ./art/bursts { Burst, burst_seconds }
 import ./art/framing
@@ -9,6 +10,7 @@ import ./physics/geometry { Point }
 import ./physics/soap { News }
 import ./rules/game { Game }
 import ./rules/hints { Hint }
+import ./rules/keepsake
 import ./rules/level { Level }
 import ./rules/levels { levels }
 import ./rules/progress { Progress }
@@ -54,6 +56,10 @@ pub var won_at = 0.0
 
 // A hint lasts until the next move is made or taken back.
 pub var hint: Hint? = none
+pub live is_thinking = think.running
+
+// Where the wand stood when she was last set thinking.
+var asked_at: Notch = 0
 
 pub live can_hint = @game.phase == :aiming and not @game.level.solution.is_empty()
 pub live can_undo = @history.can_undo() or (not @is_free_play and not @game.moves.is_empty())
@@ -96,7 +102,7 @@ pub fn blow() {
 }
 
 fn launch(move: Move) {
-  @hint = none
+  drop_hint()
   before = step()
   if not @game.blow(move) { return }
   @history.record(before)
@@ -135,7 +141,7 @@ pub fn nudge_thorn(heading: Point, is_repeat: Bool) {
 // Takes back a bubble that hasn't left the wand yet, or else the latest change.
 pub fn take_back() {
   @recent_pops.clear()
-  @hint = none
+  drop_hint()
   @held_thorn = none
   if @waiting.take() is not none or not @can_undo { return }
 
@@ -153,11 +159,36 @@ pub fn take_back() {
 
 pub fn ask_for_hint() {
   if not @can_hint { return }
-  @hint = hints.hint_for(@game.level.solution, @game.moves)
-  if @hint is some(:blow(move)) {
+  if hints.ready_hint(@game.level.solution, @game.moves) is some(answer) { return give(answer) }
+
+  // Asking the same thing again doesn't make her begin again.
+  if think.running and @asked_at == @notch { return }
+  @hint = none
+  @asked_at = @notch
+  think(@game, @notch)
+}
+
+action think(game: Game, notch: Notch) {
+  restart if running
+
+  (text, level) = (keepsake.written(game), game.level)
+  answer = await worker.run(() => hints.hint_for_written(text, level, notch))
+
+  // If no worker can be loaded, a pause is better than no answer.
+  give(answer else hints.hint_for(game, notch))
+}
+
+fn give(answer: Hint) {
+  @hint = answer
+  if answer is :blow(move) {
     @notch = move.notch
     @chosen_size = move.puffs
   }
+}
+
+fn drop_hint() {
+  think.stop()
+  @hint = none
 }
 
 pub fn open(level: Level) {
@@ -179,7 +210,7 @@ fn begin(take at_rest: Game) {
   @game = at_rest
   @rested = @game
   @recent_pops.clear()
-  @hint = none
+  drop_hint()
   @held_thorn = none
   @chosen_thorn = none
   @waiting = none

@@ -1,17 +1,19 @@
+import random
 import test_tabs { TestColor, becomes_true }
 import ../playing {
-  blow_from_right, choose_level, click_canvas, color_at, let_settle, open_game, point_at, text_of,
+  next_hint, blow_from_right, choose_level, click_canvas, color_at, let_settle, open_game, point_at,
+  text_of,
 }
 import ./levels { levels }
 
 const first = Move { notch: 1, puffs: 2 }
 const second = Move { notch: 9, puffs: 5 }
 
-expect hint_for([first, second], []) == some(:blow(first))
-expect hint_for([first, second], [first]) == some(:blow(second))
-expect hint_for([first, second], [first, first, second]) == some(:go_back(2))
-expect hint_for([first, second], [first, second]) is none
-expect hint_for([], [first]) is none
+expect ready_hint([first, second], []) == some(:blow(first))
+expect ready_hint([first, second], [first]) == some(:blow(second))
+expect ready_hint([first, second], [first, first, second]) is none
+expect ready_hint([first, second], [first, second]) is none
+expect ready_hint([], [first]) is none
 
 expect snapped(each(71, 0, 3), :blow(first)) == 1
 expect snapped(70, :blow(first)) == 70 and snapped(4, :blow(first)) == 4
@@ -44,12 +46,122 @@ test "a hint is marked on the rim, and catches a pointer that comes close" with 
   expect color_at(tab, 300.0, 0.0) != TestColor { r: 255, g: 216, b: 115, a: 255 }
 }
 
-test "off the solution's path, a hint says how far back it is" with test_tabs {
+test "where no bubble wins, a hint says how far back her solution is" with test_tabs {
   tab = open_game()
   blow_from_right(tab, "1 puff")
-  blow_from_right(tab, "1 puff")
-  tab.click("Hint")
-  expect text_of(tab, "[role=status]") == "She’d do it differently. Undo 2 bubbles, and ask again."
+  blow_from_right(tab, "6 puffs")
+  expect next_hint(tab) == "She’d do it differently. Undo 2 bubbles, and ask again."
   tab.click("Undo")
   expect text_of(tab, "[role=status]") == "Her room needs 3 puffs more."
+}
+
+fn played(level: Level, moves: [Move]) -> Game {
+  var game = Game(level)
+  for move in moves { expect game.play(move) }
+  game
+}
+
+test "her own solution comes first, though one bubble would win at once" {
+  expect played(levels[5], [Move { notch: 17, puffs: 4 }]).phase == :won
+  expect hint_for(Game(levels[5]), 17) == :blow(Move { notch: 12, puffs: 3 })
+}
+
+test "her solution counts if it wins early, and not if there's no breath for it" {
+  (one, three) = (Move { notch: 18, puffs: 1 }, Move { notch: 18, puffs: 3 })
+  early = Level { ..levels[0], solution: [one, three, three] }
+  expect hint_for(played(early, [Move { notch: 17, puffs: 1 }]), 0) == :blow(three)
+  short = Level { ..levels[0], breath: 4, solution: [one, three] }
+  two = Move { notch: 18, puffs: 2 }
+  expect hint_for(played(short, [two]), 18) == :blow(two)
+}
+
+// The ticket's three rules, with every bubble tried.
+fn plain_hint(game: Game, wand_notch: Notch) -> Hint {
+  if wins_with_rest(game) { return :blow(game.level.solution[game.moves.size]) }
+  var winners = List<Move>()
+  for puffs in 1..=6 {
+    for notch in 0..72 {
+      var trial = game
+      if trial.play(Move { notch, puffs }) and trial.phase == :won {
+        winners.push(Move { notch, puffs })
+      }
+    }
+
+    best = winners.min_by(move => {
+      clockwise = (move.notch - wand_notch + 72) % 72
+      (min(clockwise, 72 - clockwise), clockwise)
+    })
+
+    if best is some(move) { return :blow(move) }
+  }
+
+  var undone = 1
+  while not wins_with_rest(played(game.level, game.moves[..game.moves.size - undone])) {
+    undone += 1
+  }
+
+  :go_back(undone)
+}
+
+fn wins_with_rest(game: Game) -> Bool {
+  var trial = game
+  for i, move in game.level.solution {
+    if i >= game.moves.size and not trial.play(move) { break }
+  }
+
+  trial.phase == :won
+}
+
+// Random bubbles soon leave no way to win, so most of these are at or near her own.
+fn strayed(level: Level, edit rng: random.Rng) -> Game {
+  var game = Game(level)
+  for i in 0..rng.between(1, level.solution.size) {
+    her_own = level.solution[i]
+    move = match rng.below(4) {
+      0 => her_own
+      1 => Move { notch: rng.below(72), puffs: rng.between(1, 3) }
+      else => Move { ..her_own, notch: wand.turned(her_own.notch, rng.between(-3, 3)) }
+    }
+
+    var next = game
+    if next.play(move) and next.phase == :aiming { game = next }
+  }
+
+  game
+}
+
+test "a hint is the one that trying every bubble finds" {
+  set_time_limit(4m)
+  (index, needs_search) = (each(0, 1, 3, 4, 5, 7), each(true, false))
+  var rng = random.new(u32(index)), game = strayed(levels[index], edit rng)
+  while needs_search and (wins_with_rest(game) or game.is_at_dead_end()) {
+    game = strayed(levels[index], edit rng)
+  }
+
+  notch = rng.below(72)
+  expect hint_for(game, notch) == plain_hint(game, notch)
+}
+
+// In the second game the rooms already add up, and only need a shove.
+test "so it is where many bubbles win, with the wand on the far side" {
+  set_time_limit(4m)
+  game = played(levels[0], [each(Move { notch: 18, puffs: 1 }, Move { notch: 66, puffs: 4 })])
+  hint = hint_for(game, 54)
+  expect hint is :blow(_) and hint == plain_hint(game, 54)
+}
+
+test "from wherever I've strayed, following her hints ends in a win" {
+  set_time_limit(4m)
+  level = levels[each(0..12)]
+  var rng = random.new(u32(level.breath)), game = strayed(level, edit rng)
+  for _ in 0..=level.solution.size {
+    match hint_for(game, rng.below(72)) {
+      :blow(move) => { expect game.play(move) }
+      :go_back(count) => game = played(level, game.moves[..game.moves.size - count])
+    }
+
+    if game.phase == :won { break }
+  }
+
+  expect game.phase == :won
 }

@@ -1,0 +1,105 @@
+import test_tabs { BrowserTab, TestColor, css, role, wait }
+import ./physics/geometry { polar }
+import ./playing {
+  aim_at, next_hint, choose_level, open_still_game, play, status, text_of, wait_for_rest,
+  wand_notch,
+}
+
+with test_tabs
+
+fn hint_and_notch(tab: BrowserTab) -> (Text, Int?) { (next_hint(tab), wand_notch(tab)) }
+
+fn blow_as_hinted(tab: BrowserTab) {
+  tab.press("space")
+  wait_for_rest(tab)
+}
+
+test "one notch off her solution, the rest of it still wins, and a hint goes back only to there" {
+  set_time_limit(120s)
+  tab = open_still_game()
+  choose_level(tab, "The Pantry")
+  play(tab, Move { notch: 62, puffs: 2 })
+  for puffs in [5, 6] {
+    expect hint_and_notch(tab) == ("Blow {puffs} puffs from the gold mark.", 63)
+    blow_as_hinted(tab)
+  }
+
+  expect tab.is_visible(role(:img, "3 of 3 stars"))
+  tab.click("Play again")
+  play(tab, Move { notch: 62, puffs: 2 })
+  for _ in 0..2 { play(tab, Move { notch: 63, puffs: 5 }) }
+  expect text_of(tab, "#room-size, [role=status], #breath")
+    == "18 of 19 puffs|Her room needs 1 puff more.|3 puffs"
+  expect next_hint(tab) == "She’d do it differently. Undo 1 bubble, and ask again."
+}
+
+// Only 4 puffs from notch 32, 40 or 41 now wins at once.
+fn stray_in_scullery() -> BrowserTab {
+  tab = open_still_game()
+  choose_level(tab, "The Scullery")
+  play(tab, Move { notch: 27, puffs: 6 })
+  tab
+}
+
+test "a hint gives the winning bubble that's nearest the wand, in a game that has come back too" {
+  set_time_limit(120s)
+  tab = stray_in_scullery()
+  if each(false, true) { tab.reload() }
+  (pointed_at, hinted) = each((27, 32), (35, 32), (36, 40))
+  aim_at(tab, pointed_at)
+  expect hint_and_notch(tab) == ("Blow 4 puffs from the gold mark.", hinted)
+  blow_as_hinted(tab)
+  expect tab.is_visible(role(:img, "3 of 3 stars"))
+}
+
+// The scullery's picture is 752 units wide. The wand would hide the mark, so it's moved away.
+fn is_marked(tab: BrowserTab, notch: Notch) -> Bool {
+  aim_at(tab, 0)
+  wait(200ms)
+  width = tab.bounding_box(css("canvas")).width
+  pixel = (polar(358.0, wand.angle_of(notch)) + 376.0) * (width / 752.0)
+  tab.color_at(css("canvas"), pixel.x, pixel.y) == TestColor { r: 255, g: 216, b: 115, a: 255 }
+}
+
+test "aiming while she thinks keeps the question, and asking changes nothing" {
+  tab = stray_in_scullery()
+  (kept, stars) = (tab.stored(:local, "game/The Scullery"), tab.stored(:local, "progress"))
+  aim_at(tab, 35)
+  tab.press("h")
+  for _ in 0..2 { tab.press("right") }
+  expect (status(tab), wand_notch(tab)) == ("She’s thinking…", 37)
+  wait(1s)
+  expect (status(tab), wand_notch(tab)) == ("Blow 4 puffs from the gold mark.", 32)
+  expect is_marked(tab, 32) and text_of(tab, "#breath") == "8 puffs"
+  expect (tab.stored(:local, "game/The Scullery"), tab.stored(:local, "progress")) == (kept, stars)
+  tab.click("Undo")
+  expect text_of(tab, "#breath") == "14 puffs" and tab.is_disabled("Undo")
+}
+
+test "asking again from another notch replaces the question" {
+  tab = stray_in_scullery()
+  aim_at(tab, 35)
+  for key in ["h", "right", "h"] { tab.press(key) }
+  wait(1s)
+  expect is_marked(tab, 40) and not is_marked(tab, 32)
+}
+
+test "Undo, Start over, blowing or leaving drops the question, and its answer never shows" {
+  set_time_limit(120s)
+  tab = stray_in_scullery()
+  tab.press("1")
+  tab.press("h")
+  expect status(tab) == "She’s thinking…"
+  (step, figures) = each(
+    ("z", "10 of 20 puffs|14 puffs"),
+    ("r", "10 of 20 puffs|14 puffs"),
+    ("space", "16 of 20 puffs|7 puffs"),
+    ("leave", "6 of 10 puffs|12 puffs"),
+  )
+
+  if step == "leave" { choose_level(tab, "The Cupboard") } else { tab.press(step) }
+  expect status(tab) != "She’s thinking…"
+  wait(5s)
+  expect status(tab).starts_with("Her room needs") and wand_notch(tab) == 27
+  expect text_of(tab, "#room-size, #breath") == figures and not is_marked(tab, 32)
+}

@@ -126,7 +126,7 @@ Looking and asking change no wall, puff, star, kept game or Undo step.
 - Its line says that she'd move in, or that her room would be opened, and then nothing more. Otherwise
   it says what her room would hold or that she'd be outside, how much air would escape, and whether
   that's a dead end. A bubble that spends a puzzle's last breath without winning counts as one.
-- Nothing is lost in the daydream, so there a bubble that would let out her room says "She’d be outside."
+- Nothing is lost in the daydream, so if her room would burst there, it says where that would leave her.
 - Until a new forecast is ready, it shows none.
 
 **A dead end** is a puzzle at rest in which no choice of rooms, even none, plus some of the breath left,

@@ -1,5 +1,6 @@
 // Says how a game stands.
 import ../physics/air { outside }
+import ./forecast { Forecast }
 import ./game { Game }
 import ./hints { Hint }
 import ./wand { Notch, notch_count }
@@ -13,6 +14,21 @@ pub fn advice(hint: Hint) -> Text {
     :blow(move) => "Blow {count_puffs(move.puffs)} from the gold mark."
     :go_back(moves) => "She’d do it differently. Undo {count_bubbles(moves)}, and ask again."
   }
+}
+
+pub fn foretelling(forecast: Forecast) -> Text {
+  Forecast { after, escaped_puffs, .. } = forecast
+  if after.phase == :won { return "She’d move in." }
+  if after.phase == :opened { return "Her room would be opened." }
+  var line: Text = if after.dolls_room() == outside {
+    "She’d be outside."
+  } else {
+    "Her room would hold {count_puffs(after.dolls_air())}."
+  }
+
+  if escaped_puffs > 0 { line += " {count_puffs(escaped_puffs)} would escape." }
+  if after.is_at_dead_end() or after.phase == :breathless { line += " That’s a dead end." }
+  line
 }
 
 pub fn situation(game: Game) -> Text {

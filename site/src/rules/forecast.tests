@@ -1,0 +1,70 @@
+import random
+import ../physics/air { BubbleSize }
+import ../physics/foam { Pop }
+import ../physics/geometry { point }
+import ./level { Level }
+import ./levels { levels }
+import ./wand { Notch }
+import ./words
+
+// What's said of the last of these bubbles, and which of the level's thorns are ringed.
+fn told(level: Size, moves: [(Notch, BubbleSize)]) -> (Text, List<Int>) {
+  var game = Game(levels[level]), answer: (Text, List<Int>) = ("", [])
+  for (notch, puffs) in moves {
+    forecast = foretell(game, Move { notch, puffs })
+    ringed = forecast.popping_thorns.filter_map(thorn => game.level.thorns.find(thorn))
+    answer = (words.foretelling(forecast), ringed.map(i => Int(i)).sorted())
+    expect game.play(Move { notch, puffs })
+  }
+
+  answer
+}
+
+test told {
+  0, [(18, 3)]          => ("Her room would hold 9 puffs.", [0])
+  0, [(18, 4)]          => ("She’d move in.", [0])
+  0, [(18, 5)]          => ("Her room would hold 11 puffs. That’s a dead end.", [0])
+  0, [(54, 1)]          => ("Her room would hold 6 puffs.", [])
+  6, [(18, 6), (18, 6)] => ("Her room would be opened.", [0, 1])
+  2, [(0, 3)]           => ("She’d be outside.", [0])
+  12, [(6, 6)]          => ("Her room would hold 7 puffs. 6 puffs would escape.", [1])
+  // Only this bubble's air counts as escaping.
+  12, [(6, 6), (6, 1)]  => ("Her room would hold 7 puffs. 1 puff would escape.", [1])
+  10, [(0, 6)]          => ("Her room would hold 8 puffs. 6 puffs would escape. That’s a dead end.", [3])
+}
+
+test "the last breath is a dead end though the sums come out, unless it wins" {
+  game = Game(Level { ..levels[0], breath: 4 })
+  expect words.foretelling(foretell(game, Move { notch: 0, puffs: 4 }))
+    == "Her room would hold 6 puffs. That’s a dead end."
+  expect words.foretelling(foretell(game, Move { notch: 18, puffs: 4 })) == "She’d move in."
+}
+
+test "free play has no loss and no dead end" {
+  free = Level { ..levels[0], target: none, breath: 11 }
+  move = Move { notch: 18, puffs: 5 }
+  expect words.foretelling(foretell(Game(free), move)) == "Her room would hold 11 puffs."
+
+  // Her room bursts, and the new bubble drifts over her.
+  expect words.foretelling(foretell(Game(Level { ..free, thorns: [point(-95.0, 0.0)] }), move))
+    == "Her room would hold 5 puffs. 6 puffs would escape."
+}
+
+test "in any game, a bubble does just what was foretold" (seed: u32) {
+  set_time_limit(120s)
+  var rng = random.new(seed), game = Game(levels[rng.below(levels.size)])
+  for _ in 0..4 {
+    move = Move { notch: rng.below(72), puffs: rng.between(1, 6) }
+    if game.phase != :aiming or not game.can_blow(move.puffs) { continue }
+    forecast = foretell(game, move)
+    var pops = List<Pop>()
+    expect game.blow(move)
+    while game.phase == :settling { pops.append(game.tick().pops) }
+    expect forecast.after == game
+    expect forecast.escaped_puffs
+      == pops.filter(pop => pop.kept == outside).sum(pop => pop.gone_puffs)
+    for thorn in game.level.thorns {
+      expect forecast.popping_thorns.has(thorn) == pops.any(pop => pop.thorn == thorn)
+    }
+  }
+}

@@ -12,6 +12,7 @@
   --cream: #f6ecd9;
   --mist: #aab6d3;
   --rose: #ff8d98;
+  --mint: #8cffd7;
   --line: rgb(190 210 255 / 0.16);
   --glass: rgb(160 190 255 / 0.07);
 }

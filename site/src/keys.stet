@@ -1,5 +1,6 @@
 // Playing with the keyboard.
 import widgets/shortcuts { Command }
+import ./foresight
 import ./physics/air { BubbleSize }
 import ./physics/geometry { Point, point }
 import ./session
@@ -11,6 +12,7 @@ pub type Action =
   | undo
   | start_over
   | hint
+  | look_ahead
   | next_thorn
   | nudge(Point)
 
@@ -23,6 +25,7 @@ const main_commands: List<Command<Action>> = [
   Command { id: :undo, label: "Undo", keys: "z" },
   Command { id: :start_over, label: "Start over", keys: "r" },
   Command { id: :hint, label: "Hint", keys: "h" },
+  Command { id: :look_ahead, label: "Look ahead", keys: "l" },
 ]
 
 const thorn_commands: List<Command<Action>> = [
@@ -70,6 +73,7 @@ fn run(action: Action, is_repeat: Bool) {
     :blow => session.blow()
     :undo => session.take_back()
     :hint => session.ask_for_hint()
+    :look_ahead => foresight.toggle()
     :start_over => session.start_over()
     :next_thorn => session.choose_next_thorn()
     :nudge(heading) => session.nudge_thorn(heading, is_repeat)

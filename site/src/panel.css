@@ -68,6 +68,10 @@ h2 {
   color: var(--gold);
 }
 
+#forecast {
+  color: var(--mint);
+}
+
 .breath strong {
   color: var(--cream);
 }

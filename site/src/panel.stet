@@ -1,5 +1,6 @@
 // What's shown beside the frame: the doll's request, the controls, and how the game ended.
 import icons { Icon }
+import ./foresight
 import ./house { Stars }
 import ./keys
 import ./physics/air { BubbleSize, largest_bubble }
@@ -62,6 +63,13 @@ pub view Controls() {
 }
 
 view Blowing() {
+  <p id="forecast" aria-live="polite">
+    if foresight.shown is some(forecast) { {words.foretelling(forecast)} }
+  </p>
+  <label class="look-ahead">
+    <input type="checkbox" role="switch" checked={foresight.is_on} on.change={foresight.toggle()}/>
+    "Look ahead"
+  </label>
   <p class="breath">
     <span>"Breath left"</span>
     <strong id="breath">{count_puffs(session.game.breath_left())}</strong>

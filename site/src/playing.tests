@@ -72,6 +72,11 @@ pub fn next_hint(tab: BrowserTab) -> Text {
   status(tab)
 }
 
+pub fn next_forecast(tab: BrowserTab) -> Text {
+  wait(200ms)
+  text_of(tab, "#forecast")
+}
+
 pub fn wand_notch(tab: BrowserTab) -> Int? {
   (_, some(rest)) = tab.name_of(css("canvas")).cut_text("The wand is ") else return none
   (try rest.cut(' ').0.to_int()) / 5

@@ -2,6 +2,7 @@
 import browser
 import ./art/framing
 import ./art/picture { Scene }
+import ./foresight
 import ./physics/geometry { Point, point }
 import ./rules/wand
 import ./rules/words
@@ -114,6 +115,7 @@ fn scene_at(seconds: F64, is_still: Bool) -> Scene {
     wand_distance: session.wand_distance,
     loaded: session.loaded,
     hint: session.hint,
+    forecast: foresight.shown,
     chosen_thorn: session.chosen_thorn,
   }
 

@@ -1,8 +1,9 @@
-// Draws the wand, its bubble, and where that will land.
+// Draws the wand, its bubble, where that will land, and what it would do.
 import browser
 import math { tau }
 import ../physics/foam { radius_of }
 import ../physics/geometry { Point, middle, point, polar }
+import ../rules/forecast { Forecast }
 import ../rules/game { Game }
 import ../rules/wand { Move, Notch }
 import ./bubbles
@@ -75,6 +76,23 @@ fn draw_path(pen: Pen, game: Game, move: Move, start: Point) {
   }
 
   pen.set_line_dash(List<F64>())
+}
+
+// Shows faintly where the walls would come to rest, and rings each thorn that would pop one.
+pub fn draw_forecast(pen: Pen, forecast: Forecast) {
+  foam = forecast.after.foam
+  pen.begin_path()
+  for strip in foam.strips {
+    (from, to) = (foam.position(strip.from), foam.position(strip.to))
+    pen.move_to(from.x, from.y)
+    pen.line_to(to.x, to.y)
+  }
+
+  stroke(pen, 4.0, "rgb(140 255 215 / 0.38)")
+  for thorn in forecast.popping_thorns {
+    trace_circle(pen, thorn, 23.0)
+    stroke(pen, 3.5, "#8cffd7")
+  }
 }
 
 fn quivering(center: Point, radius: F64, seconds: F64) -> List<Node> {

@@ -3,6 +3,7 @@ import browser
 import ../physics/foam { radius_of }
 import ../physics/geometry { Point, distance, middle, point }
 import ../physics/survey
+import ../rules/forecast { Forecast }
 import ../rules/game { Game, doll_radius }
 import ../rules/hints { Hint }
 import ../rules/level { Level }
@@ -25,6 +26,7 @@ pub data Scene {
   wand_distance: F64,
   loaded: Move?,
   hint: Hint?,
+  forecast: Frozen<Forecast>?,
   chosen_thorn: Size?,
   // The rest is what moves only for show. Left out, it gives a still picture.
   pops: List<Burst> = [],
@@ -53,6 +55,7 @@ fn draw_playing(pen: Pen, game: Game, scene: Scene) {
   if scene.hint is some(:blow(move)) { aiming.draw_mark(pen, game.level.rim, move.notch) }
   shapes = outline.outlines(game.foam)
   draw_cluster(pen, game, shapes, scene.seconds)
+  if scene.forecast is some(forecast) { aiming.draw_forecast(pen, forecast) }
   doll.draw(pen, game.level.doll, mood(game), scene.seconds)
   if scene.chosen_thorn is some(thorn) { scenery.ring_thorn(pen, game.level.thorns[thorn]) }
   if scene.loaded is some(move) { aiming.draw_loaded(pen, game, move, scene) }

@@ -1,0 +1,155 @@
+import test_tabs { BrowserTab, TestColor, css, wait }
+import ./physics/geometry { Point, polar }
+import ./playing {
+  aim_at, choose_level, next_forecast, open_still_game, play, point_in_daydream, text_of,
+  wait_for_rest,
+}
+import ./rules/level { Level }
+import ./rules/levels { levels }
+
+with test_tabs
+
+fn look_at(level: Level) -> BrowserTab {
+  tab = open_still_game()
+  tab.resize(1280, 800)
+  choose_level(tab, level.name)
+  tab.press("l")
+  tab
+}
+
+fn forecast_for(tab: BrowserTab, notch: Int, puffs: Int) -> Text {
+  tab.press("{puffs}")
+  aim_at(tab, notch)
+  next_forecast(tab)
+}
+
+fn color_in(tab: BrowserTab, level: Level, spot: Point) -> TestColor {
+  reach = level.rim + 46.0
+  pixel = (spot + reach) * (tab.bounding_box(css("canvas")).width / (2.0 * reach))
+  tab.color_at(css("canvas"), pixel.x, pixel.y)
+}
+
+// A number or the doll may cover a part of a ring.
+fn ringed(tab: BrowserTab, level: Level) -> List<Bool> {
+  wait(100ms)
+  mint = TestColor { r: 140, g: 255, b: 215, a: 255 }
+  level.thorns.map(thorn => {
+    [0.0, 1.6, 3.1, 4.7].any(angle => color_in(tab, level, thorn + polar(23.0, angle)) == mint)
+  })
+}
+
+test "the switch is off at first, is remembered, and works by a click or by L" {
+  tab = open_still_game()
+  expect not tab.is_checked("Look ahead") and next_forecast(tab) == ""
+  tab.click("Look ahead")
+  expect next_forecast(tab) == "Her room would hold 9 puffs."
+  tab.reload()
+  expect tab.is_checked("Look ahead") and next_forecast(tab) == "Her room would hold 9 puffs."
+  tab.press_in("Look ahead", "l")
+  expect not tab.is_checked("Look ahead") and next_forecast(tab) == ""
+  tab.reload()
+  expect not tab.is_checked("Look ahead")
+}
+
+test "it works even if the browser won't store it" {
+  tab = open_still_game()
+  tab.set_storage_full(true)
+  tab.press("l")
+  expect tab.is_checked("Look ahead") and next_forecast(tab) == "Her room would hold 9 puffs."
+}
+
+test "looking foretells each size, and changes nothing" {
+  tab = look_at(levels[0])
+  for (puffs, line) in [
+    (3, "Her room would hold 9 puffs."),
+    (4, "She’d move in."),
+    (5, "Her room would hold 11 puffs. That’s a dead end."),
+  ] {
+    expect forecast_for(tab, 18, puffs) == line and ringed(tab, levels[0]) == [true]
+    expect text_of(tab, "#room-size, #breath") == "6 of 10 puffs|12 puffs"
+    expect tab.is_disabled("Undo") and tab.stored_keys(:local) == ["look_ahead"]
+  }
+
+  expect forecast_for(tab, 54, 1) == "Her room would hold 6 puffs."
+  expect ringed(tab, levels[0]) == [false]
+  tab.click("Choose a room")
+  expect tab.is_visible("0 of 12 rooms built")
+}
+
+// How far out the brightest line is, below the middle and to its left. A room of 6 puffs has a
+// radius of 73, and one of 9 has a radius of 89.6.
+fn outer_walls(tab: BrowserTab) -> List<F64> {
+  wait(100ms)
+  radii = List.filled_by(20, i => 80.0 + F64(i))
+  [1.4, 3.0].filter_map(angle => {
+    radii.max_by(radius => color_in(tab, levels[0], polar(radius, angle)).g)
+  })
+}
+
+test "the walls come to rest where the faint ones were" {
+  tab = look_at(levels[0])
+  expect forecast_for(tab, 18, 3) == "Her room would hold 9 puffs."
+  faint = outer_walls(tab)
+  for key in ["space", "l"] { tab.press(key) }
+  wait_for_rest(tab)
+  real = outer_walls(tab)
+  for i in 0..2 {
+    expect faint[i].is_near(real[i], 2.0) and real[i].is_near(89.6, 2.0)
+  }
+}
+
+test "a loss is foretold, in a game that has come back too" {
+  tab = look_at(levels[6])
+  play(tab, Move { notch: 18, puffs: 6 })
+  if each(false, true) { tab.reload() }
+  expect forecast_for(tab, 18, 6) == "Her room would be opened."
+  expect ringed(tab, levels[6]) == [true, true]
+  tab.press("space")
+  wait_for_rest(tab)
+  expect text_of(tab, "h3") == "Her room is open to the night"
+  expect ringed(tab, levels[6]) == [false, false]
+}
+
+test "so is being left outside, and air that would escape in the daydream" {
+  tab = look_at(levels[2])
+  expect forecast_for(tab, 0, 3) == "She’d be outside."
+  choose_level(tab, "A Daydream")
+  expect forecast_for(tab, 6, 6) == "Her room would hold 7 puffs. 6 puffs would escape."
+  expect ringed(tab, levels[12]) == [false, true]
+
+  // With the thorn dragged out of the way, the same bubble is safe.
+  point_in_daydream(tab, 150.0, -245.0)
+  tab.pointer_down()
+  point_in_daydream(tab, -250.0, -245.0)
+  tab.pointer_up()
+  expect next_forecast(tab) == ""
+  wait_for_rest(tab)
+  expect not forecast_for(tab, 6, 6).contains("escape")
+}
+
+test "when the aim, the size or the game changes, the last forecast goes at once" {
+  set_time_limit(120s)
+  tab = look_at(levels[0])
+  play(tab, Move { notch: 18, puffs: 2 })
+  expect forecast_for(tab, 18, 2) == "She’d move in."
+  (key, line) = each(
+    ("left", "She’d move in."),
+    ("3", "Her room would hold 11 puffs. That’s a dead end."),
+    ("z", "Her room would hold 8 puffs."),
+    ("r", "Her room would hold 8 puffs."),
+  )
+
+  tab.press(key)
+  expect text_of(tab, "#forecast") == ""
+  expect next_forecast(tab) == line
+}
+
+test "there's none while the walls are moving, and a hint's bubble is foretold like any other" {
+  tab = look_at(levels[0])
+  expect forecast_for(tab, 18, 1) == "Her room would hold 7 puffs."
+  tab.press("space")
+  expect next_forecast(tab) == "" and ringed(tab, levels[0]) == [false]
+  wait_for_rest(tab)
+  tab.press("h")
+  expect next_forecast(tab) == "She’d move in."
+}

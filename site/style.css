@@ -30,10 +30,14 @@ h1, h2, h3, p {
   margin-block: 0;
 }
 
-/* On a phone everything is in one column, with the frame in the middle. */
+/* On a phone everything is in one column, and the frame takes the height that's left over. */
 .game {
+  --column: clamp(27rem, 100dvh - 27rem, 44rem);
   display: grid;
-  max-width: clamp(27rem, 100dvh - 27rem, 44rem);
+  grid-template: auto auto minmax(17rem, min(100vw, var(--column))) auto / minmax(0, 1fr);
+  align-content: start;
+  height: 100dvh;
+  max-width: var(--column);
   margin-inline: auto;
   padding: 0.25rem 1rem 0.5rem;
   color: var(--cream);
@@ -56,6 +60,9 @@ h1 {
 
 .stage {
   position: relative;
+  display: grid;
+  place-content: center;
+  container-type: size;
   margin-inline: -1rem;
 }
 
@@ -72,7 +79,7 @@ h1 {
 
 canvas {
   display: block;
-  width: 100%;
+  width: 100cqmin;
   aspect-ratio: 1;
   cursor: crosshair;
   touch-action: none;
@@ -89,7 +96,9 @@ canvas.grabbing {
     grid-template: 1fr auto auto auto 1fr / min(100dvh - 1rem, 100vw - 25rem) 21rem;
     gap: 0 2rem;
     justify-content: center;
+    align-content: normal;
     max-width: none;
+    height: auto;
     min-height: 100dvh;
     padding: 0.5rem 1rem;
   }
@@ -99,12 +108,14 @@ canvas.grabbing {
     inset-block: 0.5rem;
     grid-area: 1 / 1 / -1;
     align-self: center;
+    aspect-ratio: 1;
+    width: 100%;
     margin: 0;
   }
 
   .game > header { grid-area: 2 / 2; margin-bottom: 1.25rem }
   .request { grid-area: 3 / 2; margin-bottom: 1rem }
-  .controls { grid-area: 4 / 2; min-height: 13rem }
+  .controls { grid-area: 4 / 2 }
 }
 
 dialog {

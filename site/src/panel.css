@@ -5,6 +5,17 @@
   align-content: start;
 }
 
+/* The breath and the switch share a row. An ending takes no less room, so the frame stays put. */
+.controls {
+  grid-template-columns: 1fr auto;
+  align-items: center;
+  min-height: 16rem;
+}
+
+.controls > :not(.breath, .look-ahead) {
+  grid-column: 1 / -1;
+}
+
 h2 {
   font: 600 clamp(1.5rem, 4.5vh, 2.3rem) / 1.1 var(--font-heading);
 }
@@ -60,6 +71,13 @@ h2 {
   background: var(--rose);
 }
 
+/* These keep room for their longest words, so that nothing moves as they change. */
+[role="status"],
+#forecast {
+  min-height: 2.6em;
+  line-height: 1.3;
+}
+
 [role="status"] {
   color: var(--mist);
 }
@@ -72,8 +90,19 @@ h2 {
   color: var(--mint);
 }
 
+.breath {
+  justify-content: start;
+  gap: 0.5rem;
+}
+
 .breath strong {
   color: var(--cream);
+}
+
+.look-ahead {
+  display: flex;
+  align-items: center;
+  min-height: 1.75rem;
 }
 
 .sizes {
@@ -159,8 +188,35 @@ h3 {
     gap: 0.3rem;
   }
 
+  .controls {
+    min-height: 13.25rem;
+  }
+
+  /* Her room's size goes beside the level's name. */
+  .request {
+    grid-template-columns: 1fr auto;
+    align-items: baseline;
+  }
+
+  .request > * {
+    grid-column: 1 / -1;
+  }
+
+  .request > h2 {
+    grid-area: 1 / 1;
+  }
+
+  .request > .room-size {
+    grid-area: 1 / 2;
+    gap: 0.4rem;
+  }
+
+  .request > .gauge {
+    grid-row: 2;
+  }
+
   h2 {
-    font-size: 1.4rem;
+    font-size: 1.3rem;
   }
 
   .advice {
@@ -169,7 +225,15 @@ h3 {
   }
 
   .room-size strong {
-    font-size: 1.4rem;
+    font-size: 1.3rem;
+  }
+
+  .room-size small {
+    font-size: 0.95rem;
+  }
+
+  .sizes {
+    grid-template-columns: repeat(6, minmax(0, 3rem));
   }
 
   #blow {

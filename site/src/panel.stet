@@ -66,14 +66,14 @@ view Blowing() {
   <p id="forecast" aria-live="polite">
     if foresight.shown is some(forecast) { {words.foretelling(forecast)} }
   </p>
-  <label class="look-ahead">
-    <input type="checkbox" role="switch" checked={foresight.is_on} on.change={foresight.toggle()}/>
-    "Look ahead"
-  </label>
   <p class="breath">
     <span>"Breath left"</span>
     <strong id="breath">{count_puffs(session.game.breath_left())}</strong>
   </p>
+  <label class="look-ahead">
+    <input type="checkbox" role="switch" checked={foresight.is_on} on.change={foresight.toggle()}/>
+    "Look ahead"
+  </label>
   <div class="sizes" role="group" aria-label="Size of the next bubble">
     for puffs in 1..=largest_bubble { <SizeButton puffs={puffs}/> }
   </div>

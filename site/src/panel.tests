@@ -1,7 +1,9 @@
-import test_tabs { BrowserTab }
+import test_tabs { BrowserTab, css }
 import ./playing {
-  next_hint, wand_notch, choose_level, color_at, open_game, open_still_game, play, status, text_of,
+  aim_at, next_forecast, next_hint, wand_notch, choose_level, color_at, open_game, open_still_game,
+  play, status, text_of,
 }
+import ./rules/levels { levels }
 import ./rules/wand { Move }
 
 with test_tabs
@@ -27,7 +29,7 @@ test "air enough can still be a dead end, which isn't a loss" {
   tab = open_still_game()
   choose_level(tab, "The Library")
   play(tab, Move { notch: 6, puffs: 6 })
-  expect tab.name_of(test_tabs.css("canvas")).starts_with("Puffs in each room: 12, 14, 6.")
+  expect tab.name_of(css("canvas")).starts_with("Puffs in each room: 12, 14, 6.")
   expect status(tab).ends_with(warning) and text_of(tab, "#breath") == "3 puffs"
   play(tab, Move { notch: 54, puffs: 1 })
   expect status(tab).ends_with(warning) and text_of(tab, "#breath") == "2 puffs"
@@ -47,4 +49,65 @@ test "she looks dismayed at a dead end, and not before" {
   expect status(tab) == "That’s 1 puff too many. {warning}" and not is_hand_out(tab)
   tab.click("Undo")
   expect is_hand_out(tab)
+}
+
+test "on a phone, every level's frame, forecast and controls are all on the screen" {
+  set_time_limit(120s)
+  tab = open_still_game()
+  tab.press("l")
+  for level in levels {
+    choose_level(tab, level.name)
+    expect next_forecast(tab) != "" and not tab.overflows_horizontally(css("html"))
+    expect tab.bounding_box(css("canvas")).width > 320.0
+    var bottom = 0.0
+    for part in [
+      "header", ".request", "canvas", "#forecast", ".look-ahead", ".sizes", "#blow", ".buttons",
+    ] {
+      box = tab.bounding_box(css(part))
+      expect box.y >= bottom - 0.01 and box.x >= 0.0 and box.x + box.width <= 390.0
+      bottom = box.y + box.height
+    }
+
+    expect bottom <= 720.0
+  }
+}
+
+test "the frame stays put as forecasts, warnings, hints and endings come and go" {
+  set_time_limit(120s)
+  tab = open_still_game()
+  (width, height) = each((390, 720), (768, 1024), (1280, 680))
+  tab.resize(width, height)
+  frame = tab.bounding_box(css("canvas"))
+  tab.press("l")
+  aim_at(tab, 18)
+  for size in ["3", "4", "5"] {
+    tab.press(size)
+    expect tab.bounding_box(css("canvas")) == frame
+    expect next_forecast(tab) != "" and tab.bounding_box(css("canvas")) == frame
+  }
+
+  play(tab, Move { notch: 18, puffs: 5 })
+  expect status(tab).ends_with(warning) and tab.bounding_box(css("canvas")) == frame
+  expect next_hint(tab).contains("Undo 1") and tab.bounding_box(css("canvas")) == frame
+  tab.click("Undo")
+  play(tab, Move { notch: 18, puffs: 4 })
+  expect tab.is_visible("She’s moved in!") and tab.bounding_box(css("canvas")) == frame
+}
+
+test "so it does for the longest forecast, and the longest status line" {
+  set_time_limit(120s)
+  tab = open_still_game()
+  tab.press("l")
+  choose_level(tab, "The Rose Garden")
+  var frame = tab.bounding_box(css("canvas"))
+  tab.press("6")
+  aim_at(tab, 0)
+  expect next_forecast(tab)
+    == "Her room would hold 8 puffs. 6 puffs would escape. That’s a dead end."
+  expect tab.bounding_box(css("canvas")) == frame
+  choose_level(tab, "The Balcony")
+  frame = tab.bounding_box(css("canvas"))
+  for _ in 0..3 { play(tab, Move { notch: 0, puffs: 1 }) }
+  expect status(tab) == "She’s outside, with no room round her. {warning}"
+  expect tab.bounding_box(css("canvas")) == frame
 }

@@ -6,10 +6,10 @@ import ./physics/geometry { Point }
 pub data UnseenLettering {}
 
 pub UnseenLettering is Lettering {
-  fn paint(self, _pen: Pen, _text: Str, _center: Point) {}
+  fn paint(self, _pen: Pen, _text: Str, _center: Point, _size: F64) {}
 }
 
-pub data Painted { text: Text, center: Point }
+pub data Painted { text: Text, center: Point, size: F64 }
 
 // What's written on a picture that's at rest. Each frame writes it all again.
 pub fn next_painted() -> List<Painted> {
@@ -17,7 +17,7 @@ pub fn next_painted() -> List<Painted> {
   wait(100ms)
   var painted = List<Painted>()
   for call in Lettering.paint.calls[earlier..] {
-    latest = Painted { text: call.args.text, center: call.args.center }
+    latest = Painted { text: call.args.text, center: call.args.center, size: call.args.size }
     if not painted.has(latest) { painted.push(latest) }
   }
 

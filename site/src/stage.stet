@@ -100,7 +100,8 @@ fn keep_drawn(canvas: HTMLCanvasElement) {
       canvas.height = pixels
     }
 
-    picture.draw(pen, F64(pixels), session.game, scene_at(now / 1000.0, is_still))
+    scene = scene_at(now / 1000.0, F64(canvas.client_width), is_still)
+    picture.draw(pen, F64(pixels), session.game, scene)
   }
 }
 
@@ -108,9 +109,10 @@ fn wanted_width() -> F64 {
   framing.width_for(session.game, session.notch, session.wand_distance)
 }
 
-fn scene_at(seconds: F64, is_still: Bool) -> Scene {
+fn scene_at(seconds: F64, screen_width: F64, is_still: Bool) -> Scene {
   still = Scene {
     width: @drawn_width,
+    screen_width,
     notch: session.notch,
     wand_distance: session.wand_distance,
     loaded: session.loaded,

@@ -51,7 +51,7 @@ pub fn draw_loaded(pen: Pen, game: Game, move: Move, scene: Scene) {
   }
 
   bubbles.draw_bubble(pen, shape, 200.0, scene.seconds)
-  size = bubbles.label_size(move.puffs, scene.widening(game.level)) * growth
+  size = scene.label_size(game.level, move.puffs) * growth
   scenery.shade_rim(pen, game.level.rim, center, size)
   write(pen, "{move.puffs}", center, size, "#e8f4ff")
 }

@@ -14,9 +14,11 @@ pub fn hue_of(room: Room, dolls_room: Room) -> F64 {
   if room == dolls_room { dolls_hue } else { hues[room % hues.size] }
 }
 
-// As the picture draws back, a number keeps its size on the screen, so far as its room allows.
-pub fn label_size(puffs: Int, widening: F64) -> F64 {
-  min((16.0 + radius_of(puffs) * 0.09) * widening, radius_of(puffs))
+// As the picture draws back, a number keeps its size on the screen, so far as its room allows. To
+// be `legible` it may take up more of the room.
+pub fn label_size(puffs: Int, widening: F64, legible: F64) -> F64 {
+  radius = radius_of(puffs)
+  max(min((16.0 + radius * 0.09) * widening, radius), min(legible, radius * 1.5))
 }
 
 // Fills a room with warm light, which comes from `source`.

@@ -12,7 +12,7 @@ pub const burst_seconds = 1.8
 const droplet_seconds = 0.7
 const tearing_speed = 900.0
 
-pub fn draw(pen: Pen, burst: Burst, now: F64) {
+pub fn draw(pen: Pen, burst: Burst, now: F64, legible: F64) {
   age = max(now - burst.began, 0.0)
   if age >= burst_seconds { return }
   for i, bead in burst.pop.film {
@@ -21,7 +21,7 @@ pub fn draw(pen: Pen, burst: Burst, now: F64) {
 
   trace_circle(pen, burst.pop.thorn, 8.0 + age * 130.0)
   stroke(pen, 2.0, "rgb(255 200 205 / {max(0.8 - age * 2.4, 0.0)})")
-  draw_caption(pen, burst.pop, age)
+  draw_caption(pen, burst.pop, age, max(24.0, legible))
 }
 
 // `age` is negative until the tear has reached this bead.
@@ -36,13 +36,13 @@ fn draw_droplets(pen: Pen, bead: Point, index: Int, age: F64) {
   }
 }
 
-fn draw_caption(pen: Pen, pop: Pop, age: F64) {
+fn draw_caption(pen: Pen, pop: Pop, age: F64, size: F64) {
   pen.save()
   pen.global_alpha = min((burst_seconds - age) * 2.0, 1.0)
   pen.shadow_color = "#0b0e1e"
   pen.shadow_blur = 8
   color = if pop.kept == outside { "#ff8d98" } else { "#fff3cf" }
-  write(pen, caption(pop), pop.thorn + point(0.0, -58.0 - age * 20.0), 24.0, color)
+  write(pen, caption(pop), pop.thorn + point(0.0, -58.0 - age * 20.0), size, color)
   pen.restore()
 }
 

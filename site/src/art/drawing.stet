@@ -81,22 +81,24 @@ pub fn trace_loops(pen: Pen, loops: [List<Node>]) {
 }
 
 pub fn write(pen: Pen, text: Str, center: Point, size: F64, color: Str) {
-  pen.font = "600 {size}px {serif}"
   pen.text_align = :center
   pen.text_baseline = :middle
   pen.fill_style = color
-  Lettering.paint(pen, text, center)
+  Lettering.paint(pen, text, center, size)
 }
 
 // Pixels can't be read back as text, so it's painted through a port, where a test can read it.
 pub port Lettering {
-  paint(pen: Pen, text: Str, center: Point)
+  paint(pen: Pen, text: Str, center: Point, size: F64)
 }
 
 pub data CanvasLettering {}
 
 pub CanvasLettering is Lettering {
-  fn paint(self, pen: Pen, text: Str, center: Point) { pen.fill_text(text, center.x, center.y) }
+  fn paint(self, pen: Pen, text: Str, center: Point, size: F64) {
+    pen.font = "600 {size}px {serif}"
+    pen.fill_text(text, center.x, center.y)
+  }
 }
 
 // Goes from 0 to 1 as `share` does, but starts and stops gently.

@@ -1,5 +1,5 @@
 import random
-import test_tabs
+import test_tabs { css }
 import ../physics/air { outside }
 import ../physics/inspection { room_round }
 import ../playing { choose_level, open_game, open_still_game, play }
@@ -46,4 +46,16 @@ test "so do those of any game, as rooms join and burst, and as the breath runs s
     expect painted.size == game.foam.air.rooms().size + 1
     expect numbers_in(painted, game, outside) == ["{min(game.level.largest, game.breath_left())}"]
   }
+}
+
+// The ballroom's picture is 952 units wide.
+test "on a phone, the ballroom's numbers are at least 11 pixels in size, the smallest room's too" {
+  tab = open_still_game()
+  tab.resize(390, 720, pixel_ratio: each(1.0, 3.0))
+  choose_level(tab, "The Ballroom")
+  play(tab, Move { notch: 36, puffs: 1 })
+  scale = tab.bounding_box(css("canvas")).width / 952.0
+  painted = next_painted()
+  expect painted.map(it => it.text) == ["1", "16", "5", "6", "4", "1"]
+  for number in painted { expect 11.0 <= number.size * scale < 12.0 }
 }

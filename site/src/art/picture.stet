@@ -22,6 +22,8 @@ import ./scenery
 pub data Scene {
   // How many units across the picture is.
   width: F64,
+  // How wide it is on the screen, in CSS pixels.
+  screen_width: F64,
   notch: Notch,
   wand_distance: F64,
   loaded: Move?,
@@ -35,7 +37,14 @@ pub data Scene {
 }
 
 // How many times its usual width the picture is.
-pub fn Scene.widening(self, level: Level) -> F64 { @width / framing.usual_width(level) }
+fn Scene.widening(self, level: Level) -> F64 { @width / framing.usual_width(level) }
+
+// The least size for a number: 11 pixels on the screen, and a little over to allow for rounding.
+fn Scene.legible(self) -> F64 { 11.25 * @width / @screen_width }
+
+pub fn Scene.label_size(self, level: Level, puffs: Int) -> F64 {
+  bubbles.label_size(puffs, @widening(level), @legible())
+}
 
 // `pixels` is the width of the canvas, which is square.
 pub fn draw(pen: Pen, pixels: F64, game: Game, scene: Scene) {
@@ -61,7 +70,7 @@ fn draw_playing(pen: Pen, game: Game, scene: Scene) {
   if scene.loaded is some(move) { aiming.draw_loaded(pen, game, move, scene) }
   aiming.draw_wand(pen, scene.wand_distance, scene.notch)
   draw_numbers(pen, game, shapes, scene)
-  for burst in scene.pops { bursts.draw(pen, burst, scene.seconds) }
+  for burst in scene.pops { bursts.draw(pen, burst, scene.seconds, scene.legible()) }
 }
 
 // The frame becomes a lens, and closes in on the doll as she moves into her room.
@@ -105,7 +114,7 @@ fn draw_cluster(pen: Pen, game: Game, shapes: [Outline], seconds: F64) {
 fn draw_numbers(pen: Pen, game: Game, shapes: [Outline], scene: Scene) {
   dolls_room = game.dolls_room()
   for shape in shapes {
-    size = bubbles.label_size(shape.puffs, scene.widening(game.level))
+    size = scene.label_size(game.level, shape.puffs)
     spot = label_spot(game.level, shape, size)
     scenery.shade_rim(pen, game.level.rim, spot, size)
     write(pen, "{shape.puffs}", spot, size, "hsl({bubbles.hue_of(shape.room, dolls_room)} 90% 86%)")

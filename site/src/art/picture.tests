@@ -7,8 +7,8 @@ import ../rules/levels { levels }
 
 fn expect_labels_at_home(foam: Foam, level: Level) {
   for shape in outline.outlines(foam) {
-    for widening in [1.0, 1.3, 3.0] {
-      spot = label_spot(level, shape, bubbles.label_size(shape.puffs, widening))
+    for (widening, legible) in [(1.0, 0.0), (1.3, 0.0), (3.0, 0.0), (1.0, 32.0), (3.0, 96.0)] {
+      spot = label_spot(level, shape, bubbles.label_size(shape.puffs, widening, legible))
       expect room_round(foam, spot) == shape.room
     }
   }

@@ -2,7 +2,7 @@
 import browser
 import math { tau }
 import ../physics/foam { radius_of }
-import ../physics/geometry { Point, middle, point, polar }
+import ../physics/geometry { Point, distance, middle, point, polar }
 import ../rules/forecast { Forecast }
 import ../rules/game { Game }
 import ../rules/wand { Move, Notch }
@@ -15,6 +15,8 @@ import ./framing
 import ./outline { Node, Outline }
 import ./picture { Scene }
 import ./scenery
+
+const ring_radius = 23.0
 
 pub fn draw_wand(pen: Pen, wand_distance: F64, notch: Notch) {
   pen.save()
@@ -53,6 +55,7 @@ pub fn draw_loaded(pen: Pen, game: Game, move: Move, scene: Scene) {
   bubbles.draw_bubble(pen, shape, 200.0, scene.seconds)
   size = scene.label_size(game.level, move.puffs) * growth
   scenery.shade_rim(pen, game.level.rim, center, size)
+  shade_rings(pen, scene, center, size)
   write(pen, "{move.puffs}", center, size, "#e8f4ff")
 }
 
@@ -90,8 +93,17 @@ pub fn draw_forecast(pen: Pen, forecast: Forecast) {
 
   stroke(pen, 4.0, "rgb(140 255 215 / 0.38)")
   for thorn in forecast.popping_thorns {
-    trace_circle(pen, thorn, 23.0)
+    trace_circle(pen, thorn, ring_radius)
     stroke(pen, 3.5, "#8cffd7")
+  }
+}
+
+// A pale number can't be read on a bright ring, so one that's over a ring gets a dark ground.
+pub fn shade_rings(pen: Pen, scene: Scene, spot: Point, size: F64) {
+  forecast = scene.forecast else return
+  radius = size * 0.6
+  if forecast.popping_thorns.any(thorn => distance(thorn, spot) < ring_radius + radius) {
+    fill_circle(pen, spot, radius, scenery.night)
   }
 }
 

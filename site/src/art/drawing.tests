@@ -2,7 +2,9 @@ import random
 import test_tabs { css }
 import ../physics/air { outside }
 import ../physics/inspection { room_round }
-import ../playing { choose_level, open_game, open_still_game, play }
+import ../playing {
+  aim_at, color_at, next_forecast, choose_level, open_game, open_still_game, play,
+}
 import ../reading { Painted, UnseenLettering, next_painted }
 import ../rules/game { Game }
 import ../rules/levels { levels }
@@ -58,4 +60,29 @@ test "on a phone, the ballroom's numbers are at least 11 pixels in size, the sma
   painted = next_painted()
   expect painted.map(it => it.text) == ["1", "16", "5", "6", "4", "1"]
   for number in painted { expect 11.0 <= number.size * scale < 12.0 }
+}
+
+// A number's size and place follow the picture's scale, so this would see the framing change too.
+test "looking ahead moves no number, though the faint walls reach further than the real ones" {
+  set_time_limit(120s)
+  tab = open_still_game()
+  choose_level(tab, "A Daydream")
+  for _ in 0..10 { play(tab, Move { notch: 18, puffs: 6 }) }
+  before = next_painted()
+  tab.press("l")
+  expect next_forecast(tab) != "" and next_painted() == before
+}
+
+// The cupboard's picture is 632 units wide, and her room's number stands just beside the thorn.
+test "a ring doesn't run through a number" {
+  tab = open_game()
+  tab.press("l")
+  aim_at(tab, 18)
+  expect next_forecast(tab) != ""
+  number = next_painted().first_where(it => it.text == "6") else panic("her room has no number")
+  thorn = levels[0].thorns[0]
+  toward = (number.center - thorn).normalize_or_zero() * 23.0
+  expect (thorn + toward - number.center).length() < number.size / 2.0
+  (under, opposite) = (thorn + toward, thorn - toward)
+  expect color_at(tab, under.x, under.y).g < 60 and color_at(tab, opposite.x, opposite.y).g == 255
 }

@@ -112,11 +112,20 @@ fn draw_cluster(pen: Pen, game: Game, shapes: [Outline], seconds: F64) {
 }
 
 fn draw_numbers(pen: Pen, game: Game, shapes: [Outline], scene: Scene) {
-  dolls_room = game.dolls_room()
-  for shape in shapes {
+  labels = shapes.map(shape => {
     size = scene.label_size(game.level, shape.puffs)
-    spot = label_spot(game.level, shape, size)
+    (label_spot(game.level, shape, size), size)
+  })
+
+  // In a crowd, one number's dark ground mustn't cover the next number.
+  for (spot, size) in labels {
     scenery.shade_rim(pen, game.level.rim, spot, size)
+    aiming.shade_rings(pen, scene, spot, size)
+  }
+
+  dolls_room = game.dolls_room()
+  for i, shape in shapes {
+    (spot, size) = labels[i]
     write(pen, "{shape.puffs}", spot, size, "hsl({bubbles.hue_of(shape.room, dolls_room)} 90% 86%)")
   }
 }

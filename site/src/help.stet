@@ -25,6 +25,18 @@ pub view Help(on.close) {
       </li>
       <li>"If that’s an outer wall, the air escapes. Don’t let it be hers."</li>
     </ul>
+    <p>"She can tell you what lies ahead, and it costs no star."</p>
+    <ul>
+      <li>
+        "Look ahead foretells the wand’s bubble. Faint lines show where the walls would come to rest, and a ring marks each thorn that would pop one."
+      </li>
+      <li>
+        "At a dead end, no choice of rooms and breath adds up to her request, and she says so. Undo, or start over. If she doesn’t, that’s no promise that you can still win."
+      </li>
+      <li>
+        "Hint gives her own next bubble if her way still wins, or else one bubble that wins at once, or else how many to undo."
+      </li>
+    </ul>
     <div class="wide-only"><shortcuts.Sheet commands={keys.commands}/></div>
     <p class="wide-only muted">"The keys 1 to 6 choose a size too."</p>
   </dialog.Dialog>

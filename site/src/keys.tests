@@ -142,3 +142,13 @@ test "the keys don't move a puzzle's thorn" {
   for key in ["n", "shift+right"] { tab.press(key) }
   expect tab.is_disabled("Undo") and tab.is_disabled("Start over")
 }
+
+test "the help explains looking ahead, dead ends and hints, and lists L" {
+  tab = open_game()
+  tab.click("How to play")
+  for topic in ["Look ahead foretells", "At a dead end", "Hint gives"] {
+    expect tab.has_text(css("dialog"), topic)
+  }
+
+  expect tab.has_text(css("dl.shortcuts"), "Look ahead")
+}

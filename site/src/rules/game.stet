@@ -61,6 +61,11 @@ pub type Game {
   claim every pub method {
     if old @phase is :won | :opened | :breathless { identical(self, old self) }
   }
+  // Sums that don't come out never will, so a dead end can never be won.
+  claim every pub method {
+    if (old self).is_hopeless() { @is_hopeless() }
+  }
+  claim if @phase == :won { not @is_hopeless() }
   // Between ticks, nothing that the player does moves a thorn or a wall, or any room's air.
   claim every pub method except [tick, play] {
     identical(@level, old @level) and @foam.has_all_of(old @foam) and @was_opened == old @was_opened
@@ -72,6 +77,12 @@ spec fn is_housed(foam: Foam, level: Level) -> Bool {
   room != outside
     and level.target == some(foam.air.held_by(room))
     and not (survey.clearance(foam, level.doll) < doll_radius)
+}
+
+// No choice of a puzzle's rooms, plus some of its breath, adds up to her request.
+pub spec fn Game.is_hopeless(self) -> Bool {
+  target = @level.target else return false
+  not sums.adds_up(@foam.air, @level.breath - @moves.sum(move => move.puffs), target)
 }
 
 // A thorn that's on its way to where the player has dragged it.
@@ -187,6 +198,8 @@ pub fn Game.breath_left(self) -> Int {
 
 // A puzzle that goes on, though its rooms and its breath can no longer add up to her request.
 pub fn Game.is_at_dead_end(self) -> Bool {
+  claim result == (@phase == :aiming and @is_hopeless())
+
   target = @level.target else return false
   @phase == :aiming and not sums.can_add_up(@foam.air, @breath_left(), target)
 }
@@ -217,7 +230,13 @@ pub fn Game.blow(edit self, move: Move) -> Bool {
   }
 
   if @phase != :aiming or not @can_blow(move.puffs) { return false }
-  _ = @foam.blow(wand.launch_point(@foam, @level.rim, move.notch, move.puffs), move.puffs)
+  room = @foam.blow(wand.launch_point(@foam, @level.rim, move.notch, move.puffs), move.puffs)
+  proof if @level.target is some(target) {
+    spec (air, breath) = (old @foam.air, @level.breath - @moves.sum(blown => blown.puffs))
+    sums.blowing_adds_one_room(air, @foam.air, room, breath - move.puffs, target)
+    sums.breath_covers(air, air.puffs.size, breath, move.puffs, target)
+  }
+
   @moves.push(move)
   @phase = :settling
   @turn = Turn {}
@@ -300,6 +319,13 @@ pub fn Game.tick(edit self) -> News {
     @turn.age == old @turn.age + 1 and @turn.age < longest_turn
   }
 
+  // Popping walls makes no total that couldn't be made from the rooms before.
+  claim every breath: Int {
+    every wanted: Int {
+      if sums.adds_up(@foam.air, breath, wanted) { sums.adds_up(old @foam.air, breath, wanted) }
+    }
+  }
+
   claim @moves == old @moves
   claim if result.pops.is_empty() { identical(@foam.air, old @foam.air) }
   claim if old @phase != :settling { identical(self, old self) and result.pops.is_empty() }
@@ -312,6 +338,13 @@ pub fn Game.tick(edit self) -> News {
   // If a wall has just slid over her, she may be safe next door.
   if news.lets_out(her_room) and @dolls_room() == outside { @was_opened = true }
   proof popping.parts_add_up(old @foam.air.puffs, news.pops, outside, her_room)
+  prove every breath: Int {
+    every wanted: Int {
+      if sums.adds_up(@foam.air, breath, wanted) { sums.adds_up(old @foam.air, breath, wanted) }
+    }
+  } by {
+    sums.pops_add_no_sum(old @foam.air, news.pops, @foam.air, breath, wanted)
+  }
 
   @turn.count_tick(@foam)
   if @turn.is_over() { @phase = @verdict() }
@@ -324,7 +357,13 @@ spec fn was_let_out(before: Game, pops: [Pop], after: Game) -> Bool {
 }
 
 fn Game.verdict(self) -> Phase {
+  claim if result == :won { not @is_hopeless() }
+
   target = @level.target else return :aiming
+  proof if @dolls_room() != outside {
+    sums.one_room_adds_up(@foam.air, @dolls_room(), @breath_left())
+  }
+
   if @was_opened { return :opened }
   if @puffs_round_doll() == some(target) { return :won }
   if @breath_left() == 0 { :breathless } else { :aiming }

@@ -14,12 +14,13 @@ pub data Forecast {
 pub fn foretell(game: Game, move: Move) -> Forecast {
   require game.phase == :aiming and game.can_blow(move.puffs)
 
+  // The bubble does just what's foretold, to the last bit of every bead.
+  claim identical(some(result.after), game.after(move))
+
   var after = game, popping_thorns = List<Point>()
   _ = after.blow(move)
-  while after.phase == :settling {
-    for pop in after.tick().pops {
-      if not popping_thorns.has(pop.thorn) { popping_thorns.push(pop.thorn) }
-    }
+  for pop in after.settle() {
+    if not popping_thorns.has(pop.thorn) { popping_thorns.push(pop.thorn) }
   }
 
   escaped_puffs = after.foam.air.held_by(outside) - game.foam.air.held_by(outside)

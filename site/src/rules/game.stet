@@ -66,8 +66,9 @@ pub type Game {
     if (old self).is_hopeless() { @is_hopeless() }
   }
   claim if @phase == :won { not @is_hopeless() }
+  claim if @phase == :won and @level.target is some(target) { sums.adds_up(@foam.air, 0, target) }
   // Between ticks, nothing that the player does moves a thorn or a wall, or any room's air.
-  claim every pub method except [tick, play] {
+  claim every pub method except [tick, settle, play] {
     identical(@level, old @level) and @foam.has_all_of(old @foam) and @was_opened == old @was_opened
   }
 
@@ -229,11 +230,16 @@ pub fn Game.blow(edit self, move: Move) -> Bool {
     }
   }
 
+  claim if result and @level.target is some(target) and sums.adds_up(@foam.air, 0, target) {
+    (old self).could_win_with(move.puffs)
+  }
+
   if @phase != :aiming or not @can_blow(move.puffs) { return false }
   room = @foam.blow(wand.launch_point(@foam, @level.rim, move.notch, move.puffs), move.puffs)
   proof if @level.target is some(target) {
     spec (air, breath) = (old @foam.air, @level.breath - @moves.sum(blown => blown.puffs))
     sums.blowing_adds_one_room(air, @foam.air, room, breath - move.puffs, target)
+    sums.blowing_adds_one_room(air, @foam.air, room, 0, target)
     sums.breath_covers(air, air.puffs.size, breath, move.puffs, target)
   }
 
@@ -358,10 +364,12 @@ spec fn was_let_out(before: Game, pops: [Pop], after: Game) -> Bool {
 
 fn Game.verdict(self) -> Phase {
   claim if result == :won { not @is_hopeless() }
+  claim if result == :won and @level.target is some(target) { sums.adds_up(@foam.air, 0, target) }
 
   target = @level.target else return :aiming
   proof if @dolls_room() != outside {
     sums.one_room_adds_up(@foam.air, @dolls_room(), @breath_left())
+    sums.one_room_adds_up(@foam.air, @dolls_room(), 0)
   }
 
   if @was_opened { return :opened }
@@ -371,9 +379,36 @@ fn Game.verdict(self) -> Phase {
 
 // Makes a move and lets it play out at once.
 pub fn Game.play(edit self, move: Move) -> Bool {
+  claim if result and @phase == :won { (old self).could_win_with(move.puffs) }
+
   if not @blow(move) { return false }
-  while @phase == :settling { _ = @tick() }
+  _ = @settle()
   true
+}
+
+// Ticks until the walls are at rest, and returns the pops on the way.
+pub fn Game.settle(edit self) -> List<Pop> {
+  claim @phase != :settling
+  claim if old @level.target is some(target) {
+    @level.target == target
+      and (if sums.adds_up(@foam.air, 0, target) { sums.adds_up(old @foam.air, 0, target) })
+  }
+
+  var pops = List<Pop>()
+  while @phase == :settling { pops.append(@tick().pops) }
+  pops
+}
+
+// How the game would stand after a move. It's none if the bubble would be refused.
+pub fn Game.after(self, move: Move) -> Game? {
+  var next = self
+  if next.play(move) { next } else { none }
+}
+
+// A size isn't worth trying unless some rooms add up to her request, with the new one or without.
+pub fn Game.could_win_with(self, puffs: Int) -> Bool {
+  target = @level.target else return false
+  sums.can_add_up(@foam.air, 0, target) or sums.can_add_up(@foam.air, 0, target - puffs)
 }
 
 // How a puzzle stood before each of its moves, which always turn out the same.

@@ -1,9 +1,8 @@
 // Hints follow the level's own solution while it still wins, and otherwise look one bubble ahead.
-import ../physics/air { BubbleSize, largest_bubble }
+import ../physics/air { largest_bubble }
 import ./game { Game }
 import ./keepsake
 import ./level { Level }
-import ./sums
 import ./wand { Move, Notch, notch_count }
 
 // Either the next bubble to blow, or how many to undo to get back to where her solution wins.
@@ -11,6 +10,10 @@ pub type Hint = blow(Move) | go_back(Int)
 
 // The hint for a puzzle at rest, if it takes no thought: every bubble so far has been her own.
 pub fn ready_hint(solution: [Move], moves: [Move]) -> Hint? {
+  claim if result is some(hint) {
+    moves == solution[..moves.size] and hint == :blow(solution[moves.size])
+  }
+
   if solution.starts_with(moves) { :blow(try solution.get(moves.size)) } else { none }
 }
 
@@ -21,6 +24,19 @@ export fn hint_for_written(text: Str, level: Level, notch: Notch) -> Hint {
 
 // The hint for a puzzle at rest, with the wand at `notch`. It may try hundreds of bubbles.
 pub fn hint_for(game: Game, notch: Notch) -> Hint {
+  // She never sends the player back while one bubble would win, nor further back than the start.
+  claim if result is :go_back(count) {
+    min(1, game.moves.size) <= count <= game.moves.size
+      and every move: Move { not wins(game, move) }
+  }
+
+  claim if does_solution_win(game) {
+    result == :blow(game.level.solution[game.moves.size])
+  } else if result is :blow(move) {
+    wins(game, move)
+      and every other: Move { not (wins(game, other) and comes_before(other, move, notch)) }
+  }
+
   if does_solution_win(game) { return :blow(game.level.solution[game.moves.size]) }
   if winning_bubble(game, notch) is some(move) { return :blow(move) }
   :go_back(game.moves.size - bubbles_to_keep(game))
@@ -39,29 +55,59 @@ fn does_solution_win(game: Game) -> Bool {
 
 // Of the bubbles that win at once, the smallest, and then the nearest to `notch`.
 fn winning_bubble(game: Game, notch: Notch) -> Move? {
+  claim if result is some(move) { wins(game, move) }
+
+  // She overlooks no bubble that wins, and gives none while a better one would do.
+  claim every other: Move {
+    if wins(game, other) {
+      result is some(move) and not comes_before(other, move, notch)
+    }
+  }
+
   for puffs in 1..=largest_bubble {
-    if not could_win(game, puffs) { continue }
+    invariant every other: Move { other.puffs >= puffs or not wins(game, other) }
+
+    if not game.could_win_with(puffs) { continue }
     for rank in 0..notch_count {
+      invariant every other: Move {
+        other.puffs != puffs or rank_of(other.notch, notch) >= rank or not wins(game, other)
+      }
+
       move = Move { notch: nearest(notch, rank), puffs }
-      var trial = game
-      if trial.play(move) and trial.phase == :won { return move }
+      if wins(game, move) { return move }
     }
   }
 
   none
 }
 
-// The notches in order of their distance from one, with the clockwise of each pair first.
-fn nearest(notch: Notch, rank: Int) -> Notch {
-  wand.turned(notch, if rank % 2 == 1 { (rank + 1) / 2 } else { -(rank / 2) })
+fn wins(game: Game, move: Move) -> Bool {
+  claim if result { game.could_win_with(move.puffs) }
+
+  game.after(move)?.phase == :won
 }
 
-// A size isn't worth trying unless some rooms add up to her request, with the new one or without.
-fn could_win(game: Game, puffs: BubbleSize) -> Bool {
-  target = game.level.target else return false
-  game.can_blow(puffs)
-    and (sums.can_add_up(game.foam.air, 0, target)
-      or sums.can_add_up(game.foam.air, 0, target - puffs))
+// The smaller bubble comes first, then the one nearer the wand, and then the one that's clockwise.
+spec fn comes_before(a: Move, b: Move, wand_notch: Notch) -> Bool {
+  (to_a, to_b) = (clockwise(wand_notch, a.notch), clockwise(wand_notch, b.notch))
+  (gap_a, gap_b) = (min(to_a, notch_count - to_a), min(to_b, notch_count - to_b))
+  a.puffs < b.puffs or (a.puffs == b.puffs and (gap_a < gap_b or (gap_a == gap_b and to_a < to_b)))
+}
+
+spec fn clockwise(from: Notch, to: Notch) -> Int {
+  if to >= from { to - from } else { to - from + notch_count }
+}
+
+spec fn rank_of(notch: Notch, wand_notch: Notch) -> Int {
+  steps = clockwise(wand_notch, notch)
+  if steps <= notch_count / 2 { max(2 * steps - 1, 0) } else { 2 * (notch_count - steps) }
+}
+
+// The notches in order of their distance from one, with the clockwise of each pair first.
+fn nearest(notch: Notch, rank: Notch) -> Notch {
+  claim every other: Notch { (rank_of(other, notch) == rank) == (other == result) }
+
+  wand.turned(notch, if rank % 2 == 1 { (rank + 1) / 2 } else { -(rank / 2) })
 }
 
 // The most of the first bubbles after which her solution still wins. It always does after none.

@@ -25,7 +25,6 @@ pub fn can_add_up(air: Air, breath: Int, wanted: Int) -> Bool {
   // Which totals can be made, from the breath and the rooms so far.
   var can_make = List.filled_by(wanted + 1, total => total <= breath)
   for room in 1..air.puffs.size {
-    invariant can_make.size == wanted + 1
     invariant every total in 0..=wanted {
       can_make[total] == adds_up_below(air, room, breath, total)
     }
@@ -72,6 +71,8 @@ pub proof fn blowing_adds_one_room(before: Air, after: Air, blown: Room, breath:
 
   spec end = max(before.puffs.size, after.puffs.size)
   one_more_below(before, after, blown, end, breath, wanted)
+
+  // The bubble may have taken a new number, so both are counted up to the same one.
   spare_numbers_add_nothing(after, end, breath, wanted)
   spare_numbers_add_nothing(before, end, breath, wanted)
   spare_numbers_add_nothing(before, end, breath, wanted - after.held_by(blown))
@@ -89,10 +90,6 @@ proof fn one_more_below(before: Air, after: Air, blown: Room, end: Int, breath: 
   }
 
   if end > 1 {
-    if end <= max(before.puffs.size, after.puffs.size) {
-      prove end - 1 == blown or after.held_by(Size(end - 1)) == before.held_by(Size(end - 1))
-    }
-
     one_more_below(before, after, blown, end - 1, breath, wanted)
     one_more_below(
       before,
@@ -133,8 +130,6 @@ pub proof fn pops_add_no_sum(before: Air, pops: [Pop], after: Air, breath: Int, 
   require is_air_summed(before, pops, after) and room_after(pops, outside) == outside
 
   claim if adds_up(after, breath, wanted) { adds_up(before, breath, wanted) }
-
-  prove before.puffs[..before.puffs.size] == before.puffs
 
   rooms_are_their_parts(before, pops, after, after.puffs.size, breath, wanted)
   parts_can_be_chosen(before, before.puffs.size, pops, after.puffs.size, breath, wanted)
@@ -182,7 +177,6 @@ proof fn parts_can_be_chosen(
 
   last_part_is_taken_or_not(air.puffs[..count], pops, end, breath, wanted)
   if count > 0 {
-    prove air.puffs[..count][..count - 1] == air.puffs[..count - 1]
     parts_can_be_chosen(air, count - 1, pops, end, breath, wanted)
     parts_can_be_chosen(air, count - 1, pops, end, breath, wanted - air.puffs[count - 1])
   }

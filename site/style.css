@@ -69,7 +69,7 @@ h1 {
 .coaching {
   position: absolute;
   inset: 73% 0 auto;
-  font: italic clamp(1rem, 2.6vmin, 1.3rem) var(--font-heading);
+  font: italic min(4.4cqmin, 1.3rem) var(--font-heading);
   text-align: center;
   pointer-events: none;
 }

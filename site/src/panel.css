@@ -9,7 +9,7 @@
 .controls {
   grid-template-columns: 1fr auto;
   align-items: center;
-  min-height: 16rem;
+  min-height: 16.25rem;
 }
 
 .controls > :not(.breath, .look-ahead) {
@@ -186,6 +186,9 @@ h3 {
   .request,
   .controls {
     gap: 0.3rem;
+
+    /* The look's text is larger on a touch screen, where the longest lines wouldn't fit. */
+    font-size: 0.875rem;
   }
 
   .controls {

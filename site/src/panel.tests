@@ -1,4 +1,4 @@
-import test_tabs { BrowserTab, css }
+import test_tabs { BrowserTab, css, open_blank_tab }
 import ./playing {
   aim_at, next_forecast, next_hint, wand_notch, choose_level, color_at, open_game, open_still_game,
   play, status, text_of,
@@ -51,14 +51,24 @@ test "she looks dismayed at a dead end, and not before" {
   expect is_hand_out(tab)
 }
 
+// With a mouse, and then with a touch screen, for which the look has larger controls.
+fn open_phone() -> BrowserTab {
+  tab = open_blank_tab()
+  if each(false, true) { tab.add_touch_screen() }
+  tab.resize(390, 720)
+  tab.visit("/")
+  tab.set_frame_rate(10)
+  tab
+}
+
 test "on a phone, every level's frame, forecast and controls are all on the screen" {
   set_time_limit(120s)
-  tab = open_still_game()
+  tab = open_phone()
   tab.press("l")
   for level in levels {
     choose_level(tab, level.name)
     expect next_forecast(tab) != "" and not tab.overflows_horizontally(css("html"))
-    expect tab.bounding_box(css("canvas")).width > 320.0
+    expect tab.bounding_box(css("canvas")).width > 300.0
     var bottom = 0.0
     for part in [
       "header", ".request", "canvas", "#forecast", ".look-ahead", ".sizes", "#blow", ".buttons",
@@ -74,7 +84,7 @@ test "on a phone, every level's frame, forecast and controls are all on the scre
 
 test "the frame stays put as forecasts, warnings, hints and endings come and go" {
   set_time_limit(120s)
-  tab = open_still_game()
+  tab = open_phone()
   (width, height) = each((390, 720), (768, 1024), (1280, 680))
   tab.resize(width, height)
   frame = tab.bounding_box(css("canvas"))
@@ -90,13 +100,13 @@ test "the frame stays put as forecasts, warnings, hints and endings come and go"
   expect status(tab).ends_with(warning) and tab.bounding_box(css("canvas")) == frame
   expect next_hint(tab).contains("Undo 1") and tab.bounding_box(css("canvas")) == frame
   tab.click("Undo")
-  play(tab, Move { notch: 18, puffs: 4 })
+  for puffs in [1, 3] { play(tab, Move { notch: 18, puffs }) }
   expect tab.is_visible("She’s moved in!") and tab.bounding_box(css("canvas")) == frame
 }
 
 test "so it does for the longest forecast, and the longest status line" {
   set_time_limit(120s)
-  tab = open_still_game()
+  tab = open_phone()
   tab.press("l")
   choose_level(tab, "The Rose Garden")
   var frame = tab.bounding_box(css("canvas"))

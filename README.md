@@ -47,6 +47,14 @@ pop in it:
   back identical, with every bead, thorn, puff and move. Any text at all is either refused, or gives
   a game that hasn't ended, whose air adds up and whose walls each separate two rooms with no gap. When
   the page stores a game, and which one it opens, is only tested. So is its checksum's catching damage.
+- **A dead end can never be won.** A puzzle is at one exactly when it's between turns and its sums don't
+  come out. No bubble or tick ever makes them come out again, and no game is won unless they do.
+- **A forecast holds the very game that playing its bubble gives,** to the last bead. That the page's
+  frames play a bubble out the same is only tested. So are the forecast's words, its rings, its faint
+  walls, and that it's shown only for the bubble on the wand.
+- **A hint overlooks no bubble that wins at once.** Unless her solution still wins, it gives the smallest
+  such bubble, then the nearest, then the clockwise one, and says to undo only if there's none. Finding
+  whether her solution still wins, and how many bubbles to undo, is only tested.
 
 It's also proved that recording a worse win never replaces a level's best score, that a win changes no
 other level's, and that the thorn which is picked up is the nearest one in reach. That the page records
@@ -63,7 +71,9 @@ The proofs say nothing about a call that panics or never ends. These are only te
 - Generated games on the real puzzles, and with thorns dragged through a crowd of 25 bubbles, are
   watched by a referee that measures the picture in its own way (rules/referee.tests). It agrees with
   every verdict, no wall slips past a thorn, and no long wall vanishes without a pop.
-- Every puzzle can be won by following its hints, in the browser too.
+- Every puzzle can be won by following its hints, from its start in the browser, and from a game that has
+  strayed. Hints agree with a plain model that tries every bubble.
+- Looking and asking change nothing, and a question that's dropped is never answered.
 - The path is red if a thorn would burst the bubble in flight, and white if they're all well clear. It
   says nothing of what happens once the bubble has stuck.
 - Once the walls have settled, each room's number is placed inside that room. What's painted there is
@@ -72,9 +82,11 @@ The proofs say nothing about a call that panics or never ends. These are only te
   notch. The wand is clear of the cluster, and its bubble is where it will start.
 - Random bubbles, Undos, fresh starts, reloads and visits leave each level as a plain model says. A kept
   game that's damaged is refused.
-- The controls, the figures beside the frame, saving, and spot checks of the canvas's pixels.
+- The controls, the figures beside the frame, the phone's layout, saving, and spot checks of the canvas's
+  pixels.
 
-The sounds have no test.
+The sounds have no test. Nor has smoothness while she works things out, or doing without a worker, which
+were both tried by hand.
 
 ## What the brief left open
 
@@ -99,7 +111,7 @@ The sounds have no test.
   other win earns one. Hints cost nothing, and every room is open from the start.
 - The Library and the Attic have shortcuts, which take one bubble fewer than their hints. Their pars
   are still the hints' two and three.
-- The stars, the current level and the sound setting are kept in the browser.
+- The stars, the current level, the sound setting and Look ahead are kept in the browser.
 
 ## Games under way
 
@@ -149,6 +161,12 @@ On her solution's own path she answers at once, and elsewhere the status line sa
 until she has. Blowing, Undo, Start over or leaving the level drops the question. Aiming doesn't, and
 the answer then moves the wand. Asking again from another notch replaces the question.
 
+Forecasts and hints are worked out in workers, and hints as Wasm, so the picture keeps its pace. On a
+desktop, a forecast takes about 0.1 seconds, or 0.35 in a full daydream. A hint in the Ballroom took 1
+second after six bubbles, and 14 after 46 small ones. If the browser can't load a worker, as when it has
+gone offline, the page does the work itself, and stands still meanwhile: about three times as long, for
+a hint.
+
 ## The picture
 
 - It draws back smoothly, just far enough to show every room, the wand and its bubble, and closes in
@@ -160,7 +178,8 @@ the answer then moves the wand. Asking again from another notch replaces the que
   wand. A number keeps its size on the screen as the picture draws back, so far as its room allows.
   It's at least 11 pixels in size, unless that's over three quarters of a round room's width.
 - On a phone of 390 by 720, the frame and all the controls fit without scrolling. The status line and
-  the forecast each keep room for two lines, so that the frame holds still as they change.
+  the forecast each keep room for two lines, so that the frame holds still as they change. The frame
+  takes the height that's left, which is 310 to 350 pixels there.
 - The pointer is read at the scale that's drawn. While the picture is drawn back, pointing at a thorn
   doesn't turn the wand, so that the thorn stays under the pointer.
 
@@ -169,9 +188,9 @@ the answer then moves the wand. Asking again from another notch replaces the que
 | In site/src | |
 |-|-|
 | physics/ | The foam. Walls are strings of beads. foam.stet and air.stet make every change, and the other files decide which changes to make. closure.stet and popping.stet define the words that the claims use |
-| rules/ | The wand, the levels, turns, winning, hints and stars, and a game as text |
+| rules/ | The wand, the levels, turns, winning, dead ends (sums.stet), forecasts, hints and stars, and a game as text |
 | art/ | Everything that's painted on the canvas, and how it's framed |
-| The rest | The page: its state in session.stet, its kept games in keeping.stet, and its views, keys and sounds |
+| The rest | The page: its state in session.stet, its kept games in keeping.stet, Look ahead in foresight.stet, and its views, keys and sounds |
 
 The page uses Stet's look, icons, dialogs, tooltips, shortcuts and extra/undo. It leaves out
 extra/gestures and extra/zoomable, since the picture frames itself and the player never pans or zooms

@@ -8,8 +8,9 @@ and you've lost. Get the size right, and she moves her furniture in.
 There are twelve puzzles, and a daydream in which you blow as you please and drag the thorns about.
 
 Choose a size from 1 to 6 puffs, point to aim, and click to blow. With a finger, drag and let go. On a
-keyboard, the arrows aim and size the bubble, Space blows, Z undoes, R starts over, H gives a hint and
-L looks ahead. In the daydream, N chooses a thorn, and Shift with an arrow moves it.
+keyboard, the arrows aim and size the bubble, Space blows, Z undoes, R starts over, H gives a hint,
+L looks ahead and D takes a deep breath. In the daydream, N chooses a thorn, and Shift with an arrow
+moves it.
 
     stet run --watch    # serves it at http://127.0.0.1:8080 (needs Node 22.15 or later)
     stet prove          # proves the claims
@@ -113,14 +114,28 @@ were both tried by hand.
   are still the hints' two and three.
 - The stars, the current level, the sound setting and Look ahead are kept in the browser.
 
+## A deep breath
+
+Each game of a puzzle has one, and never more, through any Undo or reload. The daydream has none.
+
+- It can be taken whenever the walls are at rest and the game hasn't ended, even before the first bubble.
+  Running out of breath still loses, though it hasn't been taken.
+- It adds 3 puffs to the breath left. It isn't a bubble, moves no wall, and changes neither the level's
+  largest bubble nor what any bubble does to the walls.
+- It's one step for Undo, which gives it back, as Start over does.
+- It's kept with the game, in its place among the bubbles. A game that was kept before there were deep
+  breaths comes back with its own still to take.
+- A win after one earns just one star. It counts as a room built, and never lowers a level's best. The
+  ending says why, in place of how few bubbles would do.
+
 ## Games under way
 
 - Each level keeps its own game, through a reload and through visits to other levels. It comes back as
   it last stood at rest, so a bubble that was in flight or waiting hasn't been blown.
 - A puzzle that's been won or lost opens afresh, and so does a level that was left after Start over.
-- In a puzzle that has come back, Undo takes back its bubbles one at a time, and hints and stars count
-  them all. The first Undo plays them over again, unseen, which takes about three seconds after the
-  longest game. The daydream comes back with nothing to undo.
+- In a puzzle that has come back, Undo takes back its bubbles and its deep breath one at a time, and
+  hints and stars count them all. The first Undo plays them over again, unseen, which takes about three
+  seconds after the longest game. The daydream comes back with nothing to undo.
 - A kept game that can't be read opens afresh. One that the browser won't store is kept until the next
   reload, and then opens afresh, never as an older game. Neither costs a star.
 - If two tabs play one level, the game that came to rest last is kept.
@@ -138,12 +153,16 @@ Looking and asking change no wall, puff, star, kept game or Undo step.
 - Its line says that she'd move in, or that her room would be opened, and then nothing more. Otherwise
   it says what her room would hold or that she'd be outside, how much air would escape, and whether
   that's a dead end. A bubble that spends a puzzle's last breath without winning counts as one.
+- The line and the rings are green, or the gauge's warning red if her room would be opened. A ring breaks
+  off where it would run through a number.
 - Nothing is lost in the daydream, so if her room would burst there, it says where that would leave her.
 - Until a new forecast is ready, it shows none.
 
 **A dead end** is a puzzle at rest in which no choice of rooms, even none, plus some of the breath left,
 adds up to her request.
 
+- A deep breath that's still to take counts as breath left, since a dead end must never be winnable. So
+  taking it neither makes nor ends a dead end, and she gives no warning where only it could help.
 - That may be none of the breath, since a bubble can shove two rooms together without joining them.
 - She looks dismayed, and the status line says so, except while it's giving a hint. It isn't a loss:
   play goes on, and the game is kept.
@@ -157,9 +176,12 @@ adds up to her request.
    asking, and clockwise on a tie.
 3. Otherwise it's to undo the fewest bubbles that get back to where the first applies.
 
+A hint never says to take a deep breath, and uses its puffs only once it's taken. It counts only bubbles
+to undo, so a deep breath that was taken since the first of them needs one more press of Undo.
+
 On her solution's own path she answers at once, and elsewhere the status line says "She’s thinking…"
-until she has. Blowing, Undo, Start over or leaving the level drops the question. Aiming doesn't, and
-the answer then moves the wand. Asking again from another notch replaces the question.
+until she has. Blowing, a deep breath, Undo, Start over or leaving the level drops the question. Aiming
+doesn't, and the answer then moves the wand. Asking again from another notch replaces the question.
 
 Forecasts and hints are worked out in workers, and hints as Wasm, so the picture keeps its pace. On a
 desktop, a forecast takes about 0.1 seconds, or 0.35 in a full daydream. A hint in the Ballroom took 1

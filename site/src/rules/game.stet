@@ -25,6 +25,8 @@ pub const longest_turn = 1500
 // How far a dragged thorn moves in a tick. Any faster, and it could jump over a wall.
 const thorn_speed = 6.0
 
+pub const deep_breath_puffs = 3
+
 pub type Phase = aiming | settling | won | opened | breathless
 
 pub type Game {
@@ -32,6 +34,8 @@ pub type Game {
   pub readonly foam: Foam,
   pub readonly moves: List<Move>,
   pub readonly phase: Phase,
+  // How many bubbles had been blown when the deep breath was taken. It's none until then.
+  pub readonly deep_breath_at: Size? = none,
   was_opened: Bool = false,
   turn: Turn = Turn {},
   tug: Tug? = none,
@@ -39,23 +43,24 @@ pub type Game {
   claim @tug is none or (@level.target is none and @phase == :settling)
   // All the air, inside and out, is what the level began with and what the player has blown.
   claim @foam.air.blown == @level.seeds.sum(seed => seed.puffs) + @moves.sum(move => move.puffs)
-  claim if @level.target is not none { @moves.sum(move => move.puffs) <= @level.breath }
+  claim if @level.target is not none { @moves.sum(move => move.puffs) <= @whole_breath() }
+  claim if @deep_breath_at is some(bubbles) { @level.target is not none and bubbles <= @moves.size }
   claim @moves.all(move => move.puffs <= @level.largest)
   // A game is won only with the doll in a room of just the size that she asked for, and never after
   // her room has been opened.
   claim if @phase == :won { not @was_opened and is_housed(@foam, @level) }
   // Free play is never won or lost, and nor is a puzzle before its first move.
   claim if @level.target is none { @phase is :aiming | :settling }
-  claim if @level.target is not none and @moves.is_empty() { @phase == :aiming }
+  claim if @level.target is not none and @moves.is_empty() { @phase == :aiming and not @was_opened }
   // Once the walls are at rest, an opened room always loses, and otherwise the right one wins.
   claim if @level.target is not none and not @moves.is_empty() and @phase != :settling {
     (@phase == :opened) == @was_opened
       and (@phase == :won) == (not @was_opened and is_housed(@foam, @level))
   }
   // A player is out of breath only with no puff left, and is never left aiming with none.
-  claim if @phase == :breathless { @moves.sum(move => move.puffs) == @level.breath }
+  claim if @phase == :breathless { @moves.sum(move => move.puffs) == @whole_breath() }
   claim if @phase == :aiming and @level.target is not none and not @moves.is_empty() {
-    @moves.sum(move => move.puffs) < @level.breath
+    @moves.sum(move => move.puffs) < @whole_breath()
   }
   // A game that has ended stays as it ended.
   claim every pub method {
@@ -71,6 +76,11 @@ pub type Game {
   claim every pub method except [tick, settle, play] {
     identical(@level, old @level) and @foam.has_all_of(old @foam) and @was_opened == old @was_opened
   }
+
+// All the breath that the player has had in this game, spent or not.
+spec fn Game.whole_breath(self) -> Int {
+  if @deep_breath_at is none { @level.breath } else { @level.breath + 3 }
+}
 
 // The doll is in a room of the size that she asked for, and no wall lies across her.
 spec fn is_housed(foam: Foam, level: Level) -> Bool {
@@ -130,6 +140,7 @@ pub type Snapshot {
   strips: List<Strip>,
   thorns: List<Point>,
   moves: List<Move>,
+  deep_breath_at: Size? = none,
   was_opened: Bool,
   turn: Turn,
 }
@@ -143,6 +154,7 @@ pub fn Game.snapshot(self) -> Snapshot {
     strips: @foam.strips,
     thorns: @level.thorns,
     moves: @moves,
+    deep_breath_at: @deep_breath_at,
     was_opened: @was_opened,
     turn: @turn,
   }
@@ -153,10 +165,16 @@ pub fn Game.snapshot(self) -> Snapshot {
 pub fn Game.resumed(level: Level, snapshot: Snapshot) -> Game? {
   claim if result is some(game) { game.phase == :aiming and game.is_of(level) }
 
-  Snapshot { puffs, beads, strips, thorns, moves, was_opened, turn } = snapshot
+  Snapshot { puffs, beads, strips, thorns, moves, deep_breath_at, was_opened, turn } = snapshot
   spent = moves.sum(move => move.puffs)
   if thorns.size != level.thorns.size or moves.any(move => move.puffs > level.largest) {
     return none
+  }
+
+  // A deep breath is taken only in a puzzle, and before the breath has run out.
+  if deep_breath_at is some(bubbles) {
+    if level.target is none or bubbles > moves.size { return none }
+    if bubbles > 0 and moves[..bubbles].sum(move => move.puffs) >= level.breath { return none }
   }
 
   air = try Air.of(puffs, level.seeds.sum(seed => seed.puffs) + spent)
@@ -165,9 +183,10 @@ pub fn Game.resumed(level: Level, snapshot: Snapshot) -> Game? {
     return Game { level: Level { ..level, thorns }, foam, moves, phase: :aiming, was_opened, turn }
   }
 
-  has_ended = was_opened or spent >= level.breath or puffs_round_doll(foam, level) == level.target
-  if has_ended { return none }
-  Game { level, foam, moves, phase: :aiming, was_opened, turn }
+  is_breathless = spent - extra_puffs(deep_breath_at) >= level.breath
+  is_won = not moves.is_empty() and puffs_round_doll(foam, level) == level.target
+  if was_opened or is_breathless or is_won { return none }
+  Game { level, foam, moves, phase: :aiming, deep_breath_at, was_opened, turn }
 }
 
 // Whether this is a game of that level. In free play, its thorns may have moved.
@@ -178,7 +197,8 @@ pub spec fn Game.is_of(self, level: Level) -> Bool {
 
 // Whether a game is between turns, and there's anything in it to lose.
 pub fn Game.is_under_way(self) -> Bool {
-  @phase == :aiming and (if @level.target is none { @has_begun() } else { not @moves.is_empty() })
+  if @phase != :aiming { return false }
+  if @level.target is none { @has_begun() } else { not @moves.is_empty() or @took_deep_breath() }
 }
 
 pub proof fn resumes(level: Level, game: Game) {
@@ -189,12 +209,29 @@ pub proof fn resumes(level: Level, game: Game) {
 
 pub fn Game.ticks_this_turn(self) -> Int { @turn.age }
 
-// Whether any bubble has been blown, or any thorn dragged.
-pub fn Game.has_begun(self) -> Bool { @phase != :aiming or @turn.age > 0 }
+// Whether any bubble has been blown, any thorn dragged, or a deep breath taken.
+pub fn Game.has_begun(self) -> Bool { @phase != :aiming or @turn.age > 0 or @took_deep_breath() }
 
 pub fn Game.breath_left(self) -> Int {
   if @level.target is none { return @level.breath - @foam.air.enclosed() }
-  @level.breath - @moves.sum(move => move.puffs)
+  @level.breath - @moves.sum(move => move.puffs) + extra_puffs(@deep_breath_at)
+}
+
+fn extra_puffs(deep_breath_at: Size?) -> Int {
+  if deep_breath_at is none { 0 } else { deep_breath_puffs }
+}
+
+pub fn Game.took_deep_breath(self) -> Bool { @deep_breath_at is not none }
+
+pub fn Game.can_take_deep_breath(self) -> Bool {
+  @phase == :aiming and @level.target is not none and not @took_deep_breath()
+}
+
+// Returns false if it isn't the time for one, or it's been taken already.
+pub fn Game.take_deep_breath(edit self) -> Bool {
+  if not @can_take_deep_breath() { return false }
+  @deep_breath_at = @moves.size
+  true
 }
 
 // A puzzle that goes on, though its rooms and its breath can no longer add up to her request.
@@ -213,7 +250,7 @@ pub fn Game.can_blow(self, puffs: Int) -> Bool {
     @moves.sum(move => move.puffs)
   }
 
-  claim result == (puffs <= @level.largest and spent + puffs <= @level.breath)
+  claim result == (puffs <= @level.largest and spent + puffs <= @whole_breath())
 
   puffs <= @level.largest and puffs <= @breath_left()
 }
@@ -411,12 +448,19 @@ pub fn Game.could_win_with(self, puffs: Int) -> Bool {
   sums.can_add_up(@foam.air, 0, target) or sums.can_add_up(@foam.air, 0, target - puffs)
 }
 
-// How a puzzle stood before each of its moves, which always turn out the same.
+// How a puzzle stood before each of its moves, which always turn out the same, and before its deep
+// breath.
 pub fn Game.retraced(self) -> List<Game> {
   require @level.target is not none
 
   var replay = Game(@level), earlier = List<Game>()
-  for move in @moves {
+  for blown in 0..=@moves.size {
+    if @deep_breath_at == blown {
+      earlier.push(replay)
+      _ = replay.take_deep_breath()
+    }
+
+    move = @moves.get(blown) else break
     earlier.push(replay)
     _ = replay.play(move)
   }

@@ -5,6 +5,7 @@ import ./wand { Move }
 
 fn take_a_turn(edit game: Game, seed: u32) {
   var rng = random.new(seed)
+  if seed % 5 == 0 and game.take_deep_breath() { return }
   if game.level.target is none and rng.chance(0.5) {
     game.drag_thorn(rng.below(2), polar(300.0 * rng.float(), 6.3 * rng.float()))
     while game.phase == :settling { _ = game.tick() }
@@ -66,4 +67,28 @@ test "nor can one whose checksum is right, if it breaks a rule" {
 test "a puzzle that's been won or lost doesn't come back" {
   ended = if each(true, false) { cupboard_after([4]) } else { cupboard_after([6, 6]) }
   expect not ended.is_under_way() and game_in(written(ended), levels[0]) is none
+}
+
+test "a game comes back with its deep breath, though that's all there is, or all that's left" {
+  var game = Game(levels[0])
+  expect game.take_deep_breath()
+  for _ in 0..each(0, 2) { expect game.play(Move { notch: 54, puffs: 6 }) }
+  expect game.is_under_way() and game_in(written(game), levels[0]) == game
+}
+
+test "but not with one that was taken too late, after a bubble that it hasn't had, or in free play" {
+  (level, taken_at, is_lawful) = each((0, 1, true), (0, 2, false), (0, 3, false), (12, 1, false))
+  var game = Game(levels[level])
+  _ = game.take_deep_breath()
+  for _ in 0..2 { expect game.play(Move { notch: 54, puffs: 6 }) }
+  body = json.encode(game.snapshot()).replace(`"deep_breath_at":0,`, "")
+  forged = body.replace(`"was_opened"`, `"deep_breath_at":` + "{taken_at}," + `"was_opened"`)
+  expect (game_in("{crc.crc32(0, forged)} {forged}", levels[level]) is not none) == is_lawful
+}
+
+// The checksum is the one that the page wrote before there were deep breaths.
+test "a game that was kept before then comes back with its own still to take" {
+  body = json.encode(cupboard_after([1]).snapshot())
+  var game = game_in("1332210772 {body}", levels[0]) else panic("the game didn't come back")
+  expect game.breath_left() == 11 and game.take_deep_breath() and game.breath_left() == 14
 }

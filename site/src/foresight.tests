@@ -63,7 +63,8 @@ test "looking foretells each size, and changes nothing" {
   for (puffs, line) in [
     (3, "Her room would hold 9 puffs."),
     (4, "She’d move in."),
-    (5, "Her room would hold 11 puffs. That’s a dead end."),
+    (5, "Her room would hold 11 puffs."),
+    (6, "Her room would hold 12 puffs. That’s a dead end."),
   ] {
     expect forecast_for(tab, 18, puffs) == line and ringed(tab, levels[0]) == [true]
     expect text_of(tab, "#room-size, #breath") == "6 of 10 puffs|12 puffs"
@@ -134,7 +135,7 @@ test "when the aim, the size or the game changes, the last forecast goes at once
   expect forecast_for(tab, 18, 2) == "She’d move in."
   (key, line) = each(
     ("left", "She’d move in."),
-    ("3", "Her room would hold 11 puffs. That’s a dead end."),
+    ("4", "Her room would hold 12 puffs. That’s a dead end."),
     ("z", "Her room would hold 8 puffs."),
     ("r", "Her room would hold 8 puffs."),
   )

@@ -13,14 +13,16 @@ const warning = "It can’t be done from here. Undo, or start over."
 test "a dead end is told of, through a reload, until it's undone" {
   tab = open_still_game()
   choose_level(tab, "The Rose Garden")
-  play(tab, Move { notch: 0, puffs: 5 })
+
+  // These all burst. Her 8, with 18 of breath and a deep one, still make 29.
+  for puffs in [6, 2] { play(tab, Move { notch: 0, puffs }) }
   expect status(tab) == "Her room needs 21 puffs more."
   tab.click("Undo")
-  play(tab, Move { notch: 0, puffs: 6 })
+  play(tab, Move { notch: 0, puffs: 3 })
   expect status(tab) == "Her room needs 21 puffs more. {warning}"
   tab.reload()
   expect status(tab) == "Her room needs 21 puffs more. {warning}"
-  expect next_hint(tab) == "She’d do it differently. Undo 1 bubble, and ask again."
+  expect next_hint(tab) == "She’d do it differently. Undo 2 bubbles, and ask again."
   tab.click("Undo")
   expect status(tab) == "Her room needs 21 puffs more."
 }
@@ -28,8 +30,8 @@ test "a dead end is told of, through a reload, until it's undone" {
 test "air enough can still be a dead end, which isn't a loss" {
   tab = open_still_game()
   choose_level(tab, "The Library")
-  play(tab, Move { notch: 6, puffs: 6 })
-  expect tab.name_of(css("canvas")).starts_with("Puffs in each room: 12, 14, 6.")
+  play(tab, Move { notch: 21, puffs: 6 })
+  expect tab.name_of(css("canvas")).starts_with("Puffs in each room: 12, 20.")
   expect status(tab).ends_with(warning) and text_of(tab, "#breath") == "3 puffs"
   play(tab, Move { notch: 54, puffs: 1 })
   expect status(tab).ends_with(warning) and text_of(tab, "#breath") == "2 puffs"
@@ -45,8 +47,8 @@ test "she looks dismayed at a dead end, and not before" {
   tab.set_reduced_motion(true)
   play(tab, Move { notch: 18, puffs: 3 })
   expect is_hand_out(tab)
-  play(tab, Move { notch: 18, puffs: 2 })
-  expect status(tab) == "That’s 1 puff too many. {warning}" and not is_hand_out(tab)
+  play(tab, Move { notch: 18, puffs: 3 })
+  expect status(tab) == "That’s 2 puffs too many. {warning}" and not is_hand_out(tab)
   tab.click("Undo")
   expect is_hand_out(tab)
 }
@@ -90,13 +92,13 @@ test "the frame stays put as forecasts, warnings, hints and endings come and go"
   frame = tab.bounding_box(css("canvas"))
   tab.press("l")
   aim_at(tab, 18)
-  for size in ["3", "4", "5"] {
+  for size in ["3", "4", "5", "6"] {
     tab.press(size)
     expect tab.bounding_box(css("canvas")) == frame
     expect next_forecast(tab) != "" and tab.bounding_box(css("canvas")) == frame
   }
 
-  play(tab, Move { notch: 18, puffs: 5 })
+  play(tab, Move { notch: 18, puffs: 6 })
   expect status(tab).ends_with(warning) and tab.bounding_box(css("canvas")) == frame
   expect next_hint(tab).contains("Undo 1") and tab.bounding_box(css("canvas")) == frame
   tab.click("Undo")
@@ -110,6 +112,7 @@ test "so it does for the longest forecast, and the longest status line" {
   tab.press("l")
   choose_level(tab, "The Rose Garden")
   var frame = tab.bounding_box(css("canvas"))
+  play(tab, Move { notch: 0, puffs: 3 })
   tab.press("6")
   aim_at(tab, 0)
   expect next_forecast(tab)
@@ -117,7 +120,7 @@ test "so it does for the longest forecast, and the longest status line" {
   expect tab.bounding_box(css("canvas")) == frame
   choose_level(tab, "The Balcony")
   frame = tab.bounding_box(css("canvas"))
-  for _ in 0..3 { play(tab, Move { notch: 0, puffs: 1 }) }
+  for puffs in [1, 1, 1, 3] { play(tab, Move { notch: 0, puffs }) }
   expect status(tab) == "She’s outside, with no room round her. {warning}"
   expect tab.bounding_box(css("canvas")) == frame
 }

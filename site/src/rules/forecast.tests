@@ -23,14 +23,16 @@ fn told(level: Size, moves: [(Notch, BubbleSize)]) -> (Text, List<Int>) {
 test told {
   0, [(18, 3)]          => ("Her room would hold 9 puffs.", [0])
   0, [(18, 4)]          => ("She’d move in.", [0])
-  0, [(18, 5)]          => ("Her room would hold 11 puffs. That’s a dead end.", [0])
+  0, [(18, 5)]          => ("Her room would hold 11 puffs.", [0])
+  0, [(18, 6)]          => ("Her room would hold 12 puffs. That’s a dead end.", [0])
   0, [(54, 1)]          => ("Her room would hold 6 puffs.", [])
   6, [(18, 6), (18, 6)] => ("Her room would be opened.", [0, 1])
   2, [(0, 3)]           => ("She’d be outside.", [0])
   12, [(6, 6)]          => ("Her room would hold 7 puffs. 6 puffs would escape.", [1])
   // Only this bubble's air counts as escaping.
   12, [(6, 6), (6, 1)]  => ("Her room would hold 7 puffs. 1 puff would escape.", [1])
-  10, [(0, 6)]          => ("Her room would hold 8 puffs. 6 puffs would escape. That’s a dead end.", [3])
+  10, [(0, 6)]          => ("Her room would hold 8 puffs. 6 puffs would escape.", [3])
+  10, [(0, 3), (0, 6)]  => ("Her room would hold 8 puffs. 6 puffs would escape. That’s a dead end.", [3])
 }
 
 test "the last breath is a dead end though the sums come out, unless it wins" {

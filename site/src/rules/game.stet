@@ -90,10 +90,11 @@ spec fn is_housed(foam: Foam, level: Level) -> Bool {
     and not (survey.clearance(foam, level.doll) < doll_radius)
 }
 
-// No choice of a puzzle's rooms, plus some of its breath, adds up to her request.
+// No choice of a puzzle's rooms, plus some of its breath, adds up to her request. The deep breath
+// counts, whether or not it's been taken yet.
 pub spec fn Game.is_hopeless(self) -> Bool {
   target = @level.target else return false
-  not sums.adds_up(@foam.air, @level.breath - @moves.sum(move => move.puffs), target)
+  not sums.adds_up(@foam.air, @level.breath + 3 - @moves.sum(move => move.puffs), target)
 }
 
 // A thorn that's on its way to where the player has dragged it.
@@ -239,7 +240,8 @@ pub fn Game.is_at_dead_end(self) -> Bool {
   claim result == (@phase == :aiming and @is_hopeless())
 
   target = @level.target else return false
-  @phase == :aiming and not sums.can_add_up(@foam.air, @breath_left(), target)
+  in_reserve = if @took_deep_breath() { 0 } else { deep_breath_puffs }
+  @phase == :aiming and not sums.can_add_up(@foam.air, @breath_left() + in_reserve, target)
 }
 
 pub fn Game.can_blow(self, puffs: Int) -> Bool {
@@ -274,7 +276,7 @@ pub fn Game.blow(edit self, move: Move) -> Bool {
   if @phase != :aiming or not @can_blow(move.puffs) { return false }
   room = @foam.blow(wand.launch_point(@foam, @level.rim, move.notch, move.puffs), move.puffs)
   proof if @level.target is some(target) {
-    spec (air, breath) = (old @foam.air, @level.breath - @moves.sum(blown => blown.puffs))
+    spec (air, breath) = (old @foam.air, @level.breath + 3 - @moves.sum(blown => blown.puffs))
     sums.blowing_adds_one_room(air, @foam.air, room, breath - move.puffs, target)
     sums.blowing_adds_one_room(air, @foam.air, room, 0, target)
     sums.breath_covers(air, air.puffs.size, breath, move.puffs, target)
@@ -405,7 +407,7 @@ fn Game.verdict(self) -> Phase {
 
   target = @level.target else return :aiming
   proof if @dolls_room() != outside {
-    sums.one_room_adds_up(@foam.air, @dolls_room(), @breath_left())
+    sums.one_room_adds_up(@foam.air, @dolls_room(), @level.breath + 3 - @moves.sum(move => move.puffs))
     sums.one_room_adds_up(@foam.air, @dolls_room(), 0)
   }
 

@@ -93,6 +93,23 @@ test "the library and the attic have shortcuts, which beat their pars by one" {
   expect (attic.phase, attic.level.solution.size) == (:won, 3)
 }
 
+// Rooms of 12 and 14 need 4 more, and there are only 3 of breath.
+test "in the library, a game that only a deep breath can win isn't at a dead end" {
+  var game = named("The Library")
+  expect game.play(Move { notch: 6, puffs: 6 })
+  expect (game.foam.air.puffs, game.breath_left()) == ([0, 12, 14, 6], 3)
+  expect not game.is_at_dead_end()
+  expect game.take_deep_breath() and not game.is_at_dead_end()
+  expect game.play(Move { notch: 21, puffs: 4 }) and game.phase == :won
+}
+
+// A room of 12 is too large, and 9 of breath are too few.
+test "in the cupboard, a deep breath doesn't count twice" {
+  var game = named("The Cupboard")
+  expect game.play(Move { notch: 18, puffs: 6 }) and game.is_at_dead_end()
+  expect game.take_deep_breath() and game.is_at_dead_end()
+}
+
 // Lets a turn play out, and expects that no tick of it leaves a wall on a thorn.
 fn expect_no_wall_spared(edit game: Game) {
   while game.phase == :settling {

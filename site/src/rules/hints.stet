@@ -111,10 +111,13 @@ fn nearest(notch: Notch, rank: Notch) -> Notch {
 }
 
 // The most of the first bubbles after which her solution still wins. It always does after none.
+// Undoing the later ones leaves a deep breath that was taken before them.
 fn bubbles_to_keep(game: Game) -> Int {
   var replay = Game(game.level), kept = 0
+  if game.deep_breath_at == 0 { _ = replay.take_deep_breath() }
   for count in 1..min(game.moves.size, game.level.solution.size) {
     _ = replay.play(game.moves[count - 1])
+    if game.deep_breath_at == count { _ = replay.take_deep_breath() }
     if does_solution_win(replay) { kept = count }
   }
 

@@ -55,10 +55,19 @@ test "where no bubble wins, a hint says how far back her solution is" with test_
   expect text_of(tab, "[role=status]") == "Her room needs 3 puffs more."
 }
 
-fn played(level: Level, moves: [Move]) -> Game {
+fn played(level: Level, moves: [Move], deep_breath_at: Size? = none) -> Game {
   var game = Game(level)
-  for move in moves { expect game.play(move) }
+  for blown in 0..=moves.size {
+    if deep_breath_at == blown { expect game.take_deep_breath() }
+    if blown < moves.size { expect game.play(moves[blown]) }
+  }
+
   game
+}
+
+// How a game stands once Undo has taken back so many bubbles.
+fn undone(game: Game, bubbles: Int) -> Game {
+  played(game.level, game.moves[..game.moves.size - bubbles], deep_breath_at: game.deep_breath_at)
 }
 
 test "her own solution comes first, though one bubble would win at once" {
@@ -73,6 +82,26 @@ test "her solution counts if it wins early, and not if there's no breath for it"
   short = Level { ..levels[0], breath: 4, solution: [one, three] }
   two = Move { notch: 18, puffs: 2 }
   expect hint_for(played(short, [two]), 18) == :blow(two)
+}
+
+// Her second bubble would win, but it takes 4 puffs, and there are 3 of breath.
+const short_in_library = Move { notch: 6, puffs: 6 }
+
+test "a hint uses a deep breath's puffs once it's taken, and not before" {
+  expect hint_for(played(levels[5], [short_in_library]), 0) == :go_back(1)
+  expect hint_for(played(levels[5], [short_in_library], deep_breath_at: 1), 0)
+    == :blow(Move { notch: 21, puffs: 4 })
+}
+
+test "going back, it counts on a deep breath only if Undo would leave it taken" {
+  set_time_limit(4m)
+  (deep_breath_at, bubbles) = each((0, 1), (1, 1), (2, 2))
+  game = played(
+    levels[5],
+    [short_in_library, Move { notch: 54, puffs: 2 }],
+    deep_breath_at: deep_breath_at,
+  )
+  expect hint_for(game, 0) == :go_back(bubbles) and plain_hint(game, 0) == :go_back(bubbles)
 }
 
 // The ticket's three rules, with every bubble tried.
@@ -95,12 +124,9 @@ fn plain_hint(game: Game, wand_notch: Notch) -> Hint {
     if best is some(move) { return :blow(move) }
   }
 
-  var undone = 1
-  while not wins_with_rest(played(game.level, game.moves[..game.moves.size - undone])) {
-    undone += 1
-  }
-
-  :go_back(undone)
+  var bubbles = 1
+  while not wins_with_rest(undone(game, bubbles)) { bubbles += 1 }
+  :go_back(bubbles)
 }
 
 fn wins_with_rest(game: Game) -> Bool {
@@ -154,10 +180,14 @@ test "from wherever I've strayed, following her hints ends in a win" {
   set_time_limit(4m)
   level = levels[each(0..12)]
   var rng = random.new(u32(level.breath)), game = strayed(level, edit rng)
+  if each(false, true) {
+    game = played(level, game.moves, deep_breath_at: rng.between(0, game.moves.size))
+  }
+
   for _ in 0..=level.solution.size {
     match hint_for(game, rng.below(72)) {
       :blow(move) => { expect game.play(move) }
-      :go_back(count) => game = played(level, game.moves[..game.moves.size - count])
+      :go_back(count) => game = undone(game, count)
     }
 
     if game.phase == :won { break }

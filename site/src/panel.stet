@@ -114,7 +114,7 @@ view SizeButton(puffs: BubbleSize) {
 
 view Victory() {
   live level = session.game.level
-  live stars = stars_for(@level, session.game.moves.size)
+  live stars = stars_for(@level, session.game.moves.size, session.game.took_deep_breath())
   live is_last = levels.get(session.level_number)?.target is none
 
   <div class="ending" role="alert">

@@ -257,6 +257,7 @@ fn announce(news: News, now: F64) {
 fn celebrate(now: F64) {
   @won_at = now
   (name, bubbles) = (copy @game.level.name, @game.moves.size)
+  took_deep_breath = @game.took_deep_breath()
   sound.win()
-  @saved.change(it => it.record_win(name, bubbles))
+  @saved.change(it => it.record_win(name, bubbles, took_deep_breath))
 }

@@ -39,7 +39,7 @@ view Page() {
     <Request/>
     <div class="stage">
       <Stage/>
-      if session.level_number == 1 and not session.game.has_begun() {
+      if session.level_number == 1 and session.game.moves.is_empty() {
         <p class="coaching">
           <span class="with-mouse">"Point to aim, and click to blow."</span>
           <span class="with-finger">"Drag to aim, and let go to blow."</span>

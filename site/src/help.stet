@@ -24,6 +24,9 @@ pub view Help(on.close) {
         "A wall that touches a red thorn pops. Its two rooms become one, with all the air of both."
       </li>
       <li>"If that’s an outer wall, the air escapes. Don’t let it be hers."</li>
+      <li>
+        "Once in each puzzle, while the walls are at rest, Deep breath adds 3 puffs to your breath. Take it before you run out. A win then earns just one star, but never lowers your best. Undo or Start over gives it back."
+      </li>
     </ul>
     <p>"She can tell you what lies ahead, and it costs no star."</p>
     <ul>
@@ -31,7 +34,7 @@ pub view Help(on.close) {
         "Look ahead foretells the wand’s bubble. Faint lines show where the walls would come to rest, and a ring marks each thorn that would pop one."
       </li>
       <li>
-        "At a dead end, no choice of rooms and breath adds up to her request, and she says so. Undo, or start over. If she doesn’t, that’s no promise that you can still win."
+        "At a dead end, no choice of rooms and breath adds up to her request, even with the deep breath, and she says so. Undo, or start over. If she doesn’t, that’s no promise that you can still win."
       </li>
       <li>
         "Hint gives her own next bubble if her way still wins, or else one bubble that wins at once, or else how many to undo."

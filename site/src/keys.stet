@@ -13,6 +13,7 @@ pub type Action =
   | start_over
   | hint
   | look_ahead
+  | deep_breath
   | next_thorn
   | nudge(Point)
 
@@ -28,6 +29,10 @@ const main_commands: List<Command<Action>> = [
   Command { id: :look_ahead, label: "Look ahead", keys: "l" },
 ]
 
+const puzzle_commands: List<Command<Action>> = [
+  Command { id: :deep_breath, label: "Deep breath", keys: "d" },
+]
+
 const thorn_commands: List<Command<Action>> = [
   Command { id: :next_thorn, label: "Choose the next thorn", keys: "n" },
   Command { id: :nudge(point(-1.0, 0.0)), label: "Move it left", keys: "shift+left" },
@@ -39,7 +44,7 @@ const thorn_commands: List<Command<Action>> = [
 pub live commands = if session.is_free_play {
   main_commands + thorn_commands
 } else {
-  main_commands
+  main_commands + puzzle_commands
 }
 
 var listener = shortcuts.Listener()
@@ -74,6 +79,7 @@ fn run(action: Action, is_repeat: Bool) {
     :undo => session.take_back()
     :hint => session.ask_for_hint()
     :look_ahead => foresight.toggle()
+    :deep_breath => session.take_deep_breath()
     :start_over => session.start_over()
     :next_thorn => session.choose_next_thorn()
     :nudge(heading) => session.nudge_thorn(heading, is_repeat)

@@ -152,3 +152,12 @@ test "the help explains looking ahead, dead ends and hints, and lists L" {
 
   expect tab.has_text(css("dl.shortcuts"), "Look ahead")
 }
+
+test "it explains the deep breath too, and lists D only in a puzzle" {
+  (level, has_key) = each(("The Cupboard", true), ("A Daydream", false))
+  tab = open_game()
+  choose_level(tab, level)
+  tab.click("How to play")
+  expect tab.has_text(css("dialog"), "Deep breath adds 3 puffs")
+  expect tab.has_text(css("dl.shortcuts"), "Deep breath") == has_key
+}

@@ -142,8 +142,18 @@ h2 {
   opacity: 0.25;
 }
 
-#blow {
+/* Deep breath shares Blow's row, so it takes no height from the frame. */
+.breathing {
+  display: flex;
+  gap: 0.5rem;
+}
+
+.breathing button {
   min-height: 2.75rem;
+}
+
+#blow {
+  flex: auto;
   font-size: 1rem;
   font-weight: 600;
 }
@@ -239,7 +249,12 @@ h3 {
     grid-template-columns: repeat(6, minmax(0, 3rem));
   }
 
-  #blow {
+  .breathing button {
     min-height: 2.5rem;
+  }
+
+  /* This leaves room for a second line, which a win after a deep breath needs. */
+  .ending {
+    gap: 0.5rem;
   }
 }

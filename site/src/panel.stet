@@ -77,9 +77,22 @@ view Blowing() {
   <div class="sizes" role="group" aria-label="Size of the next bubble">
     for puffs in 1..=largest_bubble { <SizeButton puffs={puffs}/> }
   </div>
-  <button id="blow" class="primary" disabled={session.size is none} on.click={session.blow()}>
-    <Icon name={icons.wind}/>"Blow"
-  </button>
+  <div class="breathing">
+    <button id="blow" class="primary" disabled={session.size is none} on.click={session.blow()}>
+      <Icon name={icons.wind}/>"Blow"
+    </button>
+    if not session.is_free_play {
+      <button
+        disabled={not session.game.can_take_deep_breath()}
+        on.click={
+          session.take_deep_breath()
+          keys.ready_to_blow()
+        }
+      >
+        <Icon name={icons.circle_plus}/>"Deep breath"
+      </button>
+    }
+  </div>
   <div class="buttons">
     <button class="ghost" disabled={not session.can_undo} on.click={session.take_back()}>
       <Icon name={icons.undo_2}/>"Undo"
@@ -122,7 +135,11 @@ view Victory() {
     <div class="prize"><Stars count={@stars}/></div>
     <p>
       "You built it with {count_bubbles(session.game.moves.size)}."
-      if @stars < most_stars { " It can be done with {@level.solution.size}." }
+      if session.game.took_deep_breath() {
+        " You took a deep breath, so it earns just one star."
+      } else if @stars < most_stars {
+        " It can be done with {@level.solution.size}."
+      }
     </p>
     <div class="buttons">
       <button class="primary" autofocus on.click={session.open_next()}>

@@ -53,10 +53,10 @@ test "she looks dismayed at a dead end, and not before" {
   expect is_hand_out(tab)
 }
 
-// With a mouse, and then with a touch screen, for which the look has larger controls.
-fn open_phone() -> BrowserTab {
+// The look has larger controls for a touch screen than for a mouse.
+fn open_phone(is_touched: Bool) -> BrowserTab {
   tab = open_blank_tab()
-  if each(false, true) { tab.add_touch_screen() }
+  if is_touched { tab.add_touch_screen() }
   tab.resize(390, 720)
   tab.visit("/")
   tab.set_frame_rate(10)
@@ -65,7 +65,7 @@ fn open_phone() -> BrowserTab {
 
 test "on a phone, every level's frame, forecast and controls are all on the screen" {
   set_time_limit(120s)
-  tab = open_phone()
+  tab = open_phone(each(false, true))
   tab.press("l")
   for level in levels {
     choose_level(tab, level.name)
@@ -84,9 +84,31 @@ test "on a phone, every level's frame, forecast and controls are all on the scre
   }
 }
 
+test "so is Deep breath, beside Blow, and taking it leaves the frame as it was" {
+  set_time_limit(120s)
+  tab = open_phone(each(false, true))
+  for level in levels[..12] {
+    choose_level(tab, level.name)
+    (frame, blow) = (tab.bounding_box(css("canvas")), tab.bounding_box("Blow"))
+    box = tab.bounding_box("Deep breath")
+    expect (box.y, box.height) == (blow.y, blow.height)
+    expect box.x >= blow.x + blow.width and box.x + box.width <= 390.0
+    tab.click("Deep breath")
+    expect tab.is_disabled("Deep breath") and tab.bounding_box(css("canvas")) == frame
+  }
+}
+
+test "the frame is as wide as it was before that button" {
+  (is_touched, cupboard, ballroom) = each((false, 325.0, 344.0), (true, 313.0, 332.0))
+  tab = open_phone(is_touched)
+  expect tab.bounding_box(css("canvas")).width >= cupboard
+  choose_level(tab, "The Ballroom")
+  expect tab.bounding_box(css("canvas")).width >= ballroom
+}
+
 test "the frame stays put as forecasts, warnings, hints and endings come and go" {
   set_time_limit(120s)
-  tab = open_phone()
+  tab = open_phone(each(false, true))
   (width, height) = each((390, 720), (768, 1024), (1280, 680))
   tab.resize(width, height)
   frame = tab.bounding_box(css("canvas"))
@@ -104,11 +126,14 @@ test "the frame stays put as forecasts, warnings, hints and endings come and go"
   tab.click("Undo")
   for puffs in [1, 3] { play(tab, Move { notch: 18, puffs }) }
   expect tab.is_visible("She’s moved in!") and tab.bounding_box(css("canvas")) == frame
+  for key in ["r", "d"] { tab.press(key) }
+  play(tab, Move { notch: 18, puffs: 4 })
+  expect tab.has_text(css(".ending"), "deep breath") and tab.bounding_box(css("canvas")) == frame
 }
 
 test "so it does for the longest forecast, and the longest status line" {
   set_time_limit(120s)
-  tab = open_phone()
+  tab = open_phone(each(false, true))
   tab.press("l")
   choose_level(tab, "The Rose Garden")
   var frame = tab.bounding_box(css("canvas"))

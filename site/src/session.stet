@@ -36,7 +36,7 @@ var rested = copy @game
 
 data Step { game: Game, rested: Game }
 
-// The game as it was before each bubble, each drag and each fresh start.
+// The game as it was before each bubble, deep breath, drag and fresh start.
 var history = undo.History<Step>.new(max_steps: 200)
 pub var notch: Notch = 12
 var chosen_size: BubbleSize = 3
@@ -54,7 +54,7 @@ pub var recent_pops = List<Burst>()
 // When the last game was won, in seconds on the frames' clock.
 pub var won_at = 0.0
 
-// A hint lasts until the next move is made or taken back.
+// A hint lasts until the next move or deep breath is made or taken back.
 pub var hint: Hint? = none
 pub live is_thinking = think.running
 
@@ -62,7 +62,7 @@ pub live is_thinking = think.running
 var asked_at: Notch = 0
 
 pub live can_hint = @game.phase == :aiming and not @game.level.solution.is_empty()
-pub live can_undo = @history.can_undo() or (not @is_free_play and not @game.moves.is_empty())
+pub live can_undo = @history.can_undo() or (not @is_free_play and @game.has_begun())
 pub live level_number = 1 + (levels.find_where(level => level.name == @game.level.name) else 0)
 pub live is_free_play = @game.level.target is none
 pub live is_over = @game.phase is :won | :opened | :breathless
@@ -107,6 +107,14 @@ fn launch(move: Move) {
   if not @game.blow(move) { return }
   @history.record(before)
   sound.blow(move.puffs)
+}
+
+pub fn take_deep_breath() {
+  before = step()
+  if not @game.take_deep_breath() { return }
+  drop_hint()
+  @history.record(before)
+  keep(@game)
 }
 
 fn step() -> Step { Step { game: @game, rested: @rested } }

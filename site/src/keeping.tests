@@ -183,7 +183,7 @@ test "what was saved before games were kept still opens" {
   expect tab.attribute(css(".built .stars"), "aria-label") == "2 of 3 stars"
 }
 
-// One level, as a player expects it to behave. An attempt is how its game stood after each bubble.
+// One level, as a player expects it to behave. An attempt is how its game stood after each step.
 data Model { attempt: List<Game>, undo_steps: List<List<Game>> = [] }
 
 fn Model.new(level: Level) -> Model { Model { attempt: [Game(level)] } }
@@ -193,6 +193,18 @@ fn Model.game(self) -> Game { @attempt[@attempt.size - 1] }
 fn Model.play(edit self, move: Move) {
   var game = @game()
   expect game.play(move)
+  @undo_steps.push(@attempt)
+  @attempt.push(game)
+}
+
+fn Model.has_deep_breath_left(self) -> Bool {
+  @game().level.target is not none and not @attempt.any(game => game.took_deep_breath())
+}
+
+fn Model.take_deep_breath(edit self) {
+  var game = @game()
+  if game.phase != :aiming or not @has_deep_breath_left() { return }
+  expect game.take_deep_breath()
   @undo_steps.push(@attempt)
   @attempt.push(game)
 }
@@ -219,17 +231,21 @@ fn expect_shown(tab: BrowserTab, model: Model) {
   if game.phase != :aiming { return }
   expect text_of(tab, "#breath") == words.count_puffs(game.breath_left())
   expect tab.is_disabled("Undo") == model.undo_steps.is_empty()
-  expect tab.is_disabled("Start over") == game.moves.is_empty()
+  expect tab.is_disabled("Start over") == (model.attempt.size == 1)
+  if game.level.target is none { return }
+  expect tab.is_enabled("Deep breath") == model.has_deep_breath_left()
+  expect game.breath_left() + game.moves.sum(move => move.puffs) - game.level.breath
+    == (if model.has_deep_breath_left() { 0 } else { 3 })
 }
 
-type Step = play | undo | start_over | leave | leave_in_flight
+type Step = play | deep_breath | undo | start_over | leave | leave_in_flight
 
 test "whatever I do, and however I leave, each level comes back as I left it" {
   set_time_limit(6m)
   var rng = random.new(each(0..4)), at = 0
   var models = [Model(levels[0]), Model(levels[6]), Model(levels[12])]
   tab = open_still_game()
-  for _ in 0..24 {
+  for _ in 0..28 {
     step = if rng.chance(0.3) { Step.play } else { Step.all[rng.below(Step.all.size)] }
     game = models[at].game()
     move = Move {
@@ -241,6 +257,10 @@ test "whatever I do, and however I leave, each level comes back as I left it" {
       :play => if game.phase == :aiming {
         play(tab, move)
         models[at].play(move)
+      }
+      :deep_breath => {
+        tab.press("d")
+        models[at].take_deep_breath()
       }
       :undo => {
         tab.press("z")

@@ -10,7 +10,7 @@ import ./level { Level }
 import ./levels { levels }
 import ./wand { Move }
 
-data Referee { level: Level, blown: Int = 0, is_opened: Bool = false }
+data Referee { level: Level, blown: Int = 0, extra_breath: Int = 0, is_opened: Bool = false }
 
 // Lets a turn play out, and checks each tick of it and then the verdict.
 fn Referee.watch_turn(edit self, edit game: Game) {
@@ -43,7 +43,7 @@ fn Referee.verdict(self, foam: Foam) -> Phase {
   room = room_round(foam, @level.doll)
   is_enclosed = room != outside and not has_wall_within(foam, @level.doll, 30.0)
   if is_enclosed and foam.air.puffs[room] == target { return :won }
-  if @blown == @level.breath { :breathless } else { :aiming }
+  if @blown == @level.breath + @extra_breath { :breathless } else { :aiming }
 }
 
 fn Referee.play(edit self, edit game: Game, move: Move) {
@@ -78,7 +78,12 @@ fn play_to_the_end(level: Level, edit rng: random.Rng) -> Phase {
   var game = Game(level), referee = Referee { level }
   guided = rng.between(0, level.solution.size)
   while game.phase == :aiming {
-    puffs = rng.between(1, min(level.largest, level.breath - referee.blown))
+    if rng.chance(0.15) {
+      expect game.take_deep_breath() == (referee.extra_breath == 0)
+      referee.extra_breath = 3
+    }
+
+    puffs = rng.between(1, min(level.largest, level.breath + referee.extra_breath - referee.blown))
     stray = Move { notch: rng.below(72), puffs }
     referee.play(
       edit game,

@@ -29,12 +29,14 @@ fn color_in(tab: BrowserTab, level: Level, spot: Point) -> TestColor {
   tab.color_at(css("canvas"), pixel.x, pixel.y)
 }
 
+const mint = TestColor { r: 140, g: 255, b: 215, a: 255 }
+const rose = TestColor { r: 255, g: 141, b: 152, a: 255 }
+
 // A number or the doll may cover a part of a ring.
-fn ringed(tab: BrowserTab, level: Level) -> List<Bool> {
+fn ringed(tab: BrowserTab, level: Level, color: TestColor = mint) -> List<Bool> {
   wait(100ms)
-  mint = TestColor { r: 140, g: 255, b: 215, a: 255 }
   level.thorns.map(thorn => {
-    [0.0, 1.6, 3.1, 4.7].any(angle => color_in(tab, level, thorn + polar(23.0, angle)) == mint)
+    [0.0, 1.6, 3.1, 4.7].any(angle => color_in(tab, level, thorn + polar(23.0, angle)) == color)
   })
 }
 
@@ -67,6 +69,7 @@ test "looking foretells each size, and changes nothing" {
     (6, "Her room would hold 12 puffs. That’s a dead end."),
   ] {
     expect forecast_for(tab, 18, puffs) == line and ringed(tab, levels[0]) == [true]
+    expect tab.count(css("#forecast.danger")) == 0
     expect text_of(tab, "#room-size, #breath") == "6 of 10 puffs|12 puffs"
     expect tab.is_disabled("Undo") and tab.stored_keys(:local) == ["look_ahead"]
   }
@@ -99,16 +102,17 @@ test "the walls come to rest where the faint ones were" {
   }
 }
 
-test "a loss is foretold, in a game that has come back too" {
+test "a loss is foretold in red, in a game that has come back too" {
   tab = look_at(levels[6])
   play(tab, Move { notch: 18, puffs: 6 })
   if each(false, true) { tab.reload() }
   expect forecast_for(tab, 18, 6) == "Her room would be opened."
-  expect ringed(tab, levels[6]) == [true, true]
+  expect ringed(tab, levels[6], color: rose) == [true, true]
+  expect tab.count(css("#forecast.danger")) == 1
   tab.press("space")
   wait_for_rest(tab)
   expect text_of(tab, "h3") == "Her room is open to the night"
-  expect ringed(tab, levels[6]) == [false, false]
+  expect ringed(tab, levels[6], color: rose) == [false, false]
 }
 
 test "so is being left outside, and air that would escape in the daydream" {

@@ -90,6 +90,10 @@ h2 {
   color: var(--mint);
 }
 
+#forecast.danger {
+  color: var(--rose);
+}
+
 .breath {
   justify-content: start;
   gap: 0.5rem;

@@ -63,7 +63,7 @@ pub view Controls() {
 }
 
 view Blowing() {
-  <p id="forecast" aria-live="polite">
+  <p id="forecast" class.danger={foresight.shown?.after.phase == :opened} aria-live="polite">
     if foresight.shown is some(forecast) { {words.foretelling(forecast)} }
   </p>
   <p class="breath">

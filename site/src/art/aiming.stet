@@ -18,6 +18,10 @@ import ./scenery
 
 const ring_radius = 23.0
 
+// These are --mint and --rose in style.css, as the forecast's line is.
+const hopeful_green = "#8cffd7"
+const warning_red = "#ff8d98"
+
 pub fn draw_wand(pen: Pen, wand_distance: F64, notch: Notch) {
   pen.save()
   pen.rotate(wand.angle_of(notch))
@@ -94,7 +98,7 @@ pub fn draw_forecast(pen: Pen, forecast: Forecast) {
   stroke(pen, 4.0, "rgb(140 255 215 / 0.38)")
   for thorn in forecast.popping_thorns {
     trace_circle(pen, thorn, ring_radius)
-    stroke(pen, 3.5, "#8cffd7")
+    stroke(pen, 3.5, if forecast.after.phase == :opened { warning_red } else { hopeful_green })
   }
 }
 

@@ -8,8 +8,7 @@ import ../rules/game { Game }
 import ../rules/wand { Move, Notch }
 import ./bubbles
 import ./drawing {
-  Pen, fill_circle, fill_glow, fill_oval, fill_shape, stroke, stroke_shape, trace_circle,
-  trace_lines, write,
+  Pen, fill_glow, fill_oval, fill_shape, stroke, stroke_shape, trace_circle, trace_lines, write,
 }
 import ./framing
 import ./outline { Node, Outline }
@@ -17,6 +16,7 @@ import ./picture { Scene }
 import ./scenery
 
 const ring_radius = 23.0
+const ring_width = 3.5
 
 // These are --mint and --rose in style.css, as the forecast's line is.
 const hopeful_green = "#8cffd7"
@@ -43,11 +43,18 @@ pub fn draw_mark(pen: Pen, rim: F64, notch: Notch) {
   pen.restore()
 }
 
+// Where the number of the wand's bubble goes, which is at its center, and its size.
+pub fn loaded_label(game: Game, move: Move, scene: Scene) -> (Point, F64) {
+  growth = framing.growth(game)
+  reach = wand.on_wand(scene.wand_distance, radius_of(move.puffs) * growth)
+  (polar(reach, wand.angle_of(move.notch)), scene.label_size(game.level, move.puffs) * growth)
+}
+
 pub fn draw_loaded(pen: Pen, game: Game, move: Move, scene: Scene) {
   growth = framing.growth(game)
   if growth < 0.1 { return }
   radius = radius_of(move.puffs) * growth
-  center = polar(wand.on_wand(scene.wand_distance, radius), wand.angle_of(move.notch))
+  (center, size) = loaded_label(game, move, scene)
   if game.phase == :aiming { draw_path(pen, game, move, center) }
   shape = Outline {
     room: 0,
@@ -57,9 +64,7 @@ pub fn draw_loaded(pen: Pen, game: Game, move: Move, scene: Scene) {
   }
 
   bubbles.draw_bubble(pen, shape, 200.0, scene.seconds)
-  size = scene.label_size(game.level, move.puffs) * growth
   scenery.shade_rim(pen, game.level.rim, center, size)
-  shade_rings(pen, scene, center, size)
   write(pen, "{move.puffs}", center, size, "#e8f4ff")
 }
 
@@ -86,7 +91,7 @@ fn draw_path(pen: Pen, game: Game, move: Move, start: Point) {
 }
 
 // Shows faintly where the walls would come to rest, and rings each thorn that would pop one.
-pub fn draw_forecast(pen: Pen, forecast: Forecast) {
+pub fn draw_forecast(pen: Pen, forecast: Forecast, labels: [(Point, F64)]) {
   foam = forecast.after.foam
   pen.begin_path()
   for strip in foam.strips {
@@ -96,19 +101,31 @@ pub fn draw_forecast(pen: Pen, forecast: Forecast) {
   }
 
   stroke(pen, 4.0, "rgb(140 255 215 / 0.38)")
-  for thorn in forecast.popping_thorns {
-    trace_circle(pen, thorn, ring_radius)
-    stroke(pen, 3.5, if forecast.after.phase == :opened { warning_red } else { hopeful_green })
-  }
+  color = if forecast.after.phase == :opened { warning_red } else { hopeful_green }
+  for thorn in forecast.popping_thorns { draw_ring(pen, thorn, color, labels) }
 }
 
-// A pale number can't be read on a bright ring, so one that's over a ring gets a dark ground.
-pub fn shade_rings(pen: Pen, scene: Scene, spot: Point, size: F64) {
-  forecast = scene.forecast else return
-  radius = size * 0.6
-  if forecast.popping_thorns.any(thorn => distance(thorn, spot) < ring_radius + radius) {
-    fill_circle(pen, spot, radius, scenery.night)
+// A pale number can't be read on a bright ring, so the ring breaks off round each one.
+fn draw_ring(pen: Pen, thorn: Point, color: Str, labels: [(Point, F64)]) {
+  pen.save()
+  for (spot, size) in labels {
+    gap = size * 0.75
+    if distance(thorn, spot) > ring_radius + ring_width + gap { continue }
+
+    // This leaves all but the gap. Each has a clip of its own, since two that overlap would cancel.
+    trace_circle(pen, spot, gap)
+    pen.rect(
+      thorn.x - 2.0 * ring_radius,
+      thorn.y - 2.0 * ring_radius,
+      4.0 * ring_radius,
+      4.0 * ring_radius,
+    )
+    pen.clip(:evenodd)
   }
+
+  trace_circle(pen, thorn, ring_radius)
+  stroke(pen, ring_width, color)
+  pen.restore()
 }
 
 fn quivering(center: Point, radius: F64, seconds: F64) -> List<Node> {

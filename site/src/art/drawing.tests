@@ -1,14 +1,15 @@
+import math { tau }
 import random
-import test_tabs { css }
+import test_tabs { BrowserTab, TestColor, css, wait }
 import ../physics/air { outside }
+import ../physics/geometry { polar }
 import ../physics/inspection { room_round }
-import ../playing {
-  aim_at, color_at, next_forecast, choose_level, open_game, open_still_game, play,
-}
+import ../playing { aim_at, next_forecast, choose_level, open_game, open_still_game, play }
 import ../reading { Painted, UnseenLettering, next_painted }
 import ../rules/game { Game }
 import ../rules/levels { levels }
 import ../rules/wand { Move }
+import ./framing
 
 with test_tabs, Lettering = UnseenLettering {}
 
@@ -73,16 +74,30 @@ test "looking ahead moves no number, though the faint walls reach further than t
   expect next_forecast(tab) != "" and next_painted() == before
 }
 
-// The cupboard's picture is 632 units wide, and her room's number stands just beside the thorn.
-test "a ring doesn't run through a number" {
+// The colors at a number's middle, and round about it, in a picture that's `width` units wide.
+fn ground_of(tab: BrowserTab, number: Painted, width: F64) -> List<TestColor> {
+  wait(200ms)
+  scale = tab.bounding_box(css("canvas")).width / width
+  spots = List.filled_by(12, i => number.center + polar(number.size * 0.5, F64(i) * tau / 12.0))
+  ([number.center] + spots).map(spot => {
+    tab.color_at(css("canvas"), (spot.x + width / 2.0) * scale, (spot.y + width / 2.0) * scale)
+  })
+}
+
+// Her room's number stands just beside the thorn. The lettering is unseen, which bares its ground.
+test "a ring doesn't run through a number, and nor does it darken the number's ground" {
+  set_time_limit(120s)
+  (index, puffs, text) = each((0, 4, "6"), (6, 6, "16"))
+  level = levels[index]
   tab = open_game()
-  tab.press("l")
+  tab.set_reduced_motion(true)
+  choose_level(tab, level.name)
+  if index == 6 { play(tab, Move { notch: 18, puffs }) }
+  tab.press("{puffs}")
   aim_at(tab, 18)
-  expect next_forecast(tab) != ""
-  number = next_painted().first_where(it => it.text == "6") else panic("her room has no number")
-  thorn = levels[0].thorns[0]
-  toward = (number.center - thorn).normalize_or_zero() * 23.0
-  expect (thorn + toward - number.center).length() < number.size / 2.0
-  (under, opposite) = (thorn + toward, thorn - toward)
-  expect color_at(tab, under.x, under.y).g < 60 and color_at(tab, opposite.x, opposite.y).g == 255
+  number = next_painted().last_where(it => it.text == text) else panic("her room has no number")
+  expect ((number.center - level.thorns[0]).length() - 23.0).abs() < number.size / 2.0
+  bare = ground_of(tab, number, framing.usual_width(level))
+  tab.press("l")
+  expect next_forecast(tab) != "" and ground_of(tab, number, framing.usual_width(level)) == bare
 }

@@ -64,12 +64,16 @@ fn draw_playing(pen: Pen, game: Game, scene: Scene) {
   if scene.hint is some(:blow(move)) { aiming.draw_mark(pen, game.level.rim, move.notch) }
   shapes = outline.outlines(game.foam)
   draw_cluster(pen, game, shapes, scene.seconds)
-  if scene.forecast is some(forecast) { aiming.draw_forecast(pen, forecast) }
+  labels = labels_of(game.level, shapes, scene)
+  if scene.forecast is some(forecast) and scene.loaded is some(move) {
+    aiming.draw_forecast(pen, forecast, labels + [aiming.loaded_label(game, move, scene)])
+  }
+
   doll.draw(pen, game.level.doll, mood(game), scene.seconds)
   if scene.chosen_thorn is some(thorn) { scenery.ring_thorn(pen, game.level.thorns[thorn]) }
   if scene.loaded is some(move) { aiming.draw_loaded(pen, game, move, scene) }
   aiming.draw_wand(pen, scene.wand_distance, scene.notch)
-  draw_numbers(pen, game, shapes, scene)
+  draw_numbers(pen, game, shapes, labels)
   for burst in scene.pops { bursts.draw(pen, burst, scene.seconds, scene.legible()) }
 }
 
@@ -87,7 +91,7 @@ fn draw_finished(pen: Pen, game: Game, scene: Scene) {
   pen.translate(-room.center.x * arrival, -room.center.y * arrival)
   draw_backdrop(pen, game.level)
   draw_cluster(pen, game, shapes, scene.seconds)
-  draw_numbers(pen, game, shapes, scene)
+  draw_numbers(pen, game, shapes, labels_of(game.level, shapes, scene))
   home.draw(pen, room, game.level.decor, scene.seconds_since_win)
   bubbles.draw_glaze(pen, room, scene.seconds)
   hop = point(0.0, -5.0 * (scene.seconds * 3.0).sin().abs())
@@ -111,18 +115,17 @@ fn draw_cluster(pen: Pen, game: Game, shapes: [Outline], seconds: F64) {
   for thorn in game.level.thorns { scenery.draw_thorn(pen, thorn, alarm(game, thorn)) }
 }
 
-fn draw_numbers(pen: Pen, game: Game, shapes: [Outline], scene: Scene) {
-  labels = shapes.map(shape => {
-    size = scene.label_size(game.level, shape.puffs)
-    (label_spot(game.level, shape, size), size)
+// Where each room's number goes, and its size.
+fn labels_of(level: Level, shapes: [Outline], scene: Scene) -> List<(Point, F64)> {
+  shapes.map(shape => {
+    size = scene.label_size(level, shape.puffs)
+    (label_spot(level, shape, size), size)
   })
+}
 
+fn draw_numbers(pen: Pen, game: Game, shapes: [Outline], labels: [(Point, F64)]) {
   // In a crowd, one number's dark ground mustn't cover the next number.
-  for (spot, size) in labels {
-    scenery.shade_rim(pen, game.level.rim, spot, size)
-    aiming.shade_rings(pen, scene, spot, size)
-  }
-
+  for (spot, size) in labels { scenery.shade_rim(pen, game.level.rim, spot, size) }
   dolls_room = game.dolls_room()
   for i, shape in shapes {
     (spot, size) = labels[i]

@@ -9,7 +9,7 @@ import ./drawing {
 }
 
 const thread_count = 12
-pub const night = "#0b1524"
+const night = "#0b1524"
 
 pub fn draw_threads(pen: Pen, rim: F64) {
   fill_circle(pen, middle, rim, night)

@@ -407,7 +407,11 @@ fn Game.verdict(self) -> Phase {
 
   target = @level.target else return :aiming
   proof if @dolls_room() != outside {
-    sums.one_room_adds_up(@foam.air, @dolls_room(), @level.breath + 3 - @moves.sum(move => move.puffs))
+    sums.one_room_adds_up(
+      @foam.air,
+      @dolls_room(),
+      @level.breath + 3 - @moves.sum(move => move.puffs),
+    )
     sums.one_room_adds_up(@foam.air, @dolls_room(), 0)
   }
 

@@ -44,7 +44,14 @@ pub type Game {
   // All the air, inside and out, is what the level began with and what the player has blown.
   claim @foam.air.blown == @level.seeds.sum(seed => seed.puffs) + @moves.sum(move => move.puffs)
   claim if @level.target is not none { @moves.sum(move => move.puffs) <= @whole_breath() }
-  claim if @deep_breath_at is some(bubbles) { @level.target is not none and bubbles <= @moves.size }
+  // A deep breath is taken only in a puzzle, and before the breath has run out.
+  claim if @deep_breath_at is some(bubbles) {
+    @level.target is not none
+      and bubbles <= @moves.size
+      and (bubbles == 0 or @moves[..bubbles].sum(move => move.puffs) < @level.breath)
+  }
+  // Nothing else takes one, and once it's taken nothing gives it back or takes another.
+  claim every pub method except [take_deep_breath] { @deep_breath_at == old @deep_breath_at }
   claim @moves.all(move => move.puffs <= @level.largest)
   // A game is won only with the doll in a room of just the size that she asked for, and never after
   // her room has been opened.
@@ -112,6 +119,7 @@ fn Turn.is_over(self) -> Bool { @calm >= resting_ticks or @age >= longest_turn }
 
 pub fn Game.new(level: Level) -> Game {
   claim identical(result.level, level) and result.moves.is_empty() and not result.was_opened
+  claim result.deep_breath_at is none
 
   Game { level, foam: seeded(level), moves: [], phase: :aiming }
 }
@@ -172,7 +180,6 @@ pub fn Game.resumed(level: Level, snapshot: Snapshot) -> Game? {
     return none
   }
 
-  // A deep breath is taken only in a puzzle, and before the breath has run out.
   if deep_breath_at is some(bubbles) {
     if level.target is none or bubbles > moves.size { return none }
     if bubbles > 0 and moves[..bubbles].sum(move => move.puffs) >= level.breath { return none }
@@ -230,6 +237,20 @@ pub fn Game.can_take_deep_breath(self) -> Bool {
 
 // Returns false if it isn't the time for one, or it's been taken already.
 pub fn Game.take_deep_breath(edit self) -> Bool {
+  claim result == old (@phase == :aiming and @level.target is not none and @deep_breath_at is none)
+  claim if result {
+    @breath_left() == (old self).breath_left() + 3
+  } else {
+    identical(self, old self)
+  }
+
+  // It's no bubble, moves no wall, and neither makes a dead end nor gets out of one.
+  claim if result {
+    identical(self, Game { ..old self, deep_breath_at: some(@moves.size) })
+  }
+
+  claim @is_hopeless() == (old self).is_hopeless()
+
   if not @can_take_deep_breath() { return false }
   @deep_breath_at = @moves.size
   true

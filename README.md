@@ -44,12 +44,18 @@ pop in it:
   the walls are at rest, is only tested.
 - **Between turns, a bubble is refused exactly when it's too large** for the level or for the breath
   that's left. In free play, air that has escaped can be blown again.
+- **A game has at most one deep breath.** It's allowed exactly when a puzzle is between turns and hasn't
+  had one. It adds 3 puffs to the breath left, and changes nothing else. No puzzle's bubbles ever come to
+  more than its breath, plus those 3 once they're taken. That later bubbles do the same to the walls is
+  only tested, and so is that Undo finds it in its place in a game that has come back.
 - **A game that comes back is the game that was left.** A game under way that's written as text reads
-  back identical, with every bead, thorn, puff and move. Any text at all is either refused, or gives
-  a game that hasn't ended, whose air adds up and whose walls each separate two rooms with no gap. When
-  the page stores a game, and which one it opens, is only tested. So is its checksum's catching damage.
+  back identical, with every bead, thorn, puff and move, and its deep breath. Any text at all is either
+  refused, or gives a game that hasn't ended, whose air adds up and whose walls each separate two rooms
+  with no gap. When the page stores a game, and which one it opens, is only tested. So is its checksum's
+  catching damage.
 - **A dead end can never be won.** A puzzle is at one exactly when it's between turns and its sums don't
-  come out. No bubble or tick ever makes them come out again, and no game is won unless they do.
+  come out, even with its deep breath. No bubble, tick or deep breath ever makes them come out again, and
+  no game is won unless they do.
 - **A forecast holds the very game that playing its bubble gives,** to the last bead. That the page's
   frames play a bubble out the same is only tested. So are the forecast's words, its rings, its faint
   walls, and that it's shown only for the bubble on the wand.
@@ -57,9 +63,10 @@ pop in it:
   such bubble, then the nearest, then the clockwise one, and says to undo only if there's none. Finding
   whether her solution still wins, and how many bubbles to undo, is only tested.
 
-It's also proved that recording a worse win never replaces a level's best score, that a win changes no
-other level's, and that the thorn which is picked up is the nearest one in reach. That the page records
-wins, and nothing else, is only tested. So are Undo and Start over, which replace the whole `Game`.
+It's also proved that a win after a deep breath earns one star, that recording a worse win never replaces
+a level's best score, that a win changes no other level's, and that the thorn which is picked up is the
+nearest one in reach. That the page records wins as they were played, and nothing else, is only tested.
+So are Undo and Start over, which replace the whole `Game`.
 
 **Every room that holds air has walls.** That's checked at run time, after each change that takes film
 away, and the tick panics if it's false. It's the pressure that keeps it true, and no proof follows that.
@@ -73,7 +80,7 @@ The proofs say nothing about a call that panics or never ends. These are only te
   watched by a referee that measures the picture in its own way (rules/referee.tests). It agrees with
   every verdict, no wall slips past a thorn, and no long wall vanishes without a pop.
 - Every puzzle can be won by following its hints, from its start in the browser, and from a game that has
-  strayed. Hints agree with a plain model that tries every bubble.
+  strayed, with a deep breath or without. Hints agree with a plain model that tries every bubble.
 - Looking and asking change nothing, and a question that's dropped is never answered.
 - The path is red if a thorn would burst the bubble in flight, and white if they're all well clear. It
   says nothing of what happens once the bubble has stuck.
@@ -81,13 +88,13 @@ The proofs say nothing about a call that panics or never ends. These are only te
   its own puffs, and the wand's bubble shows the size that will be blown.
 - In generated games at rest, the picture just holds all the film, the wand and its bubble, at every
   notch. The wand is clear of the cluster, and its bubble is where it will start.
-- Random bubbles, Undos, fresh starts, reloads and visits leave each level as a plain model says. A kept
-  game that's damaged is refused.
+- Random bubbles, deep breaths, Undos, fresh starts, reloads and visits leave each level as a plain model
+  says. A kept game that's damaged is refused.
 - The controls, the figures beside the frame, the phone's layout, saving, and spot checks of the canvas's
   pixels.
 
-The sounds have no test. Nor has smoothness while she works things out, or doing without a worker, which
-were both tried by hand.
+The sounds have no test. Nor has smoothness while she works things out, doing without a worker, or the
+color of the forecast's line, which were all tried by hand.
 
 ## What the brief left open
 
@@ -109,7 +116,8 @@ were both tried by hand.
 - A dragged thorn heads straight for the pointer, at a limited speed. Only one moves at a time, so it
   stops short if the other is picked up before it arrives.
 - Matching the hints' number of bubbles earns three stars, up to two more earns two, and any
-  other win earns one. Hints cost nothing, and every room is open from the start.
+  other win earns one, as does any after a deep breath. Hints cost nothing, and every room is open from
+  the start.
 - The Library and the Attic have shortcuts, which take one bubble fewer than their hints. Their pars
   are still the hints' two and three.
 - The stars, the current level, the sound setting and Look ahead are kept in the browser.

@@ -21,57 +21,62 @@ It's written in Stet, whose pages are experimental. It has only been tried in Ch
 
 ## The rules, and how they're checked
 
-These are proved of `Game`, which the page plays, for every move and every tick, however many walls
-pop in it:
+Time moves in *ticks*, 140 to a second. A *turn* lasts from blowing a bubble until the walls are at rest.
+A *wall* is all the film between two rooms, and is made of short, straight pieces.
+
+These rules are proved, for every move and every tick, however many walls pop in it:
 
 - **Air is counted in whole puffs, and none is made or lost.** The rooms and the outside together hold
   what the level began with, plus what was blown. A new bubble is a room of the size that was chosen.
 - **A merged room holds exactly the sum of its parts,** and every other room keeps just what it had.
-- **Every wall separates exactly two rooms,** counting the outside as one: each piece of it names two
-  different rooms that both exist, and no room's walls have a gap. That those rooms really lie on its
-  two sides is only tested.
-- **A wall pops only when it touches one of the level's thorns,** and no tick leaves a wall touching
-  one. The pops leave every other wall standing where it was. A puzzle's thorns never move. Measuring
-  the distance from a thorn to a wall is only tested, and so is that no wall jumps over a thorn.
-- **Without a thorn, a wall can only shrink away.** A tick closes up at most nine gaps between beads,
-  each under 14 units, where the smallest bubble is 60 across. Apart from that, film goes only where two
-  strips lie on each other. How far a bead moves in a tick is only tested.
-- **A puzzle is lost as opened exactly when her own room is let out:** pops join it to the outside, and
-  leave her out of doors. Neither a wall that slides off her nor another bubble's bursting can do that.
-- **Otherwise a turn wins exactly when it ends with the doll in a room of the requested size,** with no
-  wall across her. If it doesn't, the game goes on unless the breath is all spent. A game that has
-  ended stays as it ended. Finding the room that she's in, whether a wall lies across her, and when
-  the walls are at rest, is only tested.
+- **Every wall separates exactly two rooms,** counting the outside as one. Each piece of it names two
+  different rooms that both exist, and no room's walls have a gap.
+- **A wall pops only when it touches a thorn,** and no tick leaves a wall touching one. A pop leaves every
+  other wall standing where it was. A puzzle's thorns never move.
+- **Without a thorn, a wall can only shrink away,** or become one with a wall that lies on it. A tick
+  closes up at most nine short pieces, each under a quarter of the smallest bubble's width.
+- **Her room is opened, and the puzzle lost, exactly when pops join it to the outside** and leave her out
+  of doors. Her room is whichever one she's in just then, of any size. A wall that slides off her doesn't
+  open it, and nor does another room's bursting.
+- **Otherwise a turn wins exactly when it ends with her in a room of the requested size,** with no wall
+  across her. If it doesn't, the game goes on unless the breath is all spent. A game that has ended stays
+  as it ended.
 - **Between turns, a bubble is refused exactly when it's too large** for the level or for the breath
-  that's left. In free play, air that has escaped can be blown again.
+  that's left. In the daydream, air that has escaped can be blown again.
 - **A game has at most one deep breath.** It's allowed exactly when a puzzle is between turns and hasn't
   had one. It adds 3 puffs to the breath left, and changes nothing else. No puzzle's bubbles ever come to
-  more than its breath, plus those 3 once they're taken. That later bubbles do the same to the walls is
-  only tested, and so is that Undo finds it in its place in a game that has come back.
-- **A game that comes back is the game that was left.** A game under way that's written as text reads
-  back identical, with every bead, thorn, puff and move, and its deep breath. Any text at all is either
-  refused, or gives a game that hasn't ended, whose air adds up and whose walls each separate two rooms
-  with no gap. When the page stores a game, and which one it opens, is only tested. So is its checksum's
-  catching damage.
-- **A dead end can never be won.** A puzzle is at one exactly when it's between turns and its sums don't
-  come out, even with its deep breath. No bubble, tick or deep breath ever makes them come out again, and
-  no game is won unless they do.
-- **A forecast holds the very game that playing its bubble gives,** to the last bead. That the page's
-  frames play a bubble out the same is only tested. So are the forecast's words, its rings, its faint
-  walls, and that it's shown only for the bubble on the wand.
-- **A hint overlooks no bubble that wins at once.** Unless her solution still wins, it gives the smallest
-  such bubble, then the nearest, then the clockwise one, and says to undo only if there's none. Finding
-  whether her solution still wins, and how many bubbles to undo, is only tested.
+  more than its breath, plus those 3 once they're taken.
+- **A kept game comes back exactly as it was kept,** with every wall, thorn, puff and move, and its deep
+  breath. Whatever is found in its place is either refused, or gives a game that hasn't ended, whose air
+  adds up and whose walls each separate two rooms with no gap. Refusing other damage is only tested.
+- **A dead end can never be won by playing on.** A puzzle is at one exactly when it's between turns, and
+  no choice of rooms plus some of the breath left adds up to her request. A deep breath that's still to
+  take counts as breath left. A puzzle that isn't at a dead end may be beyond winning too.
+- **Look ahead works out the very game that its bubble would give.** Its words, its rings and its faint
+  walls are only tested, and so is that it's shown only for the bubble on the wand.
+- **A hint never says to undo while one bubble would win** with the breath that's left. If her own
+  solution still wins, it gives the next bubble of that. Otherwise it gives the smallest bubble that wins,
+  then the nearest to the wand, then the clockwise one. Finding whether her solution still wins, and how
+  many bubbles to undo, is only tested.
+- **A win after a deep breath earns one star.** No win lowers a level's best, or changes another level's.
+  How many stars any other win earns is only tested.
+- **In the daydream, the thorn that's picked up is the nearest one in reach.**
 
-It's also proved that a win after a deep breath earns one star, that recording a worse win never replaces
-a level's best score, that a win changes no other level's, and that the thorn which is picked up is the
-nearest one in reach. That the page records wins as they were played, and nothing else, is only tested.
-So are Undo and Start over, which replace the whole `Game`.
+Those proofs share two gaps, where there are only tests:
+
+- **Shapes and distances.** The proofs take the game's own measurements on trust: which room she's in, how
+  near a wall is to her or to a thorn, and when the walls are at rest. Nor do they say how walls move. So
+  it's only tested that no wall jumps over a thorn, that a wall's two rooms really lie on its two sides,
+  and that a bubble does the same to the walls after a deep breath.
+- **The page.** The proofs are about the rules, and not the page that calls them. So it's only tested that
+  the page blows the bubble that was chosen, plays it out as foretold, shows the right hint, records wins
+  as they were played, and keeps and opens the right game. So are Undo and Start over, and that a game
+  still has only one deep breath after those or a reload.
 
 **Every room that holds air has walls.** That's checked at run time, after each change that takes film
 away, and the tick panics if it's false. It's the pressure that keeps it true, and no proof follows that.
 
-The proofs say nothing about a call that panics or never ends. These are only tested:
+The proofs say nothing about a call that panics or never ends. These are also only tested:
 
 - The shapes agree with the counts. In generated games, once the walls have settled, each room has the
   area of its puffs, no walls cross, and each wall has the rooms that it names on its two sides. Two

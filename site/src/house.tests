@@ -1,5 +1,8 @@
-import test_tabs { css, role }
-import ./playing { blow_from_right, choose_level, open_game, text_of }
+import test_tabs { css, role, wait }
+import ./playing {
+  aim_at, blow, blow_from_right, choose_level, click_canvas, open_game, play, text_of,
+}
+import ./rules/wand { Move }
 
 with test_tabs
 
@@ -78,4 +81,33 @@ test "the house shows the stars of the game that was really played" {
   blow_from_right(tab, "3 puffs")
   tab.click("Choose a room")
   expect tab.attribute(css(".built .stars"), "aria-label") == "2 of 3 stars"
+}
+
+test "a double click on a room just opens it, as it was left" {
+  set_time_limit(120s)
+  tab = open_game()
+  choose_level(tab, "The Scullery")
+  for notch in [27, 54] { play(tab, Move { notch, puffs: 4 }) }
+  choose_level(tab, "The Cupboard")
+  tab.click("6 puffs")
+  tab.click("Choose a room")
+  tab.double_click(css(".room", showing: "The Scullery"))
+  for _ in 0..2 {
+    expect text_of(tab, "h2, #room-size, #breath") == "The Scullery|14 of 20 puffs|6 puffs"
+    tab.reload()
+  }
+}
+
+test "a click blows soon after that, and two quick ones blow two bubbles" {
+  tab = open_game()
+  tab.click("Choose a room")
+  tab.double_click(css(".room", showing: "The Pantry"))
+  wait(2s)
+  blow(tab, Move { notch: 63, puffs: 2 })
+  expect text_of(tab, "#breath") == "13 puffs"
+  tab.click("Start over")
+  aim_at(tab, 63)
+  for _ in 0..2 { click_canvas(tab) }
+  wait(3s)
+  expect text_of(tab, "#breath") == "11 puffs"
 }

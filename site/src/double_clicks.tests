@@ -1,0 +1,125 @@
+import test_tabs { BrowserTab, css, open_blank_tab, wait }
+import ./physics/geometry { Point, point }
+import ./playing { play, text_of }
+import ./rules/levels { levels }
+import ./rules/wand { Move }
+
+with test_tabs
+
+type Device = mouse | finger
+
+fn open_with(device: Device) -> BrowserTab {
+  tab = open_blank_tab()
+  if device == :finger {
+    tab.add_touch_screen()
+    tab.resize(390, 720)
+  }
+
+  tab.visit("/")
+  tab.set_frame_rate(4)
+  tab
+}
+
+fn middles(tab: BrowserTab, target: Str) -> List<Point> {
+  tab.bounding_boxes(target).map(box => point(box.x + box.width / 2.0, box.y + box.height / 2.0))
+}
+
+// Presses whatever is at a spot in the window.
+fn press_at(tab: BrowserTab, device: Device, spot: Point, held_for: Duration = 0s) {
+  front = css(if tab.count(css("dialog")) > 0 { "dialog" } else { "html" })
+  box = tab.bounding_box(front)
+  (x, y) = (spot.x - box.x, spot.y - box.y)
+  match device {
+    :mouse => {
+      tab.point_at(front, x, y)
+      tab.pointer_down()
+      wait(held_for)
+      tab.pointer_up()
+    }
+    :finger => {
+      tab.finger_down(front, x, y)
+      wait(held_for)
+      tab.finger_move(front, x + 1.0, y)
+      tab.finger_up()
+    }
+  }
+}
+
+// All that the page shows and keeps, and whether a control of the game's has the focus.
+fn standing(tab: BrowserTab) -> (Text, List<Text?>, Int) {
+  kept = tab.stored_keys(:local).map(key => tab.stored(:local, key))
+  (tab.screen(), kept, tab.count(css(".controls :focus")))
+}
+
+// The second press is as late and as long as it likes, within the rule. A mouse that moved would
+// aim.
+fn expect_second_press_ignored(tab: BrowserTab, device: Device, spot: Point, is_slow: Bool) {
+  press_at(tab, device, spot)
+  expect tab.count(css("dialog")) == 0
+  second = if is_slow { spot + point(-8.0, 6.0) } else { spot }
+  if device == :mouse { tab.point_at(css("html"), second.x, second.y) }
+  before = standing(tab)
+  if is_slow { wait(450ms) }
+  press_at(tab, device, second, held_for: if is_slow { 200ms } else { 0s })
+  expect standing(tab) == before
+}
+
+test "a double click or tap on any room just opens it" {
+  set_time_limit(3m)
+  device = each(Device.mouse, :finger)
+  tab = open_with(device)
+  for i, level in levels {
+    tab.click("Choose a room")
+    expect_second_press_ignored(tab, device, middles(tab, css(".room"))[i], i % 2 == 1)
+    expect text_of(tab, "h2") == level.name and tab.is_disabled("Undo")
+  }
+}
+
+// In a wide window, most of the controls and the edge of the frame lie beside a dialog.
+test "nor does one that closes a dialog in any other way touch what's beneath" {
+  set_time_limit(3m)
+  (device, opener) = (each(Device.mouse, :finger), each("Choose a room", "How to play"))
+  tab = open_with(device)
+  tab.resize(1600, 800)
+  play(tab, Move { notch: 54, puffs: 3 })
+  beneath =
+    middles(tab, css("button, input")) + [middles(tab, css("canvas"))[0] - point(350.0, 0.0)]
+  var tried = 0
+  for i, spot in beneath {
+    tab.click(opener)
+    dialog = tab.bounding_box(css("dialog"))
+    is_covered = dialog.x <= spot.x <= dialog.x + dialog.width
+    if not is_covered { tried += 1 }
+    closer = if is_covered { middles(tab, "Close")[0] } else { spot }
+    expect_second_press_ignored(tab, device, closer, i % 2 == 1)
+    wait(500ms)
+  }
+
+  expect 12 <= tried < beneath.size
+}
+
+test "a press counts if it's later than that, or elsewhere, or a key closed the dialog" {
+  set_time_limit(3m)
+  device = each(Device.mouse, :finger)
+  tab = open_with(device)
+  tab.click("Choose a room")
+  spot = middles(tab, css(".room"))[4]
+  (is_by_key, pause, aside) = each((false, 510ms, 0.0), (false, 0s, 55.0), (true, 0s, 0.0))
+  if is_by_key {
+    tab.press_in(css(".room", showing: "The Scullery"), "enter")
+  } else {
+    press_at(tab, device, spot)
+  }
+
+  wait(pause)
+  press_at(tab, device, spot + point(aside, 0.0))
+  expect text_of(tab, "h2, #breath") == "The Scullery|11 puffs"
+}
+
+test "the keys work straight after a double click" {
+  tab = open_with(:mouse)
+  tab.click("Choose a room")
+  tab.double_click(css(".room", showing: "The Scullery"))
+  tab.press_in("Blow", "space")
+  expect text_of(tab, "#breath") == "11 puffs"
+}

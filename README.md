@@ -127,6 +127,13 @@ color of the forecast's line, which were all tried by hand.
   are still the hints' two and three.
 - The stars, the current level, the sound setting and Look ahead are kept in the browser.
 
+## Clicks and keys
+
+- **A double click or tap that closes a dialog only closes it,** and opens the room if one was chosen.
+  A press counts as the second half of one if it begins within half a second of the dialog's closing,
+  and within 50 pixels of the click that closed it. It does nothing, however long it's held. Two quick
+  clicks on the picture at any other time blow two bubbles.
+
 ## A deep breath
 
 Each game of a puzzle has one, and never more, through any Undo or reload. The daydream has none.
@@ -145,6 +152,7 @@ Each game of a puzzle has one, and never more, through any Undo or reload. The d
 
 - Each level keeps its own game, through a reload and through visits to other levels. It comes back as
   it last stood at rest, so a bubble that was in flight or waiting hasn't been blown.
+- Choosing a room never changes the game that's kept in it.
 - A puzzle that's been won or lost opens afresh, and so does a level that was left after Start over.
 - In a puzzle that has come back, Undo takes back its bubbles and its deep breath one at a time, and
   hints and stars count them all. The first Undo plays them over again, unseen, which takes about three

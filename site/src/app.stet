@@ -1,8 +1,10 @@
 // The page: a heading, the frame, and the panel beside it.
+import browser
 import icons { Icon }
 import site
 import widgets/tooltips
 import ./art/drawing { CanvasLettering, Lettering }
+import ./double_clicks
 import ./help { Help }
 import ./house { House }
 import ./keys
@@ -21,7 +23,7 @@ type Overlay = house | help
 var overlay: Overlay? = none
 
 view Page() {
-  <main class="dark game" on.keydown={keys.press(event)}>
+  <main class="dark game" on.mount={double_clicks.guard(element)} on.keydown={keys.press(event)}>
     <header>
       <h1>"A Room Made of Bubbles"</h1>
       <IconButton label="Choose a room" icon={icons.house} on.press={@overlay = :house}/>

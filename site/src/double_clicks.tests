@@ -1,8 +1,7 @@
 import test_tabs { BrowserTab, css, open_blank_tab, wait }
 import ./physics/geometry { Point, point }
-import ./playing { play, text_of }
+import ./playing { text_of }
 import ./rules/levels { levels }
-import ./rules/wand { Move }
 
 with test_tabs
 
@@ -16,7 +15,7 @@ fn open_with(device: Device) -> BrowserTab {
   }
 
   tab.visit("/")
-  tab.set_frame_rate(4)
+  tab.set_frame_rate(1)
   tab
 }
 
@@ -81,21 +80,19 @@ test "nor does one that closes a dialog in any other way touch what's beneath" {
   (device, opener) = (each(Device.mouse, :finger), each("Choose a room", "How to play"))
   tab = open_with(device)
   tab.resize(1600, 800)
-  play(tab, Move { notch: 54, puffs: 3 })
-  beneath =
-    middles(tab, css("button, input")) + [middles(tab, css("canvas"))[0] - point(350.0, 0.0)]
-  var tried = 0
-  for i, spot in beneath {
+  tab.click("Deep breath")
+  frame = middles(tab, css("canvas"))[0] - point(350.0, 0.0)
+  beneath = middles(tab, css("button, input")) + [frame]
+  tab.click(opener)
+  dialog = tab.bounding_box(css("dialog"))
+  beside = beneath.filter(spot => spot.x < dialog.x or spot.x > dialog.x + dialog.width)
+  expect beside.size >= 12
+  for i, spot in beside + middles(tab, "Close") {
+    wait(600ms)
+    expect_second_press_ignored(tab, device, spot, i % 2 == 1)
+    wait(600ms)
     tab.click(opener)
-    dialog = tab.bounding_box(css("dialog"))
-    is_covered = dialog.x <= spot.x <= dialog.x + dialog.width
-    if not is_covered { tried += 1 }
-    closer = if is_covered { middles(tab, "Close")[0] } else { spot }
-    expect_second_press_ignored(tab, device, closer, i % 2 == 1)
-    wait(500ms)
   }
-
-  expect 12 <= tried < beneath.size
 }
 
 test "a press counts if it's later than that, or elsewhere, or a key closed the dialog" {

@@ -1,9 +1,11 @@
 import test_tabs { BrowserTab, TestColor, css, wait }
 import ./physics/geometry { Point, point }
 import ./playing {
-  blow_from_right, choose_level, color_at, let_settle, open_game, point_at, text_of,
+  aim_at, blow_from_right, choose_level, color_at, let_settle, open_game, play, point_at, text_of,
+  wait_for_rest,
 }
 import ./rules/levels { levels }
+import ./rules/wand { Move }
 
 with test_tabs
 
@@ -46,6 +48,37 @@ test "after a click on Undo and an arrow key, Space blows" {
   tab.press("right")
   tab.press("space")
   expect text_of(tab, "#breath") == "9 puffs"
+}
+
+test "so it does after aiming with the mouse, until Undo is reached by Tab" {
+  set_time_limit(120s)
+  tab = open_game()
+  play(tab, Move { notch: 54, puffs: 3 })
+  play(tab, Move { notch: 0, puffs: 2 })
+  tab.click("Undo")
+  aim_at(tab, 18)
+  tab.press("space")
+  wait_for_rest(tab)
+  expect text_of(tab, "#breath") == "7 puffs"
+  expect tab.name_of(css("canvas")).starts_with("Puffs in each room: 6, 3, 2.")
+  for _ in 0..2 { tab.press("tab") }
+  expect tab.is_focused("Undo")
+  tab.press("space")
+  expect text_of(tab, "#breath") == "9 puffs"
+}
+
+test "and after a click on a size, or on a room" {
+  set_time_limit(120s)
+  tab = open_game()
+  tab.click("4 puffs")
+  aim_at(tab, 18)
+  tab.press("space")
+  wait_for_rest(tab)
+  expect text_of(tab, "h3") == "She’s moved in!"
+  choose_level(tab, "The Pantry")
+  aim_at(tab, 63)
+  tab.press("space")
+  expect text_of(tab, "#breath") == "11 puffs" and tab.count(css("dialog")) == 0
 }
 
 test "the keys don't play while the help is open" {

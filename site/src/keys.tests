@@ -1,8 +1,8 @@
 import test_tabs { BrowserTab, TestColor, css, wait }
 import ./physics/geometry { Point, point }
 import ./playing {
-  aim_at, blow_from_right, choose_level, color_at, let_settle, open_game, play, point_at, text_of,
-  wait_for_rest,
+  aim_at, blow_from_right, chain, open_kept, status, choose_level, color_at, let_settle, open_game,
+  play, point_at, text_of, wait_for_rest,
 }
 import ./rules/levels { levels }
 import ./rules/wand { Move }
@@ -79,6 +79,83 @@ test "and after a click on a size, or on a room" {
   aim_at(tab, 63)
   tab.press("space")
   expect text_of(tab, "#breath") == "11 puffs" and tab.count(css("dialog")) == 0
+}
+
+fn aim(tab: BrowserTab, is_by_mouse: Bool) {
+  if is_by_mouse { aim_at(tab, 18) } else { tab.press("right") }
+}
+
+test "whichever control was used last, aiming gives Space back to Blow" {
+  set_time_limit(3m)
+  is_by_mouse = each(true, false)
+  tab = open_kept(chain(0, Move { notch: 54, puffs: 1 }, 1))
+  tab.set_frame_rate(1)
+  tab.click("1 puff")
+  controls = tab.count(css("button, input"))
+  for tabs in 0..controls {
+    tab.focus("Choose a room")
+    for _ in 0..tabs { tab.press("tab") }
+    expect tab.count(css("button:focus, input:focus")) == 1
+    aim(tab, is_by_mouse)
+    tab.press("space")
+    expect text_of(tab, "[role=status], #breath") == "The walls are settling…|10 puffs"
+    tab.press("z")
+    tab.hover(css("h1"))
+  }
+}
+
+test "if the frame is too full to blow, Space then does nothing" {
+  set_time_limit(120s)
+  var full = chain(12, Move { notch: 18, puffs: 6 }, 12)
+  expect full.play(Move { notch: 54, puffs: 1 })
+  tab = open_kept(full)
+  tab.set_frame_rate(1)
+  for key in ["r", "z"] { tab.press(key) }
+  tab.focus("Start over")
+  aim(tab, each(true, false))
+  tab.press("space")
+  expect status(tab) == "The frame is full. Drag a thorn to let some air out."
+}
+
+test "an ending's buttons keep Space, wherever the mouse goes" {
+  set_time_limit(120s)
+  tab = open_kept(chain(0, Move { notch: 18, puffs: 6 }, 1))
+  play(tab, Move { notch: 18, puffs: 6 })
+  (tabs, breath) = each((0, "6 puffs"), (1, "12 puffs"))
+  for _ in 0..tabs { tab.press("tab") }
+  aim_at(tab, 54)
+  tab.press("space")
+  expect text_of(tab, "#breath") == breath
+}
+
+test "so do a dialog's" {
+  tab = open_game()
+  tab.click("How to play")
+  tab.focus("Close")
+  tab.point_at(css("dialog"), -200.0, 100.0)
+  tab.press("space")
+  expect tab.count(css("dialog")) == 0 and text_of(tab, "#breath") == "12 puffs"
+}
+
+test "aiming with the mouse while Space is down blows just one bubble" {
+  tab = open_game()
+  tab.click(each(css("h1"), "3 puffs"))
+  aim_at(tab, 0)
+  tab.key_down("space")
+  aim_at(tab, 54)
+  tab.key_up("space")
+  let_settle()
+  expect text_of(tab, "#breath") == "9 puffs"
+}
+
+test "aiming with the mouse doesn't scroll a window that's too short to show Blow" {
+  tab = open_game()
+  tab.resize(390, 480)
+  tab.click("Turn the sound off")
+  frame = tab.bounding_box(css("canvas"))
+  expect tab.bounding_box("Blow").y > 480.0
+  aim_at(tab, 0)
+  expect tab.bounding_box(css("canvas")) == frame
 }
 
 test "the keys don't play while the help is open" {

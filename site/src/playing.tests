@@ -1,6 +1,11 @@
 // Steps and questions that the page tests share.
+import json
 import test_tabs { BrowserTab, TestColor, becomes_true, css, open_tab, wait }
 import ./physics/geometry { polar }
+import ./rules/game { Game }
+import ./rules/keepsake
+import ./rules/levels { levels }
+import ./rules/progress { Progress }
 import ./rules/wand { Move, Notch }
 import ./rules/words { count_puffs }
 
@@ -15,6 +20,20 @@ pub fn open_still_game() -> BrowserTab {
   tab = open_game()
   tab.resize(390, 720)
   tab.set_reduced_motion(true)
+  tab
+}
+
+pub fn chain(level: Size, move: Move, count: Int) -> Game {
+  var game = Game(levels[level])
+  for _ in 0..count { expect game.play(move) }
+  game
+}
+
+pub fn open_kept(game: Game) -> BrowserTab {
+  tab = open_game()
+  tab.store(:local, "game/{game.level.name}", keepsake.written(game))
+  tab.store(:local, "progress", json.encode(Progress { latest: game.level.name }))
+  tab.reload()
   tab
 }
 

@@ -1,23 +1,14 @@
-import json
 import random
 import test_tabs { BrowserTab, TestColor, css, wait }
 import ../physics/air { outside }
 import ../physics/foam { radius_of }
 import ../physics/geometry { distance, point }
 import ../physics/inspection { has_wall_within, room_round }
-import ../playing { aim_at, click_canvas, open_game, point_at, text_of }
-import ../rules/keepsake
+import ../playing { aim_at, chain, click_canvas, open_kept, point_at, text_of }
 import ../rules/levels { levels }
-import ../rules/progress { Progress }
 import ./outline
 
 const straw_red = TestColor { r: 217, g: 87, b: 79, a: 255 }
-
-fn chain(level: Size, move: Move, count: Int) -> Game {
-  var game = Game(levels[level])
-  for _ in 0..count { expect game.play(move) }
-  game
-}
 
 // The film reaches 503 units to the right. A bubble of 1 puff starts at 550.5, so the wand stands
 // at 592.4, and needs a picture that reaches 638.4.
@@ -107,14 +98,6 @@ test "the picture glides to a new width without passing it, and gets there withi
   }
 
   expect width == to
-}
-
-fn open_kept(game: Game) -> BrowserTab {
-  tab = open_game()
-  tab.store(:local, "game/{game.level.name}", keepsake.written(game))
-  tab.store(:local, "progress", json.encode(Progress { latest: game.level.name }))
-  tab.reload()
-  tab
 }
 
 // The color at a spot, if the picture reaches so many units each way from the middle.

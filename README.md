@@ -133,6 +133,9 @@ color of the forecast's line, which were all tried by hand.
   A press counts as the second half of one if it begins within half a second of the dialog's closing,
   and within 50 pixels of the click that closed it. It does nothing, however long it's held. Two quick
   clicks on the picture at any other time blow two bubbles.
+- **Space blows once you've aimed,** by moving the pointer over the picture or with any of the game's
+  keys, whichever control was used before. If there's no bubble to blow, it does nothing. A control
+  that's reached by Tab after that takes Space, and so do an ending's buttons and a dialog's.
 
 ## A deep breath
 

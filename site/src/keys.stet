@@ -1,4 +1,5 @@
 // Playing with the keyboard.
+import browser
 import widgets/shortcuts { Command }
 import ./foresight
 import ./physics/air { BubbleSize }
@@ -87,4 +88,22 @@ fn run(action: Action, is_repeat: Bool) {
 }
 
 // After any key of the game's, Space should blow, and not press whatever was clicked last.
-pub fn ready_to_blow() { Window.focus("blow") }
+pub fn ready_to_blow() {
+  _ = leave_control()
+  Window.focus("blow")
+}
+
+// So it should after aiming with a pointer, under which the page mustn't scroll. If no control had
+// the focus, Space blows already, and one that's down would blow again if the button took it.
+pub fn ready_after_pointing() {
+  if not leave_control() { return }
+  if document.get_element_by_id("blow") is some(blow) { blow.focus(prevent_scroll: true) }
+}
+
+// Takes Space from the control that has it, if one has. Blow can't do that while it's disabled.
+fn leave_control() -> Bool {
+  focused = document.active_element else return false
+  if not focused.matches(":is(button, input):not(#blow, .ending *)") { return false }
+  focused.blur()
+  true
+}

@@ -3,6 +3,7 @@ import browser
 import ./art/framing
 import ./art/picture { Scene }
 import ./foresight
+import ./keys
 import ./physics/geometry { Point, point }
 import ./rules/wand
 import ./rules/words
@@ -23,6 +24,7 @@ pub view Stage() {
 
   fn follow(event: PointerEvent) {
     if (@press?.pointer else event.id) != event.id { return }
+    keys.ready_after_pointing()
     @is_over_thorn = thorn_under(event) is not none
     if @press is some(Press { thorn: some(thorn), .. }) {
       return session.drag_thorn(thorn, spot_under(event))

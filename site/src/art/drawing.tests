@@ -3,8 +3,8 @@ import random
 import test_tabs { BrowserTab, TestColor, css, wait }
 import ../physics/air { outside }
 import ../physics/geometry { polar }
-import ../physics/inspection { room_round }
-import ../playing { aim_at, next_forecast, choose_level, open_game, open_still_game, play }
+import ../physics/inspection { has_wall_within, room_round }
+import ../playing { aim_at, next_forecast, choose_level, open_game, open_still_game, play, text_of }
 import ../reading { Painted, UnseenLettering, next_painted }
 import ../rules/game { Game }
 import ../rules/levels { levels }
@@ -100,4 +100,53 @@ test "a ring doesn't run through a number, and nor does it darken the number's g
   bare = ground_of(tab, number, framing.usual_width(level))
   tab.press("l")
   expect next_forecast(tab) != "" and ground_of(tab, number, framing.usual_width(level)) == bare
+}
+
+// Whether there's warm light in the room that she stands in, clear of her and of its walls.
+fn is_lit_round_doll(tab: BrowserTab, game: Game) -> Bool {
+  room = room_round(game.foam, game.level.doll)
+  spot = List
+      .filled_by(12, i => game.level.doll + polar(40.0, F64(i) * tau / 12.0))
+      .first_where(
+        it => room_round(game.foam, it) == room and not has_wall_within(game.foam, it, 20.0)
+      )
+    else panic("her room is too narrow")
+  wait(200ms)
+  width = framing.usual_width(game.level)
+  pixel = (spot + width / 2.0) * (tab.bounding_box(css("canvas")).width / width)
+  color = tab.color_at(css("canvas"), pixel.x, pixel.y)
+  color.r > color.b
+}
+
+test "once her room has been opened, another that drifts over her isn't shown as hers" {
+  set_time_limit(120s)
+  (index, move, before, after) = each(
+    (11, Move { notch: 0, puffs: 4 }, "16 of 60 puffs", "0 of 60 puffs"),
+    (5, Move { notch: 12, puffs: 6 }, "12 of 30 puffs", "0 of 30 puffs"),
+  )
+
+  var game = Game(levels[index])
+  expect game.play(move) and room_round(game.foam, game.level.doll) != outside
+  tab = open_still_game()
+  choose_level(tab, game.level.name)
+  play(tab, move)
+  expect text_of(tab, "#room-size, [role=status], h3")
+    == "{after}|Her room was opened.|Her room is open to the night"
+  expect tab.count(css(".gauge .full")) == 0 and not is_lit_round_doll(tab, game)
+  painted = next_painted()
+  for room in game.foam.air.rooms() {
+    expect numbers_in(painted, game, room) == ["{game.foam.air.puffs[room]}"]
+  }
+
+  tab.click("Undo")
+  expect text_of(tab, "#room-size") == before and is_lit_round_doll(tab, Game(game.level))
+}
+
+test "her room is still hers when the breath has run out" {
+  set_time_limit(120s)
+  (tab, move) = (open_still_game(), Move { notch: 18, puffs: 6 })
+  for _ in 0..2 { play(tab, move) }
+  expect text_of(tab, "#room-size, [role=status], h3")
+    == "18 of 10 puffs|That’s 8 puffs too many.|Out of breath"
+  expect tab.count(css(".gauge .full")) == 10 and is_lit_round_doll(tab, playing.chain(0, move, 2))
 }

@@ -496,10 +496,17 @@ pub fn Game.retraced(self) -> List<Game> {
 }
 
 // The room that the doll's middle is in.
-pub fn Game.dolls_room(self) -> Room { survey.room_at(@foam, @level.doll) }
+pub fn Game.dolls_room(self) -> Room {
+  // Once she has lost by an opened room, none is hers, whichever has drifted over her since.
+  claim result == if @phase == :opened { outside } else { survey.room_at(@foam, @level.doll) }
+
+  survey.room_at(@foam, @level.doll)
+}
 
 // The size of that room, or 0 if she's outside.
 pub fn Game.dolls_air(self) -> Int {
+  claim if @phase == :opened { result == 0 }
+
   room = @dolls_room()
   if room == outside { 0 } else { @foam.air.held_by(room) }
 }

@@ -32,6 +32,8 @@ pub fn foretelling(forecast: Forecast) -> Text {
 }
 
 pub fn situation(game: Game) -> Text {
+  claim if game.phase == :opened { result == "Her room was opened." }
+
   if not game.is_at_dead_end() { return standing(game) }
   "{standing(game)} It can’t be done from here. Undo, or start over."
 }

@@ -223,6 +223,9 @@ a hint.
 - The rooms are drawn in front of the rim, and their numbers in front of the rooms, the doll and the
   wand. A number keeps its size on the screen as the picture draws back, so far as its room allows.
   It's at least 11 pixels in size, unless that's over three quarters of a round room's width.
+- After a loss by an opened room, no room is lit as hers, even one that has drifted over her. Her figure
+  is 0, her gauge is empty, and the status line says "Her room was opened." The rooms that are left keep
+  their walls and numbers. After running out of breath, her room is still shown.
 - On a phone of 390 by 720, the frame and all the controls fit without scrolling. The status line and
   the forecast each keep room for two lines, so that the frame holds still as they change. The frame
   takes the height that's left, which is 310 to 350 pixels there.

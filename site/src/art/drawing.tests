@@ -120,13 +120,13 @@ fn is_lit_round_doll(tab: BrowserTab, game: Game) -> Bool {
 
 test "once her room has been opened, another that drifts over her isn't shown as hers" {
   set_time_limit(120s)
-  (index, move, before, after) = each(
-    (11, Move { notch: 0, puffs: 4 }, "16 of 60 puffs", "0 of 60 puffs"),
-    (5, Move { notch: 12, puffs: 6 }, "12 of 30 puffs", "0 of 30 puffs"),
+  (index, move, is_indoors, before, after) = each(
+    (11, Move { notch: 0, puffs: 4 }, true, "16 of 60 puffs", "0 of 60 puffs"),
+    (5, Move { notch: 12, puffs: 6 }, false, "12 of 30 puffs", "0 of 30 puffs"),
   )
 
   var game = Game(levels[index])
-  expect game.play(move) and room_round(game.foam, game.level.doll) != outside
+  expect game.play(move) and (room_round(game.foam, game.level.doll) != outside) == is_indoors
   tab = open_still_game()
   choose_level(tab, game.level.name)
   play(tab, move)

@@ -398,11 +398,11 @@ pub fn Game.tick(edit self) -> News {
 
   if @phase != :settling { return News {} }
   @pull_thorn()
-  her_room = @dolls_room()
+  her_room = @room_at_doll()
   news = soap.tick(edit @foam, @level.thorns)
 
   // If a wall has just slid over her, she may be safe next door.
-  if news.lets_out(her_room) and @dolls_room() == outside { @was_opened = true }
+  if news.lets_out(her_room) and @room_at_doll() == outside { @was_opened = true }
   proof popping.parts_add_up(old @foam.air.puffs, news.pops, outside, her_room)
   prove every breath: Int {
     every wanted: Int {
@@ -418,8 +418,8 @@ pub fn Game.tick(edit self) -> News {
 }
 
 spec fn was_let_out(before: Game, pops: [Pop], after: Game) -> Bool {
-  her_room = before.dolls_room()
-  her_room != outside and room_after(pops, her_room) == outside and after.dolls_room() == outside
+  her_room = before.room_at_doll()
+  her_room != outside and room_after(pops, her_room) == outside and after.room_at_doll() == outside
 }
 
 fn Game.verdict(self) -> Phase {
@@ -496,11 +496,14 @@ pub fn Game.retraced(self) -> List<Game> {
 }
 
 // The room that the doll's middle is in.
+fn Game.room_at_doll(self) -> Room { survey.room_at(@foam, @level.doll) }
+
+// The room that's shown as hers.
 pub fn Game.dolls_room(self) -> Room {
   // Once she has lost by an opened room, none is hers, whichever has drifted over her since.
   claim result == if @phase == :opened { outside } else { survey.room_at(@foam, @level.doll) }
 
-  survey.room_at(@foam, @level.doll)
+  if @phase == :opened { outside } else { @room_at_doll() }
 }
 
 // The size of that room, or 0 if she's outside.

@@ -40,6 +40,7 @@ pub fn situation(game: Game) -> Text {
 
 fn standing(game: Game) -> Text {
   if game.phase == :settling { return "The walls are settling…" }
+  if game.phase == :opened { return "Her room was opened." }
   target = game.level.target else return free_play(game)
   if game.dolls_room() == outside { return "She’s outside, with no room round her." }
   puffs = game.dolls_air()

@@ -1,5 +1,15 @@
 import test_tabs { BrowserTab, css, wait }
-import ./playing { choose_level, let_settle, open_game, point_at, point_in_daydream, text_of }
+import ./art/framing
+import ./physics/air { BubbleSize }
+import ./physics/geometry { Point, distance, limited, point }
+import ./playing {
+  aim_at, chain, choose_level, let_settle, open_game, open_kept, point_at, point_in_daydream,
+  status, text_of, wait_for_rest, wand_notch,
+}
+import ./rules/game { Game }
+import ./rules/keepsake
+import ./rules/levels { levels }
+import ./rules/wand { Move, Notch }
 
 with test_tabs
 
@@ -41,6 +51,63 @@ test "Undo in the middle of a drag puts the thorn back, and lets go of it" {
   tab.pointer_up()
   wait(500ms)
   expect text_of(tab, "#room-size") == "7 puffs" and text_of(tab, "#breath") == "73 puffs"
+}
+
+fn kept_daydream(tab: BrowserTab) -> Game {
+  text = tab.stored(:local, "game/A Daydream") else panic("the game wasn't kept")
+  keepsake.game_in(text, levels[12]) else panic("the game can't be read")
+}
+
+// How many pixels a unit takes, once the walls and the picture are at rest.
+fn resting_scale(tab: BrowserTab) -> F64 {
+  game = kept_daydream(tab)
+  notch = Notch.of(wand_notch(tab) else -1) else panic("there's no wand")
+  standing = framing.wand_distance(game, notch, BubbleSize.of(min(3, game.breath_left())), false)
+  tab.bounding_box(css("canvas")).width / framing.width_for(game, notch, standing)
+}
+
+// Points at a spot that's given in pixels from the frame's middle.
+fn point_from_middle(tab: BrowserTab, spot: Point) {
+  half = tab.bounding_box(css("canvas")).width / 2.0
+  tab.point_at(css("canvas"), half + spot.x, half + spot.y)
+}
+
+fn hold_outer_thorn(tab: BrowserTab) {
+  point_from_middle(tab, levels[12].thorns[1] * resting_scale(tab))
+  tab.pointer_down()
+}
+
+fn expect_held_at(tab: BrowserTab, pointer: Point) {
+  for _ in 0..2 {
+    wait_for_rest(tab)
+    wait(1500ms)
+  }
+
+  expect status(tab) != "The walls are settling…"
+  scale = resting_scale(tab)
+  thorn = kept_daydream(tab).level.thorns[1] * scale
+  expect distance(thorn, limited(pointer, 410.0 * scale)) < 1.0
+
+  // That's where it's painted, too.
+  pixel = thorn + point(0.0, -4.0 * scale) + tab.bounding_box(css("canvas")).width / 2.0
+  color = tab.color_at(css("canvas"), pixel.x, pixel.y)
+  expect color.r > 240 and color.g < 140
+}
+
+test "a thorn that's held still stays under the pointer as the picture closes in" {
+  set_time_limit(3m)
+  crowded = chain(12, Move { notch: 18, puffs: 6 }, 12)
+  tab = open_kept(crowded)
+  aim_at(tab, 18)
+  wait(2s)
+  scale = resting_scale(tab)
+  hold_outer_thorn(tab)
+  point_from_middle(tab, point(214.0, 0.0))
+  expect_held_at(tab, point(214.0, 0.0))
+  expect resting_scale(tab) > scale * 1.1
+  tab.pointer_up()
+  tab.click("Undo")
+  expect kept_daydream(tab) == crowded and tab.is_disabled("Undo")
 }
 
 // The rooms that are on the frame, and the breath that's left.

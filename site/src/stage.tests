@@ -110,6 +110,54 @@ test "a thorn that's held still stays under the pointer as the picture closes in
   expect kept_daydream(tab) == crowded and tab.is_disabled("Undo")
 }
 
+type Upset = rooms_burst | bubble_is_blown | bubble_is_in_flight | beyond_rim
+
+test "so it does, or as near as the rim allows, whatever rescales the picture" {
+  set_time_limit(3m)
+  upset = each(Upset.all)
+  tab = open_kept(chain(12, Move { notch: 18, puffs: 6 }, 11))
+  if each(false, true) {
+    tab.resize(390, 720)
+    tab.set_reduced_motion(true)
+  }
+
+  aim_at(tab, 18)
+  wait(2s)
+  scale = resting_scale(tab)
+  if upset == :bubble_is_in_flight { tab.press("space") }
+  hold_outer_thorn(tab)
+  if upset == :beyond_rim {
+    point_from_middle(tab, point(400.0, -60.0) * scale)
+    wait(1s)
+  }
+
+  spot = match upset {
+    :rooms_burst => point(330.0, 10.0)
+    :bubble_is_blown | :bubble_is_in_flight => point(-150.0, -300.0)
+    :beyond_rim => point(500.0, -300.0)
+  }
+
+  pointer = spot * scale
+  point_from_middle(tab, pointer)
+  if upset == :bubble_is_blown { tab.press("space") }
+  expect_held_at(tab, pointer)
+  expect not resting_scale(tab).is_near(scale, scale * 0.02)
+}
+
+test "a thorn that's been let go stays where it was left, as the picture closes in" {
+  set_time_limit(3m)
+  tab = open_kept(chain(12, Move { notch: 18, puffs: 6 }, 12))
+  aim_at(tab, 18)
+  wait(2s)
+  scale = resting_scale(tab)
+  hold_outer_thorn(tab)
+  point_from_middle(tab, point(214.0, 0.0))
+  tab.pointer_up()
+  wait_for_rest(tab)
+  expect distance(kept_daydream(tab).level.thorns[1] * scale, point(214.0, 0.0)) < 1.0
+  expect resting_scale(tab) > scale * 1.1
+}
+
 // The rooms that are on the frame, and the breath that's left.
 fn standing(tab: BrowserTab) -> Text {
   wait(500ms)

@@ -231,6 +231,8 @@ a hint.
   takes the height that's left, which is 310 to 350 pixels there.
 - The pointer is read at the scale that's drawn. While the picture is drawn back, pointing at a thorn
   doesn't turn the wand, so that the thorn stays under the pointer.
+- A thorn that's held comes to rest under the pointer, or as near as the rim allows, however the picture
+  rescales meanwhile. Once it's let go, it goes on to the spot that was under the pointer just then.
 
 ## The code
 

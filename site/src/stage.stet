@@ -15,20 +15,37 @@ const grabbing_reach = 22.0
 // A pointer that's down. It's either dragging a thorn, or will blow a bubble when it lifts.
 data Press { pointer: Int, thorn: Size? }
 
+// The thorn that a pointer is holding, and where it was last sent, in a picture of that width.
+data Grip { thorn: Size, toward: Point, width: F64 }
+
 // How many units across the picture was when it was last drawn.
 var drawn_width = wanted_width()
 
 pub view Stage() {
   var press: Press? = none
+  var grip: Grip? = none
   var is_over_thorn = false
+
+  fn drag(thorn: Size, toward: Point) {
+    @grip = Grip { thorn, toward, width: @drawn_width }
+    session.drag_thorn(thorn, toward)
+  }
+
+  // As the picture rescales, a pointer that's still comes to be over another spot. A drag keeps the
+  // turn going, and a moving wall rescales the picture, so a change too small to see is let be.
+  task keep_thorn_under_pointer {
+    run while @press?.thorn is not none
+    restart on @drawn_width
+
+    Grip { thorn, toward, width } = @grip else return
+    if (@drawn_width - width).abs() >= 1.0 { drag(thorn, toward * (@drawn_width / width)) }
+  }
 
   fn follow(event: PointerEvent) {
     if (@press?.pointer else event.id) != event.id { return }
     keys.ready_after_pointing()
     @is_over_thorn = thorn_under(event) is not none
-    if @press is some(Press { thorn: some(thorn), .. }) {
-      return session.drag_thorn(thorn, spot_under(event))
-    }
+    if @press is some(Press { thorn: some(thorn), .. }) { return drag(thorn, spot_under(event)) }
 
     // Turning the wand can rescale the picture, which would take a thorn from under the pointer.
     is_drawn_back = @drawn_width > framing.usual_width(session.game.level)

@@ -110,21 +110,25 @@ test "a thorn that's held still stays under the pointer as the picture closes in
   expect kept_daydream(tab) == crowded and tab.is_disabled("Undo")
 }
 
+fn blow_six(tab: BrowserTab) {
+  for key in ["6", "space", "3"] { tab.press(key) }
+}
+
 type Upset = rooms_burst | bubble_is_blown | bubble_is_in_flight | beyond_rim
 
 test "so it does, or as near as the rim allows, whatever rescales the picture" {
   set_time_limit(3m)
   upset = each(Upset.all)
-  tab = open_kept(chain(12, Move { notch: 18, puffs: 6 }, 11))
+  tab = open_kept(chain(12, Move { notch: 18, puffs: 6 }, 10))
   if each(false, true) {
-    tab.resize(390, 720)
+    tab.resize(390, 720, pixel_ratio: 3.0)
     tab.set_reduced_motion(true)
   }
 
   aim_at(tab, 18)
   wait(2s)
   scale = resting_scale(tab)
-  if upset == :bubble_is_in_flight { tab.press("space") }
+  if upset == :bubble_is_in_flight { blow_six(tab) }
   hold_outer_thorn(tab)
   if upset == :beyond_rim {
     point_from_middle(tab, point(400.0, -60.0) * scale)
@@ -139,7 +143,7 @@ test "so it does, or as near as the rim allows, whatever rescales the picture" {
 
   pointer = spot * scale
   point_from_middle(tab, pointer)
-  if upset == :bubble_is_blown { tab.press("space") }
+  if upset == :bubble_is_blown { blow_six(tab) }
   expect_held_at(tab, pointer)
   expect not resting_scale(tab).is_near(scale, scale * 0.02)
 }

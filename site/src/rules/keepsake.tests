@@ -1,7 +1,9 @@
 import random
+import ../physics/foam { Bead }
 import ../physics/geometry { polar }
 import ./levels { levels }
 import ./wand { Move }
+import ./words
 
 fn take_a_turn(edit game: Game, seed: u32) {
   var rng = random.new(seed)
@@ -91,4 +93,41 @@ test "a game that was kept before then comes back with its own still to take" {
   body = json.encode(cupboard_after([1]).snapshot())
   var game = game_in("1332210772 {body}", levels[0]) else panic("the game didn't come back")
   expect game.breath_left() == 11 and game.take_deep_breath() and game.breath_left() == 14
+}
+
+// The daydream's outer thorn bursts this bubble, and the same four rooms remain.
+const bursting = Move { notch: 6, puffs: 6 }
+
+test "a daydream is no larger after 1,500 bubbles that burst than after its first few" {
+  set_time_limit(5m)
+  var game = Game(levels[12])
+  for _ in 0..1500 { expect game.play(bursting) and written(game).size < 50_000 }
+
+  expect words.situation(game) == "17 puffs in 4 rooms, and 9000 let out."
+  expect game_in(written(game), levels[12]) == game
+}
+
+// What the page used to keep after 600 of them: every move, and the 33 beads of every bubble.
+fn long_daydream_text() -> Text {
+  foam = Game(levels[12]).foam
+  spare = Bead { position: polar(300.0, -1.0), velocity: polar(1e-200, 2.0) }
+  body = json.fill(
+    `{"puffs":?,"beads":?,"strips":?,"thorns":?,"moves":?,"was_opened":false,"turn":{"age":99,"calm":12}}`,
+    [3600, 7, 3, 5, 2, 0],
+    foam.beads + List.filled(600 * 33, spare),
+    foam.strips,
+    levels[12].thorns,
+    List.filled(600, bursting),
+  )
+
+  "{crc.crc32(0, body)} {body}"
+}
+
+test "one that was kept at 2 MB comes back whole, and is small after its next bubble" {
+  text = long_daydream_text()
+  var game = game_in(text, levels[12]) else panic("the game didn't come back")
+  expect text.size > 2_000_000 and game.foam.air.puffs == [3600, 7, 3, 5, 2, 0]
+  expect game.play(bursting) and written(game).size < 50_000
+  expect words.situation(game) == "17 puffs in 4 rooms, and 3606 let out."
+  expect game_in(written(game), levels[12]) == game
 }

@@ -283,6 +283,9 @@ pub fn Game.blow(edit self, move: Move) -> Bool {
   claim result == (old @phase == :aiming and (old self).can_blow(move.puffs))
   claim if result { @moves == old @moves + [move] } else { identical(self, old self) }
 
+  // However long a daydream goes on, its moves don't pile up.
+  claim if result and @level.target is none { @moves.size == 1 }
+
   // The bubble is a room of its own, of the size that was chosen.
   claim if result {
     any room: Room {
@@ -390,6 +393,11 @@ pub fn Game.tick(edit self) -> News {
     every wanted: Int {
       if sums.adds_up(@foam.air, breath, wanted) { sums.adds_up(old @foam.air, breath, wanted) }
     }
+  }
+
+  // Film that has gone doesn't leave its beads to pile up. A pop's are left for the next tick.
+  claim if old @phase == :settling and result.pops.is_empty() {
+    @foam.beads.size <= 2 * @foam.strips.size
   }
 
   claim @moves == old @moves

@@ -131,3 +131,22 @@ test "one that was kept at 2 MB comes back whole, and is small after its next bu
   expect words.situation(game) == "17 puffs in 4 rooms, and 3606 let out."
   expect game_in(written(game), levels[12]) == game
 }
+
+// It's the whole text that's measured, so this would see any other part of a game pile up too.
+test "whatever has come and gone in a daydream, its size goes by the walls that it has now" (seed: u16) {
+  set_time_limit(120s)
+  var rng = random.new(seed), game = Game(levels[12])
+  for _ in 0..25 {
+    if rng.chance(0.3) or game.breath_left() < 6 {
+      game.drag_thorn(rng.below(2), polar(300.0 * rng.float(), 6.3 * rng.float()))
+      _ = game.settle()
+    } else {
+      expect game.play(Move { notch: rng.below(72), puffs: rng.between(1, 6) })
+    }
+
+    // A wall may have popped in a turn's very last tick, so a thorn is touched to begin another.
+    game.drag_thorn(0, game.level.thorns[0])
+    _ = game.settle()
+    expect written(game).size < 400 + 330 * game.foam.strips.size
+  }
+}

@@ -1,3 +1,6 @@
+import crc
+import json
+import random
 import ../physics/foam { thorn_reach }
 import ../physics/survey
 import ./game { Game }
@@ -136,4 +139,21 @@ test "in the daydream, a thorn that's dragged into a corner slips through none o
 
   game.drag_thorn(1, point(-120.0, 130.0))
   expect_no_wall_spared(edit game)
+}
+
+// A kept game's Undo and hints play its moves again, so they have to turn out as they first did.
+// The checksum was taken before spare beads were swept away, which only changes their numbers.
+test "every puzzle plays out as it always has, to the last bit of every wall" {
+  set_time_limit(120s)
+  var rng = random.new(1), checksum: u32 = 0
+  for level in levels[..12] {
+    var game = Game(level)
+    while game.phase == :aiming {
+      _ = game.play(Move { notch: rng.below(72), puffs: rng.between(1, 6) })
+      walls = game.foam.strips.map(strip => (game.foam.beads[strip.from], strip.left, strip.right))
+      checksum = crc.crc32(checksum, "{game.phase.name} {json.encode(walls)}")
+    }
+  }
+
+  expect checksum == 1759084950
 }

@@ -1,4 +1,4 @@
-// Says what it means for a room's walls to have no gap, and proves that two changes make none.
+// Says what it means for a room's walls to have no gap, and proves that three changes make none.
 // Nothing here runs.
 import ./air { Room }
 import ./strip { BeadId, Strip, with_beads_welded, with_rooms_joined }
@@ -51,5 +51,28 @@ pub proof fn welding_adds_loose_ends(
 
   if strips.size > 0 {
     welding_adds_loose_ends(strips[..strips.size - 1], kept, gone, room, bead)
+  }
+}
+
+// A bead that's given a new number has the loose ends that it had.
+pub proof fn renumbering_keeps_loose_ends(
+  before: [Strip],
+  after: [Strip],
+  room: Room,
+  old_number: BeadId,
+  new_number: BeadId,
+) {
+  require after.size == before.size
+  require every i, strip in before {
+    after[i].left == strip.left
+      and after[i].right == strip.right
+      and (after[i].from == new_number) == (strip.from == old_number)
+      and (after[i].to == new_number) == (strip.to == old_number)
+  }
+
+  claim loose_ends(after, room, new_number) == loose_ends(before, room, old_number)
+
+  if before.size > 0 {
+    renumbering_keeps_loose_ends(before[..before.size - 1], after[..after.size - 1], room, old_number, new_number)
   }
 }

@@ -5,9 +5,11 @@
 import json { Json }
 import math { pi, tau }
 import ./air { Air, Room, outside }
-import ./closure { joining_adds_loose_ends, loose_ends, welding_adds_loose_ends }
+import ./closure {
+  joining_adds_loose_ends, loose_ends, renumbering_keeps_loose_ends, welding_adds_loose_ends,
+}
 import ./geometry { Point, distance, distance_to_line, halfway, middle, polar }
-import ./strip { BeadId, Strip, ring, with_beads_welded, with_rooms_joined }
+import ./strip { BeadId, Strip, beads_in_use, ring, with_beads_welded, with_rooms_joined }
 
 // The area that one puff of air fills.
 pub const puff_area = 2800.0
@@ -333,6 +335,40 @@ pub fn Foam.are_neighbors(self, hub: BeadId, first: Size, second: Size) -> Bool 
     and a.ends_at(hub)
     and b.ends_at(hub)
     and a.leaving(hub).left == b.leaving(hub).right
+}
+
+// Drops the beads that no strip needs any more, and numbers the rest afresh.
+pub fn Foam.sweep(edit self) {
+  claim identical(@air, old @air) and @beads.size <= 2 * @strips.size
+
+  // Every strip is still where it was, and moving as it was, between the same two rooms.
+  claim @strips.size == (old @strips).size
+  claim every i, strip in old @strips {
+    identical(@beads[@strips[i].from], (old @beads)[strip.from])
+      and identical(@beads[@strips[i].to], (old @beads)[strip.to])
+      and @strips[i].left == strip.left
+      and @strips[i].right == strip.right
+  }
+
+  used = beads_in_use(@strips)
+  strips = @strips.map(strip => Strip {
+    ..strip,
+    from: number_in(used, strip.from),
+    to: number_in(used, strip.to),
+  })
+
+  prove every room: Room {
+    every bead: BeadId { loose_ends(strips, room, bead) == 0 }
+  } by {
+    renumbering_keeps_loose_ends(@strips, strips, room, used.get(bead) else @beads.size, bead)
+  }
+
+  @beads = used.map(bead => @beads[bead])
+  @strips = strips
+}
+
+fn number_in(used: [BeadId], bead: BeadId) -> BeadId {
+  used.find(bead) else panic("a strip's bead is always in use")
 }
 
 // The bead that's halfway between two others.

@@ -63,3 +63,13 @@ test "two outer walls that lie on each other fuse into a shared one" {
   expect walls_between(foam, 1, 2) == 1
   expect (walls_between(foam, 1, outside), walls_between(foam, 2, outside)) == (12, 12)
 }
+
+test "sweeping drops a burst bubble's beads, and leaves the other's wall as it was" {
+  var foam = Foam()
+  (_, _) = (foam.blow(middle, 4), foam.blow(point(200.0, 0.0), 1))
+  expect foam.prick(point(60.0, 0.0)) is not none and foam.beads.size == 26 + 13
+  wall = foam.strips.map(strip => (foam.position(strip.from), foam.position(strip.to)))
+  foam.sweep()
+  expect foam.beads.size == 13
+  expect foam.strips.map(strip => (foam.position(strip.from), foam.position(strip.to))) == wall
+}

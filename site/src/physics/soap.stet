@@ -31,6 +31,7 @@ pub fn tick(edit foam: Foam, thorns: [Point]) -> News {
   claim if result.pops.is_empty() { identical(foam.air, old foam.air) }
   claim result.pops.all(pop => thorns.any(thorn => identical(thorn, pop.thorn)))
   claim foam.air.blown == old foam.air.blown
+  claim if result.pops.is_empty() { foam.beads.size <= 2 * foam.strips.size }
 
   // The outside is never swallowed by a room.
   claim room_after(result.pops, outside) == outside
@@ -62,7 +63,7 @@ spec fn relaxed(foam: Foam) -> Foam {
 
 // Moves the walls. Returns true if two of them stuck together.
 fn relax(edit foam: Foam) -> Bool {
-  claim identical(foam.air, old foam.air)
+  claim identical(foam.air, old foam.air) and foam.beads.size <= 2 * foam.strips.size
 
   // A wall can only shrink away a few short strips at a time, and nothing pops here.
   claim Foam.weld.calls.size <= 9
@@ -70,14 +71,18 @@ fn relax(edit foam: Foam) -> Bool {
 
   motion.advance(edit foam)
   mending.mend(edit foam)
-  clinging.cling(edit foam)
+  has_stuck = clinging.cling(edit foam)
+
+  // A wall that's gone leaves its beads behind. A few are handy, but each is work in every tick.
+  if foam.beads.size > 2 * foam.strips.size { foam.sweep() }
+  has_stuck
 }
 
 fn prick_with_each(edit foam: Foam, thorns: [Point]) -> List<Pop> {
   claim are_on_thorns(old foam, result, thorns) and is_clear_of(foam, thorns)
   claim do_other_walls_stand(old foam, result, foam)
   claim is_air_summed(old foam.air, result, foam.air)
-  claim if result.is_empty() { identical(foam.air, old foam.air) }
+  claim if result.is_empty() { identical(foam, old foam) }
   claim foam.air.blown == old foam.air.blown and room_after(result, outside) == outside
   claim every room: Room {
     foam.air.held_by(room) >= (old foam.air).held_by(room) or result.any(pop => pop.gone == room)

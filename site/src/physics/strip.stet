@@ -49,6 +49,22 @@ pub fn with_beads_welded(strips: [Strip], kept: BeadId, gone: BeadId) -> List<St
   strips.map(strip => strip.with_bead(gone, kept)).filter(strip => strip.from != strip.to)
 }
 
+// The beads that these strips end at, once each.
+pub fn beads_in_use(strips: [Strip]) -> List<BeadId> {
+  claim result.size <= 2 * strips.size
+  claim every strip in strips { result.has(strip.from) and result.has(strip.to) }
+  claim every bead in result { strips.any(strip => strip.ends_at(bead)) }
+  claim every i, bead in result { not result[..i].has(bead) }
+
+  var used = List<BeadId>()
+  for strip in strips {
+    if not used.has(strip.from) { used.push(strip.from) }
+    if not used.has(strip.to) { used.push(strip.to) }
+  }
+
+  used
+}
+
 // The wall of a lone bubble, through `count` beads whose numbers start at `first`.
 pub fn ring(inside: Room, first: BeadId, count: Size) -> List<Strip> {
   require count > 1

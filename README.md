@@ -160,6 +160,9 @@ Each game of a puzzle has one, and never more, through any Undo or reload. The d
 - In a puzzle that has come back, Undo takes back its bubbles and its deep breath one at a time, and
   hints and stars count them all. The first Undo plays them over again, unseen, which takes about three
   seconds after the longest game. The daydream comes back with nothing to undo.
+- However long a daydream goes on, bubbles that have gone neither slow it nor add to what's kept. Four
+  rooms take under 50 KB. One that an earlier version kept at megabytes comes back whole, and shrinks
+  with its next bubble.
 - A kept game that can't be read opens afresh. One that the browser won't store is kept until the next
   reload, and then opens afresh, never as an older game. Neither costs a star.
 - If two tabs play one level, the game that came to rest last is kept.

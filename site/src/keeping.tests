@@ -2,7 +2,8 @@ import random
 import test_tabs { BrowserTab, css, role }
 import ./art/drawing { Lettering }
 import ./playing {
-  aim_at, blow, choose_level, open_still_game, play, point_in_daydream, text_of, wait_for_rest,
+  aim_at, blow, chain, choose_level, open_kept, open_still_game, play, point_in_daydream, text_of,
+  wait_for_rest,
 }
 import ./reading { Painted, UnseenLettering, next_painted }
 import ./rules/game { Game }
@@ -39,6 +40,23 @@ test "a full daydream comes back after a visit to another level, and after a rel
     expect rooms(tab) == left and text_of(tab, "#breath") == "1 puff"
     tab.reload()
   }
+}
+
+test "a daydream of 1,500 bubbles comes back, and leaves room for the puzzles' games" {
+  set_time_limit(6m)
+  bursting = Move { notch: 6, puffs: 6 }
+  tab = open_kept(chain(12, bursting, 1498))
+  for _ in 0..2 { play(tab, bursting) }
+  for _ in 0..2 {
+    expect text_of(tab, "[role=status]") == "17 puffs in 4 rooms, and 9000 let out."
+    tab.reload()
+  }
+
+  expect tab.stored(:local, "game/A Daydream") is some(kept) and kept.size < 50_000
+  choose_level(tab, "The Pantry")
+  for puffs in [2, 5] { play(tab, Move { notch: 63, puffs }) }
+  tab.reload()
+  expect figures(tab) == ("13 of 19 puffs", "8 puffs")
 }
 
 fn reload_in_pantry() -> BrowserTab {

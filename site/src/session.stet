@@ -82,7 +82,7 @@ pub live wand_distance = framing.wand_distance(
   @game,
   @notch,
   if @is_over { none } else { @size },
-  @game.moves.size > @rested.moves.size,
+  @game.foam.air.blown > @rested.foam.air.blown,
 )
 
 pub fn aim(toward: Notch) { @notch = hints.snapped(toward, @hint) }

@@ -73,6 +73,12 @@ pub proof fn renumbering_keeps_loose_ends(
   claim loose_ends(after, room, new_number) == loose_ends(before, room, old_number)
 
   if before.size > 0 {
-    renumbering_keeps_loose_ends(before[..before.size - 1], after[..after.size - 1], room, old_number, new_number)
+    renumbering_keeps_loose_ends(
+      before[..before.size - 1],
+      after[..after.size - 1],
+      room,
+      old_number,
+      new_number,
+    )
   }
 }

@@ -32,7 +32,10 @@ pub type Phase = aiming | settling | won | opened | breathless
 pub type Game {
   pub readonly level: Level,
   pub readonly foam: Foam,
+  // A puzzle has all its moves. Free play has no end, so each move there takes the place of those
+  // before it, and only their air is still counted.
   pub readonly moves: List<Move>,
+  forgotten_puffs: Size = 0,
   pub readonly phase: Phase,
   // How many bubbles had been blown when the deep breath was taken. It's none until then.
   pub readonly deep_breath_at: Size? = none,
@@ -42,7 +45,8 @@ pub type Game {
 }
   claim @tug is none or (@level.target is none and @phase == :settling)
   // All the air, inside and out, is what the level began with and what the player has blown.
-  claim @foam.air.blown == @level.seeds.sum(seed => seed.puffs) + @moves.sum(move => move.puffs)
+  claim @foam.air.blown == @level.seeds.sum(seed => seed.puffs) + @puffs_blown()
+  claim @level.target is none or @forgotten_puffs == 0
   claim if @level.target is not none { @moves.sum(move => move.puffs) <= @whole_breath() }
   // A deep breath is taken only in a puzzle, and before the breath has run out.
   claim if @deep_breath_at is some(bubbles) {
@@ -83,6 +87,8 @@ pub type Game {
   claim every pub method except [tick, settle, play] {
     identical(@level, old @level) and @foam.has_all_of(old @foam) and @was_opened == old @was_opened
   }
+
+spec fn Game.puffs_blown(self) -> Int { @forgotten_puffs + @moves.sum(move => move.puffs) }
 
 // All the breath that the player has had in this game, spent or not.
 spec fn Game.whole_breath(self) -> Int {
@@ -149,6 +155,7 @@ pub type Snapshot {
   strips: List<Strip>,
   thorns: List<Point>,
   moves: List<Move>,
+  forgotten_puffs: Size = 0,
   deep_breath_at: Size? = none,
   was_opened: Bool,
   turn: Turn,
@@ -163,6 +170,7 @@ pub fn Game.snapshot(self) -> Snapshot {
     strips: @foam.strips,
     thorns: @level.thorns,
     moves: @moves,
+    forgotten_puffs: @forgotten_puffs,
     deep_breath_at: @deep_breath_at,
     was_opened: @was_opened,
     turn: @turn,
@@ -174,7 +182,18 @@ pub fn Game.snapshot(self) -> Snapshot {
 pub fn Game.resumed(level: Level, snapshot: Snapshot) -> Game? {
   claim if result is some(game) { game.phase == :aiming and game.is_of(level) }
 
-  Snapshot { puffs, beads, strips, thorns, moves, deep_breath_at, was_opened, turn } = snapshot
+  Snapshot {
+    puffs,
+    beads,
+    strips,
+    thorns,
+    moves,
+    forgotten_puffs,
+    deep_breath_at,
+    was_opened,
+    turn,
+  } = snapshot
+
   spent = moves.sum(move => move.puffs)
   if thorns.size != level.thorns.size or moves.any(move => move.puffs > level.largest) {
     return none
@@ -185,15 +204,23 @@ pub fn Game.resumed(level: Level, snapshot: Snapshot) -> Game? {
     if bubbles > 0 and moves[..bubbles].sum(move => move.puffs) >= level.breath { return none }
   }
 
-  air = try Air.of(puffs, level.seeds.sum(seed => seed.puffs) + spent)
+  air = try Air.of(puffs, level.seeds.sum(seed => seed.puffs) + forgotten_puffs + spent)
   foam = try Foam.of(air, beads, strips)
   if level.target is none {
-    return Game { level: Level { ..level, thorns }, foam, moves, phase: :aiming, was_opened, turn }
+    return Game {
+      level: Level { ..level, thorns },
+      foam,
+      moves,
+      forgotten_puffs,
+      phase: :aiming,
+      was_opened,
+      turn,
+    }
   }
 
   is_breathless = spent - extra_puffs(deep_breath_at) >= level.breath
   is_won = not moves.is_empty() and puffs_round_doll(foam, level) == level.target
-  if was_opened or is_breathless or is_won { return none }
+  if forgotten_puffs > 0 or was_opened or is_breathless or is_won { return none }
   Game { level, foam, moves, phase: :aiming, deep_breath_at, was_opened, turn }
 }
 
@@ -281,10 +308,15 @@ pub fn Game.can_blow(self, puffs: Int) -> Bool {
 // Returns false if it isn't the time for a move, or the bubble is too large.
 pub fn Game.blow(edit self, move: Move) -> Bool {
   claim result == (old @phase == :aiming and (old self).can_blow(move.puffs))
-  claim if result { @moves == old @moves + [move] } else { identical(self, old self) }
+  claim if result {
+    @puffs_blown() == (old self).puffs_blown() + move.puffs
+  } else {
+    identical(self, old self)
+  }
 
-  // However long a daydream goes on, its moves don't pile up.
-  claim if result and @level.target is none { @moves.size == 1 }
+  // A puzzle keeps every move. However long a daydream goes on, its moves don't pile up.
+  claim if result and @level.target is not none { @moves == old @moves + [move] }
+  claim if result and @level.target is none { @moves == [move] }
 
   // The bubble is a room of its own, of the size that was chosen.
   claim if result {
@@ -304,6 +336,11 @@ pub fn Game.blow(edit self, move: Move) -> Bool {
     sums.blowing_adds_one_room(air, @foam.air, room, breath - move.puffs, target)
     sums.blowing_adds_one_room(air, @foam.air, room, 0, target)
     sums.breath_covers(air, air.puffs.size, breath, move.puffs, target)
+  }
+
+  if @level.target is none {
+    @forgotten_puffs += @moves.sum(earlier => earlier.puffs)
+    @moves.clear()
   }
 
   @moves.push(move)

@@ -66,6 +66,16 @@ test "nor can one whose checksum is right, if it breaks a rule" {
   expect game_in("{crc.crc32(0, spoiled)} {spoiled}", levels[0]) is none
 }
 
+test "only a daydream can have air from moves that it has forgotten, and that has to add up" {
+  (level, escaped, is_lawful) = each((12, 5, true), (12, 4, false), (0, 5, false))
+  var game = Game(levels[level])
+  expect game.play(Move { notch: 54, puffs: 1 })
+  forged = json.encode(game.snapshot())
+    .replace(`"forgotten_puffs":0`, `"forgotten_puffs":5`)
+    .replace(`"puffs":[0,`, `"puffs":[` + "{escaped},")
+  expect (game_in("{crc.crc32(0, forged)} {forged}", levels[level]) is not none) == is_lawful
+}
+
 test "a puzzle that's been won or lost doesn't come back" {
   ended = if each(true, false) { cupboard_after([4]) } else { cupboard_after([6, 6]) }
   expect not ended.is_under_way() and game_in(written(ended), levels[0]) is none
@@ -90,7 +100,7 @@ test "but not with one that was taken too late, after a bubble that it hasn't ha
 
 // The checksum is the one that the page wrote before there were deep breaths.
 test "a game that was kept before then comes back with its own still to take" {
-  body = json.encode(cupboard_after([1]).snapshot())
+  body = json.encode(cupboard_after([1]).snapshot()).replace(`"forgotten_puffs":0,`, "")
   var game = game_in("1332210772 {body}", levels[0]) else panic("the game didn't come back")
   expect game.breath_left() == 11 and game.take_deep_breath() and game.breath_left() == 14
 }
@@ -133,7 +143,9 @@ test "one that was kept at 2 MB comes back whole, and is small after its next bu
 }
 
 // It's the whole text that's measured, so this would see any other part of a game pile up too.
-test "whatever has come and gone in a daydream, its size goes by the walls that it has now" (seed: u16) {
+test "whatever has come and gone in a daydream, its size goes by the walls that it has now" (
+  seed: u16,
+) {
   set_time_limit(120s)
   var rng = random.new(seed), game = Game(levels[12])
   for _ in 0..25 {

@@ -6,6 +6,9 @@ import ./survey
 
 // Changes the velocities so that, after the next move, every room has the area of its puffs.
 pub fn push_walls(foam: Foam, edit velocities: List<Point>) {
+  // The work goes by the rooms that there are now, and not by the most that there have ever been.
+  claim before solve(rows, _) { rows.size == foam.air.rooms().size + 1 }
+
   areas = survey.areas(
     foam,
     List.filled_by(foam.beads.size, bead => foam.position(bead) + velocities[bead]),

@@ -13,35 +13,40 @@ pub fn push_walls(foam: Foam, edit velocities: List<Point>) {
     foam,
     List.filled_by(foam.beads.size, bead => foam.position(bead) + velocities[bead]),
   )
-  shortfalls = List.filled_by(areas.size, room => {
-    if room == outside { 0.0 } else { F64(foam.air.held_by(room)) * puff_area - areas[room] }
-  })
 
-  pressures = solve(yielding(foam), shortfalls)
+  // Each room has a row of the equations, and the outside has the first.
+  var row_of = List.filled(areas.size, 0), shortfalls: List<F64> = [0.0]
+  for room in foam.air.rooms() {
+    row_of[room] = shortfalls.size
+    shortfalls.push(F64(foam.air.held_by(room)) * puff_area - areas[room])
+  }
+
+  pressures = solve(yielding(foam, row_of, shortfalls.size), shortfalls)
   for strip in foam.strips {
     along = foam.position(strip.from) - foam.position(strip.to)
-    push = along.perpendicular() * ((pressures[strip.left] - pressures[strip.right]) * 0.5)
+    excess = pressures[row_of[strip.left]] - pressures[row_of[strip.right]]
+    push = along.perpendicular() * (excess * 0.5)
     velocities[strip.from] += push
     velocities[strip.to] += push
   }
 }
 
 // Row a, column b is about how much room a grows in a tick for each unit of pressure in room b.
-// The outside and the rooms that have gone get rows that hold their pressure at 0.
-fn yielding(foam: Foam) -> List<List<F64>> {
-  count = foam.air.puffs.size
+// The outside gets a row that holds its pressure at 0.
+fn yielding(foam: Foam, row_of: [Int], count: Size) -> List<List<F64>> {
   var rows = List.filled(count, List.filled(count, 0.0))
   for strip in foam.strips {
     give = (foam.position(strip.to) - foam.position(strip.from)).length_squared()
-    rows[strip.left][strip.left] += give
-    rows[strip.right][strip.right] += give
-    rows[strip.left][strip.right] -= give
-    rows[strip.right][strip.left] -= give
+    (left, right) = (row_of[strip.left], row_of[strip.right])
+    rows[left][left] += give
+    rows[right][right] += give
+    rows[left][right] -= give
+    rows[right][left] -= give
   }
 
-  rows[outside].fill(0.0)
-  for room, edit row in rows {
-    if row[room] == 0.0 { row[room] = 1.0 }
+  rows[row_of[outside]].fill(0.0)
+  for i, edit row in rows {
+    if row[i] == 0.0 { row[i] = 1.0 }
   }
 
   rows

@@ -60,6 +60,12 @@ These rules are proved, for every move and every tick, however many walls pop in
   many bubbles to undo, is only tested.
 - **A win after a deep breath earns one star.** No win lowers a level's best, or changes another level's.
   How many stars any other win earns is only tested.
+- **After a loss by an opened room, no room counts as hers,** her room's size is 0, and the status is
+  "Her room was opened." That the figure, the gauge and the lamp show this is only tested.
+- **Bubbles that have gone don't pile up.** Each bubble in a daydream takes the place of its earlier
+  moves. Each tick without a pop leaves at most two beads, the points that walls are strung on, for each
+  piece of wall. The pressure is worked out for only the rooms that there are. The size of a kept game is
+  only tested, and the speed was measured by hand.
 - **In the daydream, the thorn that's picked up is the nearest one in reach.**
 
 Those proofs share two gaps, where there are only tests:
@@ -95,6 +101,9 @@ The proofs say nothing about a call that panics or never ends. These are also on
   notch. The wand is clear of the cluster, and its bubble is where it will start.
 - Random bubbles, deep breaths, Undos, fresh starts, reloads and visits leave each level as a plain model
   says. A kept game that's damaged is refused.
+- Random games of every puzzle play out to the same walls, bit for bit, as when the test was written.
+- A double click or tap that closes a dialog does nothing else. Aiming gives Space back to Blow, from every
+  control. A held thorn comes to rest within a pixel of the pointer, as the picture rescales.
 - The controls, the figures beside the frame, the phone's layout, saving, and spot checks of the canvas's
   pixels.
 
@@ -106,8 +115,9 @@ color of the forecast's line, which were all tried by hand.
 - A wall is all the film between two rooms, and pops whole. So where two rooms touch in two places, film
   far from the thorn goes too. A bubble that lay between the two is left floating in the joined room.
 - A bubble that's blown round a thorn bursts only when its wall touches one.
-- A turn ends after 1,500 ticks at most, which is 11 seconds. Any wall that's still moving waits for the
-  next turn.
+- At rest means nearly still, so a wall that's creeping on to a thorn waits for the next turn. So does
+  any that's still moving after 1,500 ticks, or 11 seconds, which is the longest that a turn lasts.
+- A red path is a warning. A bubble that only grazes the thorn may get through.
 - The rim is no obstacle to the cluster.
 - The frame's threads draw the cluster to the middle, which is why a new bubble shoves it. The wand
   stops at 72 notches and time moves in fixed ticks, so a move always turns out the same.
@@ -115,6 +125,7 @@ color of the forecast's line, which were all tried by hand.
   Her room is the one that her middle is in as a tick begins. So she doesn't lose by a bubble that
   bursts just as it reaches her, and she's safe if she has just slipped next door.
 - A thorn that touches several walls at once, as it may at a corner, pops them all.
+- A closed gap between bubbles counts as the outside, though it's walled in all round.
 - A wall can shrink to nothing as bubbles change neighbors. That isn't a pop, and joins no rooms.
 - A bubble that's blown while the walls are moving waits until they stop. Only one can wait.
 - Start over is a step that Undo can take back, and Undo keeps 200 steps. Either lets go of a thorn.
@@ -160,12 +171,13 @@ Each game of a puzzle has one, and never more, through any Undo or reload. The d
 - In a puzzle that has come back, Undo takes back its bubbles and its deep breath one at a time, and
   hints and stars count them all. The first Undo plays them over again, unseen, which takes about three
   seconds after the longest game. The daydream comes back with nothing to undo.
-- However long a daydream goes on, bubbles that have gone neither slow it nor add to what's kept. Four
-  rooms take under 50 KB. One that an earlier version kept at megabytes comes back whole, and shrinks
-  with its next bubble.
+- However long a daydream goes on, bubbles that have gone don't slow it, or crowd out the other kept
+  games. Its first four rooms are kept in under 50 KB, and a frame full of the smallest bubbles in about
+  200. One that an earlier version kept at megabytes comes back whole, and shrinks with its next bubble.
 - A kept game that can't be read opens afresh. One that the browser won't store is kept until the next
-  reload, and then opens afresh, never as an older game. Neither costs a star.
-- If two tabs play one level, the game that came to rest last is kept.
+  reload, and then opens afresh, never as an older game. Neither costs a star that's been saved.
+- If the browser's storage is full, a new star can be lost at the next reload, without a warning.
+- If two tabs play one level, the game that came to rest last is kept, even if it's empty.
 
 ## What lies ahead
 
@@ -231,7 +243,8 @@ a hint.
   their walls and numbers. After running out of breath, her room is still shown.
 - On a phone of 390 by 720, the frame and all the controls fit without scrolling. The status line and
   the forecast each keep room for two lines, so that the frame holds still as they change. The frame
-  takes the height that's left, which is 310 to 350 pixels there.
+  takes the height that's left, which is 310 to 350 pixels there. A touch screen's larger controls leave
+  it about 12 pixels less than a mouse's do, and that's as intended.
 - The pointer is read at the scale that's drawn. While the picture is drawn back, pointing at a thorn
   doesn't turn the wand, so that the thorn stays under the pointer.
 - A thorn that's held comes to rest under the pointer, or as near as the rim allows, however the picture
@@ -244,7 +257,7 @@ a hint.
 | physics/ | The foam. Walls are strings of beads. foam.stet and air.stet make every change, and the other files decide which changes to make. closure.stet and popping.stet define the words that the claims use |
 | rules/ | The wand, the levels, turns, winning, dead ends (sums.stet), forecasts, hints and stars, and a game as text |
 | art/ | Everything that's painted on the canvas, and how it's framed |
-| The rest | The page: its state in session.stet, its kept games in keeping.stet, Look ahead in foresight.stet, and its views, keys and sounds |
+| The rest | The page: its state in session.stet, its kept games in keeping.stet, Look ahead in foresight.stet, what counts as double in double_clicks.stet, and its views, keys and sounds |
 
 The page uses Stet's look, icons, dialogs, tooltips, shortcuts and extra/undo. It leaves out
 extra/gestures and extra/zoomable, since the picture frames itself and the player never pans or zooms

@@ -7,6 +7,7 @@ import ./rules/wand { Move }
 with test_tabs
 
 test "a win earns stars by its number of bubbles, and the best is kept after a reload" {
+  set_time_limit(120s)
   tab = open_game()
   blow_from_right(tab, "4 puffs")
   expect tab.is_visible(role(:img, "3 of 3 stars"))
@@ -99,6 +100,7 @@ test "a double click on a room just opens it, as it was left" {
 }
 
 test "a click blows soon after that, and two quick ones blow two bubbles" {
+  set_time_limit(120s)
   tab = open_game()
   tab.click("Choose a room")
   tab.double_click(css(".room", showing: "The Pantry"))

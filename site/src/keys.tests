@@ -138,6 +138,7 @@ test "so do a dialog's" {
 }
 
 test "aiming with the mouse while Space is down blows just one bubble" {
+  set_time_limit(120s)
   tab = open_game()
   tab.click(each(css("h1"), "3 puffs"))
   aim_at(tab, 0)

@@ -1,7 +1,9 @@
 import test_tabs { TestColor, css, open_blank_tab, wait }
 import ./playing {
-  blow_from_right, click_canvas, color_at, is_lit, let_settle, open_game, point_at, text_of,
+  blow_from_right, click_canvas, color_at, is_lit, let_settle, open_game, point_at, text_of, blow,
+  open_still_game, wait_for_rest,
 }
+import ./rules/wand { Move }
 
 with test_tabs
 
@@ -175,4 +177,27 @@ test "the whole frame and the sizes are on the screen together, on a phone and o
     box = tab.bounding_box(css(part))
     expect box.y >= 0.0 and box.y + box.height <= F64(height)
   }
+}
+
+test "only one bubble can wait, so a third that's blown in the same turn is never blown" {
+  tab = open_game()
+  for puffs in [1, 2, 3] { blow(tab, Move { notch: 54, puffs }) }
+  expect text_of(tab, "#breath") == "11 puffs"
+  wait_for_rest(tab)
+  expect tab.name_of(css("canvas")).starts_with("Puffs in each room: 6, 1, 2.")
+  expect text_of(tab, "#breath") == "9 puffs"
+}
+
+test "Undo keeps the latest 200 steps, and no more" {
+  set_time_limit(3m)
+  tab = open_still_game()
+  tab.set_frame_rate(1)
+  for _ in 0..101 {
+    for key in ["d", "r"] { tab.press(key) }
+  }
+
+  for _ in 0..199 { tab.press("z") }
+  expect text_of(tab, "#breath") == "15 puffs" and tab.is_enabled("Undo")
+  tab.press("z")
+  expect text_of(tab, "#breath") == "12 puffs" and tab.is_disabled("Undo")
 }

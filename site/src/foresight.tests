@@ -158,3 +158,16 @@ test "there's none while the walls are moving, and a hint's bubble is foretold l
   tab.press("h")
   expect next_forecast(tab) == "She’d move in."
 }
+
+// The path is dotted, so this looks along a stretch of it.
+test "a bubble whose path is red can get through, as Look ahead foretells" {
+  set_time_limit(120s)
+  garden = levels[10]
+  tab = look_at(garden)
+  expect forecast_for(tab, 2, 1) == "Her room would hold 9 puffs."
+  path = List.filled_by(20, i => polar(270.0 + F64(i), wand.angle_of(2)))
+  expect path.map(spot => color_in(tab, garden, spot)).any(color => color.r > 240 and color.g < 120)
+  tab.press("space")
+  wait_for_rest(tab)
+  expect text_of(tab, "#room-size, #breath") == "9 of 29 puffs|25 puffs"
+}

@@ -300,3 +300,43 @@ test "whatever I do, and however I leave, each level comes back as I left it" {
     expect_shown(tab, models[at])
   }
 }
+
+test "a daydream comes back with nothing to undo, and is kept again if Start over is undone" {
+  set_time_limit(120s)
+  (fresh, played_in) =
+    ("17 puffs in 4 rooms, and 0 let out.", "17 puffs in 4 rooms, and 18 let out.")
+  tab = open_still_game()
+  choose_level(tab, "A Daydream")
+  for _ in 0..3 { play(tab, Move { notch: 6, puffs: 6 }) }
+  tab.reload()
+  expect playing.status(tab) == played_in and tab.is_disabled("Undo")
+  tab.click("Start over")
+  expect playing.status(tab) == fresh
+  tab.click("Undo")
+  expect playing.status(tab) == played_in
+  tab.reload()
+  expect playing.status(tab) == played_in
+}
+
+test "if two tabs play one level, the game that came to rest last is kept, even if it's empty" {
+  set_time_limit(120s)
+  (first, second) = (open_still_game(), open_still_game())
+  for tab in [first, second] { choose_level(tab, "The Porch") }
+  for puffs in [3, 4] { play(first, Move { notch: 0, puffs }) }
+  expect text_of(first, "#breath") == "15 puffs"
+  for key in ["d", "z"] { second.press(key) }
+  first.reload()
+  expect text_of(first, "h2, #breath") == "The Porch|22 puffs" and first.is_disabled("Undo")
+}
+
+test "a star that the browser won't store lasts until the next reload" {
+  tab = open_still_game()
+  tab.set_storage_full(true)
+  play(tab, Move { notch: 18, puffs: 4 })
+  expect text_of(tab, "h3") == "She’s moved in!"
+  tab.click("Choose a room")
+  expect tab.is_visible("1 of 12 rooms built")
+  tab.reload()
+  tab.click("Choose a room")
+  expect tab.is_visible("0 of 12 rooms built")
+}

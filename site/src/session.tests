@@ -103,3 +103,38 @@ test "Undo, Start over, blowing or leaving drops the question, and its answer ne
   expect status(tab).starts_with("Her room needs") and wand_notch(tab) == 27
   expect text_of(tab, "#room-size, #breath") == figures and not is_marked(tab, 32)
 }
+
+test "a hint to undo a bubble stays the same after the Undo that gives back a deep breath" {
+  set_time_limit(120s)
+  tab = open_still_game()
+  choose_level(tab, "The Library")
+  play(tab, Move { notch: 54, puffs: 1 })
+  tab.click("Deep breath")
+  go_back = "She’d do it differently. Undo 1 bubble, and ask again."
+  expect next_hint(tab) == go_back
+  tab.click("Undo")
+  expect text_of(tab, "#breath") == "8 puffs" and next_hint(tab) == go_back
+  tab.click("Undo")
+  expect text_of(tab, "#breath") == "9 puffs"
+  expect hint_and_notch(tab) == ("Blow 3 puffs from the gold mark.", 12)
+}
+
+test "the Ballroom's hints win it, and it leads on to the daydream, which has no hints" {
+  set_time_limit(120s)
+  tab = open_still_game()
+  choose_level(tab, "The Ballroom")
+  for _ in 0..7 {
+    tab.click("Hint")
+    blow_as_hinted(tab)
+  }
+
+  expect text_of(tab, ".ending p") == "You built it with 7 bubbles."
+  expect tab.texts(css(".ending button")).first() == "On to free play"
+  tab.click("On to free play")
+  fresh = "17 puffs in 4 rooms, and 0 let out."
+  expect (text_of(tab, "h2"), status(tab)) == ("A Daydream", fresh) and tab.is_disabled("Hint")
+  tab.press("h")
+  expect status(tab) == fresh
+  wait(1s)
+  expect status(tab) == fresh
+}

@@ -272,3 +272,23 @@ test "it explains the deep breath too, and lists D only in a puzzle" {
   expect tab.has_text(css("dialog"), "Deep breath adds 3 puffs")
   expect tab.has_text(css("dl.shortcuts"), "Deep breath") == has_key
 }
+
+test "after a click on Undo, Space presses it again" {
+  set_time_limit(120s)
+  tab = open_kept(chain(0, Move { notch: 54, puffs: 1 }, 2))
+  tab.click("Undo")
+  expect text_of(tab, "#breath") == "11 puffs"
+  tab.press("space")
+  expect text_of(tab, "#breath") == "12 puffs"
+}
+
+test "the thorn that N chose stays chosen after Undo, and not after Start over" {
+  set_time_limit(120s)
+  (key, moved) = each(("z", 1), ("r", 0))
+  tab = open_game()
+  choose_level(tab, "A Daydream")
+  for earlier in ["n", "n", "shift+up", key, "shift+up"] { tab.press(earlier) }
+  for i, thorn in levels[12].thorns {
+    expect is_thorn_drawn_at(tab, thorn + point(0.0, -12.0)) == (i == moved)
+  }
+}

@@ -227,3 +227,17 @@ test "clicking about at random breaks nothing" {
   tab.run_random_steps(60)
   expect tab.count(css("canvas")) == 1
 }
+
+test "a pointer drags its thorn only while that's the one that was picked up last" {
+  set_time_limit(120s)
+  (pressed, room) = each(("n n shift+up", "7 puffs"), ("n n shift+up n shift+up", "12 puffs"))
+
+  tab = open_game()
+  choose_level(tab, "A Daydream")
+  hold_inner_thorn(tab)
+  for key in pressed.words() { tab.press(key) }
+  point_in_daydream(tab, 20.0, 40.0)
+  tab.pointer_up()
+  wait_for_rest(tab)
+  expect text_of(tab, "#room-size, #breath") == "{room}|73 puffs"
+}

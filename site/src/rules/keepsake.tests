@@ -162,3 +162,25 @@ test "whatever has come and gone in a daydream, its size goes by the walls that 
     expect written(game).size < 400 + 330 * game.foam.strips.size
   }
 }
+
+// Each checksum is one that the page has written, so these are texts that players really have.
+test "a kept puzzle's text hasn't changed" {
+  var game = Game(levels[1])
+  expect game.play(Move { notch: 63, puffs: 2 }) and game.take_deep_breath()
+  expect game.play(Move { notch: 63, puffs: 5 }) and written(game).starts_with("3982533683 ")
+}
+
+test "a daydream that was kept with its latest move, and a count of the air before it, comes back" {
+  var game = Game(levels[12])
+  for _ in 0..3 { expect game.play(bursting) }
+  body = json.fill(
+    `{"puffs":?,"beads":?,"strips":?,"thorns":?,"moves":?,"forgotten_puffs":12,"was_opened":false,"turn":{"age":173,"calm":12}}`,
+    game.foam.air.puffs,
+    game.foam.beads,
+    game.foam.strips,
+    game.level.thorns,
+    [bursting],
+  )
+
+  expect game_in("465407797 {body}", levels[12]) == game
+}

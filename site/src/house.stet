@@ -13,7 +13,7 @@ pub view House(on.close) {
     <header>
       <div>
         <h2>"The house"</h2>
-        <p>"{@built} of {levels.count(level => level.target is not none)} rooms built"</p>
+        <p>"{@built} of {levels.count(level => level.is_puzzle())} rooms built"</p>
       </div>
       <button class="ghost icon" aria-label="Close" on.click={on.close()}>
         <Icon name={icons.x}/>
@@ -40,7 +40,7 @@ view RoomButton(level: Level, on.choose) {
   <button
     class="plain room"
     class.built={@stars > 0}
-    class.free={level.target is none}
+    class.free={level.is_daydream()}
     aria-current={level.name == session.game.level.name}
     on.click={on.choose()}
   >

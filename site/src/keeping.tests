@@ -216,7 +216,7 @@ fn Model.play(edit self, move: Move) {
 }
 
 fn Model.has_deep_breath_left(self) -> Bool {
-  @game().level.target is not none and not @attempt.any(game => game.took_deep_breath())
+  @game().level.is_puzzle() and not @attempt.any(game => game.took_deep_breath())
 }
 
 fn Model.take_deep_breath(edit self) {
@@ -238,7 +238,7 @@ fn Model.undo(edit self) {
 
 fn Model.leave(edit self) {
   if @game().phase != :aiming { @attempt.truncate(1) }
-  steps = if @game().level.target is none { 0 } else { @attempt.size - 1 }
+  steps = if @game().level.is_daydream() { 0 } else { @attempt.size - 1 }
   @undo_steps = List.filled_by(steps, i => copy @attempt[..=i])
 }
 
@@ -250,7 +250,7 @@ fn expect_shown(tab: BrowserTab, model: Model) {
   expect text_of(tab, "#breath") == words.count_puffs(game.breath_left())
   expect tab.is_disabled("Undo") == model.undo_steps.is_empty()
   expect tab.is_disabled("Start over") == (model.attempt.size == 1)
-  if game.level.target is none { return }
+  if game.level.is_daydream() { return }
   expect tab.is_enabled("Deep breath") == model.has_deep_breath_left()
   expect game.breath_left() + game.moves.sum(move => move.puffs) - game.level.breath
     == (if model.has_deep_breath_left() { 0 } else { 3 })

@@ -42,7 +42,7 @@ const thorn_commands: List<Command<Action>> = [
   Command { id: :nudge(point(0.0, 1.0)), label: "Move it down", keys: "shift+down" },
 ]
 
-pub live commands = if session.is_free_play {
+pub live commands = if session.is_daydream {
   main_commands + thorn_commands
 } else {
   main_commands + puzzle_commands

@@ -206,7 +206,7 @@ test "no key that's held down as a game ends presses the ending's button" {
   expect text_of(tab, "h3") == if is_won { "She’s moved in!" } else { "Out of breath" }
 }
 
-test "in free play, the keys alone can move a thorn through a wall, and one Undo takes it back" {
+test "in the daydream, the keys alone can move a thorn through a wall, and one Undo takes it back" {
   tab = open_game()
   choose_level(tab, "A Daydream")
   tab.key_down("shift")
@@ -224,7 +224,7 @@ test "in free play, the keys alone can move a thorn through a wall, and one Undo
   expect text_of(tab, "#room-size") == "7 puffs" and tab.is_disabled("Undo")
 }
 
-// Free play's picture is 952 units wide.
+// The daydream's picture is 952 units wide.
 fn is_thorn_drawn_at(tab: BrowserTab, spot: Point) -> Bool {
   wait(300ms)
   pixel = (spot + point(476.0, 472.0)) * (tab.bounding_box(css("canvas")).width / 952.0)

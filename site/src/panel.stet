@@ -81,7 +81,7 @@ view Blowing() {
     <button id="blow" class="primary" disabled={session.size is none} on.click={session.blow()}>
       <Icon name={icons.wind}/>"Blow"
     </button>
-    if not session.is_free_play {
+    if not session.is_daydream {
       <button
         disabled={not session.game.can_take_deep_breath()}
         on.click={
@@ -128,7 +128,7 @@ view SizeButton(puffs: BubbleSize) {
 view Victory() {
   live level = session.game.level
   live stars = stars_for(@level, session.game.moves.size, session.game.took_deep_breath())
-  live is_last = levels.get(session.level_number)?.target is none
+  live is_last = session.next_level.is_daydream()
 
   <div class="ending" role="alert">
     <h3>"She’s moved in!"</h3>

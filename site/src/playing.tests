@@ -43,7 +43,7 @@ pub fn point_at(tab: BrowserTab, across: F64, down: F64) {
   tab.point_at(css("canvas"), across * width, down * width)
 }
 
-// Free play's picture is 952 units wide.
+// The daydream's picture is 952 units wide.
 pub fn point_in_daydream(tab: BrowserTab, x: F64, y: F64) {
   point_at(tab, 0.5 + x / 952.0, 0.5 + y / 952.0)
 }

@@ -62,9 +62,10 @@ pub live is_thinking = think.running
 var asked_at: Notch = 0
 
 pub live can_hint = @game.phase == :aiming and not @game.level.solution.is_empty()
-pub live can_undo = @history.can_undo() or (not @is_free_play and @game.has_begun())
+pub live can_undo = @history.can_undo() or (not @is_daydream and @game.has_begun())
 pub live level_number = 1 + (levels.find_where(level => level.name == @game.level.name) else 0)
-pub live is_free_play = @game.level.target is none
+pub live next_level = levels[@level_number % levels.size]
+pub live is_daydream = @game.level.is_daydream()
 pub live is_over = @game.phase is :won | :opened | :breathless
 
 // The chosen size, or else the largest that can still be blown.
@@ -205,7 +206,7 @@ pub fn open(level: Level) {
   @saved.change(it => it.latest = copy level.name)
 }
 
-pub fn open_next() { open(levels[@level_number % levels.size]) }
+pub fn open_next() { open(@next_level) }
 
 pub fn start_over() {
   if not @game.has_begun() { return }

@@ -25,7 +25,7 @@ fn drag_inner_thorn(tab: BrowserTab, x: F64, y: F64) {
   let_settle()
 }
 
-test "in free play, dragging a thorn pops walls and blows nothing, and it can be put back" {
+test "in the daydream, dragging a thorn pops walls and blows nothing, and it can be put back" {
   tab = open_game()
   choose_level(tab, "A Daydream")
   expect text_of(tab, "[role=status]") == "17 puffs in 4 rooms, and 0 let out."

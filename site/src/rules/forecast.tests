@@ -42,7 +42,7 @@ test "the last breath is a dead end though the sums come out, unless it wins" {
   expect words.foretelling(foretell(game, Move { notch: 18, puffs: 4 })) == "She’d move in."
 }
 
-test "free play has no loss and no dead end" {
+test "the daydream has no loss and no dead end" {
   free = Level { ..levels[0], target: none, breath: 11 }
   move = Move { notch: 18, puffs: 5 }
   expect words.foretelling(foretell(Game(free), move)) == "Her room would hold 11 puffs."

@@ -32,8 +32,8 @@ pub type Phase = aiming | settling | won | opened | breathless
 pub type Game {
   pub readonly level: Level,
   pub readonly foam: Foam,
-  // A puzzle has all its moves. Free play has no end, so each move there takes the place of those
-  // before it, and only their air is still counted.
+  // A puzzle has all its moves. The daydream has no end, so each move there takes the place of
+  // those before it, and only their air is still counted.
   pub readonly moves: List<Move>,
   forgotten_puffs: Size = 0,
   pub readonly phase: Phase,
@@ -43,14 +43,14 @@ pub type Game {
   turn: Turn = Turn {},
   tug: Tug? = none,
 }
-  claim @tug is none or (@level.target is none and @phase == :settling)
+  claim @tug is none or (@level.is_daydream() and @phase == :settling)
   // All the air, inside and out, is what the level began with and what the player has blown.
   claim @foam.air.blown == @level.seeds.sum(seed => seed.puffs) + @puffs_blown()
-  claim @level.target is none or @forgotten_puffs == 0
-  claim if @level.target is not none { @moves.sum(move => move.puffs) <= @whole_breath() }
+  claim @level.is_daydream() or @forgotten_puffs == 0
+  claim if @level.is_puzzle() { @moves.sum(move => move.puffs) <= @whole_breath() }
   // A deep breath is taken only in a puzzle, and before the breath has run out.
   claim if @deep_breath_at is some(bubbles) {
-    @level.target is not none
+    @level.is_puzzle()
       and bubbles <= @moves.size
       and (bubbles == 0 or @moves[..bubbles].sum(move => move.puffs) < @level.breath)
   }
@@ -60,17 +60,17 @@ pub type Game {
   // A game is won only with the doll in a room of just the size that she asked for, and never after
   // her room has been opened.
   claim if @phase == :won { not @was_opened and is_housed(@foam, @level) }
-  // Free play is never won or lost, and nor is a puzzle before its first move.
-  claim if @level.target is none { @phase is :aiming | :settling }
-  claim if @level.target is not none and @moves.is_empty() { @phase == :aiming and not @was_opened }
+  // The daydream is never won or lost, and nor is a puzzle before its first move.
+  claim if @level.is_daydream() { @phase is :aiming | :settling }
+  claim if @level.is_puzzle() and @moves.is_empty() { @phase == :aiming and not @was_opened }
   // Once the walls are at rest, an opened room always loses, and otherwise the right one wins.
-  claim if @level.target is not none and not @moves.is_empty() and @phase != :settling {
+  claim if @level.is_puzzle() and not @moves.is_empty() and @phase != :settling {
     (@phase == :opened) == @was_opened
       and (@phase == :won) == (not @was_opened and is_housed(@foam, @level))
   }
   // A player is out of breath only with no puff left, and is never left aiming with none.
   claim if @phase == :breathless { @moves.sum(move => move.puffs) == @whole_breath() }
-  claim if @phase == :aiming and @level.target is not none and not @moves.is_empty() {
+  claim if @phase == :aiming and @level.is_puzzle() and not @moves.is_empty() {
     @moves.sum(move => move.puffs) < @whole_breath()
   }
   // A game that has ended stays as it ended.
@@ -200,13 +200,13 @@ pub fn Game.resumed(level: Level, snapshot: Snapshot) -> Game? {
   }
 
   if deep_breath_at is some(bubbles) {
-    if level.target is none or bubbles > moves.size { return none }
+    if level.is_daydream() or bubbles > moves.size { return none }
     if bubbles > 0 and moves[..bubbles].sum(move => move.puffs) >= level.breath { return none }
   }
 
   air = try Air.of(puffs, level.seeds.sum(seed => seed.puffs) + forgotten_puffs + spent)
   foam = try Foam.of(air, beads, strips)
-  if level.target is none {
+  if level.is_daydream() {
     return Game {
       level: Level { ..level, thorns },
       foam,
@@ -224,16 +224,16 @@ pub fn Game.resumed(level: Level, snapshot: Snapshot) -> Game? {
   Game { level, foam, moves, phase: :aiming, deep_breath_at, was_opened, turn }
 }
 
-// Whether this is a game of that level. In free play, its thorns may have moved.
+// Whether this is a game of that level. In the daydream, its thorns may have moved.
 pub spec fn Game.is_of(self, level: Level) -> Bool {
-  thorns = if level.target is none { @level.thorns } else { level.thorns }
+  thorns = if level.is_daydream() { @level.thorns } else { level.thorns }
   identical(@level, Level { ..level, thorns }) and thorns.size == level.thorns.size
 }
 
 // Whether a game is between turns, and there's anything in it to lose.
 pub fn Game.is_under_way(self) -> Bool {
   if @phase != :aiming { return false }
-  if @level.target is none { @has_begun() } else { not @moves.is_empty() or @took_deep_breath() }
+  if @level.is_daydream() { @has_begun() } else { not @moves.is_empty() or @took_deep_breath() }
 }
 
 pub proof fn resumes(level: Level, game: Game) {
@@ -248,7 +248,7 @@ pub fn Game.ticks_this_turn(self) -> Int { @turn.age }
 pub fn Game.has_begun(self) -> Bool { @phase != :aiming or @turn.age > 0 or @took_deep_breath() }
 
 pub fn Game.breath_left(self) -> Int {
-  if @level.target is none { return @level.breath - @foam.air.enclosed() }
+  if @level.is_daydream() { return @level.breath - @foam.air.enclosed() }
   @level.breath - @moves.sum(move => move.puffs) + extra_puffs(@deep_breath_at)
 }
 
@@ -259,12 +259,12 @@ fn extra_puffs(deep_breath_at: Size?) -> Int {
 pub fn Game.took_deep_breath(self) -> Bool { @deep_breath_at is not none }
 
 pub fn Game.can_take_deep_breath(self) -> Bool {
-  @phase == :aiming and @level.target is not none and not @took_deep_breath()
+  @phase == :aiming and @level.is_puzzle() and not @took_deep_breath()
 }
 
 // Returns false if it isn't the time for one, or it's been taken already.
 pub fn Game.take_deep_breath(edit self) -> Bool {
-  claim result == old (@phase == :aiming and @level.target is not none and @deep_breath_at is none)
+  claim result == old (@phase == :aiming and @level.is_puzzle() and @deep_breath_at is none)
   claim if result {
     @breath_left() == (old self).breath_left() + 3
   } else {
@@ -293,8 +293,9 @@ pub fn Game.is_at_dead_end(self) -> Bool {
 }
 
 pub fn Game.can_blow(self, puffs: Int) -> Bool {
-  // A bubble is refused only if it's too large. In free play, air that has escaped doesn't count.
-  spec spent = if @level.target is none {
+  // A bubble is refused only if it's too large. In the daydream, air that has escaped doesn't
+  // count.
+  spec spent = if @level.is_daydream() {
     @foam.air.puffs.sum() - @foam.air.puffs[outside]
   } else {
     @moves.sum(move => move.puffs)
@@ -315,8 +316,8 @@ pub fn Game.blow(edit self, move: Move) -> Bool {
   }
 
   // A puzzle keeps every move. However long a daydream goes on, its moves don't pile up.
-  claim if result and @level.target is not none { @moves == old @moves + [move] }
-  claim if result and @level.target is none { @moves == [move] }
+  claim if result and @level.is_puzzle() { @moves == old @moves + [move] }
+  claim if result and @level.is_daydream() { @moves == [move] }
 
   // The bubble is a room of its own, of the size that was chosen.
   claim if result {
@@ -338,7 +339,7 @@ pub fn Game.blow(edit self, move: Move) -> Bool {
     sums.breath_covers(air, air.puffs.size, breath, move.puffs, target)
   }
 
-  if @level.target is none {
+  if @level.is_daydream() {
     @forgotten_puffs += @moves.sum(earlier => earlier.puffs)
     @moves.clear()
   }
@@ -349,10 +350,10 @@ pub fn Game.blow(edit self, move: Move) -> Bool {
   true
 }
 
-// Thorns can be dragged in free play, and nowhere else.
+// Thorns can be dragged in the daydream, and nowhere else.
 pub fn Game.thorn_to_drag(self, spot: Point, reach: F64) -> Size? {
   claim (result is not none)
-    == (@level.target is none and @level.thorns.any(thorn => distance(thorn, spot) <= reach))
+    == (@level.is_daydream() and @level.thorns.any(thorn => distance(thorn, spot) <= reach))
 
   // The player never picks up one thorn while pointing more nearly at another.
   claim if result is some(picked) {
@@ -362,7 +363,7 @@ pub fn Game.thorn_to_drag(self, spot: Point, reach: F64) -> Size? {
       )
   }
 
-  if @level.target is not none { return none }
+  if @level.is_puzzle() { return none }
   var nearest: Size? = none, smallest_gap = reach
   for i, thorn in @level.thorns {
     invariant not @level.thorns[..i].any(other => distance(other, spot) < smallest_gap)
@@ -386,7 +387,7 @@ pub fn Game.thorn_to_drag(self, spot: Point, reach: F64) -> Size? {
 }
 
 pub fn Game.drag_thorn(edit self, thorn: Size, toward: Point) {
-  if @level.target is not none { return }
+  if @level.is_puzzle() { return }
   @tug = Tug { thorn, toward: limited(toward, @level.rim - 20.0) }
   @phase = :settling
 }
@@ -402,9 +403,9 @@ fn Game.pull_thorn(edit self) {
 pub fn Game.tick(edit self) -> News {
   // The walls that pop are just those that touch the level's thorns, which the page draws.
   claim if old @phase == :settling { is_lawful_tick(old @foam, @level.thorns, result.pops, @foam) }
-  claim if old @level.target is not none { identical(@level, old @level) }
+  claim if old @level.is_puzzle() { identical(@level, old @level) }
 
-  // In free play too, no thorn comes or goes, and only one that's being dragged moves.
+  // In the daydream too, no thorn comes or goes, and only one that's being dragged moves.
   claim identical(@level, Level { ..old @level, thorns: @level.thorns })
   claim @level.thorns.size == (old @level.thorns).size
   claim every i, thorn in old @level.thorns {
@@ -523,7 +524,7 @@ pub fn Game.could_win_with(self, puffs: Int) -> Bool {
 // How a puzzle stood before each of its moves, which always turn out the same, and before its deep
 // breath.
 pub fn Game.retraced(self) -> List<Game> {
-  require @level.target is not none
+  require @level.is_puzzle()
 
   var replay = Game(@level), earlier = List<Game>()
   for blown in 0..=@moves.size {

@@ -92,7 +92,7 @@ test "a deep breath adds 3 puffs, once, and no larger bubble" {
   expect (game.foam, game.moves, game.phase) == (before.foam, before.moves, :aiming)
 }
 
-test "there's none while the walls are moving, once the game has ended, or in free play" {
+test "there's none while the walls are moving, once the game has ended, or in the daydream" {
   var moving = Game(parlor)
   expect moving.blow(Move { notch: right, puffs: 1 })
   var game = each(
@@ -114,7 +114,7 @@ test "after a deep breath, the game goes on until those puffs are spent too" {
   expect game.play(Move { notch: left, puffs: 3 }) and game.phase == :breathless
 }
 
-test "free play goes on after the doll's room is opened, and escaped air can be blown again" {
+test "the daydream goes on after the doll's room is opened, and escaped air can be blown again" {
   free = Level { ..parlor, target: none, breath: 12, thorns: [point(-95.0, 0.0)] }
   expect Game(free).breath_left() == 6
   game = after(free, [(right, 5)])

@@ -8,7 +8,7 @@ import ./words
 fn take_a_turn(edit game: Game, seed: u32) {
   var rng = random.new(seed)
   if seed % 5 == 0 and game.take_deep_breath() { return }
-  if game.level.target is none and rng.chance(0.5) {
+  if game.level.is_daydream() and rng.chance(0.5) {
     game.drag_thorn(rng.below(2), polar(300.0 * rng.float(), 6.3 * rng.float()))
     while game.phase == :settling { _ = game.tick() }
   } else {
@@ -88,7 +88,7 @@ test "a game comes back with its deep breath, though that's all there is, or all
   expect game.is_under_way() and game_in(written(game), levels[0]) == game
 }
 
-test "but not with one that was taken too late, after a bubble that it hasn't had, or in free play" {
+test "but not with one that was taken too late, after a bubble that it hasn't had, or in the daydream" {
   (level, taken_at, is_lawful) = each((0, 1, true), (0, 2, false), (0, 3, false), (12, 1, false))
   var game = Game(levels[level])
   _ = game.take_deep_breath()

@@ -1,4 +1,4 @@
-// The puzzles, in the order that they're played, and then free play.
+// The puzzles, in the order that they're played, and then the daydream.
 import ../physics/geometry { point }
 import ./level { Decor, Level, Seed }
 import ./wand { Move }

@@ -5,7 +5,7 @@ import ../physics/foam { thorn_reach }
 import ../physics/survey
 import ./game { Game }
 
-const puzzles = levels.filter(level => level.target is not none)
+const puzzles = levels.filter(level => level.is_puzzle())
 
 expect puzzles.size == 12 and levels.size == 13
 
@@ -51,7 +51,7 @@ test "each level begins with its seeds whole, no wall on a thorn, and nothing wo
   game = Game(level)
   expect game.foam.air.puffs == [0] + level.seeds.map(seed => seed.puffs)
   expect level.thorns.all(thorn => survey.clearance(game.foam, thorn) > thorn_reach + 1.0)
-  expect level.target is none or game.puffs_round_doll() != level.target
+  expect level.is_daydream() or game.puffs_round_doll() != level.target
 }
 
 fn named(name: Str) -> Game {

@@ -41,7 +41,7 @@ pub fn situation(game: Game) -> Text {
 fn standing(game: Game) -> Text {
   if game.phase == :settling { return "The walls are settling…" }
   if game.phase == :opened { return "Her room was opened." }
-  target = game.level.target else return free_play(game)
+  target = game.level.target else return daydream_standing(game)
   if game.dolls_room() == outside { return "She’s outside, with no room round her." }
   puffs = game.dolls_air()
   if puffs > target { return "That’s {count_puffs(puffs - target)} too many." }
@@ -53,7 +53,7 @@ fn standing(game: Game) -> Text {
   }
 }
 
-fn free_play(game: Game) -> Text {
+fn daydream_standing(game: Game) -> Text {
   if game.breath_left() == 0 {
     return "The frame is full. Drag a thorn to let some air out."
   }

@@ -32,10 +32,10 @@ pub type Phase = aiming | settling | won | opened | breathless
 pub type Game {
   pub readonly level: Level,
   pub readonly foam: Foam,
-  // A puzzle has all its moves. The daydream has no end, so each move there takes the place of
-  // those before it, and only their air is still counted.
-  pub readonly moves: List<Move>,
-  forgotten_puffs: Size = 0,
+  // The air of every bubble that the player has blown.
+  puffs_blown: Size = 0,
+  // Those bubbles in order, if this is a puzzle. The daydream has no end, so it lists none.
+  pub readonly moves: List<Move> = [],
   pub readonly phase: Phase,
   // How many bubbles had been blown when the deep breath was taken. It's none until then.
   pub readonly deep_breath_at: Size? = none,
@@ -45,9 +45,12 @@ pub type Game {
 }
   claim @tug is none or (@level.is_daydream() and @phase == :settling)
   // All the air, inside and out, is what the level began with and what the player has blown.
-  claim @foam.air.blown == @level.seeds.sum(seed => seed.puffs) + @puffs_blown()
-  claim @level.is_daydream() or @forgotten_puffs == 0
-  claim if @level.is_puzzle() { @moves.sum(move => move.puffs) <= @whole_breath() }
+  claim @foam.air.blown == @level.seeds.sum(seed => seed.puffs) + @puffs_blown
+  claim if @level.is_puzzle() {
+    @moves.sum(move => move.puffs) == @puffs_blown and @puffs_blown <= @whole_breath()
+  } else {
+    @moves.is_empty()
+  }
   // A deep breath is taken only in a puzzle, and before the breath has run out.
   claim if @deep_breath_at is some(bubbles) {
     @level.is_puzzle()
@@ -69,9 +72,9 @@ pub type Game {
       and (@phase == :won) == (not @was_opened and is_housed(@foam, @level))
   }
   // A player is out of breath only with no puff left, and is never left aiming with none.
-  claim if @phase == :breathless { @moves.sum(move => move.puffs) == @whole_breath() }
+  claim if @phase == :breathless { @puffs_blown == @whole_breath() }
   claim if @phase == :aiming and @level.is_puzzle() and not @moves.is_empty() {
-    @moves.sum(move => move.puffs) < @whole_breath()
+    @puffs_blown < @whole_breath()
   }
   // A game that has ended stays as it ended.
   claim every pub method {
@@ -87,8 +90,6 @@ pub type Game {
   claim every pub method except [tick, settle, play] {
     identical(@level, old @level) and @foam.has_all_of(old @foam) and @was_opened == old @was_opened
   }
-
-spec fn Game.puffs_blown(self) -> Int { @forgotten_puffs + @moves.sum(move => move.puffs) }
 
 // All the breath that the player has had in this game, spent or not.
 spec fn Game.whole_breath(self) -> Int {
@@ -107,7 +108,7 @@ spec fn is_housed(foam: Foam, level: Level) -> Bool {
 // counts, whether or not it's been taken yet.
 pub spec fn Game.is_hopeless(self) -> Bool {
   target = @level.target else return false
-  not sums.adds_up(@foam.air, @level.breath + 3 - @moves.sum(move => move.puffs), target)
+  not sums.adds_up(@foam.air, @level.breath + 3 - @puffs_blown, target)
 }
 
 // A thorn that's on its way to where the player has dragged it.
@@ -127,7 +128,7 @@ pub fn Game.new(level: Level) -> Game {
   claim identical(result.level, level) and result.moves.is_empty() and not result.was_opened
   claim result.deep_breath_at is none
 
-  Game { level, foam: seeded(level), moves: [], phase: :aiming }
+  Game { level, foam: seeded(level), phase: :aiming }
 }
 
 // The thorns come later, so that a level can begin with them inside its rooms.
@@ -155,6 +156,7 @@ pub type Snapshot {
   strips: List<Strip>,
   thorns: List<Point>,
   moves: List<Move>,
+  // The air that was blown in bubbles that aren't listed.
   forgotten_puffs: Size = 0,
   deep_breath_at: Size? = none,
   was_opened: Bool,
@@ -170,7 +172,7 @@ pub fn Game.snapshot(self) -> Snapshot {
     strips: @foam.strips,
     thorns: @level.thorns,
     moves: @moves,
-    forgotten_puffs: @forgotten_puffs,
+    forgotten_puffs: @puffs_blown - @moves.sum(move => move.puffs),
     deep_breath_at: @deep_breath_at,
     was_opened: @was_opened,
     turn: @turn,
@@ -182,46 +184,57 @@ pub fn Game.snapshot(self) -> Snapshot {
 pub fn Game.resumed(level: Level, snapshot: Snapshot) -> Game? {
   claim if result is some(game) { game.phase == :aiming and game.is_of(level) }
 
-  Snapshot {
-    puffs,
-    beads,
-    strips,
-    thorns,
-    moves,
-    forgotten_puffs,
-    deep_breath_at,
-    was_opened,
-    turn,
-  } = snapshot
+  if level.is_puzzle() { snapshot.as_puzzle(level) } else { snapshot.as_daydream(level) }
+}
 
-  spent = moves.sum(move => move.puffs)
-  if thorns.size != level.thorns.size or moves.any(move => move.puffs > level.largest) {
+fn Snapshot.as_puzzle(self, level: Level) -> Game? {
+  proved require level.is_puzzle()
+
+  (foam, puffs_blown) = try @contents(level)
+  if @deep_breath_at is some(bubbles) {
+    if bubbles > @moves.size { return none }
+    if bubbles > 0 and @moves[..bubbles].sum(move => move.puffs) >= level.breath { return none }
+  }
+
+  is_breathless = puffs_blown - extra_puffs(@deep_breath_at) >= level.breath
+  is_won = not @moves.is_empty() and puffs_round_doll(foam, level) == level.target
+  if @forgotten_puffs > 0 or @was_opened or is_breathless or is_won { return none }
+  Game {
+    level,
+    foam,
+    puffs_blown,
+    moves: @moves,
+    phase: :aiming,
+    deep_breath_at: @deep_breath_at,
+    turn: @turn,
+  }
+}
+
+// A player may have a daydream that was kept with some of its moves listed. Only their air counts.
+fn Snapshot.as_daydream(self, level: Level) -> Game? {
+  proved require level.is_daydream()
+
+  (foam, puffs_blown) = try @contents(level)
+  if @deep_breath_at is not none { return none }
+  Game {
+    level: Level { ..level, thorns: @thorns },
+    foam,
+    puffs_blown,
+    phase: :aiming,
+    was_opened: @was_opened,
+    turn: @turn,
+  }
+}
+
+// The foam, and the air that the player has blown into it, unless they don't fit the level.
+fn Snapshot.contents(self, level: Level) -> (Foam, Size)? {
+  if @thorns.size != level.thorns.size or @moves.any(move => move.puffs > level.largest) {
     return none
   }
 
-  if deep_breath_at is some(bubbles) {
-    if level.is_daydream() or bubbles > moves.size { return none }
-    if bubbles > 0 and moves[..bubbles].sum(move => move.puffs) >= level.breath { return none }
-  }
-
-  air = try Air.of(puffs, level.seeds.sum(seed => seed.puffs) + forgotten_puffs + spent)
-  foam = try Foam.of(air, beads, strips)
-  if level.is_daydream() {
-    return Game {
-      level: Level { ..level, thorns },
-      foam,
-      moves,
-      forgotten_puffs,
-      phase: :aiming,
-      was_opened,
-      turn,
-    }
-  }
-
-  is_breathless = spent - extra_puffs(deep_breath_at) >= level.breath
-  is_won = not moves.is_empty() and puffs_round_doll(foam, level) == level.target
-  if forgotten_puffs > 0 or was_opened or is_breathless or is_won { return none }
-  Game { level, foam, moves, phase: :aiming, deep_breath_at, was_opened, turn }
+  puffs_blown = try Size.of(@forgotten_puffs + @moves.sum(move => move.puffs))
+  air = try Air.of(@puffs, level.seeds.sum(seed => seed.puffs) + puffs_blown)
+  (try Foam.of(air, @beads, @strips), puffs_blown)
 }
 
 // Whether this is a game of that level. In the daydream, its thorns may have moved.
@@ -249,7 +262,7 @@ pub fn Game.has_begun(self) -> Bool { @phase != :aiming or @turn.age > 0 or @too
 
 pub fn Game.breath_left(self) -> Int {
   if @level.is_daydream() { return @level.breath - @foam.air.enclosed() }
-  @level.breath - @moves.sum(move => move.puffs) + extra_puffs(@deep_breath_at)
+  @level.breath - @puffs_blown + extra_puffs(@deep_breath_at)
 }
 
 fn extra_puffs(deep_breath_at: Size?) -> Int {
@@ -298,7 +311,7 @@ pub fn Game.can_blow(self, puffs: Int) -> Bool {
   spec spent = if @level.is_daydream() {
     @foam.air.puffs.sum() - @foam.air.puffs[outside]
   } else {
-    @moves.sum(move => move.puffs)
+    @puffs_blown
   }
 
   claim result == (puffs <= @level.largest and spent + puffs <= @whole_breath())
@@ -310,14 +323,12 @@ pub fn Game.can_blow(self, puffs: Int) -> Bool {
 pub fn Game.blow(edit self, move: Move) -> Bool {
   claim result == (old @phase == :aiming and (old self).can_blow(move.puffs))
   claim if result {
-    @puffs_blown() == (old self).puffs_blown() + move.puffs
+    @puffs_blown == old @puffs_blown + move.puffs
   } else {
     identical(self, old self)
   }
 
-  // A puzzle keeps every move. However long a daydream goes on, its moves don't pile up.
   claim if result and @level.is_puzzle() { @moves == old @moves + [move] }
-  claim if result and @level.is_daydream() { @moves == [move] }
 
   // The bubble is a room of its own, of the size that was chosen.
   claim if result {
@@ -333,18 +344,14 @@ pub fn Game.blow(edit self, move: Move) -> Bool {
   if @phase != :aiming or not @can_blow(move.puffs) { return false }
   room = @foam.blow(wand.launch_point(@foam, @level.rim, move.notch, move.puffs), move.puffs)
   proof if @level.target is some(target) {
-    spec (air, breath) = (old @foam.air, @level.breath + 3 - @moves.sum(blown => blown.puffs))
+    spec (air, breath) = (old @foam.air, @level.breath + 3 - @puffs_blown)
     sums.blowing_adds_one_room(air, @foam.air, room, breath - move.puffs, target)
     sums.blowing_adds_one_room(air, @foam.air, room, 0, target)
     sums.breath_covers(air, air.puffs.size, breath, move.puffs, target)
   }
 
-  if @level.is_daydream() {
-    @forgotten_puffs += @moves.sum(earlier => earlier.puffs)
-    @moves.clear()
-  }
-
-  @moves.push(move)
+  @puffs_blown += move.puffs
+  if @level.is_puzzle() { @moves.push(move) }
   @phase = :settling
   @turn = Turn {}
   true
@@ -438,7 +445,7 @@ pub fn Game.tick(edit self) -> News {
     @foam.beads.size <= 2 * @foam.strips.size
   }
 
-  claim @moves == old @moves
+  claim @moves == old @moves and @puffs_blown == old @puffs_blown
   claim if result.pops.is_empty() { identical(@foam.air, old @foam.air) }
   claim if old @phase != :settling { identical(self, old self) and result.pops.is_empty() }
 
@@ -474,11 +481,7 @@ fn Game.verdict(self) -> Phase {
 
   target = @level.target else return :aiming
   proof if @dolls_room() != outside {
-    sums.one_room_adds_up(
-      @foam.air,
-      @dolls_room(),
-      @level.breath + 3 - @moves.sum(move => move.puffs),
-    )
+    sums.one_room_adds_up(@foam.air, @dolls_room(), @level.breath + 3 - @puffs_blown)
     sums.one_room_adds_up(@foam.air, @dolls_room(), 0)
   }
 

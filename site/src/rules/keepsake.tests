@@ -70,8 +70,9 @@ test "only a daydream can have air from moves that it has forgotten, and that ha
   (level, escaped, is_lawful) = each((12, 5, true), (12, 4, false), (0, 5, false))
   var game = Game(levels[level])
   expect game.play(Move { notch: 54, puffs: 1 })
+  unlisted = game.snapshot().forgotten_puffs
   forged = json.encode(game.snapshot())
-    .replace(`"forgotten_puffs":0`, `"forgotten_puffs":5`)
+    .replace(`"forgotten_puffs":` + "{unlisted}", `"forgotten_puffs":` + "{unlisted + 5}")
     .replace(`"puffs":[0,`, `"puffs":[` + "{escaped},")
   expect (game_in("{crc.crc32(0, forged)} {forged}", levels[level]) is not none) == is_lawful
 }

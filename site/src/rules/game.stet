@@ -1,4 +1,6 @@
-// One attempt at a level: the moves that have been made, and how it has turned out.
+// One attempt at a level: its turns, and the verdict on each.
+part game/snapshot, game/thorns
+
 import json { Json }
 import ../physics/air { Air, Room, outside }
 import ../physics/foam { Bead, Foam, Pop }
@@ -21,9 +23,6 @@ const resting_ticks = 12
 
 // A turn ends after this many ticks even if they aren't, so that the player is never kept waiting.
 pub const longest_turn = 1500
-
-// How far a dragged thorn moves in a tick. Any faster, and it could jump over a wall.
-const thorn_speed = 6.0
 
 pub const deep_breath_puffs = 3
 
@@ -111,9 +110,6 @@ pub spec fn Game.is_hopeless(self) -> Bool {
   not sums.adds_up(@foam.air, @level.breath + 3 - @puffs_blown, target)
 }
 
-// A thorn that's on its way to where the player has dragged it.
-data Tug { thorn: Size, toward: Point }
-
 // Times a turn, in ticks.
 data Turn is Json { age: Int = 0, calm: Int = 0 }
 
@@ -149,110 +145,10 @@ fn seeded(level: Level) -> Foam {
   foam
 }
 
-// All that can change in a game, as it stands between turns.
-pub type Snapshot {
-  puffs: List<Int>,
-  beads: List<Bead>,
-  strips: List<Strip>,
-  thorns: List<Point>,
-  moves: List<Move>,
-  // The air that was blown in bubbles that aren't listed.
-  forgotten_puffs: Size = 0,
-  deep_breath_at: Size? = none,
-  was_opened: Bool,
-  turn: Turn,
-}
-
-pub Snapshot is Json { is_saved = true }
-
-pub fn Game.snapshot(self) -> Snapshot {
-  Snapshot {
-    puffs: @foam.air.puffs,
-    beads: @foam.beads,
-    strips: @foam.strips,
-    thorns: @level.thorns,
-    moves: @moves,
-    forgotten_puffs: @puffs_blown - @moves.sum(move => move.puffs),
-    deep_breath_at: @deep_breath_at,
-    was_opened: @was_opened,
-    turn: @turn,
-  }
-}
-
-// Takes a game up again. It's none unless the snapshot is of a lawful game of this level, which
-// hasn't ended.
-pub fn Game.resumed(level: Level, snapshot: Snapshot) -> Game? {
-  claim if result is some(game) { game.phase == :aiming and game.is_of(level) }
-
-  if level.is_puzzle() { snapshot.as_puzzle(level) } else { snapshot.as_daydream(level) }
-}
-
-fn Snapshot.as_puzzle(self, level: Level) -> Game? {
-  proved require level.is_puzzle()
-
-  (foam, puffs_blown) = try @contents(level)
-  if @deep_breath_at is some(bubbles) {
-    if bubbles > @moves.size { return none }
-    if bubbles > 0 and @moves[..bubbles].sum(move => move.puffs) >= level.breath { return none }
-  }
-
-  is_breathless = puffs_blown - extra_puffs(@deep_breath_at) >= level.breath
-  is_won = not @moves.is_empty() and puffs_round_doll(foam, level) == level.target
-  if @forgotten_puffs > 0 or @was_opened or is_breathless or is_won { return none }
-  Game {
-    level,
-    foam,
-    puffs_blown,
-    moves: @moves,
-    phase: :aiming,
-    deep_breath_at: @deep_breath_at,
-    turn: @turn,
-  }
-}
-
-// A player may have a daydream that was kept with some of its moves listed. Only their air counts.
-fn Snapshot.as_daydream(self, level: Level) -> Game? {
-  proved require level.is_daydream()
-
-  (foam, puffs_blown) = try @contents(level)
-  if @deep_breath_at is not none { return none }
-  Game {
-    level: Level { ..level, thorns: @thorns },
-    foam,
-    puffs_blown,
-    phase: :aiming,
-    was_opened: @was_opened,
-    turn: @turn,
-  }
-}
-
-// The foam, and the air that the player has blown into it, unless they don't fit the level.
-fn Snapshot.contents(self, level: Level) -> (Foam, Size)? {
-  if @thorns.size != level.thorns.size or @moves.any(move => move.puffs > level.largest) {
-    return none
-  }
-
-  puffs_blown = try Size.of(@forgotten_puffs + @moves.sum(move => move.puffs))
-  air = try Air.of(@puffs, level.seeds.sum(seed => seed.puffs) + puffs_blown)
-  (try Foam.of(air, @beads, @strips), puffs_blown)
-}
-
 // Whether this is a game of that level. In the daydream, its thorns may have moved.
 pub spec fn Game.is_of(self, level: Level) -> Bool {
   thorns = if level.is_daydream() { @level.thorns } else { level.thorns }
   identical(@level, Level { ..level, thorns }) and thorns.size == level.thorns.size
-}
-
-// Whether a game is between turns, and there's anything in it to lose.
-pub fn Game.is_under_way(self) -> Bool {
-  if @phase != :aiming { return false }
-  if @level.is_daydream() { @has_begun() } else { not @moves.is_empty() or @took_deep_breath() }
-}
-
-pub proof fn resumes(level: Level, game: Game) {
-  require game.is_of(level) and game.is_under_way()
-
-  claim identical(Game.resumed(level, game.snapshot()), some(game))
 }
 
 pub fn Game.ticks_this_turn(self) -> Int { @turn.age }
@@ -355,56 +251,6 @@ pub fn Game.blow(edit self, move: Move) -> Bool {
   @phase = :settling
   @turn = Turn {}
   true
-}
-
-// Thorns can be dragged in the daydream, and nowhere else.
-pub fn Game.thorn_to_drag(self, spot: Point, reach: F64) -> Size? {
-  claim (result is not none)
-    == (@level.is_daydream() and @level.thorns.any(thorn => distance(thorn, spot) <= reach))
-
-  // The player never picks up one thorn while pointing more nearly at another.
-  claim if result is some(picked) {
-    distance(@level.thorns[picked], spot) <= reach
-      and not @level.thorns.any(
-        thorn => distance(thorn, spot) < distance(@level.thorns[picked], spot)
-      )
-  }
-
-  if @level.is_puzzle() { return none }
-  var nearest: Size? = none, smallest_gap = reach
-  for i, thorn in @level.thorns {
-    invariant not @level.thorns[..i].any(other => distance(other, spot) < smallest_gap)
-    invariant if nearest is some(picked) {
-      picked < i
-        and identical(distance(@level.thorns[picked], spot), smallest_gap)
-        and smallest_gap <= reach
-    } else {
-      identical(smallest_gap, reach)
-        and not @level.thorns[..i].any(other => distance(other, spot) <= reach)
-    }
-
-    gap = distance(thorn, spot)
-    if gap <= smallest_gap {
-      nearest = i
-      smallest_gap = gap
-    }
-  }
-
-  nearest
-}
-
-pub fn Game.drag_thorn(edit self, thorn: Size, toward: Point) {
-  if @level.is_puzzle() { return }
-  @tug = Tug { thorn, toward: limited(toward, @level.rim - 20.0) }
-  @phase = :settling
-}
-
-fn Game.pull_thorn(edit self) {
-  tug = @tug else return
-  rest = tug.toward - @level.thorns[tug.thorn]
-  @level.thorns[tug.thorn] += limited(rest, thorn_speed)
-  @turn = Turn {}
-  if rest.length() <= thorn_speed { @tug = none }
 }
 
 pub fn Game.tick(edit self) -> News {

@@ -11,7 +11,7 @@ import ./session
 
 pub view Request() {
   live level = session.game.level
-  live puffs = session.game.dolls_air()
+  live puffs = session.game.shown_puffs()
 
   <section class="request">
     <h2>{@level.name}</h2>

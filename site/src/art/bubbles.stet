@@ -10,8 +10,8 @@ import ./outline { Outline }
 const dolls_hue = 40.0
 const hues = [190.0, 285.0, 155.0, 225.0, 320.0]
 
-pub fn hue_of(room: Room, dolls_room: Room) -> F64 {
-  if room == dolls_room { dolls_hue } else { hues[room % hues.size] }
+pub fn hue_of(room: Room, shown_room: Room) -> F64 {
+  if room == shown_room { dolls_hue } else { hues[room % hues.size] }
 }
 
 // As the picture draws back, a number keeps its size on the screen, so far as its room allows. To

@@ -79,8 +79,8 @@ fn draw_playing(pen: Pen, game: Game, scene: Scene) {
 
 // The frame becomes a lens, and closes in on the doll as she moves into her room.
 fn draw_finished(pen: Pen, game: Game, scene: Scene) {
-  (shapes, dolls_room) = (outline.outlines(game.foam), game.dolls_room())
-  room = shapes.first_where(shape => shape.room == dolls_room)
+  (shapes, shown_room) = (outline.outlines(game.foam), game.shown_room())
+  room = shapes.first_where(shape => shape.room == shown_room)
     else panic("a game was won with the doll outside")
   arrival = eased(scene.seconds_since_win / 1.4)
   zoom = 1.0 + arrival * (game.level.rim / (radius_of(room.puffs) * 1.22) - 1.0)
@@ -106,10 +106,10 @@ fn draw_backdrop(pen: Pen, level: Level) {
 }
 
 fn draw_cluster(pen: Pen, game: Game, shapes: [Outline], seconds: F64) {
-  dolls_room = game.dolls_room()
+  shown_room = game.shown_room()
   for shape in shapes {
-    if shape.room == dolls_room { bubbles.light_lamp(pen, shape, game.level.doll) }
-    bubbles.draw_bubble(pen, shape, bubbles.hue_of(shape.room, dolls_room), seconds)
+    if shape.room == shown_room { bubbles.light_lamp(pen, shape, game.level.doll) }
+    bubbles.draw_bubble(pen, shape, bubbles.hue_of(shape.room, shown_room), seconds)
   }
 
   for thorn in game.level.thorns { scenery.draw_thorn(pen, thorn, alarm(game, thorn)) }
@@ -126,10 +126,10 @@ fn labels_of(level: Level, shapes: [Outline], scene: Scene) -> List<(Point, F64)
 fn draw_numbers(pen: Pen, game: Game, shapes: [Outline], labels: [(Point, F64)]) {
   // In a crowd, one number's dark ground mustn't cover the next number.
   for (spot, size) in labels { scenery.shade_rim(pen, game.level.rim, spot, size) }
-  dolls_room = game.dolls_room()
+  shown_room = game.shown_room()
   for i, shape in shapes {
     (spot, size) = labels[i]
-    write(pen, "{shape.puffs}", spot, size, "hsl({bubbles.hue_of(shape.room, dolls_room)} 90% 86%)")
+    write(pen, "{shape.puffs}", spot, size, "hsl({bubbles.hue_of(shape.room, shown_room)} 90% 86%)")
   }
 }
 

@@ -1,5 +1,5 @@
 // One attempt at a level: its turns, and the verdict on each.
-part game/snapshot, game/thorns
+part game/her_room, game/snapshot, game/thorns
 
 import json { Json }
 import ../physics/air { Air, Room, outside }
@@ -13,9 +13,6 @@ import ../physics/survey
 import ./level { Level }
 import ./sums
 import ./wand { Move }
-
-// A wall that comes this close to the doll's middle is lying across her.
-pub const doll_radius = 30.0
 
 // The walls are at rest once they've moved more slowly than this for so many ticks in a row.
 const resting_speed = 0.03
@@ -93,14 +90,6 @@ pub type Game {
 // All the breath that the player has had in this game, spent or not.
 spec fn Game.whole_breath(self) -> Int {
   if @deep_breath_at is none { @level.breath } else { @level.breath + 3 }
-}
-
-// The doll is in a room of the size that she asked for, and no wall lies across her.
-spec fn is_housed(foam: Foam, level: Level) -> Bool {
-  room = survey.room_at(foam, level.doll)
-  room != outside
-    and level.target == some(foam.air.held_by(room))
-    and not (survey.clearance(foam, level.doll) < doll_radius)
 }
 
 // No choice of a puzzle's rooms, plus some of its breath, adds up to her request. The deep breath
@@ -266,12 +255,11 @@ pub fn Game.tick(edit self) -> News {
   }
 
   // Her room is opened when pops join it to the outside, and leave her out of doors.
-  claim @was_opened == (old @was_opened or was_let_out(old self, result.pops, self))
+  claim @was_opened == (old @was_opened or was_let_out(@level.doll, old @foam, result.pops, @foam))
 
   // She never loses over someone else's bubble: all the air that was round her has escaped.
   claim if @was_opened and not old @was_opened {
-    (old self).dolls_air() > 0
-      and @foam.air.held_by(outside) >= (old @foam.air).held_by(outside) + (old self).dolls_air()
+    has_her_air_escaped(@level.doll, old @foam, @foam)
   }
 
   // Unless a thorn is being dragged, each tick brings the turn nearer to its time limit.
@@ -297,11 +285,11 @@ pub fn Game.tick(edit self) -> News {
 
   if @phase != :settling { return News {} }
   @pull_thorn()
-  her_room = @room_at_doll()
+  her_room = judged_room(@foam, @level)
   news = soap.tick(edit @foam, @level.thorns)
 
   // If a wall has just slid over her, she may be safe next door.
-  if news.lets_out(her_room) and @room_at_doll() == outside { @was_opened = true }
+  if news.lets_out(her_room) and judged_room(@foam, @level) == outside { @was_opened = true }
   proof popping.parts_add_up(old @foam.air.puffs, news.pops, outside, her_room)
   prove every breath: Int {
     every wanted: Int {
@@ -316,23 +304,19 @@ pub fn Game.tick(edit self) -> News {
   news
 }
 
-spec fn was_let_out(before: Game, pops: [Pop], after: Game) -> Bool {
-  her_room = before.room_at_doll()
-  her_room != outside and room_after(pops, her_room) == outside and after.room_at_doll() == outside
-}
-
 fn Game.verdict(self) -> Phase {
   claim if result == :won { not @is_hopeless() }
   claim if result == :won and @level.target is some(target) { sums.adds_up(@foam.air, 0, target) }
 
   target = @level.target else return :aiming
-  proof if @dolls_room() != outside {
-    sums.one_room_adds_up(@foam.air, @dolls_room(), @level.breath + 3 - @puffs_blown)
-    sums.one_room_adds_up(@foam.air, @dolls_room(), 0)
+  spec her_room = judged_room(@foam, @level)
+  proof if her_room != outside {
+    sums.one_room_adds_up(@foam.air, her_room, @level.breath + 3 - @puffs_blown)
+    sums.one_room_adds_up(@foam.air, her_room, 0)
   }
 
   if @was_opened { return :opened }
-  if @puffs_round_doll() == some(target) { return :won }
+  if judged_puffs(@foam, @level) == some(target) { return :won }
   if @breath_left() == 0 { :breathless } else { :aiming }
 }
 
@@ -388,32 +372,4 @@ pub fn Game.retraced(self) -> List<Game> {
   }
 
   earlier
-}
-
-// The room that the doll's middle is in.
-fn Game.room_at_doll(self) -> Room { survey.room_at(@foam, @level.doll) }
-
-// The room that's shown as hers.
-pub fn Game.dolls_room(self) -> Room {
-  // Once she has lost by an opened room, none is hers, whichever has drifted over her since.
-  claim result == if @phase == :opened { outside } else { survey.room_at(@foam, @level.doll) }
-
-  if @phase == :opened { outside } else { @room_at_doll() }
-}
-
-// The size of that room, or 0 if she's outside.
-pub fn Game.dolls_air(self) -> Int {
-  claim if @phase == :opened { result == 0 }
-
-  room = @dolls_room()
-  if room == outside { 0 } else { @foam.air.held_by(room) }
-}
-
-pub fn Game.puffs_round_doll(self) -> Int? { puffs_round_doll(@foam, @level) }
-
-// The size of the room that encloses the doll. It's none if she's outside, or a wall crosses her.
-fn puffs_round_doll(foam: Foam, level: Level) -> Int? {
-  room = survey.room_at(foam, level.doll)
-  if room == outside or survey.clearance(foam, level.doll) < doll_radius { return none }
-  foam.air.held_by(room)
 }

@@ -45,7 +45,7 @@ test "a turn isn't judged until the walls have been still for a dozen ticks" {
 test "a room that's a puff too small or too large doesn't win" {
   puffs = each(3, 5)
   game = after(parlor, [(right, puffs)])
-  expect (game.phase, game.puffs_round_doll()) == (:aiming, 6 + puffs)
+  expect (game.phase, judged_puffs(game.foam, game.level)) == (:aiming, 6 + puffs)
 }
 
 test "air in the room next door doesn't count" {
@@ -56,7 +56,8 @@ test "air in the room next door doesn't count" {
 // A room of 10 puffs has a radius of 94.
 test "the right room doesn't win if the doll is outside it, or a wall lies across her" {
   game = after(Level { ..parlor, doll: point(each(-80.0, -200.0), 0.0) }, [(right, 4)])
-  expect (game.phase, game.foam.air.held_by(1), game.puffs_round_doll()) == (:aiming, 10, none)
+  expect (game.phase, game.foam.air.held_by(1), judged_puffs(game.foam, game.level))
+    == (:aiming, 10, none)
 }
 
 test "shoving the doll's room on to a thorn opens it, and loses the game" {
@@ -126,9 +127,9 @@ fn pops_as_she_leaves(edit game: Game, move: Move) -> List<Int> {
   expect game.blow(move)
   var counts = List<Int>()
   while game.phase == :settling {
-    was_indoors = game.dolls_room() != outside
+    was_indoors = game.shown_room() != outside
     pops = game.tick().pops.size
-    if was_indoors and game.dolls_room() == outside { counts.push(pops) }
+    if was_indoors and game.shown_room() == outside { counts.push(pops) }
   }
 
   counts

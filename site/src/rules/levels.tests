@@ -3,7 +3,7 @@ import json
 import random
 import ../physics/foam { thorn_reach }
 import ../physics/survey
-import ./game { Game }
+import ./game { Game, judged_puffs }
 
 const puzzles = levels.filter(level => level.is_puzzle())
 
@@ -51,7 +51,7 @@ test "each level begins with its seeds whole, no wall on a thorn, and nothing wo
   game = Game(level)
   expect game.foam.air.puffs == [0] + level.seeds.map(seed => seed.puffs)
   expect level.thorns.all(thorn => survey.clearance(game.foam, thorn) > thorn_reach + 1.0)
-  expect level.is_daydream() or game.puffs_round_doll() != level.target
+  expect level.is_daydream() or judged_puffs(game.foam, game.level) != level.target
 }
 
 fn named(name: Str) -> Game {
@@ -61,13 +61,13 @@ fn named(name: Str) -> Game {
 test "in the pantry, a small bubble that's kept for last doesn't reach" {
   var game = named("The Pantry")
   for puffs in [6, 6, 1] { expect game.play(Move { notch: 63, puffs }) }
-  expect game.puffs_round_doll() == 18
+  expect judged_puffs(game.foam, game.level) == 18
 }
 
 test "in the nursery, one bubble alone doesn't reach" {
   var game = named("The Nursery")
   expect game.play(Move { notch: each(18..27), puffs: 3 })
-  expect game.puffs_round_doll() == 14
+  expect judged_puffs(game.foam, game.level) == 14
 }
 
 test "in the scullery, a bubble that's blown straight at the inner thorn is lost" {

@@ -20,10 +20,10 @@ pub fn foretelling(forecast: Forecast) -> Text {
   Forecast { after, escaped_puffs, .. } = forecast
   if after.phase == :won { return "She’d move in." }
   if after.phase == :opened { return "Her room would be opened." }
-  var line: Text = if after.dolls_room() == outside {
+  var line: Text = if after.shown_room() == outside {
     "She’d be outside."
   } else {
-    "Her room would hold {count_puffs(after.dolls_air())}."
+    "Her room would hold {count_puffs(after.shown_puffs())}."
   }
 
   if escaped_puffs > 0 { line += " {count_puffs(escaped_puffs)} would escape." }
@@ -42,8 +42,8 @@ fn standing(game: Game) -> Text {
   if game.phase == :settling { return "The walls are settling…" }
   if game.phase == :opened { return "Her room was opened." }
   target = game.level.target else return daydream_standing(game)
-  if game.dolls_room() == outside { return "She’s outside, with no room round her." }
-  puffs = game.dolls_air()
+  if game.shown_room() == outside { return "She’s outside, with no room round her." }
+  puffs = game.shown_puffs()
   if puffs > target { return "That’s {count_puffs(puffs - target)} too many." }
   if puffs < target { return "Her room needs {count_puffs(target - puffs)} more." }
   if game.phase == :won {

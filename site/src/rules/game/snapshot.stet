@@ -55,7 +55,7 @@ fn Snapshot.as_puzzle(self, level: Level) -> Game? {
   }
 
   is_breathless = puffs_blown - extra_puffs(@deep_breath_at) >= level.breath
-  is_won = not @moves.is_empty() and puffs_round_doll(foam, level) == level.target
+  is_won = not @moves.is_empty() and judged_puffs(foam, level) == level.target
   if @forgotten_puffs > 0 or @was_opened or is_breathless or is_won { return none }
   Game {
     level,

@@ -1,5 +1,5 @@
 // One attempt at a level: its turns, and the verdict on each.
-part game/her_room, game/snapshot, game/thorns
+part game/breath, game/her_room, game/snapshot, game/thorns
 
 import json { Json }
 import ../physics/air { Air, Room, outside }
@@ -20,8 +20,6 @@ const resting_ticks = 12
 
 // A turn ends after this many ticks even if they aren't, so that the player is never kept waiting.
 pub const longest_turn = 1500
-
-pub const deep_breath_puffs = 3
 
 pub type Phase = aiming | settling | won | opened | breathless
 
@@ -87,18 +85,6 @@ pub type Game {
     identical(@level, old @level) and @foam.has_all_of(old @foam) and @was_opened == old @was_opened
   }
 
-// All the breath that the player has had in this game, spent or not.
-spec fn Game.whole_breath(self) -> Int {
-  if @deep_breath_at is none { @level.breath } else { @level.breath + 3 }
-}
-
-// No choice of a puzzle's rooms, plus some of its breath, adds up to her request. The deep breath
-// counts, whether or not it's been taken yet.
-pub spec fn Game.is_hopeless(self) -> Bool {
-  target = @level.target else return false
-  not sums.adds_up(@foam.air, @level.breath + 3 - @puffs_blown, target)
-}
-
 // Times a turn, in ticks.
 data Turn is Json { age: Int = 0, calm: Int = 0 }
 
@@ -145,65 +131,6 @@ pub fn Game.ticks_this_turn(self) -> Int { @turn.age }
 // Whether any bubble has been blown, any thorn dragged, or a deep breath taken.
 pub fn Game.has_begun(self) -> Bool { @phase != :aiming or @turn.age > 0 or @took_deep_breath() }
 
-pub fn Game.breath_left(self) -> Int {
-  if @level.is_daydream() { return @level.breath - @foam.air.enclosed() }
-  @level.breath - @puffs_blown + extra_puffs(@deep_breath_at)
-}
-
-fn extra_puffs(deep_breath_at: Size?) -> Int {
-  if deep_breath_at is none { 0 } else { deep_breath_puffs }
-}
-
-pub fn Game.took_deep_breath(self) -> Bool { @deep_breath_at is not none }
-
-pub fn Game.can_take_deep_breath(self) -> Bool {
-  @phase == :aiming and @level.is_puzzle() and not @took_deep_breath()
-}
-
-// Returns false if it isn't the time for one, or it's been taken already.
-pub fn Game.take_deep_breath(edit self) -> Bool {
-  claim result == old (@phase == :aiming and @level.is_puzzle() and @deep_breath_at is none)
-  claim if result {
-    @breath_left() == (old self).breath_left() + 3
-  } else {
-    identical(self, old self)
-  }
-
-  // It's no bubble, moves no wall, and neither makes a dead end nor gets out of one.
-  claim if result {
-    identical(self, Game { ..old self, deep_breath_at: some(@moves.size) })
-  }
-
-  claim @is_hopeless() == (old self).is_hopeless()
-
-  if not @can_take_deep_breath() { return false }
-  @deep_breath_at = @moves.size
-  true
-}
-
-// A puzzle that goes on, though its rooms and its breath can no longer add up to her request.
-pub fn Game.is_at_dead_end(self) -> Bool {
-  claim result == (@phase == :aiming and @is_hopeless())
-
-  target = @level.target else return false
-  in_reserve = if @took_deep_breath() { 0 } else { deep_breath_puffs }
-  @phase == :aiming and not sums.can_add_up(@foam.air, @breath_left() + in_reserve, target)
-}
-
-pub fn Game.can_blow(self, puffs: Int) -> Bool {
-  // A bubble is refused only if it's too large. In the daydream, air that has escaped doesn't
-  // count.
-  spec spent = if @level.is_daydream() {
-    @foam.air.puffs.sum() - @foam.air.puffs[outside]
-  } else {
-    @puffs_blown
-  }
-
-  claim result == (puffs <= @level.largest and spent + puffs <= @whole_breath())
-
-  puffs <= @level.largest and puffs <= @breath_left()
-}
-
 // Returns false if it isn't the time for a move, or the bubble is too large.
 pub fn Game.blow(edit self, move: Move) -> Bool {
   claim result == (old @phase == :aiming and (old self).can_blow(move.puffs))
@@ -229,7 +156,7 @@ pub fn Game.blow(edit self, move: Move) -> Bool {
   if @phase != :aiming or not @can_blow(move.puffs) { return false }
   room = @foam.blow(wand.launch_point(@foam, @level.rim, move.notch, move.puffs), move.puffs)
   proof if @level.target is some(target) {
-    spec (air, breath) = (old @foam.air, @level.breath + 3 - @puffs_blown)
+    spec (air, breath) = (old @foam.air, (old self).breath_in_reach())
     sums.blowing_adds_one_room(air, @foam.air, room, breath - move.puffs, target)
     sums.blowing_adds_one_room(air, @foam.air, room, 0, target)
     sums.breath_covers(air, air.puffs.size, breath, move.puffs, target)
@@ -311,7 +238,7 @@ fn Game.verdict(self) -> Phase {
   target = @level.target else return :aiming
   spec her_room = judged_room(@foam, @level)
   proof if her_room != outside {
-    sums.one_room_adds_up(@foam.air, her_room, @level.breath + 3 - @puffs_blown)
+    sums.one_room_adds_up(@foam.air, her_room, @breath_in_reach())
     sums.one_room_adds_up(@foam.air, her_room, 0)
   }
 
@@ -346,12 +273,6 @@ pub fn Game.settle(edit self) -> List<Pop> {
 pub fn Game.after(self, move: Move) -> Game? {
   var next = self
   if next.play(move) { next } else { none }
-}
-
-// A size isn't worth trying unless some rooms add up to her request, with the new one or without.
-pub fn Game.could_win_with(self, puffs: Int) -> Bool {
-  target = @level.target else return false
-  sums.can_add_up(@foam.air, 0, target) or sums.can_add_up(@foam.air, 0, target - puffs)
 }
 
 // How a puzzle stood before each of its moves, which always turn out the same, and before its deep

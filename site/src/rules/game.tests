@@ -70,58 +70,6 @@ test "losing some other bubble only costs its air" {
   expect (game.phase, game.foam.air.held_by(outside), game.breath_left()) == (:aiming, 5, 3)
 }
 
-test "the game is lost when the breath runs out, unless the last puff wins it" {
-  expect after(Level { ..parlor, breath: 3 }, [(right, 3)]).phase == :breathless
-  expect after(Level { ..parlor, breath: 4 }, [(right, 4)]).phase == :won
-}
-
-test "a bubble is refused if it's too large for the level or the breath, or the walls are moving" {
-  var game = Game(Level { ..parlor, breath: 5, largest: 3 })
-  expect not game.blow(Move { notch: right, puffs: 4 })
-  expect game.blow(Move { notch: right, puffs: 3 })
-  expect not game.blow(Move { notch: right, puffs: 1 })
-  while game.phase == :settling { _ = game.tick() }
-  expect not game.blow(Move { notch: right, puffs: 3 })
-}
-
-test "a deep breath adds 3 puffs, once, and no larger bubble" {
-  var game = after(Level { ..parlor, largest: 3 }, [(right, 2)])
-  before = copy game
-  expect game.take_deep_breath() and not game.take_deep_breath()
-  expect (game.breath_left(), game.can_blow(3), game.can_blow(4)) == (9, true, false)
-  expect (game.foam, game.moves, game.phase) == (before.foam, before.moves, :aiming)
-}
-
-test "there's none while the walls are moving, once the game has ended, or in the daydream" {
-  var moving = Game(parlor)
-  expect moving.blow(Move { notch: right, puffs: 1 })
-  var game = each(
-    moving,
-    after(parlor, [(right, 4)]),
-    after(Level { ..parlor, breath: 3 }, [(right, 3)]),
-    after(Level { ..parlor, thorns: [point(-95.0, 0.0)] }, [(right, 5)]),
-    Game(Level { ..parlor, target: none }),
-  )
-
-  before = copy game
-  expect not game.take_deep_breath() and game == before
-}
-
-test "after a deep breath, the game goes on until those puffs are spent too" {
-  var game = Game(Level { ..parlor, breath: 3 })
-  expect game.take_deep_breath() and game.play(Move { notch: left, puffs: 3 })
-  expect (game.phase, game.breath_left(), game.can_blow(4)) == (:aiming, 3, false)
-  expect game.play(Move { notch: left, puffs: 3 }) and game.phase == :breathless
-}
-
-test "the daydream goes on after the doll's room is opened, and escaped air can be blown again" {
-  free = Level { ..parlor, target: none, breath: 12, thorns: [point(-95.0, 0.0)] }
-  expect Game(free).breath_left() == 6
-  game = after(free, [(right, 5)])
-  expect (game.phase, game.breath_left()) == (:aiming, 12 - game.foam.air.enclosed())
-  expect game.breath_left() >= 7
-}
-
 // Plays a move, and returns how many walls popped in each tick that put the doll out of doors.
 fn pops_as_she_leaves(edit game: Game, move: Move) -> List<Int> {
   expect game.blow(move)

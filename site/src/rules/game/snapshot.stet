@@ -51,10 +51,11 @@ fn Snapshot.as_puzzle(self, level: Level) -> Game? {
   (foam, puffs_blown) = try @contents(level)
   if @deep_breath_at is some(bubbles) {
     if bubbles > @moves.size { return none }
-    if bubbles > 0 and @moves[..bubbles].sum(move => move.puffs) >= level.breath { return none }
+    blown_by_then = @moves[..bubbles].sum(move => move.puffs)
+    if bubbles > 0 and breath_after(level, blown_by_then, false) <= 0 { return none }
   }
 
-  is_breathless = puffs_blown - extra_puffs(@deep_breath_at) >= level.breath
+  is_breathless = breath_after(level, puffs_blown, @deep_breath_at is not none) <= 0
   is_won = not @moves.is_empty() and judged_puffs(foam, level) == level.target
   if @forgotten_puffs > 0 or @was_opened or is_breathless or is_won { return none }
   Game {

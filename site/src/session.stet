@@ -14,6 +14,7 @@ import ./rules/keepsake
 import ./rules/level { Level }
 import ./rules/levels { levels }
 import ./rules/progress { Progress }
+import ./rules/replay
 import ./rules/wand { Move, Notch }
 import ./sound
 
@@ -157,7 +158,7 @@ pub fn take_back() {
   // A puzzle that has come back has no steps yet. Working them out takes a moment, so it waits
   // until they're wanted.
   if not @history.can_undo() {
-    for earlier in @game.retraced() { @history.record(Step { game: earlier, rested: earlier }) }
+    for earlier in replay.earlier_stages(@game) { @history.record(Step { game: earlier, rested: earlier }) }
   }
 
   var undone = step()

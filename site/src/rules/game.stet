@@ -274,23 +274,3 @@ pub fn Game.after(self, move: Move) -> Game? {
   var next = self
   if next.play(move) { next } else { none }
 }
-
-// How a puzzle stood before each of its moves, which always turn out the same, and before its deep
-// breath.
-pub fn Game.retraced(self) -> List<Game> {
-  require @level.is_puzzle()
-
-  var replay = Game(@level), earlier = List<Game>()
-  for blown in 0..=@moves.size {
-    if @deep_breath_at == blown {
-      earlier.push(replay)
-      _ = replay.take_deep_breath()
-    }
-
-    move = @moves.get(blown) else break
-    earlier.push(replay)
-    _ = replay.play(move)
-  }
-
-  earlier
-}

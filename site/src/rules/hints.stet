@@ -3,6 +3,7 @@ import ../physics/air { largest_bubble }
 import ./game { Game }
 import ./keepsake
 import ./level { Level }
+import ./replay
 import ./wand { Move, Notch, notch_count }
 
 // Either the next bubble to blow, or how many to undo to get back to where her solution wins.
@@ -111,17 +112,16 @@ fn nearest(notch: Notch, rank: Notch) -> Notch {
 }
 
 // The most of the first bubbles after which her solution still wins. It always does after none.
-// Undoing the later ones leaves a deep breath that was taken before them.
 fn bubbles_to_keep(game: Game) -> Int {
-  var replay = Game(game.level), kept = 0
-  if game.deep_breath_at == 0 { _ = replay.take_deep_breath() }
-  for count in 1..min(game.moves.size, game.level.solution.size) {
-    _ = replay.play(game.moves[count - 1])
-    if game.deep_breath_at == count { _ = replay.take_deep_breath() }
-    if does_solution_win(replay) { kept = count }
+  most = min(game.moves.size, game.level.solution.size) - 1
+  stages = replay.stages(game, most)
+  for kept in reverse 1..=most {
+    // Undoing the later bubbles leaves a deep breath that was taken before them.
+    undone = stages.last_where(stage => stage.moves.size == kept)
+    if undone is some(stage) and does_solution_win(stage) { return kept }
   }
 
-  kept
+  0
 }
 
 // A pointer that comes near the hinted notch is drawn to it, since a near miss is a different move.

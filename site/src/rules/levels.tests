@@ -19,33 +19,6 @@ test "each puzzle is won by its solution's last move" {
   expect (level.name, game.phase) == (level.name, :won)
 }
 
-test "retracing a puzzle gives just the games that were played on the way" {
-  level = puzzles[each(0..puzzles.size)]
-  var game = Game(level), played = List<Game>()
-  for move in level.solution {
-    played.push(game)
-    expect game.play(move)
-  }
-
-  expect game.retraced() == played
-}
-
-test "a deep breath is retraced in its place, and changes nothing that a bubble does to the walls" {
-  (level, taken_at) = (puzzles[1], each(0..3))
-  var game = Game(level), plain = Game(level), played = List<Game>()
-  for i, move in level.solution {
-    if i == taken_at {
-      played.push(game)
-      expect game.take_deep_breath() and game.retraced() == played
-    }
-
-    played.push(game)
-    expect game.play(move) and plain.play(move) and game.foam == plain.foam
-  }
-
-  expect game.phase == :won and game.retraced() == played
-}
-
 test "each level begins with its seeds whole, no wall on a thorn, and nothing won" {
   level = levels[each(0..levels.size)]
   game = Game(level)

@@ -1,7 +1,7 @@
 import test_tabs { TestColor, css, open_blank_tab, wait }
 import ./playing {
-  blow_from_right, click_canvas, color_at, is_lit, let_settle, open_game, point_at, text_of, blow,
-  open_still_game, wait_for_rest,
+  blow, blow_from_right, click_canvas, color_at, is_lit, let_settle, open_game, open_still_game,
+  point_at, text_of, wait_for_rest,
 }
 import ./rules/wand { Move }
 

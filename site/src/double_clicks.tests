@@ -1,5 +1,4 @@
 import test_tabs { BrowserTab, css, open_blank_tab, wait }
-import ./physics/geometry { Point, point }
 import ./playing { text_of }
 import ./rules/levels { levels }
 

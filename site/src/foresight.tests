@@ -5,7 +5,7 @@ import ./playing {
   wait_for_rest,
 }
 import ./rules/level { Level }
-import ./rules/levels { levels }
+import ./rules/samples { cupboard, daydream, greenhouse, porch, rose_garden }
 
 with test_tabs
 
@@ -61,21 +61,21 @@ test "it works even if the browser won't store it" {
 }
 
 test "looking foretells each size, and changes nothing" {
-  tab = look_at(levels[0])
+  tab = look_at(cupboard)
   for (puffs, line) in [
     (3, "Her room would hold 9 puffs."),
     (4, "She’d move in."),
     (5, "Her room would hold 11 puffs."),
     (6, "Her room would hold 12 puffs. That’s a dead end."),
   ] {
-    expect forecast_for(tab, 18, puffs) == line and ringed(tab, levels[0]) == [true]
+    expect forecast_for(tab, 18, puffs) == line and ringed(tab, cupboard) == [true]
     expect tab.count(css("#forecast.danger")) == 0
     expect text_of(tab, "#room-size, #breath") == "6 of 10 puffs|12 puffs"
     expect tab.is_disabled("Undo") and tab.stored_keys(:local) == ["look_ahead"]
   }
 
   expect forecast_for(tab, 54, 1) == "Her room would hold 6 puffs."
-  expect ringed(tab, levels[0]) == [false]
+  expect ringed(tab, cupboard) == [false]
   tab.click("Choose a room")
   expect tab.is_visible("0 of 12 rooms built")
 }
@@ -86,12 +86,12 @@ fn outer_walls(tab: BrowserTab) -> List<F64> {
   wait(100ms)
   radii = List.filled_by(20, i => 80.0 + F64(i))
   [1.4, 3.0].filter_map(angle => {
-    radii.max_by(radius => color_in(tab, levels[0], polar(radius, angle)).g)
+    radii.max_by(radius => color_in(tab, cupboard, polar(radius, angle)).g)
   })
 }
 
 test "the walls come to rest where the faint ones were" {
-  tab = look_at(levels[0])
+  tab = look_at(cupboard)
   expect forecast_for(tab, 18, 3) == "Her room would hold 9 puffs."
   faint = outer_walls(tab)
   for key in ["space", "l"] { tab.press(key) }
@@ -103,24 +103,24 @@ test "the walls come to rest where the faint ones were" {
 }
 
 test "a loss is foretold in red, in a game that has come back too" {
-  tab = look_at(levels[6])
+  tab = look_at(greenhouse)
   play(tab, Move { notch: 18, puffs: 6 })
   if each(false, true) { tab.reload() }
   expect forecast_for(tab, 18, 6) == "Her room would be opened."
-  expect ringed(tab, levels[6], color: rose) == [true, true]
+  expect ringed(tab, greenhouse, color: rose) == [true, true]
   expect tab.count(css("#forecast.danger")) == 1
   tab.press("space")
   wait_for_rest(tab)
   expect text_of(tab, "h3") == "Her room is open to the night"
-  expect ringed(tab, levels[6], color: rose) == [false, false]
+  expect ringed(tab, greenhouse, color: rose) == [false, false]
 }
 
 test "so is being left outside, and air that would escape in the daydream" {
-  tab = look_at(levels[2])
+  tab = look_at(porch)
   expect forecast_for(tab, 0, 3) == "She’d be outside."
   choose_level(tab, "A Daydream")
   expect forecast_for(tab, 6, 6) == "Her room would hold 7 puffs. 6 puffs would escape."
-  expect ringed(tab, levels[12]) == [false, true]
+  expect ringed(tab, daydream) == [false, true]
 
   // With the thorn dragged out of the way, the same bubble is safe.
   point_in_daydream(tab, 150.0, -245.0)
@@ -134,7 +134,7 @@ test "so is being left outside, and air that would escape in the daydream" {
 
 test "when the aim, the size or the game changes, the last forecast goes at once" {
   set_time_limit(120s)
-  tab = look_at(levels[0])
+  tab = look_at(cupboard)
   play(tab, Move { notch: 18, puffs: 2 })
   expect forecast_for(tab, 18, 2) == "She’d move in."
   (key, line) = each(
@@ -150,10 +150,10 @@ test "when the aim, the size or the game changes, the last forecast goes at once
 }
 
 test "there's none while the walls are moving, and a hint's bubble is foretold like any other" {
-  tab = look_at(levels[0])
+  tab = look_at(cupboard)
   expect forecast_for(tab, 18, 1) == "Her room would hold 7 puffs."
   tab.press("space")
-  expect next_forecast(tab) == "" and ringed(tab, levels[0]) == [false]
+  expect next_forecast(tab) == "" and ringed(tab, cupboard) == [false]
   wait_for_rest(tab)
   tab.press("h")
   expect next_forecast(tab) == "She’d move in."
@@ -162,11 +162,12 @@ test "there's none while the walls are moving, and a hint's bubble is foretold l
 // The path is dotted, so this looks along a stretch of it.
 test "a bubble whose path is red can get through, as Look ahead foretells" {
   set_time_limit(120s)
-  garden = levels[10]
-  tab = look_at(garden)
+  tab = look_at(rose_garden)
   expect forecast_for(tab, 2, 1) == "Her room would hold 9 puffs."
   path = List.filled_by(20, i => polar(270.0 + F64(i), wand.angle_of(2)))
-  expect path.map(spot => color_in(tab, garden, spot)).any(color => color.r > 240 and color.g < 120)
+  expect path
+    .map(spot => color_in(tab, rose_garden, spot))
+    .any(color => color.r > 240 and color.g < 120)
   tab.press("space")
   wait_for_rest(tab)
   expect text_of(tab, "#room-size, #breath") == "9 of 29 puffs|25 puffs"

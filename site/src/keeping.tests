@@ -2,13 +2,11 @@ import random
 import test_tabs { BrowserTab, css, role }
 import ./art/drawing { Lettering }
 import ./playing {
-  aim_at, blow, chain, choose_level, open_kept, open_still_game, play, point_in_daydream, text_of,
+  aim_at, blow, choose_level, open_kept, open_still_game, play, point_in_daydream, text_of,
   wait_for_rest,
 }
 import ./reading { Painted, UnseenLettering, next_painted }
-import ./rules/game { Game }
-import ./rules/level { Level }
-import ./rules/levels { levels }
+import ./rules/samples { cupboard, daydream, greenhouse, played }
 import ./rules/wand { Move }
 import ./rules/words
 
@@ -45,7 +43,7 @@ test "a full daydream comes back after a visit to another level, and after a rel
 test "a daydream of 1,500 bubbles comes back, and leaves room for the puzzles' games" {
   set_time_limit(6m)
   bursting = Move { notch: 6, puffs: 6 }
-  tab = open_kept(chain(12, bursting, 1498))
+  tab = open_kept(played(daydream, List.filled(1498, bursting)))
   for _ in 0..2 { play(tab, bursting) }
   for _ in 0..2 {
     expect text_of(tab, "[role=status]") == "17 puffs in 4 rooms, and 9000 let out."
@@ -261,7 +259,7 @@ type Step = play | deep_breath | undo | start_over | leave | leave_in_flight
 test "whatever I do, and however I leave, each level comes back as I left it" {
   set_time_limit(6m)
   var rng = random.new(each(0..4)), at = 0
-  var models = [Model(levels[0]), Model(levels[6]), Model(levels[12])]
+  var models = [Model(cupboard), Model(greenhouse), Model(daydream)]
   tab = open_still_game()
   for _ in 0..28 {
     step = if rng.chance(0.3) { Step.play } else { Step.all[rng.below(Step.all.size)] }

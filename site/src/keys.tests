@@ -1,10 +1,9 @@
 import test_tabs { BrowserTab, TestColor, css, wait }
-import ./physics/geometry { Point, point }
 import ./playing {
-  aim_at, blow_from_right, chain, open_kept, status, choose_level, color_at, let_settle, open_game,
-  play, point_at, text_of, wait_for_rest,
+  aim_at, blow_from_right, choose_level, color_at, let_settle, open_game, open_kept, play, point_at,
+  status, text_of, wait_for_rest,
 }
-import ./rules/levels { levels }
+import ./rules/samples { cupboard, daydream, played }
 import ./rules/wand { Move }
 
 with test_tabs
@@ -88,7 +87,7 @@ fn aim(tab: BrowserTab, is_by_mouse: Bool) {
 test "whichever control was used last, aiming gives Space back to Blow" {
   set_time_limit(3m)
   is_by_mouse = each(true, false)
-  tab = open_kept(chain(0, Move { notch: 54, puffs: 1 }, 1))
+  tab = open_kept(played(cupboard, [Move { notch: 54, puffs: 1 }]))
   tab.set_frame_rate(1)
   tab.click("1 puff")
   controls = tab.count(css("button, input"))
@@ -106,7 +105,7 @@ test "whichever control was used last, aiming gives Space back to Blow" {
 
 test "if the frame is too full to blow, Space then does nothing" {
   set_time_limit(120s)
-  var full = chain(12, Move { notch: 18, puffs: 6 }, 12)
+  var full = played(daydream, List.filled(12, Move { notch: 18, puffs: 6 }))
   expect full.play(Move { notch: 54, puffs: 1 })
   tab = open_kept(full)
   tab.set_frame_rate(1)
@@ -119,7 +118,7 @@ test "if the frame is too full to blow, Space then does nothing" {
 
 test "an ending's buttons keep Space, wherever the mouse goes" {
   set_time_limit(120s)
-  tab = open_kept(chain(0, Move { notch: 18, puffs: 6 }, 1))
+  tab = open_kept(played(cupboard, [Move { notch: 18, puffs: 6 }]))
   play(tab, Move { notch: 18, puffs: 6 })
   (tabs, breath) = each((0, "6 puffs"), (1, "12 puffs"))
   for _ in 0..tabs { tab.press("tab") }
@@ -236,7 +235,7 @@ test "every thorn that a pointer can drag can be moved by the keys, in every dir
   set_time_limit(120s)
   tab = open_game()
   choose_level(tab, "A Daydream")
-  for thorn in levels[12].thorns {
+  for thorn in daydream.thorns {
     tab.press("n")
     for (key, x, y) in [
       ("up", 0.0, -12.0), ("right", 12.0, -12.0), ("down", 12.0, 0.0), ("left", 0.0, 0.0),
@@ -275,7 +274,7 @@ test "it explains the deep breath too, and lists D only in a puzzle" {
 
 test "after a click on Undo, Space presses it again" {
   set_time_limit(120s)
-  tab = open_kept(chain(0, Move { notch: 54, puffs: 1 }, 2))
+  tab = open_kept(played(cupboard, List.filled(2, Move { notch: 54, puffs: 1 })))
   tab.click("Undo")
   expect text_of(tab, "#breath") == "11 puffs"
   tab.press("space")
@@ -288,7 +287,7 @@ test "the thorn that N chose stays chosen after Undo, and not after Start over" 
   tab = open_game()
   choose_level(tab, "A Daydream")
   for earlier in ["n", "n", "shift+up", key, "shift+up"] { tab.press(earlier) }
-  for i, thorn in levels[12].thorns {
+  for i, thorn in daydream.thorns {
     expect is_thorn_drawn_at(tab, thorn + point(0.0, -12.0)) == (i == moved)
   }
 }

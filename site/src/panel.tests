@@ -1,9 +1,9 @@
 import test_tabs { BrowserTab, css, open_blank_tab }
 import ./playing {
-  aim_at, next_forecast, next_hint, wand_notch, choose_level, color_at, open_game, open_still_game,
-  play, status, text_of,
+  aim_at, choose_level, color_at, next_forecast, next_hint, open_game, open_still_game, play,
+  status, text_of, wand_notch,
 }
-import ./rules/levels { levels }
+import ./rules/samples { puzzles }
 import ./rules/wand { Move }
 
 with test_tabs
@@ -87,7 +87,7 @@ test "on a phone, every level's frame, forecast and controls are all on the scre
 test "so is Deep breath, beside Blow, and taking it leaves the frame as it was" {
   set_time_limit(120s)
   tab = open_phone(each(false, true))
-  for level in levels[..12] {
+  for level in puzzles {
     choose_level(tab, level.name)
     (frame, blow) = (tab.bounding_box(css("canvas")), tab.bounding_box("Blow"))
     box = tab.bounding_box("Deep breath")

@@ -4,7 +4,6 @@ import test_tabs { BrowserTab, TestColor, becomes_true, css, open_tab, wait }
 import ./physics/geometry { polar }
 import ./rules/game { Game }
 import ./rules/keepsake
-import ./rules/levels { levels }
 import ./rules/progress { Progress }
 import ./rules/wand { Move, Notch }
 import ./rules/words { count_puffs }
@@ -21,12 +20,6 @@ pub fn open_still_game() -> BrowserTab {
   tab.resize(390, 720)
   tab.set_reduced_motion(true)
   tab
-}
-
-pub fn chain(level: Size, move: Move, count: Int) -> Game {
-  var game = Game(levels[level])
-  for _ in 0..count { expect game.play(move) }
-  game
 }
 
 pub fn open_kept(game: Game) -> BrowserTab {

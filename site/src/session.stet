@@ -158,7 +158,9 @@ pub fn take_back() {
   // A puzzle that has come back has no steps yet. Working them out takes a moment, so it waits
   // until they're wanted.
   if not @history.can_undo() {
-    for earlier in replay.earlier_stages(@game) { @history.record(Step { game: earlier, rested: earlier }) }
+    for earlier in replay.earlier_stages(@game) {
+      @history.record(Step { game: earlier, rested: earlier })
+    }
   }
 
   var undone = step()

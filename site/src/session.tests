@@ -1,7 +1,7 @@
 import test_tabs { BrowserTab, TestColor, css, role, wait }
 import ./physics/geometry { polar }
 import ./playing {
-  aim_at, next_hint, choose_level, open_still_game, play, status, text_of, wait_for_rest,
+  aim_at, choose_level, next_hint, open_still_game, play, status, text_of, wait_for_rest,
   wand_notch,
 }
 

@@ -1,14 +1,13 @@
 import test_tabs { BrowserTab, css, wait }
-import ./art/framing
 import ./physics/air { BubbleSize }
-import ./physics/geometry { Point, distance, limited, point }
+import ./physics/geometry { distance, limited }
 import ./playing {
-  aim_at, chain, choose_level, let_settle, open_game, open_kept, point_at, point_in_daydream,
-  status, text_of, wait_for_rest, wand_notch,
+  aim_at, choose_level, let_settle, open_game, open_kept, point_at, point_in_daydream, status,
+  text_of, wait_for_rest, wand_notch,
 }
 import ./rules/game { Game }
 import ./rules/keepsake
-import ./rules/levels { levels }
+import ./rules/samples { daydream, played }
 import ./rules/wand { Move, Notch }
 
 with test_tabs
@@ -55,7 +54,7 @@ test "Undo in the middle of a drag puts the thorn back, and lets go of it" {
 
 fn kept_daydream(tab: BrowserTab) -> Game {
   text = tab.stored(:local, "game/A Daydream") else panic("the game wasn't kept")
-  keepsake.game_in(text, levels[12]) else panic("the game can't be read")
+  keepsake.game_in(text, daydream) else panic("the game can't be read")
 }
 
 // How many pixels a unit takes, once the walls and the picture are at rest.
@@ -73,7 +72,7 @@ fn point_from_middle(tab: BrowserTab, spot: Point) {
 }
 
 fn hold_outer_thorn(tab: BrowserTab) {
-  point_from_middle(tab, levels[12].thorns[1] * resting_scale(tab))
+  point_from_middle(tab, daydream.thorns[1] * resting_scale(tab))
   tab.pointer_down()
 }
 
@@ -96,7 +95,7 @@ fn expect_held_at(tab: BrowserTab, pointer: Point) {
 
 test "a thorn that's held still stays under the pointer as the picture closes in" {
   set_time_limit(3m)
-  crowded = chain(12, Move { notch: 18, puffs: 6 }, 12)
+  crowded = played(daydream, List.filled(12, Move { notch: 18, puffs: 6 }))
   tab = open_kept(crowded)
   aim_at(tab, 18)
   wait(2s)
@@ -119,7 +118,7 @@ type Upset = rooms_burst | bubble_is_blown | bubble_is_in_flight | beyond_rim
 test "so it does, or as near as the rim allows, whatever rescales the picture" {
   set_time_limit(3m)
   upset = each(Upset.all)
-  tab = open_kept(chain(12, Move { notch: 18, puffs: 6 }, 10))
+  tab = open_kept(played(daydream, List.filled(10, Move { notch: 18, puffs: 6 })))
   if each(false, true) {
     tab.resize(390, 720, pixel_ratio: 3.0)
     tab.set_reduced_motion(true)
@@ -150,7 +149,7 @@ test "so it does, or as near as the rim allows, whatever rescales the picture" {
 
 test "a thorn that's been let go stays where it was left, as the picture closes in" {
   set_time_limit(3m)
-  tab = open_kept(chain(12, Move { notch: 18, puffs: 6 }, 12))
+  tab = open_kept(played(daydream, List.filled(12, Move { notch: 18, puffs: 6 })))
   aim_at(tab, 18)
   wait(2s)
   scale = resting_scale(tab)

@@ -1,13 +1,13 @@
-import math { tau }
-import random
 import test_tabs { BrowserTab, TestColor, css, wait }
 import ../physics/air { outside }
 import ../physics/geometry { polar }
 import ../physics/inspection { has_wall_within, room_round }
-import ../playing { aim_at, next_forecast, choose_level, open_game, open_still_game, play, text_of }
+import ../playing { aim_at, choose_level, next_forecast, open_game, open_still_game, play, text_of }
 import ../reading { Painted, UnseenLettering, next_painted }
 import ../rules/game { Game }
-import ../rules/levels { levels }
+import ../rules/samples {
+  attic, ballroom, cupboard, daydream, greenhouse, library, nursery, played, rng_for,
+}
 import ../rules/wand { Move }
 import ./framing
 
@@ -22,16 +22,16 @@ test "each of the attic's rooms shows its own puffs, and the wand's bubble shows
   tab = open_game()
   choose_level(tab, "The Attic")
   tab.click("6 puffs")
-  (painted, attic) = (next_painted(), Game(levels[9]))
-  expect attic.foam.air.puffs == [0, 9, 5, 3, 7, 2, 4]
-  expect List.filled_by(7, room => numbers_in(painted, attic, room).join(" "))
+  (painted, game) = (next_painted(), Game(attic))
+  expect game.foam.air.puffs == [0, 9, 5, 3, 7, 2, 4]
+  expect List.filled_by(7, room => numbers_in(painted, game, room).join(" "))
     == ["6", "9", "5", "3", "7", "2", "4"]
 }
 
 test "so do those of any game, as rooms join and burst, and as the breath runs short" {
   set_time_limit(120s)
-  index = each(0, 3, 9, 11, 12)
-  var rng = random.new(u32(index)), game = Game(levels[index])
+  level = each(cupboard, nursery, attic, ballroom, daydream)
+  var rng = rng_for(level), game = Game(level)
   tab = open_still_game()
   choose_level(tab, game.level.name)
   for _ in 0..5 {
@@ -87,12 +87,11 @@ fn ground_of(tab: BrowserTab, number: Painted, width: F64) -> List<TestColor> {
 // Her room's number stands just beside the thorn. The lettering is unseen, which bares its ground.
 test "a ring doesn't run through a number, and nor does it darken the number's ground" {
   set_time_limit(120s)
-  (index, puffs, text) = each((0, 4, "6"), (6, 6, "16"))
-  level = levels[index]
+  (level, puffs, text) = each((cupboard, 4, "6"), (greenhouse, 6, "16"))
   tab = open_game()
   tab.set_reduced_motion(true)
   choose_level(tab, level.name)
-  if index == 6 { play(tab, Move { notch: 18, puffs }) }
+  if level == greenhouse { play(tab, Move { notch: 18, puffs }) }
   tab.press("{puffs}")
   aim_at(tab, 18)
   number = next_painted().last_where(it => it.text == text) else panic("her room has no number")
@@ -120,13 +119,13 @@ fn is_lit_round_doll(tab: BrowserTab, game: Game) -> Bool {
 
 test "once her room has been opened, another that drifts over her isn't shown as hers" {
   set_time_limit(120s)
-  (index, move, is_indoors, before, after) = each(
-    (11, Move { notch: 0, puffs: 4 }, true, "16 of 60 puffs", "0 of 60 puffs"),
-    (5, Move { notch: 12, puffs: 6 }, false, "12 of 30 puffs", "0 of 30 puffs"),
+  (level, move, is_indoors, before, after) = each(
+    (ballroom, Move { notch: 0, puffs: 4 }, true, "16 of 60 puffs", "0 of 60 puffs"),
+    (library, Move { notch: 12, puffs: 6 }, false, "12 of 30 puffs", "0 of 30 puffs"),
   )
 
-  var game = Game(levels[index])
-  expect game.play(move) and (room_round(game.foam, game.level.doll) != outside) == is_indoors
+  game = played(level, [move])
+  expect (room_round(game.foam, game.level.doll) != outside) == is_indoors
   tab = open_still_game()
   choose_level(tab, game.level.name)
   play(tab, move)
@@ -148,5 +147,6 @@ test "her room is still hers when the breath has run out" {
   for _ in 0..2 { play(tab, move) }
   expect text_of(tab, "#room-size, [role=status], h3")
     == "18 of 10 puffs|That’s 8 puffs too many.|Out of breath"
-  expect tab.count(css(".gauge .full")) == 10 and is_lit_round_doll(tab, playing.chain(0, move, 2))
+  expect tab.count(css(".gauge .full")) == 10
+    and is_lit_round_doll(tab, played(cupboard, List.filled(2, move)))
 }

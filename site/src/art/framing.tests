@@ -4,19 +4,21 @@ import ../physics/air { outside }
 import ../physics/foam { radius_of }
 import ../physics/geometry { distance, point }
 import ../physics/inspection { has_wall_within, room_round }
-import ../playing { aim_at, chain, click_canvas, open_kept, point_at, text_of }
-import ../rules/levels { levels }
+import ../playing { aim_at, click_canvas, open_kept, point_at, text_of }
+import ../rules/samples { balcony, daydream, played, puzzles }
 import ./outline
 
 const straw_red = TestColor { r: 217, g: 87, b: 79, a: 255 }
 
 // The film reaches 503 units to the right. A bubble of 1 puff starts at 550.5, so the wand stands
 // at 592.4, and needs a picture that reaches 638.4.
-fn long_daydream() -> Game { chain(12, Move { notch: 18, puffs: 6 }, 12) }
+fn long_daydream() -> Game {
+  played(daydream, List.filled(12, Move { notch: 18, puffs: 6 }))
+}
 
 // Bubbles from about one side make a chain, in any direction.
 fn lopsided_game(edit rng: random.Rng) -> Game {
-  var game = Game(levels[min(rng.below(24), 12)])
+  var game = Game(puzzles.get(rng.below(24)) else daydream)
   side = rng.below(72)
   for _ in 0..rng.between(10, 30) {
     _ = game.play(Move { notch: wand.turned(side, rng.below(2)), puffs: rng.between(1, 6) })
@@ -62,7 +64,7 @@ test "in any game that's at rest, the picture just holds the film, the wand and 
 }
 
 test "a bubble that flies off doesn't push the wand back, or the picture" {
-  var game = Game(levels[12])
+  var game = Game(daydream)
   move = Move { notch: each(0, 18, 40), puffs: each(1, 6) }
   size = each(some(1), some(6), none)
   expect game.blow(move)
@@ -74,7 +76,7 @@ test "a bubble that flies off doesn't push the wand back, or the picture" {
 }
 
 test "the next bubble swells outside a cluster that's in the way, and the wand doesn't jump" {
-  var game = chain(12, Move { notch: 18, puffs: 6 }, 10)
+  var game = played(daydream, List.filled(10, Move { notch: 18, puffs: 6 }))
   var standing = wand_distance(game, 18, 6, false)
   expect standing > 500.0 and game.blow(Move { notch: 18, puffs: 6 })
   while game.phase == :settling {
@@ -171,7 +173,7 @@ test "the rim doesn't hide the number of a room that lies across it" with test_t
 // The third bubble bursts the balcony's own room, which leaves 21. The film reaches 413 units up.
 test "a chain of small bubbles is whole, in a wide window and on a phone" with test_tabs {
   set_time_limit(120s)
-  game = chain(8, Move { notch: 0, puffs: 1 }, 21)
+  game = played(balcony, List.filled(21, Move { notch: 0, puffs: 1 }))
   expect game.foam.air.rooms().size == 21
   tab = open_kept(game)
   (width, height) = each((1280, 800), (390, 720))

@@ -2,8 +2,9 @@ import random
 import ../physics/foam { Foam }
 import ../physics/geometry { polar }
 import ../physics/inspection { room_round }
-import ../rules/level { Level, Seed }
+import ../rules/level { Seed }
 import ../rules/levels { levels }
+import ../rules/samples { cupboard, daydream, played }
 
 fn expect_labels_at_home(foam: Foam, level: Level) {
   for shape in outline.outlines(foam) {
@@ -15,8 +16,7 @@ fn expect_labels_at_home(foam: Foam, level: Level) {
 }
 
 test "a small bubble beside the doll keeps its number" {
-  var game = Game(levels[0])
-  for _ in 0..2 { expect game.play(Move { notch: 45, puffs: 1 }) }
+  game = played(cupboard, List.filled(2, Move { notch: 45, puffs: 1 }))
   expect_labels_at_home(game.foam, game.level)
 }
 
@@ -39,10 +39,9 @@ test "so is the number of a room that has a bubble floating at its center" {
     Seed { puffs: 1, notch: 18 },
     Seed { puffs: 20, notch: 18 },
   ]
-  var game =
-    Game(Level { ..levels[12], seeds, thorns: [point(0.0, 70.0)], doll: point(-120.0, 0.0) })
+  var game = Game(Level { ..daydream, seeds, thorns: [point(0.0, 70.0)], doll: point(-120.0, 0.0) })
   game.drag_thorn(0, point(0.0, 90.0))
-  while game.phase == :settling { _ = game.tick() }
+  _ = game.settle()
   expect outline.outlines(game.foam).any(shape => shape.loops.size == 2)
   expect_labels_at_home(game.foam, game.level)
 }

@@ -4,12 +4,13 @@ import ../physics/foam { Pop }
 import ../physics/geometry { point }
 import ./level { Level }
 import ./levels { levels }
+import ./samples { cupboard, daydream, greenhouse, porch, rose_garden }
 import ./wand { Notch }
 import ./words
 
 // What's said of the last of these bubbles, and which of the level's thorns are ringed.
-fn told(level: Size, moves: [(Notch, BubbleSize)]) -> (Text, List<Int>) {
-  var game = Game(levels[level]), answer: (Text, List<Int>) = ("", [])
+fn told(level: Level, moves: [(Notch, BubbleSize)]) -> (Text, List<Int>) {
+  var game = Game(level), answer: (Text, List<Int>) = ("", [])
   for (notch, puffs) in moves {
     forecast = foretell(game, Move { notch, puffs })
     ringed = forecast.popping_thorns.filter_map(thorn => game.level.thorns.find(thorn))
@@ -21,34 +22,34 @@ fn told(level: Size, moves: [(Notch, BubbleSize)]) -> (Text, List<Int>) {
 }
 
 test told {
-  0, [(18, 3)]          => ("Her room would hold 9 puffs.", [0])
-  0, [(18, 4)]          => ("She’d move in.", [0])
-  0, [(18, 5)]          => ("Her room would hold 11 puffs.", [0])
-  0, [(18, 6)]          => ("Her room would hold 12 puffs. That’s a dead end.", [0])
-  0, [(54, 1)]          => ("Her room would hold 6 puffs.", [])
-  6, [(18, 6), (18, 6)] => ("Her room would be opened.", [0, 1])
-  2, [(0, 3)]           => ("She’d be outside.", [0])
-  12, [(6, 6)]          => ("Her room would hold 7 puffs. 6 puffs would escape.", [1])
+  cupboard, [(18, 3)]            => ("Her room would hold 9 puffs.", [0])
+  cupboard, [(18, 4)]            => ("She’d move in.", [0])
+  cupboard, [(18, 5)]            => ("Her room would hold 11 puffs.", [0])
+  cupboard, [(18, 6)]            => ("Her room would hold 12 puffs. That’s a dead end.", [0])
+  cupboard, [(54, 1)]            => ("Her room would hold 6 puffs.", [])
+  greenhouse, [(18, 6), (18, 6)] => ("Her room would be opened.", [0, 1])
+  porch, [(0, 3)]                => ("She’d be outside.", [0])
+  daydream, [(6, 6)]             => ("Her room would hold 7 puffs. 6 puffs would escape.", [1])
   // Only this bubble's air counts as escaping.
-  12, [(6, 6), (6, 1)]  => ("Her room would hold 7 puffs. 1 puff would escape.", [1])
-  10, [(0, 6)]          => ("Her room would hold 8 puffs. 6 puffs would escape.", [3])
-  10, [(0, 3), (0, 6)]  => ("Her room would hold 8 puffs. 6 puffs would escape. That’s a dead end.", [3])
+  daydream, [(6, 6), (6, 1)]     => ("Her room would hold 7 puffs. 1 puff would escape.", [1])
+  rose_garden, [(0, 6)]          => ("Her room would hold 8 puffs. 6 puffs would escape.", [3])
+  rose_garden, [(0, 3), (0, 6)]  => ("Her room would hold 8 puffs. 6 puffs would escape. That’s a dead end.", [3])
 }
 
 test "the last breath is a dead end though the sums come out, unless it wins" {
-  game = Game(Level { ..levels[0], breath: 4 })
+  game = Game(Level { ..cupboard, breath: 4 })
   expect words.foretelling(foretell(game, Move { notch: 0, puffs: 4 }))
     == "Her room would hold 6 puffs. That’s a dead end."
   expect words.foretelling(foretell(game, Move { notch: 18, puffs: 4 })) == "She’d move in."
 }
 
 test "the daydream has no loss and no dead end" {
-  free = Level { ..levels[0], target: none, breath: 11 }
+  dream = Level { ..cupboard, target: none, breath: 11 }
   move = Move { notch: 18, puffs: 5 }
-  expect words.foretelling(foretell(Game(free), move)) == "Her room would hold 11 puffs."
+  expect words.foretelling(foretell(Game(dream), move)) == "Her room would hold 11 puffs."
 
   // Her room bursts, and the new bubble drifts over her.
-  expect words.foretelling(foretell(Game(Level { ..free, thorns: [point(-95.0, 0.0)] }), move))
+  expect words.foretelling(foretell(Game(Level { ..dream, thorns: [point(-95.0, 0.0)] }), move))
     == "Her room would hold 5 puffs. 6 puffs would escape."
 }
 
@@ -61,6 +62,8 @@ test "in any game, a bubble does just what was foretold" (seed: u32) {
     forecast = foretell(game, move)
     var pops = List<Pop>()
     expect game.blow(move)
+
+    // The forecast calls `settle`, so this goes tick by tick, as the page does.
     while game.phase == :settling { pops.append(game.tick().pops) }
     expect forecast.after == game
     expect forecast.escaped_puffs

@@ -1,31 +1,16 @@
 import ../physics/geometry { point }
 import ./level { Seed }
-
-// The doll stands in a bubble of 6 puffs, whose radius is 73, with a thorn to her right.
-const parlor = Level {
-  name: "Parlor",
-  target: 10,
-  breath: 8,
-  seeds: [Seed { puffs: 6 }],
-  thorns: [point(40.0, 0.0)],
-  doll: point(-15.0, 0.0),
-}
+import ./samples { parlor, played }
 
 const right = 18
 const left = 54
-
-fn after(level: Level, moves: [(wand.Notch, Int)]) -> Game {
-  var game = Game(level)
-  for (notch, puffs) in moves { expect game.play(Move { notch, puffs }) }
-  game
-}
 
 test "a room of just the right size wins, once the walls have come to rest" {
   var game = Game(parlor)
   expect game.blow(Move { notch: right, puffs: 4 })
   while game.tick().pops.is_empty() { expect game.phase == :settling }
   expect (game.phase, game.foam.air.puffs) == (:settling, [0, 10, 0])
-  while game.phase == :settling { _ = game.tick() }
+  _ = game.settle()
   expect (game.phase, game.breath_left()) == (:won, 4)
   expect not game.play(Move { notch: right, puffs: 1 })
 }
@@ -44,29 +29,31 @@ test "a turn isn't judged until the walls have been still for a dozen ticks" {
 
 test "a room that's a puff too small or too large doesn't win" {
   puffs = each(3, 5)
-  game = after(parlor, [(right, puffs)])
+  game = played(parlor, [Move { notch: right, puffs }])
   expect (game.phase, judged_puffs(game.foam, game.level)) == (:aiming, 6 + puffs)
 }
 
 test "air in the room next door doesn't count" {
-  game = after(Level { ..parlor, thorns: [] }, [(right, 4)])
+  game = played(Level { ..parlor, thorns: [] }, [Move { notch: right, puffs: 4 }])
   expect (game.phase, game.foam.air.enclosed()) == (:aiming, 10)
 }
 
 // A room of 10 puffs has a radius of 94.
 test "the right room doesn't win if the doll is outside it, or a wall lies across her" {
-  game = after(Level { ..parlor, doll: point(each(-80.0, -200.0), 0.0) }, [(right, 4)])
+  game = played(Level { ..parlor, doll: point(each(-80.0, -200.0), 0.0) }, [
+    Move { notch: right, puffs: 4 },
+  ])
   expect (game.phase, game.foam.air.held_by(1), judged_puffs(game.foam, game.level))
     == (:aiming, 10, none)
 }
 
 test "shoving the doll's room on to a thorn opens it, and loses the game" {
-  game = after(Level { ..parlor, thorns: [point(-95.0, 0.0)] }, [(right, 5)])
+  game = played(Level { ..parlor, thorns: [point(-95.0, 0.0)] }, [Move { notch: right, puffs: 5 }])
   expect (game.phase, game.foam.air.held_by(outside)) == (:opened, 6)
 }
 
 test "losing some other bubble only costs its air" {
-  game = after(Level { ..parlor, thorns: [point(-250.0, 0.0)] }, [(left, 5)])
+  game = played(Level { ..parlor, thorns: [point(-250.0, 0.0)] }, [Move { notch: left, puffs: 5 }])
   expect (game.phase, game.foam.air.held_by(outside), game.breath_left()) == (:aiming, 5, 3)
 }
 
@@ -111,5 +98,7 @@ test "a bubble that bursts is her room only if she was in it as that tick began"
 
   // The bubble's front moves between 0.3 and 5 in that tick.
   (depth, phase) = each((0.3, Phase.aiming), (5.0, Phase.opened))
-  expect after(Level { ..garden, doll: front - point(depth, 0.0) }, [(left, 2)]).phase == phase
+  expect played(Level { ..garden, doll: front - point(depth, 0.0) }, [
+    Move { notch: left, puffs: 2 },
+  ]).phase == phase
 }

@@ -117,8 +117,8 @@ fn bubbles_to_keep(game: Game) -> Int {
   stages = replay.stages(game, most)
   for kept in reverse 1..=most {
     // Undoing the later bubbles leaves a deep breath that was taken before them.
-    undone = stages.last_where(stage => stage.moves.size == kept)
-    if undone is some(stage) and does_solution_win(stage) { return kept }
+    undone = stages.last_where(stage => stage.moves.size == kept) else continue
+    if does_solution_win(undone) { return kept }
   }
 
   0

@@ -1,10 +1,12 @@
 import random
 import test_tabs { TestColor, becomes_true }
 import ../playing {
-  next_hint, blow_from_right, choose_level, click_canvas, color_at, let_settle, open_game, point_at,
+  blow_from_right, choose_level, click_canvas, color_at, let_settle, next_hint, open_game, point_at,
   text_of,
 }
-import ./levels { levels }
+import ./samples {
+  cupboard, guest_room, library, nursery, pantry, played, puzzles, rng_for, scullery,
+}
 
 const first = Move { notch: 1, puffs: 2 }
 const second = Move { notch: 9, puffs: 5 }
@@ -21,7 +23,7 @@ expect snapped(70, :blow(first)) == 70 and snapped(4, :blow(first)) == 4
 // The solutions were found on native code, so this also shows that a browser's arithmetic agrees.
 test "following the hints wins every puzzle with three stars" with test_tabs {
   set_time_limit(120s)
-  level = levels[each(0..12)]
+  level = puzzles[each(0..puzzles.size)]
   tab = open_game()
   choose_level(tab, level.name)
   for _ in level.solution {
@@ -55,31 +57,21 @@ test "where no bubble wins, a hint says how far back her solution is" with test_
   expect text_of(tab, "[role=status]") == "Her room needs 3 puffs more."
 }
 
-fn played(level: Level, moves: [Move], deep_breath_at: Size? = none) -> Game {
-  var game = Game(level)
-  for blown in 0..=moves.size {
-    if deep_breath_at == blown { expect game.take_deep_breath() }
-    if blown < moves.size { expect game.play(moves[blown]) }
-  }
-
-  game
-}
-
 // How a game stands once Undo has taken back so many bubbles.
 fn undone(game: Game, bubbles: Int) -> Game {
   played(game.level, game.moves[..game.moves.size - bubbles], deep_breath_at: game.deep_breath_at)
 }
 
 test "her own solution comes first, though one bubble would win at once" {
-  expect played(levels[5], [Move { notch: 17, puffs: 4 }]).phase == :won
-  expect hint_for(Game(levels[5]), 17) == :blow(Move { notch: 12, puffs: 3 })
+  expect played(library, [Move { notch: 17, puffs: 4 }]).phase == :won
+  expect hint_for(Game(library), 17) == :blow(Move { notch: 12, puffs: 3 })
 }
 
 test "her solution counts if it wins early, and not if there's no breath for it" {
   (one, three) = (Move { notch: 18, puffs: 1 }, Move { notch: 18, puffs: 3 })
-  early = Level { ..levels[0], solution: [one, three, three] }
+  early = Level { ..cupboard, solution: [one, three, three] }
   expect hint_for(played(early, [Move { notch: 17, puffs: 1 }]), 0) == :blow(three)
-  short = Level { ..levels[0], breath: 4, solution: [one, three] }
+  short = Level { ..cupboard, breath: 4, solution: [one, three] }
   two = Move { notch: 18, puffs: 2 }
   expect hint_for(played(short, [two]), 18) == :blow(two)
 }
@@ -88,8 +80,8 @@ test "her solution counts if it wins early, and not if there's no breath for it"
 const short_in_library = Move { notch: 6, puffs: 6 }
 
 test "a hint uses a deep breath's puffs once it's taken, and not before" {
-  expect hint_for(played(levels[5], [short_in_library]), 0) == :go_back(1)
-  expect hint_for(played(levels[5], [short_in_library], deep_breath_at: 1), 0)
+  expect hint_for(played(library, [short_in_library]), 0) == :go_back(1)
+  expect hint_for(played(library, [short_in_library], deep_breath_at: 1), 0)
     == :blow(Move { notch: 21, puffs: 4 })
 }
 
@@ -97,7 +89,7 @@ test "going back, it counts on a deep breath only if Undo would leave it taken" 
   set_time_limit(4m)
   (deep_breath_at, bubbles) = each((0, 1), (1, 1), (2, 2))
   game = played(
-    levels[5],
+    library,
     [short_in_library, Move { notch: 54, puffs: 2 }],
     deep_breath_at: deep_breath_at,
   )
@@ -158,10 +150,11 @@ fn strayed(level: Level, edit rng: random.Rng) -> Game {
 
 test "a hint is the one that trying every bubble finds" {
   set_time_limit(4m)
-  (index, needs_search) = (each(0, 1, 3, 4, 5, 7), each(true, false))
-  var rng = random.new(u32(index)), game = strayed(levels[index], edit rng)
+  level = each(cupboard, pantry, nursery, scullery, library, guest_room)
+  needs_search = each(true, false)
+  var rng = rng_for(level), game = strayed(level, edit rng)
   while needs_search and (wins_with_rest(game) or game.is_at_dead_end()) {
-    game = strayed(levels[index], edit rng)
+    game = strayed(level, edit rng)
   }
 
   notch = rng.below(72)
@@ -171,14 +164,14 @@ test "a hint is the one that trying every bubble finds" {
 // In the second game the rooms already add up, and only need a shove.
 test "so it is where many bubbles win, with the wand on the far side" {
   set_time_limit(4m)
-  game = played(levels[0], [each(Move { notch: 18, puffs: 1 }, Move { notch: 66, puffs: 4 })])
+  game = played(cupboard, [each(Move { notch: 18, puffs: 1 }, Move { notch: 66, puffs: 4 })])
   hint = hint_for(game, 54)
   expect hint is :blow(_) and hint == plain_hint(game, 54)
 }
 
 test "from wherever I've strayed, following her hints ends in a win" {
   set_time_limit(4m)
-  level = levels[each(0..12)]
+  level = puzzles[each(0..puzzles.size)]
   var rng = random.new(u32(level.breath)), game = strayed(level, edit rng)
   if each(false, true) {
     game = played(level, game.moves, deep_breath_at: rng.between(0, game.moves.size))

@@ -1,7 +1,7 @@
 import random
 import ../physics/foam { Bead }
 import ../physics/geometry { polar }
-import ./levels { levels }
+import ./samples { cupboard, daydream, pantry, played, puzzles }
 import ./wand { Move }
 import ./words
 
@@ -10,7 +10,7 @@ fn take_a_turn(edit game: Game, seed: u32) {
   if seed % 5 == 0 and game.take_deep_breath() { return }
   if game.level.is_daydream() and rng.chance(0.5) {
     game.drag_thorn(rng.below(2), polar(300.0 * rng.float(), 6.3 * rng.float()))
-    while game.phase == :settling { _ = game.tick() }
+    _ = game.settle()
   } else {
     expect game.play(Move {
       notch: rng.below(72),
@@ -21,7 +21,7 @@ fn take_a_turn(edit game: Game, seed: u32) {
 
 test "a game that's put away after every turn plays on like one that never was" (seed: u16) {
   set_time_limit(120s)
-  level = levels[min(Int(seed) % 18, 12)]
+  level = puzzles.get(Int(seed) % 18) else daydream
   var unbroken = Game(level), broken = copy unbroken
   for turn in 0..4 {
     take_a_turn(edit unbroken, u32(seed) * 4 + u32(turn))
@@ -32,23 +32,17 @@ test "a game that's put away after every turn plays on like one that never was" 
   }
 }
 
-fn cupboard_after(puffs: [Int]) -> Game {
-  var game = Game(levels[0])
-  for size in puffs { expect game.play(Move { notch: 18, puffs: size }) }
-  game
-}
-
 test "a text that's cut short, or has any byte changed, can't be read" (place: u16, byte: u8) {
-  text = written(cupboard_after([1]))
+  text = written(played(cupboard, [Move { notch: 18, puffs: 1 }]))
   at = Int(place) % text.size
   var changed = text.into_bytes()
   changed[at] = byte
-  expect game_in(text.first_bytes(at), levels[0]) is none
-  expect (game_in(changed.utf8_lossy(), levels[0]) is none) == (byte != text[at])
+  expect game_in(text.first_bytes(at), cupboard) is none
+  expect (game_in(changed.utf8_lossy(), cupboard) is none) == (byte != text[at])
 }
 
 test "nor can one whose checksum is right, if it breaks a rule" {
-  body = json.encode(cupboard_after([1]).snapshot())
+  body = json.encode(played(cupboard, [Move { notch: 18, puffs: 1 }]).snapshot())
   (lawful, unlawful) = each(
     (`"puffs":[0,7,0]`, `"puffs":[0,8,0]`),
     (`"puffs":[0,7,0]`, `"puffs":[-1,8,0]`),
@@ -62,47 +56,50 @@ test "nor can one whose checksum is right, if it breaks a rule" {
   )
 
   spoiled = body.replace(lawful, unlawful)
-  expect game_in("{crc.crc32(0, body)} {body}", levels[0]) is not none
-  expect game_in("{crc.crc32(0, spoiled)} {spoiled}", levels[0]) is none
+  expect game_in("{crc.crc32(0, body)} {body}", cupboard) is not none
+  expect game_in("{crc.crc32(0, spoiled)} {spoiled}", cupboard) is none
 }
 
 test "only a daydream can have air from moves that it has forgotten, and that has to add up" {
-  (level, escaped, is_lawful) = each((12, 5, true), (12, 4, false), (0, 5, false))
-  var game = Game(levels[level])
-  expect game.play(Move { notch: 54, puffs: 1 })
+  (level, escaped, is_lawful) =
+    each((daydream, 5, true), (daydream, 4, false), (cupboard, 5, false))
+  game = played(level, [Move { notch: 54, puffs: 1 }])
   unlisted = game.snapshot().forgotten_puffs
   forged = json.encode(game.snapshot())
     .replace(`"forgotten_puffs":` + "{unlisted}", `"forgotten_puffs":` + "{unlisted + 5}")
     .replace(`"puffs":[0,`, `"puffs":[` + "{escaped},")
-  expect (game_in("{crc.crc32(0, forged)} {forged}", levels[level]) is not none) == is_lawful
+  expect (game_in("{crc.crc32(0, forged)} {forged}", level) is not none) == is_lawful
 }
 
 test "a puzzle that's been won or lost doesn't come back" {
-  ended = if each(true, false) { cupboard_after([4]) } else { cupboard_after([6, 6]) }
-  expect not ended.is_under_way() and game_in(written(ended), levels[0]) is none
+  ended = each(
+    played(cupboard, cupboard.solution),
+    played(cupboard, List.filled(2, Move { notch: 18, puffs: 6 })),
+  )
+  expect not ended.is_under_way() and game_in(written(ended), cupboard) is none
 }
 
 test "a game comes back with its deep breath, though that's all there is, or all that's left" {
-  var game = Game(levels[0])
-  expect game.take_deep_breath()
-  for _ in 0..each(0, 2) { expect game.play(Move { notch: 54, puffs: 6 }) }
-  expect game.is_under_way() and game_in(written(game), levels[0]) == game
+  game = played(cupboard, List.filled(each(0, 2), Move { notch: 54, puffs: 6 }), deep_breath_at: 0)
+  expect game.is_under_way() and game_in(written(game), cupboard) == game
 }
 
 test "but not with one that was taken too late, after a bubble that it hasn't had, or in the daydream" {
-  (level, taken_at, is_lawful) = each((0, 1, true), (0, 2, false), (0, 3, false), (12, 1, false))
-  var game = Game(levels[level])
+  (level, taken_at, is_lawful) =
+    each((cupboard, 1, true), (cupboard, 2, false), (cupboard, 3, false), (daydream, 1, false))
+  var game = Game(level)
   _ = game.take_deep_breath()
   for _ in 0..2 { expect game.play(Move { notch: 54, puffs: 6 }) }
   body = json.encode(game.snapshot()).replace(`"deep_breath_at":0,`, "")
   forged = body.replace(`"was_opened"`, `"deep_breath_at":` + "{taken_at}," + `"was_opened"`)
-  expect (game_in("{crc.crc32(0, forged)} {forged}", levels[level]) is not none) == is_lawful
+  expect (game_in("{crc.crc32(0, forged)} {forged}", level) is not none) == is_lawful
 }
 
 // The checksum is the one that the page wrote before there were deep breaths.
 test "a game that was kept before then comes back with its own still to take" {
-  body = json.encode(cupboard_after([1]).snapshot()).replace(`"forgotten_puffs":0,`, "")
-  var game = game_in("1332210772 {body}", levels[0]) else panic("the game didn't come back")
+  body = json.encode(played(cupboard, [Move { notch: 18, puffs: 1 }]).snapshot())
+    .replace(`"forgotten_puffs":0,`, "")
+  var game = game_in("1332210772 {body}", cupboard) else panic("the game didn't come back")
   expect game.breath_left() == 11 and game.take_deep_breath() and game.breath_left() == 14
 }
 
@@ -111,23 +108,23 @@ const bursting = Move { notch: 6, puffs: 6 }
 
 test "a daydream is no larger after 1,500 bubbles that burst than after its first few" {
   set_time_limit(5m)
-  var game = Game(levels[12])
+  var game = Game(daydream)
   for _ in 0..1500 { expect game.play(bursting) and written(game).size < 50_000 }
 
   expect words.situation(game) == "17 puffs in 4 rooms, and 9000 let out."
-  expect game_in(written(game), levels[12]) == game
+  expect game_in(written(game), daydream) == game
 }
 
 // What the page used to keep after 600 of them: every move, and the 33 beads of every bubble.
 fn long_daydream_text() -> Text {
-  foam = Game(levels[12]).foam
+  foam = Game(daydream).foam
   spare = Bead { position: polar(300.0, -1.0), velocity: polar(1e-200, 2.0) }
   body = json.fill(
     `{"puffs":?,"beads":?,"strips":?,"thorns":?,"moves":?,"was_opened":false,"turn":{"age":99,"calm":12}}`,
     [3600, 7, 3, 5, 2, 0],
     foam.beads + List.filled(600 * 33, spare),
     foam.strips,
-    levels[12].thorns,
+    daydream.thorns,
     List.filled(600, bursting),
   )
 
@@ -136,11 +133,11 @@ fn long_daydream_text() -> Text {
 
 test "one that was kept at 2 MB comes back whole, and is small after its next bubble" {
   text = long_daydream_text()
-  var game = game_in(text, levels[12]) else panic("the game didn't come back")
+  var game = game_in(text, daydream) else panic("the game didn't come back")
   expect text.size > 2_000_000 and game.foam.air.puffs == [3600, 7, 3, 5, 2, 0]
   expect game.play(bursting) and written(game).size < 50_000
   expect words.situation(game) == "17 puffs in 4 rooms, and 3606 let out."
-  expect game_in(written(game), levels[12]) == game
+  expect game_in(written(game), daydream) == game
 }
 
 // It's the whole text that's measured, so this would see any other part of a game pile up too.
@@ -148,7 +145,7 @@ test "whatever has come and gone in a daydream, its size goes by the walls that 
   seed: u16,
 ) {
   set_time_limit(120s)
-  var rng = random.new(seed), game = Game(levels[12])
+  var rng = random.new(seed), game = Game(daydream)
   for _ in 0..25 {
     if rng.chance(0.3) or game.breath_left() < 6 {
       game.drag_thorn(rng.below(2), polar(300.0 * rng.float(), 6.3 * rng.float()))
@@ -166,14 +163,12 @@ test "whatever has come and gone in a daydream, its size goes by the walls that 
 
 // Each checksum is one that the page has written, so these are texts that players really have.
 test "a kept puzzle's text hasn't changed" {
-  var game = Game(levels[1])
-  expect game.play(Move { notch: 63, puffs: 2 }) and game.take_deep_breath()
-  expect game.play(Move { notch: 63, puffs: 5 }) and written(game).starts_with("3982533683 ")
+  game = played(pantry, pantry.solution[..2], deep_breath_at: 1)
+  expect written(game).starts_with("3982533683 ")
 }
 
 test "a daydream that was kept with its latest move, and a count of the air before it, comes back" {
-  var game = Game(levels[12])
-  for _ in 0..3 { expect game.play(bursting) }
+  game = played(daydream, List.filled(3, bursting))
   body = json.fill(
     `{"puffs":?,"beads":?,"strips":?,"thorns":?,"moves":?,"forgotten_puffs":12,"was_opened":false,"turn":{"age":173,"calm":12}}`,
     game.foam.air.puffs,
@@ -183,5 +178,5 @@ test "a daydream that was kept with its latest move, and a count of the air befo
     [bursting],
   )
 
-  expect game_in("465407797 {body}", levels[12]) == game
+  expect game_in("465407797 {body}", daydream) == game
 }

@@ -7,7 +7,7 @@ import ../physics/geometry { polar }
 import ../physics/inspection { expect_sound, has_wall_within, room_round }
 import ./game { Game, Phase }
 import ./level { Level }
-import ./levels { levels }
+import ./samples { daydream, puzzles }
 import ./wand { Move }
 
 data Referee { level: Level, blown: Int = 0, extra_breath: Int = 0, is_opened: Bool = false }
@@ -97,7 +97,7 @@ fn play_to_the_end(level: Level, edit rng: random.Rng) -> Phase {
 test "every puzzle is judged as the referee judges it, and each ending comes up" {
   set_time_limit(120s)
   var rng = random.new(1), endings = Set<Phase>()
-  for level in levels[..12] {
+  for level in puzzles {
     for _ in 0..2 { endings.add(play_to_the_end(level, edit rng)) }
   }
 
@@ -107,14 +107,14 @@ test "every puzzle is judged as the referee judges it, and each ending comes up"
 // With the doll somewhere else, walls slide over her and off her far more often.
 test "so is any game, wherever the doll stands" (seed: u32) {
   set_time_limit(120s)
-  var rng = random.new(seed), level = copy levels[rng.below(12)]
+  var rng = random.new(seed), level = copy puzzles[rng.below(puzzles.size)]
   if rng.chance(0.5) { level.doll = polar(200.0 * rng.float(), 6.3 * rng.float()) }
   _ = play_to_the_end(level, edit rng)
 }
 
 // The daydream, with both thorns pulled clear and small bubbles blown until it has 25.
 fn crowded_daydream() -> Game {
-  var game = Game(Level { ..levels[12], thorns: [polar(410.0, 0.3), polar(410.0, 3.0)] })
+  var game = Game(Level { ..daydream, thorns: [polar(410.0, 0.3), polar(410.0, 3.0)] })
   for i in 0..21 {
     expect game.play(Move { notch: i * 29 % 72, puffs: 1 + i % 3 })
   }
@@ -126,7 +126,7 @@ test "a thorn that's dragged to and fro through a crowd pops its way, and leaves
   seed: u32,
 ) {
   set_time_limit(120s)
-  var rng = random.new(seed), game = crowded_daydream(), referee = Referee { level: levels[12] }
+  var rng = random.new(seed), game = crowded_daydream(), referee = Referee { level: daydream }
   crowd = game.foam.air.rooms().size
   expect crowd == 25
 

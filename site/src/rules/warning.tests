@@ -6,6 +6,7 @@ import ../physics/inspection { room_round }
 import ./game { Game }
 import ./level { Level }
 import ./levels { levels }
+import ./samples { daydream, puzzles, rose_garden }
 import ./wand { Move }
 
 fn is_warned(game: Game, thorns: [Point], move: Move) -> Bool {
@@ -13,7 +14,7 @@ fn is_warned(game: Game, thorns: [Point], move: Move) -> Bool {
 }
 
 test "in the rose garden, a bubble that only grazes a thorn is warned of it" {
-  var game = Game(levels[10])
+  var game = Game(rose_garden)
   move = Move { notch: 22, puffs: 1 }
   was_warned = is_warned(game, game.level.thorns, move)
   expect game.play(move)
@@ -21,7 +22,7 @@ test "in the rose garden, a bubble that only grazes a thorn is warned of it" {
 }
 
 test "in the daydream, a thorn at the rim is no threat to a bubble that starts past it" {
-  var game = Game(Level { ..levels[12], thorns: [point(403.0, 74.0)] })
+  var game = Game(Level { ..daydream, thorns: [point(403.0, 74.0)] })
   move = Move { notch: 18, puffs: 6 }
   was_warned = is_warned(game, game.level.thorns, move)
   expect game.play(move)
@@ -29,7 +30,7 @@ test "in the daydream, a thorn at the rim is no threat to a bubble that starts p
 }
 
 test "in an empty frame, a thorn that a bubble coasts on to past the middle is warned of" {
-  var game = Game(Level { ..levels[12], seeds: [], thorns: [point(-39.0, 0.0)] })
+  var game = Game(Level { ..daydream, seeds: [], thorns: [point(-39.0, 0.0)] })
   move = Move { notch: 18, puffs: 1 }
   was_warned = is_warned(game, game.level.thorns, move)
   expect game.play(move)
@@ -37,7 +38,7 @@ test "in an empty frame, a thorn that a bubble coasts on to past the middle is w
 }
 
 test "no hint is for a move that's shown in red" {
-  level = levels[each(0..12)]
+  level = puzzles[each(0..puzzles.size)]
   var game = Game(level)
   for move in level.solution {
     expect not is_warned(game, level.thorns, move) and game.play(move)

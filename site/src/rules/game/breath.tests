@@ -1,8 +1,10 @@
 import ../../physics/geometry { point }
+import ../samples { parlor, played }
 
 test "the game is lost when the breath runs out, unless the last puff wins it" {
-  expect after(Level { ..parlor, breath: 3 }, [(right, 3)]).phase == :breathless
-  expect after(Level { ..parlor, breath: 4 }, [(right, 4)]).phase == :won
+  expect played(Level { ..parlor, breath: 3 }, [Move { notch: right, puffs: 3 }]).phase
+    == :breathless
+  expect played(Level { ..parlor, breath: 4 }, [Move { notch: right, puffs: 4 }]).phase == :won
 }
 
 test "a bubble is refused if it's too large for the level or the breath, or the walls are moving" {
@@ -10,12 +12,12 @@ test "a bubble is refused if it's too large for the level or the breath, or the 
   expect not game.blow(Move { notch: right, puffs: 4 })
   expect game.blow(Move { notch: right, puffs: 3 })
   expect not game.blow(Move { notch: right, puffs: 1 })
-  while game.phase == :settling { _ = game.tick() }
+  _ = game.settle()
   expect not game.blow(Move { notch: right, puffs: 3 })
 }
 
 test "a deep breath adds 3 puffs, once, and no larger bubble" {
-  var game = after(Level { ..parlor, largest: 3 }, [(right, 2)])
+  var game = played(Level { ..parlor, largest: 3 }, [Move { notch: right, puffs: 2 }])
   before = copy game
   expect game.take_deep_breath() and not game.take_deep_breath()
   expect (game.breath_left(), game.can_blow(3), game.can_blow(4)) == (9, true, false)
@@ -27,9 +29,9 @@ test "there's none while the walls are moving, once the game has ended, or in th
   expect moving.blow(Move { notch: right, puffs: 1 })
   var game = each(
     moving,
-    after(parlor, [(right, 4)]),
-    after(Level { ..parlor, breath: 3 }, [(right, 3)]),
-    after(Level { ..parlor, thorns: [point(-95.0, 0.0)] }, [(right, 5)]),
+    played(parlor, [Move { notch: right, puffs: 4 }]),
+    played(Level { ..parlor, breath: 3 }, [Move { notch: right, puffs: 3 }]),
+    played(Level { ..parlor, thorns: [point(-95.0, 0.0)] }, [Move { notch: right, puffs: 5 }]),
     Game(Level { ..parlor, target: none }),
   )
 
@@ -45,9 +47,9 @@ test "after a deep breath, the game goes on until those puffs are spent too" {
 }
 
 test "the daydream goes on after the doll's room is opened, and escaped air can be blown again" {
-  free = Level { ..parlor, target: none, breath: 12, thorns: [point(-95.0, 0.0)] }
-  expect Game(free).breath_left() == 6
-  game = after(free, [(right, 5)])
+  dream = Level { ..parlor, target: none, breath: 12, thorns: [point(-95.0, 0.0)] }
+  expect Game(dream).breath_left() == 6
+  game = played(dream, [Move { notch: right, puffs: 5 }])
   expect (game.phase, game.breath_left()) == (:aiming, 12 - game.foam.air.enclosed())
   expect game.breath_left() >= 7
 }

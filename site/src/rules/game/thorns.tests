@@ -1,10 +1,11 @@
 import ../../physics/foam { thorn_reach }
 import ../../physics/geometry { point }
+import ../samples { parlor }
 
 test "a thorn that's dragged far in one go still pops the wall that it passes" {
   var game = Game(Level { ..parlor, target: none })
   game.drag_thorn(0, point(900.0, 0.0))
-  while game.phase == :settling { _ = game.tick() }
+  _ = game.settle()
   expect game.foam.air.puffs == [6, 0] and distance(game.level.thorns[0], point(380.0, 0.0)) < 0.001
 }
 

@@ -1,7 +1,7 @@
-import test_tabs { TestColor, css, open_blank_tab, wait }
+import test_tabs { TestColor, becomes_true, css, wait }
 import ./playing {
-  blow, blow_from_right, click_canvas, color_at, is_lit, let_settle, open_game, open_still_game,
-  point_at, text_of, wait_for_rest,
+  aim_at, blow, breath, click_canvas, color_at, ending, expect_stillness, figures, is_lit,
+  open_game, open_still_game, play, point_at, room_size, room_sizes, status, wait_for_rest,
 }
 import ./rules/wand { Move }
 
@@ -23,81 +23,71 @@ test "the wand follows the pointer round the rim" {
 // Rooms of 6 and 9 puffs have radii of 73 and 90, and their edges shimmer.
 test "a bubble from the thorn's side joins the doll's room, which is drawn larger" {
   tab = open_game()
-  expect (text_of(tab, "#room-size"), text_of(tab, "#breath")) == ("6 of 10 puffs", "12 puffs")
+  expect figures(tab) == ("6 of 10 puffs", "12 puffs")
   expect is_lit(tab, -14.0, 45.0) and not is_lit(tab, -14.0, 75.0)
-  blow_from_right(tab, "3 puffs")
-  expect (text_of(tab, "#room-size"), text_of(tab, "#breath")) == ("9 of 10 puffs", "9 puffs")
+  play(tab, Move { notch: 18, puffs: 3 })
+  expect figures(tab) == ("9 of 10 puffs", "9 puffs")
   expect is_lit(tab, -14.0, 75.0) and not is_lit(tab, -14.0, 95.0)
 }
 
 test "a bubble from another side sticks, and adds nothing to her room" {
   tab = open_game()
-  tab.click("1 puff")
-  point_at(tab, 0.5, 0.1)
-  click_canvas(tab)
-  let_settle()
-  expect (text_of(tab, "#room-size"), text_of(tab, "#breath")) == ("6 of 10 puffs", "11 puffs")
+  play(tab, Move { notch: 0, puffs: 1 })
+  expect figures(tab) == ("6 of 10 puffs", "11 puffs")
 }
 
 test "letting go off the picture, or using the other button, blows nothing" {
   tab = open_game()
-  point_at(tab, 0.9, 0.5)
+  aim_at(tab, 18)
   tab.pointer_down()
   tab.hover(css("h1"))
   tab.pointer_up()
   tab.right_click(css("canvas"))
-  expect text_of(tab, "#breath") == "12 puffs"
+  expect breath(tab) == "12 puffs"
 }
 
 test "a finger blows when it lifts, but not if the touch is interrupted" {
-  tab = open_blank_tab()
-  tab.add_touch_screen()
-  tab.visit("/")
+  tab = open_game(device: :phone)
   tab.finger_down(css("canvas"), 100.0, 100.0)
   tab.cancel_touch()
   tab.finger_down(css("canvas"), 100.0, 100.0)
   tab.finger_down(css("canvas"), 200.0, 100.0, finger: 2)
-  expect text_of(tab, "#breath") == "12 puffs"
+  expect breath(tab) == "12 puffs"
   tab.finger_up(finger: 2)
   tab.finger_up()
-  let_settle()
-  expect text_of(tab, "#breath") == "9 puffs"
+  wait_for_rest(tab)
+  expect breath(tab) == "9 puffs"
 }
 
 test "a bubble that's blown while the walls are moving waits its turn" {
   tab = open_game()
-  tab.click("1 puff")
-  point_at(tab, 0.9, 0.5)
-  click_canvas(tab)
-  tab.click("2 puffs")
-  point_at(tab, 0.9, 0.5)
-  click_canvas(tab)
-  expect text_of(tab, "#breath") == "11 puffs"
-  let_settle()
-  expect (text_of(tab, "#room-size"), text_of(tab, "#breath")) == ("9 of 10 puffs", "9 puffs")
+  blow(tab, Move { notch: 18, puffs: 1 })
+  blow(tab, Move { notch: 18, puffs: 2 })
+  expect breath(tab) == "11 puffs"
+  wait_for_rest(tab)
+  expect figures(tab) == ("9 of 10 puffs", "9 puffs")
 }
 
 test "the bubble shrinks to fit the breath that's left" {
   tab = open_game()
-  blow_from_right(tab, "6 puffs")
-  blow_from_right(tab, "4 puffs")
+  play(tab, Move { notch: 18, puffs: 6 })
+  play(tab, Move { notch: 18, puffs: 4 })
   expect tab.is_disabled("3 puffs") and tab.attribute("2 puffs", "aria-pressed") == "true"
   tab.click("Blow")
-  expect text_of(tab, "#breath") == "0 puffs" and tab.is_disabled("Blow")
-  let_settle()
-  expect text_of(tab, "h3") == "Out of breath"
+  expect breath(tab) == "0 puffs" and tab.is_disabled("Blow")
+  wait_for_rest(tab)
+  expect ending(tab) == "Out of breath"
   tab.click("Undo")
-  expect text_of(tab, "#breath") == "2 puffs"
+  expect breath(tab) == "2 puffs"
 }
 
 test "the gauge and the status follow her room, past the size that she asked for" {
   tab = open_game()
   expect (tab.count(css(".gauge i")), tab.count(css(".gauge .full"))) == (10, 6)
-  blow_from_right(tab, "2 puffs")
-  expect (tab.count(css(".gauge .full")), text_of(tab, "[role=status]"))
-    == (8, "Her room needs 2 puffs more.")
-  blow_from_right(tab, "5 puffs")
-  expect (text_of(tab, "#room-size"), text_of(tab, "[role=status]"))
+  play(tab, Move { notch: 18, puffs: 2 })
+  expect (tab.count(css(".gauge .full")), status(tab)) == (8, "Her room needs 2 puffs more.")
+  play(tab, Move { notch: 18, puffs: 5 })
+  expect (room_size(tab), status(tab))
     == (
       "13 of 10 puffs",
       "That’s 3 puffs too many. It can’t be done from here. Undo, or start over.",
@@ -106,35 +96,36 @@ test "the gauge and the status follow her room, past the size that she asked for
 
 test "a room of the right size wins, and no more can be blown at it" {
   tab = open_game()
-  blow_from_right(tab, "4 puffs")
-  expect text_of(tab, "h3") == "She’s moved in!"
+  play(tab, Move { notch: 18, puffs: 4 })
+  expect ending(tab) == "She’s moved in!"
   click_canvas(tab)
-  let_settle()
-  expect text_of(tab, "#room-size") == "10 of 10 puffs"
+  expect_stillness(tab)
+  expect room_size(tab) == "10 of 10 puffs"
   tab.click("Play again")
-  expect (text_of(tab, "#room-size"), text_of(tab, "#breath")) == ("6 of 10 puffs", "12 puffs")
+  expect figures(tab) == ("6 of 10 puffs", "12 puffs")
 }
 
 test "a bubble that's waiting isn't blown if the one before it wins" {
   tab = open_game()
   tab.click("4 puffs")
   tab.double_click("Blow")
-  let_settle()
-  expect (text_of(tab, "h3"), text_of(tab, "#room-size")) == ("She’s moved in!", "10 of 10 puffs")
+  wait_for_rest(tab)
+  expect_stillness(tab)
+  expect (ending(tab), room_size(tab)) == ("She’s moved in!", "10 of 10 puffs")
 }
 
 test "Undo takes back one bubble at a time, even one that's waiting or in flight" {
   tab = open_game()
   expect tab.is_disabled("Undo")
-  blow_from_right(tab, "2 puffs")
+  play(tab, Move { notch: 18, puffs: 2 })
   tab.double_click("Blow")
   tab.click("Undo")
-  expect text_of(tab, "#breath") == "8 puffs"
+  expect breath(tab) == "8 puffs"
   tab.click("Undo")
-  let_settle()
-  expect (text_of(tab, "#room-size"), text_of(tab, "#breath")) == ("8 of 10 puffs", "10 puffs")
+  expect_stillness(tab)
+  expect figures(tab) == ("8 of 10 puffs", "10 puffs")
   tab.click("Undo")
-  expect text_of(tab, "#room-size") == "6 of 10 puffs" and tab.is_disabled("Undo")
+  expect room_size(tab) == "6 of 10 puffs" and tab.is_disabled("Undo")
 }
 
 test "starting over drops the bubbles that are waiting or in flight" {
@@ -142,22 +133,24 @@ test "starting over drops the bubbles that are waiting or in flight" {
   tab.double_click("Blow")
   tab.click("Start over")
   expect tab.is_disabled("Start over") and tab.is_enabled("Undo")
-  blow_from_right(tab, "1 puff")
-  expect (text_of(tab, "#room-size"), text_of(tab, "#breath")) == ("7 of 10 puffs", "11 puffs")
+  play(tab, Move { notch: 18, puffs: 1 })
+  expect figures(tab) == ("7 of 10 puffs", "11 puffs")
 }
 
 // The lens then magnifies 2.35 times, and the floor is 42 units below the room's center.
 test "a finished room is furnished, and at once for someone who asks for less motion" {
   tab = open_game()
-  blow_from_right(tab, "4 puffs")
-  wait(1s)
+  play(tab, Move { notch: 18, puffs: 4 })
+
+  // She takes a few seconds to move in.
+  wait(3s)
   rug = TestColor { r: 184, g: 67, b: 90, a: 255 }
   expect color_at(tab, 60.0, 146.0) == rug
   tab.click("Play again")
   expect color_at(tab, 60.0, 146.0) != rug
   tab.set_reduced_motion(true)
   tab.click("Blow")
-  expect test_tabs.becomes_true(4s, () => tab.is_visible("She’s moved in!"))
+  expect becomes_true(4s, () => tab.is_visible("She’s moved in!"))
   expect color_at(tab, 60.0, 146.0) == rug
 }
 
@@ -182,10 +175,10 @@ test "the whole frame and the sizes are on the screen together, on a phone and o
 test "only one bubble can wait, so a third that's blown in the same turn is never blown" {
   tab = open_game()
   for puffs in [1, 2, 3] { blow(tab, Move { notch: 54, puffs }) }
-  expect text_of(tab, "#breath") == "11 puffs"
+  expect breath(tab) == "11 puffs"
   wait_for_rest(tab)
-  expect tab.name_of(css("canvas")).starts_with("Puffs in each room: 6, 1, 2.")
-  expect text_of(tab, "#breath") == "9 puffs"
+  expect room_sizes(tab) == "Puffs in each room: 6, 1, 2"
+  expect breath(tab) == "9 puffs"
 }
 
 test "Undo keeps the latest 200 steps, and no more" {
@@ -197,7 +190,7 @@ test "Undo keeps the latest 200 steps, and no more" {
   }
 
   for _ in 0..199 { tab.press("z") }
-  expect text_of(tab, "#breath") == "15 puffs" and tab.is_enabled("Undo")
+  expect breath(tab) == "15 puffs" and tab.is_enabled("Undo")
   tab.press("z")
-  expect text_of(tab, "#breath") == "12 puffs" and tab.is_disabled("Undo")
+  expect breath(tab) == "12 puffs" and tab.is_disabled("Undo")
 }

@@ -1,55 +1,56 @@
 import test_tabs { BrowserTab, css, role, wait }
 import ./playing {
-  aim_at, blow, choose_level, next_forecast, next_hint, open_still_game, play, status, text_of,
-  wait_for_rest, wand_notch,
+  aim_at, blow, breath, choose_level, ending, next_forecast, next_hint, open_still_game, play,
+  room_size, status, text_of, wait_for_rest, wand_notch,
 }
+import ./rules/samples { daydream, library, nursery, pantry }
 import ./rules/wand { Move }
 
 with test_tabs
 
 // Her room, the breath left, and whether a deep breath can be taken.
-fn figures(tab: BrowserTab) -> (Text, Bool) {
-  (text_of(tab, "#room-size, #breath"), tab.is_enabled("Deep breath"))
+fn breathing(tab: BrowserTab) -> (Text, Text, Bool) {
+  (room_size(tab), breath(tab), tab.is_enabled("Deep breath"))
 }
 
 test "one deep breath adds 3 puffs, is kept, and is given back by Undo and by Start over" {
-  fresh = ("6 of 10 puffs|12 puffs", true)
-  taken = ("6 of 10 puffs|15 puffs", false)
+  fresh = ("6 of 10 puffs", "12 puffs", true)
+  taken = ("6 of 10 puffs", "15 puffs", false)
   tab = open_still_game()
-  expect figures(tab) == fresh
+  expect breathing(tab) == fresh
   tab.click("Deep breath")
-  expect figures(tab) == taken and tab.count(css(".coaching")) == 1
+  expect breathing(tab) == taken and tab.count(css(".coaching")) == 1
   tab.press("d")
-  expect figures(tab) == taken
+  expect breathing(tab) == taken
   tab.reload()
   tab.press("d")
-  expect figures(tab) == taken
+  expect breathing(tab) == taken
   tab.click("Undo")
-  expect figures(tab) == fresh and tab.is_disabled("Undo")
+  expect breathing(tab) == fresh and tab.is_disabled("Undo")
   tab.press("d")
-  expect figures(tab) == taken
+  expect breathing(tab) == taken
   tab.click("Start over")
-  expect figures(tab) == fresh
+  expect breathing(tab) == fresh
   tab.click("Undo")
   tab.press("d")
-  expect figures(tab) == taken
+  expect breathing(tab) == taken
 }
 
 test "after a click on it, Space blows" {
   tab = open_still_game()
   tab.click("Deep breath")
   tab.press("space")
-  expect text_of(tab, "#breath") == "12 puffs" and status(tab) == "The walls are settling…"
+  expect breath(tab) == "12 puffs" and status(tab) == "The walls are settling…"
 }
 
 // Her room is left a puff short, with a bubble of 1 still to be shoved on to the thorn.
 fn come_up_short_in_pantry() -> BrowserTab {
   tab = open_still_game()
-  choose_level(tab, "The Pantry")
+  choose_level(tab, pantry)
   for (notch, puffs) in [(62, 2), (63, 5), (63, 5)] { play(tab, Move { notch, puffs }) }
-  expect figures(tab) == ("18 of 19 puffs|3 puffs", true)
+  expect breathing(tab) == ("18 of 19 puffs", "3 puffs", true)
   tab.click("Deep breath")
-  expect figures(tab) == ("18 of 19 puffs|6 puffs", false)
+  expect breathing(tab) == ("18 of 19 puffs", "6 puffs", false)
   play(tab, Move { notch: 63, puffs: 1 })
   tab
 }
@@ -70,7 +71,7 @@ test "a win after a deep breath earns one star, and the ending says why" {
     == "She’s moved in!|You built it with 5 bubbles. You took a deep breath, so it earns just one star."
   expect tab.is_visible(role(:img, "1 of 3 stars")) and best_stars(tab) == "1 of 3 stars"
   tab.reload()
-  expect best_stars(tab) == "1 of 3 stars" and figures(tab) == ("6 of 19 puffs|15 puffs", true)
+  expect best_stars(tab) == "1 of 3 stars" and breathing(tab) == ("6 of 19 puffs", "15 puffs", true)
 }
 
 test "it never lowers my best" {
@@ -89,18 +90,18 @@ test "in a game that has come back, she foretells with its puffs, and Undo finds
   set_time_limit(120s)
   tab = come_up_short_in_pantry()
   tab.reload()
-  expect figures(tab) == ("18 of 19 puffs|5 puffs", false)
+  expect breathing(tab) == ("18 of 19 puffs", "5 puffs", false)
   aim_at(tab, 63)
   expect (next_hint(tab), wand_notch(tab)) == ("Blow 3 puffs from the gold mark.", 63)
   tab.press("l")
   expect next_forecast(tab) == "She’d move in."
   for earlier in [
-    ("18 of 19 puffs|6 puffs", false),
-    ("18 of 19 puffs|3 puffs", true),
-    ("13 of 19 puffs|8 puffs", true),
+    ("18 of 19 puffs", "6 puffs", false),
+    ("18 of 19 puffs", "3 puffs", true),
+    ("13 of 19 puffs", "8 puffs", true),
   ] {
     tab.click("Undo")
-    expect figures(tab) == earlier
+    expect breathing(tab) == earlier
   }
 }
 
@@ -108,35 +109,35 @@ test "running out of breath still loses, with a deep breath or without" {
   tab = open_still_game()
   for _ in 0..2 { play(tab, Move { notch: 54, puffs: 6 }) }
   tab.press("d")
-  expect text_of(tab, "h3") == "Out of breath"
+  expect ending(tab) == "Out of breath"
   tab.click("Start over")
   tab.click("Deep breath")
   for _ in 0..2 { play(tab, Move { notch: 54, puffs: 6 }) }
-  expect text_of(tab, "#breath") == "3 puffs"
+  expect breath(tab) == "3 puffs"
   play(tab, Move { notch: 54, puffs: 3 })
-  expect text_of(tab, "h3") == "Out of breath"
+  expect ending(tab) == "Out of breath"
 }
 
 test "there's none while the walls move, nor in the daydream, and it allows no larger bubble" {
   tab = open_still_game()
-  choose_level(tab, "The Nursery")
+  choose_level(tab, nursery)
   blow(tab, Move { notch: 18, puffs: 3 })
   expect tab.is_disabled("Deep breath")
   tab.press("d")
   wait_for_rest(tab)
-  expect figures(tab) == ("14 of 22 puffs|11 puffs", true)
+  expect breathing(tab) == ("14 of 22 puffs", "11 puffs", true)
   tab.press("d")
-  expect figures(tab) == ("14 of 22 puffs|14 puffs", false)
+  expect breathing(tab) == ("14 of 22 puffs", "14 puffs", false)
   for puffs in 4..=6 { expect tab.is_disabled("{puffs} puffs") }
-  choose_level(tab, "A Daydream")
+  choose_level(tab, daydream)
   tab.press("d")
-  expect not tab.is_visible("Deep breath") and text_of(tab, "#breath") == "73 puffs"
+  expect not tab.is_visible("Deep breath") and breath(tab) == "73 puffs"
   expect tab.is_disabled("Undo")
 }
 
 test "taking it drops a hint or a question that didn't count on it, and a second D drops nothing" {
   tab = open_still_game()
-  choose_level(tab, "The Library")
+  choose_level(tab, library)
   play(tab, Move { notch: 6, puffs: 6 })
   tab.press("h")
   expect status(tab) == "She’s thinking…"

@@ -1,22 +1,8 @@
-import test_tabs { BrowserTab, css, open_blank_tab, wait }
-import ./playing { text_of }
+import test_tabs { BrowserTab, css, wait }
+import ./playing { Device, breath, open_game, text_of }
 import ./rules/levels { levels }
 
 with test_tabs
-
-type Device = mouse | finger
-
-fn open_with(device: Device) -> BrowserTab {
-  tab = open_blank_tab()
-  if device == :finger {
-    tab.add_touch_screen()
-    tab.resize(390, 720)
-  }
-
-  tab.visit("/")
-  tab.set_frame_rate(1)
-  tab
-}
 
 fn middles(tab: BrowserTab, target: Str) -> List<Point> {
   tab.bounding_boxes(target).map(box => point(box.x + box.width / 2.0, box.y + box.height / 2.0))
@@ -28,13 +14,13 @@ fn press_at(tab: BrowserTab, device: Device, spot: Point, held_for: Duration = 0
   box = tab.bounding_box(front)
   (x, y) = (spot.x - box.x, spot.y - box.y)
   match device {
-    :mouse => {
+    :desktop | :narrow_window => {
       tab.point_at(front, x, y)
       tab.pointer_down()
       wait(held_for)
       tab.pointer_up()
     }
-    :finger => {
+    :phone => {
       tab.finger_down(front, x, y)
       wait(held_for)
       tab.finger_move(front, x + 1.0, y)
@@ -44,7 +30,7 @@ fn press_at(tab: BrowserTab, device: Device, spot: Point, held_for: Duration = 0
 }
 
 // All that the page shows and keeps, and whether a control of the game's has the focus.
-fn standing(tab: BrowserTab) -> (Text, List<Text?>, Int) {
+fn page_state(tab: BrowserTab) -> (Text, List<Text?>, Int) {
   kept = tab.stored_keys(:local).map(key => tab.stored(:local, key))
   (tab.screen(), kept, tab.count(css(".controls :focus")))
 }
@@ -55,17 +41,17 @@ fn expect_second_press_ignored(tab: BrowserTab, device: Device, spot: Point, is_
   press_at(tab, device, spot)
   expect tab.count(css("dialog")) == 0
   second = if is_slow { spot + point(-8.0, 6.0) } else { spot }
-  if device == :mouse { tab.point_at(css("html"), second.x, second.y) }
-  before = standing(tab)
+  if device != :phone { tab.point_at(css("html"), second.x, second.y) }
+  before = page_state(tab)
   if is_slow { wait(450ms) }
   press_at(tab, device, second, held_for: if is_slow { 200ms } else { 0s })
-  expect standing(tab) == before
+  expect page_state(tab) == before
 }
 
 test "a double click or tap on any room just opens it" {
   set_time_limit(3m)
-  device = each(Device.mouse, :finger)
-  tab = open_with(device)
+  device = each(Device.desktop, :phone)
+  tab = open_game(device: device, frame_rate: 1)
   for i, level in levels {
     tab.click("Choose a room")
     expect_second_press_ignored(tab, device, middles(tab, css(".room"))[i], i % 2 == 1)
@@ -76,8 +62,8 @@ test "a double click or tap on any room just opens it" {
 // In a wide window, most of the controls and the edge of the frame lie beside a dialog.
 test "nor does one that closes a dialog in any other way touch what's beneath" {
   set_time_limit(3m)
-  (device, opener) = (each(Device.mouse, :finger), each("Choose a room", "How to play"))
-  tab = open_with(device)
+  (device, opener) = (each(Device.desktop, :phone), each("Choose a room", "How to play"))
+  tab = open_game(device: device, frame_rate: 1)
   tab.resize(1600, 800)
   tab.click("Deep breath")
   frame = middles(tab, css("canvas"))[0] - point(350.0, 0.0)
@@ -96,8 +82,8 @@ test "nor does one that closes a dialog in any other way touch what's beneath" {
 
 test "a press counts if it's later than that, or elsewhere, or a key closed the dialog" {
   set_time_limit(3m)
-  device = each(Device.mouse, :finger)
-  tab = open_with(device)
+  device = each(Device.desktop, :phone)
+  tab = open_game(device: device, frame_rate: 1)
   tab.click("Choose a room")
   spot = middles(tab, css(".room"))[4]
   (is_by_key, pause, aside) = each((false, 510ms, 0.0), (false, 0s, 55.0), (true, 0s, 0.0))
@@ -113,9 +99,9 @@ test "a press counts if it's later than that, or elsewhere, or a key closed the 
 }
 
 test "the keys work straight after a double click" {
-  tab = open_with(:mouse)
+  tab = open_game(frame_rate: 1)
   tab.click("Choose a room")
   tab.double_click(css(".room", showing: "The Scullery"))
   tab.press_in("Blow", "space")
-  expect text_of(tab, "#breath") == "11 puffs"
+  expect breath(tab) == "11 puffs"
 }

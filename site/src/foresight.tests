@@ -1,8 +1,8 @@
 import test_tabs { BrowserTab, TestColor, css, wait }
 import ./physics/geometry { Point, polar }
 import ./playing {
-  aim_at, choose_level, next_forecast, open_still_game, play, point_in_daydream, text_of,
-  wait_for_rest,
+  aim_at, choose_level, ending, figures, next_forecast, open_still_game, play, point_in_daydream,
+  text_of, wait_for_rest,
 }
 import ./rules/level { Level }
 import ./rules/samples { cupboard, daydream, greenhouse, porch, rose_garden }
@@ -12,7 +12,7 @@ with test_tabs
 fn look_at(level: Level) -> BrowserTab {
   tab = open_still_game()
   tab.resize(1280, 800)
-  choose_level(tab, level.name)
+  choose_level(tab, level)
   tab.press("l")
   tab
 }
@@ -70,7 +70,7 @@ test "looking foretells each size, and changes nothing" {
   ] {
     expect forecast_for(tab, 18, puffs) == line and ringed(tab, cupboard) == [true]
     expect tab.count(css("#forecast.danger")) == 0
-    expect text_of(tab, "#room-size, #breath") == "6 of 10 puffs|12 puffs"
+    expect figures(tab) == ("6 of 10 puffs", "12 puffs")
     expect tab.is_disabled("Undo") and tab.stored_keys(:local) == ["look_ahead"]
   }
 
@@ -111,14 +111,14 @@ test "a loss is foretold in red, in a game that has come back too" {
   expect tab.count(css("#forecast.danger")) == 1
   tab.press("space")
   wait_for_rest(tab)
-  expect text_of(tab, "h3") == "Her room is open to the night"
+  expect ending(tab) == "Her room is open to the night"
   expect ringed(tab, greenhouse, color: rose) == [false, false]
 }
 
 test "so is being left outside, and air that would escape in the daydream" {
   tab = look_at(porch)
   expect forecast_for(tab, 0, 3) == "She’d be outside."
-  choose_level(tab, "A Daydream")
+  choose_level(tab, daydream)
   expect forecast_for(tab, 6, 6) == "Her room would hold 7 puffs. 6 puffs would escape."
   expect ringed(tab, daydream) == [false, true]
 
@@ -170,5 +170,5 @@ test "a bubble whose path is red can get through, as Look ahead foretells" {
     .any(color => color.r > 240 and color.g < 120)
   tab.press("space")
   wait_for_rest(tab)
-  expect text_of(tab, "#room-size, #breath") == "9 of 29 puffs|25 puffs"
+  expect figures(tab) == ("9 of 29 puffs", "25 puffs")
 }

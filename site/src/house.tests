@@ -1,7 +1,9 @@
 import test_tabs { css, role, wait }
 import ./playing {
-  aim_at, blow, blow_from_right, choose_level, click_canvas, open_game, play, text_of,
+  aim_at, blow, breath, choose_level, click_canvas, ending, expect_stillness, figures, open_game,
+  play, room_size, text_of, wait_for_rest,
 }
+import ./rules/samples { cupboard, greenhouse, nursery, scullery }
 import ./rules/wand { Move }
 
 with test_tabs
@@ -9,16 +11,16 @@ with test_tabs
 test "a win earns stars by its number of bubbles, and the best is kept after a reload" {
   set_time_limit(120s)
   tab = open_game()
-  blow_from_right(tab, "4 puffs")
+  play(tab, Move { notch: 18, puffs: 4 })
   expect tab.is_visible(role(:img, "3 of 3 stars"))
     and text_of(tab, ".ending p") == "You built it with 1 bubble."
   tab.click("Play again")
-  blow_from_right(tab, "1 puff")
-  blow_from_right(tab, "3 puffs")
+  play(tab, Move { notch: 18, puffs: 1 })
+  play(tab, Move { notch: 18, puffs: 3 })
   expect tab.is_visible(role(:img, "2 of 3 stars"))
   expect text_of(tab, ".ending p") == "You built it with 2 bubbles. It can be done with 1."
   tab.click("Next room")
-  expect (text_of(tab, "h2"), text_of(tab, "#room-size")) == ("The Pantry", "6 of 19 puffs")
+  expect (text_of(tab, "h2"), room_size(tab)) == ("The Pantry", "6 of 19 puffs")
   expect tab.is_disabled("Undo")
 
   tab.reload()
@@ -30,34 +32,33 @@ test "a win earns stars by its number of bubbles, and the best is kept after a r
 
 test "choosing the level that's under way keeps its game, and another takes none of its bubbles" {
   tab = open_game()
-  blow_from_right(tab, "2 puffs")
-  choose_level(tab, "The Cupboard")
-  expect text_of(tab, "#room-size") == "8 of 10 puffs"
+  play(tab, Move { notch: 18, puffs: 2 })
+  choose_level(tab, cupboard)
+  expect room_size(tab) == "8 of 10 puffs"
   tab.click("6 puffs")
   tab.double_click("Blow")
-  choose_level(tab, "The Nursery")
-  playing.let_settle()
-  expect (text_of(tab, "#room-size"), text_of(tab, "#breath")) == ("14 of 22 puffs", "14 puffs")
+  choose_level(tab, nursery)
+  expect_stillness(tab)
+  expect figures(tab) == ("14 of 22 puffs", "14 puffs")
   expect tab.is_disabled("4 puffs") and tab.attribute("3 puffs", "aria-pressed") == "true"
 }
 
 test "opening her room loses, earns nothing, and can be undone" {
   tab = open_game()
-  choose_level(tab, "The Greenhouse")
-  blow_from_right(tab, "4 puffs")
-  blow_from_right(tab, "6 puffs")
-  expect (text_of(tab, "h3"), text_of(tab, "#room-size"))
-    == ("Her room is open to the night", "0 of 20 puffs")
+  choose_level(tab, greenhouse)
+  play(tab, Move { notch: 18, puffs: 4 })
+  play(tab, Move { notch: 18, puffs: 6 })
+  expect (ending(tab), room_size(tab)) == ("Her room is open to the night", "0 of 20 puffs")
   tab.click("Undo")
-  expect text_of(tab, "#breath") == "14 puffs"
+  expect breath(tab) == "14 puffs"
   tab.click("Choose a room")
   expect tab.is_visible("0 of 12 rooms built")
 }
 
 test "running out of breath earns nothing" {
   tab = open_game()
-  for _ in 0..2 { blow_from_right(tab, "6 puffs") }
-  expect text_of(tab, "h3") == "Out of breath"
+  for _ in 0..2 { play(tab, Move { notch: 18, puffs: 6 }) }
+  expect ending(tab) == "Out of breath"
   tab.click("Choose a room")
   expect tab.is_visible("0 of 12 rooms built")
 }
@@ -78,8 +79,8 @@ test "the sound stays off after a reload" {
 
 test "the house shows the stars of the game that was really played" {
   tab = open_game()
-  blow_from_right(tab, "1 puff")
-  blow_from_right(tab, "3 puffs")
+  play(tab, Move { notch: 18, puffs: 1 })
+  play(tab, Move { notch: 18, puffs: 3 })
   tab.click("Choose a room")
   expect tab.attribute(css(".built .stars"), "aria-label") == "2 of 3 stars"
 }
@@ -87,9 +88,9 @@ test "the house shows the stars of the game that was really played" {
 test "a double click on a room just opens it, as it was left" {
   set_time_limit(120s)
   tab = open_game()
-  choose_level(tab, "The Scullery")
+  choose_level(tab, scullery)
   for notch in [27, 54] { play(tab, Move { notch, puffs: 4 }) }
-  choose_level(tab, "The Cupboard")
+  choose_level(tab, cupboard)
   tab.click("6 puffs")
   tab.click("Choose a room")
   tab.double_click(css(".room", showing: "The Scullery"))
@@ -106,10 +107,10 @@ test "a click blows soon after that, and two quick ones blow two bubbles" {
   tab.double_click(css(".room", showing: "The Pantry"))
   wait(2s)
   blow(tab, Move { notch: 63, puffs: 2 })
-  expect text_of(tab, "#breath") == "13 puffs"
+  expect breath(tab) == "13 puffs"
   tab.click("Start over")
   aim_at(tab, 63)
   for _ in 0..2 { click_canvas(tab) }
-  wait(3s)
-  expect text_of(tab, "#breath") == "11 puffs"
+  wait_for_rest(tab)
+  expect breath(tab) == "11 puffs"
 }

@@ -1,20 +1,16 @@
 import random
-import test_tabs { BrowserTab, css, role }
+import test_tabs { BrowserTab, becomes_true, css, role }
 import ./art/drawing { Lettering }
 import ./playing {
-  aim_at, blow, choose_level, open_kept, open_still_game, play, point_in_daydream, text_of,
-  wait_for_rest,
+  aim_at, blow, breath, choose_level, ending, expect_stillness, figures, open_kept, open_still_game,
+  play, point_in_daydream, room_sizes, status, text_of, wait_for_rest,
 }
 import ./reading { Painted, UnseenLettering, next_painted }
-import ./rules/samples { cupboard, daydream, greenhouse, played }
+import ./rules/samples { cupboard, daydream, greenhouse, pantry, played, porch }
 import ./rules/wand { Move }
 import ./rules/words
 
 with test_tabs, Lettering = UnseenLettering {}
-
-fn figures(tab: BrowserTab) -> (Text, Text) {
-  (text_of(tab, "#room-size"), text_of(tab, "#breath"))
-}
 
 // Each room's number, and just where it is. The first that's painted is the wand's.
 fn rooms(tab: BrowserTab) -> List<Painted> {
@@ -25,17 +21,17 @@ fn rooms(tab: BrowserTab) -> List<Painted> {
 test "a full daydream comes back after a visit to another level, and after a reload" {
   set_time_limit(6m)
   tab = open_still_game()
-  choose_level(tab, "A Daydream")
+  choose_level(tab, daydream)
   for _ in 0..12 { play(tab, Move { notch: 18, puffs: 6 }) }
   left = rooms(tab)
   expect left.map(room => room.text).sorted() == ["2", "3", "49", "5", "6", "6", "6", "6", "6"]
-  choose_level(tab, "The Cupboard")
-  choose_level(tab, "A Daydream")
+  choose_level(tab, cupboard)
+  choose_level(tab, daydream)
   for _ in 0..2 {
     // The wand sets the picture's scale, and so how far a number stands from the doll.
     aim_at(tab, 18)
-    expect text_of(tab, "[role=status]") == "89 puffs in 9 rooms, and 0 let out."
-    expect rooms(tab) == left and text_of(tab, "#breath") == "1 puff"
+    expect status(tab) == "89 puffs in 9 rooms, and 0 let out."
+    expect rooms(tab) == left and breath(tab) == "1 puff"
     tab.reload()
   }
 }
@@ -46,12 +42,12 @@ test "a daydream of 1,500 bubbles comes back, and leaves room for the puzzles' g
   tab = open_kept(played(daydream, List.filled(1498, bursting)))
   for _ in 0..2 { play(tab, bursting) }
   for _ in 0..2 {
-    expect text_of(tab, "[role=status]") == "17 puffs in 4 rooms, and 9000 let out."
+    expect status(tab) == "17 puffs in 4 rooms, and 9000 let out."
     tab.reload()
   }
 
   expect tab.stored(:local, "game/A Daydream") is some(kept) and kept.size < 50_000
-  choose_level(tab, "The Pantry")
+  choose_level(tab, pantry)
   for puffs in [2, 5] { play(tab, Move { notch: 63, puffs }) }
   tab.reload()
   expect figures(tab) == ("13 of 19 puffs", "8 puffs")
@@ -59,7 +55,7 @@ test "a daydream of 1,500 bubbles comes back, and leaves room for the puzzles' g
 
 fn reload_in_pantry() -> BrowserTab {
   tab = open_still_game()
-  choose_level(tab, "The Pantry")
+  choose_level(tab, pantry)
   for puffs in [2, 5] { play(tab, Move { notch: 63, puffs }) }
   tab.reload()
   tab
@@ -69,7 +65,7 @@ test "a puzzle that has come back counts all its bubbles, and opens afresh once 
   tab = reload_in_pantry()
   expect figures(tab) == ("13 of 19 puffs", "8 puffs")
   tab.click("Hint")
-  expect text_of(tab, "[role=status]") == "Blow 6 puffs from the gold mark."
+  expect status(tab) == "Blow 6 puffs from the gold mark."
   expect tab.name_of(css("canvas")).contains("The wand is 315 degrees")
   tab.click("Blow")
   wait_for_rest(tab)
@@ -93,9 +89,9 @@ test "Undo takes back its bubbles one at a time, and what's left of it is kept" 
 test "a bubble that's still moving isn't kept, and earns nothing" {
   tab = open_still_game()
   blow(tab, Move { notch: 18, puffs: 4 })
-  expect text_of(tab, "[role=status]") == "The walls are settling…"
+  expect status(tab) == "The walls are settling…"
   tab.reload()
-  test_tabs.wait(3s)
+  expect_stillness(tab)
   expect figures(tab) == ("6 of 10 puffs", "12 puffs")
   tab.click("Choose a room")
   expect tab.is_visible("0 of 12 rooms built")
@@ -103,7 +99,7 @@ test "a bubble that's still moving isn't kept, and earns nothing" {
 
 // The thorn is left where it bursts a bubble from the right.
 fn drag_outer_thorn(tab: BrowserTab) {
-  choose_level(tab, "A Daydream")
+  choose_level(tab, daydream)
   point_in_daydream(tab, 150.0, -245.0)
   tab.pointer_down()
   point_in_daydream(tab, 240.0, 0.0)
@@ -116,11 +112,11 @@ test "a dragged thorn comes back where it was left, and the next bubble turns ou
   drag_outer_thorn(tab)
   play(tab, Move { notch: 18, puffs: 6 })
   unbroken = rooms(tab)
-  expect text_of(tab, "[role=status]") == "17 puffs in 4 rooms, and 6 let out."
+  expect status(tab) == "17 puffs in 4 rooms, and 6 let out."
   tab.click("Undo")
   tab.reload()
   play(tab, Move { notch: 18, puffs: 6 })
-  expect text_of(tab, "[role=status]") == "17 puffs in 4 rooms, and 6 let out."
+  expect status(tab) == "17 puffs in 4 rooms, and 6 let out."
   expect rooms(tab) == unbroken
 }
 
@@ -135,7 +131,7 @@ test "a kept game that's been spoiled opens afresh, and costs no star" {
     each("nonsense", kept.first_bytes(900), kept.replace("7", "8")),
   )
   tab.reload()
-  expect text_of(tab, "[role=status]") == "17 puffs in 4 rooms, and 0 let out."
+  expect status(tab) == "17 puffs in 4 rooms, and 0 let out."
   expect tab.is_disabled("Start over")
   tab.click("Choose a room")
   expect tab.attribute(css(".built .stars"), "aria-label") == "3 of 3 stars"
@@ -148,8 +144,8 @@ test "if the browser won't store a game, play goes on, and an older one doesn't 
   play(tab, Move { notch: 63, puffs: 2 })
   tab.set_storage_full(true)
   play(tab, Move { notch: 63, puffs: 5 })
-  choose_level(tab, "The Porch")
-  choose_level(tab, "The Pantry")
+  choose_level(tab, porch)
+  choose_level(tab, pantry)
   expect figures(tab) == ("13 of 19 puffs", "8 puffs")
   tab.reload()
   expect figures(tab) == ("6 of 19 puffs", "15 puffs")
@@ -159,7 +155,7 @@ test "if the browser won't store a game, play goes on, and an older one doesn't 
 
 test "Next room goes back to the game that was left there" {
   tab = reload_in_pantry()
-  choose_level(tab, "The Cupboard")
+  choose_level(tab, cupboard)
   play(tab, Move { notch: 18, puffs: 4 })
   tab.click("Next room")
   expect figures(tab) == ("13 of 19 puffs", "8 puffs")
@@ -168,7 +164,7 @@ test "Next room goes back to the game that was left there" {
 test "a game is kept between one bubble and the next, which was waiting" {
   tab = open_still_game()
   for puffs in [1, 2] { blow(tab, Move { notch: 18, puffs }) }
-  expect test_tabs.becomes_true(5s, () => text_of(tab, "#breath") == "9 puffs")
+  expect becomes_true(5s, () => breath(tab) == "9 puffs")
   tab.reload()
   expect figures(tab) == ("7 of 10 puffs", "11 puffs")
 }
@@ -176,7 +172,7 @@ test "a game is kept between one bubble and the next, which was waiting" {
 test "a Start over in mid-flight that's been undone doesn't cost the game" {
   tab = reload_in_pantry()
   for key in ["space", "r", "z"] { tab.press(key) }
-  expect text_of(tab, "[role=status]") == "The walls are settling…"
+  expect status(tab) == "The walls are settling…"
   tab.reload()
   expect figures(tab) == ("13 of 19 puffs", "8 puffs")
 }
@@ -185,8 +181,8 @@ test "a tab that only looks at a level doesn't spoil the game that another is pl
   (tab, idle) = (open_still_game(), open_still_game())
   play(tab, Move { notch: 18, puffs: 1 })
   idle.press("z")
-  choose_level(idle, "The Pantry")
-  choose_level(idle, "The Cupboard")
+  choose_level(idle, pantry)
+  choose_level(idle, cupboard)
   expect figures(idle) == ("7 of 10 puffs", "11 puffs")
 }
 
@@ -242,10 +238,10 @@ fn Model.leave(edit self) {
 
 fn expect_shown(tab: BrowserTab, model: Model) {
   game = model.game()
-  expect tab.name_of(css("canvas")).cut('.').0 == words.picture(game, 0).cut('.').0
-  expect text_of(tab, "h2, [role=status]") == "{game.level.name}|{words.situation(game)}"
+  expect room_sizes(tab) == words.picture(game, 0).cut('.').0
+  expect text_of(tab, "h2") == game.level.name and status(tab) == words.situation(game)
   if game.phase != :aiming { return }
-  expect text_of(tab, "#breath") == words.count_puffs(game.breath_left())
+  expect breath(tab) == words.count_puffs(game.breath_left())
   expect tab.is_disabled("Undo") == model.undo_steps.is_empty()
   expect tab.is_disabled("Start over") == (model.attempt.size == 1)
   if game.level.is_daydream() { return }
@@ -290,7 +286,7 @@ test "whatever I do, and however I leave, each level comes back as I left it" {
         if step == :leave_in_flight and game.phase == :aiming { blow(tab, move) }
         models[at].leave()
         next = rng.below(models.size)
-        if next == at { tab.reload() } else { choose_level(tab, models[next].game().level.name) }
+        if next == at { tab.reload() } else { choose_level(tab, models[next].game().level) }
         at = next
       }
     }
@@ -304,24 +300,24 @@ test "a daydream comes back with nothing to undo, and is kept again if Start ove
   (fresh, played_in) =
     ("17 puffs in 4 rooms, and 0 let out.", "17 puffs in 4 rooms, and 18 let out.")
   tab = open_still_game()
-  choose_level(tab, "A Daydream")
+  choose_level(tab, daydream)
   for _ in 0..3 { play(tab, Move { notch: 6, puffs: 6 }) }
   tab.reload()
-  expect playing.status(tab) == played_in and tab.is_disabled("Undo")
+  expect status(tab) == played_in and tab.is_disabled("Undo")
   tab.click("Start over")
-  expect playing.status(tab) == fresh
+  expect status(tab) == fresh
   tab.click("Undo")
-  expect playing.status(tab) == played_in
+  expect status(tab) == played_in
   tab.reload()
-  expect playing.status(tab) == played_in
+  expect status(tab) == played_in
 }
 
 test "if two tabs play one level, the game that came to rest last is kept, even if it's empty" {
   set_time_limit(120s)
   (first, second) = (open_still_game(), open_still_game())
-  for tab in [first, second] { choose_level(tab, "The Porch") }
+  for tab in [first, second] { choose_level(tab, porch) }
   for puffs in [3, 4] { play(first, Move { notch: 0, puffs }) }
-  expect text_of(first, "#breath") == "15 puffs"
+  expect breath(first) == "15 puffs"
   for key in ["d", "z"] { second.press(key) }
   first.reload()
   expect text_of(first, "h2, #breath") == "The Porch|22 puffs" and first.is_disabled("Undo")
@@ -331,7 +327,7 @@ test "a star that the browser won't store lasts until the next reload" {
   tab = open_still_game()
   tab.set_storage_full(true)
   play(tab, Move { notch: 18, puffs: 4 })
-  expect text_of(tab, "h3") == "She’s moved in!"
+  expect ending(tab) == "She’s moved in!"
   tab.click("Choose a room")
   expect tab.is_visible("1 of 12 rooms built")
   tab.reload()

@@ -1,9 +1,9 @@
 import test_tabs { BrowserTab, TestColor, css, wait }
 import ./playing {
-  aim_at, blow_from_right, choose_level, color_at, let_settle, open_game, open_kept, play, point_at,
+  aim_at, breath, choose_level, color_at, ending, open_game, open_kept, play, room_size, room_sizes,
   status, text_of, wait_for_rest,
 }
-import ./rules/samples { cupboard, daydream, played }
+import ./rules/samples { cupboard, daydream, pantry, played }
 import ./rules/wand { Move }
 
 with test_tabs
@@ -19,8 +19,8 @@ test "a level can be won with the keys alone" {
 
   expect color_at(tab, 290.0, 0.0) == straw_red
   for key in ["6", "up", "down", "down", "9", "space"] { tab.press(key) }
-  let_settle()
-  expect text_of(tab, "h3") == "She’s moved in!"
+  wait_for_rest(tab)
+  expect ending(tab) == "She’s moved in!"
   tab.press("space")
   expect text_of(tab, "h2") == "The Pantry"
 }
@@ -30,23 +30,23 @@ test "Space blows once however long it's held, and Z and R take bubbles back" {
   tab.key_down("space")
   for _ in 0..3 { tab.key_repeat("space") }
   tab.key_up("space")
-  let_settle()
-  expect text_of(tab, "#breath") == "9 puffs"
+  wait_for_rest(tab)
+  expect breath(tab) == "9 puffs"
   tab.press("space")
   tab.press("z")
-  expect text_of(tab, "#breath") == "9 puffs"
+  expect breath(tab) == "9 puffs"
   tab.press("r")
-  expect text_of(tab, "#breath") == "12 puffs"
+  expect breath(tab) == "12 puffs"
 }
 
 test "after a click on Undo and an arrow key, Space blows" {
   tab = open_game()
-  blow_from_right(tab, "1 puff")
-  blow_from_right(tab, "2 puffs")
+  play(tab, Move { notch: 18, puffs: 1 })
+  play(tab, Move { notch: 18, puffs: 2 })
   tab.click("Undo")
   tab.press("right")
   tab.press("space")
-  expect text_of(tab, "#breath") == "9 puffs"
+  expect breath(tab) == "9 puffs"
 }
 
 test "so it does after aiming with the mouse, until Undo is reached by Tab" {
@@ -58,12 +58,12 @@ test "so it does after aiming with the mouse, until Undo is reached by Tab" {
   aim_at(tab, 18)
   tab.press("space")
   wait_for_rest(tab)
-  expect text_of(tab, "#breath") == "7 puffs"
-  expect tab.name_of(css("canvas")).starts_with("Puffs in each room: 6, 3, 2.")
+  expect breath(tab) == "7 puffs"
+  expect room_sizes(tab) == "Puffs in each room: 6, 3, 2"
   for _ in 0..2 { tab.press("tab") }
   expect tab.is_focused("Undo")
   tab.press("space")
-  expect text_of(tab, "#breath") == "9 puffs"
+  expect breath(tab) == "9 puffs"
 }
 
 test "and after a click on a size, or on a room" {
@@ -73,11 +73,11 @@ test "and after a click on a size, or on a room" {
   aim_at(tab, 18)
   tab.press("space")
   wait_for_rest(tab)
-  expect text_of(tab, "h3") == "She’s moved in!"
-  choose_level(tab, "The Pantry")
+  expect ending(tab) == "She’s moved in!"
+  choose_level(tab, pantry)
   aim_at(tab, 63)
   tab.press("space")
-  expect text_of(tab, "#breath") == "11 puffs" and tab.count(css("dialog")) == 0
+  expect breath(tab) == "11 puffs" and tab.count(css("dialog")) == 0
 }
 
 fn aim(tab: BrowserTab, is_by_mouse: Bool) {
@@ -97,7 +97,7 @@ test "whichever control was used last, aiming gives Space back to Blow" {
     expect tab.count(css("button:focus, input:focus")) == 1
     aim(tab, is_by_mouse)
     tab.press("space")
-    expect text_of(tab, "[role=status], #breath") == "The walls are settling…|10 puffs"
+    expect (status(tab), breath(tab)) == ("The walls are settling…", "10 puffs")
     tab.press("z")
     tab.hover(css("h1"))
   }
@@ -120,11 +120,11 @@ test "an ending's buttons keep Space, wherever the mouse goes" {
   set_time_limit(120s)
   tab = open_kept(played(cupboard, [Move { notch: 18, puffs: 6 }]))
   play(tab, Move { notch: 18, puffs: 6 })
-  (tabs, breath) = each((0, "6 puffs"), (1, "12 puffs"))
+  (tabs, breath_left) = each((0, "6 puffs"), (1, "12 puffs"))
   for _ in 0..tabs { tab.press("tab") }
   aim_at(tab, 54)
   tab.press("space")
-  expect text_of(tab, "#breath") == breath
+  expect breath(tab) == breath_left
 }
 
 test "so do a dialog's" {
@@ -133,7 +133,7 @@ test "so do a dialog's" {
   tab.focus("Close")
   tab.point_at(css("dialog"), -200.0, 100.0)
   tab.press("space")
-  expect tab.count(css("dialog")) == 0 and text_of(tab, "#breath") == "12 puffs"
+  expect tab.count(css("dialog")) == 0 and breath(tab) == "12 puffs"
 }
 
 test "aiming with the mouse while Space is down blows just one bubble" {
@@ -144,8 +144,8 @@ test "aiming with the mouse while Space is down blows just one bubble" {
   tab.key_down("space")
   aim_at(tab, 54)
   tab.key_up("space")
-  let_settle()
-  expect text_of(tab, "#breath") == "9 puffs"
+  wait_for_rest(tab)
+  expect breath(tab) == "9 puffs"
 }
 
 test "aiming with the mouse doesn't scroll a window that's too short to show Blow" {
@@ -160,30 +160,30 @@ test "aiming with the mouse doesn't scroll a window that's too short to show Blo
 
 test "the keys don't play while the help is open" {
   tab = open_game()
-  blow_from_right(tab, "1 puff")
+  play(tab, Move { notch: 18, puffs: 1 })
   tab.click("How to play")
   expect tab.is_visible("Move the wand clockwise")
   tab.press("r")
   tab.press("escape")
-  expect not tab.is_visible("Move the wand clockwise") and text_of(tab, "#breath") == "11 puffs"
+  expect not tab.is_visible("Move the wand clockwise") and breath(tab) == "11 puffs"
 }
 
 test "a slip from 4 on to R can be undone, and so can the moves before it" {
   tab = open_game()
-  blow_from_right(tab, "2 puffs")
+  play(tab, Move { notch: 18, puffs: 2 })
   for key in ["r", "r", "z"] { tab.press(key) }
-  expect text_of(tab, "#room-size") == "8 of 10 puffs"
+  expect room_size(tab) == "8 of 10 puffs"
   tab.press("z")
-  expect text_of(tab, "#room-size") == "6 of 10 puffs" and tab.is_disabled("Undo")
+  expect room_size(tab) == "6 of 10 puffs" and tab.is_disabled("Undo")
 }
 
 test "Space that's still held when the game is won doesn't skip to the next room" {
   tab = open_game()
   tab.click("4 puffs")
   tab.click(css("h1"))
-  point_at(tab, 0.9, 0.5)
+  aim_at(tab, 18)
   tab.key_down("space")
-  let_settle()
+  wait_for_rest(tab)
   tab.key_repeat("space")
   tab.key_up("space")
   expect text_of(tab, "h2, h3") == "The Cupboard|She’s moved in!"
@@ -194,20 +194,20 @@ test "no key that's held down as a game ends presses the ending's button" {
   key = each("space", "enter")
   tab = open_game()
   is_won = each(true, false)
-  if not is_won { blow_from_right(tab, "6 puffs") }
-  point_at(tab, 0.9, 0.5)
+  if not is_won { play(tab, Move { notch: 18, puffs: 6 }) }
+  aim_at(tab, 18)
   tab.press(if is_won { "4" } else { "6" })
   tab.press("space")
   tab.key_down(key)
-  let_settle()
+  wait_for_rest(tab)
   tab.key_repeat(key)
   tab.key_up(key)
-  expect text_of(tab, "h3") == if is_won { "She’s moved in!" } else { "Out of breath" }
+  expect ending(tab) == if is_won { "She’s moved in!" } else { "Out of breath" }
 }
 
 test "in the daydream, the keys alone can move a thorn through a wall, and one Undo takes it back" {
   tab = open_game()
-  choose_level(tab, "A Daydream")
+  choose_level(tab, daydream)
   tab.key_down("shift")
   tab.key_down("right")
   for _ in 0..4 {
@@ -217,10 +217,10 @@ test "in the daydream, the keys alone can move a thorn through a wall, and one U
 
   tab.key_up("right")
   tab.key_up("shift")
-  let_settle()
-  expect text_of(tab, "#room-size") == "12 puffs"
+  wait_for_rest(tab)
+  expect room_size(tab) == "12 puffs"
   tab.press("z")
-  expect text_of(tab, "#room-size") == "7 puffs" and tab.is_disabled("Undo")
+  expect room_size(tab) == "7 puffs" and tab.is_disabled("Undo")
 }
 
 // The daydream's picture is 952 units wide.
@@ -234,7 +234,7 @@ fn is_thorn_drawn_at(tab: BrowserTab, spot: Point) -> Bool {
 test "every thorn that a pointer can drag can be moved by the keys, in every direction" {
   set_time_limit(120s)
   tab = open_game()
-  choose_level(tab, "A Daydream")
+  choose_level(tab, daydream)
   for thorn in daydream.thorns {
     tab.press("n")
     for (key, x, y) in [
@@ -264,7 +264,7 @@ test "the help explains looking ahead, dead ends and hints, and lists L" {
 }
 
 test "it explains the deep breath too, and lists D only in a puzzle" {
-  (level, has_key) = each(("The Cupboard", true), ("A Daydream", false))
+  (level, has_key) = each((cupboard, true), (daydream, false))
   tab = open_game()
   choose_level(tab, level)
   tab.click("How to play")
@@ -276,16 +276,16 @@ test "after a click on Undo, Space presses it again" {
   set_time_limit(120s)
   tab = open_kept(played(cupboard, List.filled(2, Move { notch: 54, puffs: 1 })))
   tab.click("Undo")
-  expect text_of(tab, "#breath") == "11 puffs"
+  expect breath(tab) == "11 puffs"
   tab.press("space")
-  expect text_of(tab, "#breath") == "12 puffs"
+  expect breath(tab) == "12 puffs"
 }
 
 test "the thorn that N chose stays chosen after Undo, and not after Start over" {
   set_time_limit(120s)
   (key, moved) = each(("z", 1), ("r", 0))
   tab = open_game()
-  choose_level(tab, "A Daydream")
+  choose_level(tab, daydream)
   for earlier in ["n", "n", "shift+up", key, "shift+up"] { tab.press(earlier) }
   for i, thorn in daydream.thorns {
     expect is_thorn_drawn_at(tab, thorn + point(0.0, -12.0)) == (i == moved)

@@ -1,9 +1,9 @@
-import test_tabs { BrowserTab, css, open_blank_tab }
+import test_tabs { BrowserTab, css }
 import ./playing {
-  aim_at, choose_level, color_at, next_forecast, next_hint, open_game, open_still_game, play,
-  status, text_of, wand_notch,
+  Device, aim_at, breath, choose_level, color_at, next_forecast, next_hint, open_game,
+  open_still_game, play, room_sizes, status, wand_notch,
 }
-import ./rules/samples { puzzles }
+import ./rules/samples { balcony, ballroom, library, puzzles, rose_garden }
 import ./rules/wand { Move }
 
 with test_tabs
@@ -12,7 +12,7 @@ const warning = "It can’t be done from here. Undo, or start over."
 
 test "a dead end is told of, through a reload, until it's undone" {
   tab = open_still_game()
-  choose_level(tab, "The Rose Garden")
+  choose_level(tab, rose_garden)
 
   // These all burst. Her 8, with 18 of breath and a deep one, still make 29.
   for puffs in [6, 2] { play(tab, Move { notch: 0, puffs }) }
@@ -29,12 +29,12 @@ test "a dead end is told of, through a reload, until it's undone" {
 
 test "air enough can still be a dead end, which isn't a loss" {
   tab = open_still_game()
-  choose_level(tab, "The Library")
+  choose_level(tab, library)
   play(tab, Move { notch: 21, puffs: 6 })
-  expect tab.name_of(css("canvas")).starts_with("Puffs in each room: 12, 20.")
-  expect status(tab).ends_with(warning) and text_of(tab, "#breath") == "3 puffs"
+  expect room_sizes(tab) == "Puffs in each room: 12, 20"
+  expect status(tab).ends_with(warning) and breath(tab) == "3 puffs"
   play(tab, Move { notch: 54, puffs: 1 })
-  expect status(tab).ends_with(warning) and text_of(tab, "#breath") == "2 puffs"
+  expect status(tab).ends_with(warning) and breath(tab) == "2 puffs"
   tab.click("Start over")
   expect (next_hint(tab), wand_notch(tab)) == ("Blow 3 puffs from the gold mark.", 12)
 }
@@ -53,22 +53,12 @@ test "she looks dismayed at a dead end, and not before" {
   expect is_hand_out(tab)
 }
 
-// The look has larger controls for a touch screen than for a mouse.
-fn open_phone(is_touched: Bool) -> BrowserTab {
-  tab = open_blank_tab()
-  if is_touched { tab.add_touch_screen() }
-  tab.resize(390, 720)
-  tab.visit("/")
-  tab.set_frame_rate(10)
-  tab
-}
-
 test "on a phone, every level's frame, forecast and controls are all on the screen" {
   set_time_limit(120s)
-  tab = open_phone(each(false, true))
+  tab = open_game(device: each(:narrow_window, :phone))
   tab.press("l")
   for level in levels {
-    choose_level(tab, level.name)
+    choose_level(tab, level)
     expect next_forecast(tab) != "" and not tab.overflows_horizontally(css("html"))
     expect tab.bounding_box(css("canvas")).width > 300.0
     var bottom = 0.0
@@ -86,9 +76,9 @@ test "on a phone, every level's frame, forecast and controls are all on the scre
 
 test "so is Deep breath, beside Blow, and taking it leaves the frame as it was" {
   set_time_limit(120s)
-  tab = open_phone(each(false, true))
+  tab = open_game(device: each(:narrow_window, :phone))
   for level in puzzles {
-    choose_level(tab, level.name)
+    choose_level(tab, level)
     (frame, blow) = (tab.bounding_box(css("canvas")), tab.bounding_box("Blow"))
     box = tab.bounding_box("Deep breath")
     expect (box.y, box.height) == (blow.y, blow.height)
@@ -99,16 +89,17 @@ test "so is Deep breath, beside Blow, and taking it leaves the frame as it was" 
 }
 
 test "the frame is as wide as it was before that button" {
-  (is_touched, cupboard, ballroom) = each((false, 325.0, 344.0), (true, 313.0, 332.0))
-  tab = open_phone(is_touched)
-  expect tab.bounding_box(css("canvas")).width >= cupboard
-  choose_level(tab, "The Ballroom")
-  expect tab.bounding_box(css("canvas")).width >= ballroom
+  (device, in_cupboard, in_ballroom) =
+    each((Device.narrow_window, 325.0, 344.0), (:phone, 313.0, 332.0))
+  tab = open_game(device: device)
+  expect tab.bounding_box(css("canvas")).width >= in_cupboard
+  choose_level(tab, ballroom)
+  expect tab.bounding_box(css("canvas")).width >= in_ballroom
 }
 
 test "the frame stays put as forecasts, warnings, hints and endings come and go" {
   set_time_limit(120s)
-  tab = open_phone(each(false, true))
+  tab = open_game(device: each(:narrow_window, :phone))
   (width, height) = each((390, 720), (768, 1024), (1280, 680))
   tab.resize(width, height)
   frame = tab.bounding_box(css("canvas"))
@@ -133,9 +124,9 @@ test "the frame stays put as forecasts, warnings, hints and endings come and go"
 
 test "so it does for the longest forecast, and the longest status line" {
   set_time_limit(120s)
-  tab = open_phone(each(false, true))
+  tab = open_game(device: each(:narrow_window, :phone))
   tab.press("l")
-  choose_level(tab, "The Rose Garden")
+  choose_level(tab, rose_garden)
   var frame = tab.bounding_box(css("canvas"))
   play(tab, Move { notch: 0, puffs: 3 })
   tab.press("6")
@@ -143,7 +134,7 @@ test "so it does for the longest forecast, and the longest status line" {
   expect next_forecast(tab)
     == "Her room would hold 8 puffs. 6 puffs would escape. That’s a dead end."
   expect tab.bounding_box(css("canvas")) == frame
-  choose_level(tab, "The Balcony")
+  choose_level(tab, balcony)
   frame = tab.bounding_box(css("canvas"))
   for puffs in [1, 1, 1, 3] { play(tab, Move { notch: 0, puffs }) }
   expect status(tab) == "She’s outside, with no room round her. {warning}"

@@ -1,23 +1,30 @@
 // Steps and questions that the page tests share.
 import json
-import test_tabs { BrowserTab, TestColor, becomes_true, css, open_tab, wait }
+import test_tabs { BrowserTab, TestColor, becomes_true, css, open_blank_tab, wait }
 import ./physics/geometry { polar }
 import ./rules/game { Game }
 import ./rules/keepsake
+import ./rules/level { Level }
 import ./rules/progress { Progress }
 import ./rules/wand { Move, Notch }
 import ./rules/words { count_puffs }
 
-pub fn open_game() -> BrowserTab {
-  tab = open_tab("/")
-  tab.set_frame_rate(10)
+// A narrow window is the size of a phone's, but has a mouse. The look has larger controls for a
+// phone, which has a touch screen.
+pub type Device = desktop | narrow_window | phone
+
+pub fn open_game(device: Device = :desktop, frame_rate: Int = 10) -> BrowserTab {
+  tab = open_blank_tab()
+  if device == :phone { tab.add_touch_screen() }
+  if device != :desktop { tab.resize(390, 720) }
+  tab.visit("/")
+  tab.set_frame_rate(frame_rate)
   tab
 }
 
 // A small picture is quicker to paint, and a still one shows no sums as walls pop.
 pub fn open_still_game() -> BrowserTab {
-  tab = open_game()
-  tab.resize(390, 720)
+  tab = open_game(device: :narrow_window)
   tab.set_reduced_motion(true)
   tab
 }
@@ -46,16 +53,6 @@ pub fn click_canvas(tab: BrowserTab) {
   tab.pointer_up()
 }
 
-pub fn let_settle() { wait(3s) }
-
-// Blows a bubble from the right of the frame, and waits for the walls to stop.
-pub fn blow_from_right(tab: BrowserTab, size: Str) {
-  tab.click(size)
-  point_at(tab, 0.9, 0.5)
-  click_canvas(tab)
-  let_settle()
-}
-
 pub fn aim_at(tab: BrowserTab, notch: Notch) {
   spot = polar(0.48, wand.angle_of(notch))
   point_at(tab, 0.5 + spot.x, 0.5 + spot.y)
@@ -67,11 +64,12 @@ pub fn blow(tab: BrowserTab, move: Move) {
   click_canvas(tab)
 }
 
-pub fn status(tab: BrowserTab) -> Text { text_of(tab, "[role=status]") }
+fn is_settling(tab: BrowserTab) -> Bool { status(tab) == "The walls are settling…" }
 
-pub fn wait_for_rest(tab: BrowserTab) {
-  expect becomes_true(15s, () => text_of(tab, "[role=status]") != "The walls are settling…")
-}
+pub fn wait_for_rest(tab: BrowserTab) { expect becomes_true(15s, () => not is_settling(tab)) }
+
+// The walls are at rest, and no bubble sets them moving in the time that a turn would take.
+pub fn expect_stillness(tab: BrowserTab) { expect not becomes_true(3s, () => is_settling(tab)) }
 
 pub fn play(tab: BrowserTab, move: Move) {
   blow(tab, move)
@@ -94,12 +92,10 @@ pub fn wand_notch(tab: BrowserTab) -> Int? {
   (try rest.cut(' ').0.to_int()) / 5
 }
 
-pub fn choose_level(tab: BrowserTab, name: Str) {
+pub fn choose_level(tab: BrowserTab, level: Level) {
   tab.click("Choose a room")
-  tab.click(css(".room strong", text: name))
+  tab.click(css(".room strong", text: level.name))
 }
-
-pub fn text_of(tab: BrowserTab, selector: Str) -> Text { tab.texts(css(selector)).join("|") }
 
 // The color at a point of the first level, whose picture is 632 units wide.
 pub fn color_at(tab: BrowserTab, x: F64, y: F64) -> TestColor {
@@ -113,3 +109,19 @@ pub fn is_lit(tab: BrowserTab, x: F64, y: F64) -> Bool {
   color = color_at(tab, x, y)
   color.r > color.b + 10
 }
+
+pub fn text_of(tab: BrowserTab, selector: Str) -> Text { tab.texts(css(selector)).join("|") }
+
+pub fn status(tab: BrowserTab) -> Text { text_of(tab, "[role=status]") }
+
+pub fn room_size(tab: BrowserTab) -> Text { text_of(tab, "#room-size") }
+
+pub fn breath(tab: BrowserTab) -> Text { text_of(tab, "#breath") }
+
+pub fn figures(tab: BrowserTab) -> (Text, Text) { (room_size(tab), breath(tab)) }
+
+// The heading that says how the game has ended, or nothing while it goes on.
+pub fn ending(tab: BrowserTab) -> Text { text_of(tab, "h3") }
+
+// Every room's size, from the canvas's label.
+pub fn room_sizes(tab: BrowserTab) -> Text { tab.name_of(css("canvas")).cut('.').0 }

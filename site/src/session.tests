@@ -1,9 +1,10 @@
 import test_tabs { BrowserTab, TestColor, css, role, wait }
 import ./physics/geometry { polar }
 import ./playing {
-  aim_at, choose_level, next_hint, open_still_game, play, status, text_of, wait_for_rest,
-  wand_notch,
+  aim_at, breath, choose_level, figures, next_hint, open_still_game, play, room_size, status,
+  text_of, wait_for_rest, wand_notch,
 }
+import ./rules/samples { ballroom, cupboard, library, pantry, scullery }
 
 with test_tabs
 
@@ -17,7 +18,7 @@ fn blow_as_hinted(tab: BrowserTab) {
 test "one notch off her solution, the rest of it still wins, and a hint goes back only to there" {
   set_time_limit(120s)
   tab = open_still_game()
-  choose_level(tab, "The Pantry")
+  choose_level(tab, pantry)
   play(tab, Move { notch: 62, puffs: 2 })
   for puffs in [5, 6] {
     expect hint_and_notch(tab) == ("Blow {puffs} puffs from the gold mark.", 63)
@@ -28,15 +29,15 @@ test "one notch off her solution, the rest of it still wins, and a hint goes bac
   tab.click("Play again")
   play(tab, Move { notch: 62, puffs: 2 })
   for _ in 0..2 { play(tab, Move { notch: 63, puffs: 5 }) }
-  expect text_of(tab, "#room-size, [role=status], #breath")
-    == "18 of 19 puffs|Her room needs 1 puff more.|3 puffs"
+  expect (room_size(tab), status(tab), breath(tab))
+    == ("18 of 19 puffs", "Her room needs 1 puff more.", "3 puffs")
   expect next_hint(tab) == "She’d do it differently. Undo 1 bubble, and ask again."
 }
 
 // Only 4 puffs from notch 32, 40 or 41 now wins at once.
 fn stray_in_scullery() -> BrowserTab {
   tab = open_still_game()
-  choose_level(tab, "The Scullery")
+  choose_level(tab, scullery)
   play(tab, Move { notch: 27, puffs: 6 })
   tab
 }
@@ -70,10 +71,10 @@ test "aiming while she thinks keeps the question, and asking changes nothing" {
   expect (status(tab), wand_notch(tab)) == ("She’s thinking…", 37)
   wait(1s)
   expect (status(tab), wand_notch(tab)) == ("Blow 4 puffs from the gold mark.", 32)
-  expect is_marked(tab, 32) and text_of(tab, "#breath") == "8 puffs"
+  expect is_marked(tab, 32) and breath(tab) == "8 puffs"
   expect (tab.stored(:local, "game/The Scullery"), tab.stored(:local, "progress")) == (kept, stars)
   tab.click("Undo")
-  expect text_of(tab, "#breath") == "14 puffs" and tab.is_disabled("Undo")
+  expect breath(tab) == "14 puffs" and tab.is_disabled("Undo")
 }
 
 test "asking again from another notch replaces the question" {
@@ -90,39 +91,39 @@ test "Undo, Start over, blowing or leaving drops the question, and its answer ne
   tab.press("1")
   tab.press("h")
   expect status(tab) == "She’s thinking…"
-  (step, figures) = each(
-    ("z", "10 of 20 puffs|14 puffs"),
-    ("r", "10 of 20 puffs|14 puffs"),
-    ("space", "16 of 20 puffs|7 puffs"),
-    ("leave", "6 of 10 puffs|12 puffs"),
+  (step, room, breath_left) = each(
+    ("z", "10 of 20 puffs", "14 puffs"),
+    ("r", "10 of 20 puffs", "14 puffs"),
+    ("space", "16 of 20 puffs", "7 puffs"),
+    ("leave", "6 of 10 puffs", "12 puffs"),
   )
 
-  if step == "leave" { choose_level(tab, "The Cupboard") } else { tab.press(step) }
+  if step == "leave" { choose_level(tab, cupboard) } else { tab.press(step) }
   expect status(tab) != "She’s thinking…"
   wait(5s)
   expect status(tab).starts_with("Her room needs") and wand_notch(tab) == 27
-  expect text_of(tab, "#room-size, #breath") == figures and not is_marked(tab, 32)
+  expect figures(tab) == (room, breath_left) and not is_marked(tab, 32)
 }
 
 test "a hint to undo a bubble stays the same after the Undo that gives back a deep breath" {
   set_time_limit(120s)
   tab = open_still_game()
-  choose_level(tab, "The Library")
+  choose_level(tab, library)
   play(tab, Move { notch: 54, puffs: 1 })
   tab.click("Deep breath")
   go_back = "She’d do it differently. Undo 1 bubble, and ask again."
   expect next_hint(tab) == go_back
   tab.click("Undo")
-  expect text_of(tab, "#breath") == "8 puffs" and next_hint(tab) == go_back
+  expect breath(tab) == "8 puffs" and next_hint(tab) == go_back
   tab.click("Undo")
-  expect text_of(tab, "#breath") == "9 puffs"
+  expect breath(tab) == "9 puffs"
   expect hint_and_notch(tab) == ("Blow 3 puffs from the gold mark.", 12)
 }
 
 test "the Ballroom's hints win it, and it leads on to the daydream, which has no hints" {
   set_time_limit(120s)
   tab = open_still_game()
-  choose_level(tab, "The Ballroom")
+  choose_level(tab, ballroom)
   for _ in 0..7 {
     tab.click("Hint")
     blow_as_hinted(tab)

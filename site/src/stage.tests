@@ -2,12 +2,12 @@ import test_tabs { BrowserTab, css, wait }
 import ./physics/air { BubbleSize }
 import ./physics/geometry { distance, limited }
 import ./playing {
-  aim_at, choose_level, let_settle, open_game, open_kept, point_at, point_in_daydream, status,
-  text_of, wait_for_rest, wand_notch,
+  aim_at, breath, choose_level, figures, open_game, open_kept, point_in_daydream, room_size,
+  room_sizes, status, wait_for_rest, wand_notch,
 }
 import ./rules/game { Game }
 import ./rules/keepsake
-import ./rules/samples { daydream, played }
+import ./rules/samples { daydream, played, porch, scullery }
 import ./rules/wand { Move, Notch }
 
 with test_tabs
@@ -21,35 +21,35 @@ fn drag_inner_thorn(tab: BrowserTab, x: F64, y: F64) {
   hold_inner_thorn(tab)
   point_in_daydream(tab, x, y)
   tab.pointer_up()
-  let_settle()
+  wait_for_rest(tab)
 }
 
 test "in the daydream, dragging a thorn pops walls and blows nothing, and it can be put back" {
   tab = open_game()
-  choose_level(tab, "A Daydream")
-  expect text_of(tab, "[role=status]") == "17 puffs in 4 rooms, and 0 let out."
+  choose_level(tab, daydream)
+  expect status(tab) == "17 puffs in 4 rooms, and 0 let out."
   for way_back in ["Undo", "Start over"] {
     drag_inner_thorn(tab, 20.0, 40.0)
-    expect text_of(tab, "[role=status]") == "17 puffs in 3 rooms, and 0 let out."
-    expect (text_of(tab, "#room-size"), text_of(tab, "#breath")) == ("12 puffs", "73 puffs")
+    expect status(tab) == "17 puffs in 3 rooms, and 0 let out."
+    expect figures(tab) == ("12 puffs", "73 puffs")
     tab.click(way_back)
-    expect text_of(tab, "#room-size") == "7 puffs"
+    expect room_size(tab) == "7 puffs"
   }
 
   drag_inner_thorn(tab, 20.0, 40.0)
-  expect text_of(tab, "#room-size") == "12 puffs"
+  expect room_size(tab) == "12 puffs"
 }
 
 test "Undo in the middle of a drag puts the thorn back, and lets go of it" {
   tab = open_game()
-  choose_level(tab, "A Daydream")
+  choose_level(tab, daydream)
   hold_inner_thorn(tab)
   point_in_daydream(tab, 20.0, 40.0)
   tab.press("z")
   point_in_daydream(tab, 22.0, 40.0)
   tab.pointer_up()
   wait(500ms)
-  expect text_of(tab, "#room-size") == "7 puffs" and text_of(tab, "#breath") == "73 puffs"
+  expect room_size(tab) == "7 puffs" and breath(tab) == "73 puffs"
 }
 
 fn kept_daydream(tab: BrowserTab) -> Game {
@@ -161,11 +161,9 @@ test "a thorn that's been let go stays where it was left, as the picture closes 
   expect resting_scale(tab) > scale * 1.1
 }
 
-// The rooms that are on the frame, and the breath that's left.
-fn standing(tab: BrowserTab) -> Text {
+fn rooms_and_breath(tab: BrowserTab) -> Text {
   wait(500ms)
-  picture = tab.name_of(css("canvas"))
-  "{picture.cut('.').0}, with {text_of(tab, "#breath")} left"
+  "{room_sizes(tab)}, with {breath(tab)} left"
 }
 
 type Change = drag | blow | start_over
@@ -173,20 +171,20 @@ type Change = drag | blow | start_over
 test "whatever changes the frame, and whatever came before it, one Undo takes it back" {
   set_time_limit(120s)
   tab = open_game()
-  choose_level(tab, "A Daydream")
+  choose_level(tab, daydream)
   hold_inner_thorn(tab)
   tab.press(each("3", "z", "r"))
   change = each(Change.drag, :blow, :start_over)
   if change == :start_over { tab.press("space") }
-  before = standing(tab)
+  before = rooms_and_breath(tab)
   match change {
     :drag => point_in_daydream(tab, 20.0, 40.0)
     :blow => tab.press("space")
     :start_over => tab.press("r")
   }
 
-  if standing(tab) != before { tab.press("z") }
-  expect standing(tab) == before
+  if rooms_and_breath(tab) != before { tab.press("z") }
+  expect rooms_and_breath(tab) == before
 }
 
 // The scullery's picture is 752 units wide. A bubble of 1 puff, whose radius is 30, bursts on the
@@ -202,22 +200,22 @@ fn is_warning_drawn(tab: BrowserTab) -> Bool {
 
 test "the bubble's path is red only when it ends at a thorn" {
   tab = open_game()
-  choose_level(tab, "The Scullery")
+  choose_level(tab, scullery)
   tab.click("1 puff")
-  point_at(tab, 0.9, 0.5)
+  aim_at(tab, 18)
   expect not is_warning_drawn(tab)
-  point_at(tab, 0.5, 0.9)
+  aim_at(tab, 36)
   expect is_warning_drawn(tab)
 }
 
 // The porch's picture is 732 units wide, and its one bubble is in the middle.
 test "a room isn't lit while the doll is outside it" {
   tab = open_game()
-  choose_level(tab, "The Porch")
+  choose_level(tab, porch)
   wait(200ms)
   scale = tab.bounding_box(css("canvas")).width / 732.0
   color = tab.color_at(css("canvas"), 346.0 * scale, 381.0 * scale)
-  expect color.b > color.r + 30 and text_of(tab, "#room-size") == "0 of 23 puffs"
+  expect color.b > color.r + 30 and room_size(tab) == "0 of 23 puffs"
 }
 
 test "clicking about at random breaks nothing" {
@@ -232,11 +230,11 @@ test "a pointer drags its thorn only while that's the one that was picked up las
   (pressed, room) = each(("n n shift+up", "7 puffs"), ("n n shift+up n shift+up", "12 puffs"))
 
   tab = open_game()
-  choose_level(tab, "A Daydream")
+  choose_level(tab, daydream)
   hold_inner_thorn(tab)
   for key in pressed.words() { tab.press(key) }
   point_in_daydream(tab, 20.0, 40.0)
   tab.pointer_up()
   wait_for_rest(tab)
-  expect text_of(tab, "#room-size, #breath") == "{room}|73 puffs"
+  expect figures(tab) == ("{room}", "73 puffs")
 }

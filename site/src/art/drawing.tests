@@ -2,7 +2,9 @@ import test_tabs { BrowserTab, TestColor, css, wait }
 import ../physics/air { outside }
 import ../physics/geometry { polar }
 import ../physics/inspection { has_wall_within, room_round }
-import ../playing { aim_at, choose_level, next_forecast, open_game, open_still_game, play, text_of }
+import ../playing {
+  aim_at, choose_level, ending, next_forecast, open_game, open_still_game, play, room_size, status,
+}
 import ../reading { Painted, UnseenLettering, next_painted }
 import ../rules/game { Game }
 import ../rules/samples {
@@ -20,7 +22,7 @@ fn numbers_in(painted: [Painted], game: Game, room: Size) -> List<Text> {
 
 test "each of the attic's rooms shows its own puffs, and the wand's bubble shows its size" {
   tab = open_game()
-  choose_level(tab, "The Attic")
+  choose_level(tab, attic)
   tab.click("6 puffs")
   (painted, game) = (next_painted(), Game(attic))
   expect game.foam.air.puffs == [0, 9, 5, 3, 7, 2, 4]
@@ -33,7 +35,7 @@ test "so do those of any game, as rooms join and burst, and as the breath runs s
   level = each(cupboard, nursery, attic, ballroom, daydream)
   var rng = rng_for(level), game = Game(level)
   tab = open_still_game()
-  choose_level(tab, game.level.name)
+  choose_level(tab, game.level)
   for _ in 0..5 {
     largest = min(game.level.largest, game.breath_left())
     move = Move { notch: rng.below(72), puffs: rng.between(1, largest) }
@@ -55,7 +57,7 @@ test "so do those of any game, as rooms join and burst, and as the breath runs s
 test "on a phone, the ballroom's numbers are at least 11 pixels in size, the smallest room's too" {
   tab = open_still_game()
   tab.resize(390, 720, pixel_ratio: each(1.0, 3.0))
-  choose_level(tab, "The Ballroom")
+  choose_level(tab, ballroom)
   play(tab, Move { notch: 36, puffs: 1 })
   scale = tab.bounding_box(css("canvas")).width / 952.0
   painted = next_painted()
@@ -67,7 +69,7 @@ test "on a phone, the ballroom's numbers are at least 11 pixels in size, the sma
 test "looking ahead moves no number, though the faint walls reach further than the real ones" {
   set_time_limit(120s)
   tab = open_still_game()
-  choose_level(tab, "A Daydream")
+  choose_level(tab, daydream)
   for _ in 0..10 { play(tab, Move { notch: 18, puffs: 6 }) }
   before = next_painted()
   tab.press("l")
@@ -90,7 +92,7 @@ test "a ring doesn't run through a number, and nor does it darken the number's g
   (level, puffs, text) = each((cupboard, 4, "6"), (greenhouse, 6, "16"))
   tab = open_game()
   tab.set_reduced_motion(true)
-  choose_level(tab, level.name)
+  choose_level(tab, level)
   if level == greenhouse { play(tab, Move { notch: 18, puffs }) }
   tab.press("{puffs}")
   aim_at(tab, 18)
@@ -127,10 +129,10 @@ test "once her room has been opened, another that drifts over her isn't shown as
   game = played(level, [move])
   expect (room_round(game.foam, game.level.doll) != outside) == is_indoors
   tab = open_still_game()
-  choose_level(tab, game.level.name)
+  choose_level(tab, game.level)
   play(tab, move)
-  expect text_of(tab, "#room-size, [role=status], h3")
-    == "{after}|Her room was opened.|Her room is open to the night"
+  expect (room_size(tab), status(tab), ending(tab))
+    == (after, "Her room was opened.", "Her room is open to the night")
   expect tab.count(css(".gauge .full")) == 0 and not is_lit_round_doll(tab, game)
   painted = next_painted()
   for room in game.foam.air.rooms() {
@@ -138,15 +140,15 @@ test "once her room has been opened, another that drifts over her isn't shown as
   }
 
   tab.click("Undo")
-  expect text_of(tab, "#room-size") == before and is_lit_round_doll(tab, Game(game.level))
+  expect room_size(tab) == before and is_lit_round_doll(tab, Game(game.level))
 }
 
 test "her room is still hers when the breath has run out" {
   set_time_limit(120s)
   (tab, move) = (open_still_game(), Move { notch: 18, puffs: 6 })
   for _ in 0..2 { play(tab, move) }
-  expect text_of(tab, "#room-size, [role=status], h3")
-    == "18 of 10 puffs|That’s 8 puffs too many.|Out of breath"
+  expect (room_size(tab), status(tab), ending(tab))
+    == ("18 of 10 puffs", "That’s 8 puffs too many.", "Out of breath")
   expect tab.count(css(".gauge .full")) == 10
     and is_lit_round_doll(tab, played(cupboard, List.filled(2, move)))
 }

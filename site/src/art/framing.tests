@@ -4,7 +4,7 @@ import ../physics/air { outside }
 import ../physics/foam { radius_of }
 import ../physics/geometry { distance, point }
 import ../physics/inspection { has_wall_within, room_round }
-import ../playing { aim_at, click_canvas, open_kept, point_at, text_of }
+import ../playing { aim_at, breath, click_canvas, open_kept, point_at }
 import ../rules/samples { balcony, daydream, played, puzzles }
 import ./outline
 
@@ -120,7 +120,7 @@ test "the picture draws back to show a long daydream, with the wand's bubble out
   // The outer thorn is picked up where it's drawn, so no bubble is blown.
   point_at(tab, 0.5 + 150.0 / 1276.8, 0.5 - 245.0 / 1276.8)
   click_canvas(tab)
-  expect tab.is_enabled("Undo") and text_of(tab, "#breath") == "1 puff"
+  expect tab.is_enabled("Undo") and breath(tab) == "1 puff"
 
   tab.click("Start over")
   aim_at(tab, 18)

@@ -1,8 +1,8 @@
 import random
-import test_tabs { TestColor, becomes_true }
+import test_tabs { TestColor, role }
 import ../playing {
-  blow_from_right, choose_level, click_canvas, color_at, let_settle, next_hint, open_game, point_at,
-  text_of,
+  aim_at, choose_level, click_canvas, color_at, ending, next_hint, open_game, play, point_at,
+  status, wait_for_rest,
 }
 import ./samples {
   cupboard, guest_room, library, nursery, pantry, played, puzzles, rng_for, scullery,
@@ -25,36 +25,36 @@ test "following the hints wins every puzzle with three stars" with test_tabs {
   set_time_limit(120s)
   level = puzzles[each(0..puzzles.size)]
   tab = open_game()
-  choose_level(tab, level.name)
+  choose_level(tab, level)
   for _ in level.solution {
     tab.click("Hint")
     tab.press("space")
-    expect becomes_true(12s, () => text_of(tab, "[role=status]") != "The walls are settling…")
+    wait_for_rest(tab)
   }
 
-  expect tab.is_visible(test_tabs.role(:img, "3 of 3 stars"))
+  expect tab.is_visible(role(:img, "3 of 3 stars"))
 }
 
 test "a hint is marked on the rim, and catches a pointer that comes close" with test_tabs {
   tab = open_game()
   tab.click("Hint")
-  expect text_of(tab, "[role=status]") == "Blow 4 puffs from the gold mark."
-  point_at(tab, 0.1, 0.5)
+  expect status(tab) == "Blow 4 puffs from the gold mark."
+  aim_at(tab, 54)
   expect color_at(tab, 300.0, 0.0) == TestColor { r: 255, g: 216, b: 115, a: 255 }
   point_at(tab, 0.9, 0.55)
   click_canvas(tab)
-  let_settle()
-  expect text_of(tab, "h3") == "She’s moved in!"
+  wait_for_rest(tab)
+  expect ending(tab) == "She’s moved in!"
   expect color_at(tab, 300.0, 0.0) != TestColor { r: 255, g: 216, b: 115, a: 255 }
 }
 
 test "where no bubble wins, a hint says how far back her solution is" with test_tabs {
   tab = open_game()
-  blow_from_right(tab, "1 puff")
-  blow_from_right(tab, "6 puffs")
+  play(tab, Move { notch: 18, puffs: 1 })
+  play(tab, Move { notch: 18, puffs: 6 })
   expect next_hint(tab) == "She’d do it differently. Undo 2 bubbles, and ask again."
   tab.click("Undo")
-  expect text_of(tab, "[role=status]") == "Her room needs 3 puffs more."
+  expect status(tab) == "Her room needs 3 puffs more."
 }
 
 // How a game stands once Undo has taken back so many bubbles.

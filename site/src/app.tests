@@ -1,33 +1,39 @@
 import test_tabs { TestColor, becomes_true, css, wait }
+import ./physics/geometry { point }
+import ./pixels { next_picture, straw_red }
 import ./playing {
-  aim_at, blow, breath, click_canvas, color_at, ending, expect_stillness, figures, is_lit,
-  open_game, open_still_game, play, point_at, room_size, room_sizes, status, wait_for_rest,
+  aim_at, blow, breath, click_canvas, ending, expect_stillness, figures, open_game, open_still_game,
+  play, point_at, room_size, room_sizes, status, wait_for_rest,
 }
+import ./rules/samples { cupboard }
 import ./rules/wand { Move }
 
 with test_tabs
 
 test "the doll and the thorn are drawn where the level puts them" {
   tab = open_game()
-  expect color_at(tab, 42.0, -4.0) == TestColor { r: 255, g: 93, b: 108, a: 255 }
-  expect color_at(tab, -14.0, 17.0) == TestColor { r: 255, g: 247, b: 234, a: 255 }
+  picture = next_picture(tab, cupboard)
+  expect picture.color_at(point(42.0, -4.0)) == TestColor { r: 255, g: 93, b: 108, a: 255 }
+  expect picture.color_at(point(-14.0, 17.0)) == TestColor { r: 255, g: 247, b: 234, a: 255 }
 }
 
 test "the wand follows the pointer round the rim" {
   tab = open_game()
-  expect color_at(tab, -290.0, 0.0).a == 0
+  expect next_picture(tab, cupboard).color_at(point(-290.0, 0.0)).a == 0
   point_at(tab, 0.3, 0.5)
-  expect color_at(tab, -290.0, 0.0) == TestColor { r: 217, g: 87, b: 79, a: 255 }
+  expect next_picture(tab, cupboard).color_at(point(-290.0, 0.0)) == straw_red
 }
 
 // Rooms of 6 and 9 puffs have radii of 73 and 90, and their edges shimmer.
 test "a bubble from the thorn's side joins the doll's room, which is drawn larger" {
   tab = open_game()
   expect figures(tab) == ("6 of 10 puffs", "12 puffs")
-  expect is_lit(tab, -14.0, 45.0) and not is_lit(tab, -14.0, 75.0)
+  before = next_picture(tab, cupboard)
+  expect before.is_lit(point(-14.0, 45.0)) and not before.is_lit(point(-14.0, 75.0))
   play(tab, Move { notch: 18, puffs: 3 })
   expect figures(tab) == ("9 of 10 puffs", "9 puffs")
-  expect is_lit(tab, -14.0, 75.0) and not is_lit(tab, -14.0, 95.0)
+  after = next_picture(tab, cupboard)
+  expect after.is_lit(point(-14.0, 75.0)) and not after.is_lit(point(-14.0, 95.0))
 }
 
 test "a bubble from another side sticks, and adds nothing to her room" {
@@ -145,13 +151,13 @@ test "a finished room is furnished, and at once for someone who asks for less mo
   // She takes a few seconds to move in.
   wait(3s)
   rug = TestColor { r: 184, g: 67, b: 90, a: 255 }
-  expect color_at(tab, 60.0, 146.0) == rug
+  expect next_picture(tab, cupboard).color_at(point(60.0, 146.0)) == rug
   tab.click("Play again")
-  expect color_at(tab, 60.0, 146.0) != rug
+  expect next_picture(tab, cupboard).color_at(point(60.0, 146.0)) != rug
   tab.set_reduced_motion(true)
   tab.click("Blow")
   expect becomes_true(4s, () => tab.is_visible("She’s moved in!"))
-  expect color_at(tab, 60.0, 146.0) == rug
+  expect next_picture(tab, cupboard).color_at(point(60.0, 146.0)) == rug
 }
 
 test "the first screen says how to blow, until a bubble has been blown" {

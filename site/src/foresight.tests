@@ -1,8 +1,9 @@
-import test_tabs { BrowserTab, TestColor, css, wait }
-import ./physics/geometry { Point, polar }
+import test_tabs { BrowserTab, TestColor, css }
+import ./physics/geometry { point, polar }
+import ./pixels { next_picture, picture_of }
 import ./playing {
-  aim_at, choose_level, ending, figures, next_forecast, open_still_game, play, point_in_daydream,
-  text_of, wait_for_rest,
+  aim_at, choose_level, ending, figures, next_forecast, open_still_game, play, text_of,
+  wait_for_rest,
 }
 import ./rules/level { Level }
 import ./rules/samples { cupboard, daydream, greenhouse, porch, rose_garden }
@@ -23,20 +24,14 @@ fn forecast_for(tab: BrowserTab, notch: Int, puffs: Int) -> Text {
   next_forecast(tab)
 }
 
-fn color_in(tab: BrowserTab, level: Level, spot: Point) -> TestColor {
-  reach = level.rim + 46.0
-  pixel = (spot + reach) * (tab.bounding_box(css("canvas")).width / (2.0 * reach))
-  tab.color_at(css("canvas"), pixel.x, pixel.y)
-}
-
 const mint = TestColor { r: 140, g: 255, b: 215, a: 255 }
 const rose = TestColor { r: 255, g: 141, b: 152, a: 255 }
 
 // A number or the doll may cover a part of a ring.
 fn ringed(tab: BrowserTab, level: Level, color: TestColor = mint) -> List<Bool> {
-  wait(100ms)
+  picture = next_picture(tab, level)
   level.thorns.map(thorn => {
-    [0.0, 1.6, 3.1, 4.7].any(angle => color_in(tab, level, thorn + polar(23.0, angle)) == color)
+    [0.0, 1.6, 3.1, 4.7].any(angle => picture.color_at(thorn + polar(23.0, angle)) == color)
   })
 }
 
@@ -83,10 +78,10 @@ test "looking foretells each size, and changes nothing" {
 // How far out the brightest line is, below the middle and to its left. A room of 6 puffs has a
 // radius of 73, and one of 9 has a radius of 89.6.
 fn outer_walls(tab: BrowserTab) -> List<F64> {
-  wait(100ms)
+  picture = next_picture(tab, cupboard)
   radii = List.filled_by(20, i => 80.0 + F64(i))
   [1.4, 3.0].filter_map(angle => {
-    radii.max_by(radius => color_in(tab, cupboard, polar(radius, angle)).g)
+    radii.max_by(radius => picture.color_at(polar(radius, angle)).g)
   })
 }
 
@@ -123,9 +118,9 @@ test "so is being left outside, and air that would escape in the daydream" {
   expect ringed(tab, daydream) == [false, true]
 
   // With the thorn dragged out of the way, the same bubble is safe.
-  point_in_daydream(tab, 150.0, -245.0)
+  picture_of(tab, daydream).point_at(point(150.0, -245.0))
   tab.pointer_down()
-  point_in_daydream(tab, -250.0, -245.0)
+  picture_of(tab, daydream).point_at(point(-250.0, -245.0))
   tab.pointer_up()
   expect next_forecast(tab) == ""
   wait_for_rest(tab)
@@ -165,9 +160,7 @@ test "a bubble whose path is red can get through, as Look ahead foretells" {
   tab = look_at(rose_garden)
   expect forecast_for(tab, 2, 1) == "Her room would hold 9 puffs."
   path = List.filled_by(20, i => polar(270.0 + F64(i), wand.angle_of(2)))
-  expect path
-    .map(spot => color_in(tab, rose_garden, spot))
-    .any(color => color.r > 240 and color.g < 120)
+  expect path.any(spot => picture_of(tab, rose_garden).is_red(spot))
   tab.press("space")
   wait_for_rest(tab)
   expect figures(tab) == ("9 of 29 puffs", "25 puffs")

@@ -1,9 +1,11 @@
 import random
 import test_tabs { BrowserTab, becomes_true, css, role }
 import ./art/drawing { Lettering }
+import ./physics/geometry { point }
+import ./pixels { picture_of }
 import ./playing {
   aim_at, blow, breath, choose_level, ending, expect_stillness, figures, open_kept, open_still_game,
-  play, point_in_daydream, room_sizes, status, text_of, wait_for_rest,
+  play, room_sizes, status, text_of, wait_for_rest,
 }
 import ./reading { Painted, UnseenLettering, next_painted }
 import ./rules/samples { cupboard, daydream, greenhouse, pantry, played, porch }
@@ -100,9 +102,9 @@ test "a bubble that's still moving isn't kept, and earns nothing" {
 // The thorn is left where it bursts a bubble from the right.
 fn drag_outer_thorn(tab: BrowserTab) {
   choose_level(tab, daydream)
-  point_in_daydream(tab, 150.0, -245.0)
+  picture_of(tab, daydream).point_at(point(150.0, -245.0))
   tab.pointer_down()
-  point_in_daydream(tab, 240.0, 0.0)
+  picture_of(tab, daydream).point_at(point(240.0, 0.0))
   tab.pointer_up()
   wait_for_rest(tab)
 }

@@ -1,14 +1,13 @@
-import test_tabs { BrowserTab, TestColor, css, wait }
+import test_tabs { BrowserTab, css, wait }
+import ./pixels { next_picture, straw_red }
 import ./playing {
-  aim_at, breath, choose_level, color_at, ending, open_game, open_kept, play, room_size, room_sizes,
-  status, text_of, wait_for_rest,
+  aim_at, breath, choose_level, ending, open_game, open_kept, play, room_size, room_sizes, status,
+  text_of, wait_for_rest,
 }
 import ./rules/samples { cupboard, daydream, pantry, played }
 import ./rules/wand { Move }
 
 with test_tabs
-
-const straw_red = TestColor { r: 217, g: 87, b: 79, a: 255 }
 
 // The wand begins at two o'clock, which is six notches before three o'clock.
 test "a level can be won with the keys alone" {
@@ -17,7 +16,7 @@ test "a level can be won with the keys alone" {
     tab.press(key)
   }
 
-  expect color_at(tab, 290.0, 0.0) == straw_red
+  expect next_picture(tab, cupboard).color_at(point(290.0, 0.0)) == straw_red
   for key in ["6", "up", "down", "down", "9", "space"] { tab.press(key) }
   wait_for_rest(tab)
   expect ending(tab) == "She’s moved in!"
@@ -223,14 +222,6 @@ test "in the daydream, the keys alone can move a thorn through a wall, and one U
   expect room_size(tab) == "7 puffs" and tab.is_disabled("Undo")
 }
 
-// The daydream's picture is 952 units wide.
-fn is_thorn_drawn_at(tab: BrowserTab, spot: Point) -> Bool {
-  wait(300ms)
-  pixel = (spot + point(476.0, 472.0)) * (tab.bounding_box(css("canvas")).width / 952.0)
-  color = tab.color_at(css("canvas"), pixel.x, pixel.y)
-  color.r > 240 and color.g < 120
-}
-
 test "every thorn that a pointer can drag can be moved by the keys, in every direction" {
   set_time_limit(120s)
   tab = open_game()
@@ -240,9 +231,9 @@ test "every thorn that a pointer can drag can be moved by the keys, in every dir
     for (key, x, y) in [
       ("up", 0.0, -12.0), ("right", 12.0, -12.0), ("down", 12.0, 0.0), ("left", 0.0, 0.0),
     ] {
-      expect not is_thorn_drawn_at(tab, thorn + point(x, y))
+      expect not next_picture(tab, daydream).has_thorn_at(thorn + point(x, y))
       tab.press("shift+{key}")
-      expect is_thorn_drawn_at(tab, thorn + point(x, y))
+      expect next_picture(tab, daydream).has_thorn_at(thorn + point(x, y))
     }
   }
 }
@@ -288,6 +279,6 @@ test "the thorn that N chose stays chosen after Undo, and not after Start over" 
   choose_level(tab, daydream)
   for earlier in ["n", "n", "shift+up", key, "shift+up"] { tab.press(earlier) }
   for i, thorn in daydream.thorns {
-    expect is_thorn_drawn_at(tab, thorn + point(0.0, -12.0)) == (i == moved)
+    expect next_picture(tab, daydream).has_thorn_at(thorn + point(0.0, -12.0)) == (i == moved)
   }
 }

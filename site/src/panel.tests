@@ -1,9 +1,11 @@
 import test_tabs { BrowserTab, css }
+import ./physics/geometry { point }
+import ./pixels { next_picture }
 import ./playing {
-  Device, aim_at, breath, choose_level, color_at, next_forecast, next_hint, open_game,
-  open_still_game, play, room_sizes, status, wand_notch,
+  Device, aim_at, breath, choose_level, next_forecast, next_hint, open_game, open_still_game, play,
+  room_sizes, status, wand_notch,
 }
-import ./rules/samples { balcony, ballroom, library, puzzles, rose_garden }
+import ./rules/samples { balcony, ballroom, cupboard, library, puzzles, rose_garden }
 import ./rules/wand { Move }
 
 with test_tabs
@@ -40,7 +42,9 @@ test "air enough can still be a dead end, which isn't a loss" {
 }
 
 // She holds her hands out while she hopes, and lets them fall when she's dismayed.
-fn is_hand_out(tab: BrowserTab) -> Bool { color_at(tab, -28.0, 12.5).b > 160 }
+fn is_hand_out(tab: BrowserTab) -> Bool {
+  next_picture(tab, cupboard).color_at(point(-28.0, 12.5)).b > 160
+}
 
 test "she looks dismayed at a dead end, and not before" {
   tab = open_game()

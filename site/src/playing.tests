@@ -1,6 +1,6 @@
 // Steps and questions that the page tests share.
 import json
-import test_tabs { BrowserTab, TestColor, becomes_true, css, open_blank_tab, wait }
+import test_tabs { BrowserTab, becomes_true, css, open_blank_tab, wait }
 import ./physics/geometry { polar }
 import ./rules/game { Game }
 import ./rules/keepsake
@@ -41,11 +41,6 @@ pub fn open_kept(game: Game) -> BrowserTab {
 pub fn point_at(tab: BrowserTab, across: F64, down: F64) {
   width = tab.bounding_box(css("canvas")).width
   tab.point_at(css("canvas"), across * width, down * width)
-}
-
-// The daydream's picture is 952 units wide.
-pub fn point_in_daydream(tab: BrowserTab, x: F64, y: F64) {
-  point_at(tab, 0.5 + x / 952.0, 0.5 + y / 952.0)
 }
 
 pub fn click_canvas(tab: BrowserTab) {
@@ -95,19 +90,6 @@ pub fn wand_notch(tab: BrowserTab) -> Int? {
 pub fn choose_level(tab: BrowserTab, level: Level) {
   tab.click("Choose a room")
   tab.click(css(".room strong", text: level.name))
-}
-
-// The color at a point of the first level, whose picture is 632 units wide.
-pub fn color_at(tab: BrowserTab, x: F64, y: F64) -> TestColor {
-  wait(200ms)
-  scale = tab.bounding_box(css("canvas")).width / 632.0
-  tab.color_at(css("canvas"), (316.0 + x) * scale, (316.0 + y) * scale)
-}
-
-// Only the doll's room is lit with a warm light.
-pub fn is_lit(tab: BrowserTab, x: F64, y: F64) -> Bool {
-  color = color_at(tab, x, y)
-  color.r > color.b + 10
 }
 
 pub fn text_of(tab: BrowserTab, selector: Str) -> Text { tab.texts(css(selector)).join("|") }

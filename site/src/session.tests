@@ -1,5 +1,6 @@
-import test_tabs { BrowserTab, TestColor, css, role, wait }
+import test_tabs { BrowserTab, css, role, wait }
 import ./physics/geometry { polar }
+import ./pixels { mark_gold, next_picture }
 import ./playing {
   aim_at, breath, choose_level, figures, next_hint, open_still_game, play, room_size, status,
   text_of, wait_for_rest, wand_notch,
@@ -53,13 +54,10 @@ test "a hint gives the winning bubble that's nearest the wand, in a game that ha
   expect tab.is_visible(role(:img, "3 of 3 stars"))
 }
 
-// The scullery's picture is 752 units wide. The wand would hide the mark, so it's moved away.
+// The wand would hide the mark, so it's moved away.
 fn is_marked(tab: BrowserTab, notch: Notch) -> Bool {
   aim_at(tab, 0)
-  wait(200ms)
-  width = tab.bounding_box(css("canvas")).width
-  pixel = (polar(358.0, wand.angle_of(notch)) + 376.0) * (width / 752.0)
-  tab.color_at(css("canvas"), pixel.x, pixel.y) == TestColor { r: 255, g: 216, b: 115, a: 255 }
+  next_picture(tab, scullery).color_at(polar(358.0, wand.angle_of(notch))) == mark_gold
 }
 
 test "aiming while she thinks keeps the question, and asking changes nothing" {

@@ -1,9 +1,10 @@
 import test_tabs { BrowserTab, css, wait }
 import ./physics/air { BubbleSize }
 import ./physics/geometry { distance, limited }
+import ./pixels { Picture, next_picture, picture_of }
 import ./playing {
-  aim_at, breath, choose_level, figures, open_game, open_kept, point_in_daydream, room_size,
-  room_sizes, status, wait_for_rest, wand_notch,
+  aim_at, breath, choose_level, figures, open_game, open_kept, room_size, room_sizes, status,
+  wait_for_rest, wand_notch,
 }
 import ./rules/game { Game }
 import ./rules/keepsake
@@ -13,13 +14,13 @@ import ./rules/wand { Move, Notch }
 with test_tabs
 
 fn hold_inner_thorn(tab: BrowserTab) {
-  point_in_daydream(tab, -30.0, 18.0)
+  picture_of(tab, daydream).point_at(point(-30.0, 18.0))
   tab.pointer_down()
 }
 
 fn drag_inner_thorn(tab: BrowserTab, x: F64, y: F64) {
   hold_inner_thorn(tab)
-  point_in_daydream(tab, x, y)
+  picture_of(tab, daydream).point_at(point(x, y))
   tab.pointer_up()
   wait_for_rest(tab)
 }
@@ -44,9 +45,9 @@ test "Undo in the middle of a drag puts the thorn back, and lets go of it" {
   tab = open_game()
   choose_level(tab, daydream)
   hold_inner_thorn(tab)
-  point_in_daydream(tab, 20.0, 40.0)
+  picture_of(tab, daydream).point_at(point(20.0, 40.0))
   tab.press("z")
-  point_in_daydream(tab, 22.0, 40.0)
+  picture_of(tab, daydream).point_at(point(22.0, 40.0))
   tab.pointer_up()
   wait(500ms)
   expect room_size(tab) == "7 puffs" and breath(tab) == "73 puffs"
@@ -57,12 +58,12 @@ fn kept_daydream(tab: BrowserTab) -> Game {
   keepsake.game_in(text, daydream) else panic("the game can't be read")
 }
 
-// How many pixels a unit takes, once the walls and the picture are at rest.
-fn resting_scale(tab: BrowserTab) -> F64 {
+// The picture that there will be once the walls are at rest, and it has finished rescaling.
+fn resting_picture(tab: BrowserTab) -> Picture {
   game = kept_daydream(tab)
   notch = Notch.of(wand_notch(tab) else -1) else panic("there's no wand")
   standing = framing.wand_distance(game, notch, BubbleSize.of(min(3, game.breath_left())), false)
-  tab.bounding_box(css("canvas")).width / framing.width_for(game, notch, standing)
+  Picture { tab, reach: framing.width_for(game, notch, standing) / 2.0 }
 }
 
 // Points at a spot that's given in pixels from the frame's middle.
@@ -72,7 +73,7 @@ fn point_from_middle(tab: BrowserTab, spot: Point) {
 }
 
 fn hold_outer_thorn(tab: BrowserTab) {
-  point_from_middle(tab, daydream.thorns[1] * resting_scale(tab))
+  resting_picture(tab).point_at(daydream.thorns[1])
   tab.pointer_down()
 }
 
@@ -83,14 +84,10 @@ fn expect_held_at(tab: BrowserTab, pointer: Point) {
   }
 
   expect status(tab) != "The walls are settling…"
-  scale = resting_scale(tab)
-  thorn = kept_daydream(tab).level.thorns[1] * scale
-  expect distance(thorn, limited(pointer, 410.0 * scale)) < 1.0
-
-  // That's where it's painted, too.
-  pixel = thorn + point(0.0, -4.0 * scale) + tab.bounding_box(css("canvas")).width / 2.0
-  color = tab.color_at(css("canvas"), pixel.x, pixel.y)
-  expect color.r > 240 and color.g < 140
+  (picture, thorn) = (resting_picture(tab), kept_daydream(tab).level.thorns[1])
+  scale = picture.scale()
+  expect distance(thorn * scale, limited(pointer, 410.0 * scale)) < 1.0
+  expect picture.has_thorn_at(thorn)
 }
 
 test "a thorn that's held still stays under the pointer as the picture closes in" {
@@ -99,11 +96,11 @@ test "a thorn that's held still stays under the pointer as the picture closes in
   tab = open_kept(crowded)
   aim_at(tab, 18)
   wait(2s)
-  scale = resting_scale(tab)
+  scale = resting_picture(tab).scale()
   hold_outer_thorn(tab)
   point_from_middle(tab, point(214.0, 0.0))
   expect_held_at(tab, point(214.0, 0.0))
-  expect resting_scale(tab) > scale * 1.1
+  expect resting_picture(tab).scale() > scale * 1.1
   tab.pointer_up()
   tab.click("Undo")
   expect kept_daydream(tab) == crowded and tab.is_disabled("Undo")
@@ -126,7 +123,7 @@ test "so it does, or as near as the rim allows, whatever rescales the picture" {
 
   aim_at(tab, 18)
   wait(2s)
-  scale = resting_scale(tab)
+  scale = resting_picture(tab).scale()
   if upset == :bubble_is_in_flight { blow_six(tab) }
   hold_outer_thorn(tab)
   if upset == :beyond_rim {
@@ -144,7 +141,7 @@ test "so it does, or as near as the rim allows, whatever rescales the picture" {
   point_from_middle(tab, pointer)
   if upset == :bubble_is_blown { blow_six(tab) }
   expect_held_at(tab, pointer)
-  expect not resting_scale(tab).is_near(scale, scale * 0.02)
+  expect not resting_picture(tab).scale().is_near(scale, scale * 0.02)
 }
 
 test "a thorn that's been let go stays where it was left, as the picture closes in" {
@@ -152,13 +149,13 @@ test "a thorn that's been let go stays where it was left, as the picture closes 
   tab = open_kept(played(daydream, List.filled(12, Move { notch: 18, puffs: 6 })))
   aim_at(tab, 18)
   wait(2s)
-  scale = resting_scale(tab)
+  scale = resting_picture(tab).scale()
   hold_outer_thorn(tab)
   point_from_middle(tab, point(214.0, 0.0))
   tab.pointer_up()
   wait_for_rest(tab)
   expect distance(kept_daydream(tab).level.thorns[1] * scale, point(214.0, 0.0)) < 1.0
-  expect resting_scale(tab) > scale * 1.1
+  expect resting_picture(tab).scale() > scale * 1.1
 }
 
 fn rooms_and_breath(tab: BrowserTab) -> Text {
@@ -178,7 +175,7 @@ test "whatever changes the frame, and whatever came before it, one Undo takes it
   if change == :start_over { tab.press("space") }
   before = rooms_and_breath(tab)
   match change {
-    :drag => point_in_daydream(tab, 20.0, 40.0)
+    :drag => picture_of(tab, daydream).point_at(point(20.0, 40.0))
     :blow => tab.press("space")
     :start_over => tab.press("r")
   }
@@ -187,15 +184,11 @@ test "whatever changes the frame, and whatever came before it, one Undo takes it
   expect rooms_and_breath(tab) == before
 }
 
-// The scullery's picture is 752 units wide. A bubble of 1 puff, whose radius is 30, bursts on the
-// thorn at (0, 215) when its center is at (0, 252). The ring is dotted, so this looks along its
-// side.
+// In the Scullery a bubble of 1 puff, whose radius is 30, bursts on the thorn at (0, 215) when its
+// center is at (0, 252). The ring is dotted, so this looks along its side.
 fn is_warning_drawn(tab: BrowserTab) -> Bool {
-  wait(200ms)
-  scale = tab.bounding_box(css("canvas")).width / 752.0
-  List
-    .filled_by(8, i => 248.0 + F64(i))
-    .any(y => tab.color_at(css("canvas"), 346.0 * scale, (376.0 + y) * scale).r > 240)
+  picture = next_picture(tab, scullery)
+  List.filled_by(8, i => point(-30.0, 248.0 + F64(i))).any(spot => picture.color_at(spot).r > 240)
 }
 
 test "the bubble's path is red only when it ends at a thorn" {
@@ -208,13 +201,11 @@ test "the bubble's path is red only when it ends at a thorn" {
   expect is_warning_drawn(tab)
 }
 
-// The porch's picture is 732 units wide, and its one bubble is in the middle.
+// The Porch's one bubble is in the middle.
 test "a room isn't lit while the doll is outside it" {
   tab = open_game()
   choose_level(tab, porch)
-  wait(200ms)
-  scale = tab.bounding_box(css("canvas")).width / 732.0
-  color = tab.color_at(css("canvas"), 346.0 * scale, 381.0 * scale)
+  color = next_picture(tab, porch).color_at(point(-20.0, 15.0))
   expect color.b > color.r + 30 and room_size(tab) == "0 of 23 puffs"
 }
 
@@ -233,7 +224,7 @@ test "a pointer drags its thorn only while that's the one that was picked up las
   choose_level(tab, daydream)
   hold_inner_thorn(tab)
   for key in pressed.words() { tab.press(key) }
-  point_in_daydream(tab, 20.0, 40.0)
+  picture_of(tab, daydream).point_at(point(20.0, 40.0))
   tab.pointer_up()
   wait_for_rest(tab)
   expect figures(tab) == ("{room}", "73 puffs")

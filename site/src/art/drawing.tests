@@ -1,7 +1,8 @@
-import test_tabs { BrowserTab, TestColor, css, wait }
+import test_tabs { BrowserTab, TestColor, css }
 import ../physics/air { outside }
 import ../physics/geometry { polar }
 import ../physics/inspection { has_wall_within, room_round }
+import ../pixels { Picture, next_picture, picture_of }
 import ../playing {
   aim_at, choose_level, ending, next_forecast, open_game, open_still_game, play, room_size, status,
 }
@@ -11,7 +12,6 @@ import ../rules/samples {
   attic, ballroom, cupboard, daydream, greenhouse, library, nursery, played, rng_for,
 }
 import ../rules/wand { Move }
-import ./framing
 
 with test_tabs, Lettering = UnseenLettering {}
 
@@ -53,13 +53,12 @@ test "so do those of any game, as rooms join and burst, and as the breath runs s
   }
 }
 
-// The ballroom's picture is 952 units wide.
 test "on a phone, the ballroom's numbers are at least 11 pixels in size, the smallest room's too" {
   tab = open_still_game()
   tab.resize(390, 720, pixel_ratio: each(1.0, 3.0))
   choose_level(tab, ballroom)
   play(tab, Move { notch: 36, puffs: 1 })
-  scale = tab.bounding_box(css("canvas")).width / 952.0
+  scale = picture_of(tab, ballroom).scale()
   painted = next_painted()
   expect painted.map(it => it.text) == ["1", "16", "5", "6", "4", "1"]
   for number in painted { expect 11.0 <= number.size * scale < 12.0 }
@@ -76,14 +75,10 @@ test "looking ahead moves no number, though the faint walls reach further than t
   expect next_forecast(tab) != "" and next_painted() == before
 }
 
-// The colors at a number's middle, and round about it, in a picture that's `width` units wide.
-fn ground_of(tab: BrowserTab, number: Painted, width: F64) -> List<TestColor> {
-  wait(200ms)
-  scale = tab.bounding_box(css("canvas")).width / width
+// The colors at a number's middle, and round about it.
+fn ground_of(number: Painted, picture: Picture) -> List<TestColor> {
   spots = List.filled_by(12, i => number.center + polar(number.size * 0.5, F64(i) * tau / 12.0))
-  ([number.center] + spots).map(spot => {
-    tab.color_at(css("canvas"), (spot.x + width / 2.0) * scale, (spot.y + width / 2.0) * scale)
-  })
+  ([number.center] + spots).map(spot => picture.color_at(spot))
 }
 
 // Her room's number stands just beside the thorn. The lettering is unseen, which bares its ground.
@@ -98,9 +93,9 @@ test "a ring doesn't run through a number, and nor does it darken the number's g
   aim_at(tab, 18)
   number = next_painted().last_where(it => it.text == text) else panic("her room has no number")
   expect ((number.center - level.thorns[0]).length() - 23.0).abs() < number.size / 2.0
-  bare = ground_of(tab, number, framing.usual_width(level))
+  bare = ground_of(number, next_picture(tab, level))
   tab.press("l")
-  expect next_forecast(tab) != "" and ground_of(tab, number, framing.usual_width(level)) == bare
+  expect next_forecast(tab) != "" and ground_of(number, next_picture(tab, level)) == bare
 }
 
 // Whether there's warm light in the room that she stands in, clear of her and of its walls.
@@ -112,11 +107,7 @@ fn is_lit_round_doll(tab: BrowserTab, game: Game) -> Bool {
         it => room_round(game.foam, it) == room and not has_wall_within(game.foam, it, 20.0)
       )
     else panic("her room is too narrow")
-  wait(200ms)
-  width = framing.usual_width(game.level)
-  pixel = (spot + width / 2.0) * (tab.bounding_box(css("canvas")).width / width)
-  color = tab.color_at(css("canvas"), pixel.x, pixel.y)
-  color.r > color.b
+  next_picture(tab, game.level).is_lit(spot)
 }
 
 test "once her room has been opened, another that drifts over her isn't shown as hers" {

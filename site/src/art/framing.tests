@@ -1,20 +1,21 @@
 import random
-import test_tabs { BrowserTab, TestColor, css, wait }
+import test_tabs { BrowserTab, wait }
 import ../physics/air { outside }
 import ../physics/foam { radius_of }
 import ../physics/geometry { distance, point }
 import ../physics/inspection { has_wall_within, room_round }
-import ../playing { aim_at, breath, click_canvas, open_kept, point_at }
+import ../pixels { Picture, picture_of, straw_red }
+import ../playing { aim_at, breath, click_canvas, open_kept }
 import ../rules/samples { balcony, daydream, played, puzzles }
 import ./outline
 
-const straw_red = TestColor { r: 217, g: 87, b: 79, a: 255 }
-
-// The film reaches 503 units to the right. A bubble of 1 puff starts at 550.5, so the wand stands
-// at 592.4, and needs a picture that reaches 638.4.
 fn long_daydream() -> Game {
   played(daydream, List.filled(12, Move { notch: 18, puffs: 6 }))
 }
+
+// That daydream's picture, with the wand at notch 18. The film reaches 503 units to the right. A
+// bubble of 1 puff starts at 550.5, so the wand stands at 592.4.
+fn drawn_back(tab: BrowserTab) -> Picture { Picture { tab, reach: 638.4 } }
 
 // Bubbles from about one side make a chain, in any direction.
 fn lopsided_game(edit rng: random.Rng) -> Game {
@@ -102,30 +103,26 @@ test "the picture glides to a new width without passing it, and gets there withi
   expect width == to
 }
 
-// The color at a spot, if the picture reaches so many units each way from the middle.
-fn color_in(tab: BrowserTab, reach: F64, spot: Point) -> TestColor {
-  pixel = (spot + reach) * (tab.bounding_box(css("canvas")).width / (2.0 * reach))
-  tab.color_at(css("canvas"), pixel.x, pixel.y)
-}
-
 test "the picture draws back to show a long daydream, with the wand's bubble outside it"
     with test_tabs {
   tab = open_kept(long_daydream())
   aim_at(tab, 18)
   wait(2s)
-  expect color_in(tab, 638.4, point(612.0, 0.0)) == straw_red
-  for x in [495.0, 527.0, 574.0] { expect color_in(tab, 638.4, point(x, 0.0)).a > 0 }
-  for spot in [point(512.0, 25.0), point(550.0, 36.0)] { expect color_in(tab, 638.4, spot).a == 0 }
+  expect drawn_back(tab).color_at(point(612.0, 0.0)) == straw_red
+  for x in [495.0, 527.0, 574.0] { expect drawn_back(tab).color_at(point(x, 0.0)).a > 0 }
+  for spot in [point(512.0, 25.0), point(550.0, 36.0)] {
+    expect drawn_back(tab).color_at(spot).a == 0
+  }
 
   // The outer thorn is picked up where it's drawn, so no bubble is blown.
-  point_at(tab, 0.5 + 150.0 / 1276.8, 0.5 - 245.0 / 1276.8)
+  drawn_back(tab).point_at(point(150.0, -245.0))
   click_canvas(tab)
   expect tab.is_enabled("Undo") and breath(tab) == "1 puff"
 
   tab.click("Start over")
   aim_at(tab, 18)
   wait(2s)
-  expect color_in(tab, 476.0, point(450.0, 0.0)) == straw_red
+  expect picture_of(tab, daydream).color_at(point(450.0, 0.0)) == straw_red
 }
 
 test "the picture closes in gradually, or at once for someone who asks for less motion"
@@ -137,23 +134,22 @@ test "the picture closes in gradually, or at once for someone who asks for less 
   aim_at(tab, 18)
   wait(1500ms)
   tab.press("r")
-  expect (color_in(tab, 476.0, point(450.0, 0.0)) == straw_red) == is_reduced
+  expect (picture_of(tab, daydream).color_at(point(450.0, 0.0)) == straw_red) == is_reduced
   wait(1500ms)
-  expect color_in(tab, 476.0, point(450.0, 0.0)) == straw_red
+  expect picture_of(tab, daydream).color_at(point(450.0, 0.0)) == straw_red
 }
 
 test "a thorn is dragged to where the pointer is, in a picture that has drawn back" with test_tabs {
   tab = open_kept(long_daydream())
   aim_at(tab, 18)
   wait(2s)
-  point_at(tab, 0.5 + 150.0 / 1276.8, 0.5 - 245.0 / 1276.8)
+  drawn_back(tab).point_at(point(150.0, -245.0))
   wait(1s)
   tab.pointer_down()
-  point_at(tab, 0.5 - 100.0 / 1276.8, 0.5 - 350.0 / 1276.8)
+  drawn_back(tab).point_at(point(-100.0, -350.0))
   tab.pointer_up()
   wait(2s)
-  thorn = color_in(tab, 638.4, point(-100.0, -354.0))
-  expect thorn.r > 240 and thorn.g < 120
+  expect drawn_back(tab).has_thorn_at(point(-100.0, -350.0))
 }
 
 test "the rim doesn't hide the number of a room that lies across it" with test_tabs {
@@ -165,7 +161,7 @@ test "the rim doesn't hide the number of a room that lies across it" with test_t
   wait(2s)
 
   // Down through the number there's its pale ink and a dark ground, and none of the rim's brass.
-  colors = List.filled_by(21, i => color_in(tab, 638.4, last.center + point(0.0, F64(i - 10))))
+  colors = List.filled_by(21, i => drawn_back(tab).color_at(last.center + point(0.0, F64(i - 10))))
   expect colors.any(color => color.b > 180) and colors.any(color => color.a == 255 and color.r < 50)
   expect not colors.any(color => Int(color.r) > Int(color.b) + 50)
 }
@@ -179,17 +175,18 @@ test "a chain of small bubbles is whole, in a wide window and on a phone" with t
   (width, height) = each((1280, 800), (390, 720))
   tab.resize(width, height, pixel_ratio: 2.0)
   (notch, reach) = each((0, 548.3), (18, 416.1))
+  picture = Picture { tab, reach }
   aim_at(tab, notch)
   wait(2s)
   for shape in outline.outlines(game.foam) {
     if shape.center.length() < 380.0 { continue }
-    expect color_in(tab, reach, shape.center).a > 0
+    expect picture.color_at(shape.center).a > 0
   }
 
-  if notch == 0 { expect color_in(tab, reach, point(0.0, -522.0)) == straw_red }
+  if notch == 0 { expect picture.color_at(point(0.0, -522.0)) == straw_red }
   for i in -6..=6 {
     for side in [-1.0, 1.0] {
-      expect color_in(tab, reach, point(F64(i) * 8.0 + 4.0, side * 415.7)).a == 0
+      expect picture.color_at(point(F64(i) * 8.0 + 4.0, side * 415.7)).a == 0
     }
   }
 }

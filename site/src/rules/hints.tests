@@ -1,8 +1,10 @@
 import random
-import test_tabs { TestColor, role }
+import test_tabs { role }
+import ../physics/geometry { point }
+import ../pixels { mark_gold, next_picture }
 import ../playing {
-  aim_at, choose_level, click_canvas, color_at, ending, next_hint, open_game, play, point_at,
-  status, wait_for_rest,
+  aim_at, choose_level, click_canvas, ending, next_hint, open_game, play, point_at, status,
+  wait_for_rest,
 }
 import ./samples {
   cupboard, guest_room, library, nursery, pantry, played, puzzles, rng_for, scullery,
@@ -40,12 +42,12 @@ test "a hint is marked on the rim, and catches a pointer that comes close" with 
   tab.click("Hint")
   expect status(tab) == "Blow 4 puffs from the gold mark."
   aim_at(tab, 54)
-  expect color_at(tab, 300.0, 0.0) == TestColor { r: 255, g: 216, b: 115, a: 255 }
+  expect next_picture(tab, cupboard).color_at(point(300.0, 0.0)) == mark_gold
   point_at(tab, 0.9, 0.55)
   click_canvas(tab)
   wait_for_rest(tab)
   expect ending(tab) == "She’s moved in!"
-  expect color_at(tab, 300.0, 0.0) != TestColor { r: 255, g: 216, b: 115, a: 255 }
+  expect next_picture(tab, cupboard).color_at(point(300.0, 0.0)) != mark_gold
 }
 
 test "where no bubble wins, a hint says how far back her solution is" with test_tabs {

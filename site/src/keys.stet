@@ -1,6 +1,7 @@
 // Playing with the keyboard.
 import browser
 import widgets/shortcuts { Command }
+import ./dragging
 import ./foresight
 import ./physics/air { BubbleSize }
 import ./physics/geometry { Point, point }
@@ -82,8 +83,8 @@ fn run(action: Action, is_repeat: Bool) {
     :look_ahead => foresight.toggle()
     :deep_breath => session.take_deep_breath()
     :start_over => session.start_over()
-    :next_thorn => session.choose_next_thorn()
-    :nudge(heading) => session.nudge_thorn(heading, is_repeat)
+    :next_thorn => dragging.choose_next()
+    :nudge(heading) => dragging.nudge(heading, is_repeat)
   }
 }
 

@@ -4,6 +4,7 @@ import worker
 import extra/undo
 import ./art/bursts { Burst, burst_seconds }
 import ./art/framing
+import ./dragging
 import ./keeping
 import ./physics/air { BubbleSize, outside }
 import ./physics/geometry { Point }
@@ -22,9 +23,6 @@ const ticks_a_second = 140.0
 
 // How much faster the walls settle when the player is waiting to blow again.
 const hurry = 4.0
-
-// How far one press of a key moves a thorn.
-const nudge_length = 12.0
 
 live saved = storage.slot("progress", Progress {})
 pub live progress = @saved.value
@@ -45,11 +43,6 @@ var chosen_size: BubbleSize = 3
 // A bubble that was blown while the walls were still moving. It goes when they stop.
 var waiting: Move? = none
 
-// The thorn that's being dragged. Undo and Start over take it out of the player's hand.
-var held_thorn: Size? = none
-
-// The thorn that the keys move. It's none until they're used.
-pub var chosen_thorn: Size? = none
 pub var recent_pops = List<Burst>()
 
 // When the last game was won, in seconds on the frames' clock.
@@ -126,34 +119,15 @@ fn keep(take at_rest: Game) {
   @rested = at_rest
 }
 
-// One drag of a thorn is one step for Undo.
-pub fn pick_up_thorn(thorn: Size) {
-  @history.record(step())
-  @held_thorn = thorn
-}
+pub fn begin_drag() { @history.record(step()) }
 
-pub fn drag_thorn(thorn: Size, toward: Point) {
-  if @held_thorn == thorn { @game.drag_thorn(thorn, toward) }
-}
-
-pub fn choose_next_thorn() {
-  @chosen_thorn = @chosen_thorn.map(thorn => (thorn + 1) % @game.level.thorns.size) else 0
-}
-
-// A key that's held down makes one drag.
-pub fn nudge_thorn(heading: Point, is_repeat: Bool) {
-  thorn = @chosen_thorn else 0
-  @chosen_thorn = thorn
-  if not is_repeat { pick_up_thorn(thorn) }
-  drag_thorn(thorn, @game.level.thorns[thorn] + heading * nudge_length)
-}
+pub fn drag_thorn(thorn: Size, toward: Point) { @game.drag_thorn(thorn, toward) }
 
 // Takes back a bubble that hasn't left the wand yet, or else the latest change.
 pub fn take_back() {
-  @recent_pops.clear()
-  drop_hint()
-  @held_thorn = none
-  if @waiting.take() is not none or not @can_undo { return }
+  was_waiting = @waiting is not none
+  let_go()
+  if was_waiting or not @can_undo { return }
 
   // A puzzle that has come back has no steps yet. Working them out takes a moment, so it waits
   // until they're wanted.
@@ -219,13 +193,18 @@ pub fn start_over() {
 }
 
 fn begin(take at_rest: Game) {
+  let_go()
+  dragging.choose_none()
   @game = at_rest
   @rested = @game
+}
+
+// Drops all that's pending in the game as it stands, before another takes its place.
+fn let_go() {
+  @waiting = none
   @recent_pops.clear()
   drop_hint()
-  @held_thorn = none
-  @chosen_thorn = none
-  @waiting = none
+  dragging.let_go()
 }
 
 // Ticks are all the same length, so a move turns out the same on any screen.

@@ -2,6 +2,7 @@
 import browser
 import ./art/framing
 import ./art/picture { Scene }
+import ./dragging
 import ./foresight
 import ./keys
 import ./physics/geometry { Point, point }
@@ -12,65 +13,55 @@ import ./session
 // How near a thorn the pointer has to be to pick it up, in pixels.
 const grabbing_reach = 22.0
 
-// A pointer that's down. It's either dragging a thorn, or will blow a bubble when it lifts.
-data Press { pointer: Int, thorn: Size? }
-
-// The thorn that a pointer is holding, and where it was last sent, in a picture of that width.
-data Grip { thorn: Size, toward: Point, width: F64 }
-
 // How many units across the picture was when it was last drawn.
 var drawn_width = wanted_width()
 
 pub view Stage() {
-  var press: Press? = none
-  var grip: Grip? = none
+  // The pointer that's down. Unless it's gripping a thorn, it will blow a bubble when it lifts.
+  var pressed: Int? = none
   var is_over_thorn = false
 
-  fn drag(thorn: Size, toward: Point) {
-    @grip = Grip { thorn, toward, width: @drawn_width }
-    session.drag_thorn(thorn, toward)
-  }
-
-  // As the picture rescales, a pointer that's still comes to be over another spot. A drag keeps the
-  // turn going, and a moving wall rescales the picture, so a change too small to see is let be.
   task keep_thorn_under_pointer {
-    run while @press?.thorn is not none
+    run while dragging.is_gripping
     restart on @drawn_width
 
-    Grip { thorn, toward, width } = @grip else return
-    if (@drawn_width - width).abs() >= 1.0 { drag(thorn, toward * (@drawn_width / width)) }
+    dragging.rescale(@drawn_width)
   }
 
   fn follow(event: PointerEvent) {
-    if (@press?.pointer else event.id) != event.id { return }
+    if (@pressed else event.id) != event.id { return }
     keys.ready_after_pointing()
     @is_over_thorn = thorn_under(event) is not none
-    if @press is some(Press { thorn: some(thorn), .. }) { return drag(thorn, spot_under(event)) }
+    if dragging.is_gripping { return dragging.pull(spot_under(event), @drawn_width) }
 
     // Turning the wand can rescale the picture, which would take a thorn from under the pointer.
     is_drawn_back = @drawn_width > framing.usual_width(session.game.level)
-    if @is_over_thorn and @press is none and is_drawn_back { return }
+    if @is_over_thorn and @pressed is none and is_drawn_back { return }
     session.aim(wand.notch_toward(spot_under(event)))
   }
 
   fn begin(event: PointerEvent) {
     if event.button != 0 { return }
-    thorn = thorn_under(event)
-    if thorn is some(grabbed) { session.pick_up_thorn(grabbed) }
 
     // A second finger takes over, so a pointer whose end was never heard can't block the rest.
-    @press = Press { pointer: event.id, thorn }
+    end_press()
+    @pressed = event.id
+    if thorn_under(event) is some(thorn) { dragging.grab(thorn, spot_under(event), @drawn_width) }
     follow(event)
   }
 
   fn lift(event: PointerEvent) {
-    if @press?.pointer != event.id { return }
-    was_aiming = @press is some(Press { thorn: none, .. })
-    @press = none
+    if @pressed != event.id { return }
 
     // Letting go off the picture is how to change one's mind.
     is_on_picture = 0.0 <= event.x <= event.width and 0.0 <= event.y <= event.height
-    if was_aiming and is_on_picture { session.blow() }
+    if is_on_picture and not dragging.is_gripping { session.blow() }
+    end_press()
+  }
+
+  fn end_press() {
+    @pressed = none
+    dragging.end_grip()
   }
 
   <canvas
@@ -81,7 +72,7 @@ pub view Stage() {
     on.pointerdown={begin(event)}
     on.pointermove={follow(event)}
     on.pointerup={lift(event)}
-    on.pointercancel={@press = none}
+    on.pointercancel={end_press()}
   ></canvas>
 }
 
@@ -137,7 +128,7 @@ fn scene_at(seconds: F64, screen_width: F64, is_still: Bool) -> Scene {
     loaded: session.loaded,
     hint: session.hint,
     forecast: foresight.shown,
-    chosen_thorn: session.chosen_thorn,
+    chosen_thorn: dragging.chosen,
   }
 
   if is_still { return still }

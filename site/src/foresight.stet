@@ -1,6 +1,7 @@
-// Look ahead: the switch, and the forecast of the wand's bubble. It only reads the session.
+// Look ahead: the switch, and the forecast of the wand's bubble. It changes nothing else.
 import storage
 import worker
+import ./aim
 import ./rules/forecast { Forecast, foretell }
 import ./rules/game { Game }
 import ./rules/wand { Move }
@@ -18,7 +19,7 @@ data Question { game: Game, move: Move }
 data Answer { question: Question, forecast: Frozen<Forecast> }
 
 live question = if @is_on and session.game.phase == :aiming {
-  session.loaded.map(move => Question { game: session.game, move })
+  aim.loaded.map(move => Question { game: session.game, move })
 } else {
   none
 }

@@ -1,8 +1,10 @@
 // Playing with the keyboard.
 import browser
 import widgets/shortcuts { Command }
+import ./aim
 import ./dragging
 import ./foresight
+import ./hinting
 import ./physics/air { BubbleSize }
 import ./physics/geometry { Point, point }
 import ./session
@@ -59,7 +61,7 @@ pub fn press(event: KeyEvent) {
   // Space belongs to the button that has the focus, if one has.
   if event.key == " " and not event.target_is_self { return }
   if event.key.to_int() is some(digit) and not (event.ctrl or event.meta or event.alt) {
-    if BubbleSize.of(digit) is some(puffs) { session.choose_size(puffs) }
+    if BubbleSize.of(digit) is some(puffs) { aim.choose_size(puffs) }
     return ready_to_blow()
   }
 
@@ -75,11 +77,11 @@ pub fn press(event: KeyEvent) {
 
 fn run(action: Action, is_repeat: Bool) {
   match action {
-    :turn(steps) => session.turn(steps)
-    :resize(change) => session.resize(change)
+    :turn(steps) => aim.turn(steps)
+    :resize(change) => aim.resize(change)
     :blow => session.blow()
     :undo => session.take_back()
-    :hint => session.ask_for_hint()
+    :hint => hinting.ask()
     :look_ahead => foresight.toggle()
     :deep_breath => session.take_deep_breath()
     :start_over => session.start_over()

@@ -1,6 +1,8 @@
 // What's shown beside the frame: the doll's request, the controls, and how the game ended.
 import icons { Icon }
+import ./aim
 import ./foresight
+import ./hinting
 import ./house { Stars }
 import ./keys
 import ./physics/air { BubbleSize, largest_bubble }
@@ -36,10 +38,10 @@ pub view Request() {
         for pip in 0..target { <i class.full={pip < @puffs}></i> }
       </div>
     }
-    <p role="status" class.hint={session.hint is not none}>
-      if session.hint is some(hint) {
+    <p role="status" class.hint={hinting.hint is not none}>
+      if hinting.hint is some(hint) {
         {words.advice(hint)}
-      } else if session.is_thinking {
+      } else if hinting.is_thinking {
         "She’s thinking…"
       } else {
         {situation(session.game)}
@@ -78,7 +80,7 @@ view Blowing() {
     for puffs in 1..=largest_bubble { <SizeButton puffs={puffs}/> }
   </div>
   <div class="breathing">
-    <button id="blow" class="primary" disabled={session.size is none} on.click={session.blow()}>
+    <button id="blow" class="primary" disabled={aim.size is none} on.click={session.blow()}>
       <Icon name={icons.wind}/>"Blow"
     </button>
     if not session.is_daydream {
@@ -102,9 +104,9 @@ view Blowing() {
     </button>
     <button
       class="ghost"
-      disabled={not session.can_hint}
+      disabled={not hinting.can_ask}
       on.click={
-        session.ask_for_hint()
+        hinting.ask()
         keys.ready_to_blow()
       }
     >
@@ -117,9 +119,9 @@ view SizeButton(puffs: BubbleSize) {
   <button
     class="plain size"
     aria-label={count_puffs(puffs)}
-    aria-pressed={session.size == puffs}
+    aria-pressed={aim.size == puffs}
     disabled={not session.game.can_blow(puffs)}
-    on.click={session.choose_size(puffs)}
+    on.click={aim.choose_size(puffs)}
   >
     <span style.width="{50 + puffs * 8}%">{puffs}</span>
   </button>

@@ -1,22 +1,20 @@
 // The game that's being played, and all that the player can do to it.
 import storage
-import worker
 import extra/undo
+import ./aim
 import ./art/bursts { Burst, burst_seconds }
-import ./art/framing
 import ./dragging
+import ./hinting
 import ./keeping
-import ./physics/air { BubbleSize, outside }
+import ./physics/air { outside }
 import ./physics/geometry { Point }
 import ./physics/soap { News }
 import ./rules/game { Game }
-import ./rules/hints { Hint }
-import ./rules/keepsake
 import ./rules/level { Level }
 import ./rules/levels { levels }
 import ./rules/progress { Progress }
 import ./rules/replay
-import ./rules/wand { Move, Notch }
+import ./rules/wand { Move }
 import ./sound
 
 const ticks_a_second = 140.0
@@ -37,67 +35,29 @@ data Step { game: Game, rested: Game }
 
 // The game as it was before each bubble, deep breath, drag and fresh start.
 var history = undo.History<Step>.new(max_steps: 200)
-pub var notch: Notch = 12
-var chosen_size: BubbleSize = 3
 
 // A bubble that was blown while the walls were still moving. It goes when they stop.
-var waiting: Move? = none
+pub var waiting: Move? = none
 
 pub var recent_pops = List<Burst>()
 
 // When the last game was won, in seconds on the frames' clock.
 pub var won_at = 0.0
 
-// A hint lasts until the next move or deep breath is made or taken back.
-pub var hint: Hint? = none
-pub live is_thinking = think.running
-
-// Where the wand stood when she was last set thinking.
-var asked_at: Notch = 0
-
-pub live can_hint = @game.phase == :aiming and not @game.level.solution.is_empty()
 pub live can_undo = @history.can_undo() or (not @is_daydream and @game.has_begun())
 pub live level_number = 1 + (levels.find_where(level => level.name == @game.level.name) else 0)
 pub live next_level = levels[@level_number % levels.size]
 pub live is_daydream = @game.level.is_daydream()
 pub live is_over = @game.phase is :won | :opened | :breathless
-
-// The chosen size, or else the largest that can still be blown.
-pub live size = BubbleSize.of(min(@chosen_size, min(@game.level.largest, @game.breath_left())))
-
-// The bubble that's on the wand.
-pub live loaded = if @is_over or @waiting is not none {
-  none
-} else {
-  @size.map(puffs => Move { notch: @notch, puffs })
-}
-
-// The wand leaves room for the next bubble even while another is waiting, so that it holds still.
-pub live wand_distance = framing.wand_distance(
-  @game,
-  @notch,
-  if @is_over { none } else { @size },
-  @game.foam.air.blown > @rested.foam.air.blown,
-)
-
-pub fn aim(toward: Notch) { @notch = hints.snapped(toward, @hint) }
-
-pub fn turn(steps: Int) { @notch = wand.turned(@notch, steps) }
-
-pub fn choose_size(puffs: BubbleSize) { @chosen_size = puffs }
-
-pub fn resize(change: Int) {
-  current = @size else return
-  @chosen_size = BubbleSize.of(current + change) else current
-}
+pub live has_just_blown = @game.foam.air.blown > @rested.foam.air.blown
 
 pub fn blow() {
-  move = @loaded else return
+  move = aim.loaded else return
   if @game.phase == :settling { @waiting = move } else { launch(move) }
 }
 
 fn launch(move: Move) {
-  drop_hint()
+  hinting.drop()
   before = step()
   if not @game.blow(move) { return }
   @history.record(before)
@@ -107,7 +67,7 @@ fn launch(move: Move) {
 pub fn take_deep_breath() {
   before = step()
   if not @game.take_deep_breath() { return }
-  drop_hint()
+  hinting.drop()
   @history.record(before)
   keep(@game)
 }
@@ -143,40 +103,6 @@ pub fn take_back() {
   keep(undone.rested)
 }
 
-pub fn ask_for_hint() {
-  if not @can_hint { return }
-  if hints.ready_hint(@game.level.solution, @game.moves) is some(answer) { return give(answer) }
-
-  // Asking the same thing again doesn't make her begin again.
-  if think.running and @asked_at == @notch { return }
-  @hint = none
-  @asked_at = @notch
-  think(@game, @notch)
-}
-
-action think(game: Game, notch: Notch) {
-  restart if running
-
-  (text, level) = (keepsake.written(game), game.level)
-  answer = await worker.run(() => hints.hint_for_written(text, level, notch))
-
-  // If no worker can be loaded, a pause is better than no answer.
-  give(answer else hints.hint_for(game, notch))
-}
-
-fn give(answer: Hint) {
-  @hint = answer
-  if answer is :blow(move) {
-    @notch = move.notch
-    @chosen_size = move.puffs
-  }
-}
-
-fn drop_hint() {
-  think.stop()
-  @hint = none
-}
-
 pub fn open(level: Level) {
   @history.clear()
   begin(keeping.game_of(level))
@@ -203,7 +129,7 @@ fn begin(take at_rest: Game) {
 fn let_go() {
   @waiting = none
   @recent_pops.clear()
-  drop_hint()
+  hinting.drop()
   dragging.let_go()
 }
 

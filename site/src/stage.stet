@@ -1,9 +1,11 @@
 // The canvas: the loop that keeps it drawn, and what a pointer does on it.
 import browser
+import ./aim
 import ./art/framing
 import ./art/picture { Scene }
 import ./dragging
 import ./foresight
+import ./hinting
 import ./keys
 import ./physics/geometry { Point, point }
 import ./rules/wand
@@ -37,7 +39,7 @@ pub view Stage() {
     // Turning the wand can rescale the picture, which would take a thorn from under the pointer.
     is_drawn_back = @drawn_width > framing.usual_width(session.game.level)
     if @is_over_thorn and @pressed is none and is_drawn_back { return }
-    session.aim(wand.notch_toward(spot_under(event)))
+    aim.point_toward(wand.notch_toward(spot_under(event)))
   }
 
   fn begin(event: PointerEvent) {
@@ -66,7 +68,7 @@ pub view Stage() {
 
   <canvas
     role="img"
-    aria-label={words.picture(session.game, session.notch)}
+    aria-label={words.picture(session.game, aim.notch)}
     class.grabbing={@is_over_thorn}
     on.mount={await keep_drawn(element)}
     on.pointerdown={begin(event)}
@@ -116,17 +118,17 @@ fn keep_drawn(canvas: HTMLCanvasElement) {
 }
 
 fn wanted_width() -> F64 {
-  framing.width_for(session.game, session.notch, session.wand_distance)
+  framing.width_for(session.game, aim.notch, aim.wand_distance)
 }
 
 fn scene_at(seconds: F64, screen_width: F64, is_still: Bool) -> Scene {
   still = Scene {
     width: @drawn_width,
     screen_width,
-    notch: session.notch,
-    wand_distance: session.wand_distance,
-    loaded: session.loaded,
-    hint: session.hint,
+    notch: aim.notch,
+    wand_distance: aim.wand_distance,
+    loaded: aim.loaded,
+    hint: hinting.hint,
     forecast: foresight.shown,
     chosen_thorn: dragging.chosen,
   }

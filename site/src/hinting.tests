@@ -6,6 +6,7 @@ import ./playing {
   text_of, wait_for_rest, wand_notch,
 }
 import ./rules/samples { ballroom, cupboard, library, pantry, scullery }
+import ./rules/wand { Move }
 
 with test_tabs
 

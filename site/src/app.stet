@@ -4,6 +4,7 @@ import icons { Icon }
 import site
 import widgets/tooltips
 import ./art/drawing { CanvasLettering, Lettering }
+import ./clock  // Nothing calls it, but its task starts with the page.
 import ./double_clicks
 import ./help { Help }
 import ./house { House }

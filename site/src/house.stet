@@ -1,13 +1,14 @@
 // The doll's house, in which a level is chosen. A room's window is lit once it's been built.
 import icons { Icon }
 import widgets/dialog
+import ./keeping
 import ./rules/level { Level }
 import ./rules/levels { levels }
 import ./rules/progress { most_stars }
 import ./session
 
 pub view House(on.close) {
-  live built = levels.count(level => session.progress.stars_in(level) > 0)
+  live built = levels.count(level => keeping.progress.stars_in(level) > 0)
 
   <dialog.Dialog class="house" aria-label="The house" on.close={on.close()}>
     <header>
@@ -35,7 +36,7 @@ pub view House(on.close) {
 }
 
 view RoomButton(level: Level, on.choose) {
-  live stars = session.progress.stars_in(level)
+  live stars = keeping.progress.stars_in(level)
 
   <button
     class="plain room"

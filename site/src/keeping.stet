@@ -1,7 +1,23 @@
-// Keeps each level's game in the browser, under a key of its own, apart from the stars.
+// What's kept in the browser: the player's progress, and each level's game under a key of its own.
+import storage
 import ./rules/game { Game }
 import ./rules/keepsake
 import ./rules/level { Level }
+import ./rules/levels { levels }
+import ./rules/progress { Progress }
+
+live saved = storage.slot("progress", Progress {})
+pub live progress = @saved.value
+
+pub fn latest_level() -> Level {
+  levels.first_where(level => level.name == @saved.value.latest) else levels[0]
+}
+
+pub fn record_visit(level: Level) { @saved.change(it => it.latest = copy level.name) }
+
+pub fn record_win(game: Game) {
+  @saved.change(it => it.record_win(game.level.name, game.moves.size, game.took_deep_breath()))
+}
 
 // The games that the browser wouldn't store, by their level's name. They last until a reload.
 var unstored = Map<Text, Text>()

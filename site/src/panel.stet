@@ -144,7 +144,7 @@ view Victory() {
       }
     </p>
     <div class="buttons">
-      <button class="primary" autofocus on.click={session.open_next()}>
+      <button class="primary" autofocus on.click={session.open(session.next_level)}>
         if @is_last { "On to free play" } else { "Next room" }
       </button>
       <button on.click={session.start_over()}>"Play again"</button>

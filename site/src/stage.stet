@@ -4,6 +4,7 @@ import ./aim
 import ./art/framing
 import ./art/picture { Scene }
 import ./dragging
+import ./effects
 import ./foresight
 import ./hinting
 import ./keys
@@ -134,5 +135,5 @@ fn scene_at(seconds: F64, screen_width: F64, is_still: Bool) -> Scene {
   }
 
   if is_still { return still }
-  Scene { ..still, pops: session.recent_pops, seconds, seconds_since_win: seconds - session.won_at }
+  Scene { ..still, pops: effects.recent_pops, seconds, seconds_since_win: seconds - effects.won_at }
 }

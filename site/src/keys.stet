@@ -1,5 +1,4 @@
 // Playing with the keyboard.
-import browser
 import widgets/shortcuts { Command }
 import ./aim
 import ./dragging
@@ -8,6 +7,7 @@ import ./hinting
 import ./physics/air { BubbleSize }
 import ./physics/geometry { Point, point }
 import ./session
+import ./space
 
 pub type Action =
   | turn(Int)
@@ -62,7 +62,7 @@ pub fn press(event: KeyEvent) {
   if event.key == " " and not event.target_is_self { return }
   if event.key.to_int() is some(digit) and not (event.ctrl or event.meta or event.alt) {
     if BubbleSize.of(digit) is some(puffs) { aim.choose_size(puffs) }
-    return ready_to_blow()
+    return space.give_back_to_blow(:press)
   }
 
   action = @listener.press(event, @commands) else return
@@ -72,7 +72,7 @@ pub fn press(event: KeyEvent) {
   run(action, event.repeat)
 
   // If the button took the focus while Space was down, letting go would blow a second bubble.
-  if action != :blow { ready_to_blow() }
+  if action != :blow { space.give_back_to_blow(:press) }
 }
 
 fn run(action: Action, is_repeat: Bool) {
@@ -88,25 +88,4 @@ fn run(action: Action, is_repeat: Bool) {
     :next_thorn => dragging.choose_next()
     :nudge(heading) => dragging.nudge(heading, is_repeat)
   }
-}
-
-// After any key of the game's, Space should blow, and not press whatever was clicked last.
-pub fn ready_to_blow() {
-  _ = leave_control()
-  Window.focus("blow")
-}
-
-// So it should after aiming with a pointer, under which the page mustn't scroll. If no control had
-// the focus, Space blows already, and one that's down would blow again if the button took it.
-pub fn ready_after_pointing() {
-  if not leave_control() { return }
-  if document.get_element_by_id("blow") is some(blow) { blow.focus(prevent_scroll: true) }
-}
-
-// Takes Space from the control that has it, if one has. Blow can't do that while it's disabled.
-fn leave_control() -> Bool {
-  focused = document.active_element else return false
-  if not focused.matches(":is(button, input):not(#blow, .ending *)") { return false }
-  focused.blur()
-  true
 }

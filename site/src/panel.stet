@@ -4,12 +4,12 @@ import ./aim
 import ./foresight
 import ./hinting
 import ./house { Stars }
-import ./keys
 import ./physics/air { BubbleSize, largest_bubble }
 import ./rules/levels { levels }
 import ./rules/progress { most_stars, stars_for }
 import ./rules/words { count_bubbles, count_puffs, situation }
 import ./session
+import ./space
 
 pub view Request() {
   live level = session.game.level
@@ -84,13 +84,7 @@ view Blowing() {
       <Icon name={icons.wind}/>"Blow"
     </button>
     if not session.is_daydream {
-      <button
-        disabled={not session.game.can_take_deep_breath()}
-        on.click={
-          session.take_deep_breath()
-          keys.ready_to_blow()
-        }
-      >
+      <button disabled={not session.game.can_take_deep_breath()} on.click={take_deep_breath()}>
         <Icon name={icons.circle_plus}/>"Deep breath"
       </button>
     }
@@ -102,17 +96,22 @@ view Blowing() {
     <button class="ghost" disabled={not session.game.has_begun()} on.click={session.start_over()}>
       <Icon name={icons.rotate_ccw}/>"Start over"
     </button>
-    <button
-      class="ghost"
-      disabled={not hinting.can_ask}
-      on.click={
-        hinting.ask()
-        keys.ready_to_blow()
-      }
-    >
+    <button class="ghost" disabled={not hinting.can_ask} on.click={ask_for_hint()}>
       <Icon name={icons.lightbulb}/>"Hint"
     </button>
   </div>
+}
+
+// A button keeps Space until the player next aims, so that it can be pressed again. These two don't,
+// since there's only one deep breath, and a hint does the aiming itself.
+fn take_deep_breath() {
+  session.take_deep_breath()
+  space.give_back_to_blow(:press)
+}
+
+fn ask_for_hint() {
+  hinting.ask()
+  space.give_back_to_blow(:press)
 }
 
 view SizeButton(puffs: BubbleSize) {

@@ -7,11 +7,11 @@ import ./dragging
 import ./effects
 import ./foresight
 import ./hinting
-import ./keys
 import ./physics/geometry { Point, point }
 import ./rules/wand
 import ./rules/words
 import ./session
+import ./space
 
 // How near a thorn the pointer has to be to pick it up, in pixels.
 const grabbing_reach = 22.0
@@ -33,7 +33,7 @@ pub view Stage() {
 
   fn follow(event: PointerEvent) {
     if (@pressed else event.id) != event.id { return }
-    keys.ready_after_pointing()
+    space.give_back_to_blow(:pointing)
     @is_over_thorn = thorn_under(event) is not none
     if dragging.is_gripping { return dragging.pull(spot_under(event), @drawn_width) }
 

@@ -36,7 +36,7 @@ test "one deep breath adds 3 puffs, is kept, and is given back by Undo and by St
   expect breathing(tab) == taken
 }
 
-test "after a click on it, Space blows" {
+test "after a click on Deep breath, Space blows" {
   tab = open_still_game()
   tab.click("Deep breath")
   tab.press("space")
@@ -74,7 +74,7 @@ test "a win after a deep breath earns one star, and the ending says why" {
   expect best_stars(tab) == "1 of 3 stars" and breathing(tab) == ("6 of 19 puffs", "15 puffs", true)
 }
 
-test "it never lowers my best" {
+test "a win after a deep breath never lowers a level's best stars" {
   tab = open_still_game()
   play(tab, Move { notch: 18, puffs: 4 })
   expect tab.is_visible(role(:img, "3 of 3 stars"))
@@ -86,7 +86,7 @@ test "it never lowers my best" {
   expect best_stars(tab) == "3 of 3 stars"
 }
 
-test "in a game that has come back, she foretells with its puffs, and Undo finds it in its place" {
+test "after a reload, hints and forecasts use a deep breath's puffs, and Undo finds it in its place" {
   set_time_limit(120s)
   tab = come_up_short_in_pantry()
   tab.reload()
@@ -118,7 +118,7 @@ test "running out of breath still loses, with a deep breath or without" {
   expect ending(tab) == "Out of breath"
 }
 
-test "there's none while the walls move, nor in the daydream, and it allows no larger bubble" {
+test "Deep breath does nothing while walls move or in the daydream, and allows no larger bubble" {
   tab = open_still_game()
   choose_level(tab, nursery)
   blow(tab, Move { notch: 18, puffs: 3 })
@@ -135,7 +135,7 @@ test "there's none while the walls move, nor in the daydream, and it allows no l
   expect tab.is_disabled("Undo")
 }
 
-test "taking it drops a hint or a question that didn't count on it, and a second D drops nothing" {
+test "a deep breath drops a hint or a question from before it, and a second D drops nothing" {
   tab = open_still_game()
   choose_level(tab, library)
   play(tab, Move { notch: 6, puffs: 6 })

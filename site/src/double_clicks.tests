@@ -60,7 +60,7 @@ test "a double click or tap on any room just opens it" {
 }
 
 // In a wide window, most of the controls and the edge of the frame lie beside a dialog.
-test "nor does one that closes a dialog in any other way touch what's beneath" {
+test "a double click or tap that closes a dialog, by Close or beside it, touches nothing beneath" {
   set_time_limit(3m)
   (device, opener) = (each(Device.desktop, :phone), each("Choose a room", "How to play"))
   tab = open_game(device: device, frame_rate: 1)
@@ -80,7 +80,7 @@ test "nor does one that closes a dialog in any other way touch what's beneath" {
   }
 }
 
-test "a press counts if it's later than that, or elsewhere, or a key closed the dialog" {
+test "a press after a dialog closes counts if it's late, or far off, or a key closed the dialog" {
   set_time_limit(3m)
   device = each(Device.desktop, :phone)
   tab = open_game(device: device, frame_rate: 1)

@@ -35,7 +35,7 @@ fn ringed(tab: BrowserTab, level: Level, color: TestColor = mint) -> List<Bool> 
   })
 }
 
-test "the switch is off at first, is remembered, and works by a click or by L" {
+test "Look ahead is off at first, is remembered, and is switched by a click or by L" {
   tab = open_still_game()
   expect not tab.is_checked("Look ahead") and next_forecast(tab) == ""
   tab.click("Look ahead")
@@ -48,14 +48,14 @@ test "the switch is off at first, is remembered, and works by a click or by L" {
   expect not tab.is_checked("Look ahead")
 }
 
-test "it works even if the browser won't store it" {
+test "Look ahead works even if the browser won't store its setting" {
   tab = open_still_game()
   tab.set_storage_full(true)
   tab.press("l")
   expect tab.is_checked("Look ahead") and next_forecast(tab) == "Her room would hold 9 puffs."
 }
 
-test "looking foretells each size, and changes nothing" {
+test "Look ahead foretells each size, and changes nothing" {
   tab = look_at(cupboard)
   for (puffs, line) in [
     (3, "Her room would hold 9 puffs."),
@@ -85,7 +85,7 @@ fn outer_walls(tab: BrowserTab) -> List<F64> {
   })
 }
 
-test "the walls come to rest where the faint ones were" {
+test "the walls come to rest where the forecast's faint ones were" {
   tab = look_at(cupboard)
   expect forecast_for(tab, 18, 3) == "Her room would hold 9 puffs."
   faint = outer_walls(tab)
@@ -110,7 +110,7 @@ test "a loss is foretold in red, in a game that has come back too" {
   expect ringed(tab, greenhouse, color: rose) == [false, false]
 }
 
-test "so is being left outside, and air that would escape in the daydream" {
+test "Look ahead foretells that she'd be outside, and the air that would escape in the daydream" {
   tab = look_at(porch)
   expect forecast_for(tab, 0, 3) == "She’d be outside."
   choose_level(tab, daydream)
@@ -144,7 +144,7 @@ test "when the aim, the size or the game changes, the last forecast goes at once
   expect next_forecast(tab) == line
 }
 
-test "there's none while the walls are moving, and a hint's bubble is foretold like any other" {
+test "there's no forecast while the walls move, and a hint's bubble is foretold like any other" {
   tab = look_at(cupboard)
   expect forecast_for(tab, 18, 1) == "Her room would hold 7 puffs."
   tab.press("space")

@@ -61,7 +61,7 @@ fn is_marked(tab: BrowserTab, notch: Notch) -> Bool {
   next_picture(tab, scullery).color_at(polar(358.0, wand.angle_of(notch))) == mark_gold
 }
 
-test "aiming while she thinks keeps the question, and asking changes nothing" {
+test "aiming while she thinks of a hint keeps the question, and asking changes nothing" {
   tab = stray_in_scullery()
   (kept, stars) = (tab.stored(:local, "game/The Scullery"), tab.stored(:local, "progress"))
   aim_at(tab, 35)
@@ -76,7 +76,7 @@ test "aiming while she thinks keeps the question, and asking changes nothing" {
   expect breath(tab) == "14 puffs" and tab.is_disabled("Undo")
 }
 
-test "asking again from another notch replaces the question" {
+test "asking for a hint again from another notch replaces the question" {
   tab = stray_in_scullery()
   aim_at(tab, 35)
   for key in ["h", "right", "h"] { tab.press(key) }
@@ -84,7 +84,7 @@ test "asking again from another notch replaces the question" {
   expect is_marked(tab, 40) and not is_marked(tab, 32)
 }
 
-test "Undo, Start over, blowing or leaving drops the question, and its answer never shows" {
+test "Undo, Start over, blowing or leaving drops a hint that she's thinking of, which never shows" {
   set_time_limit(120s)
   tab = stray_in_scullery()
   tab.press("1")

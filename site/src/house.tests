@@ -85,7 +85,7 @@ test "the house shows the stars of the game that was really played" {
   expect tab.attribute(css(".built .stars"), "aria-label") == "2 of 3 stars"
 }
 
-test "a double click on a room just opens it, as it was left" {
+test "a double click on a room leaves its kept game as it was" {
   set_time_limit(120s)
   tab = open_game()
   choose_level(tab, scullery)
@@ -100,7 +100,7 @@ test "a double click on a room just opens it, as it was left" {
   }
 }
 
-test "a click blows soon after that, and two quick ones blow two bubbles" {
+test "a click blows soon after a double click on a room, and two quick ones blow two bubbles" {
   set_time_limit(120s)
   tab = open_game()
   tab.click("Choose a room")

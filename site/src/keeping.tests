@@ -79,7 +79,7 @@ test "a puzzle that has come back counts all its bubbles, and opens afresh once 
   expect tab.attribute(css(".built .stars"), "aria-label") == "3 of 3 stars"
 }
 
-test "Undo takes back its bubbles one at a time, and what's left of it is kept" {
+test "after a reload, Undo takes back a puzzle's bubbles one at a time, and the rest is kept" {
   tab = reload_in_pantry()
   tab.click("Undo")
   expect figures(tab) == ("8 of 19 puffs", "13 puffs")
@@ -188,7 +188,7 @@ test "a tab that only looks at a level doesn't spoil the game that another is pl
   expect figures(idle) == ("7 of 10 puffs", "11 puffs")
 }
 
-test "what was saved before games were kept still opens" {
+test "progress that's saved with no kept game and no list of deep breaths still opens" {
   tab = open_still_game()
   tab.store(:local, "progress", `{"fewest":{"The Cupboard":2},"latest":"The Pantry"}`)
   tab.reload()

@@ -48,7 +48,7 @@ test "after a click on Undo and an arrow key, Space blows" {
   expect breath(tab) == "9 puffs"
 }
 
-test "so it does after aiming with the mouse, until Undo is reached by Tab" {
+test "after a click on Undo and aiming with the mouse, Space blows, until Undo is reached by Tab" {
   set_time_limit(120s)
   tab = open_game()
   play(tab, Move { notch: 54, puffs: 3 })
@@ -65,7 +65,7 @@ test "so it does after aiming with the mouse, until Undo is reached by Tab" {
   expect breath(tab) == "9 puffs"
 }
 
-test "and after a click on a size, or on a room" {
+test "after a click on a size or on a room, and aiming with the mouse, Space blows" {
   set_time_limit(120s)
   tab = open_game()
   tab.click("4 puffs")
@@ -102,7 +102,7 @@ test "whichever control was used last, aiming gives Space back to Blow" {
   }
 }
 
-test "if the frame is too full to blow, Space then does nothing" {
+test "if the frame is too full to blow, Space does nothing after aiming" {
   set_time_limit(120s)
   var full = played(daydream, List.filled(12, Move { notch: 18, puffs: 6 }))
   expect full.play(Move { notch: 54, puffs: 1 })
@@ -126,7 +126,7 @@ test "an ending's buttons keep Space, wherever the mouse goes" {
   expect breath(tab) == breath_left
 }
 
-test "so do a dialog's" {
+test "a dialog's buttons keep Space, wherever the mouse goes" {
   tab = open_game()
   tab.click("How to play")
   tab.focus("Close")
@@ -167,7 +167,7 @@ test "the keys don't play while the help is open" {
   expect not tab.is_visible("Move the wand clockwise") and breath(tab) == "11 puffs"
 }
 
-test "a slip from 4 on to R can be undone, and so can the moves before it" {
+test "Start over by R can be undone, and so can the moves before it" {
   tab = open_game()
   play(tab, Move { notch: 18, puffs: 2 })
   for key in ["r", "r", "z"] { tab.press(key) }
@@ -254,7 +254,7 @@ test "the help explains looking ahead, dead ends and hints, and lists L" {
   expect tab.has_text(css("dl.shortcuts"), "Look ahead")
 }
 
-test "it explains the deep breath too, and lists D only in a puzzle" {
+test "the help explains the deep breath, and lists D only in a puzzle" {
   (level, has_key) = each((cupboard, true), (daydream, false))
   tab = open_game()
   choose_level(tab, level)

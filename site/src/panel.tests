@@ -29,7 +29,7 @@ test "a dead end is told of, through a reload, until it's undone" {
   expect status(tab) == "Her room needs 21 puffs more."
 }
 
-test "air enough can still be a dead end, which isn't a loss" {
+test "a puzzle with air enough can still be at a dead end, which isn't a loss" {
   tab = open_still_game()
   choose_level(tab, library)
   play(tab, Move { notch: 21, puffs: 6 })
@@ -78,7 +78,7 @@ test "on a phone, every level's frame, forecast and controls are all on the scre
   }
 }
 
-test "so is Deep breath, beside Blow, and taking it leaves the frame as it was" {
+test "on a phone, Deep breath fits beside Blow, and taking it leaves the frame as it was" {
   set_time_limit(120s)
   tab = open_game(device: each(:narrow_window, :phone))
   for level in puzzles {
@@ -92,7 +92,7 @@ test "so is Deep breath, beside Blow, and taking it leaves the frame as it was" 
   }
 }
 
-test "the frame is as wide as it was before that button" {
+test "on a phone, the frame is at least 313 pixels wide, and 12 more with a mouse's controls" {
   (device, in_cupboard, in_ballroom) =
     each((Device.narrow_window, 325.0, 344.0), (:phone, 313.0, 332.0))
   tab = open_game(device: device)
@@ -126,7 +126,7 @@ test "the frame stays put as forecasts, warnings, hints and endings come and go"
   expect tab.has_text(css(".ending"), "deep breath") and tab.bounding_box(css("canvas")) == frame
 }
 
-test "so it does for the longest forecast, and the longest status line" {
+test "on a phone, the frame stays put for the longest forecast and the longest status line" {
   set_time_limit(120s)
   tab = open_game(device: each(:narrow_window, :phone))
   tab.press("l")

@@ -112,7 +112,7 @@ fn blow_six(tab: BrowserTab) {
 
 type Upset = rooms_burst | bubble_is_blown | bubble_is_in_flight | beyond_rim
 
-test "so it does, or as near as the rim allows, whatever rescales the picture" {
+test "a held thorn stays as near the pointer as the rim allows, whatever rescales the picture" {
   set_time_limit(3m)
   upset = each(Upset.all)
   tab = open_kept(played(daydream, List.filled(10, Move { notch: 18, puffs: 6 })))

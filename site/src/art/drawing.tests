@@ -30,7 +30,7 @@ test "each of the attic's rooms shows its own puffs, and the wand's bubble shows
     == ["6", "9", "5", "3", "7", "2", "4"]
 }
 
-test "so do those of any game, as rooms join and burst, and as the breath runs short" {
+test "in any game, the rooms and the wand show their puffs as walls pop and the breath runs short" {
   set_time_limit(120s)
   level = each(cupboard, nursery, attic, ballroom, daydream)
   var rng = rng_for(level), game = Game(level)
@@ -82,7 +82,7 @@ fn ground_of(number: Painted, picture: Picture) -> List<TestColor> {
 }
 
 // Her room's number stands just beside the thorn. The lettering is unseen, which bares its ground.
-test "a ring doesn't run through a number, and nor does it darken the number's ground" {
+test "a forecast's ring doesn't run through a number, or darken the number's ground" {
   set_time_limit(120s)
   (level, puffs, text) = each((cupboard, 4, "6"), (greenhouse, 6, "16"))
   tab = open_game()

@@ -33,7 +33,7 @@ test "every room's number is in that room, wherever the doll and the thorns are"
 }
 
 // The two large rooms are joined, and the small one floats to the middle of them.
-test "so is the number of a room that has a bubble floating at its center" {
+test "a room's number is in that room, though a bubble floats at its center" {
   seeds: List<Seed> = [
     Seed { puffs: 20 },
     Seed { puffs: 1, notch: 18 },

@@ -77,7 +77,7 @@ test "a wall that slides off the doll doesn't lose the game" {
 }
 
 // A large bubble shoves a small one over the doll and off her again, and runs on to the thorn.
-test "nor does it when another bubble bursts in the very same tick" {
+test "a wall that slides off the doll doesn't lose, though another bubble bursts in that tick" {
   var game = Game(Level {
     ..parlor,
     seeds: [Seed { puffs: 1 }],

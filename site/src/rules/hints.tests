@@ -64,12 +64,12 @@ fn undone(game: Game, bubbles: Int) -> Game {
   played(game.level, game.moves[..game.moves.size - bubbles], deep_breath_at: game.deep_breath_at)
 }
 
-test "her own solution comes first, though one bubble would win at once" {
+test "a hint follows her own solution, though one bubble would win at once" {
   expect played(library, [Move { notch: 17, puffs: 4 }]).phase == :won
   expect hint_for(Game(library), 17) == :blow(Move { notch: 12, puffs: 3 })
 }
 
-test "her solution counts if it wins early, and not if there's no breath for it" {
+test "a hint follows her solution if it wins early, and not if there's no breath for it" {
   (one, three) = (Move { notch: 18, puffs: 1 }, Move { notch: 18, puffs: 3 })
   early = Level { ..cupboard, solution: [one, three, three] }
   expect hint_for(played(early, [Move { notch: 17, puffs: 1 }]), 0) == :blow(three)
@@ -87,7 +87,7 @@ test "a hint uses a deep breath's puffs once it's taken, and not before" {
     == :blow(Move { notch: 21, puffs: 4 })
 }
 
-test "going back, it counts on a deep breath only if Undo would leave it taken" {
+test "a hint to go back counts on a deep breath only if Undo would leave it taken" {
   set_time_limit(4m)
   (deep_breath_at, bubbles) = each((0, 1), (1, 1), (2, 2))
   game = played(
@@ -98,7 +98,7 @@ test "going back, it counts on a deep breath only if Undo would leave it taken" 
   expect hint_for(game, 0) == :go_back(bubbles) and plain_hint(game, 0) == :go_back(bubbles)
 }
 
-// The ticket's three rules, with every bubble tried.
+// A slow model of a hint: her solution, or else the best of every bubble, or else how far to undo.
 fn plain_hint(game: Game, wand_notch: Notch) -> Hint {
   if wins_with_rest(game) { return :blow(game.level.solution[game.moves.size]) }
   var winners = List<Move>()
@@ -164,7 +164,7 @@ test "a hint is the one that trying every bubble finds" {
 }
 
 // In the second game the rooms already add up, and only need a shove.
-test "so it is where many bubbles win, with the wand on the far side" {
+test "where many bubbles win, and the wand is far off, a hint is the one that trying them all finds" {
   set_time_limit(4m)
   game = played(cupboard, [each(Move { notch: 18, puffs: 1 }, Move { notch: 66, puffs: 4 })])
   hint = hint_for(game, 54)

@@ -32,7 +32,7 @@ test "a game that's put away after every turn plays on like one that never was" 
   }
 }
 
-test "a text that's cut short, or has any byte changed, can't be read" (place: u16, byte: u8) {
+test "a kept game that's cut short, or has any byte changed, is refused" (place: u16, byte: u8) {
   text = written(played(cupboard, [Move { notch: 18, puffs: 1 }]))
   at = Int(place) % text.size
   var changed = text.into_bytes()
@@ -41,7 +41,7 @@ test "a text that's cut short, or has any byte changed, can't be read" (place: u
   expect (game_in(changed.utf8_lossy(), cupboard) is none) == (byte != text[at])
 }
 
-test "nor can one whose checksum is right, if it breaks a rule" {
+test "a kept game that breaks a rule is refused, though its checksum is right" {
   body = json.encode(played(cupboard, [Move { notch: 18, puffs: 1 }]).snapshot())
   (lawful, unlawful) = each(
     (`"puffs":[0,7,0]`, `"puffs":[0,8,0]`),
@@ -60,7 +60,7 @@ test "nor can one whose checksum is right, if it breaks a rule" {
   expect game_in("{crc.crc32(0, spoiled)} {spoiled}", cupboard) is none
 }
 
-test "only a daydream can have air from moves that it has forgotten, and that has to add up" {
+test "only a kept daydream can have air from moves that it doesn't list, and that has to add up" {
   (level, escaped, is_lawful) =
     each((daydream, 5, true), (daydream, 4, false), (cupboard, 5, false))
   game = played(level, [Move { notch: 54, puffs: 1 }])
@@ -84,7 +84,7 @@ test "a game comes back with its deep breath, though that's all there is, or all
   expect game.is_under_way() and game_in(written(game), cupboard) == game
 }
 
-test "but not with one that was taken too late, after a bubble that it hasn't had, or in the daydream" {
+test "a kept deep breath is refused if it's too late, after a bubble that wasn't, or in a daydream" {
   (level, taken_at, is_lawful) =
     each((cupboard, 1, true), (cupboard, 2, false), (cupboard, 3, false), (daydream, 1, false))
   var game = Game(level)
@@ -95,8 +95,8 @@ test "but not with one that was taken too late, after a bubble that it hasn't ha
   expect (game_in("{crc.crc32(0, forged)} {forged}", level) is not none) == is_lawful
 }
 
-// The checksum is the one that the page wrote before there were deep breaths.
-test "a game that was kept before then comes back with its own still to take" {
+// The checksum is of a text that a player may still have, which lacks the newer fields.
+test "a game that's kept with no word of a deep breath comes back with its own still to take" {
   body = json.encode(played(cupboard, [Move { notch: 18, puffs: 1 }]).snapshot())
     .replace(`"forgotten_puffs":0,`, "")
   var game = game_in("1332210772 {body}", cupboard) else panic("the game didn't come back")
@@ -115,7 +115,8 @@ test "a daydream is no larger after 1,500 bubbles that burst than after its firs
   expect game_in(written(game), daydream) == game
 }
 
-// What the page used to keep after 600 of them: every move, and the 33 beads of every bubble.
+// A daydream of 600 burst bubbles as a player may still have it, with every move, and the 33 beads
+// of every bubble.
 fn long_daydream_text() -> Text {
   foam = Game(daydream).foam
   spare = Bead { position: polar(300.0, -1.0), velocity: polar(1e-200, 2.0) }
@@ -131,7 +132,7 @@ fn long_daydream_text() -> Text {
   "{crc.crc32(0, body)} {body}"
 }
 
-test "one that was kept at 2 MB comes back whole, and is small after its next bubble" {
+test "a daydream that was kept at 2 MB comes back whole, and is small after its next bubble" {
   text = long_daydream_text()
   var game = game_in(text, daydream) else panic("the game didn't come back")
   expect text.size > 2_000_000 and game.foam.air.puffs == [3600, 7, 3, 5, 2, 0]
@@ -161,12 +162,13 @@ test "whatever has come and gone in a daydream, its size goes by the walls that 
   }
 }
 
-// Each checksum is one that the page has written, so these are texts that players really have.
-test "a kept puzzle's text hasn't changed" {
+// The checksum stands for the whole text.
+test "a puzzle is kept as just the text that players' browsers already hold" {
   game = played(pantry, pantry.solution[..2], deep_breath_at: 1)
   expect written(game).starts_with("3982533683 ")
 }
 
+// The checksum is of a text that a player may still have.
 test "a daydream that was kept with its latest move, and a count of the air before it, comes back" {
   game = played(daydream, List.filled(3, bursting))
   body = json.fill(

@@ -84,7 +84,7 @@ fn expect_no_wall_spared(edit game: Game) {
   }
 }
 
-// When a thorn popped only one wall in a tick, the second wall here sprang back unharmed.
+// If a thorn popped only one wall in a tick, the second wall here would spring back unharmed.
 test "in the ballroom, a corner that's pushed on to a thorn loses every wall that touches it" {
   var game = Game(ballroom)
   for (notch, puffs) in [(66, 1), (0, 2), (65, 3), (21, 4), (59, 3), (66, 2)] {
@@ -93,7 +93,7 @@ test "in the ballroom, a corner that's pushed on to a thorn loses every wall tha
   }
 }
 
-// And here the thorn was through the second wall before it had another turn.
+// If a thorn popped only one wall in a tick, this one would be through the second by the next.
 test "in the daydream, a thorn that's dragged into a corner slips through none of its walls" {
   var game = Game(daydream)
   for i in 0..12 {
@@ -105,7 +105,7 @@ test "in the daydream, a thorn that's dragged into a corner slips through none o
 }
 
 // A kept game's Undo and hints play its moves again, so they have to turn out as they first did.
-// The checksum was taken before spare beads were swept away, which only changes their numbers.
+// The checksum leaves out the beads' numbers, which change as spare ones are swept away.
 test "every puzzle plays out as it always has, to the last bit of every wall" {
   set_time_limit(120s)
   var rng = random.new(1), checksum: u32 = 0

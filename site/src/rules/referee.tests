@@ -105,7 +105,7 @@ test "every puzzle is judged as the referee judges it, and each ending comes up"
 }
 
 // With the doll somewhere else, walls slide over her and off her far more often.
-test "so is any game, wherever the doll stands" (seed: u32) {
+test "any game is judged as the referee judges it, wherever the doll stands" (seed: u32) {
   set_time_limit(120s)
   var rng = random.new(seed), level = copy puzzles[rng.below(puzzles.size)]
   if rng.chance(0.5) { level.doll = polar(200.0 * rng.float(), 6.3 * rng.float()) }

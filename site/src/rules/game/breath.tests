@@ -24,7 +24,7 @@ test "a deep breath adds 3 puffs, once, and no larger bubble" {
   expect (game.foam, game.moves, game.phase) == (before.foam, before.moves, :aiming)
 }
 
-test "there's none while the walls are moving, once the game has ended, or in the daydream" {
+test "there's no deep breath while the walls move, once the game has ended, or in the daydream" {
   var moving = Game(parlor)
   expect moving.blow(Move { notch: right, puffs: 1 })
   var game = each(

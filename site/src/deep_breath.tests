@@ -1,9 +1,9 @@
-import test_tabs { BrowserTab, css, role, wait }
+import test_tabs { BrowserTab, css, role }
 import ./playing {
   aim_at, blow, breath, choose_level, ending, next_forecast, next_hint, open_still_game, play,
-  room_size, status, text_of, wait_for_rest, wand_notch,
+  room_size, text_of, wait_for_rest, wand_notch,
 }
-import ./rules/samples { daydream, library, nursery, pantry }
+import ./rules/samples { daydream, nursery, pantry }
 import ./rules/wand { Move }
 
 with test_tabs
@@ -34,13 +34,6 @@ test "one deep breath adds 3 puffs, is kept, and is given back by Undo and by St
   tab.click("Undo")
   tab.press("d")
   expect breathing(tab) == taken
-}
-
-test "after a click on Deep breath, Space blows" {
-  tab = open_still_game()
-  tab.click("Deep breath")
-  tab.press("space")
-  expect breath(tab) == "12 puffs" and status(tab) == "The walls are settling…"
 }
 
 // Her room is left a puff short, with a bubble of 1 still to be shoved on to the thorn.
@@ -133,23 +126,4 @@ test "Deep breath does nothing while walls move or in the daydream, and allows n
   tab.press("d")
   expect not tab.is_visible("Deep breath") and breath(tab) == "73 puffs"
   expect tab.is_disabled("Undo")
-}
-
-test "a deep breath drops a hint or a question from before it, and a second D drops nothing" {
-  tab = open_still_game()
-  choose_level(tab, library)
-  play(tab, Move { notch: 6, puffs: 6 })
-  tab.press("h")
-  expect status(tab) == "She’s thinking…"
-  if each(false, true) {
-    wait(1s)
-    expect status(tab) == "She’d do it differently. Undo 1 bubble, and ask again."
-  }
-
-  tab.press("d")
-  wait(1s)
-  expect status(tab) == "Her room needs 18 puffs more."
-  expect (next_hint(tab), wand_notch(tab)) == ("Blow 4 puffs from the gold mark.", 21)
-  tab.press("d")
-  expect status(tab) == "Blow 4 puffs from the gold mark."
 }

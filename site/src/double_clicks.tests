@@ -1,6 +1,10 @@
 import test_tabs { BrowserTab, css, wait }
-import ./playing { Device, breath, open_game, text_of }
+import ./playing {
+  Device, aim_at, blow, breath, choose_level, click_canvas, open_game, play, text_of, wait_for_rest,
+}
 import ./rules/levels { levels }
+import ./rules/samples { cupboard, scullery }
+import ./rules/wand { Move }
 
 with test_tabs
 
@@ -103,5 +107,35 @@ test "the keys work straight after a double click" {
   tab.click("Choose a room")
   tab.double_click(css(".room", showing: "The Scullery"))
   tab.press_in("Blow", "space")
+  expect breath(tab) == "11 puffs"
+}
+
+test "a double click on a room leaves its kept game as it was" {
+  set_time_limit(120s)
+  tab = open_game()
+  choose_level(tab, scullery)
+  for notch in [27, 54] { play(tab, Move { notch, puffs: 4 }) }
+  choose_level(tab, cupboard)
+  tab.click("6 puffs")
+  tab.click("Choose a room")
+  tab.double_click(css(".room", showing: "The Scullery"))
+  for _ in 0..2 {
+    expect text_of(tab, "h2, #room-size, #breath") == "The Scullery|14 of 20 puffs|6 puffs"
+    tab.reload()
+  }
+}
+
+test "a click blows soon after a double click on a room, and two quick ones blow two bubbles" {
+  set_time_limit(120s)
+  tab = open_game()
+  tab.click("Choose a room")
+  tab.double_click(css(".room", showing: "The Pantry"))
+  wait(2s)
+  blow(tab, Move { notch: 63, puffs: 2 })
+  expect breath(tab) == "13 puffs"
+  tab.click("Start over")
+  aim_at(tab, 63)
+  for _ in 0..2 { click_canvas(tab) }
+  wait_for_rest(tab)
   expect breath(tab) == "11 puffs"
 }

@@ -1,11 +1,11 @@
 import test_tabs { BrowserTab, css, role, wait }
-import ./physics/geometry { polar }
+import ./physics/geometry { point, polar }
 import ./pixels { mark_gold, next_picture }
 import ./playing {
-  aim_at, breath, choose_level, figures, next_hint, open_still_game, play, room_size, status,
-  text_of, wait_for_rest, wand_notch,
+  aim_at, breath, choose_level, click_canvas, ending, figures, next_hint, open_game,
+  open_still_game, play, point_at, room_size, status, text_of, wait_for_rest, wand_notch,
 }
-import ./rules/samples { ballroom, cupboard, library, pantry, scullery }
+import ./rules/samples { ballroom, cupboard, library, pantry, puzzles, scullery }
 import ./rules/wand { Move }
 
 with test_tabs
@@ -15,6 +15,42 @@ fn hint_and_notch(tab: BrowserTab) -> (Text, Int?) { (next_hint(tab), wand_notch
 fn blow_as_hinted(tab: BrowserTab) {
   tab.press("space")
   wait_for_rest(tab)
+}
+
+// The solutions were found on native code, so this also shows that a browser's arithmetic agrees.
+test "following the hints wins every puzzle with three stars" {
+  set_time_limit(120s)
+  level = puzzles[each(0..puzzles.size)]
+  tab = open_game()
+  choose_level(tab, level)
+  for _ in level.solution {
+    tab.click("Hint")
+    blow_as_hinted(tab)
+  }
+
+  expect tab.is_visible(role(:img, "3 of 3 stars"))
+}
+
+test "a hint is marked on the rim, and catches a pointer that comes close" {
+  tab = open_game()
+  tab.click("Hint")
+  expect status(tab) == "Blow 4 puffs from the gold mark."
+  aim_at(tab, 54)
+  expect next_picture(tab, cupboard).color_at(point(300.0, 0.0)) == mark_gold
+  point_at(tab, 0.9, 0.55)
+  click_canvas(tab)
+  wait_for_rest(tab)
+  expect ending(tab) == "She’s moved in!"
+  expect next_picture(tab, cupboard).color_at(point(300.0, 0.0)) != mark_gold
+}
+
+test "where no bubble wins, a hint says how far back her solution is" {
+  tab = open_game()
+  play(tab, Move { notch: 18, puffs: 1 })
+  play(tab, Move { notch: 18, puffs: 6 })
+  expect next_hint(tab) == "She’d do it differently. Undo 2 bubbles, and ask again."
+  tab.click("Undo")
+  expect status(tab) == "Her room needs 3 puffs more."
 }
 
 test "one notch off her solution, the rest of it still wins, and a hint goes back only to there" {
@@ -137,4 +173,23 @@ test "the Ballroom's hints win it, and it leads on to the daydream, which has no
   expect status(tab) == fresh
   wait(1s)
   expect status(tab) == fresh
+}
+
+test "a deep breath drops a hint or a question from before it, and a second D drops nothing" {
+  tab = open_still_game()
+  choose_level(tab, library)
+  play(tab, Move { notch: 6, puffs: 6 })
+  tab.press("h")
+  expect status(tab) == "She’s thinking…"
+  if each(false, true) {
+    wait(1s)
+    expect status(tab) == "She’d do it differently. Undo 1 bubble, and ask again."
+  }
+
+  tab.press("d")
+  wait(1s)
+  expect status(tab) == "Her room needs 18 puffs more."
+  expect (next_hint(tab), wand_notch(tab)) == ("Blow 4 puffs from the gold mark.", 21)
+  tab.press("d")
+  expect status(tab) == "Blow 4 puffs from the gold mark."
 }

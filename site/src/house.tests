@@ -1,9 +1,8 @@
-import test_tabs { css, role, wait }
+import test_tabs { css, role }
 import ./playing {
-  aim_at, blow, breath, choose_level, click_canvas, ending, expect_stillness, figures, open_game,
-  play, room_size, text_of, wait_for_rest,
+  breath, choose_level, ending, expect_stillness, figures, open_game, play, room_size, text_of,
 }
-import ./rules/samples { cupboard, greenhouse, nursery, scullery }
+import ./rules/samples { cupboard, greenhouse, nursery }
 import ./rules/wand { Move }
 
 with test_tabs
@@ -83,34 +82,4 @@ test "the house shows the stars of the game that was really played" {
   play(tab, Move { notch: 18, puffs: 3 })
   tab.click("Choose a room")
   expect tab.attribute(css(".built .stars"), "aria-label") == "2 of 3 stars"
-}
-
-test "a double click on a room leaves its kept game as it was" {
-  set_time_limit(120s)
-  tab = open_game()
-  choose_level(tab, scullery)
-  for notch in [27, 54] { play(tab, Move { notch, puffs: 4 }) }
-  choose_level(tab, cupboard)
-  tab.click("6 puffs")
-  tab.click("Choose a room")
-  tab.double_click(css(".room", showing: "The Scullery"))
-  for _ in 0..2 {
-    expect text_of(tab, "h2, #room-size, #breath") == "The Scullery|14 of 20 puffs|6 puffs"
-    tab.reload()
-  }
-}
-
-test "a click blows soon after a double click on a room, and two quick ones blow two bubbles" {
-  set_time_limit(120s)
-  tab = open_game()
-  tab.click("Choose a room")
-  tab.double_click(css(".room", showing: "The Pantry"))
-  wait(2s)
-  blow(tab, Move { notch: 63, puffs: 2 })
-  expect breath(tab) == "13 puffs"
-  tab.click("Start over")
-  aim_at(tab, 63)
-  for _ in 0..2 { click_canvas(tab) }
-  wait_for_rest(tab)
-  expect breath(tab) == "11 puffs"
 }

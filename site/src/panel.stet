@@ -102,8 +102,8 @@ view Blowing() {
   </div>
 }
 
-// A button keeps Space until the player next aims, so that it can be pressed again. These two don't,
-// since there's only one deep breath, and a hint does the aiming itself.
+// A button keeps Space until the player next aims, so that it can be pressed again. These two
+// don't, since there's only one deep breath, and a hint does the aiming itself.
 fn take_deep_breath() {
   session.take_deep_breath()
   space.give_back_to_blow(:press)

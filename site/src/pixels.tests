@@ -51,3 +51,7 @@ pub fn Picture.is_red(self, spot: Point) -> Bool {
 
 // A thorn's paint is thickest just above its own spot.
 pub fn Picture.has_thorn_at(self, spot: Point) -> Bool { @is_red(spot + point(0.0, -4.0)) }
+
+// The long daydream's picture, with the wand at notch 18. The film reaches 503 units to the right.
+// A bubble of 1 puff starts at 550.5, so the wand stands at 592.4.
+pub fn drawn_back(tab: BrowserTab) -> Picture { Picture { tab, reach: 638.4 } }

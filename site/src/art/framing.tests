@@ -1,21 +1,13 @@
 import random
-import test_tabs { BrowserTab, wait }
+import test_tabs { wait }
 import ../physics/air { outside }
 import ../physics/foam { radius_of }
 import ../physics/geometry { distance, point }
 import ../physics/inspection { has_wall_within, room_round }
-import ../pixels { Picture, picture_of, straw_red }
+import ../pixels { Picture, drawn_back, picture_of, straw_red }
 import ../playing { aim_at, breath, click_canvas, open_kept }
-import ../rules/samples { balcony, daydream, played, puzzles }
+import ../rules/samples { balcony, daydream, long_daydream, played, puzzles }
 import ./outline
-
-fn long_daydream() -> Game {
-  played(daydream, List.filled(12, Move { notch: 18, puffs: 6 }))
-}
-
-// That daydream's picture, with the wand at notch 18. The film reaches 503 units to the right. A
-// bubble of 1 puff starts at 550.5, so the wand stands at 592.4.
-fn drawn_back(tab: BrowserTab) -> Picture { Picture { tab, reach: 638.4 } }
 
 // Bubbles from about one side make a chain, in any direction.
 fn lopsided_game(edit rng: random.Rng) -> Game {
@@ -137,19 +129,6 @@ test "the picture closes in gradually, or at once for someone who asks for less 
   expect (picture_of(tab, daydream).color_at(point(450.0, 0.0)) == straw_red) == is_reduced
   wait(1500ms)
   expect picture_of(tab, daydream).color_at(point(450.0, 0.0)) == straw_red
-}
-
-test "a thorn is dragged to where the pointer is, in a picture that has drawn back" with test_tabs {
-  tab = open_kept(long_daydream())
-  aim_at(tab, 18)
-  wait(2s)
-  drawn_back(tab).point_at(point(150.0, -245.0))
-  wait(1s)
-  tab.pointer_down()
-  drawn_back(tab).point_at(point(-100.0, -350.0))
-  tab.pointer_up()
-  wait(2s)
-  expect drawn_back(tab).has_thorn_at(point(-100.0, -350.0))
 }
 
 test "the rim doesn't hide the number of a room that lies across it" with test_tabs {

@@ -1,11 +1,4 @@
 import random
-import test_tabs { role }
-import ../physics/geometry { point }
-import ../pixels { mark_gold, next_picture }
-import ../playing {
-  aim_at, choose_level, click_canvas, ending, next_hint, open_game, play, point_at, status,
-  wait_for_rest,
-}
 import ./samples {
   cupboard, guest_room, library, nursery, pantry, played, puzzles, rng_for, scullery,
 }
@@ -21,43 +14,6 @@ expect ready_hint([], [first]) is none
 
 expect snapped(each(71, 0, 3), :blow(first)) == 1
 expect snapped(70, :blow(first)) == 70 and snapped(4, :blow(first)) == 4
-
-// The solutions were found on native code, so this also shows that a browser's arithmetic agrees.
-test "following the hints wins every puzzle with three stars" with test_tabs {
-  set_time_limit(120s)
-  level = puzzles[each(0..puzzles.size)]
-  tab = open_game()
-  choose_level(tab, level)
-  for _ in level.solution {
-    tab.click("Hint")
-    tab.press("space")
-    wait_for_rest(tab)
-  }
-
-  expect tab.is_visible(role(:img, "3 of 3 stars"))
-}
-
-test "a hint is marked on the rim, and catches a pointer that comes close" with test_tabs {
-  tab = open_game()
-  tab.click("Hint")
-  expect status(tab) == "Blow 4 puffs from the gold mark."
-  aim_at(tab, 54)
-  expect next_picture(tab, cupboard).color_at(point(300.0, 0.0)) == mark_gold
-  point_at(tab, 0.9, 0.55)
-  click_canvas(tab)
-  wait_for_rest(tab)
-  expect ending(tab) == "She’s moved in!"
-  expect next_picture(tab, cupboard).color_at(point(300.0, 0.0)) != mark_gold
-}
-
-test "where no bubble wins, a hint says how far back her solution is" with test_tabs {
-  tab = open_game()
-  play(tab, Move { notch: 18, puffs: 1 })
-  play(tab, Move { notch: 18, puffs: 6 })
-  expect next_hint(tab) == "She’d do it differently. Undo 2 bubbles, and ask again."
-  tab.click("Undo")
-  expect status(tab) == "Her room needs 3 puffs more."
-}
 
 // How a game stands once Undo has taken back so many bubbles.
 fn undone(game: Game, bubbles: Int) -> Game {

@@ -51,3 +51,8 @@ pub fn played(level: Level, moves: [Move], deep_breath_at: Size? = none) -> Game
 pub fn rng_for(level: Level) -> random.Rng {
   random.new(u32(levels.find(level) else panic("{level.name} isn't one of the levels")))
 }
+
+// A chain of bubbles that reaches well beyond the rim, and leaves 1 puff of breath.
+pub fn long_daydream() -> Game {
+  played(daydream, List.filled(12, Move { notch: 18, puffs: 6 }))
+}

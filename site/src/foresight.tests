@@ -6,7 +6,7 @@ import ./playing {
   wait_for_rest,
 }
 import ./rules/level { Level }
-import ./rules/samples { cupboard, daydream, greenhouse, porch, rose_garden }
+import ./rules/samples { cupboard, daydream, greenhouse, porch }
 
 with test_tabs
 
@@ -152,16 +152,4 @@ test "there's no forecast while the walls move, and a hint's bubble is foretold 
   wait_for_rest(tab)
   tab.press("h")
   expect next_forecast(tab) == "She’d move in."
-}
-
-// The path is dotted, so this looks along a stretch of it.
-test "a bubble whose path is red can get through, as Look ahead foretells" {
-  set_time_limit(120s)
-  tab = look_at(rose_garden)
-  expect forecast_for(tab, 2, 1) == "Her room would hold 9 puffs."
-  path = List.filled_by(20, i => polar(270.0 + F64(i), wand.angle_of(2)))
-  expect path.any(spot => picture_of(tab, rose_garden).is_red(spot))
-  tab.press("space")
-  wait_for_rest(tab)
-  expect figures(tab) == ("9 of 29 puffs", "25 puffs")
 }

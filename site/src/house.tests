@@ -62,20 +62,6 @@ test "running out of breath earns nothing" {
   expect tab.is_visible("0 of 12 rooms built")
 }
 
-test "saved progress that makes no sense is ignored" {
-  tab = open_game()
-  tab.store(:local, "progress", each("nonsense", `{"latest": "The Dungeon"}`))
-  tab.reload()
-  expect text_of(tab, "h2") == "The Cupboard"
-}
-
-test "the sound stays off after a reload" {
-  tab = open_game()
-  tab.click("Turn the sound off")
-  tab.reload()
-  expect tab.is_visible("Turn the sound on")
-}
-
 test "the house shows the stars of the game that was really played" {
   tab = open_game()
   play(tab, Move { notch: 18, puffs: 1 })

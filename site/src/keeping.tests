@@ -4,8 +4,8 @@ import ./art/drawing { Lettering }
 import ./physics/geometry { point }
 import ./pixels { picture_of }
 import ./playing {
-  aim_at, blow, breath, choose_level, ending, expect_stillness, figures, open_kept, open_still_game,
-  play, room_sizes, status, text_of, wait_for_rest,
+  aim_at, blow, breath, choose_level, ending, expect_stillness, figures, open_game, open_kept,
+  open_still_game, play, room_sizes, status, text_of, wait_for_rest,
 }
 import ./reading { Painted, UnseenLettering, next_painted }
 import ./rules/samples { cupboard, daydream, greenhouse, pantry, played, porch }
@@ -197,6 +197,53 @@ test "progress that's saved with no kept game and no list of deep breaths still 
   expect tab.attribute(css(".built .stars"), "aria-label") == "2 of 3 stars"
 }
 
+test "saved progress that makes no sense is ignored" {
+  tab = open_game()
+  tab.store(:local, "progress", each("nonsense", `{"latest": "The Dungeon"}`))
+  tab.reload()
+  expect text_of(tab, "h2") == "The Cupboard"
+}
+
+test "a daydream comes back with nothing to undo, and is kept again if Start over is undone" {
+  set_time_limit(120s)
+  (fresh, played_in) =
+    ("17 puffs in 4 rooms, and 0 let out.", "17 puffs in 4 rooms, and 18 let out.")
+  tab = open_still_game()
+  choose_level(tab, daydream)
+  for _ in 0..3 { play(tab, Move { notch: 6, puffs: 6 }) }
+  tab.reload()
+  expect status(tab) == played_in and tab.is_disabled("Undo")
+  tab.click("Start over")
+  expect status(tab) == fresh
+  tab.click("Undo")
+  expect status(tab) == played_in
+  tab.reload()
+  expect status(tab) == played_in
+}
+
+test "if two tabs play one level, the game that came to rest last is kept, even if it's empty" {
+  set_time_limit(120s)
+  (first, second) = (open_still_game(), open_still_game())
+  for tab in [first, second] { choose_level(tab, porch) }
+  for puffs in [3, 4] { play(first, Move { notch: 0, puffs }) }
+  expect breath(first) == "15 puffs"
+  for key in ["d", "z"] { second.press(key) }
+  first.reload()
+  expect text_of(first, "h2, #breath") == "The Porch|22 puffs" and first.is_disabled("Undo")
+}
+
+test "a star that the browser won't store lasts until the next reload" {
+  tab = open_still_game()
+  tab.set_storage_full(true)
+  play(tab, Move { notch: 18, puffs: 4 })
+  expect ending(tab) == "She’s moved in!"
+  tab.click("Choose a room")
+  expect tab.is_visible("1 of 12 rooms built")
+  tab.reload()
+  tab.click("Choose a room")
+  expect tab.is_visible("0 of 12 rooms built")
+}
+
 // One level, as a player expects it to behave. An attempt is how its game stood after each step.
 data Model { attempt: List<Game>, undo_steps: List<List<Game>> = [] }
 
@@ -295,44 +342,4 @@ test "whatever I do, and however I leave, each level comes back as I left it" {
 
     expect_shown(tab, models[at])
   }
-}
-
-test "a daydream comes back with nothing to undo, and is kept again if Start over is undone" {
-  set_time_limit(120s)
-  (fresh, played_in) =
-    ("17 puffs in 4 rooms, and 0 let out.", "17 puffs in 4 rooms, and 18 let out.")
-  tab = open_still_game()
-  choose_level(tab, daydream)
-  for _ in 0..3 { play(tab, Move { notch: 6, puffs: 6 }) }
-  tab.reload()
-  expect status(tab) == played_in and tab.is_disabled("Undo")
-  tab.click("Start over")
-  expect status(tab) == fresh
-  tab.click("Undo")
-  expect status(tab) == played_in
-  tab.reload()
-  expect status(tab) == played_in
-}
-
-test "if two tabs play one level, the game that came to rest last is kept, even if it's empty" {
-  set_time_limit(120s)
-  (first, second) = (open_still_game(), open_still_game())
-  for tab in [first, second] { choose_level(tab, porch) }
-  for puffs in [3, 4] { play(first, Move { notch: 0, puffs }) }
-  expect breath(first) == "15 puffs"
-  for key in ["d", "z"] { second.press(key) }
-  first.reload()
-  expect text_of(first, "h2, #breath") == "The Porch|22 puffs" and first.is_disabled("Undo")
-}
-
-test "a star that the browser won't store lasts until the next reload" {
-  tab = open_still_game()
-  tab.set_storage_full(true)
-  play(tab, Move { notch: 18, puffs: 4 })
-  expect ending(tab) == "She’s moved in!"
-  tab.click("Choose a room")
-  expect tab.is_visible("1 of 12 rooms built")
-  tab.reload()
-  tab.click("Choose a room")
-  expect tab.is_visible("0 of 12 rooms built")
 }

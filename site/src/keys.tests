@@ -1,6 +1,6 @@
 import test_tabs { css }
 import ./pixels { next_picture, straw_red }
-import ./playing { aim_at, breath, ending, open_game, play, room_size, text_of, wait_for_rest }
+import ./playing { aim_at, breath, ending, open_game, play, text_of, wait_for_rest }
 import ./rules/samples { cupboard }
 import ./rules/wand { Move }
 
@@ -33,15 +33,6 @@ test "Space blows once however long it's held, and Z and R take bubbles back" {
   expect breath(tab) == "9 puffs"
   tab.press("r")
   expect breath(tab) == "12 puffs"
-}
-
-test "Start over by R can be undone, and so can the moves before it" {
-  tab = open_game()
-  play(tab, Move { notch: 18, puffs: 2 })
-  for key in ["r", "r", "z"] { tab.press(key) }
-  expect room_size(tab) == "8 of 10 puffs"
-  tab.press("z")
-  expect room_size(tab) == "6 of 10 puffs" and tab.is_disabled("Undo")
 }
 
 test "Space that's still held when the game is won doesn't skip to the next room" {

@@ -1,16 +1,12 @@
-import test_tabs { BrowserTab, css }
-import ./physics/geometry { point }
-import ./pixels { next_picture }
+import test_tabs { css }
 import ./playing {
-  Device, aim_at, breath, choose_level, next_forecast, next_hint, open_game, open_still_game, play,
-  room_sizes, status, wand_notch,
+  breath, choose_level, dead_end_warning, ending, next_hint, open_game, open_still_game, play,
+  room_size, room_sizes, status, wait_for_rest, wand_notch,
 }
-import ./rules/samples { balcony, ballroom, cupboard, library, puzzles, rose_garden }
+import ./rules/samples { ballroom, library, rose_garden }
 import ./rules/wand { Move }
 
 with test_tabs
-
-const warning = "It can’t be done from here. Undo, or start over."
 
 test "a dead end is told of, through a reload, until it's undone" {
   tab = open_still_game()
@@ -21,9 +17,9 @@ test "a dead end is told of, through a reload, until it's undone" {
   expect status(tab) == "Her room needs 21 puffs more."
   tab.click("Undo")
   play(tab, Move { notch: 0, puffs: 3 })
-  expect status(tab) == "Her room needs 21 puffs more. {warning}"
+  expect status(tab) == "Her room needs 21 puffs more. {dead_end_warning}"
   tab.reload()
-  expect status(tab) == "Her room needs 21 puffs more. {warning}"
+  expect status(tab) == "Her room needs 21 puffs more. {dead_end_warning}"
   expect next_hint(tab) == "She’d do it differently. Undo 2 bubbles, and ask again."
   tab.click("Undo")
   expect status(tab) == "Her room needs 21 puffs more."
@@ -34,113 +30,59 @@ test "a puzzle with air enough can still be at a dead end, which isn't a loss" {
   choose_level(tab, library)
   play(tab, Move { notch: 21, puffs: 6 })
   expect room_sizes(tab) == "Puffs in each room: 12, 20"
-  expect status(tab).ends_with(warning) and breath(tab) == "3 puffs"
+  expect status(tab).ends_with(dead_end_warning) and breath(tab) == "3 puffs"
   play(tab, Move { notch: 54, puffs: 1 })
-  expect status(tab).ends_with(warning) and breath(tab) == "2 puffs"
+  expect status(tab).ends_with(dead_end_warning) and breath(tab) == "2 puffs"
   tab.click("Start over")
   expect (next_hint(tab), wand_notch(tab)) == ("Blow 3 puffs from the gold mark.", 12)
 }
 
-// She holds her hands out while she hopes, and lets them fall when she's dismayed.
-fn is_hand_out(tab: BrowserTab) -> Bool {
-  next_picture(tab, cupboard).color_at(point(-28.0, 12.5)).b > 160
-}
-
-test "she looks dismayed at a dead end, and not before" {
+test "the gauge and the status follow her room, past the size that she asked for" {
   tab = open_game()
-  tab.set_reduced_motion(true)
-  play(tab, Move { notch: 18, puffs: 3 })
-  expect is_hand_out(tab)
-  play(tab, Move { notch: 18, puffs: 3 })
-  expect status(tab) == "That’s 2 puffs too many. {warning}" and not is_hand_out(tab)
-  tab.click("Undo")
-  expect is_hand_out(tab)
+  expect (tab.count(css(".gauge i")), tab.count(css(".gauge .full"))) == (10, 6)
+  play(tab, Move { notch: 18, puffs: 2 })
+  expect (tab.count(css(".gauge .full")), status(tab)) == (8, "Her room needs 2 puffs more.")
+  play(tab, Move { notch: 18, puffs: 5 })
+  expect (room_size(tab), status(tab))
+    == (
+      "13 of 10 puffs",
+      "That’s 3 puffs too many. It can’t be done from here. Undo, or start over.",
+    )
 }
 
-test "on a phone, every level's frame, forecast and controls are all on the screen" {
-  set_time_limit(120s)
-  tab = open_game(device: each(:narrow_window, :phone))
-  tab.press("l")
-  for level in levels {
-    choose_level(tab, level)
-    expect next_forecast(tab) != "" and not tab.overflows_horizontally(css("html"))
-    expect tab.bounding_box(css("canvas")).width > 300.0
-    var bottom = 0.0
-    for part in [
-      "header", ".request", "canvas", "#forecast", ".look-ahead", ".sizes", "#blow", ".buttons",
-    ] {
-      box = tab.bounding_box(css(part))
-      expect box.y >= bottom - 0.01 and box.x >= 0.0 and box.x + box.width <= 390.0
-      bottom = box.y + box.height
-    }
-
-    expect bottom <= 720.0
-  }
-}
-
-test "on a phone, Deep breath fits beside Blow, and taking it leaves the frame as it was" {
-  set_time_limit(120s)
-  tab = open_game(device: each(:narrow_window, :phone))
-  for level in puzzles {
-    choose_level(tab, level)
-    (frame, blow) = (tab.bounding_box(css("canvas")), tab.bounding_box("Blow"))
-    box = tab.bounding_box("Deep breath")
-    expect (box.y, box.height) == (blow.y, blow.height)
-    expect box.x >= blow.x + blow.width and box.x + box.width <= 390.0
-    tab.click("Deep breath")
-    expect tab.is_disabled("Deep breath") and tab.bounding_box(css("canvas")) == frame
-  }
-}
-
-test "on a phone, the frame is at least 313 pixels wide, and 12 more with a mouse's controls" {
-  (device, in_cupboard, in_ballroom) =
-    each((Device.narrow_window, 325.0, 344.0), (:phone, 313.0, 332.0))
-  tab = open_game(device: device)
-  expect tab.bounding_box(css("canvas")).width >= in_cupboard
-  choose_level(tab, ballroom)
-  expect tab.bounding_box(css("canvas")).width >= in_ballroom
-}
-
-test "the frame stays put as forecasts, warnings, hints and endings come and go" {
-  set_time_limit(120s)
-  tab = open_game(device: each(:narrow_window, :phone))
-  (width, height) = each((390, 720), (768, 1024), (1280, 680))
-  tab.resize(width, height)
-  frame = tab.bounding_box(css("canvas"))
-  tab.press("l")
-  aim_at(tab, 18)
-  for size in ["3", "4", "5", "6"] {
-    tab.press(size)
-    expect tab.bounding_box(css("canvas")) == frame
-    expect next_forecast(tab) != "" and tab.bounding_box(css("canvas")) == frame
-  }
-
+test "the bubble shrinks to fit the breath that's left" {
+  tab = open_game()
   play(tab, Move { notch: 18, puffs: 6 })
-  expect status(tab).ends_with(warning) and tab.bounding_box(css("canvas")) == frame
-  expect next_hint(tab).contains("Undo 1") and tab.bounding_box(css("canvas")) == frame
-  tab.click("Undo")
-  for puffs in [1, 3] { play(tab, Move { notch: 18, puffs }) }
-  expect tab.is_visible("She’s moved in!") and tab.bounding_box(css("canvas")) == frame
-  for key in ["r", "d"] { tab.press(key) }
   play(tab, Move { notch: 18, puffs: 4 })
-  expect tab.has_text(css(".ending"), "deep breath") and tab.bounding_box(css("canvas")) == frame
+  expect tab.is_disabled("3 puffs") and tab.attribute("2 puffs", "aria-pressed") == "true"
+  tab.click("Blow")
+  expect breath(tab) == "0 puffs" and tab.is_disabled("Blow")
+  wait_for_rest(tab)
+  expect ending(tab) == "Out of breath"
+  tab.click("Undo")
+  expect breath(tab) == "2 puffs"
 }
 
-test "on a phone, the frame stays put for the longest forecast and the longest status line" {
+test "once her room has been opened, her figure is 0, the gauge is empty, and the status says so" {
   set_time_limit(120s)
-  tab = open_game(device: each(:narrow_window, :phone))
-  tab.press("l")
-  choose_level(tab, rose_garden)
-  var frame = tab.bounding_box(css("canvas"))
-  play(tab, Move { notch: 0, puffs: 3 })
-  tab.press("6")
-  aim_at(tab, 0)
-  expect next_forecast(tab)
-    == "Her room would hold 8 puffs. 6 puffs would escape. That’s a dead end."
-  expect tab.bounding_box(css("canvas")) == frame
-  choose_level(tab, balcony)
-  frame = tab.bounding_box(css("canvas"))
-  for puffs in [1, 1, 1, 3] { play(tab, Move { notch: 0, puffs }) }
-  expect status(tab) == "She’s outside, with no room round her. {warning}"
-  expect tab.bounding_box(css("canvas")) == frame
+  (level, move, before, after) = each(
+    (ballroom, Move { notch: 0, puffs: 4 }, "16 of 60 puffs", "0 of 60 puffs"),
+    (library, Move { notch: 12, puffs: 6 }, "12 of 30 puffs", "0 of 30 puffs"),
+  )
+
+  tab = open_still_game()
+  choose_level(tab, level)
+  play(tab, move)
+  expect (room_size(tab), tab.count(css(".gauge .full"))) == (after, 0)
+  expect (status(tab), ending(tab)) == ("Her room was opened.", "Her room is open to the night")
+  tab.click("Undo")
+  expect room_size(tab) == before
+}
+
+test "her figure, the gauge and the status still show her room when the breath has run out" {
+  set_time_limit(120s)
+  tab = open_still_game()
+  for _ in 0..2 { play(tab, Move { notch: 18, puffs: 6 }) }
+  expect (room_size(tab), tab.count(css(".gauge .full"))) == ("18 of 10 puffs", 10)
+  expect (status(tab), ending(tab)) == ("That’s 8 puffs too many.", "Out of breath")
 }

@@ -107,3 +107,5 @@ pub fn ending(tab: BrowserTab) -> Text { text_of(tab, "h3") }
 
 // Every room's size, from the canvas's label.
 pub fn room_sizes(tab: BrowserTab) -> Text { tab.name_of(css("canvas")).cut('.').0 }
+
+pub const dead_end_warning = "It can’t be done from here. Undo, or start over."

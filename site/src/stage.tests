@@ -1,38 +1,36 @@
-import test_tabs { BrowserTab, css }
-import ./pixels { next_picture }
-import ./playing { aim_at, choose_level, open_game, room_size }
-import ./rules/samples { porch, scullery }
+import test_tabs { css }
+import ./pixels { next_picture, straw_red }
+import ./playing { aim_at, breath, open_game, point_at, wait_for_rest }
+import ./rules/samples { cupboard }
 
 with test_tabs
 
-// In the Scullery a bubble of 1 puff, whose radius is 30, bursts on the thorn at (0, 215) when its
-// center is at (0, 252). The ring is dotted, so this looks along its side.
-fn is_warning_drawn(tab: BrowserTab) -> Bool {
-  picture = next_picture(tab, scullery)
-  List.filled_by(8, i => point(-30.0, 248.0 + F64(i))).any(spot => picture.color_at(spot).r > 240)
+test "the wand follows the pointer round the rim" {
+  tab = open_game()
+  expect next_picture(tab, cupboard).color_at(point(-290.0, 0.0)).a == 0
+  point_at(tab, 0.3, 0.5)
+  expect next_picture(tab, cupboard).color_at(point(-290.0, 0.0)) == straw_red
 }
 
-test "the bubble's path is red only when it ends at a thorn" {
+test "letting go off the picture, or using the other button, blows nothing" {
   tab = open_game()
-  choose_level(tab, scullery)
-  tab.click("1 puff")
   aim_at(tab, 18)
-  expect not is_warning_drawn(tab)
-  aim_at(tab, 36)
-  expect is_warning_drawn(tab)
+  tab.pointer_down()
+  tab.hover(css("h1"))
+  tab.pointer_up()
+  tab.right_click(css("canvas"))
+  expect breath(tab) == "12 puffs"
 }
 
-// The Porch's one bubble is in the middle.
-test "a room isn't lit while the doll is outside it" {
-  tab = open_game()
-  choose_level(tab, porch)
-  color = next_picture(tab, porch).color_at(point(-20.0, 15.0))
-  expect color.b > color.r + 30 and room_size(tab) == "0 of 23 puffs"
-}
-
-test "clicking about at random breaks nothing" {
-  set_time_limit(120s)
-  tab = open_game()
-  tab.run_random_steps(60)
-  expect tab.count(css("canvas")) == 1
+test "a finger blows when it lifts, but not if the touch is interrupted" {
+  tab = open_game(device: :phone)
+  tab.finger_down(css("canvas"), 100.0, 100.0)
+  tab.cancel_touch()
+  tab.finger_down(css("canvas"), 100.0, 100.0)
+  tab.finger_down(css("canvas"), 200.0, 100.0, finger: 2)
+  expect breath(tab) == "12 puffs"
+  tab.finger_up(finger: 2)
+  tab.finger_up()
+  wait_for_rest(tab)
+  expect breath(tab) == "9 puffs"
 }

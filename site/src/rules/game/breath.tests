@@ -1,5 +1,5 @@
 import ../../physics/geometry { point }
-import ../samples { parlor, played }
+import ../samples { cupboard, library, parlor, played }
 
 test "the game is lost when the breath runs out, unless the last puff wins it" {
   expect played(Level { ..parlor, breath: 3 }, [Move { notch: right, puffs: 3 }]).phase
@@ -52,4 +52,21 @@ test "the daydream goes on after the doll's room is opened, and escaped air can 
   game = played(dream, [Move { notch: right, puffs: 5 }])
   expect (game.phase, game.breath_left()) == (:aiming, 12 - game.foam.air.enclosed())
   expect game.breath_left() >= 7
+}
+
+// Rooms of 12 and 14 need 4 more, and there are only 3 of breath.
+test "in the library, a game that only a deep breath can win isn't at a dead end" {
+  var game = Game(library)
+  expect game.play(Move { notch: 6, puffs: 6 })
+  expect (game.foam.air.puffs, game.breath_left()) == ([0, 12, 14, 6], 3)
+  expect not game.is_at_dead_end()
+  expect game.take_deep_breath() and not game.is_at_dead_end()
+  expect game.play(Move { notch: 21, puffs: 4 }) and game.phase == :won
+}
+
+// A room of 12 is too large, and 9 of breath are too few.
+test "in the cupboard, a deep breath doesn't count twice" {
+  var game = Game(cupboard)
+  expect game.play(Move { notch: 18, puffs: 6 }) and game.is_at_dead_end()
+  expect game.take_deep_breath() and game.is_at_dead_end()
 }

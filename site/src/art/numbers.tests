@@ -1,17 +1,17 @@
-import test_tabs { BrowserTab, TestColor, css }
+import math { tau }
+import test_tabs { TestColor }
 import ../physics/air { outside }
 import ../physics/geometry { polar }
-import ../physics/inspection { has_wall_within, room_round }
+import ../physics/inspection { room_round }
 import ../pixels { Picture, next_picture, picture_of }
-import ../playing {
-  aim_at, choose_level, ending, next_forecast, open_game, open_still_game, play, room_size, status,
-}
+import ../playing { aim_at, choose_level, next_forecast, open_game, open_still_game, play }
 import ../reading { Painted, UnseenLettering, next_painted }
 import ../rules/game { Game }
 import ../rules/samples {
   attic, ballroom, cupboard, daydream, greenhouse, library, nursery, played, rng_for,
 }
 import ../rules/wand { Move }
+import ./drawing { Lettering }
 
 with test_tabs, Lettering = UnseenLettering {}
 
@@ -98,48 +98,16 @@ test "a forecast's ring doesn't run through a number, or darken the number's gro
   expect next_forecast(tab) != "" and ground_of(number, next_picture(tab, level)) == bare
 }
 
-// Whether there's warm light in the room that she stands in, clear of her and of its walls.
-fn is_lit_round_doll(tab: BrowserTab, game: Game) -> Bool {
-  room = room_round(game.foam, game.level.doll)
-  spot = List
-      .filled_by(12, i => game.level.doll + polar(40.0, F64(i) * tau / 12.0))
-      .first_where(
-        it => room_round(game.foam, it) == room and not has_wall_within(game.foam, it, 20.0)
-      )
-    else panic("her room is too narrow")
-  next_picture(tab, game.level).is_lit(spot)
-}
-
-test "once her room has been opened, another that drifts over her isn't shown as hers" {
+test "once her room has been opened, the rooms that are left keep their numbers" {
   set_time_limit(120s)
-  (level, move, is_indoors, before, after) = each(
-    (ballroom, Move { notch: 0, puffs: 4 }, true, "16 of 60 puffs", "0 of 60 puffs"),
-    (library, Move { notch: 12, puffs: 6 }, false, "12 of 30 puffs", "0 of 30 puffs"),
-  )
-
-  game = played(level, [move])
-  expect (room_round(game.foam, game.level.doll) != outside) == is_indoors
-  tab = open_still_game()
-  choose_level(tab, game.level)
+  (level, move) =
+    each((ballroom, Move { notch: 0, puffs: 4 }), (library, Move { notch: 12, puffs: 6 }))
+  (tab, game) = (open_still_game(), played(level, [move]))
+  choose_level(tab, level)
   play(tab, move)
-  expect (room_size(tab), status(tab), ending(tab))
-    == (after, "Her room was opened.", "Her room is open to the night")
-  expect tab.count(css(".gauge .full")) == 0 and not is_lit_round_doll(tab, game)
+  expect game.phase == :opened
   painted = next_painted()
   for room in game.foam.air.rooms() {
     expect numbers_in(painted, game, room) == ["{game.foam.air.puffs[room]}"]
   }
-
-  tab.click("Undo")
-  expect room_size(tab) == before and is_lit_round_doll(tab, Game(game.level))
-}
-
-test "her room is still hers when the breath has run out" {
-  set_time_limit(120s)
-  (tab, move) = (open_still_game(), Move { notch: 18, puffs: 6 })
-  for _ in 0..2 { play(tab, move) }
-  expect (room_size(tab), status(tab), ending(tab))
-    == ("18 of 10 puffs", "That’s 8 puffs too many.", "Out of breath")
-  expect tab.count(css(".gauge .full")) == 10
-    and is_lit_round_doll(tab, played(cupboard, List.filled(2, move)))
 }

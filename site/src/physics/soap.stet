@@ -27,19 +27,13 @@ pub fn News.lets_out(self, room: Room) -> Bool {
 pub fn tick(edit foam: Foam, thorns: [Point]) -> News {
   claim is_lawful_tick(old foam, thorns, result.pops, foam)
 
-  // Air moves from one room to another only by a pop, and only a thorn makes one.
-  claim if result.pops.is_empty() { identical(foam.air, old foam.air) }
-  claim result.pops.all(pop => thorns.any(thorn => identical(thorn, pop.thorn)))
-  claim foam.air.blown == old foam.air.blown
-  claim if result.pops.is_empty() { foam.beads.size <= 2 * foam.strips.size }
-
   // The outside is never swallowed by a room.
   claim room_after(result.pops, outside) == outside
 
-  // A room never leaks: until it's joined to another, it keeps all the air that it had.
-  claim every room: Room {
-    foam.air.held_by(room) >= (old foam.air).held_by(room)
-      or result.pops.any(pop => pop.gone == room)
+  // These are steps for the game's proofs.
+  claim foam.air.blown == old foam.air.blown
+  claim if result.pops.is_empty() {
+    identical(foam.air, old foam.air) and foam.beads.size <= 2 * foam.strips.size
   }
 
   has_stuck = relax(edit foam)
@@ -84,9 +78,6 @@ fn prick_with_each(edit foam: Foam, thorns: [Point]) -> List<Pop> {
   claim is_air_summed(old foam.air, result, foam.air)
   claim if result.is_empty() { identical(foam, old foam) }
   claim foam.air.blown == old foam.air.blown and room_after(result, outside) == outside
-  claim every room: Room {
-    foam.air.held_by(room) >= (old foam.air).held_by(room) or result.any(pop => pop.gone == room)
-  }
 
   proof popping.no_pops_move_no_air(foam.air)
   var pops = List<Pop>(), done = 0

@@ -37,14 +37,17 @@ pub type Game {
   turn: Turn = Turn {},
   tug: Tug? = none,
 }
-  claim @tug is none or (@level.is_daydream() and @phase == :settling)
+  // == The air and the breath
   // All the air, inside and out, is what the level began with and what the player has blown.
   claim @foam.air.blown == @level.seeds.sum(seed => seed.puffs) + @puffs_blown
+  claim every pub method except [blow, play] {
+    @puffs_blown == old @puffs_blown and @moves == old @moves
+  }
+  // A puzzle lists all its bubbles. None is too large, and they come to no more than its breath.
   claim if @level.is_puzzle() {
     @moves.sum(move => move.puffs) == @puffs_blown and @puffs_blown <= @whole_breath()
-  } else {
-    @moves.is_empty()
   }
+  claim @moves.all(move => move.puffs <= @level.largest)
   // A deep breath is taken only in a puzzle, and before the breath has run out.
   claim if @deep_breath_at is some(bubbles) {
     @level.is_puzzle()
@@ -53,14 +56,11 @@ pub type Game {
   }
   // Nothing else takes one, and once it's taken nothing gives it back or takes another.
   claim every pub method except [take_deep_breath] { @deep_breath_at == old @deep_breath_at }
-  claim @moves.all(move => move.puffs <= @level.largest)
-  // A game is won only with the doll in a room of just the size that she asked for, and never after
-  // her room has been opened.
-  claim if @phase == :won { not @was_opened and is_housed(@foam, @level) }
-  // The daydream is never won or lost, and nor is a puzzle before its first move.
-  claim if @level.is_daydream() { @phase is :aiming | :settling }
+
+  // == Winning and losing
+  // A puzzle is neither won nor lost before its first move.
   claim if @level.is_puzzle() and @moves.is_empty() { @phase == :aiming and not @was_opened }
-  // Once the walls are at rest, an opened room always loses, and otherwise the right one wins.
+  // Once the walls are at rest, an opened room always loses, and otherwise just the right one wins.
   claim if @level.is_puzzle() and not @moves.is_empty() and @phase != :settling {
     (@phase == :opened) == @was_opened
       and (@phase == :won) == (not @was_opened and is_housed(@foam, @level))
@@ -79,11 +79,20 @@ pub type Game {
     if (old self).is_hopeless() { @is_hopeless() }
   }
   claim if @phase == :won { not @is_hopeless() }
-  claim if @phase == :won and @level.target is some(target) { sums.adds_up(@foam.air, 0, target) }
+
+  // == Walls and thorns
   // Between ticks, nothing that the player does moves a thorn or a wall, or any room's air.
   claim every pub method except [tick, settle, play] {
     identical(@level, old @level) and @foam.has_all_of(old @foam) and @was_opened == old @was_opened
   }
+
+  // == The daydream
+  // It's never won or lost, and its moves don't pile up. Only there is a thorn ever dragged.
+  claim if @level.is_daydream() { @phase is :aiming | :settling and @moves.is_empty() }
+  claim @tug is none or (@level.is_daydream() and @phase == :settling)
+
+  // == A step for other proofs
+  claim if @phase == :won and @level.target is some(target) { sums.adds_up(@foam.air, 0, target) }
 
 // Times a turn, in ticks.
 data Turn is Json { age: Int = 0, calm: Int = 0 }
@@ -149,6 +158,7 @@ pub fn Game.blow(edit self, move: Move) -> Bool {
     }
   }
 
+  // This is a step for the proofs of hints.
   claim if result and @level.target is some(target) and sums.adds_up(@foam.air, 0, target) {
     (old self).could_win_with(move.puffs)
   }
@@ -170,13 +180,12 @@ pub fn Game.blow(edit self, move: Move) -> Bool {
 }
 
 pub fn Game.tick(edit self) -> News {
+  // == The rules of a tick
   // The walls that pop are just those that touch the level's thorns, which the page draws.
   claim if old @phase == :settling { is_lawful_tick(old @foam, @level.thorns, result.pops, @foam) }
-  claim if old @level.is_puzzle() { identical(@level, old @level) }
 
-  // In the daydream too, no thorn comes or goes, and only one that's being dragged moves.
-  claim identical(@level, Level { ..old @level, thorns: @level.thorns })
-  claim @level.thorns.size == (old @level.thorns).size
+  // A puzzle's thorns never move. In the daydream none comes or goes, and only a dragged one moves.
+  claim @is_of(old @level)
   claim every i, thorn in old @level.thorns {
     identical(@level.thorns[i], thorn) or (old @tug)?.thorn == i
   }
@@ -194,21 +203,19 @@ pub fn Game.tick(edit self) -> News {
     @turn.age == old @turn.age + 1 and @turn.age < longest_turn
   }
 
-  // Popping walls makes no total that couldn't be made from the rooms before.
-  claim every breath: Int {
-    every wanted: Int {
-      if sums.adds_up(@foam.air, breath, wanted) { sums.adds_up(old @foam.air, breath, wanted) }
-    }
-  }
-
   // Film that has gone doesn't leave its beads to pile up. A pop's are left for the next tick.
   claim if old @phase == :settling and result.pops.is_empty() {
     @foam.beads.size <= 2 * @foam.strips.size
   }
 
-  claim @moves == old @moves and @puffs_blown == old @puffs_blown
+  // == Steps for other proofs
   claim if result.pops.is_empty() { identical(@foam.air, old @foam.air) }
   claim if old @phase != :settling { identical(self, old self) and result.pops.is_empty() }
+  claim every breath: Int {
+    every wanted: Int {
+      if sums.adds_up(@foam.air, breath, wanted) { sums.adds_up(old @foam.air, breath, wanted) }
+    }
+  }
 
   if @phase != :settling { return News {} }
   @pull_thorn()
@@ -232,6 +239,7 @@ pub fn Game.tick(edit self) -> News {
 }
 
 fn Game.verdict(self) -> Phase {
+  // The rules of winning are claims on Game. These are steps toward them.
   claim if result == :won { not @is_hopeless() }
   claim if result == :won and @level.target is some(target) { sums.adds_up(@foam.air, 0, target) }
 
@@ -249,6 +257,7 @@ fn Game.verdict(self) -> Phase {
 
 // Makes a move and lets it play out at once.
 pub fn Game.play(edit self, move: Move) -> Bool {
+  // This is a step for the proofs of hints.
   claim if result and @phase == :won { (old self).could_win_with(move.puffs) }
 
   if not @blow(move) { return false }
@@ -259,6 +268,8 @@ pub fn Game.play(edit self, move: Move) -> Bool {
 // Ticks until the walls are at rest, and returns the pops on the way.
 pub fn Game.settle(edit self) -> List<Pop> {
   claim @phase != :settling
+
+  // This is a step for the proofs of hints.
   claim if old @level.target is some(target) {
     @level.target == target
       and (if sums.adds_up(@foam.air, 0, target) { sums.adds_up(old @foam.air, 0, target) })

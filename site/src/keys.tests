@@ -6,6 +6,13 @@ import ./rules/wand { Move }
 
 with test_tabs
 
+test "the keys that README.md gives win the Cupboard" {
+  tab = open_game()
+  for key in ["4"] + List.filled(6, "right") + ["space"] { tab.press(key) }
+  wait_for_rest(tab)
+  expect ending(tab) == "She’s moved in!"
+}
+
 // The wand begins at two o'clock, which is six notches before three o'clock.
 test "a level can be won with the keys alone" {
   tab = open_game()
